@@ -1,0 +1,16 @@
+# Notes
+
+## Open questions
+- **Is a meter still "silent" if its own branches give it away?** Take a feeder with two silent branches, one of which is a sub-feeder whose own branches all report. The sub-feeder is deduced from below, which leaves the other as the lone unknown, so it's deduced too. Only meters that nothing tells apart get a combined estimate.
+- **What if a register goes down,** as when a meter is replaced or rolls over? The two readings then have no meaningful difference. Both are kept, and the meter counts as silent between them.
+
+## Rules that must always hold
+1. The periods between two actual readings add up to their exact difference in watt-hours, and none of them is negative.
+2. A lone silent meter gets exactly what balances its feeder. When it returns, its own readings replace that estimate.
+3. Two silent meters on one feeder get only a combined estimate, and neither gets a figure of its own.
+4. Every figure says whether it was measured, interpolated or deduced, and never claims to be better than what it was made from.
+5. A feeder is never called balanced because of an estimate that was made by assuming that it balances.
+6. A reading that was acknowledged is never lost or altered, and nobody but its meter can send one.
+7. A period's figures depend only on which readings there are: not on their order of arrival, on repeats, or on the range of the report.
+
+## Other rules

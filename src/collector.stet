@@ -1,0 +1,65 @@
+// Receives readings over UDP, and acknowledges each one once it's on disk.
+import net
+import tasks
+import server/rules
+import ./datagram { Datagram }
+import ./readings { Time }
+import ./state { database }
+
+// How far a meter's clock may run ahead. A reading from further in the future would fill periods
+// that haven't happened, and then clash with the real ones.
+const max_clock_lead = 5m
+
+data Arrival { sender: net.Peer, bytes: List<u8> }
+
+type Outcome = saved | conflict | future | down
+
+// Gives each datagram a task of its own, so that many share one write to the disk. Returns when
+// it's canceled, or the socket fails.
+pub fn serve(socket: net.Socket) {
+  tasks.workers<Arrival>(
+    limits: tasks.request_limits,
+    () => next_arrival(socket),
+    arrival => {
+      reply = reply_to(arrival.bytes) else return
+      _ = Udp.reply(socket, arrival.sender, "{reply}\n")  // If it's lost, the meter sends again.
+    },
+  )
+}
+
+fn next_arrival(socket: net.Socket) -> tasks.Next<Arrival> {
+  var bytes = List<u8>()
+  match Udp.receive(socket, edit bytes, datagram.max_size) {
+    :ok(_, sender) => :ok(Arrival { sender, bytes })
+    :refused | :timed_out => :not_yet
+    :closed | :canceled | :malformed => :done
+  }
+}
+
+// Only a reading gets a reply, since two servers that answered each other would never stop.
+fn reply_to(bytes: [u8]) -> Text? {
+  sent = try datagram.parse(bytes)
+  outcome = save(sent)
+  subject = "{sent.meter} {readings.format_time(sent.reading.time)}"
+  if outcome is :saved { "OK {subject}" } else { "ERR {outcome.name} {subject}" }
+}
+
+fn is_in_future(time: Time, now: Moment) -> Bool {
+  Moment.from_seconds(time) > now + max_clock_lead
+}
+
+fn save(sent: Datagram) -> Outcome {
+  if is_in_future(sent.reading.time, Clock.now()) { return :future }
+  admission = database.change(
+    rules.no_caller(),
+    (state, _) => state.record(sent.meter, sent.reading),
+  ) catch e {
+    Log.line("can't save a reading: {e}")
+    return :down
+  }
+
+  match admission {
+    :saved => :saved
+    :conflict => :conflict
+  }
+}

@@ -1,0 +1,29 @@
+// Collects readings from a campus's energy meters. README.md describes the protocol.
+import cli
+import net
+import serving
+import system
+import tasks
+import server/saved_state
+import server/saved_state_disk
+import ./collector
+import ./state { database }
+
+data Options is cli.Cli {
+  meters: net.Address,  // where meters send their readings, over UDP
+  data: cli.File,       // the folder that holds the readings
+}
+
+// The exit code is 2 for a bad setting, 3 if the data is in use, 4 if it's damaged, and 1 for any
+// other failure.
+fn main() {
+  system.private_file_modes()  // so that this machine's other users can't read what it saves
+  options = cli.read<Options>("meter-balance")
+  with saved_state.Store = saved_state_disk.open_in(database, options.data.path()) {
+    _serving = serving.begin()
+    socket = net.listen_udp(options.meters.host, options.meters.port)
+    database.upkeep().run(() => {
+      tasks.cancel_when(() => collector.serve(socket), () => { _ = Signal.wait_for_term() })
+    })
+  }
+}

@@ -1,0 +1,88 @@
+// These tests run the real main on a simulated network, disk and clock.
+import tasks
+import time
+import server/scenarios {
+  move_clock, power_loss, set_disk_fault, start, udp_connect_to, write_bytes,
+}
+
+with scenarios
+
+const meter_port: net.Port = 8090
+
+// Runs `scenario` against a new server, at noon on 8 January 2027.
+fn with_server(scenario: fn()) {
+  scenarios.run(main, settings: ["--meters", "127.0.0.1:8090", "--data", "data"], () => {
+    noon = time.parse("2027-01-08T12:00:00Z") else panic("that's a time")
+    move_clock(noon - Clock.now())
+    scenario()
+  })
+}
+
+// Sends one datagram, and returns the reply, which is empty if there wasn't one.
+fn send_datagram(sender: Str, text: Str) -> Text {
+  udp_connect_to(sender, meter_port)
+  write_bytes(sender, text, 5s).bytes().utf8_lossy().trim_end()
+}
+
+fn at(clock: Str) -> Text { "2027-01-08T{clock}:00Z" }
+
+// Sends a reading for a time of day such as "10:15".
+fn report(meter: Str, clock: Str, imported: Int, exported: Int = 0, sender: Str = "meter") -> Text {
+  send_datagram(sender, "{meter} {at(clock)} {imported} {exported}")
+}
+
+test "a reading can be repeated, but not altered" {
+  with_server(() => {
+    expect report("hall", "10:00", 500) == "OK hall 2027-01-08T10:00:00Z"
+    expect report("hall", "10:00", 501) == "ERR conflict hall 2027-01-08T10:00:00Z"
+    expect report("hall", "10:00", 500) == "OK hall 2027-01-08T10:00:00Z"
+  })
+}
+
+test "a meter's clock may be a little ahead, but not far" {
+  with_server(() => {
+    expect report("hall", "12:04", 500) == "OK hall 2027-01-08T12:04:00Z"
+    expect report("hall", "12:06", 600) == "ERR future hall 2027-01-08T12:06:00Z"
+  })
+}
+
+test "a datagram that isn't a reading gets no reply" {
+  with_server(() => {
+    expect send_datagram("stranger", "hello") == ""
+    expect send_datagram("stranger", "OK hall 2027-01-08T10:00:00Z") == ""
+  })
+}
+
+test "a reading that can't be saved isn't acknowledged" {
+  with_server(() => {
+    set_disk_fault(:full)
+    expect report("hall", "10:00", 500) == "ERR down hall 2027-01-08T10:00:00Z"
+    set_disk_fault(:ok)
+    expect report("hall", "10:00", 500) == "OK hall 2027-01-08T10:00:00Z"
+  })
+}
+
+test "of two different readings for one time, only one is accepted" {
+  with_server(() => {
+    replies = simulate(only: [], () => {
+      tasks.map_index(2, i => report("hall", "10:00", 500 + i, sender: "meter-{i}"))
+    })
+
+    expect replies.sorted() == ["ERR conflict hall {at("10:00")}", "OK hall {at("10:00")}"]
+  })
+}
+
+// The second copy may find the first one still on its way to the disk.
+test "whatever fails, an acknowledged reading is kept" {
+  with_server(() => {
+    replies = simulate(() => {
+      tasks.map_index(2, i => report("hall", "10:00", 500, sender: "meter-{i}"))
+    })
+
+    power_loss()
+    start([])
+    if replies.has("OK hall {at("10:00")}") {
+      expect report("hall", "10:00", 501) == "ERR conflict hall {at("10:00")}"
+    }
+  })
+}

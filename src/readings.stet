@@ -1,0 +1,37 @@
+// What a meter reports: its two cumulative registers, at one moment.
+import time
+
+const max_name_size = 32
+const name_characters = ascii_set_where(c => c is 'a'..='z' | '0'..='9' | '-' | '_')
+
+pub type MeterName = Text where is_meter_name(it), "must be 1 to 32 of a-z, 0-9, - and _"
+
+// Seconds since 1970, up to the end of the year 9999.
+pub type Time = Int where 0 <= it <= 253_402_300_799
+
+// Watt-hours. A register has at most 15 digits.
+pub type Energy = Int where 0 <= it <= 999_999_999_999_999
+
+// Imported energy flows away from the grid, and exported energy flows toward it.
+pub data Registers { imported: Energy, exported: Energy }
+
+pub data Reading { time: Time, registers: Registers }
+
+fn is_meter_name(name: Str) -> Bool {
+  1 <= name.size <= max_name_size and name.bytes.all(c => name_characters.has(c))
+}
+
+// Reads an RFC 3339 time. Returns none if it has a fraction of a second.
+pub fn parse_time(text: [u8]) -> Time? {
+  moment = try time.parse(text)
+  if moment.micros() % 1_000_000 != 0 { return none }
+  Time.of(moment.seconds())
+}
+
+pub fn format_time(at: Time) -> Text { "{time.Timestamp.of(Moment.from_seconds(at))}" }
+
+expect parse_time("1970-01-01T01:15:00+01:00") == 900
+expect parse_time("1970-01-01T00:15:00.5Z") is none
+expect parse_time("1969-12-31T23:59:59Z") is none
+
+test "a time reads back as it was written" (at: Time) { expect parse_time(format_time(at)) == at }

@@ -14,3 +14,5 @@
 7. A period's figures depend only on which readings there are: not on their order of arrival, on repeats, or on the range of the report.
 
 ## Other rules
+- A meter sends its own time with each reading. That may be any whole second from 1970 to five minutes ahead of the server's clock, so a backlog can be sent late and in any order.
+- Readings are saved by the meter's name. The site file is read at startup, and applies to all of history.

@@ -4,6 +4,7 @@ import tasks
 import server/rules
 import ./datagram { Datagram }
 import ./readings { Time }
+import ./site { Site }
 import ./state { database }
 
 // How far a meter's clock may run ahead. A reading from further in the future would fill periods
@@ -12,16 +13,16 @@ const max_clock_lead = 5m
 
 data Arrival { sender: net.Peer, bytes: List<u8> }
 
-type Outcome = saved | conflict | future | down
+type Outcome = saved | conflict | unknown | future | down
 
 // Gives each datagram a task of its own, so that many share one write to the disk. Returns when
 // it's canceled, or the socket fails.
-pub fn serve(socket: net.Socket) {
+pub fn serve(socket: net.Socket, site: Site) {
   tasks.workers<Arrival>(
     limits: tasks.request_limits,
     () => next_arrival(socket),
     arrival => {
-      reply = reply_to(arrival.bytes) else return
+      reply = reply_to(site, arrival.bytes) else return
       _ = Udp.reply(socket, arrival.sender, "{reply}\n")  // If it's lost, the meter sends again.
     },
   )
@@ -37,9 +38,9 @@ fn next_arrival(socket: net.Socket) -> tasks.Next<Arrival> {
 }
 
 // Only a reading gets a reply, since two servers that answered each other would never stop.
-fn reply_to(bytes: [u8]) -> Text? {
+fn reply_to(site: Site, bytes: [u8]) -> Text? {
   sent = try datagram.parse(bytes)
-  outcome = save(sent)
+  outcome = save(site, sent)
   subject = "{sent.meter} {readings.format_time(sent.reading.time)}"
   if outcome is :saved { "OK {subject}" } else { "ERR {outcome.name} {subject}" }
 }
@@ -48,7 +49,8 @@ fn is_in_future(time: Time, now: Moment) -> Bool {
   Moment.from_seconds(time) > now + max_clock_lead
 }
 
-fn save(sent: Datagram) -> Outcome {
+fn save(site: Site, sent: Datagram) -> Outcome {
+  if site.find(sent.meter) is none { return :unknown }
   if is_in_future(sent.reading.time, Clock.now()) { return :future }
   admission = database.change(
     rules.no_caller(),

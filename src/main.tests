@@ -8,10 +8,12 @@ import server/scenarios {
 with scenarios
 
 const meter_port: net.Port = 8090
+const arguments: List<Str> = ["--site", "site.json", "--data", "data", "--meters", "127.0.0.1:8090"]
+const site_file: [u8] = embed "../example/site.json"
 
 // Runs `scenario` against a new server, at noon on 8 January 2027.
 fn with_server(scenario: fn()) {
-  scenarios.run(main, settings: ["--meters", "127.0.0.1:8090", "--data", "data"], () => {
+  scenarios.run(main, settings: arguments, files: [("site.json", site_file)], () => {
     noon = time.parse("2027-01-08T12:00:00Z") else panic("that's a time")
     move_clock(noon - Clock.now())
     scenario()
@@ -43,6 +45,19 @@ test "a meter's clock may be a little ahead, but not far" {
   with_server(() => {
     expect report("hall", "12:04", 500) == "OK hall 2027-01-08T12:04:00Z"
     expect report("hall", "12:06", 600) == "ERR future hall 2027-01-08T12:06:00Z"
+  })
+}
+
+test "a meter that isn't in the site file is refused" {
+  with_server(() => {
+    expect report("gym", "10:00", 500) == "ERR unknown gym 2027-01-08T10:00:00Z"
+  })
+}
+
+test "the server doesn't start with a bad site file" {
+  bad_site = each(`{"meters": [{"name": "main", "kind": "feeder"}]}`, `{"meters": [{"name": "A"}]}`)
+  scenarios.run(main, autostart: false, files: [("site.json", bad_site)], () => {
+    expect scenarios.run_command(arguments.join(" ")).exit_code == 2
   })
 }
 

@@ -1,0 +1,67 @@
+// The tree of meters, as the operator describes it in the site file.
+import json { Json }
+import ./readings { MeterName }
+
+const max_meters = 1_000
+
+// A feeder passes on all that it gets, so it should equal the sum of its branches. A building uses
+// some itself. Solar roofs and batteries have no branches.
+pub type Kind = feeder | building | solar | battery
+
+// A meter's position in `Site.meters`.
+pub type MeterId = Size
+
+pub data Meter { name: MeterName, kind: Kind, parent: MeterId?, branches: List<MeterId> = [] }
+
+// A meter always comes after its parent.
+pub type Site { pub readonly meters: List<Meter>, ids: Map<Text, MeterId> }
+
+pub data MeterEntry { name: MeterName, kind: Kind, parent: MeterName? = none }
+pub data SiteFile is Json { meters: List<MeterEntry> }
+
+pub type SiteError =
+  | too_many_meters
+  | repeated(meter: Text)
+  | unknown_parent(meter: Text)
+  | cannot_have_branches(meter: Text)
+  | no_branches(meter: Text)
+
+pub SiteError is Shown {
+  fn text(self) -> LogLine {
+    match self {
+      :too_many_meters => "a site can have at most {max_meters} meters"
+      :repeated(meter) => "{meter} is listed twice"
+      :unknown_parent(meter) => "the parent of {meter} has to be listed before it"
+      :cannot_have_branches(meter) => "{meter} is a parent, so it has to be a feeder or a building"
+      :no_branches(meter) => "the feeder {meter} has no branches"
+    }
+  }
+}
+
+pub fn Site.new(file: SiteFile) -> Site fails SiteError {
+  if file.meters.size > max_meters { fail :too_many_meters }
+  var meters = List<Meter>(), ids = Map<Text, MeterId>()
+  for id, entry in file.meters {
+    if ids.has(entry.name) { fail :repeated(entry.name) }
+    var parent_id: MeterId? = none
+    if entry.parent is some(name) {
+      found = ids.get(name) else fail :unknown_parent(entry.name)
+      if meters[found].kind is :solar | :battery { fail :cannot_have_branches(name) }
+      meters[found].branches.push(id)
+      parent_id = found
+    }
+
+    meters.push(Meter { name: entry.name, kind: entry.kind, parent: parent_id })
+    ids[entry.name] = id
+  }
+
+  // Such a feeder would be deduced to carry nothing.
+  if meters.first_where(meter => meter.kind is :feeder and meter.branches.is_empty())
+      is some(bare) {
+    fail :no_branches(bare.name)
+  }
+
+  Site { meters, ids }
+}
+
+pub fn Site.find(self, name: Str) -> MeterId? { @ids.get(name) }

@@ -1,3 +1,3 @@
 # Campus Meter Balance
 
-A collector for a tree of energy meters. A meter sends `METER TIME IMPORT EXPORT` over UDP, and gets `OK METER TIME` once the reading is on disk.
+A collector for a tree of energy meters. A meter sends `METER TIME IMPORT EXPORT SIGNATURE` over UDP, and gets `OK METER TIME` once the reading is on disk.

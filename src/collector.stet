@@ -4,6 +4,7 @@ import tasks
 import server/rules
 import ./datagram { Datagram }
 import ./readings { Time }
+import ./signature { SiteSecret }
 import ./site { Site }
 import ./state { database }
 
@@ -17,12 +18,12 @@ type Outcome = saved | conflict | unknown | future | down
 
 // Gives each datagram a task of its own, so that many share one write to the disk. Returns when
 // it's canceled, or the socket fails.
-pub fn serve(socket: net.Socket, site: Site) {
+pub fn serve(socket: net.Socket, site: Site, secret: SiteSecret) {
   tasks.workers<Arrival>(
     limits: tasks.request_limits,
     () => next_arrival(socket),
     arrival => {
-      reply = reply_to(site, arrival.bytes) else return
+      reply = reply_to(site, secret, arrival.bytes) else return
       _ = Udp.reply(socket, arrival.sender, "{reply}\n")  // If it's lost, the meter sends again.
     },
   )
@@ -37,9 +38,13 @@ fn next_arrival(socket: net.Socket) -> tasks.Next<Arrival> {
   }
 }
 
-// Only a reading gets a reply, since two servers that answered each other would never stop.
-fn reply_to(site: Site, bytes: [u8]) -> Text? {
-  sent = try datagram.parse(bytes)
+// Only a datagram that ends in a signature gets a reply. So a reply is smaller than its request,
+// which makes a forged sender useless for a flood, and two servers can't answer each other forever.
+fn reply_to(site: Site, secret: SiteSecret, bytes: [u8]) -> Text? {
+  sent = datagram.verify(bytes, secret) catch flaw {
+    return if flaw is :unsigned { none } else { "ERR {flaw.name}" }
+  }
+
   outcome = save(site, sent)
   subject = "{sent.meter} {readings.format_time(sent.reading.time)}"
   if outcome is :saved { "OK {subject}" } else { "ERR {outcome.name} {subject}" }

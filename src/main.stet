@@ -9,6 +9,7 @@ import server/config
 import server/saved_state
 import server/saved_state_disk
 import ./collector
+import ./signature { SiteSecret }
 import ./site { Site, SiteFile }
 import ./state { database }
 
@@ -23,17 +24,27 @@ fn load_site() -> Site {
   Site(file) catch e { fail config.exit_error(2, "the site file is wrong: {e}") }
 }
 
+fn load_secret() -> SiteSecret {
+  given = settings.secret("METER_SECRET") else fail config.exit_error(2, "METER_SECRET isn't set")
+  SiteSecret.from(given.expose())
+    else fail config.exit_error(2, "METER_SECRET needs at least {signature.min_secret_size} bytes")
+}
+
 // The exit code is 2 for a bad setting, 3 if the data is in use, 4 if it's damaged, and 1 for any
 // other failure.
 fn main() {
   system.private_file_modes()  // so that this machine's other users can't read what it saves
   options = cli.read<Options>("meter-balance")
   campus = load_site()
+  secret = load_secret()
   with saved_state.Store = saved_state_disk.open_in(database, options.data.path()) {
     _serving = serving.begin()
     socket = net.listen_udp(options.meters.host, options.meters.port)
     database.upkeep().run(() => {
-      tasks.cancel_when(() => collector.serve(socket, campus), () => { _ = Signal.wait_for_term() })
+      tasks.cancel_when(
+        () => collector.serve(socket, campus, secret),
+        () => { _ = Signal.wait_for_term() },
+      )
     })
   }
 }

@@ -4,16 +4,18 @@ import time
 import server/scenarios {
   move_clock, power_loss, set_disk_fault, start, udp_connect_to, write_bytes,
 }
+import ./samples { secret_text, signed }
 
 with scenarios
 
 const meter_port: net.Port = 8090
 const arguments: List<Str> = ["--site", "site.json", "--data", "data", "--meters", "127.0.0.1:8090"]
+const environment: List<Str> = ["METER_SECRET={secret_text}"]
 const site_file: [u8] = embed "../example/site.json"
 
 // Runs `scenario` against a new server, at noon on 8 January 2027.
 fn with_server(scenario: fn()) {
-  scenarios.run(main, settings: arguments, files: [("site.json", site_file)], () => {
+  scenarios.run(main, settings: environment + arguments, files: [("site.json", site_file)], () => {
     noon = time.parse("2027-01-08T12:00:00Z") else panic("that's a time")
     move_clock(noon - Clock.now())
     scenario()
@@ -30,7 +32,7 @@ fn at(clock: Str) -> Text { "2027-01-08T{clock}:00Z" }
 
 // Sends a reading for a time of day such as "10:15".
 fn report(meter: Str, clock: Str, imported: Int, exported: Int = 0, sender: Str = "meter") -> Text {
-  send_datagram(sender, "{meter} {at(clock)} {imported} {exported}")
+  send_datagram(sender, signed(meter, "{meter} {at(clock)} {imported} {exported}"))
 }
 
 test "a reading can be repeated, but not altered" {
@@ -56,13 +58,41 @@ test "a meter that isn't in the site file is refused" {
 
 test "the server doesn't start with a bad site file" {
   bad_site = each(`{"meters": [{"name": "main", "kind": "feeder"}]}`, `{"meters": [{"name": "A"}]}`)
-  scenarios.run(main, autostart: false, files: [("site.json", bad_site)], () => {
-    expect scenarios.run_command(arguments.join(" ")).exit_code == 2
+  scenarios.run(
+    main,
+    autostart: false,
+    settings: environment,
+    files: [("site.json", bad_site)],
+    () => {
+      expect scenarios.run_command(arguments.join(" ")).exit_code == 2
+    },
+  )
+}
+
+test "the server doesn't start without a long secret" {
+  short_secret = "METER_SECRET={each("", "short")}"
+  scenarios.run(
+    main,
+    autostart: false,
+    settings: [short_secret],
+    files: [("site.json", site_file)],
+    () => {
+      expect scenarios.run_command(arguments.join(" ")).exit_code == 2
+    },
+  )
+}
+
+test "a forged reading isn't saved" {
+  with_server(() => {
+    expect send_datagram("lab", signed("lab", "hall {at("10:00")} 9 0")) == "ERR signature"
+    expect send_datagram("hall", signed("hall", "hall {at("10:00")} 9")) == "ERR syntax"
+    expect report("hall", "10:00", 500) == "OK hall 2027-01-08T10:00:00Z"
   })
 }
 
-test "a datagram that isn't a reading gets no reply" {
+test "a datagram that isn't a signed reading gets no reply" {
   with_server(() => {
+    expect send_datagram("stranger", "hall {at("10:00")} 500 0") == ""
     expect send_datagram("stranger", "hello") == ""
     expect send_datagram("stranger", "OK hall 2027-01-08T10:00:00Z") == ""
   })

@@ -1,5 +1,7 @@
-// Short ways for tests to write a site.
+// Short ways for tests to write a site and its readings.
+import codec
 import ./readings { MeterName }
+import ./signature { SiteSecret }
 import ./site { Kind, MeterEntry, Site, SiteFile }
 
 pub fn name_of(text: Str) -> MeterName { MeterName.of(text) else panic("{text} isn't a name") }
@@ -16,4 +18,12 @@ pub fn site_of(description: Str) -> Site {
   })
 
   Site(SiteFile { meters })
+}
+
+pub const secret_text = "0123456789abcdef"
+
+pub fn secret() -> SiteSecret { SiteSecret.from(secret_text) else panic("it's long enough") }
+
+pub fn signed(meter: Str, message: Str) -> Text {
+  "{message} {codec.hex(secret().sign(meter, message).to_send())}"
 }

@@ -1,22 +1,24 @@
 // Collects readings from a campus's energy meters. README.md describes the protocol.
 import cli
 import net
-import serving
 import settings
 import system
 import tasks
 import server/config
+import server/listener
 import server/saved_state
 import server/saved_state_disk
 import ./collector
+import ./manager
 import ./signature { SiteSecret }
 import ./site { Site, SiteFile }
 import ./state { database }
 
 data Options is cli.Cli {
-  site: cli.File,       // the JSON file that describes the tree of meters
-  meters: net.Address,  // where meters send their readings, over UDP
-  data: cli.File,       // the folder that holds the readings
+  site: cli.File,        // the JSON file that describes the tree of meters
+  meters: net.Address,   // where meters send their readings, over UDP
+  manager: net.Address,  // where the energy manager connects, over TCP
+  data: cli.File,        // the folder that holds the readings
 }
 
 fn load_site() -> Site {
@@ -30,6 +32,14 @@ fn load_secret() -> SiteSecret {
     else fail config.exit_error(2, "METER_SECRET needs at least {signature.min_secret_size} bytes")
 }
 
+// A server that went on answering the manager while it heard no meters would look healthy.
+fn collect(socket: net.Socket, campus: Site, secret: SiteSecret) {
+  collector.serve(socket, campus, secret)
+  if tasks.is_canceled() { return }
+  Log.line("the meters' socket failed")
+  tasks.quit(1)
+}
+
 // The exit code is 2 for a bad setting, 3 if the data is in use, 4 if it's damaged, and 1 for any
 // other failure.
 fn main() {
@@ -37,14 +47,20 @@ fn main() {
   options = cli.read<Options>("meter-balance")
   campus = load_site()
   secret = load_secret()
+  tokens = config.tokens_from_env("MANAGER_TOKENS")
   with saved_state.Store = saved_state_disk.open_in(database, options.data.path()) {
-    _serving = serving.begin()
     socket = net.listen_udp(options.meters.host, options.meters.port)
-    database.upkeep().run(() => {
-      tasks.cancel_when(
-        () => collector.serve(socket, campus, secret),
-        () => { _ = Signal.wait_for_term() },
+    has_listened = database.upkeep().run(
+      () => listener.serve(
+        options.manager.host,
+        options.manager.port,
+        manager.options,
+        port => Console.line("listening on {options.manager.line_with_port(port)}"),
+        connection => manager.handle_connection(edit connection, campus, tokens),
+        manager.send_goodbye,
+        background: () => collect(socket, campus, secret),
       )
-    })
+    )
+    if not has_listened { tasks.quit(1) }
   }
 }

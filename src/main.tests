@@ -2,15 +2,22 @@
 import tasks
 import time
 import server/scenarios {
-  move_clock, power_loss, set_disk_fault, start, udp_connect_to, write_bytes,
+  checkpoint, close, move_clock, power_loss, send_sigterm, set_disk_fault, start, udp_connect_to,
+  write_bytes,
 }
 import ./samples { secret_text, signed }
 
 with scenarios
 
-const meter_port: net.Port = 8090
-const arguments: List<Str> = ["--site", "site.json", "--data", "data", "--meters", "127.0.0.1:8090"]
-const environment: List<Str> = ["METER_SECRET={secret_text}"]
+const meter_port: net.Port = 8091
+
+const arguments: List<Str> = [
+  "--site", "site.json", "--data", "data", "--meters", "127.0.0.1:8091", "--manager",
+  "127.0.0.1:8090",
+]
+
+const token = "a-long-token-for-tests"
+const environment: List<Str> = ["METER_SECRET={secret_text}", "MANAGER_TOKENS=ann:{token}"]
 const site_file: [u8] = embed "../example/site.json"
 
 // Runs `scenario` against a new server, at noon on 8 January 2027.
@@ -34,6 +41,16 @@ fn at(clock: Str) -> Text { "2027-01-08T{clock}:00Z" }
 fn report(meter: Str, clock: Str, imported: Int, exported: Int = 0, sender: Str = "meter") -> Text {
   send_datagram(sender, signed(meter, "{meter} {at(clock)} {imported} {exported}"))
 }
+
+// Logs in on a new connection, and returns the lines of the reply to one request.
+fn ask(request: Str, connection: Str = "manager") -> List<Text> {
+  expect write_bytes(connection, "LOGIN {token}\n", 5s).bytes() == "OK 0\n"
+  reply = write_bytes(connection, "{request}\n", 5s).bytes().utf8_lossy()
+  close(connection)
+  reply.lines().map(line => copy line)
+}
+
+// ## Meters
 
 test "a reading can be repeated, but not altered" {
   with_server(() => {
@@ -74,7 +91,7 @@ test "the server doesn't start without a long secret" {
   scenarios.run(
     main,
     autostart: false,
-    settings: [short_secret],
+    settings: [short_secret, "MANAGER_TOKENS=ann:{token}"],
     files: [("site.json", site_file)],
     () => {
       expect scenarios.run_command(arguments.join(" ")).exit_code == 2
@@ -127,7 +144,51 @@ test "whatever fails, an acknowledged reading is kept" {
     power_loss()
     start([])
     if replies.has("OK hall {at("10:00")}") {
-      expect report("hall", "10:00", 501) == "ERR conflict hall {at("10:00")}"
+      expect ask("READINGS hall {at("00:00")}")
+        == ["OK 1", "{at("10:00")} import=500:measured export=0:measured"]
     }
+  })
+}
+
+// ## The manager
+
+test "a meter's readings are listed in order of time, from the time that's asked for" {
+  with_server(() => {
+    for (clock, imported) in [("10:20", 700), ("10:00", 500), ("10:10", 600), ("10:10", 600)] {
+      _ = report("hall", clock, imported, 3)
+    }
+
+    _ = report("lab", "10:15", 1)
+    expect ask("READINGS hall {at("10:10")}") == [
+      "OK 2",
+      "2027-01-08T10:10:00Z import=600:measured export=3:measured",
+      "2027-01-08T10:20:00Z import=700:measured export=3:measured",
+    ]
+  })
+}
+
+test "nothing is answered without a login" {
+  with_server(() => {
+    first_line = each("", "LOGIN wrong\n", "LOGIN \n", "{token}\n")
+    reply = write_bytes("stranger", "{first_line}READINGS hall {at("10:00")}\n", 5s)
+    expect reply.bytes() == "ERR login\n" and reply.is_closed()
+  })
+}
+
+test "a mistake is refused, and only a line that isn't a command closes the connection" {
+  with_server(() => {
+    lines =
+      "LOGIN {token}\nREADINGS gym {at("10:00")}\nREADINGS hall noon\nHELLO\nREADINGS hall noon\n"
+    reply = write_bytes("manager", lines, 5s)
+    expect reply.bytes() == "OK 0\nERR unknown\nERR time\nERR command\n" and reply.is_closed()
+  })
+}
+
+test "a shutdown doesn't wait for an idle manager" {
+  with_server(() => {
+    expect write_bytes("manager", "LOGIN {token}\n", 5s).bytes() == "OK 0\n"
+    since = checkpoint()
+    send_sigterm()
+    expect since.exit_codes() == [0] and checkpoint().at - since.at < 1000
   })
 }

@@ -29,3 +29,9 @@ pub fn State.record(edit self, meter: MeterName, reading: Reading) -> Admission 
   @readings.insert((meter, reading.time), reading.registers)
   :saved
 }
+
+// Returns a meter's first `count` readings at or after a time.
+pub fn State.readings_from(self, meter: MeterName, from: Time, count: Int) -> List<Reading> {
+  rows = @readings.all().under(meter).from((meter, from)).limit(count).to_list()
+  rows.map(((key, registers)) => Reading { time: key.1, registers })
+}

@@ -1,0 +1,73 @@
+// Handles one of the energy manager's connections.
+import error
+import net
+import server/auth_throttle
+import server/config
+import server/listener
+import server/store
+import ./readings { Registers, Time }
+import ./requests { Refusal, Request }
+import ./site { MeterId, Site }
+import ./state { database }
+
+const max_line_size = 1_024
+const readings_per_page = 1_000
+
+pub const options: listener.Options = listener.Options {
+  idle_timeout: 15m,
+  request_read_timeout: 30s,
+  shutdown_timeout: 4s,
+}
+
+pub fn handle_connection(edit connection: listener.Connection, site: Site, tokens: config.Tokens) {
+  connection.mark_idle()
+  if not is_login(connection.socket, connection.read_line(max_line_size), tokens) {
+    return connection.send("ERR login\n")
+  }
+
+  connection.send("OK 0\n")
+  loop {
+    connection.mark_idle()  // A shutdown doesn't wait for a connection that is between requests.
+    line = connection.read_line(max_line_size)
+    rows = answer(site, requests.parse(site, line)) catch e {
+      match e {
+        // The client may be speaking another protocol, so its later lines mustn't run as commands.
+        Refusal(:command) => return connection.send("ERR command\n")
+        Refusal(reason) => connection.send("ERR {reason.name}\n")
+        error.Error(failure) => {
+          Log.line("can't answer a manager: {failure}")
+          connection.send("ERR down\n")
+        }
+      }
+
+      continue
+    }
+
+    connection.send("OK {rows.size}\n")
+    for row in rows { connection.send("{row}\n") }
+  }
+}
+
+// The protocol has no message for the end of a connection.
+pub fn send_goodbye(_socket: net.Conn, _reason: listener.EndReason) {}
+
+fn is_login(socket: net.Conn, line: [u8], tokens: config.Tokens) -> Bool {
+  token = line.utf8()?.strip_prefix("LOGIN ") else return false
+  auth_throttle.verify_token_text(socket, token, tokens) is :valid(_)
+}
+
+fn answer(site: Site, request: Request) -> List<Text> {
+  match request {
+    :readings(meter, from) => list_readings(site, meter, from)
+  }
+}
+
+fn list_readings(site: Site, meter: MeterId, from: Time) -> List<Text> {
+  name = site.meters[meter].name
+  page =
+    store.read_state(database.state(), state => state.readings_from(name, from, readings_per_page))
+  page.map(reading => {
+    Registers { imported, exported } = reading.registers
+    "{readings.format_time(reading.time)} import={imported}:measured export={exported}:measured"
+  })
+}

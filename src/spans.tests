@@ -1,0 +1,32 @@
+fn quarter_hours(start: Time, size: Size) -> Window { Window { start, period: 900, size } }
+
+test "a span is cut in proportion to time" {
+  pieces = Span { start: 600, end: 2100, imported: 500, exported: 5 }.cut(quarter_hours(0, 4))
+  expect pieces == [
+    Piece { index: 0, seconds: 300, imported: 100, exported: 1 },
+    Piece { index: 1, seconds: 900, imported: 300, exported: 3 },
+    Piece { index: 2, seconds: 300, imported: 100, exported: 1 },
+  ]
+}
+
+test "rounding loses no watt-hour" {
+  pieces = Span { start: 0, end: 2700, imported: 100, exported: 1 }.cut(quarter_hours(0, 3))
+  expect pieces.map(piece => (piece.imported, piece.exported)) == [(33, 0), (33, 0), (34, 1)]
+}
+
+test "a period gets the same piece in any window" {
+  span = Span { start: 7, end: 9001, imported: 1003, exported: 17 }
+  index = each(0..11)
+  expect span.cut(quarter_hours(index * 900, 1))
+    == [Piece { ..span.cut(quarter_hours(0, 11))[index], index: 0 }]
+}
+
+test "a span outside the window has no pieces" {
+  span = Span { start: 900, end: 1800, imported: 5, exported: 0 }
+  expect span.cut(quarter_hours(each(0, 1800), 1)).is_empty()
+}
+
+test "the largest span doesn't overflow" {
+  span = Span { start: 0, end: 253_402_300_799, imported: 999_999_999_999_999, exported: 0 }
+  expect span.cut(quarter_hours(253_402_299_000, 1))[0].imported == 3_551_665
+}

@@ -1,0 +1,19 @@
+// The common periods, which are the same for every meter.
+import ./readings { Time }
+
+pub type PeriodSeconds = Int where 60 <= it <= 3_600
+
+// A run of periods. A period's index is its position in the window.
+pub data Window { start: Time, period: PeriodSeconds, size: Size }
+
+// Returns the start of the period at `index`, which is also the end of the one before it.
+pub fn Window.boundary(self, index: Int) -> Int { @start + index * @period }
+
+pub fn Window.end(self) -> Int { @boundary(@size) }
+
+// Returns the index of the period that a time falls in, which may be outside the window.
+pub fn Window.index_of(self, time: Time) -> Int {
+  claim @boundary(result) <= time < @boundary(result + 1)
+
+  (time - @start).floor_div(@period)
+}

@@ -16,3 +16,5 @@
 ## Other rules
 - A meter sends its own time with each reading. That may be any whole second from 1970 to five minutes ahead of the server's clock, so a backlog can be sent late and in any order.
 - Readings are saved by the meter's name. The site file is read at startup, and applies to all of history.
+- Periods are counted in UTC. Their length divides an hour.
+- A meter is silent in any period that its readings don't wholly cover, including the one that its latest reading falls in.

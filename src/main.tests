@@ -167,6 +167,21 @@ test "a meter's readings are listed in order of time, from the time that's asked
   })
 }
 
+test "readings at odd moments are aligned to the periods, whatever order they arrive in" {
+  with_server(() => {
+    _ = report("lab", "10:30", 1400, 40)
+    _ = report("lab", "09:50", 1000, 0)
+    _ = report("lab", "10:45", 1401, 90)
+    expect ask("PERIODS lab {at("10:00")} {at("11:00")}") == [
+      "OK 4",
+      "2027-01-08T10:00:00Z net=135:interpolated import=150:interpolated export=15:interpolated",
+      "2027-01-08T10:15:00Z net=135:interpolated import=150:interpolated export=15:interpolated",
+      "2027-01-08T10:30:00Z net=-49:measured import=1:measured export=50:measured",
+      "2027-01-08T10:45:00Z net=unknown",
+    ]
+  })
+}
+
 test "nothing is answered without a login" {
   with_server(() => {
     first_line = each("", "LOGIN wrong\n", "LOGIN \n", "{token}\n")

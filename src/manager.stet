@@ -5,13 +5,12 @@ import server/auth_throttle
 import server/config
 import server/listener
 import server/store
-import ./readings { Registers, Time }
-import ./requests { Refusal, Request }
-import ./site { MeterId, Site }
+import ./reports
+import ./requests { Query, Refusal }
+import ./site { Site }
 import ./state { database }
 
 const max_line_size = 1_024
-const readings_per_page = 1_000
 
 pub const options: listener.Options = listener.Options {
   idle_timeout: 15m,
@@ -56,18 +55,6 @@ fn is_login(socket: net.Conn, line: [u8], tokens: config.Tokens) -> Bool {
   auth_throttle.verify_token_text(socket, token, tokens) is :valid(_)
 }
 
-fn answer(site: Site, request: Request) -> List<Text> {
-  match request {
-    :readings(meter, from) => list_readings(site, meter, from)
-  }
-}
-
-fn list_readings(site: Site, meter: MeterId, from: Time) -> List<Text> {
-  name = site.meters[meter].name
-  page =
-    store.read_state(database.state(), state => state.readings_from(name, from, readings_per_page))
-  page.map(reading => {
-    Registers { imported, exported } = reading.registers
-    "{readings.format_time(reading.time)} import={imported}:measured export={exported}:measured"
-  })
+fn answer(site: Site, query: Query) -> List<Text> {
+  store.read_state(database.state(), state => reports.run(state, site, query))
 }

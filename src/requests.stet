@@ -1,17 +1,25 @@
 // What the energy manager can ask for, and how a line of text says it.
 import ./readings { Time }
 import ./site { MeterId, Site }
+import ./window { Window }
 
-pub type Request = | readings(meter: MeterId, from: Time)
+// A report holds every meter's periods in memory, so these bound its size.
+const max_periods = 40_000
+const max_meter_periods = 4_000_000
+
+pub type Query = readings(meter: MeterId, from: Time) | periods(meter: MeterId, window: Window)
 
 pub type Refusal =
-  | command  // The line isn't a command, or has the wrong number of words.
-  | unknown  // The site has no such meter.
-  | time     // A time isn't a whole second in RFC 3339 form.
+  | command   // The line isn't a command, or has the wrong number of words.
+  | unknown   // The site has no such meter.
+  | time      // A time isn't a whole second in RFC 3339 form.
+  | range     // A range is empty, or doesn't begin and end where periods do.
+  | too_long  // A range has too many periods.
 
-pub fn parse(site: Site, line: [u8]) -> Request fails Refusal {
+pub fn parse(site: Site, line: [u8]) -> Query fails Refusal {
   match (line.utf8() else fail :command).words().list() {
     ["READINGS", meter, from] => :readings(parse_meter(site, meter), parse_time(from))
+    ["PERIODS", meter, from, to] => :periods(parse_meter(site, meter), parse_window(site, from, to))
     else => fail :command
   }
 }
@@ -21,3 +29,13 @@ fn parse_meter(site: Site, name: Str) -> MeterId fails Refusal {
 }
 
 fn parse_time(text: Str) -> Time fails Refusal { readings.parse_time(text) else fail :time }
+
+// Periods are counted from 1970 in UTC, so every report has the same ones.
+fn parse_window(site: Site, from: Str, to: Str) -> Window fails Refusal {
+  start = parse_time(from)
+  end = parse_time(to)
+  if end <= start or start % site.period != 0 or end % site.period != 0 { fail :range }
+  size = (end - start) / site.period
+  if size > max_periods or size * site.meters.size > max_meter_periods { fail :too_long }
+  Window { start, period: site.period, size }
+}

@@ -1,8 +1,9 @@
 // Short ways for tests to write a site and its readings.
 import codec
-import ./readings { MeterName }
+import ./readings { MeterName, Reading, Registers, Time }
 import ./signature { SiteSecret }
 import ./site { Kind, MeterEntry, Site, SiteFile }
+import ./window { Window }
 
 pub fn name_of(text: Str) -> MeterName { MeterName.of(text) else panic("{text} isn't a name") }
 
@@ -26,4 +27,10 @@ pub fn secret() -> SiteSecret { SiteSecret.from(secret_text) else panic("it's lo
 
 pub fn signed(meter: Str, message: Str) -> Text {
   "{message} {codec.hex(secret().sign(meter, message).to_send())}"
+}
+
+pub fn quarter_hours(start: Time, size: Size) -> Window { Window { start, period: 900, size } }
+
+pub fn reading(minute: Int, imported: Int, exported: Int = 0) -> Reading {
+  Reading { time: minute * 60, registers: Registers { imported, exported } }
 }

@@ -1,6 +1,7 @@
 // The tree of meters, as the operator describes it in the site file.
 import json { Json }
 import ./readings { MeterName }
+import ./window { PeriodSeconds }
 
 const max_meters = 1_000
 
@@ -14,10 +15,16 @@ pub type MeterId = Size
 pub data Meter { name: MeterName, kind: Kind, parent: MeterId?, branches: List<MeterId> = [] }
 
 // A meter always comes after its parent.
-pub type Site { pub readonly meters: List<Meter>, ids: Map<Text, MeterId> }
+pub type Site {
+  pub readonly period: PeriodSeconds,
+  pub readonly meters: List<Meter>,
+  ids: Map<Text, MeterId>,
+}
+
+pub type PeriodMinutes = Int where 1 <= it <= 60 and 60 % it == 0, "must divide an hour"
 
 pub data MeterEntry { name: MeterName, kind: Kind, parent: MeterName? = none }
-pub data SiteFile is Json { meters: List<MeterEntry> }
+pub data SiteFile is Json { meters: List<MeterEntry>, period_minutes: PeriodMinutes = 15 }
 
 pub type SiteError =
   | too_many_meters
@@ -61,7 +68,7 @@ pub fn Site.new(file: SiteFile) -> Site fails SiteError {
     fail :no_branches(bare.name)
   }
 
-  Site { meters, ids }
+  Site { period: file.period_minutes * 60, meters, ids }
 }
 
 pub fn Site.find(self, name: Str) -> MeterId? { @ids.get(name) }

@@ -1,4 +1,4 @@
-fn quarter_hours(start: Time, size: Size) -> Window { Window { start, period: 900, size } }
+import ./samples { quarter_hours }
 
 test "a span is cut in proportion to time" {
   pieces = Span { start: 600, end: 2100, imported: 500, exported: 5 }.cut(quarter_hours(0, 4))

@@ -3,6 +3,7 @@
 import server/saved_state
 import server/store
 import ./readings { MeterName, Reading, Registers, Time }
+import ./window { Window }
 
 pub type State { readings: store.Table<(MeterName, Time), Registers, store.OnDisk> = store.Table() }
 
@@ -34,4 +35,23 @@ pub fn State.record(edit self, meter: MeterName, reading: Reading) -> Admission 
 pub fn State.readings_from(self, meter: MeterName, from: Time, count: Int) -> List<Reading> {
   rows = @readings.all().under(meter).from((meter, from)).limit(count).to_list()
   rows.map(((key, registers)) => Reading { time: key.1, registers })
+}
+
+// Returns the time of a meter's last reading at or before `time`.
+fn State.last_time_through(self, meter: MeterName, time: Time) -> Time? {
+  keys = @readings.all().under(meter).through((meter, time)).reversed().limit(1).keys()
+  (try keys.first()).1
+}
+
+// Visits, in order, each two consecutive readings of a meter that have part of the window between
+// them.
+pub fn State.for_each_pair(self, meter: MeterName, window: Window, visit: fn(Reading, Reading)) {
+  start = @last_time_through(meter, window.start) else window.start
+  var previous: Reading? = none
+  for row in @readings.all().under(meter).from((meter, start)) {
+    reading = Reading { time: row.key().1, registers: row.value() }
+    if previous is some(first) { visit(first, reading) }
+    if reading.time >= window.end() { return }
+    previous = reading
+  }
 }

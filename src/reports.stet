@@ -1,0 +1,36 @@
+// The rows of the manager's reports. A row is a subject, and then words of the form `name=value`.
+import ./figures { Figure }
+import ./readings { MeterName, Registers, Time }
+import ./requests { Query }
+import ./sheet { Sheet }
+import ./site { MeterId, Site }
+import ./state { State }
+
+const readings_per_page = 1_000
+
+pub fn run(state: State, site: Site, query: Query) -> List<Text> {
+  match query {
+    :readings(meter, from) => list_readings(state, site.meters[meter].name, from)
+    :periods(meter, window) => list_periods(Sheet(state, site, window), meter)
+  }
+}
+
+fn list_readings(state: State, meter: MeterName, from: Time) -> List<Text> {
+  state.readings_from(meter, from, readings_per_page).map(reading => {
+    Registers { imported, exported } = reading.registers
+    "{readings.format_time(reading.time)} import={imported}:measured export={exported}:measured"
+  })
+}
+
+fn list_periods(sheet: Sheet, meter: MeterId) -> List<Text> {
+  List.filled_by(sheet.window.size, index => {
+    "{readings.format_time(sheet.window.boundary(index))} {describe_period(sheet, meter, index)}"
+  })
+}
+
+fn describe_period(sheet: Sheet, meter: MeterId, index: Size) -> Text {
+  flow = sheet.flow(meter, index) else return "net=unknown"
+  imported = Figure { watt_hours: flow.imported, source: flow.source }
+  exported = Figure { watt_hours: flow.exported, source: flow.source }
+  "net={flow.net()} import={imported} export={exported}"
+}

@@ -18,3 +18,5 @@
 - Readings are saved by the meter's name. The site file is read at startup, and applies to all of history.
 - Periods are counted in UTC. Their length divides an hour.
 - A meter is silent in any period that its readings don't wholly cover, including the one that its latest reading falls in.
+- A silent feeder is deduced from its branches if they're all known, and otherwise from its parent and siblings. A figure that's deduced from above includes that feeder's losses.
+- Only a feeder balances. A building uses an unknown amount itself, so a silent meter behind one is never deduced from it.

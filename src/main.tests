@@ -182,6 +182,25 @@ test "readings at odd moments are aligned to the periods, whatever order they ar
   })
 }
 
+// Reports a meter as importing steadily, at each quarter of an hour from 10:00 to 11:00.
+fn report_steady_hour(meter: Str, per_period: Int) {
+  for count, clock in ["10:00", "10:15", "10:30", "10:45", "11:00"] {
+    expect report(meter, clock, count * per_period).starts_with("OK")
+  }
+}
+
+test "two silent meters share an estimate, until one of them returns" {
+  with_server(() => {
+    report_steady_hour("campus", 1000)
+    report_steady_hour("battery", 100)
+    request = "PERIODS hall {at("10:00")} {at("10:15")}"
+    expect ask(request) == ["OK 1", "{at("10:00")} net=unknown group=hall+lab combined=900:deduced"]
+
+    report_steady_hour("lab", 600)
+    expect ask(request) == ["OK 1", "{at("10:00")} net=300:deduced"]
+  })
+}
+
 test "nothing is answered without a login" {
   with_server(() => {
     first_line = each("", "LOGIN wrong\n", "LOGIN \n", "{token}\n")

@@ -1,4 +1,5 @@
 // The rows of the manager's reports. A row is a subject, and then words of the form `name=value`.
+import ./balance { Balance }
 import ./figures { Figure }
 import ./readings { MeterName, Registers, Time }
 import ./requests { Query }
@@ -11,7 +12,7 @@ const readings_per_page = 1_000
 pub fn run(state: State, site: Site, query: Query) -> List<Text> {
   match query {
     :readings(meter, from) => list_readings(state, site.meters[meter].name, from)
-    :periods(meter, window) => list_periods(Sheet(state, site, window), meter)
+    :periods(meter, window) => list_periods(site, Sheet(state, site, window), meter)
   }
 }
 
@@ -22,15 +23,27 @@ fn list_readings(state: State, meter: MeterName, from: Time) -> List<Text> {
   })
 }
 
-fn list_periods(sheet: Sheet, meter: MeterId) -> List<Text> {
+fn list_periods(site: Site, sheet: Sheet, meter: MeterId) -> List<Text> {
   List.filled_by(sheet.window.size, index => {
-    "{readings.format_time(sheet.window.boundary(index))} {describe_period(sheet, meter, index)}"
+    "{readings.format_time(sheet.window.boundary(index))} {describe_period(site, sheet, meter, index)}"
   })
 }
 
-fn describe_period(sheet: Sheet, meter: MeterId, index: Size) -> Text {
-  flow = sheet.flow(meter, index) else return "net=unknown"
+fn describe_period(site: Site, sheet: Sheet, meter: MeterId, index: Size) -> Text {
+  flow =
+    sheet.flow(meter, index) else return describe_silence(site, sheet.balance(site, index), meter)
   imported = Figure { watt_hours: flow.imported, source: flow.source }
   exported = Figure { watt_hours: flow.exported, source: flow.source }
   "net={flow.net()} import={imported} export={exported}"
+}
+
+// Relatives give only a net, and can't say how much was import and how much export.
+fn describe_silence(site: Site, balance: Balance, meter: MeterId) -> Text {
+  if balance.nets[meter] is some(net) { return "net={net}" }
+  group = balance.groups.first_where(each => each.meters.has(meter)) else return "net=unknown"
+  "net=unknown group={group_name(site, group.meters)} combined={group.net}"
+}
+
+fn group_name(site: Site, meters: [MeterId]) -> Text {
+  meters.map(id => site.meters[id].name).join("+")
 }

@@ -1,4 +1,5 @@
 // The figures of every meter in every period of a window.
+import ./balance { Balance }
 import ./figures { Flow }
 import ./site { MeterId, Site }
 import ./state { State }
@@ -18,3 +19,8 @@ pub fn Sheet.new(state: State, site: Site, window: Window) -> Sheet {
 }
 
 pub fn Sheet.flow(self, meter: MeterId, index: Size) -> Flow? { @tracks[meter].flow(index) }
+
+// Works out one period. Balances aren't kept, since a report needs only one at a time.
+pub fn Sheet.balance(self, site: Site, index: Size) -> Balance {
+  Balance(site, @tracks.map(track => track.flow(index)?.net()))
+}

@@ -1,0 +1,84 @@
+// One period across the whole tree. A feeder carries the sum of its branches, so a silent meter can
+// often be deduced from its relatives.
+import ./figures { Figure }
+import ./site { MeterId, Site }
+
+// Silent branches of one feeder, which nothing tells apart.
+pub data Group { meters: List<MeterId>, net: Figure }
+
+// A meter's net is none if neither its readings nor its relatives give it.
+pub type Balance { pub readonly nets: List<Figure?>, pub readonly groups: List<Group> }
+
+// `own` has what each meter's own readings say.
+pub fn Balance.new(site: Site, own: [Figure?]) -> Balance {
+  require own.size == site.meters.size
+  claim only_fills_in(own, result.nets)
+  claim every group in result.groups { group.meters.size >= 2 and group.net.source is :deduced }
+
+  // Work upward first, since a feeder's own branches say more about it than its siblings do.
+  var nets = copy own
+  for id, meter in reverse site.meters {
+    invariant only_fills_in(own, nets)
+
+    if meter.kind is :feeder
+        and nets[id] is none
+        and meter.branches.all(branch => nets[branch] is not none) {
+      nets[id] = deduced(known_total(nets, meter.branches))
+    }
+  }
+
+  var groups = List<Group>()
+  for id, meter in site.meters {
+    invariant only_fills_in(own, nets)
+
+    if meter.kind is not :feeder { continue }
+    supply = nets[id]?.watt_hours else continue
+    if solve_feeder(supply, meter.branches, edit nets) is some(group) { groups.push(group) }
+  }
+
+  Balance { nets, groups }
+}
+
+// A meter's own figure is never replaced, and any other figure is marked as deduced.
+spec fn only_fills_in(before: [Figure?], after: [Figure?]) -> Bool {
+  after.size == before.size and every id in 0..before.size {
+    after[id] == before[id] or (before[id] is none and after[id]?.source == :deduced)
+  }
+}
+
+// Gives what a feeder's other branches leave of its supply to its silent ones. A lone one gets it
+// as its own figure, and several are returned as a group.
+fn solve_feeder(supply: Int, branches: [MeterId], edit nets: List<Figure?>) -> Group? {
+  require branches.all(branch => branch < nets.size)
+  spec before = old nets
+  spec unknown = branches.filter(branch => before[branch] is none)
+  spec explained = branches.sum(branch => before[branch]?.watt_hours else 0)
+  claim only_fills_in(before, nets)
+
+  // A lone silent branch gets exactly what balances the feeder.
+  claim if unknown.size == 1 {
+    nets[unknown[0]] is some(net) and explained + net.watt_hours == supply
+  }
+
+  // Nothing else gets a figure of its own.
+  claim every id in 0..nets.size { nets[id] == before[id] or unknown == [id] }
+
+  // Two or more get one estimate between them, which balances the feeder.
+  claim (result is not none) == (unknown.size >= 2)
+  claim if result is some(group) {
+    group.meters == unknown
+      and explained + group.net.watt_hours == supply
+      and group.net.source is :deduced
+  }
+
+  silent = branches.filter(branch => nets[branch] is none)
+  rest = deduced(supply - known_total(nets, branches))
+  if silent.size == 1 { nets[silent[0]] = rest }
+  if silent.size >= 2 { Group { meters: silent, net: rest } } else { none }
+}
+
+fn known_total(nets: [Figure?], meters: [MeterId]) -> Int {
+  meters.sum(id => nets[id]?.watt_hours else 0)
+}
+
+fn deduced(watt_hours: Int) -> Figure { Figure { watt_hours, source: :deduced } }

@@ -20,3 +20,5 @@
 - A meter is silent in any period that its readings don't wholly cover, including the one that its latest reading falls in.
 - A silent feeder is deduced from its branches if they're all known, and otherwise from its parent and siblings. A figure that's deduced from above includes that feeder's losses.
 - Only a feeder balances. A building uses an unknown amount itself, so a silent meter behind one is never deduced from it.
+- When a meter returns after more than `silent_after_minutes`, its estimates are scaled down to its real total, or topped up evenly, for import and export separately. They then count as interpolated. A period that had no estimate starts from a steady share.
+- A shorter silence is filled at a steady rate, and so is one of more than 3,000 periods.

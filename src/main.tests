@@ -189,7 +189,7 @@ fn report_steady_hour(meter: Str, per_period: Int) {
   }
 }
 
-test "two silent meters share an estimate, until one of them returns" {
+test "two silent meters share an estimate, which is revised as they return" {
   with_server(() => {
     report_steady_hour("campus", 1000)
     report_steady_hour("battery", 100)
@@ -198,6 +198,11 @@ test "two silent meters share an estimate, until one of them returns" {
 
     report_steady_hour("lab", 600)
     expect ask(request) == ["OK 1", "{at("10:00")} net=300:deduced"]
+
+    _ = report("hall", "10:00", 5_000)
+    _ = report("hall", "10:15", 5_290)
+    expect ask(request)
+      == ["OK 1", "{at("10:00")} net=290:measured import=290:measured export=0:measured"]
   })
 }
 

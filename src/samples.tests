@@ -3,6 +3,7 @@ import codec
 import ./readings { MeterName, Reading, Registers, Time }
 import ./signature { SiteSecret }
 import ./site { Kind, MeterEntry, Site, SiteFile }
+import ./state { State }
 import ./window { Window }
 
 pub fn name_of(text: Str) -> MeterName { MeterName.of(text) else panic("{text} isn't a name") }
@@ -33,4 +34,22 @@ pub fn quarter_hours(start: Time, size: Size) -> Window { Window { start, period
 
 pub fn reading(minute: Int, imported: Int, exported: Int = 0) -> Reading {
   Reading { time: minute * 60, registers: Registers { imported, exported } }
+}
+
+pub fn record(edit state: State, meter: Str, minute: Int, imported: Int, exported: Int = 0) {
+  expect state.record(name_of(meter), reading(minute, imported, exported)) is :saved
+}
+
+// Gives a meter a reading at each quarter of an hour from 1970, so that it measures these nets.
+pub fn record_periods(edit state: State, meter: Str, nets: [Int]) {
+  for count in 0..=nets.size {
+    so_far = nets[..count]
+    record(
+      edit state,
+      meter,
+      count * 15,
+      so_far.sum(net => max(net, 0)),
+      so_far.sum(net => max(-net, 0)),
+    )
+  }
 }

@@ -1,26 +1,104 @@
 // The figures of every meter in every period of a window.
 import ./balance { Balance }
 import ./figures { Flow }
+import ./readings { Reading }
+import ./revision { Estimates }
 import ./site { MeterId, Site }
 import ./state { State }
 import ./track { Track }
 import ./window { Window }
 
-pub type Sheet { pub readonly window: Window, tracks: List<Track> }
+// A report reads the whole of each gap that it touches, so this bounds its size. Any longer silence
+// is filled at a steady rate.
+const max_gap_periods = 3_000
+
+// Two readings of a meter that was silent between them.
+data Gap { meter: MeterId, first: Reading, second: Reading }
+
+// The tracks may begin `margin` periods before the window, and go on after it.
+pub type Sheet { pub readonly window: Window, margin: Size, tracks: List<Track> }
 
 pub fn Sheet.new(state: State, site: Site, window: Window) -> Sheet {
-  tracks = site.meters.map(meter => {
-    var track = Track(window)
-    state.for_each_pair(meter.name, window, (first, second) => track.add(first, second))
-    track
-  })
+  wide = widen_to_gaps(state, site, window)
+  var tracks = List<Track>(), gaps = List<Gap>()
+  for id, meter in site.meters {
+    var track = Track(wide)
+    state.for_each_pair(meter.name, wide, (first, second) => {
+      if not is_gap(site, first, second) {
+        track.add(first, second)
+      } else if first.time < window.end() and window.start < second.time {
+        gaps.push(Gap { meter: id, first, second })
+      }
+    })
 
-  Sheet { window, tracks }
+    tracks.push(track)
+  }
+
+  // All the estimates are made before any gap is filled, so that none depends on another.
+  estimates = estimate_gaps(site, tracks, wide, gaps)
+  for gap in gaps {
+    tracks[gap.meter].add(gap.first, gap.second, estimates[gap.meter])
+  }
+
+  Sheet { window, margin: wide.index_of(window.start), tracks }
 }
 
-pub fn Sheet.flow(self, meter: MeterId, index: Size) -> Flow? { @tracks[meter].flow(index) }
+pub fn Sheet.flow(self, meter: MeterId, index: Size) -> Flow? {
+  @tracks[meter].flow(@margin + index)
+}
 
 // Works out one period. Balances aren't kept, since a report needs only one at a time.
 pub fn Sheet.balance(self, site: Site, index: Size) -> Balance {
-  Balance(site, @tracks.map(track => track.flow(index)?.net()))
+  balance_at(site, @tracks, @margin + index)
+}
+
+fn balance_at(site: Site, tracks: [Track], index: Size) -> Balance {
+  Balance(site, tracks.map(track => track.flow(index)?.net()))
+}
+
+fn is_gap(site: Site, first: Reading, second: Reading) -> Bool {
+  site.silent_after < second.time - first.time <= max_gap_periods * site.period
+}
+
+// Takes in the whole of any gap that crosses an end of the window. Otherwise a gap's figures would
+// depend on how much of it a report happened to cover.
+fn widen_to_gaps(state: State, site: Site, window: Window) -> Window {
+  var start = window.start, end = window.end()
+  for meter in site.meters {
+    for edge in [window.start, window.end()] {
+      state.for_each_pair(
+        meter.name,
+        Window { ..window, start: edge, size: 0 },
+        (first, second) => {
+          if is_gap(site, first, second) {
+            start = min(start, first.time)
+            end = max(end, second.time)
+          }
+        },
+      )
+    }
+  }
+
+  window.covering(start, end)
+}
+
+// Returns, for each meter, what its relatives say of the periods in its gaps.
+fn estimate_gaps(site: Site, tracks: [Track], window: Window, gaps: [Gap]) -> List<Estimates> {
+  var silent_meters = List.filled(window.size, List<MeterId>())
+  for gap in gaps {
+    for index in window.index_of(gap.first.time)..=window.index_of(gap.second.time - 1) {
+      silent_meters[index].push(gap.meter)
+    }
+  }
+
+  var estimates = List.filled(tracks.size, Estimates())
+  for index, meters in silent_meters {
+    if meters.is_empty() { continue }
+    nets = balance_at(site, tracks, index).nets
+    for meter in meters {
+      if nets[meter] is some(net) { estimates[meter][index] = net.watt_hours }
+    }
+  }
+
+  estimates
 }

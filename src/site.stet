@@ -17,6 +17,7 @@ pub data Meter { name: MeterName, kind: Kind, parent: MeterId?, branches: List<M
 // A meter always comes after its parent.
 pub type Site {
   pub readonly period: PeriodSeconds,
+  pub readonly silent_after: Int,  // A meter was silent if its readings are more seconds apart.
   pub readonly meters: List<Meter>,
   ids: Map<Text, MeterId>,
 }
@@ -24,7 +25,12 @@ pub type Site {
 pub type PeriodMinutes = Int where 1 <= it <= 60 and 60 % it == 0, "must divide an hour"
 
 pub data MeterEntry { name: MeterName, kind: Kind, parent: MeterName? = none }
-pub data SiteFile is Json { meters: List<MeterEntry>, period_minutes: PeriodMinutes = 15 }
+
+pub data SiteFile is Json {
+  meters: List<MeterEntry>,
+  period_minutes: PeriodMinutes = 15,
+  silent_after_minutes: u32 = 60,
+}
 
 pub type SiteError =
   | too_many_meters
@@ -68,7 +74,12 @@ pub fn Site.new(file: SiteFile) -> Site fails SiteError {
     fail :no_branches(bare.name)
   }
 
-  Site { period: file.period_minutes * 60, meters, ids }
+  Site {
+    period: file.period_minutes * 60,
+    silent_after: Int(file.silent_after_minutes) * 60,
+    meters,
+    ids,
+  }
 }
 
 pub fn Site.find(self, name: Str) -> MeterId? { @ids.get(name) }

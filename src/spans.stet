@@ -33,11 +33,11 @@ pub fn Span.seconds(self) -> Int { @end - @start }
 
 // Returns the share of `total` for the stretch `from..to` of `0..whole`. It rounds the two ends and
 // not the share, so the shares of adjoining stretches lose nothing between them.
-pub fn share(total: Energy, from: Int, to: Int, whole: Int) -> Energy {
+pub fn share(total: Energy, from: i128, to: i128, whole: i128) -> Energy {
   require 0 <= from <= to <= whole and whole > 0
   claim result == total * to / whole - total * from / whole
 
-  Int(i128(total) * to / whole - i128(total) * from / whole)
+  Int(total * to / whole - total * from / whole)
 }
 
 // Cuts the part of a span that's in the window into pieces, as if the power had been steady.

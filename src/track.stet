@@ -1,6 +1,7 @@
 // One meter's energy in each period of a window, from its own readings.
 import ./figures { Flow }
 import ./readings { Reading }
+import ./revision { Estimates }
 import ./spans { Piece }
 import ./window { Window }
 
@@ -21,8 +22,9 @@ spec fn Track.imported(self) -> Int { @cells.sum(cell => cell.imported) }
 
 spec fn Track.exported(self) -> Int { @cells.sum(cell => cell.exported) }
 
-// Adds the energy between two readings that follow each other.
-pub fn Track.add(edit self, first: Reading, second: Reading) {
+// Adds the energy between two readings that follow each other. It follows the estimates if there
+// are any, and is otherwise spread at a steady rate.
+pub fn Track.add(edit self, first: Reading, second: Reading, estimates: Estimates = Estimates()) {
   require first.time < second.time
   spec imported = second.registers.imported - first.registers.imported
   spec exported = second.registers.exported - first.registers.exported
@@ -41,7 +43,13 @@ pub fn Track.add(edit self, first: Reading, second: Reading) {
   }
 
   span = spans.between(first, second) else return
-  pieces = span.cut(@window)
+  steady = span.cut(@window)
+  pieces = if estimates.is_empty() {
+    steady
+  } else {
+    revision.revise(steady, estimates, @window.period)
+  }
+
   for at, piece in pieces {
     invariant @imported() == old @imported() + pieces[..at].sum(each => each.imported)
     invariant @exported() == old @exported() + pieces[..at].sum(each => each.exported)

@@ -17,3 +17,12 @@ pub fn Window.index_of(self, time: Time) -> Int {
 
   (time - @start).floor_div(@period)
 }
+
+// Returns the fewest periods that reach from one time to a later one.
+pub fn Window.covering(self, start: Time, end: Time) -> Window {
+  require start < end
+  claim result.start <= start and end <= result.end()
+
+  first = @index_of(start)
+  Window { start: @boundary(first), period: @period, size: @index_of(end - 1) + 1 - first }
+}

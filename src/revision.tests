@@ -1,0 +1,47 @@
+import ./samples { quarter_hours }
+import ./spans { Span }
+
+// Revises a span of whole periods, which has an estimate or none for each.
+fn revised(imported: Energy, exported: Energy, nets: [Int?]) -> List<(Int, Int)> {
+  var estimates = Estimates()
+  for index, net in nets {
+    if net is some(watt_hours) { estimates[index] = watt_hours }
+  }
+
+  pieces =
+    Span { start: 0, end: nets.size * 900, imported, exported }.cut(quarter_hours(0, nets.size))
+  revise(pieces, estimates, 900).map(piece => (piece.imported, piece.exported))
+}
+
+test "estimates that were right stay as they were" {
+  expect revised(70, 25, [10, -25, 60]) == [(10, 0), (0, 25), (60, 0)]
+}
+
+test "estimates that were too high are scaled down" {
+  expect revised(50, 0, [20, 80, -3]) == [(10, 0), (40, 0), (0, 0)]
+}
+
+test "energy that the estimates missed is spread evenly" {
+  expect revised(301, 30, [0, 1, 0]) == [(100, 10), (101, 10), (100, 10)]
+}
+
+test "a period with no estimate starts from a steady share" {
+  expect revised(90, 3, [none, none, none]) == [(30, 1), (30, 1), (30, 1)]
+  expect revised(90, 0, [50, none, 10]) == [(50, 0), (30, 0), (10, 0)]
+}
+
+test "a piece gets only its part of a period's estimate" {
+  pieces = Span { start: 600, end: 1800, imported: 130, exported: 0 }.cut(quarter_hours(0, 2))
+  expect revise(pieces, Map.of_pairs([(0, 90), (1, 100)]), 900).map(piece => piece.imported)
+    == [30, 100]
+}
+
+test "the largest estimates don't overflow" {
+  most = 999_999_999_999_999
+  shares = revised(
+    most,
+    most,
+    List.filled_by(3_000, at => some(most * if at % 9 == 0 { -1000 } else { 1000 })),
+  )
+  expect shares.sum(share => share.0) == most and shares.sum(share => share.1) == most
+}

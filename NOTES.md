@@ -22,3 +22,4 @@
 - Only a feeder balances. A building uses an unknown amount itself, so a silent meter behind one is never deduced from it.
 - When a meter returns after more than `silent_after_minutes`, its estimates are scaled down to its real total, or topped up evenly, for import and export separately. They then count as interpolated. A period that had no estimate starts from a steady share.
 - A shorter silence is filled at a steady rate, and so is one of more than 3,000 periods.
+- A total has the weakest label of its periods, even if there are readings at both ends of its range.

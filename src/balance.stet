@@ -1,6 +1,6 @@
 // One period across the whole tree. A feeder carries the sum of its branches, so a silent meter can
 // often be deduced from its relatives.
-import ./figures { Figure }
+import ./figures { Figure, is_no_better }
 import ./site { MeterId, Site }
 
 // Silent branches of one feeder, which nothing tells apart.
@@ -37,6 +37,36 @@ pub fn Balance.new(site: Site, own: [Figure?]) -> Balance {
   }
 
   Balance { nets, groups }
+}
+
+// Returns what a building consumed itself.
+pub fn Balance.used(self, site: Site, building: MeterId) -> Figure? {
+  remainder(@nets, building, site.meters[building].branches)
+}
+
+// Returns what entered a meter and didn't leave by its branches, or none if any of them is unknown.
+fn remainder(nets: [Figure?], meter: MeterId, branches: [MeterId]) -> Figure? {
+  require meter < nets.size and branches.all(branch => branch < nets.size)
+  spec members = [meter] + branches
+  claim (result is none) == members.any(id => nets[id] is none)
+  claim if result is some(rest) {
+    rest.watt_hours + branches.sum(id => nets[id]?.watt_hours else 0) == nets[meter]?.watt_hours
+      and every id in members {
+        nets[id] is some(net) and is_no_better(rest.source, net.source)
+      }
+  }
+
+  supply = try nets[meter]
+  var source = supply.source
+  for at, branch in branches {
+    invariant every id in [meter] + branches[..at] {
+      nets[id] is some(net) and is_no_better(source, net.source)
+    }
+
+    source = figures.weaker(source, (try nets[branch]).source)
+  }
+
+  Figure { watt_hours: supply.watt_hours - known_total(nets, branches), source }
 }
 
 // A meter's own figure is never replaced, and any other figure is marked as deduced.

@@ -19,3 +19,45 @@ pub data Flow { imported: Int, exported: Int, source: Source }
 pub fn Flow.net(self) -> Figure {
   Figure { watt_hours: @imported - @exported, source: @source }
 }
+
+spec fn doubt(source: Source) -> Int {
+  match source {
+    :measured => 0
+    :interpolated => 1
+    :deduced => 2
+  }
+}
+
+pub spec fn is_no_better(source: Source, than: Source) -> Bool { doubt(source) >= doubt(than) }
+
+// Returns the source of a figure that's worked out from two others.
+pub fn weaker(first: Source, second: Source) -> Source {
+  claim is_no_better(result, first) and is_no_better(result, second)
+  claim result == first or result == second
+
+  if Int(first) >= Int(second) { first } else { second }
+}
+
+// The sum of a figure over the periods in which it was known.
+pub type Total {
+  pub readonly watt_hours: i128,
+  pub readonly source: Source,
+  pub readonly periods: Size,
+}
+
+pub fn Total.new() -> Total { Total { watt_hours: 0, source: :measured, periods: 0 } }
+
+pub fn Total.add(edit self, figure: Figure) {
+  claim @watt_hours == old @watt_hours + figure.watt_hours and @periods == old @periods + 1
+  claim is_no_better(@source, old @source) and is_no_better(@source, figure.source)
+
+  @watt_hours += figure.watt_hours
+  @source = weaker(@source, figure.source)
+  @periods += 1
+}
+
+pub Total is Shown {
+  fn text(self) -> Text {
+    if @periods == 0 { "unknown" } else { "{@watt_hours}:{@source.name}" }
+  }
+}

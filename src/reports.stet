@@ -1,6 +1,7 @@
 // The rows of the manager's reports. A row is a subject, and then words of the form `name=value`.
 import ./balance { Balance }
-import ./figures { Figure }
+import ./buildings
+import ./figures { Figure, Total }
 import ./readings { MeterName, Registers, Time }
 import ./requests { Query }
 import ./sheet { Sheet }
@@ -13,6 +14,7 @@ pub fn run(state: State, site: Site, query: Query) -> List<Text> {
   match query {
     :readings(meter, from) => list_readings(state, site.meters[meter].name, from)
     :periods(meter, window) => list_periods(site, Sheet(state, site, window), meter)
+    :buildings(window) => list_buildings(site, Sheet(state, site, window))
   }
 }
 
@@ -46,4 +48,21 @@ fn describe_silence(site: Site, balance: Balance, meter: MeterId) -> Text {
 
 fn group_name(site: Site, meters: [MeterId]) -> Text {
   meters.map(id => site.meters[id].name).join("+")
+}
+
+fn list_buildings(site: Site, sheet: Sheet) -> List<Text> {
+  totals = buildings.add_up(site, sheet)
+  size = sheet.window.size
+  building_rows = totals.buildings.map(building => {
+    net = describe_total("net", building.net, size)
+    "{site.meters[building.meter].name} {net} {describe_total("use", building.used, size)}"
+  })
+
+  building_rows + totals.groups.map(
+    (meters, total) => "{group_name(site, meters)} {describe_total("combined", total, size)}"
+  )
+}
+
+fn describe_total(name: Str, total: Total, periods: Size) -> Text {
+  "{name}={total} {name}_periods={total.periods}/{periods}"
 }

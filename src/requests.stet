@@ -7,7 +7,10 @@ import ./window { Window }
 const max_periods = 40_000
 const max_meter_periods = 4_000_000
 
-pub type Query = readings(meter: MeterId, from: Time) | periods(meter: MeterId, window: Window)
+pub type Query =
+  | readings(meter: MeterId, from: Time)
+  | periods(meter: MeterId, window: Window)
+  | buildings(Window)
 
 pub type Refusal =
   | command   // The line isn't a command, or has the wrong number of words.
@@ -20,6 +23,7 @@ pub fn parse(site: Site, line: [u8]) -> Query fails Refusal {
   match (line.utf8() else fail :command).words().list() {
     ["READINGS", meter, from] => :readings(parse_meter(site, meter), parse_time(from))
     ["PERIODS", meter, from, to] => :periods(parse_meter(site, meter), parse_window(site, from, to))
+    ["BUILDINGS", from, to] => :buildings(parse_window(site, from, to))
     else => fail :command
   }
 }

@@ -9,7 +9,7 @@
 2. A lone silent meter gets exactly what balances its feeder. When it returns, its own readings replace that estimate.
 3. Two silent meters on one feeder get only a combined estimate, and neither gets a figure of its own.
 4. Every figure says whether it was measured, interpolated or deduced, and never claims to be better than what it was made from.
-5. A feeder is never called balanced because of an estimate that was made by assuming that it balances.
+5. A feeder is never called balanced while its own balance is standing in for a silent meter.
 6. A reading that was acknowledged is never lost or altered, and nobody but its meter can send one.
 7. A period's figures depend only on which readings there are: not on their order of arrival, on repeats, or on the range of the report.
 
@@ -23,3 +23,5 @@
 - When a meter returns after more than `silent_after_minutes`, its estimates are scaled down to its real total, or topped up evenly, for import and export separately. They then count as interpolated. A period that had no estimate starts from a steady share.
 - A shorter silence is filled at a steady rate, and so is one of more than 3,000 periods.
 - A total has the weakest label of its periods, even if there are readings at both ends of its range.
+- A loss during a meter's silence shows once the meter returns. Its total is then right, but it's spread over the whole silence.
+- The tolerance's percentage is of the feeder's net, or of its branches' nets added without their signs if that's more.

@@ -7,18 +7,23 @@ import ./site { MeterId, Site }
 pub data Group { meters: List<MeterId>, net: Figure }
 
 // A meter's net is none if neither its readings nor its relatives give it.
-pub type Balance { pub readonly nets: List<Figure?>, pub readonly groups: List<Group> }
+pub type Balance {
+  pub readonly nets: List<Figure?>,
+  pub readonly groups: List<Group>,
+  from_below: List<Figure?>,  // The nets that owe nothing to a meter's parent or siblings.
+}
 
 // `own` has what each meter's own readings say.
 pub fn Balance.new(site: Site, own: [Figure?]) -> Balance {
   require own.size == site.meters.size
   claim only_fills_in(own, result.nets)
+  claim only_fills_in(own, result.from_below) and is_from_below(site, own, result.from_below)
   claim every group in result.groups { group.meters.size >= 2 and group.net.source is :deduced }
 
   // Work upward first, since a feeder's own branches say more about it than its siblings do.
   var nets = copy own
   for id, meter in reverse site.meters {
-    invariant only_fills_in(own, nets)
+    invariant only_fills_in(own, nets) and is_from_below(site, own, nets)
 
     if meter.kind is :feeder
         and nets[id] is none
@@ -27,6 +32,7 @@ pub fn Balance.new(site: Site, own: [Figure?]) -> Balance {
     }
   }
 
+  from_below = nets
   var groups = List<Group>()
   for id, meter in site.meters {
     invariant only_fills_in(own, nets)
@@ -36,12 +42,25 @@ pub fn Balance.new(site: Site, own: [Figure?]) -> Balance {
     if solve_feeder(supply, meter.branches, edit nets) is some(group) { groups.push(group) }
   }
 
-  Balance { nets, groups }
+  Balance { nets, groups, from_below }
 }
 
 // Returns what a building consumed itself.
 pub fn Balance.used(self, site: Site, building: MeterId) -> Figure? {
   remainder(@nets, building, site.meters[building].branches)
+}
+
+// Returns what a feeder lost. That's none if the feeder's balance was used to deduce one of its
+// meters, since it would then come out as zero whatever had happened.
+pub fn Balance.loss(self, site: Site, feeder: MeterId) -> Figure? {
+  require feeder < site.meters.size and feeder < @from_below.size
+  claim if result is not none {
+    @from_below[feeder]?.source != :deduced
+      and site.meters[feeder].branches.all(id => @from_below[id] is not none)
+  }
+
+  if @from_below[feeder]?.source == :deduced { return none }
+  remainder(@from_below, feeder, site.meters[feeder].branches)
 }
 
 // Returns what entered a meter and didn't leave by its branches, or none if any of them is unknown.
@@ -73,6 +92,17 @@ fn remainder(nets: [Figure?], meter: MeterId, branches: [MeterId]) -> Figure? {
 spec fn only_fills_in(before: [Figure?], after: [Figure?]) -> Bool {
   after.size == before.size and every id in 0..before.size {
     after[id] == before[id] or (before[id] is none and after[id]?.source == :deduced)
+  }
+}
+
+spec fn is_known(nets: [Figure?], id: Int) -> Bool { 0 <= id < nets.size and nets[id] is not none }
+
+// The only silent meters that have a figure are feeders whose branches all have one.
+spec fn is_from_below(site: Site, own: [Figure?], nets: [Figure?]) -> Bool {
+  every id, meter in site.meters {
+    if not is_known(own, id) and is_known(nets, id) {
+      meter.kind is :feeder and meter.branches.all(branch => is_known(nets, branch))
+    }
   }
 }
 

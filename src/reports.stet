@@ -2,6 +2,7 @@
 import ./balance { Balance }
 import ./buildings
 import ./figures { Figure, Total }
+import ./losses
 import ./readings { MeterName, Registers, Time }
 import ./requests { Query }
 import ./sheet { Sheet }
@@ -15,6 +16,8 @@ pub fn run(state: State, site: Site, query: Query) -> List<Text> {
     :readings(meter, from) => list_readings(state, site.meters[meter].name, from)
     :periods(meter, window) => list_periods(site, Sheet(state, site, window), meter)
     :buildings(window) => list_buildings(site, Sheet(state, site, window))
+    :losses(window) => list_losses(site, Sheet(state, site, window))
+    :balance(feeder, window) => list_checks(site, Sheet(state, site, window), feeder)
   }
 }
 
@@ -25,10 +28,14 @@ fn list_readings(state: State, meter: MeterName, from: Time) -> List<Text> {
   })
 }
 
-fn list_periods(site: Site, sheet: Sheet, meter: MeterId) -> List<Text> {
+fn row_per_period(sheet: Sheet, describe: fn(Size) -> Text) -> List<Text> {
   List.filled_by(sheet.window.size, index => {
-    "{readings.format_time(sheet.window.boundary(index))} {describe_period(site, sheet, meter, index)}"
+    "{readings.format_time(sheet.window.boundary(index))} {describe(index)}"
   })
+}
+
+fn list_periods(site: Site, sheet: Sheet, meter: MeterId) -> List<Text> {
+  row_per_period(sheet, index => describe_period(site, sheet, meter, index))
 }
 
 fn describe_period(site: Site, sheet: Sheet, meter: MeterId, index: Size) -> Text {
@@ -61,6 +68,22 @@ fn list_buildings(site: Site, sheet: Sheet) -> List<Text> {
   building_rows + totals.groups.map(
     (meters, total) => "{group_name(site, meters)} {describe_total("combined", total, size)}"
   )
+}
+
+fn list_losses(site: Site, sheet: Sheet) -> List<Text> {
+  losses.audit_all(site, sheet).map(audit => {
+    loss = describe_total("loss", audit.loss, sheet.window.size)
+    verdict = audit.verdict().name
+    "{site.meters[audit.feeder].name} verdict={verdict} {loss} off_periods={audit.off_periods}"
+  })
+}
+
+fn list_checks(site: Site, sheet: Sheet, feeder: MeterId) -> List<Text> {
+  row_per_period(sheet, index => {
+    check = losses.check(site, sheet.balance(site, index), feeder)
+      else return "verdict=unchecked loss=unknown"
+    "verdict={check.verdict().name} loss={check.loss}"
+  })
 }
 
 fn describe_total(name: Str, total: Total, periods: Size) -> Text {

@@ -34,3 +34,57 @@ test "a building with no figures isn't said to have used nothing" {
   expect run(State(), site_of("hall:building"), :buildings(quarter_hours(0, 4)))
     == ["hall net=unknown net_periods=0/4 use=unknown use_periods=0/4"]
 }
+
+const two_feeders = "main:feeder hall:building:main east:feeder:main lab:building:east"
+
+fn losses_of(state: State) -> List<Text> {
+  run(state, site_of(two_feeders), :losses(quarter_hours(0, 2)))
+}
+
+test "a loss is found on the branch where it happens" {
+  state = state_of([
+    ("main", [9000, 9000]),
+    ("hall", [4000, 4000]),
+    ("east", [5000, 4990]),
+    ("lab", [5000, 4000]),
+  ])
+  expect losses_of(state) == [
+    "main verdict=balanced loss=10:measured loss_periods=2/2 off_periods=0",
+    "east verdict=losing loss=990:measured loss_periods=2/2 off_periods=1",
+  ]
+  expect run(state, site_of(two_feeders), :balance(2, quarter_hours(0, 3))) == [
+    "1970-01-01T00:00:00Z verdict=balanced loss=0:measured",
+    "1970-01-01T00:15:00Z verdict=losing loss=990:measured",
+    "1970-01-01T00:30:00Z verdict=unchecked loss=unknown",
+  ]
+}
+
+test "a feeder may be off by 2% of what it carries, and 50 Wh a period" {
+  (first, second, verdict) = each(
+    (4850, 4850, "balanced"),
+    (4850, 4849, "losing"),
+    (5153, 5153, "balanced"),
+    (5153, 5154, "gaining"),
+    (4000, 6000, "uneven"),
+  )
+  state = state_of([("east", [5000, 5000]), ("lab", [first, second])])
+  expect losses_of(state)[1].starts_with("east verdict={verdict} ")
+}
+
+test "a feeder that was used to deduce a meter is unchecked, until the meter returns" {
+  var state = state_of([("main", [9000, 9000]), ("east", [5000, 5000]), ("lab", [5000, 5000])])
+  expect losses_of(state)[0] == "main verdict=unchecked loss=unknown loss_periods=0/2 off_periods=0"
+
+  record(edit state, "hall", 0, 0)
+  record(edit state, "hall", 30, 6000)
+  expect losses_of(state)[0]
+    == "main verdict=losing loss=2000:interpolated loss_periods=2/2 off_periods=2"
+}
+
+test "the loss of a silent feeder shows on its parent" {
+  state = state_of([("main", [9000, 9000]), ("hall", [4000, 4000]), ("lab", [5000, 4000])])
+  expect losses_of(state) == [
+    "main verdict=losing loss=1000:deduced loss_periods=2/2 off_periods=1",
+    "east verdict=unchecked loss=unknown loss_periods=0/2 off_periods=0",
+  ]
+}

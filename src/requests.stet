@@ -11,25 +11,37 @@ pub type Query =
   | readings(meter: MeterId, from: Time)
   | periods(meter: MeterId, window: Window)
   | buildings(Window)
+  | losses(Window)
+  | balance(feeder: MeterId, window: Window)
 
 pub type Refusal =
-  | command   // The line isn't a command, or has the wrong number of words.
-  | unknown   // The site has no such meter.
-  | time      // A time isn't a whole second in RFC 3339 form.
-  | range     // A range is empty, or doesn't begin and end where periods do.
-  | too_long  // A range has too many periods.
+  | command     // The line isn't a command, or has the wrong number of words.
+  | unknown     // The site has no such meter.
+  | not_feeder  // Only a feeder has a balance.
+  | time        // A time isn't a whole second in RFC 3339 form.
+  | range       // A range is empty, or doesn't begin and end where periods do.
+  | too_long    // A range has too many periods.
 
 pub fn parse(site: Site, line: [u8]) -> Query fails Refusal {
   match (line.utf8() else fail :command).words().list() {
     ["READINGS", meter, from] => :readings(parse_meter(site, meter), parse_time(from))
     ["PERIODS", meter, from, to] => :periods(parse_meter(site, meter), parse_window(site, from, to))
     ["BUILDINGS", from, to] => :buildings(parse_window(site, from, to))
+    ["LOSSES", from, to] => :losses(parse_window(site, from, to))
+    ["BALANCE", feeder, from, to] =>
+      :balance(parse_feeder(site, feeder), parse_window(site, from, to))
     else => fail :command
   }
 }
 
 fn parse_meter(site: Site, name: Str) -> MeterId fails Refusal {
   site.find(name) else fail :unknown
+}
+
+fn parse_feeder(site: Site, name: Str) -> MeterId fails Refusal {
+  meter = parse_meter(site, name)
+  if site.meters[meter].kind is not :feeder { fail :not_feeder }
+  meter
 }
 
 fn parse_time(text: Str) -> Time fails Refusal { readings.parse_time(text) else fail :time }

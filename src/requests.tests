@@ -21,3 +21,10 @@ test "a range is limited by its length, and by the size of the site" {
   expect periods(site, 0, longest * 900) == :periods(0, quarter_hours(0, longest))
   expect periods(site, 0, (longest + 1) * 900) fails :too_long
 }
+
+test "only a feeder has a balance" {
+  expect parse(
+    buildings(1),
+    "BALANCE b0 1970-01-01T00:00:00Z 1970-01-01T01:00:00Z",
+  ) fails :not_feeder
+}

@@ -14,10 +14,21 @@ pub type MeterId = Size
 
 pub data Meter { name: MeterName, kind: Kind, parent: MeterId?, branches: List<MeterId> = [] }
 
+pub type Percent = Int where 0 <= it <= 100
+
+// How far a feeder may be from the sum of its branches in one period, for cables and meters that
+// aren't perfect.
+pub data Tolerance { percent: Percent = 2, watt_hours: u32 = 50 }
+
+pub fn Tolerance.allowed(self, carried: Int) -> Int {
+  Int(i128(carried) * @percent / 100) + @watt_hours
+}
+
 // A meter always comes after its parent.
 pub type Site {
   pub readonly period: PeriodSeconds,
   pub readonly silent_after: Int,  // A meter was silent if its readings are more seconds apart.
+  pub readonly tolerance: Tolerance,
   pub readonly meters: List<Meter>,
   ids: Map<Text, MeterId>,
 }
@@ -30,6 +41,7 @@ pub data SiteFile is Json {
   meters: List<MeterEntry>,
   period_minutes: PeriodMinutes = 15,
   silent_after_minutes: u32 = 60,
+  tolerance: Tolerance = Tolerance {},
 }
 
 pub type SiteError =
@@ -77,6 +89,7 @@ pub fn Site.new(file: SiteFile) -> Site fails SiteError {
   Site {
     period: file.period_minutes * 60,
     silent_after: Int(file.silent_after_minutes) * 60,
+    tolerance: file.tolerance,
     meters,
     ids,
   }

@@ -1,0 +1,72 @@
+// Whether each feeder adds up to its branches.
+import ./balance { Balance }
+import ./figures { Figure, Total }
+import ./sheet { Sheet }
+import ./site { MeterId, Site }
+
+// One feeder in one period. `loss` is negative if its branches got more than it supplied.
+pub data Check { loss: Figure, allowed: Int }
+
+pub type Verdict =
+  | balanced
+  | losing     // More went in than came out.
+  | gaining    // More came out than went in.
+  | uneven     // The total adds up, but only because errors in the periods cancel.
+  | unchecked  // No period could be checked.
+
+// One feeder's checks over a window. `mismatch` adds up the losses without their signs.
+pub data Audit {
+  feeder: MeterId,
+  loss: Total = Total(),
+  mismatch: i128 = 0,
+  allowed: i128 = 0,
+  off_periods: Size = 0,
+}
+
+// Returns none if the feeder can't be checked in this period.
+pub fn check(site: Site, balance: Balance, feeder: MeterId) -> Check? {
+  loss = try balance.loss(site, feeder)
+
+  // A feeder's net can be near zero while a roof supplies a building through it, and the meters'
+  // errors go by what they carry.
+  carried =
+    max(size_of(balance, feeder), site.meters[feeder].branches.sum(id => size_of(balance, id)))
+  Check { loss, allowed: site.tolerance.allowed(carried) }
+}
+
+fn size_of(balance: Balance, meter: MeterId) -> Int {
+  net = balance.nets[meter] else panic("a feeder is checked only if all its meters are known")
+  net.watt_hours.abs()
+}
+
+pub fn Check.is_off(self) -> Bool { @loss.watt_hours.abs() > @allowed }
+
+pub fn Check.verdict(self) -> Verdict {
+  if not @is_off() { :balanced } else if @loss.watt_hours > 0 { :losing } else { :gaining }
+}
+
+pub fn audit_all(site: Site, sheet: Sheet) -> List<Audit> {
+  var audits = site.all_of_kind(:feeder).map(feeder => Audit { feeder })
+  for index in 0..sheet.window.size {
+    balance = sheet.balance(site, index)
+    for edit audit in audits {
+      if check(site, balance, audit.feeder) is some(found) { audit.add(found) }
+    }
+  }
+
+  audits
+}
+
+fn Audit.add(edit self, found: Check) {
+  @loss.add(found.loss)
+  @mismatch += found.loss.watt_hours.abs()
+  @allowed += found.allowed
+  if found.is_off() { @off_periods += 1 }
+}
+
+pub fn Audit.verdict(self) -> Verdict {
+  if @loss.periods == 0 { return :unchecked }
+  if @loss.watt_hours > @allowed { return :losing }
+  if @loss.watt_hours < -@allowed { return :gaining }
+  if @mismatch > @allowed { :uneven } else { :balanced }
+}

@@ -206,6 +206,37 @@ test "two silent meters share an estimate, which is revised as they return" {
   })
 }
 
+test "the manager sees totals, losses and wiring for a campus with two meters reversed" {
+  with_server(() => {
+    for (meter, imported, exported) in [
+      ("campus", 9000, 0),
+      ("hall", 0, 4000),
+      ("lab", 3000, 0),
+      ("lab-roof", 0, 500),
+      ("battery", 0, 2000),
+    ] {
+      _ = report(meter, "10:00", 0, 0)
+      _ = report(meter, "10:15", imported, exported)
+    }
+
+    range = "{at("10:00")} {at("10:15")}"
+    expect ask("BUILDINGS {range}") == [
+      "OK 2",
+      "hall net=-4000:measured net_periods=1/1 use=-4000:measured use_periods=1/1",
+      "lab net=3000:measured net_periods=1/1 use=3500:measured use_periods=1/1",
+    ]
+    expect ask("LOSSES {range}")
+      == ["OK 1", "campus verdict=losing loss=12000:measured loss_periods=1/1 off_periods=1"]
+    expect ask("BALANCE campus {range}")
+      == ["OK 1", "{at("10:00")} verdict=losing loss=12000:measured"]
+    expect ask("BACKWARD {range}") == [
+      "OK 2",
+      "hall evidence=direction net=-4000:measured",
+      "battery evidence=balance mismatch=4000:measured if_reversed=0:measured",
+    ]
+  })
+}
+
 test "nothing is answered without a login" {
   with_server(() => {
     first_line = each("", "LOGIN wrong\n", "LOGIN \n", "{token}\n")

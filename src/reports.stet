@@ -8,6 +8,7 @@ import ./requests { Query }
 import ./sheet { Sheet }
 import ./site { MeterId, Site }
 import ./state { State }
+import ./wiring
 
 const readings_per_page = 1_000
 
@@ -16,6 +17,7 @@ pub fn run(state: State, site: Site, query: Query) -> List<Text> {
     :readings(meter, from) => list_readings(state, site.meters[meter].name, from)
     :periods(meter, window) => list_periods(site, Sheet(state, site, window), meter)
     :buildings(window) => list_buildings(site, Sheet(state, site, window))
+    :backward(window) => list_suspects(site, Sheet(state, site, window))
     :losses(window) => list_losses(site, Sheet(state, site, window))
     :balance(feeder, window) => list_checks(site, Sheet(state, site, window), feeder)
   }
@@ -83,6 +85,17 @@ fn list_checks(site: Site, sheet: Sheet, feeder: MeterId) -> List<Text> {
     check = losses.check(site, sheet.balance(site, index), feeder)
       else return "verdict=unchecked loss=unknown"
     "verdict={check.verdict().name} loss={check.loss}"
+  })
+}
+
+fn list_suspects(site: Site, sheet: Sheet) -> List<Text> {
+  wiring.find_suspects(site, sheet).map(suspect => {
+    evidence = match suspect.evidence {
+      :direction(net) => "direction net={net}"
+      :balance(trial) => "balance mismatch={trial.as_wired} if_reversed={trial.if_reversed}"
+    }
+
+    "{site.meters[suspect.meter].name} evidence={evidence}"
   })
 }
 

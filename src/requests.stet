@@ -11,6 +11,7 @@ pub type Query =
   | readings(meter: MeterId, from: Time)
   | periods(meter: MeterId, window: Window)
   | buildings(Window)
+  | backward(Window)
   | losses(Window)
   | balance(feeder: MeterId, window: Window)
 
@@ -27,6 +28,7 @@ pub fn parse(site: Site, line: [u8]) -> Query fails Refusal {
     ["READINGS", meter, from] => :readings(parse_meter(site, meter), parse_time(from))
     ["PERIODS", meter, from, to] => :periods(parse_meter(site, meter), parse_window(site, from, to))
     ["BUILDINGS", from, to] => :buildings(parse_window(site, from, to))
+    ["BACKWARD", from, to] => :backward(parse_window(site, from, to))
     ["LOSSES", from, to] => :losses(parse_window(site, from, to))
     ["BALANCE", feeder, from, to] =>
       :balance(parse_feeder(site, feeder), parse_window(site, from, to))

@@ -1,6 +1,6 @@
 // The figures of every meter in every period of a window.
 import ./balance { Balance }
-import ./figures { Flow }
+import ./figures { Figure, Flow, Total }
 import ./readings { Reading }
 import ./revision { Estimates }
 import ./site { MeterId, Site }
@@ -47,13 +47,24 @@ pub fn Sheet.flow(self, meter: MeterId, index: Size) -> Flow? {
   @tracks[meter].flow(@margin + index)
 }
 
-// Works out one period. Balances aren't kept, since a report needs only one at a time.
-pub fn Sheet.balance(self, site: Site, index: Size) -> Balance {
-  balance_at(site, @tracks, @margin + index)
+// Returns each meter's net in one period, from its own readings.
+pub fn Sheet.own_nets(self, index: Size) -> List<Figure?> { nets_at(@tracks, @margin + index) }
+
+// Adds up a meter's net over the periods in which it wasn't silent.
+pub fn Sheet.own_total(self, meter: MeterId) -> Total {
+  var total = Total()
+  for index in 0..@window.size {
+    if @flow(meter, index) is some(flow) { total.add(flow.net()) }
+  }
+
+  total
 }
 
-fn balance_at(site: Site, tracks: [Track], index: Size) -> Balance {
-  Balance(site, tracks.map(track => track.flow(index)?.net()))
+// Works out one period. Balances aren't kept, since a report needs only one at a time.
+pub fn Sheet.balance(self, site: Site, index: Size) -> Balance { Balance(site, @own_nets(index)) }
+
+fn nets_at(tracks: [Track], index: Size) -> List<Figure?> {
+  tracks.map(track => track.flow(index)?.net())
 }
 
 fn is_gap(site: Site, first: Reading, second: Reading) -> Bool {
@@ -94,7 +105,7 @@ fn estimate_gaps(site: Site, tracks: [Track], window: Window, gaps: [Gap]) -> Li
   var estimates = List.filled(tracks.size, Estimates())
   for index, meters in silent_meters {
     if meters.is_empty() { continue }
-    nets = balance_at(site, tracks, index).nets
+    nets = Balance(site, nets_at(tracks, index)).nets
     for meter in meters {
       if nets[meter] is some(net) { estimates[meter][index] = net.watt_hours }
     }

@@ -97,6 +97,8 @@ pub fn Site.new(file: SiteFile) -> Site fails SiteError {
 
 pub fn Site.find(self, name: Str) -> MeterId? { @ids.get(name) }
 
+pub fn Site.all_ids(self) -> List<MeterId> { List.filled_by(@meters.size, id => MeterId(id)) }
+
 pub fn Site.all_of_kind(self, kind: Kind) -> List<MeterId> {
-  List.filled_by(@meters.size, id => MeterId(id)).filter(id => @meters[id].kind == kind)
+  @all_ids().filter(id => @meters[id].kind == kind)
 }

@@ -1,0 +1,120 @@
+// Finds meters that seem to be wired backward, so that their import and export are swapped.
+import ./balance { Balance }
+import ./figures { Figure, Total }
+import ./losses { Check }
+import ./sheet { Sheet }
+import ./site { MeterId, Site }
+
+pub type Evidence =
+  | direction(net: Total)  // Energy went a way that it can't, as into a solar roof.
+  | balance(Trial)         // Its feeders would add up if it were reversed.
+
+pub data Suspect { meter: MeterId, evidence: Evidence }
+
+// The mismatch of the feeders that a meter is part of, as it is and with that meter reversed.
+pub data Trial { as_wired: Total = Total(), if_reversed: Total = Total(), allowed: i128 = 0 }
+
+type Direction = draws | supplies | either
+
+pub fn find_suspects(site: Site, sheet: Sheet) -> List<Suspect> {
+  directions = possible_directions(site)
+  var suspects = List<Suspect>()
+  for meter, direction in directions {
+    net = sheet.own_total(meter)
+    if is_wrong_way(site, direction, net) {
+      suspects.push(Suspect { meter, evidence: :direction(net) })
+    }
+  }
+
+  // Those are put right first, or their mismatch would be blamed on an innocent neighbor.
+  trials = try_reversing_each(site, sheet, suspects.map(suspect => suspect.meter))
+  candidates = site.all_ids().filter(id => directions[id] is :either and trials[id].is_convincing())
+  for meter in candidates {
+    has_better_rival = candidates.any(rival => {
+      share_a_feeder(site, meter, rival) and trials[rival].gain() > trials[meter].gain()
+    })
+
+    if not has_better_rival {
+      suspects.push(Suspect { meter, evidence: :balance(trials[meter]) })
+    }
+  }
+
+  suspects.sorted_by(suspect => suspect.meter)
+}
+
+// Returns the way that energy can flow through each meter, given what's behind it.
+fn possible_directions(site: Site) -> List<Direction> {
+  var directions = List.filled(site.meters.size, Direction.either)
+  for id, meter in reverse site.meters {
+    all_draw = meter.branches.all(branch => directions[branch] is :draws)
+    all_supply = meter.branches.all(branch => directions[branch] is :supplies)
+    directions[id] = match meter.kind {
+      :solar => :supplies
+      :battery => :either
+      :building => if all_draw { :draws } else { :either }
+      :feeder => if all_draw { :draws } else if all_supply { :supplies } else { :either }
+    }
+  }
+
+  directions
+}
+
+// A little is let through, since an inverter draws some power at night.
+fn is_wrong_way(site: Site, direction: Direction, net: Total) -> Bool {
+  slack = i128(site.tolerance.watt_hours) * net.periods
+  match direction {
+    :draws => net.watt_hours < -slack
+    :supplies => net.watt_hours > slack
+    :either => false
+  }
+}
+
+fn try_reversing_each(site: Site, sheet: Sheet, already_reversed: [MeterId]) -> List<Trial> {
+  feeders = site.all_of_kind(:feeder)
+  var trials = List.filled(site.meters.size, Trial {})
+  for index in 0..sheet.window.size {
+    var own = sheet.own_nets(index)
+    for meter in already_reversed {
+      if edit own[meter] is some(net) { net.watt_hours = -net.watt_hours }
+    }
+
+    // Reversing a meter moves the loss by twice its net.
+    period = Balance(site, own)
+    for feeder in feeders {
+      check = losses.check(site, period, feeder) else continue
+      if own[feeder] is some(net) { trials[feeder].add(check, -2 * net.watt_hours) }
+      for branch in site.meters[feeder].branches {
+        if own[branch] is some(net) { trials[branch].add(check, 2 * net.watt_hours) }
+      }
+    }
+  }
+
+  trials
+}
+
+fn Trial.add(edit self, check: Check, change: Int) {
+  Figure { watt_hours, source } = check.loss
+  @as_wired.add(Figure { watt_hours: watt_hours.abs(), source })
+  @if_reversed.add(Figure { watt_hours: (watt_hours + change).abs(), source })
+  @allowed += check.allowed
+}
+
+fn Trial.gain(self) -> i128 { @as_wired.watt_hours - @if_reversed.watt_hours }
+
+// Reversing has to remove half of the mismatch, and three quarters of the part that's over the
+// tolerance. A meter that only nudges a feeder back inside the tolerance explains nothing.
+fn Trial.is_convincing(self) -> Bool {
+  excess = @as_wired.watt_hours - @allowed
+  excess > 0 and 2 * @gain() >= @as_wired.watt_hours and 4 * @gain() >= 3 * excess
+}
+
+fn share_a_feeder(site: Site, first: MeterId, second: MeterId) -> Bool {
+  feeders_of(site, first).any(feeder => feeders_of(site, second).has(feeder))
+}
+
+// Returns the feeders whose balance a meter is part of.
+fn feeders_of(site: Site, meter: MeterId) -> List<MeterId> {
+  [some(meter), site.meters[meter].parent]
+    .filter_map(id => id)
+    .filter(id => site.meters[id].kind is :feeder)
+}

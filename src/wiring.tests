@@ -1,0 +1,66 @@
+import ./samples { quarter_hours, record_periods, site_of }
+import ./state { State }
+
+const campus = """
+  main:feeder hall:building:main cell:battery:main east:feeder:main
+  lab:building:east roof:solar:lab gym:building:east field:solar:main
+  """
+
+// What really flowed in three periods. The main feeder loses about 1%.
+const true_nets: List<(Str, List<Int>)> = [
+  ("main", [20_200, 6_100, 18_200]),
+  ("hall", [5_000, 6_000, 7_000]),
+  ("cell", [2_000, 3_000, -4_000]),
+  ("east", [13_000, 3_000, 15_000]),
+  ("lab", [7_000, -2_000, 8_000]),
+  ("roof", [5, -9_000, -100]),
+  ("gym", [6_000, 5_000, 7_000]),
+  ("field", [5, -6_000, 0]),
+]
+
+fn suspects_in(description: Str, meters: [(Str, List<Int>)], reversed: [Str] = []) -> List<Text> {
+  var state = State()
+  for (meter, nets) in meters {
+    record_periods(edit state, meter, nets.map(net => if reversed.has(meter) { -net } else { net }))
+  }
+
+  site = site_of(description)
+  find_suspects(site, Sheet(state, site, quarter_hours(0, 3)))
+    .map(suspect => "{site.meters[suspect.meter].name}")
+}
+
+test "a campus that's wired properly has no suspects" {
+  expect suspects_in(campus, true_nets).is_empty()
+}
+
+test "any one reversed meter is named, and no other" {
+  (meter, _) = true_nets[each(0..true_nets.size)]
+  expect suspects_in(campus, true_nets, [meter]) == [meter]
+}
+
+test "a reversed building doesn't hide a reversed battery beside it" {
+  expect suspects_in(campus, true_nets, ["hall", "cell"]) == ["hall", "cell"]
+}
+
+test "a real loss isn't blamed on wiring" {
+  loss = each(300, 3_000, 8_000)
+  meters = true_nets.map(
+    ((meter, nets)) => (meter, nets.map(net => if meter == "main" { net + loss } else { net }))
+  )
+  expect suspects_in(campus, meters).is_empty()
+}
+
+test "an inverter that draws a little at night isn't a suspect" {
+  expect suspects_in("roof:solar", [("roof", [50, 50, 50])]).is_empty()
+  expect suspects_in("roof:solar", [("roof", [50, 50, 51])]) == ["roof"]
+}
+
+test "a silent meter isn't a suspect, however odd its estimate" {
+  site = "main:feeder hall:building:main lab:building:main"
+  expect suspects_in(site, [("main", [900, 900, 900]), ("hall", [5_000, 5_000, 5_000])]).is_empty()
+}
+
+test "if nothing tells two meters apart, both are named" {
+  meters: List<(Str, List<Int>)> = [("main", [900, -700, 0]), ("cell", [900, -700, 0])]
+  expect suspects_in("main:feeder cell:battery:main", meters, ["cell"]) == ["main", "cell"]
+}

@@ -10,7 +10,7 @@
 3. Two silent meters on one feeder get only a combined estimate, and neither gets a figure of its own.
 4. Every figure says whether it was measured, interpolated or deduced, and never claims to be better than what it was made from.
 5. A feeder is never called balanced while its own balance is standing in for a silent meter.
-6. A reading that was acknowledged is never lost or altered, and nobody but its meter can send one.
+6. A reading that was acknowledged is never lost or altered, though the manager may void it, and nobody but its meter can send one.
 7. A period's figures depend only on which readings there are: not on their order of arrival, on repeats, or on the range of the report.
 
 ## Other rules

@@ -14,7 +14,7 @@ const max_clock_lead = 5m
 
 data Arrival { sender: net.Peer, bytes: List<u8> }
 
-type Outcome = saved | conflict | unknown | future | down
+type Outcome = saved | conflict | voided | unknown | future | down
 
 // Gives each datagram a task of its own, so that many share one write to the disk. Returns when
 // it's canceled, or the socket fails.
@@ -68,5 +68,6 @@ fn save(site: Site, sent: Datagram) -> Outcome {
   match admission {
     :saved => :saved
     :conflict => :conflict
+    :voided => :voided
   }
 }

@@ -237,6 +237,39 @@ test "the manager sees totals, losses and wiring for a campus with two meters re
   })
 }
 
+test "a glitch can be voided, and stays void" {
+  with_server(() => {
+    for (clock, imported) in [("10:00", 70_000), ("10:15", 0), ("10:30", 70_200)] {
+      _ = report("hall", clock, imported)
+    }
+
+    request = "BUILDINGS {at("10:00")} {at("10:30")}"
+    expect ask(request)[1].starts_with("hall net=70200:measured net_periods=1/2 ")
+    expect ask("VOID hall {at("10:14")}") == ["ERR missing"]
+    for _ in 0..2 { expect ask("VOID hall {at("10:15")}") == ["OK 0"] }
+
+    power_loss()
+    start([])
+    expect report("hall", "10:15", 0) == "ERR voided hall {at("10:15")}"
+    expect ask(request)[1].starts_with("hall net=200:interpolated net_periods=2/2 ")
+  })
+}
+
+test "a repeat that races with a void doesn't bring the reading back" {
+  with_server(() => {
+    _ = report("hall", "10:00", 500)
+    expect write_bytes("voider", "LOGIN {token}\n", 5s).bytes() == "OK 0\n"
+    (voided, _) = simulate(
+      only: [],
+      () => tasks.all(
+        () => write_bytes("voider", "VOID hall {at("10:00")}\n", 5s).bytes(),
+        () => report("hall", "10:00", 500),
+      ),
+    )
+    expect voided == "OK 0\n" and ask("READINGS hall {at("10:00")}") == ["OK 0"]
+  })
+}
+
 test "nothing is answered without a login" {
   with_server(() => {
     first_line = each("", "LOGIN wrong\n", "LOGIN \n", "{token}\n")

@@ -4,9 +4,10 @@ import net
 import server/auth_throttle
 import server/config
 import server/listener
+import server/rules
 import server/store
 import ./reports
-import ./requests { Query, Refusal }
+import ./requests { Refusal, Request }
 import ./site { Site }
 import ./state { database }
 
@@ -55,6 +56,14 @@ fn is_login(socket: net.Conn, line: [u8], tokens: config.Tokens) -> Bool {
   auth_throttle.verify_token_text(socket, token, tokens) is :valid(_)
 }
 
-fn answer(site: Site, query: Query) -> List<Text> {
-  store.read_state(database.state(), state => reports.run(state, site, query))
+fn answer(site: Site, request: Request) -> List<Text> {
+  match request {
+    :query(query) => store.read_state(database.state(), state => reports.run(state, site, query))
+    :void(meter, time) => {
+      name = site.meters[meter].name
+      is_void = database.change(rules.no_caller(), (state, _) => state.void(name, time))
+      if not is_void { fail Refusal.missing }
+      []
+    }
+  }
 }

@@ -7,6 +7,8 @@ import ./window { Window }
 const max_periods = 40_000
 const max_meter_periods = 4_000_000
 
+pub type Request = query(Query) | void(meter: MeterId, time: Time)
+
 pub type Query =
   | readings(meter: MeterId, from: Time)
   | periods(meter: MeterId, window: Window)
@@ -18,13 +20,22 @@ pub type Query =
 pub type Refusal =
   | command     // The line isn't a command, or has the wrong number of words.
   | unknown     // The site has no such meter.
+  | missing     // The meter has no reading at that time.
   | not_feeder  // Only a feeder has a balance.
   | time        // A time isn't a whole second in RFC 3339 form.
   | range       // A range is empty, or doesn't begin and end where periods do.
   | too_long    // A range has too many periods.
 
-pub fn parse(site: Site, line: [u8]) -> Query fails Refusal {
-  match (line.utf8() else fail :command).words().list() {
+pub fn parse(site: Site, line: [u8]) -> Request fails Refusal {
+  words = (line.utf8() else fail :command).words().list()
+  match words {
+    ["VOID", meter, time] => :void(parse_meter(site, meter), parse_time(time))
+    else => :query(parse_query(site, words))
+  }
+}
+
+fn parse_query(site: Site, words: [Str]) -> Query fails Refusal {
+  match words {
     ["READINGS", meter, from] => :readings(parse_meter(site, meter), parse_time(from))
     ["PERIODS", meter, from, to] => :periods(parse_meter(site, meter), parse_window(site, from, to))
     ["BUILDINGS", from, to] => :buildings(parse_window(site, from, to))

@@ -1,6 +1,6 @@
 import ./samples { quarter_hours, site_of }
 
-fn periods(site: Site, start: Time, end: Time) -> Query {
+fn periods(site: Site, start: Time, end: Time) -> Request {
   parse(site, "PERIODS b0 {readings.format_time(start)} {readings.format_time(end)}")
 }
 
@@ -10,7 +10,7 @@ fn buildings(count: Size) -> Site {
 
 test "a range is a whole number of periods" {
   site = buildings(1)
-  expect periods(site, 900, 3600) == :periods(0, quarter_hours(900, 3))
+  expect periods(site, 900, 3600) == :query(:periods(0, quarter_hours(900, 3)))
   (start, end) = each((901, 3601), (900, 3599), (900, 900), (1800, 900))
   expect periods(site, start, end) fails :range
 }
@@ -18,7 +18,7 @@ test "a range is a whole number of periods" {
 test "a range is limited by its length, and by the size of the site" {
   (meters, longest) = each((1, 40_000), (1_000, 4_000))
   site = buildings(meters)
-  expect periods(site, 0, longest * 900) == :periods(0, quarter_hours(0, longest))
+  expect periods(site, 0, longest * 900) == :query(:periods(0, quarter_hours(0, longest)))
   expect periods(site, 0, (longest + 1) * 900) fails :too_long
 }
 

@@ -5,7 +5,13 @@ import server/store
 import ./readings { MeterName, Reading, Registers, Time }
 import ./window { Window }
 
-pub type State { readings: store.Table<(MeterName, Time), Registers, store.OnDisk> = store.Table() }
+pub type State {
+  readings: store.Table<(MeterName, Time), Registers, store.OnDisk> = store.Table(),
+
+  // The readings that the manager has set aside. They're kept so that a repeat can't bring one
+  // back.
+  voided: store.Table<(MeterName, Time), Registers, store.OnDisk> = store.Table(),
+}
 
 pub State is store.Tables
 
@@ -15,12 +21,19 @@ pub fn State.new() -> State { State {} }
 
 pub State is saved_state.Stored {
   fn rules(before: State, after: State, edit tx: saved_state.Tx) {
-    are_fixed = after.readings.all_old_rows(before.readings, _ => false)
-    tx.guard_rule("a saved reading is never altered or lost", are_fixed)
+    tx.guard_rule("a saved reading is never altered or lost", keeps_readings(before, after))
   }
 }
 
-pub type Admission = saved | conflict
+// The only thing that can happen to a reading is that it's moved, as it is, to the voided ones.
+fn keeps_readings(before: State, after: State) -> Bool {
+  after.voided.all_old_rows(before.voided, _ => false)
+    and after.readings.all_changes(before.readings, (key, old_row, new_row) => {
+      old_row is none or (new_row is none and after.voided.get(key) == old_row)
+    })
+}
+
+pub type Admission = saved | conflict | voided
 
 // Saves a reading, unless the meter has already reported something else for that time. A repeat is
 // harmless, so a meter can send a reading until it's acknowledged.
@@ -29,8 +42,18 @@ pub fn State.record(edit self, meter: MeterName, reading: Reading) -> Admission 
     return if earlier == reading.registers { :saved } else { :conflict }
   }
 
+  if @voided.has((meter, reading.time)) { return :voided }
   @readings.insert((meter, reading.time), reading.registers)
   :saved
+}
+
+// Leaves a reading out of every figure from now on. Returns false if there never was such a
+// reading.
+pub fn State.void(edit self, meter: MeterName, time: Time) -> Bool {
+  registers = @readings.get((meter, time)) else return @voided.has((meter, time))
+  @readings.remove((meter, time))
+  @voided.insert((meter, time), registers)
+  true
 }
 
 // Returns a meter's first `count` readings at or after a time.

@@ -1,4 +1,6 @@
-import ./samples { quarter_hours, record, record_periods, site_of }
+import random
+import ./readings { Registers }
+import ./samples { quarter_hours, reading, record, record_periods, site_of }
 
 const campus = "campus:feeder hall:building:campus lab:building:campus"
 
@@ -63,4 +65,105 @@ test "only a gap of over an hour, and at most 3,000 periods, follows the relativ
   record(edit state, "lab", 0, 0)
   record(edit state, "lab", periods * 15, periods * 400)
   expect nets(state, "lab", size: 2) == expected
+}
+
+// ## Random days
+
+const day_periods = 48
+
+// Readings over twelve hours, some on boundaries and some not, with silences and a few resets.
+fn random_readings(edit rng: random.Rng) -> List<Reading> {
+  var all = List<Reading>(), minute = rng.below(90), imported = rng.below(9_999), exported = 0
+  while minute <= day_periods * 15 {
+    all.push(reading(minute, imported, exported))
+    step = 1 + rng.below(if rng.below(5) == 0 { 240 } else { 25 })
+    minute = if rng.below(3) == 0 { (minute + step).round_up(15) } else { minute + step }
+    imported = if rng.below(30) == 0 { 0 } else { imported + rng.below(50 * step) }
+    exported += rng.below(3) * rng.below(10 * step)
+  }
+
+  all
+}
+
+// Returns each meter's readings, and a State that got them shuffled and twice over.
+fn random_day(site: Site, seed: Int) -> (List<List<Reading>>, State) {
+  var rng = random.new(seed), state = State(), by_meter = List<List<Reading>>()
+  for meter in site.meters {
+    all = random_readings(edit rng)
+    var arrivals = all + all
+    rng.shuffle(edit arrivals)
+    for arrival in arrivals { expect state.record(meter.name, arrival) is :saved }
+    by_meter.push(all)
+  }
+
+  (by_meter, state)
+}
+
+test "the periods from one reading to a later one add up to their difference" (seed: Int) {
+  site = site_of(campus)
+  (by_meter, state) = random_day(site, seed)
+  sheet = Sheet(state, site, quarter_hours(0, day_periods))
+  for meter, all in by_meter {
+    for index in 0..day_periods {
+      // The readings that this period rests on.
+      from = all.find_last_where(each => each.time <= index * 900)
+      to = all.find_where(each => each.time >= (index + 1) * 900)
+      flow = sheet.flow(meter, index)
+      if from is some(first)
+          and to is some(last)
+          and all[first..last + 1].map(each => each.registers.imported).is_sorted() {
+        is_exact = all[last].time - all[first].time == 900
+        expect flow?.source == if is_exact { :measured } else { :interpolated }
+      } else {
+        expect flow is none
+      }
+    }
+
+    for at, first in all {
+      for last in all[at + 1..] {
+        reached = total_of(sheet, meter, first.time / 900, last.time.ceil_div(900)) else break
+        inside = total_of(sheet, meter, first.time.ceil_div(900), last.time / 900)
+          else panic("those are fewer")
+
+        // These are equalities if both readings are on boundaries.
+        expect inside.imported
+          <= last.registers.imported - first.registers.imported
+          <= reached.imported
+        expect inside.exported
+          <= last.registers.exported - first.registers.exported
+          <= reached.exported
+      }
+    }
+  }
+}
+
+// Returns none if the meter was silent in any of these periods.
+fn total_of(sheet: Sheet, meter: MeterId, from: Int, to: Int) -> Registers? {
+  var total = Registers { imported: 0, exported: 0 }
+  for index in from..max(from, to) {
+    flow = try sheet.flow(meter, index)
+    total.imported += flow.imported
+    total.exported += flow.exported
+  }
+
+  total
+}
+
+test "a period's figures don't depend on the range of the report" (
+  seed: Int,
+  start: u8,
+  length: u8,
+) {
+  site = site_of(campus)
+  (_, state) = random_day(site, seed)
+  first = Int(start) % day_periods
+  size = 1 + Int(length) % (day_periods - first)
+  whole = Sheet(state, site, quarter_hours(0, day_periods))
+  part = Sheet(state, site, quarter_hours(first * 900, size))
+  for index in 0..size {
+    expect part.balance(site, index).nets == whole.balance(site, first + index).nets
+    for meter in site.all_ids() {
+      expect part.flow(meter, index) == whole.flow(meter, first + index)
+    }
+  }
 }

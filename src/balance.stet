@@ -39,6 +39,8 @@ pub fn Balance.new(site: Site, own: [Figure?]) -> Balance {
 
     if meter.kind is not :feeder { continue }
     supply = nets[id]?.watt_hours else continue
+
+    // allow(slow-guard): it only loops over the branches, which the call does anyway.
     if solve_feeder(supply, meter.branches, edit nets) is some(group) { groups.push(group) }
   }
 

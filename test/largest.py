@@ -1,0 +1,118 @@
+#!/usr/bin/env python3
+"""Runs the built server on the largest site, and asks for the longest report of each kind.
+
+Every meter is silent for 3,000 periods across each end of the range, which makes a report as wide
+as it can be. In between, it reports once in the number of periods that the argument gives.
+"""
+import functools, hmac, json, os, select, socket, subprocess, sys, time
+
+SECRET, TOKEN = "a secret for this test", "a-token-for-this-test"
+PORT = int(os.environ["PORT"])
+STRIDE = int(sys.argv[1]) if len(sys.argv) > 1 else 100
+START, PERIOD, PERIODS, LONGEST_GAP = 1_600_000_200, 900, 4_000, 3_000
+
+# Each meter's parent and watt-hours per period. The last feeder loses some.
+METERS = {"campus": (None, 0)}
+for feeder in range(27):
+    METERS[f"f{feeder}"] = ("campus", 36_000 + (5_000 if feeder == 26 else 0))
+    METERS.update({f"b{feeder}-{n}": (f"f{feeder}", 1_000) for n in range(36)})
+METERS["campus"] = (None, 27 * 36_000 + 5_000)
+assert len(METERS) == 1_000
+
+
+def stamp(period):
+    return time.strftime("%Y-%m-%dT%H:%M:%SZ", time.gmtime(START + period * PERIOD))
+
+
+def sign(key, message):
+    return hmac.digest(key.encode(), message.encode(), "sha256").hex()
+
+
+key_of = functools.cache(lambda meter: sign(SECRET, meter))
+
+
+def reading(meter, period):
+    message = f"{meter} {stamp(period)} {METERS[meter][1] * (period + LONGEST_GAP)} 0"
+    return f"{message} {sign(key_of(meter), message)}".encode()
+
+
+def send_all(datagrams):
+    """Sends them a batch at a time, each until it's acknowledged."""
+    with socket.socket(type=socket.SOCK_DGRAM) as udp:
+        udp.connect(("127.0.0.1", PORT + 1))
+        udp.settimeout(2)
+        for at in range(0, len(datagrams), 200):
+            waiting = {b"OK %b %b\n" % tuple(d.split()[:2]): d for d in datagrams[at:at + 200]}
+            deadline = time.time() + 60
+            while waiting:
+                assert time.time() < deadline, "readings weren't acknowledged"
+                for datagram in waiting.values():
+                    udp.send(datagram)
+                try:
+                    while waiting:
+                        reply = udp.recv(256)
+                        assert reply.startswith(b"OK "), reply
+                        waiting.pop(reply, None)
+                except TimeoutError:
+                    pass
+
+
+def ask(request):
+    """Returns a report's rows, and checks that meters are still answered while it's made."""
+    with socket.create_connection(("127.0.0.1", PORT)) as tcp, tcp.makefile() as lines:
+        tcp.sendall(f"LOGIN {TOKEN}\n".encode())
+        assert lines.readline() == "OK 0\n"
+        began, longest_wait = time.time(), 0
+        tcp.sendall(f"{request} {stamp(0)} {stamp(PERIODS)}\n".encode())
+        while not select.select([tcp], [], [], 0.05)[0]:
+            sent = time.time()
+            send_all([reading("campus", 1)])
+            longest_wait = max(longest_wait, time.time() - sent)
+        status = lines.readline()
+        assert status.startswith("OK "), status
+        print(f"{request}: {time.time() - began:.1f} s, and a meter waited {longest_wait:.2f} s")
+        assert longest_wait < 5
+        return [lines.readline().rstrip() for _ in range(int(status[3:]))]
+
+
+def start():
+    server = subprocess.Popen(
+        [os.environ["PROGRAM"], "--site", "site.json", "--data", "data",
+         "--manager", f"127.0.0.1:{PORT}", "--meters", f"127.0.0.1:{PORT + 1}"],
+        env={**os.environ, "METER_SECRET": SECRET, "MANAGER_TOKENS": f"test:{TOKEN}"},
+        stdout=subprocess.PIPE)
+    assert server.stdout.readline().startswith(b"listening")
+    return server
+
+
+with open("site.json", "w") as site:
+    json.dump({"meters": [
+        {"name": name, "kind": "building" if name[0] == "b" else "feeder", "parent": parent}
+        for name, (parent, _) in METERS.items()]}, site)
+
+server = start()
+try:
+    began = time.time()
+    periods = [1 - LONGEST_GAP, *range(1, PERIODS - 1, STRIDE), PERIODS - 1, PERIODS - 1 + LONGEST_GAP]
+    for period in periods:
+        send_all([reading(meter, period) for meter in METERS])
+    print(f"{len(periods) * len(METERS)} readings: {time.time() - began:.1f} s")
+
+    # What was acknowledged has to survive this.
+    server.kill()
+    server.wait()
+    server = start()
+
+    buildings = ask("BUILDINGS")
+    assert len(buildings) == 972
+    assert all(" net=4000000:interpolated net_periods=4000/4000 " in row for row in buildings)
+    assert [row for row in ask("LOSSES") if "verdict=balanced loss=0:" not in row] == [
+        "f26 verdict=losing loss=20000000:interpolated loss_periods=4000/4000 off_periods=4000"]
+    assert sum(" net=1000:" in row for row in ask("PERIODS b0-0")) == PERIODS
+    assert sum(" loss=5000:" in row for row in ask("BALANCE f26")) == PERIODS
+    assert ask("BACKWARD") == []
+
+    server.terminate()
+    assert server.wait(20) == 0
+finally:
+    server.kill()

@@ -56,10 +56,9 @@ pub fn Balance.used(self, site: Site, building: MeterId) -> Figure? {
 // meters, since it would then come out as zero whatever had happened.
 pub fn Balance.loss(self, site: Site, feeder: MeterId) -> Figure? {
   require feeder < site.meters.size and feeder < @from_below.size
-  claim if result is not none {
-    @from_below[feeder]?.source != :deduced
-      and site.meters[feeder].branches.all(id => @from_below[id] is not none)
-  }
+  spec has_own_figure = @from_below[feeder] is some(net) and net.source is not :deduced
+  spec has_branches = site.meters[feeder].branches.all(id => is_known(@from_below, id))
+  claim (result is not none) == (has_own_figure and has_branches)
 
   if @from_below[feeder]?.source == :deduced { return none }
   remainder(@from_below, feeder, site.meters[feeder].branches)

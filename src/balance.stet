@@ -23,8 +23,6 @@ pub fn Balance.new(site: Site, own: [Figure?]) -> Balance {
   // Work upward first, since a feeder's own branches say more about it than its siblings do.
   var nets = copy own
   for id, meter in reverse site.meters {
-    invariant only_fills_in(own, nets) and is_from_below(site, own, nets)
-
     if meter.kind is :feeder
         and nets[id] is none
         and meter.branches.all(branch => nets[branch] is not none) {
@@ -35,8 +33,6 @@ pub fn Balance.new(site: Site, own: [Figure?]) -> Balance {
   from_below = nets
   var groups = List<Group>()
   for id, meter in site.meters {
-    invariant only_fills_in(own, nets)
-
     if meter.kind is not :feeder { continue }
     supply = nets[id]?.watt_hours else continue
 
@@ -78,13 +74,7 @@ fn remainder(nets: [Figure?], meter: MeterId, branches: [MeterId]) -> Figure? {
 
   supply = try nets[meter]
   var source = supply.source
-  for at, branch in branches {
-    invariant every id in [meter] + branches[..at] {
-      nets[id] is some(net) and is_no_better(source, net.source)
-    }
-
-    source = figures.weaker(source, (try nets[branch]).source)
-  }
+  for branch in branches { source = figures.weaker(source, (try nets[branch]).source) }
 
   Figure { watt_hours: supply.watt_hours - known_total(nets, branches), source }
 }

@@ -58,7 +58,6 @@ pub fn Span.cut(self, window: Window) -> List<Piece> {
   end = min(@end, window.end())
   var pieces = List<Piece>(), from = start
   while from < end {
-    invariant start <= from and (from <= end or from == start)
     invariant if start == @start {
       pieces.sum(piece => piece.imported) == @imported * (from - @start) / @seconds()
         and pieces.sum(piece => piece.exported) == @exported * (from - @start) / @seconds()

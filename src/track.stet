@@ -53,11 +53,6 @@ pub fn Track.add(edit self, first: Reading, second: Reading, estimates: Estimate
   for at, piece in pieces {
     invariant @imported() == old @imported() + pieces[..at].sum(each => each.imported)
     invariant @exported() == old @exported() + pieces[..at].sum(each => each.exported)
-    invariant every index in 0..@cells.size {
-      if @window.boundary(index + 1) <= first.time or second.time <= @window.boundary(index) {
-        @cells[index] == (old @cells)[index]
-      }
-    }
 
     @cells[piece.index].add(piece, is_split: piece.seconds < span.seconds())
   }

@@ -24,13 +24,34 @@ pub fn Tolerance.allowed(self, carried: Int) -> Int {
   Int(i128(carried) * @percent / 100) + @watt_hours
 }
 
-// A meter always comes after its parent.
 pub type Site {
   pub readonly period: PeriodSeconds,
   pub readonly silent_after: Int,  // A meter was silent if its readings are more seconds apart.
   pub readonly tolerance: Tolerance,
   pub readonly meters: List<Meter>,
   ids: Map<Text, MeterId>,
+}
+  // The meters form a tree, in which each comes after its parent. Deduction relies on that order.
+  claim is_tree(@meters)
+
+  // A name leads to the one meter that has it.
+  claim is_index(@ids, @meters)
+
+// A meter's branches are just those that have it as their parent, once each.
+pub spec fn is_tree(meters: [Meter]) -> Bool {
+  every id, meter in meters {
+    (if meter.parent is some(parent) { parent < id and meters[parent].branches.has(id) })
+      and (every branch in meter.branches {
+        id < branch < meters.size
+          and meters[branch].parent == id
+          and meter.branches.count_of(branch) == 1
+      })
+  }
+}
+
+spec fn is_index(ids: Map<Text, MeterId>, meters: [Meter]) -> Bool {
+  (every id, meter in meters { ids.get(meter.name) == id })
+    and (every name, id in ids { id < meters.size and meters[id].name == name })
 }
 
 pub type PeriodMinutes = Int where 1 <= it <= 60 and 60 % it == 0, "must divide an hour"
@@ -64,9 +85,19 @@ pub SiteError is Shown {
 }
 
 pub fn Site.new(file: SiteFile) -> Site fails SiteError {
+  // Each meter has the name, the kind and the parent that the file gives it.
+  claim if succeeds {
+    result.meters.size == file.meters.size and follows(result.meters, file)
+  }
+
   if file.meters.size > max_meters { fail :too_many_meters }
   var meters = List<Meter>(), ids = Map<Text, MeterId>()
   for id, entry in file.meters {
+    invariant meters.size == id
+    invariant is_tree(meters)
+    invariant is_index(ids, meters)
+    invariant follows(meters, file)
+
     if ids.has(entry.name) { fail :repeated(entry.name) }
     var parent_id: MeterId? = none
     if entry.parent is some(name) {
@@ -95,7 +126,22 @@ pub fn Site.new(file: SiteFile) -> Site fails SiteError {
   }
 }
 
-pub fn Site.find(self, name: Str) -> MeterId? { @ids.get(name) }
+spec fn follows(meters: [Meter], file: SiteFile) -> Bool {
+  every id, meter in meters {
+    file.meters.get(id) is some(entry)
+      and meter.name == entry.name
+      and meter.kind == entry.kind
+      and (meter.parent is none) == (entry.parent is none)
+      and if meter.parent is some(parent) { parent < id and meters[parent].name == entry.parent }
+  }
+}
+
+pub fn Site.find(self, name: Str) -> MeterId? {
+  claim every id, meter in @meters { (result == id) == (meter.name == name) }
+  claim if result is some(id) { id < @meters.size }
+
+  @ids.get(name)
+}
 
 pub fn Site.all_ids(self) -> List<MeterId> { List.filled_by(@meters.size, id => MeterId(id)) }
 

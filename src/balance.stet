@@ -1,7 +1,9 @@
 // One period across the whole tree. A feeder carries the sum of its branches, so a silent meter can
 // often be deduced from its relatives.
+part balance_rules
+
 import ./figures { Figure, is_no_better }
-import ./site { MeterId, Site }
+import ./site { Meter, MeterId, Site }
 
 // Silent branches of one feeder, which nothing tells apart.
 pub data Group { meters: List<MeterId>, net: Figure }
@@ -17,30 +19,86 @@ pub type Balance {
 pub fn Balance.new(site: Site, own: [Figure?]) -> Balance {
   require own.size == site.meters.size
   claim only_fills_in(own, result.nets)
-  claim only_fills_in(own, result.from_below) and is_from_below(site, own, result.from_below)
-  claim every group in result.groups { group.meters.size >= 2 and group.net.source is :deduced }
+  claim only_fills_in(own, result.from_below) and only_fills_in(result.from_below, result.nets)
+  claim is_summed_upward(site, own, result.from_below)
+  claim is_shared_downward(site, result.from_below, result.nets)
+  claim are_groups(site, result.from_below, result.nets, result.groups)
+    and are_distinct(result.groups)
 
   // Work upward first, since a feeder's own branches say more about it than its siblings do.
+  from_below = sum_upward(site, own)
+  var nets = copy from_below
+  groups = share_downward(site, edit nets)
+  Balance { nets, groups, from_below }
+}
+
+fn sum_upward(site: Site, own: [Figure?]) -> List<Figure?> {
+  require own.size == site.meters.size
+  claim only_fills_in(own, result) and is_summed_upward(site, own, result)
+
   var nets = copy own
   for id, meter in reverse site.meters {
+    invariant only_fills_in(own, nets)
+    invariant every left in 0..id { nets[left] == own[left] }
+    invariant every done in id..own.size {
+      if own[done] is none { is_sum_of_branches(site.meters[done], nets, nets[done]) }
+    }
+
+    spec before = nets
     if meter.kind is :feeder
         and nets[id] is none
         and meter.branches.all(branch => nets[branch] is not none) {
       nets[id] = deduced(known_total(nets, meter.branches))
     }
+
+    prove every done in id..own.size {
+      total_of(nets, site.meters[done].branches) == total_of(before, site.meters[done].branches)
+    } by {
+      same_figures(before, nets, site.meters[done].branches)
+    }
   }
 
-  from_below = nets
+  nets
+}
+
+fn share_downward(site: Site, edit nets: List<Figure?>) -> List<Group> {
+  require nets.size == site.meters.size
+  spec below = old nets
+  claim only_fills_in(below, nets) and is_shared_downward(site, below, nets)
+  claim are_groups(site, below, nets, result) and are_distinct(result)
+
   var groups = List<Group>()
   for id, meter in site.meters {
+    invariant only_fills_in(below, nets)
+    invariant every other, branch in site.meters {
+      nets[other] == below[other] or (branch.parent is some(parent) and parent < id)
+    }
+
+    invariant every done in 0..id { feeds_branches(site.meters[done], nets[done], below, nets) }
+    invariant are_distinct(groups)
+    invariant every group in groups {
+      any done in 0..id { is_group_of(site.meters[done], nets[done], below, group) }
+    }
+
+    invariant every done in 0..id {
+      if needs_group(site.meters[done], nets[done], below) {
+        any group in groups { is_group_of(site.meters[done], nets[done], below, group) }
+      }
+    }
+
     if meter.kind is not :feeder { continue }
     supply = nets[id]?.watt_hours else continue
+    spec before = nets
+    proof same_figures(below, nets, meter.branches)
 
     // allow(slow-guard): it only loops over the branches, which the call does anyway.
     if solve_feeder(supply, meter.branches, edit nets) is some(group) { groups.push(group) }
+    prove every other, branch in site.meters { branch.parent == id or nets[other] == before[other] }
+    prove every done in 0..=id { nets[done] == before[done] }
+    prove feeds_branches(meter, nets[id], below, nets)
   }
 
-  Balance { nets, groups, from_below }
+  groups
 }
 
 // Returns what a building consumed itself.
@@ -77,24 +135,6 @@ fn remainder(nets: [Figure?], meter: MeterId, branches: [MeterId]) -> Figure? {
   for branch in branches { source = figures.weaker(source, (try nets[branch]).source) }
 
   Figure { watt_hours: supply.watt_hours - known_total(nets, branches), source }
-}
-
-// A meter's own figure is never replaced, and any other figure is marked as deduced.
-spec fn only_fills_in(before: [Figure?], after: [Figure?]) -> Bool {
-  after.size == before.size and every id in 0..before.size {
-    after[id] == before[id] or (before[id] is none and after[id]?.source == :deduced)
-  }
-}
-
-spec fn is_known(nets: [Figure?], id: Int) -> Bool { 0 <= id < nets.size and nets[id] is not none }
-
-// The only silent meters that have a figure are feeders whose branches all have one.
-spec fn is_from_below(site: Site, own: [Figure?], nets: [Figure?]) -> Bool {
-  every id, meter in site.meters {
-    if not is_known(own, id) and is_known(nets, id) {
-      meter.kind is :feeder and meter.branches.all(branch => is_known(nets, branch))
-    }
-  }
 }
 
 // Gives what a feeder's other branches leave of its supply to its silent ones. A lone one gets it

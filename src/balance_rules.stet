@@ -1,0 +1,98 @@
+// What deduction has to give, for balance.stet's claims. `own` has the figures from each meter's
+// own readings, `below` adds those from its branches, and `nets` adds those from its parent.
+part of balance
+
+spec fn is_known(nets: [Figure?], id: Int) -> Bool { 0 <= id < nets.size and nets[id] is not none }
+
+spec fn amount(nets: [Figure?], id: Int) -> Int {
+  if 0 <= id < nets.size and nets[id] is some(net) { net.watt_hours } else { 0 }
+}
+
+// Adds up those of the meters that have a figure.
+spec fn total_of(nets: [Figure?], meters: [MeterId]) -> Int { meters.sum(id => amount(nets, id)) }
+
+spec fn unknown_of(nets: [Figure?], meters: [MeterId]) -> [MeterId] {
+  meters.filter(id => not is_known(nets, id))
+}
+
+// A meter's own figure is never replaced, and any other figure is marked as deduced.
+spec fn only_fills_in(before: [Figure?], after: [Figure?]) -> Bool {
+  after.size == before.size and every id in 0..before.size {
+    after[id] == before[id] or (before[id] is none and after[id]?.source == :deduced)
+  }
+}
+
+// A silent meter gets a figure from below just when it's a feeder whose branches all have one, and
+// that figure is their sum.
+spec fn is_summed_upward(site: Site, own: [Figure?], below: [Figure?]) -> Bool {
+  below.size == site.meters.size and every id, meter in site.meters {
+    is_known(own, id) or is_sum_of_branches(meter, below, below[id])
+  }
+}
+
+spec fn is_sum_of_branches(meter: Meter, nets: [Figure?], net: Figure?) -> Bool {
+  if meter.kind is :feeder and meter.branches.all(branch => is_known(nets, branch)) {
+    net is some(sum) and sum.watt_hours == total_of(nets, meter.branches)
+  } else {
+    net is none
+  }
+}
+
+// A meter that's still unknown can get a figure only from its parent.
+spec fn is_shared_downward(site: Site, below: [Figure?], nets: [Figure?]) -> Bool {
+  nets.size == below.size == site.meters.size and every id, meter in site.meters {
+    feeds_branches(meter, nets[id], below, nets)
+      and (meter.parent is not none or nets[id] == below[id])
+  }
+}
+
+// The lone unknown branch of a feeder with a known supply gets exactly what balances it. No other
+// unknown branch gets a figure of its own.
+spec fn feeds_branches(meter: Meter, supply: Figure?, below: [Figure?], nets: [Figure?]) -> Bool {
+  unknown = unknown_of(below, meter.branches)
+  if meter.kind is :feeder and supply is some(net) and unknown.size == 1 {
+    is_known(nets, unknown[0])
+      and total_of(below, meter.branches) + amount(nets, unknown[0]) == net.watt_hours
+  } else {
+    every branch in meter.branches { is_known(nets, branch) == is_known(below, branch) }
+  }
+}
+
+// Each feeder that needs a group has one, and there are no others.
+spec fn are_groups(site: Site, below: [Figure?], nets: [Figure?], groups: [Group]) -> Bool {
+  nets.size == site.meters.size
+    and (every group in groups {
+      any id, meter in site.meters { is_group_of(meter, nets[id], below, group) }
+    })
+    and every id, meter in site.meters {
+      if needs_group(meter, nets[id], below) {
+        any group in groups { is_group_of(meter, nets[id], below, group) }
+      }
+    }
+}
+
+// No estimate is counted twice.
+spec fn are_distinct(groups: [Group]) -> Bool {
+  every later, group in groups {
+    every earlier in 0..later { groups[earlier].meters != group.meters }
+  }
+}
+
+spec fn needs_group(meter: Meter, supply: Figure?, below: [Figure?]) -> Bool {
+  meter.kind is :feeder and supply is not none and unknown_of(below, meter.branches).size >= 2
+}
+
+// A group has all of a feeder's unknown branches, and exactly what balances that feeder.
+spec fn is_group_of(meter: Meter, supply: Figure?, below: [Figure?], group: Group) -> Bool {
+  needs_group(meter, supply, below)
+    and group.meters == unknown_of(below, meter.branches)
+    and group.net.source is :deduced
+    and supply is some(net)
+    and total_of(below, meter.branches) + group.net.watt_hours == net.watt_hours
+}
+
+proof fn same_figures(before: [Figure?], after: [Figure?], meters: [MeterId]) {
+  require every id in meters { before.get(id) == after.get(id) }
+  claim total_of(before, meters) == total_of(after, meters)
+  claim unknown_of(before, meters) == unknown_of(after, meters)
+}

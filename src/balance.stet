@@ -12,7 +12,9 @@ pub data Group { meters: List<MeterId>, net: Figure }
 pub type Balance {
   pub readonly nets: List<Figure?>,
   pub readonly groups: List<Group>,
-  from_below: List<Figure?>,  // The nets that owe nothing to a meter's parent or siblings.
+
+  // The nets that owe nothing to a meter's parent or siblings.
+  pub readonly from_below: List<Figure?>,
 }
 
 // `own` has what each meter's own readings say.
@@ -103,6 +105,9 @@ fn share_downward(site: Site, edit nets: List<Figure?>) -> List<Group> {
 
 // Returns what a building consumed itself.
 pub fn Balance.used(self, site: Site, building: MeterId) -> Figure? {
+  require building < site.meters.size
+  claim is_remainder(result, @nets, building, site.meters[building].branches)
+
   remainder(@nets, building, site.meters[building].branches)
 }
 
@@ -113,6 +118,9 @@ pub fn Balance.loss(self, site: Site, feeder: MeterId) -> Figure? {
   spec has_own_figure = @from_below[feeder] is some(net) and net.source is not :deduced
   spec has_branches = site.meters[feeder].branches.all(id => is_known(@from_below, id))
   claim (result is not none) == (has_own_figure and has_branches)
+  claim if has_own_figure {
+    is_remainder(result, @from_below, feeder, site.meters[feeder].branches)
+  }
 
   if @from_below[feeder]?.source == :deduced { return none }
   remainder(@from_below, feeder, site.meters[feeder].branches)
@@ -121,14 +129,7 @@ pub fn Balance.loss(self, site: Site, feeder: MeterId) -> Figure? {
 // Returns what entered a meter and didn't leave by its branches, or none if any of them is unknown.
 fn remainder(nets: [Figure?], meter: MeterId, branches: [MeterId]) -> Figure? {
   require meter < nets.size and branches.all(branch => branch < nets.size)
-  spec members = [meter] + branches
-  claim (result is none) == members.any(id => nets[id] is none)
-  claim if result is some(rest) {
-    rest.watt_hours + branches.sum(id => nets[id]?.watt_hours else 0) == nets[meter]?.watt_hours
-      and every id in members {
-        nets[id] is some(net) and is_no_better(rest.source, net.source)
-      }
-  }
+  claim is_remainder(result, nets, meter, branches)
 
   supply = try nets[meter]
   var source = supply.source

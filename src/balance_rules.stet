@@ -91,6 +91,18 @@ spec fn is_group_of(meter: Meter, supply: Figure?, below: [Figure?], group: Grou
     and total_of(below, meter.branches) + group.net.watt_hours == net.watt_hours
 }
 
+// There's a remainder just when a meter and its branches all have figures. It's their exact
+// difference, and has the weakest of their sources.
+spec fn is_remainder(rest: Figure?, nets: [Figure?], meter: MeterId, branches: [MeterId]) -> Bool {
+  members = [meter] + branches
+  figure = rest else return members.any(id => not is_known(nets, id))
+  figure.watt_hours == amount(nets, meter) - total_of(nets, branches)
+    and members.all(
+      id => is_known(nets, id) and nets[id] is some(net) and is_no_better(figure.source, net.source)
+    )
+    and members.any(id => is_known(nets, id) and nets[id]?.source == figure.source)
+}
+
 proof fn same_figures(before: [Figure?], after: [Figure?], meters: [MeterId]) {
   require every id in meters { before.get(id) == after.get(id) }
   claim total_of(before, meters) == total_of(after, meters)

@@ -17,6 +17,8 @@ pub Figure is Shown {
 pub data Flow { imported: Int, exported: Int, source: Source }
 
 pub fn Flow.net(self) -> Figure {
+  claim result.watt_hours == @imported - @exported and result.source == @source
+
   Figure { watt_hours: @imported - @exported, source: @source }
 }
 
@@ -29,6 +31,13 @@ spec fn doubt(source: Source) -> Int {
 }
 
 pub spec fn is_no_better(source: Source, than: Source) -> Bool { doubt(source) >= doubt(than) }
+
+// The source of a figure that's made from others: no better than any of theirs, and no worse than
+// it has to be.
+pub spec fn weakest(parts: [Figure]) -> Source {
+  if parts.any(part => part.source is :deduced) { return :deduced }
+  if parts.any(part => part.source is :interpolated) { :interpolated } else { :measured }
+}
 
 // Returns the source of a figure that's worked out from two others.
 pub fn weaker(first: Source, second: Source) -> Source {
@@ -43,17 +52,27 @@ pub type Total {
   pub readonly watt_hours: i128,
   pub readonly source: Source,
   pub readonly periods: Size,
+  pub readonly parts: ProofOnly<List<Figure>>,
 }
+  // A total is the exact sum of the figures that were added, and has the weakest of their sources.
+  claim @watt_hours == @parts.sum(part => part.watt_hours) and @periods == @parts.size
+  claim @source == weakest(@parts)
 
-pub fn Total.new() -> Total { Total { watt_hours: 0, source: :measured, periods: 0 } }
+pub fn Total.new() -> Total {
+  claim result.parts.is_empty()
+
+  Total { watt_hours: 0, source: :measured, periods: 0, parts: proof_only([]) }
+}
 
 pub fn Total.add(edit self, figure: Figure) {
   claim @watt_hours == old @watt_hours + figure.watt_hours and @periods == old @periods + 1
   claim is_no_better(@source, old @source) and is_no_better(@source, figure.source)
+  claim @parts == old @parts + [figure]
 
   @watt_hours += figure.watt_hours
   @source = weaker(@source, figure.source)
   @periods += 1
+  @parts = proof_only(@parts + [figure])
 }
 
 pub Total is Shown {

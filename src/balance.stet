@@ -1,6 +1,6 @@
 // One period across the whole tree. A feeder carries the sum of its branches, so a silent meter can
 // often be deduced from its relatives.
-part balance_rules
+part balance_harms, balance_rules
 
 import ./figures { Figure, is_no_better }
 import ./site { Meter, MeterId, Site }

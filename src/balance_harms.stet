@@ -1,0 +1,120 @@
+// What deduction must never do to the manager. These say nothing of how it works, so they'd catch a
+// mistake that balance_rules.stet shared with the code.
+part of balance
+
+// Suppose that no feeder loses anything, and that the meters which report are right. Then whichever
+// meters are silent, every figure and every combined estimate is what really flowed.
+pub proof fn never_misleads(site: Site, own: [Figure?], real: [Int]) {
+  require own.size == real.size == site.meters.size
+  require is_lossless(site, real) and every id in 0..own.size { is_right(own, real, id) }
+  claim every id in 0..own.size { is_right(Balance(site, own).nets, real, id) }
+  claim every group in Balance(site, own).groups {
+    group.net.watt_hours == real_total(real, group.meters)
+  }
+
+  if Balance(site, own) returns solved {
+    right_upward(site, own, solved.from_below, real, 0)
+    right_downward(site, solved.from_below, solved.nets, real, own.size)
+    prove every meter in site.meters { splits(solved.from_below, real, meter.branches) } by {
+      known_and_unknown(solved.from_below, real, meter.branches)
+    }
+  }
+}
+
+// Of two silent buildings, roofs or batteries on one feeder, neither gets a figure of its own. If
+// the feeder's supply is known, they share an estimate.
+pub proof fn never_guesses_between(
+  site: Site,
+  own: [Figure?],
+  feeder: MeterId,
+  first: MeterId,
+  second: MeterId,
+) {
+  require feeder < site.meters.size == own.size and site.meters[feeder].kind is :feeder
+  require first != second and every id in [first, second] {
+    id < own.size
+      and own[id] is none
+      and site.meters[id].parent == feeder
+      and site.meters[id].kind is not :feeder
+  }
+
+  claim if Balance(site, own) returns solved {
+    solved.nets[first] is none
+      and solved.nets[second] is none
+      and if solved.nets[feeder] is not none {
+        any group in solved.groups { group.meters.has(first) and group.meters.has(second) }
+      }
+  }
+}
+
+// A feeder has no loss, not even of zero, while its own meter is silent, or while a silent
+// building, roof or battery is on it.
+pub proof fn never_vouches_for_itself(
+  site: Site,
+  own: [Figure?],
+  feeder: MeterId,
+  silent: MeterId,
+) {
+  require feeder < site.meters.size == own.size and silent < own.size and own[silent] is none
+  require silent == feeder
+    or (site.meters[silent].parent == feeder and site.meters[silent].kind is not :feeder)
+  claim if Balance(site, own) returns solved { solved.loss(site, feeder) is none }
+}
+
+spec fn real_total(real: [Int], meters: [MeterId]) -> Int { meters.sum(id => real.get(id) else 0) }
+
+spec fn is_lossless(site: Site, real: [Int]) -> Bool {
+  every id, meter in site.meters {
+    if meter.kind is :feeder {
+      real.get(id) is some(net) and net == real_total(real, meter.branches)
+    }
+  }
+}
+
+spec fn is_right(nets: [Figure?], real: [Int], id: Int) -> Bool {
+  if is_known(nets, id) { id < real.size and amount(nets, id) == real[id] }
+}
+
+// ## Lemmas
+
+spec fn splits(nets: [Figure?], real: [Int], meters: [MeterId]) -> Bool {
+  real_total(real, meters) == total_of(nets, meters) + real_total(real, unknown_of(nets, meters))
+}
+
+proof fn known_and_unknown(nets: [Figure?], real: [Int], meters: [MeterId]) {
+  require every id in meters { is_right(nets, real, id) }
+  claim splits(nets, real, meters)
+}
+
+proof fn right_upward(site: Site, own: [Figure?], below: [Figure?], real: [Int], from: Int) {
+  require 0 <= from <= own.size and own.size == real.size == site.meters.size
+  require is_lossless(site, real) and every id in 0..own.size { is_right(own, real, id) }
+  require only_fills_in(own, below) and is_summed_upward(site, own, below)
+  decreases own.size - from
+  claim every id in from..own.size { is_right(below, real, id) }
+
+  if from < own.size {
+    right_upward(site, own, below, real, from + 1)
+    known_and_unknown(below, real, site.meters[from].branches)
+    prove is_right(below, real, from)
+  }
+}
+
+proof fn right_downward(site: Site, below: [Figure?], nets: [Figure?], real: [Int], count: Int) {
+  require 0 <= count <= real.size == site.meters.size
+  require is_lossless(site, real) and every id in 0..real.size { is_right(below, real, id) }
+  require only_fills_in(below, nets) and is_shared_downward(site, below, nets)
+  decreases count
+  claim every id in 0..count { is_right(nets, real, id) }
+
+  if count > 0 {
+    right_downward(site, below, nets, real, count - 1)
+    if site.meters[count - 1].parent is some(parent) {
+      known_and_unknown(below, real, site.meters[parent].branches)
+      prove feeds_branches(site.meters[parent], nets[parent], below, nets)
+      prove is_right(nets, real, parent)
+    }
+
+    prove is_right(nets, real, count - 1)
+  }
+}

@@ -21,7 +21,8 @@ pub fn State.new() -> State { State {} }
 
 pub State is saved_state.Stored {
   fn rules(before: State, after: State, edit tx: saved_state.Tx) {
-    tx.guard_rule("a saved reading is never altered or lost", keeps_readings(before, after))
+    kept = tx.keeps_rule("a saved reading is never altered or lost", keeps_readings(before, after))
+    proved require kept
   }
 }
 
@@ -33,11 +34,40 @@ fn keeps_readings(before: State, after: State) -> Bool {
     })
 }
 
+// The registers that figures are made from, if the meter has a reading at that time.
+pub spec fn State.saved_at(self, meter: MeterName, time: Time) -> Registers? {
+  @readings.row((meter, time))
+}
+
+spec fn State.voided_at(self, meter: MeterName, time: Time) -> Registers? {
+  @voided.row((meter, time))
+}
+
+spec fn State.differs_only_at(self, was: State, meter: MeterName, time: Time) -> Bool {
+  every key: (MeterName, Time) {
+    key == (meter, time)
+      or (@readings.row(key) == was.readings.row(key) and @voided.row(key) == was.voided.row(key))
+  }
+}
+
 pub type Admission = saved | conflict | voided
 
 // Saves a reading, unless the meter has already reported something else for that time. A repeat is
 // harmless, so a meter can send a reading until it's acknowledged.
 pub fn State.record(edit self, meter: MeterName, reading: Reading) -> Admission {
+  spec was_saved = (old self).saved_at(meter, reading.time)
+  spec was_voided = (old self).voided_at(meter, reading.time)
+
+  // A new reading is always accepted, and so is a repeat of one that isn't void.
+  claim (result is :conflict) == (was_saved is some(other) and other != reading.registers)
+  claim (result is :voided) == (was_saved is none and was_voided is not none)
+
+  // What's accepted is saved as it was sent, and nothing else changes.
+  claim @saved_at(meter, reading.time)
+    == if result is :saved { some(reading.registers) } else { was_saved }
+  claim @voided_at(meter, reading.time) == was_voided
+  claim @differs_only_at(old self, meter, reading.time)
+
   if @readings.get((meter, reading.time)) is some(earlier) {
     return if earlier == reading.registers { :saved } else { :conflict }
   }
@@ -50,6 +80,12 @@ pub fn State.record(edit self, meter: MeterName, reading: Reading) -> Admission 
 // Leaves a reading out of every figure from now on. Returns false if there never was such a
 // reading.
 pub fn State.void(edit self, meter: MeterName, time: Time) -> Bool {
+  // The reading is kept, as it was, among the voided ones, and no other reading changes.
+  spec kept = (old self).saved_at(meter, time) else (old self).voided_at(meter, time)
+  claim @saved_at(meter, time) is none and @voided_at(meter, time) == kept
+  claim result == (kept is not none)
+  claim @differs_only_at(old self, meter, time)
+
   registers = @readings.get((meter, time)) else return @voided.has((meter, time))
   @readings.remove((meter, time))
   @voided.insert((meter, time), registers)

@@ -2,11 +2,12 @@
 import net
 import tasks
 import server/rules
-import ./datagram { Datagram }
+import server/saved_state
+import ./datagram { Datagram, Flaw }
 import ./readings { Time }
 import ./signature { SiteSecret }
 import ./site { Site }
-import ./state { database }
+import ./state { Admission, State, database }
 
 // How far a meter's clock may run ahead. A reading from further in the future would fill periods
 // that haven't happened, and then clash with the real ones.
@@ -41,13 +42,20 @@ fn next_arrival(socket: net.Socket) -> tasks.Next<Arrival> {
 // Only a datagram that ends in a signature gets a reply. So a reply is smaller than its request,
 // which makes a forged sender useless for a flood, and two servers can't answer each other forever.
 fn reply_to(site: Site, secret: SiteSecret, bytes: [u8]) -> Text? {
-  sent = datagram.verify(bytes, secret) catch flaw {
-    return if flaw is :unsigned { none } else { "ERR {flaw.name}" }
-  }
+  claim before save(_, saved) { datagram.verify(bytes, secret) returned saved }
+  claim if datagram.verify(bytes, secret) fails flaw { result == refusal(flaw) }
 
+  // A meter that's told OK stops sending, so it's told that just when its reading was saved.
+  claim (result is some(reply) and reply.starts_with("OK")) == (save returned :saved)
+
+  sent = datagram.verify(bytes, secret) catch flaw { return refusal(flaw) }
   outcome = save(site, sent)
   subject = "{sent.meter} {readings.format_time(sent.reading.time)}"
   if outcome is :saved { "OK {subject}" } else { "ERR {outcome.name} {subject}" }
+}
+
+fn refusal(flaw: Flaw) -> Text? {
+  if flaw is :unsigned { none } else { "ERR {flaw.name}" }
 }
 
 fn is_in_future(time: Time, now: Moment) -> Bool {
@@ -55,6 +63,13 @@ fn is_in_future(time: Time, now: Moment) -> Bool {
 }
 
 fn save(site: Site, sent: Datagram) -> Outcome {
+  claim before State.record(_, meter, reading) { meter == sent.meter and reading == sent.reading }
+
+  // A change returns only when it's on disk.
+  claim if result is :saved {
+    State.record returned :saved and saved_state.Database.change returned _
+  }
+
   if site.find(sent.meter) is none { return :unknown }
   if is_in_future(sent.reading.time, Clock.now()) { return :future }
   admission = database.change(

@@ -8,11 +8,19 @@ import server/config
 import server/listener
 import server/saved_state
 import server/saved_state_disk
+import server/store
 import ./collector
 import ./manager
 import ./signature { SiteSecret }
 import ./site { Site, SiteFile }
-import ./state { database }
+import ./state { State, database }
+
+// Readings are added only by meters, and are voided only by the manager.
+claim never uses State.record except [collector.reply_to]
+claim never uses State.void except [manager.answer]
+claim never uses manager.answer except [manager.handle_connection]
+claim never uses saved_state.Database.change except [collector.save, manager.answer]
+claim never uses store.read_state except [manager.answer]
 
 data Options is cli.Cli {
   site: cli.File,        // the JSON file that describes the tree of meters

@@ -115,6 +115,19 @@ test "a datagram that isn't a signed reading gets no reply" {
   })
 }
 
+test "a datagram may have 256 bytes, and a longer one is ignored" {
+  with_server(() => {
+    (size, expected) = each((256, "OK hall {at("10:00")}"), (257, ""), (1_400, ""))
+    unpadded = signed("hall", "hall {at("10:00")} 500 0")
+    padded = each(
+      unpadded.pad_end(size),
+      signed("hall", "hall {at("10:00")} {"0".repeat(size - unpadded.size)}500 0"),
+    )
+    expect send_datagram("hall", padded) == expected
+    expect report("lab", "10:00", 1) == "OK lab {at("10:00")}"
+  })
+}
+
 test "a reading that can't be saved isn't acknowledged" {
   with_server(() => {
     set_disk_fault(:full)
@@ -252,6 +265,17 @@ test "a glitch can be voided, and stays void" {
     start([])
     expect report("hall", "10:15", 0) == "ERR voided hall {at("10:15")}"
     expect ask(request)[1].starts_with("hall net=200:interpolated net_periods=2/2 ")
+  })
+}
+
+test "a void that can't be saved isn't confirmed" {
+  with_server(() => {
+    _ = report("hall", "10:00", 500)
+    set_disk_fault(:full)
+    expect ask("VOID hall {at("10:00")}") == ["ERR down"]
+    set_disk_fault(:ok)
+    expect ask("VOID hall {at("10:00")}") == ["OK 0"]
+    expect ask("READINGS hall {at("10:00")}") == ["OK 0"]
   })
 }
 

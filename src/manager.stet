@@ -20,6 +20,12 @@ pub const options: listener.Options = listener.Options {
 }
 
 pub fn handle_connection(edit connection: listener.Connection, site: Site, tokens: config.Tokens) {
+  // Until a client has logged in, it can't read or void anything, and is sent only a refusal.
+  claim before answer(_, _) { is_login returned true }
+  claim before listener.Connection.send(_, bytes) {
+    is_login returned true or bytes == "ERR login\n"
+  }
+
   connection.mark_idle()
   if not is_login(connection.socket, connection.read_line(max_line_size), tokens) {
     return connection.send("ERR login\n")
@@ -52,6 +58,8 @@ pub fn handle_connection(edit connection: listener.Connection, site: Site, token
 pub fn send_goodbye(_socket: net.Conn, _reason: listener.EndReason) {}
 
 fn is_login(socket: net.Conn, line: [u8], tokens: config.Tokens) -> Bool {
+  claim result == (auth_throttle.verify_token_text returned :valid(_))
+
   token = line.utf8()?.strip_prefix("LOGIN ") else return false
   auth_throttle.verify_token_text(socket, token, tokens) is :valid(_)
 }

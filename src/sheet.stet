@@ -1,9 +1,9 @@
 // The figures of every meter in every period of a window.
 import ./balance { Balance }
 import ./figures { Figure, Flow, Total }
-import ./readings { Reading }
 import ./revision { Estimates }
 import ./site { MeterId, Site }
+import ./spans { Span }
 import ./state { State }
 import ./track { Track }
 import ./window { Window }
@@ -13,7 +13,7 @@ import ./window { Window }
 const max_gap_periods = 3_000
 
 // Two readings of a meter that was silent between them.
-data Gap { meter: MeterId, first: Reading, second: Reading }
+data Gap { meter: MeterId, span: Span }
 
 // The tracks may begin `margin` periods before the window, and go on after it.
 pub type Sheet { pub readonly window: Window, margin: Size, tracks: List<Track> }
@@ -24,10 +24,11 @@ pub fn Sheet.new(state: State, site: Site, window: Window) -> Sheet {
   for id, meter in site.meters {
     var track = Track(wide)
     state.for_each_pair(meter.name, wide, (first, second) => {
-      if not is_gap(site, first, second) {
-        track.add(first, second)
-      } else if first.time < window.end() and window.start < second.time {
-        gaps.push(Gap { meter: id, first, second })
+      span = spans.between(first, second) else return
+      if not is_gap(site, span.seconds()) {
+        track.add(span)
+      } else if span.start < window.end() and window.start < span.end {
+        gaps.push(Gap { meter: id, span })
       }
     })
 
@@ -36,9 +37,7 @@ pub fn Sheet.new(state: State, site: Site, window: Window) -> Sheet {
 
   // All the estimates are made before any gap is filled, so that none depends on another.
   estimates = estimate_gaps(site, tracks, wide, gaps)
-  for gap in gaps {
-    tracks[gap.meter].add(gap.first, gap.second, estimates[gap.meter])
-  }
+  for gap in gaps { tracks[gap.meter].add(gap.span, estimates[gap.meter]) }
 
   Sheet { window, margin: wide.index_of(window.start), tracks }
 }
@@ -67,8 +66,8 @@ fn nets_at(tracks: [Track], index: Size) -> List<Figure?> {
   tracks.map(track => track.flow(index)?.net())
 }
 
-fn is_gap(site: Site, first: Reading, second: Reading) -> Bool {
-  site.silent_after < second.time - first.time <= max_gap_periods * site.period
+fn is_gap(site: Site, seconds: Int) -> Bool {
+  site.silent_after < seconds <= max_gap_periods * site.period
 }
 
 // Takes in the whole of any gap that crosses an end of the window. Otherwise a gap's figures would
@@ -81,7 +80,7 @@ fn widen_to_gaps(state: State, site: Site, window: Window) -> Window {
         meter.name,
         Window { ..window, start: edge, size: 0 },
         (first, second) => {
-          if is_gap(site, first, second) {
+          if is_gap(site, second.time - first.time) {
             start = min(start, first.time)
             end = max(end, second.time)
           }
@@ -97,7 +96,7 @@ fn widen_to_gaps(state: State, site: Site, window: Window) -> Window {
 fn estimate_gaps(site: Site, tracks: [Track], window: Window, gaps: [Gap]) -> List<Estimates> {
   var silent_meters = List.filled(window.size, List<MeterId>())
   for gap in gaps {
-    for index in window.index_of(gap.first.time)..=window.index_of(gap.second.time - 1) {
+    for index in window.index_of(gap.span.start)..=window.index_of(gap.span.end - 1) {
       silent_meters[index].push(gap.meter)
     }
   }

@@ -1,5 +1,5 @@
 import random
-import ./readings { Registers }
+import ./readings { Reading, Registers }
 import ./samples { quarter_hours, reading, record, record_periods, site_of }
 
 const campus = "campus:feeder hall:building:campus lab:building:campus"

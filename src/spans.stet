@@ -1,5 +1,5 @@
 // The energy between two readings of one meter, and how it's cut at the periods' boundaries.
-import ./readings { Energy, Reading, Time }
+import ./readings { Energy, Reading, Register, Time }
 import ./window { Window }
 
 pub data Span { start: Time, end: Time, imported: Energy, exported: Energy } where start < end
@@ -31,6 +31,14 @@ pub fn between(first: Reading, second: Reading) -> Span? {
 
 pub fn Span.seconds(self) -> Int { @end - @start }
 
+pub spec fn Span.energy(self, register: Register) -> Int { register.pick(@imported, @exported) }
+
+pub spec fn Piece.energy(self, register: Register) -> Int { register.pick(@imported, @exported) }
+
+pub spec fn Span.seconds_in(self, start: Int, end: Int) -> Int {
+  max(min(@end, end) - max(@start, start), 0)
+}
+
 // Returns the share of `total` for the stretch `from..to` of `0..whole`. It rounds the two ends and
 // not the share, so the shares of adjoining stretches lose nothing between them.
 pub fn share(total: Energy, from: i128, to: i128, whole: i128) -> Energy {
@@ -54,14 +62,25 @@ pub fn Span.cut(self, window: Window) -> List<Piece> {
       and @start < window.boundary(piece.index + 1)
   }
 
+  claim is_cut(self, window, result)
+
   start = max(@start, window.start)
   end = min(@end, window.end())
   var pieces = List<Piece>(), from = start
   while from < end {
-    invariant if start == @start {
-      pieces.sum(piece => piece.imported) == @imported * (from - @start) / @seconds()
-        and pieces.sum(piece => piece.exported) == @exported * (from - @start) / @seconds()
+    invariant pieces.sum(piece => piece.imported)
+      == @imported * (from - @start) / @seconds() - @imported * (start - @start) / @seconds()
+    invariant pieces.sum(piece => piece.exported)
+      == @exported * (from - @start) / @seconds() - @exported * (start - @start) / @seconds()
+    invariant if pieces.is_empty() {
+      from == start
+    } else {
+      start < from
+        and from == min(window.boundary(pieces[0].index + pieces.size), end)
+        and window.boundary(pieces[0].index) <= start
     }
+
+    invariant are_in_a_row(self, window, pieces)
 
     index = window.index_of(from)
     to = min(window.boundary(index + 1), end)
@@ -76,4 +95,53 @@ pub fn Span.cut(self, window: Window) -> List<Piece> {
   }
 
   pieces
+}
+
+// There's one piece for each period that the span reaches. Together they have no more energy than
+// the span, and all of it if the span is inside the window.
+pub spec fn is_cut(span: Span, window: Window, pieces: [Piece]) -> Bool {
+  are_in_a_row(span, window, pieces)
+    and (every index in 0..window.size {
+      if span.seconds_in(window.time_of(index), window.time_of(index + 1)) > 0 {
+        pieces.size > 0 and pieces[0].index <= index < pieces[0].index + pieces.size
+      }
+    })
+    and every register: Register {
+      pieces.sum(piece => piece.energy(register)) <= span.energy(register)
+        and if window.start <= span.start and span.end <= window.time_of(window.size) {
+          pieces.sum(piece => piece.energy(register)) == span.energy(register)
+        }
+    }
+}
+
+spec fn are_in_a_row(span: Span, window: Window, pieces: [Piece]) -> Bool {
+  every at, piece in pieces {
+    piece.index == pieces[0].index + at
+      and piece.index < window.size
+      and 0
+        < piece.seconds
+        == span.seconds_in(window.time_of(piece.index), window.time_of(piece.index + 1))
+  }
+}
+
+// ## What several spans say about the time from `start` to `end`
+
+pub spec fn Span.reaches(self, start: Int, end: Int) -> Bool { @start < end and start < @end }
+
+pub spec fn Span.is_inside(self, start: Int, end: Int) -> Bool { start <= @start and @end <= end }
+
+pub spec fn seconds_covered(spans: [Span], start: Int, end: Int) -> Int {
+  spans.sum(span => span.seconds_in(start, end))
+}
+
+pub spec fn any_crosses(spans: [Span], start: Int, end: Int) -> Bool {
+  spans.any(span => span.reaches(start, end) and not span.is_inside(start, end))
+}
+
+pub spec fn energy_inside(spans: [Span], start: Int, end: Int, register: Register) -> Int {
+  spans.sum(span => if span.is_inside(start, end) { span.energy(register) } else { 0 })
+}
+
+pub spec fn energy_reaching(spans: [Span], start: Int, end: Int, register: Register) -> Int {
+  spans.sum(span => if span.reaches(start, end) { span.energy(register) } else { 0 })
 }

@@ -1,48 +1,53 @@
 // One meter's energy in each period of a window, from its own readings.
+part track_proofs
+
 import ./figures { Flow }
-import ./readings { Reading }
+import ./readings { Register }
 import ./revision { Estimates }
-import ./spans { Piece }
+import ./spans { Piece, Span, is_cut }
 import ./window { Window }
 
 // The pieces that fell in one period. `is_split` says that one was cut from a longer span.
 data Cell { seconds: Size = 0, imported: Int = 0, exported: Int = 0, is_split: Bool = false }
 
-pub type Track { window: Window, cells: List<Cell> }
+pub type Track {
+  pub readonly window: Window,
+  pub readonly spans: ProofOnly<List<Span>>,  // All that have been added.
+  cells: List<Cell>,
+}
   claim @cells.size == @window.size
 
   // No period has a negative import or export.
   claim every cell in @cells { cell.imported >= 0 and cell.exported >= 0 }
 
+  claim holds_time(@cells, @window, @spans)
+  claim holds_energy(@cells, @window, @spans)
+
 pub fn Track.new(window: Window) -> Track {
-  Track { window, cells: List.filled(window.size, Cell {}) }
+  claim result.window == window and result.spans.is_empty()
+
+  Track { window, spans: proof_only([]), cells: List.filled(window.size, Cell {}) }
 }
-
-spec fn Track.imported(self) -> Int { @cells.sum(cell => cell.imported) }
-
-spec fn Track.exported(self) -> Int { @cells.sum(cell => cell.exported) }
 
 // Adds the energy between two readings that follow each other. It follows the estimates if there
 // are any, and is otherwise spread at a steady rate.
-pub fn Track.add(edit self, first: Reading, second: Reading, estimates: Estimates = Estimates()) {
-  require first.time < second.time
-  spec imported = second.registers.imported - first.registers.imported
-  spec exported = second.registers.exported - first.registers.exported
-  spec is_inside = (old @window).start <= first.time and second.time <= (old @window).end()
+pub fn Track.add(edit self, span: Span, estimates: Estimates = Estimates()) {
+  claim @window == old @window and @spans == old @spans + [span]
 
   // The periods between two readings gain exactly their difference.
-  claim if is_inside and imported >= 0 and exported >= 0 {
-    @imported() == old @imported() + imported and @exported() == old @exported() + exported
+  claim if @window.start <= span.start and span.end <= @window.end() {
+    every register: Register {
+      energy_of(@cells, register) == energy_of(old @cells, register) + span.energy(register)
+    }
   }
 
   // No other period gains anything.
   claim every index in 0..@cells.size {
-    if @window.boundary(index + 1) <= first.time or second.time <= @window.boundary(index) {
+    if @window.boundary(index + 1) <= span.start or span.end <= @window.boundary(index) {
       @cells[index] == (old @cells)[index]
     }
   }
 
-  span = spans.between(first, second) else return
   steady = span.cut(@window)
   pieces = if estimates.is_empty() {
     steady
@@ -50,11 +55,27 @@ pub fn Track.add(edit self, first: Reading, second: Reading, estimates: Estimate
     revision.revise(steady, estimates, @window.period)
   }
 
-  for at, piece in pieces {
-    invariant @imported() == old @imported() + pieces[..at].sum(each => each.imported)
-    invariant @exported() == old @exported() + pieces[..at].sum(each => each.exported)
+  add_pieces(edit @cells, pieces, span.seconds())
+  proof keeps_time(old @cells, @cells, @window, @spans, span, pieces)
+  proof keeps_energy(old @cells, @cells, @window, @spans, span, pieces)
+  prove every register: Register {
+    energy_of(@cells, register)
+      == energy_of(old @cells, register) + pieces.sum(piece => piece.energy(register))
+  } by {
+    prove gains(old @cells, @cells, pieces, 0, @cells.size, register)
+  }
 
-    @cells[piece.index].add(piece, is_split: piece.seconds < span.seconds())
+  @spans = proof_only(@spans + [span])
+}
+
+fn add_pieces(edit cells: List<Cell>, pieces: [Piece], span_seconds: Int) {
+  proved require every at, piece in pieces { piece.index == pieces[0].index + at }
+  claim has_gained(old cells, cells, pieces, span_seconds)
+
+  for at, piece in pieces {
+    invariant has_gained(old cells, cells, pieces[..at], span_seconds)
+
+    cells[piece.index].add(piece, is_split: piece.seconds < span_seconds)
   }
 }
 

@@ -4,7 +4,9 @@ import ./samples { quarter_hours, reading }
 fn imports(points: [(Int, Int)]) -> List<Text> {
   var track = Track(quarter_hours(0, 3))
   all = points.map(((minute, imported)) => reading(minute, imported))
-  for at in 1..all.size { track.add(all[at - 1], all[at]) }
+  for at in 1..all.size {
+    if spans.between(all[at - 1], all[at]) is some(span) { track.add(span) }
+  }
 
   List.filled_by(3, index => {
     flow = track.flow(index) else return "silent"

@@ -9,6 +9,9 @@ pub data Window { start: Time, period: PeriodSeconds, size: Size }
 // Returns the start of the period at `index`, which is also the end of the one before it.
 pub fn Window.boundary(self, index: Int) -> Int { @start + index * @period }
 
+// The same for claims, where it can't overflow.
+pub spec fn Window.time_of(self, index: Int) -> Int { @start + index * @period }
+
 pub fn Window.end(self) -> Int { @boundary(@size) }
 
 // Returns the index of the period that a time falls in, which may be outside the window.

@@ -24,6 +24,31 @@ pub spec fn Register.pick(self, imported: Int, exported: Int) -> Int {
 
 pub data Reading { time: Time, registers: Registers }
 
+pub spec fn Register.rise(self, first: Reading, last: Reading) -> Int {
+  @pick(
+    last.registers.imported - first.registers.imported,
+    last.registers.exported - first.registers.exported,
+  )
+}
+
+pub spec fn is_in_order(all: [Reading]) -> Bool {
+  every later, reading in all {
+    every earlier in 0..later { all[earlier].time < reading.time }
+  }
+}
+
+// `excerpt` has all of the readings from `start` to `end`, in order, and the next one beyond each
+// of those if it has none at that very time.
+pub spec fn is_excerpt(excerpt: [Reading], all: [Reading], start: Int, end: Int) -> Bool {
+  is_in_order(excerpt)
+    and (every reading in excerpt { all.has(reading) })
+    and every reading in all {
+      excerpt.has(reading)
+        or (excerpt.first() is some(first) and reading.time < first.time <= start)
+        or (excerpt.last() is some(last) and end <= last.time < reading.time)
+    }
+}
+
 fn is_meter_name(name: Str) -> Bool {
   1 <= name.size <= max_name_size and name.bytes.all(c => name_characters.has(c))
 }

@@ -1,11 +1,12 @@
 // One meter's energy in each period of a window, from its own readings.
 part track_proofs
 
+import ./alignment
 import ./figures { Flow }
 import ./readings { Register }
 import ./revision { Estimates }
 import ./spans { Piece, Span, is_cut }
-import ./window { Window }
+import ./window { PeriodSeconds, Window }
 
 // The pieces that fell in one period. `is_split` says that one was cut from a longer span.
 data Cell { seconds: Size = 0, imported: Int = 0, exported: Int = 0, is_split: Bool = false }
@@ -88,11 +89,18 @@ fn Cell.add(edit self, piece: Piece, is_split: Bool) {
 
 // Returns none if the meter was silent, meaning that its readings don't cover the whole period.
 pub fn Track.flow(self, index: Size) -> Flow? {
-  cell = @cells[index]
-  if cell.seconds < @window.period { return none }
+  claim index < @window.size and result == @flows()[index]
+
+  @cells[index].flow(@window.period)
+}
+
+pub spec fn Track.flows(self) -> [Flow?] { @cells.map(cell => cell.flow(@window.period)) }
+
+fn Cell.flow(self, period: PeriodSeconds) -> Flow? {
+  if @seconds < period { return none }
   Flow {
-    imported: cell.imported,
-    exported: cell.exported,
-    source: if cell.is_split { :interpolated } else { :measured },
+    imported: @imported,
+    exported: @exported,
+    source: if @is_split { :interpolated } else { :measured },
   }
 }

@@ -134,3 +134,33 @@ proof fn lands_in_its_span(
     prove landing_in(pieces, from, to, register) == 0
   }
 }
+
+pub proof fn flows_follow_spans(track: Track, from: Int, to: Int) {
+  require 0 <= from < to <= track.window.size
+  claim alignment.period_is_made_of(
+    track.flows()[from],
+    track.window.time_of(from),
+    track.window.time_of(from + 1),
+    track.spans,
+  )
+  claim alignment.run_is_made_of(
+    track.flows()[from..to],
+    track.window.time_of(from),
+    track.window.time_of(to),
+    track.spans,
+  )
+
+  prove every register: Register {
+    run_holds(track.cells, track.window, track.spans, from, to, register)
+  }
+
+  run = track.flows()[from..to]
+  prove run == track.cells[from..to].map(cell => cell.flow(track.window.period))
+  prove every register: Register {
+    alignment.total(run, register) <= energy_of(track.cells[from..to], register)
+  }
+
+  prove every register: Register {
+    run.has(none) or alignment.total(run, register) == energy_of(track.cells[from..to], register)
+  }
+}

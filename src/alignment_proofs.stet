@@ -1,0 +1,276 @@
+// Why periods that are made of the spans between a meter's readings are aligned to those readings.
+part of alignment
+
+// The span from each reading to the next, leaving out those where a register went down.
+pub spec fn spans_of(all: [Reading]) -> [Span] {
+  if all.size < 2 { return [] }
+  spans_of(all[..all.size - 1]) + link(all[all.size - 2], all[all.size - 1])
+}
+
+spec fn link(first: Reading, second: Reading) -> [Span] {
+  if second.time <= first.time or not keeps_rising(first, second) { return [] }
+  [
+    Span {
+      start: first.time,
+      end: second.time,
+      imported: Register.imported.rise(first, second),
+      exported: Register.exported.rise(first, second),
+    },
+  ]
+}
+
+// The two lists have the same spans, in any order, apart from those outside the stretch of time.
+pub spec fn agree_in(parts: [Span], others: [Span], start: Int, end: Int) -> Bool {
+  every span: Span {
+    if span.reaches(start, end) { parts.count_of(span) == others.count_of(span) }
+  }
+}
+
+pub spec fn is_made_of(flows: [Flow?], window: Window, parts: [Span]) -> Bool {
+  flows.size == window.size
+    and (every index, flow in flows {
+      period_is_made_of(flow, window.time_of(index), window.time_of(index + 1), parts)
+    })
+    and every to in 0..=flows.size {
+      every from in 0..to {
+        run_is_made_of(flows[from..to], window.time_of(from), window.time_of(to), parts)
+      }
+    }
+}
+
+pub proof fn spans_align(
+  flows: [Flow?],
+  window: Window,
+  parts: [Span],
+  excerpt: [Reading],
+  all: [Reading],
+) {
+  require is_excerpt(excerpt, all, window.start, window.time_of(window.size))
+  require agree_in(parts, spans_of(excerpt), window.start, window.time_of(window.size))
+  require is_made_of(flows, window, parts)
+  claim is_aligned(flows, window, all)
+
+  prove every index, flow in flows {
+    is_labeled(flow, window.time_of(index), window.time_of(index + 1), all)
+  } by {
+    (start, end) = (window.time_of(index), window.time_of(index + 1))
+    same_sums(parts, spans_of(excerpt), start, end)
+    period_is_labeled(flow, start, end, excerpt)
+    excerpt_covers(excerpt, all, start, end)
+  }
+
+  prove every to in 0..=flows.size {
+    every from in 0..to {
+      adds_up(flows[from..to], window.time_of(from), window.time_of(to), all)
+    }
+  } by {
+    (start, end) = (window.time_of(from), window.time_of(to))
+    same_sums(parts, spans_of(excerpt), start, end)
+    run_adds_up(flows[from..to], start, end, excerpt)
+    excerpt_adds_up(flows[from..to], excerpt, all, start, end)
+  }
+}
+
+proof fn same_sums(parts: [Span], others: [Span], start: Int, end: Int) {
+  require agree_in(parts, others, start, end)
+  claim seconds_covered(parts, start, end) == seconds_covered(others, start, end)
+  claim any_crosses(parts, start, end) == any_crosses(others, start, end)
+  claim every register: Register {
+    energy_inside(parts, start, end, register) == energy_inside(others, start, end, register)
+      and energy_reaching(parts, start, end, register)
+        == energy_reaching(others, start, end, register)
+  } by {
+    same_sum(parts, others, start, end, span => if span.is_inside(start, end) {
+      span.energy(register)
+    } else {
+      0
+    })
+
+    same_sum(parts, others, start, end, span => if span.reaches(start, end) {
+      span.energy(register)
+    } else {
+      0
+    })
+  }
+
+  same_sum(parts, others, start, end, span => span.seconds_in(start, end))
+}
+
+proof fn same_sum(parts: [Span], others: [Span], start: Int, end: Int, amount: fn(Span) -> Int) {
+  require agree_in(parts, others, start, end)
+  require every span in parts + others { span.reaches(start, end) or amount(span) == 0 }
+  claim parts.sum(amount) == others.sum(amount)
+
+  near = parts.filter(span => span.reaches(start, end))
+  others_near = others.filter(span => span.reaches(start, end))
+  prove is_permutation(near, others_near)
+  permutation_sum(near, others_near, amount)
+}
+
+// ## The readings outside an excerpt make no difference
+
+proof fn excerpt_covers(excerpt: [Reading], all: [Reading], start: Int, end: Int) {
+  require is_excerpt(excerpt, all, start, end) and start < end
+  claim is_covered(excerpt, start, end) == is_covered(all, start, end)
+}
+
+proof fn excerpt_adds_up(run: [Flow?], excerpt: [Reading], all: [Reading], start: Int, end: Int) {
+  require is_excerpt(excerpt, all, start, end) and start < end and adds_up(run, start, end, excerpt)
+  claim adds_up(run, start, end, all)
+}
+
+// ## Energy
+
+proof fn spans_end_by_last(all: [Reading]) {
+  require is_in_order(all)
+  claim every span in spans_of(all) {
+    all.size >= 2 and all[0].time <= span.start and span.end <= all[all.size - 1].time
+  }
+
+  if all.size >= 2 { spans_end_by_last(all[..all.size - 1]) }
+}
+
+spec fn rises(all: [Reading], first: Int, last: Int) -> Bool {
+  0 <= first <= last < all.size and every at in first..last { keeps_rising(all[at], all[at + 1]) }
+}
+
+// The spans from one reading to a later one add up to their difference.
+proof fn spans_telescope(all: [Reading], first: Int, last: Int, register: Register) {
+  require is_in_order(all) and rises(all, first, last)
+  decreases all.size
+  claim energy_inside(spans_of(all), all[first].time, all[last].time, register)
+    == register.rise(all[first], all[last])
+  claim energy_reaching(spans_of(all), all[first].time, all[last].time, register)
+    == register.rise(all[first], all[last])
+
+  spans_end_by_last(all)
+  if first < all.size - 1 {
+    earlier = all[..all.size - 1]
+    spans_end_by_last(earlier)
+    spans_telescope(earlier, first, min(last, all.size - 2), register)
+    if last == all.size - 1 {
+      prove energy_inside(spans_of(earlier), all[first].time, all[last].time, register)
+        == energy_inside(spans_of(earlier), all[first].time, all[last - 1].time, register)
+      prove energy_reaching(spans_of(earlier), all[first].time, all[last].time, register)
+        == energy_reaching(spans_of(earlier), all[first].time, all[last - 1].time, register)
+    }
+  }
+}
+
+pub spec fn run_is_made_of(run: [Flow?], start: Int, end: Int, parts: [Span]) -> Bool {
+  every register: Register {
+    total(run, register) <= energy_reaching(parts, start, end, register)
+      and (run.has(none) or energy_inside(parts, start, end, register) <= total(run, register))
+  }
+}
+
+proof fn run_adds_up(run: [Flow?], start: Int, end: Int, all: [Reading]) {
+  require is_in_order(all) and run_is_made_of(run, start, end, spans_of(all))
+  claim adds_up(run, start, end, all)
+
+  prove every from, first in all {
+    every to, last in all {
+      every register: Register {
+        if first.time < last.time and never_drops(all, first.time, last.time) {
+          (if first.time <= start and end <= last.time {
+            energy_reaching(spans_of(all), start, end, register) <= register.rise(first, last)
+          })
+            and if start <= first.time and last.time <= end {
+              energy_inside(spans_of(all), start, end, register) >= register.rise(first, last)
+            }
+        }
+      }
+    }
+  } by {
+    spans_telescope(all, from, to, register)
+  }
+}
+
+// ## Time
+
+spec fn has_drop(all: [Reading], start: Int, end: Int) -> Bool {
+  any at in 1..all.size {
+    all[at - 1].time < end and start < all[at].time and not keeps_rising(all[at - 1], all[at])
+  }
+}
+
+// The spans cover all the time from the first reading to the last, except where a register dropped.
+proof fn spans_cover(all: [Reading], start: Int, end: Int) {
+  require is_in_order(all) and start < end and all.size > 0
+
+  spec most = max(min(all[all.size - 1].time, end) - max(all[0].time, start), 0)
+  claim seconds_covered(spans_of(all), start, end) <= most
+  claim (seconds_covered(spans_of(all), start, end) < most) == has_drop(all, start, end)
+
+  if all.size >= 2 { spans_cover(all[..all.size - 1], start, end) }
+}
+
+// The position of the last reading at or before a time.
+spec fn last_through(all: [Reading], time: Int) -> Int {
+  claim -1 <= result < all.size
+  claim result == -1 or all[result].time <= time
+  claim every at in result + 1..all.size { time < all[at].time }
+
+  if all.is_empty() or all[all.size - 1].time <= time {
+    all.size - 1
+  } else {
+    last_through(all[..all.size - 1], time)
+  }
+}
+
+proof fn covered_without_drop(all: [Reading], start: Int, end: Int) {
+  require is_in_order(all) and start < end and all.size > 0
+  claim is_covered(all, start, end)
+    == (all[0].time <= start and end <= all[all.size - 1].time and not has_drop(all, start, end))
+
+  if all[0].time <= start and end <= all[all.size - 1].time and not has_drop(all, start, end) {
+    first = last_through(all, start)
+    last = last_through(all, end - 1) + 1
+    rises_throughout(all, first, last)
+    prove never_drops(all, all[first].time, all[last].time)
+    prove is_covered(all, start, end)
+  }
+}
+
+proof fn rises_throughout(all: [Reading], first: Int, last: Int) {
+  require rises(all, first, last)
+  decreases last
+  claim every later in first..=last {
+    every earlier in first..=later { keeps_rising(all[earlier], all[later]) }
+  }
+
+  if first < last { rises_throughout(all, first, last - 1) }
+}
+
+proof fn spans_cross(all: [Reading], start: Int, end: Int) {
+  require is_in_order(all) and start < end and all.size > 0 and not has_drop(all, start, end)
+  claim any_crosses(spans_of(all), start, end) == (is_skipped(all, start) or is_skipped(all, end))
+
+  if all.size >= 2 { spans_cross(all[..all.size - 1], start, end) }
+}
+
+// There are readings on both sides of a time, and none at it.
+spec fn is_skipped(all: [Reading], time: Int) -> Bool {
+  all.size > 0
+    and all[0].time < time < all[all.size - 1].time
+    and not all.any(each => each.time == time)
+}
+
+pub spec fn period_is_made_of(flow: Flow?, start: Int, end: Int, parts: [Span]) -> Bool {
+  known = flow else return seconds_covered(parts, start, end) < end - start
+  seconds_covered(parts, start, end) >= end - start
+    and known.source == (if any_crosses(parts, start, end) { :interpolated } else { :measured })
+    and known.imported >= 0
+    and known.exported >= 0
+}
+
+proof fn period_is_labeled(flow: Flow?, start: Int, end: Int, all: [Reading]) {
+  require is_in_order(all) and start < end and period_is_made_of(flow, start, end, spans_of(all))
+  claim is_labeled(flow, start, end, all)
+
+  if all.size > 0 {
+    spans_cover(all, start, end)
+    covered_without_drop(all, start, end)
+    if flow is not none { spans_cross(all, start, end) }
+  }
+}

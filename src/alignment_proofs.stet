@@ -38,7 +38,27 @@ pub spec fn is_made_of(flows: [Flow?], window: Window, parts: [Span]) -> Bool {
     }
 }
 
-pub proof fn spans_align(
+// Any periods that are made of these spans are aligned to the readings.
+pub spec fn accounts_for(parts: [Span], window: Window, all: [Reading]) -> Bool {
+  opaque
+  every flows: List<Flow?> {
+    if is_made_of(flows, window, parts) { is_aligned(flows, window, all) }
+  }
+}
+
+pub proof fn spans_account(window: Window, parts: [Span], excerpt: [Reading], all: [Reading]) {
+  require is_excerpt(excerpt, all, window.start, window.time_of(window.size))
+  require agree_in(parts, spans_of(excerpt), window.start, window.time_of(window.size))
+  claim accounts_for(parts, window, all)
+
+  prove every flows: List<Flow?> {
+    if is_made_of(flows, window, parts) { is_aligned(flows, window, all) }
+  } by {
+    spans_align(flows, window, parts, excerpt, all)
+  }
+}
+
+proof fn spans_align(
   flows: [Flow?],
   window: Window,
   parts: [Span],

@@ -1,48 +1,123 @@
 // The figures of every meter in every period of a window.
+import ./alignment { accounts_for, agree_in, is_aligned, spans_of }
 import ./balance { Balance }
 import ./figures { Figure, Flow, Total }
+import ./readings { MeterName }
 import ./revision { Estimates }
 import ./site { MeterId, Site }
 import ./spans { Span }
 import ./state { State }
-import ./track { Track }
+import ./track { Track, part_follows_spans }
 import ./window { Window }
 
 // A report reads the whole of each gap that it touches, so this bounds its size. Any longer silence
 // is filled at a steady rate.
 const max_gap_periods = 3_000
 
-// Two readings of a meter that was silent between them.
-data Gap { meter: MeterId, span: Span }
-
 // The tracks may begin `margin` periods before the window, and go on after it.
 pub type Sheet { pub readonly window: Window, margin: Size, tracks: List<Track> }
+  claim every track in @tracks { track.window.has_at(@margin, @window) }
 
 pub fn Sheet.new(state: State, site: Site, window: Window) -> Sheet {
-  wide = widen_to_gaps(state, site, window)
-  var tracks = List<Track>(), gaps = List<Gap>()
-  for id, meter in site.meters {
-    var track = Track(wide)
-    state.for_each_pair(meter.name, wide, (first, second) => {
-      span = spans.between(first, second) else return
-      if not is_gap(site, span.seconds()) {
-        track.add(span)
-      } else if span.start < window.end() and window.start < span.end {
-        gaps.push(Gap { meter: id, span })
-      }
-    })
+  claim result.window == window and result.meter_count() == site.meters.size
 
+  // Every meter's periods add up to its saved readings, and say how they're known.
+  claim every id, meter in site.meters {
+    is_aligned(result.flows(id), window, state.history(meter.name))
+  }
+
+  wide = widen_to_gaps(state, site, window)
+  var tracks = List<Track>(), gaps = List<List<Span>>()
+  for id, meter in site.meters {
+    invariant tracks.size == gaps.size == id
+    invariant every done, track in tracks {
+      track.window == wide
+        and accounts_for(track.spans + gaps[done], window, state.history(site.meters[done].name))
+    }
+
+    (track, own_gaps) = read_meter(state, site, meter.name, window, wide)
     tracks.push(track)
+    gaps.push(own_gaps)
   }
 
   // All the estimates are made before any gap is filled, so that none depends on another.
   estimates = estimate_gaps(site, tracks, wide, gaps)
-  for gap in gaps { tracks[gap.meter].add(gap.span, estimates[gap.meter]) }
+  fill_gaps(edit tracks, gaps, estimates)
 
-  Sheet { window, margin: wide.index_of(window.start), tracks }
+  margin = wide.index_of(window.start)
+  prove every id, each in tracks {
+    is_aligned(
+      each.flows()[margin..margin + window.size],
+      window,
+      state.history(site.meters[id].name),
+    )
+  } by {
+    part_follows_spans(each, margin, window)
+  }
+
+  Sheet { window, margin, tracks }
+}
+
+// Spreads a meter's energy over the wide window, and returns the gaps that are left to fill.
+fn read_meter(
+  state: State,
+  site: Site,
+  meter: MeterName,
+  window: Window,
+  wide: Window,
+) -> (Track, List<Span>) {
+  proved require wide.start <= window.start
+    and window.time_of(window.size) <= wide.time_of(wide.size)
+  claim result.0.window == wide
+  claim accounts_for(result.0.spans + result.1, window, state.history(meter))
+
+  var track = Track(wide), gaps = List<Span>()
+  var walk = state.walk(meter, wide)
+  loop {
+    invariant track.window == wide and walk.window == wide and walk.history == state.history(meter)
+    invariant agree_in(
+      track.spans + gaps,
+      spans_of(walk.seen),
+      window.start,
+      window.time_of(window.size),
+    )
+
+    previous = walk.latest
+    second = walk.next() else break
+    first = previous else continue
+    span = spans.between(first, second) else continue
+    if not is_gap(site, span.seconds()) {
+      track.add(span)
+    } else if span.start < window.end() and window.start < span.end {
+      gaps.push(span)
+    }
+  }
+
+  proof alignment.spans_account(window, track.spans + gaps, walk.seen, state.history(meter))
+  (track, gaps)
+}
+
+fn fill_gaps(edit tracks: List<Track>, gaps: [List<Span>], estimates: [Estimates]) {
+  require gaps.size == tracks.size
+  claim tracks.size == gaps.size and every id, track in tracks {
+    track.window == (old tracks)[id].window and track.spans == (old tracks)[id].spans + gaps[id]
+  }
+
+  for id, edit track in tracks {
+    for gap in gaps[id] { track.add(gap, estimates[id]) }
+  }
+}
+
+pub spec fn Sheet.meter_count(self) -> Int { @tracks.size }
+
+pub spec fn Sheet.flows(self, meter: Int) -> [Flow?] {
+  track = @tracks.get(meter) else return []
+  track.flows()[@margin..@margin + @window.size]
 }
 
 pub fn Sheet.flow(self, meter: MeterId, index: Size) -> Flow? {
+  claim if index < @window.size { result == @flows(meter)[index] }
+
   @tracks[meter].flow(@margin + index)
 }
 
@@ -73,19 +148,18 @@ fn is_gap(site: Site, seconds: Int) -> Bool {
 // Takes in the whole of any gap that crosses an end of the window. Otherwise a gap's figures would
 // depend on how much of it a report happened to cover.
 fn widen_to_gaps(state: State, site: Site, window: Window) -> Window {
+  claim result.has_at(result.index_of(window.start), window)
+
   var start = window.start, end = window.end()
   for meter in site.meters {
     for edge in [window.start, window.end()] {
-      state.for_each_pair(
-        meter.name,
-        Window { ..window, start: edge, size: 0 },
-        (first, second) => {
-          if is_gap(site, second.time - first.time) {
-            start = min(start, first.time)
-            end = max(end, second.time)
-          }
-        },
-      )
+      var walk = state.walk(meter.name, Window { ..window, start: edge, size: 0 })
+      first = walk.next() else continue
+      second = walk.next() else continue
+      if is_gap(site, second.time - first.time) {
+        start = min(start, first.time)
+        end = max(end, second.time)
+      }
     }
   }
 
@@ -93,11 +167,18 @@ fn widen_to_gaps(state: State, site: Site, window: Window) -> Window {
 }
 
 // Returns, for each meter, what its relatives say of the periods in its gaps.
-fn estimate_gaps(site: Site, tracks: [Track], window: Window, gaps: [Gap]) -> List<Estimates> {
+fn estimate_gaps(
+  site: Site,
+  tracks: [Track],
+  window: Window,
+  gaps: [List<Span>],
+) -> List<Estimates> {
   var silent_meters = List.filled(window.size, List<MeterId>())
-  for gap in gaps {
-    for index in window.index_of(gap.span.start)..=window.index_of(gap.span.end - 1) {
-      silent_meters[index].push(gap.meter)
+  for meter, own_gaps in gaps {
+    for gap in own_gaps {
+      for index in window.index_of(gap.start)..=window.index_of(gap.end - 1) {
+        silent_meters[index].push(meter)
+      }
     }
   }
 

@@ -2,7 +2,7 @@
 // reading can't leave a stale estimate behind.
 import server/saved_state
 import server/store
-import ./readings { MeterName, Reading, Registers, Time }
+import ./readings { MeterName, Reading, Registers, Time, is_excerpt, is_in_order }
 import ./window { Window }
 
 pub type State {
@@ -37,6 +37,19 @@ fn keeps_readings(before: State, after: State) -> Bool {
 // The registers that figures are made from, if the meter has a reading at that time.
 pub spec fn State.saved_at(self, meter: MeterName, time: Time) -> Registers? {
   @readings.row((meter, time))
+}
+
+// All of a meter's readings that aren't void.
+pub spec fn State.history(self, meter: MeterName) -> [Reading] {
+  opaque
+
+  claim every reading: Reading {
+    result.has(reading) == (@saved_at(meter, reading.time) == reading.registers)
+  }
+
+  @readings.entries()
+    .filter(row => row.0.0 == meter)
+    .map(row => Reading { time: row.0.1, registers: row.1 })
 }
 
 spec fn State.voided_at(self, meter: MeterName, time: Time) -> Registers? {
@@ -100,19 +113,75 @@ pub fn State.readings_from(self, meter: MeterName, from: Time, count: Int) -> Li
 
 // Returns the time of a meter's last reading at or before `time`.
 fn State.last_time_through(self, meter: MeterName, time: Time) -> Time? {
+  claim if result is some(last) { last <= time and @saved_at(meter, last) is not none }
+  claim every other: Time {
+    if (result else -1) < other <= time { @saved_at(meter, other) is none }
+  }
+
   keys = @readings.all().under(meter).through((meter, time)).reversed().limit(1).keys()
   (try keys.first()).1
 }
 
-// Visits, in order, each two consecutive readings of a meter that have part of the window between
-// them.
-pub fn State.for_each_pair(self, meter: MeterName, window: Window, visit: fn(Reading, Reading)) {
-  start = @last_time_through(meter, window.start) else window.start
-  var previous: Reading? = none
-  for row in @readings.all().under(meter).from((meter, start)) {
-    reading = Reading { time: row.key().1, registers: row.value() }
-    if previous is some(first) { visit(first, reading) }
-    if reading.time >= window.end() { return }
-    previous = reading
+// Goes through the readings that a meter's figures in a window rest on, in order of time. They're
+// read one at a time, since there may be one for every second.
+pub type Walk {
+  rows: store.Iter<(MeterName, Time), Registers, store.OnDisk>,
+  pub readonly window: Window,
+  pub readonly latest: Reading?,
+  pub readonly seen: ProofOnly<List<Reading>>,
+  pub readonly history: ProofOnly<List<Reading>>,
+  meter: ProofOnly<MeterName>,
+  start: ProofOnly<Time>,
+}
+  claim @latest == @seen.last() and is_in_order(@seen)
+  claim every reading in @seen { @history.has(reading) and @start <= reading.time }
+  claim @rows.plan.is_exact and not @rows.plan.is_reversed and not @rows.plan.is_limited
+
+  // It starts at a reading that's no later than the window, if there is one.
+  claim @start <= @window.start
+  claim @history.any(each => each.time == @start) or @history.all(each => @start < each.time)
+
+  // Each reading from there on has been seen, or is still to come.
+  claim every reading in @history {
+    reading.time < @start or @seen.has(reading) or (@latest?.time else -1) < reading.time
   }
+  claim every name: MeterName {
+    every reading: Reading {
+      (@rows.rows_left().get((name, reading.time)) == reading.registers)
+        == (name == @meter
+          and @history.has(reading)
+          and @start <= reading.time
+          and (@latest?.time else -1) < reading.time)
+    }
+  }
+
+pub fn State.walk(self, meter: MeterName, window: Window) -> Walk {
+  claim result.window == window and result.history == @history(meter) and result.seen.is_empty()
+
+  start = @last_time_through(meter, window.start) else window.start
+  Walk {
+    rows: @readings.all().under(meter).from((meter, start)),
+    window,
+    latest: none,
+    seen: proof_only([]),
+    history: proof_only(@history(meter)),
+    meter: proof_only(meter),
+    start: proof_only(start),
+  }
+}
+
+pub fn Walk.next(edit self) -> Reading? {
+  claim @window == old @window and @history == old @history
+  claim if result is some(reading) {
+    @seen == old @seen + [reading]
+  } else {
+    @seen == old @seen and is_excerpt(@seen, @history, @window.start, @window.time_of(@window.size))
+  }
+
+  if @latest is some(latest) and latest.time >= @window.end() { return none }
+  row = try @rows.next()
+  reading = Reading { time: row.key().1, registers: row.value() }
+  @latest = reading
+  @seen = proof_only(@seen + [reading])
+  reading
 }

@@ -135,7 +135,7 @@ proof fn lands_in_its_span(
   }
 }
 
-pub proof fn flows_follow_spans(track: Track, from: Int, to: Int) {
+proof fn flows_follow_spans(track: Track, from: Int, to: Int) {
   require 0 <= from < to <= track.window.size
   claim alignment.period_is_made_of(
     track.flows()[from],
@@ -162,5 +162,27 @@ pub proof fn flows_follow_spans(track: Track, from: Int, to: Int) {
 
   prove every register: Register {
     run.has(none) or alignment.total(run, register) == energy_of(track.cells[from..to], register)
+  }
+}
+
+pub proof fn part_follows_spans(track: Track, margin: Int, part: Window) {
+  require track.window.has_at(margin, part)
+
+  spec flows = track.flows()[margin..margin + part.size]
+  claim alignment.is_made_of(flows, part, track.spans)
+
+  prove every index, flow in flows {
+    alignment.period_is_made_of(flow, part.time_of(index), part.time_of(index + 1), track.spans)
+  } by {
+    flows_follow_spans(track, margin + index, margin + index + 1)
+  }
+
+  prove every to in 0..=flows.size {
+    every from in 0..to {
+      alignment.run_is_made_of(flows[from..to], part.time_of(from), part.time_of(to), track.spans)
+    }
+  } by {
+    flows_follow_spans(track, margin + from, margin + to)
+    prove flows[from..to] == track.flows()[margin + from..margin + to]
   }
 }

@@ -21,10 +21,18 @@ pub fn Window.index_of(self, time: Time) -> Int {
   (time - @start).floor_div(@period)
 }
 
+// The periods of `part` are those of this window from `index` on.
+pub spec fn Window.has_at(self, index: Int, part: Window) -> Bool {
+  part.period == @period and part.start == @time_of(index) and 0 <= index <= @size - part.size
+}
+
 // Returns the fewest periods that reach from one time to a later one.
 pub fn Window.covering(self, start: Time, end: Time) -> Window {
   require start < end
   claim result.start <= start and end <= result.end()
+  claim if start <= @start and @time_of(@size) <= end {
+    result.has_at(result.index_of(@start), self)
+  }
 
   first = @index_of(start)
   Window { start: @boundary(first), period: @period, size: @index_of(end - 1) + 1 - first }

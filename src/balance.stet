@@ -20,12 +20,7 @@ pub type Balance {
 // `own` has what each meter's own readings say.
 pub fn Balance.new(site: Site, own: [Figure?]) -> Balance {
   require own.size == site.meters.size
-  claim only_fills_in(own, result.nets)
-  claim only_fills_in(own, result.from_below) and only_fills_in(result.from_below, result.nets)
-  claim is_summed_upward(site, own, result.from_below)
-  claim is_shared_downward(site, result.from_below, result.nets)
-  claim are_groups(site, result.from_below, result.nets, result.groups)
-    and are_distinct(result.groups)
+  claim result.solves(site, own)
 
   // Work upward first, since a feeder's own branches say more about it than its siblings do.
   from_below = sum_upward(site, own)

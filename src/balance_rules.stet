@@ -2,6 +2,16 @@
 // own readings, `below` adds those from its branches, and `nets` adds those from its parent.
 part of balance
 
+pub spec fn Balance.solves(self, site: Site, own: [Figure?]) -> Bool {
+  only_fills_in(own, @nets)
+    and only_fills_in(own, @from_below)
+    and is_summed_upward(site, own, @from_below)
+    and only_fills_in(@from_below, @nets)
+    and is_shared_downward(site, @from_below, @nets)
+    and are_groups(site, @from_below, @nets, @groups)
+    and are_distinct(@groups)
+}
+
 spec fn is_known(nets: [Figure?], id: Int) -> Bool { 0 <= id < nets.size and nets[id] is not none }
 
 spec fn amount(nets: [Figure?], id: Int) -> Int {

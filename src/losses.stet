@@ -25,6 +25,8 @@ pub data Audit {
 
 // Returns none if the feeder can't be checked in this period.
 pub fn check(site: Site, balance: Balance, feeder: MeterId) -> Check? {
+  claim result?.loss == balance.loss(site, feeder)
+
   loss = try balance.loss(site, feeder)
 
   // A feeder's net can be near zero while a roof supplies a building through it, and the meters'
@@ -42,19 +44,47 @@ fn size_of(balance: Balance, meter: MeterId) -> Int {
 pub fn Check.is_off(self) -> Bool { @loss.watt_hours.abs() > @allowed }
 
 pub fn Check.verdict(self) -> Verdict {
+  claim (result is :balanced) == (-@allowed <= @loss.watt_hours <= @allowed)
+
   if not @is_off() { :balanced } else if @loss.watt_hours > 0 { :losing } else { :gaining }
 }
 
 pub fn audit_all(site: Site, sheet: Sheet) -> List<Audit> {
+  claim result.map(audit => audit.feeder) == site.all_of_kind(:feeder)
+  claim every audit in result { audit.adds_up(site, sheet.balances(site, sheet.window.size)) }
+
   var audits = site.all_of_kind(:feeder).map(feeder => Audit { feeder })
   for index in 0..sheet.window.size {
+    invariant audits.map(audit => audit.feeder) == site.all_of_kind(:feeder)
+    invariant every audit in audits { audit.adds_up(site, sheet.balances(site, index)) }
+
     balance = sheet.balance(site, index)
-    for edit audit in audits {
+    spec done = sheet.balances(site, index)
+    prove sheet.balances(site, index + 1) == done + [balance]
+    spec before = audits
+    for at, edit audit in audits {
+      invariant audits.size == before.size and every other, each in audits {
+        each.feeder == before[other].feeder
+          and if other < at {
+            each.adds_up(site, done + [balance])
+          } else {
+            each.adds_up(site, done)
+          }
+      }
+
       if check(site, balance, audit.feeder) is some(found) { audit.add(found) }
     }
   }
 
   audits
+}
+
+// An audit has the feeder's loss from each period that has one, and nothing else.
+spec fn Audit.adds_up(self, site: Site, periods: [Balance]) -> Bool {
+  checks = periods.filter_map(period => check(site, period, @feeder))
+  @loss.parts == checks.map(each => each.loss)
+    and @mismatch == checks.sum(each => max(each.loss.watt_hours, -each.loss.watt_hours))
+    and @allowed == checks.sum(each => each.allowed)
 }
 
 fn Audit.add(edit self, found: Check) {
@@ -65,6 +95,11 @@ fn Audit.add(edit self, found: Check) {
 }
 
 pub fn Audit.verdict(self) -> Verdict {
+  claim (result is :unchecked) == @loss.parts.is_empty()
+  claim if result is :balanced {
+    -@allowed <= @loss.watt_hours <= @allowed and @mismatch <= @allowed
+  }
+
   if @loss.periods == 0 { return :unchecked }
   if @loss.watt_hours > @allowed { return :losing }
   if @loss.watt_hours < -@allowed { return :gaining }

@@ -116,13 +116,27 @@ pub spec fn Sheet.flows(self, meter: Int) -> [Flow?] {
 }
 
 pub fn Sheet.flow(self, meter: MeterId, index: Size) -> Flow? {
-  claim if index < @window.size { result == @flows(meter)[index] }
+  require index < @window.size
+  claim result == @flows(meter)[index]
 
   @tracks[meter].flow(@margin + index)
 }
 
 // Returns each meter's net in one period, from its own readings.
-pub fn Sheet.own_nets(self, index: Size) -> List<Figure?> { nets_at(@tracks, @margin + index) }
+pub fn Sheet.own_nets(self, index: Size) -> List<Figure?> {
+  require index < @window.size
+  claim result.size == @meter_count()
+    and every id, net in result { is_net_of(net, @flows(id)[index]) }
+
+  nets_at(@tracks, @margin + index)
+}
+
+spec fn is_net_of(net: Figure?, flow: Flow?) -> Bool {
+  known = flow else return net is none
+  net is some(figure)
+    and figure.watt_hours == known.imported - known.exported
+    and figure.source == known.source
+}
 
 // Adds up a meter's net over the periods in which it wasn't silent.
 pub fn Sheet.own_total(self, meter: MeterId) -> Total {
@@ -135,7 +149,23 @@ pub fn Sheet.own_total(self, meter: MeterId) -> Total {
 }
 
 // Works out one period. Balances aren't kept, since a report needs only one at a time.
-pub fn Sheet.balance(self, site: Site, index: Size) -> Balance { Balance(site, @own_nets(index)) }
+pub fn Sheet.balance(self, site: Site, index: Size) -> Balance {
+  claim result.solves(site, @own_nets(index))
+
+  Balance(site, @own_nets(index))
+}
+
+// The balances of the first `count` periods, for claims about totals.
+pub spec fn Sheet.balances(self, site: Site, count: Size) -> [Balance] {
+  claim result.size <= count
+
+  if count == 0 { return [] }
+  earlier = @balances(site, count - 1)
+  if @known_balance(site, count - 1) is some(last) { earlier + [last] } else { earlier }
+}
+
+// To a proof, this is none if working out the balance would overflow, which stops a report.
+fn Sheet.known_balance(self, site: Site, index: Size) -> Balance? { @balance(site, index) }
 
 fn nets_at(tracks: [Track], index: Size) -> List<Figure?> {
   tracks.map(track => track.flow(index)?.net())

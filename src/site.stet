@@ -146,5 +146,8 @@ pub fn Site.find(self, name: Str) -> MeterId? {
 pub fn Site.all_ids(self) -> List<MeterId> { List.filled_by(@meters.size, id => MeterId(id)) }
 
 pub fn Site.all_of_kind(self, kind: Kind) -> List<MeterId> {
+  claim every id in result { id < @meters.size and result.count_of(id) == 1 }
+  claim every id, meter in @meters { result.has(id) == (meter.kind == kind) }
+
   @all_ids().filter(id => @meters[id].kind == kind)
 }

@@ -1,0 +1,323 @@
+// A slow, plain version of the reports, written from README.md and NOTES.md. It shares no logic
+// with the real ones, and works out each period with no regard to the range that was asked for.
+import random
+import ./figures { Figure, Flow, Source }
+import ./readings { Reading, Registers }
+import ./reports
+import ./samples { name_of }
+import ./site { Kind, MeterEntry, Site, SiteFile, Tolerance }
+import ./state { State }
+import ./window { Window }
+
+const day_periods = 16
+
+// Each meter's readings are in order of time.
+data World { file: SiteFile, histories: List<List<Reading>> }
+
+// What one meter's readings put in one period.
+data Slot { seconds: Int = 0, imported: Int = 0, exported: Int = 0 }
+
+fn World.period(self) -> Int { @file.period_minutes * 60 }
+
+fn World.ids(self) -> List<Int> { List.filled_by(@file.meters.size, id => id) }
+
+fn World.name(self, id: Int) -> Text { "{@file.meters[id].name}" }
+
+fn World.is_a(self, id: Int, kind: Kind) -> Bool { @file.meters[id].kind == kind }
+
+fn World.branches(self, parent: Int) -> List<Int> {
+  @ids().filter(id => @file.meters[id].parent == @file.meters[parent].name)
+}
+
+// ## Alignment
+
+// Returns every meter's flow in every period, by meter.
+fn World.flows(self) -> List<List<Flow?>> {
+  unfilled = @ids().map(id => @flows_of(id, none))
+  @ids().map(id => {
+    @flows_of(id, List.filled_by(day_periods, index => @net(nets_in(unfilled, index), id)))
+  })
+}
+
+// With no estimates, it leaves the meter's silences empty.
+fn World.flows_of(self, id: Int, estimates: List<Figure?>?) -> List<Flow?> {
+  (history, period) = (@histories[id], @period())
+  var slots = List.filled(day_periods, Slot {})
+  for at in 1..history.size {
+    (first, last) = (history[at - 1], history[at])
+    imported = last.registers.imported - first.registers.imported
+    exported = last.registers.exported - first.registers.exported
+    if imported < 0 or exported < 0 { continue }
+    seconds = List.filled_by(day_periods, index => {
+      max(min(last.time, (index + 1) * period) - max(first.time, index * period), 0)
+    })
+
+    var imports = divide(imported, seconds), exports = divide(exported, seconds)
+    if last.time - first.time > Int(@file.silent_after_minutes) * 60 {
+      nets = estimates else continue
+      imports = @revised(imports, seconds, nets, 1)
+      exports = @revised(exports, seconds, nets, -1)
+    }
+
+    for index, edit slot in slots {
+      slot.seconds += seconds[index]
+      slot.imported += imports[index]
+      slot.exported += exports[index]
+    }
+  }
+
+  List.filled_by(day_periods, index => {
+    Slot { seconds, imported, exported } = slots[index]
+    if seconds < period { return none }
+    ends = history.count(each => each.time == index * period or each.time == (index + 1) * period)
+    some(Flow { imported, exported, source: if ends == 2 { :measured } else { :interpolated } })
+  })
+}
+
+fn World.revised(self, steady: [Int], seconds: [Int], nets: [Figure?], sign: Int) -> List<Int> {
+  guesses = List.filled_by(day_periods, index => {
+    net = nets[index] else return steady[index]
+    max(sign * net.watt_hours, 0) * seconds[index] / @period()
+  })
+
+  if guesses.sum() > steady.sum() { return divide(steady.sum(), guesses) }
+  extras = divide(steady.sum() - guesses.sum(), seconds)
+  List.filled_by(day_periods, index => guesses[index] + extras[index])
+}
+
+fn divide(total: Int, weights: [Int]) -> List<Int> {
+  marks = List.filled_by(weights.size + 1, count => total * weights[..count].sum() / weights.sum())
+  List.filled_by(weights.size, at => marks[at + 1] - marks[at])
+}
+
+fn nets_in(flows: [List<Flow?>], index: Int) -> List<Figure?> {
+  flows.map(own => {
+    own[index].map(flow => Figure {
+      watt_hours: flow.imported - flow.exported,
+      source: flow.source,
+    })
+  })
+}
+
+// ## One period
+
+fn World.from_below(self, own: [Figure?], id: Int) -> Figure? {
+  if own[id] is not none or not @is_a(id, :feeder) { return own[id] }
+  var watt_hours = 0
+  for branch in @branches(id) { watt_hours += (try @from_below(own, branch)).watt_hours }
+  Figure { watt_hours, source: :deduced }
+}
+
+// Returns the unknown meters on a meter's feeder, and what's left for them.
+fn World.left_over(self, own: [Figure?], id: Int) -> (List<Int>, Figure)? {
+  feeder = try @ids().first_where(each => @is_a(each, :feeder) and @branches(each).has(id))
+  var watt_hours = (try @net(own, feeder)).watt_hours, unknown = List<Int>()
+  for branch in @branches(feeder) {
+    if @from_below(own, branch) is some(net) {
+      watt_hours -= net.watt_hours
+    } else {
+      unknown.push(branch)
+    }
+  }
+
+  (unknown, Figure { watt_hours, source: :deduced })
+}
+
+fn World.net(self, own: [Figure?], id: Int) -> Figure? {
+  if @from_below(own, id) is some(net) { return net }
+  (unknown, rest) = try @left_over(own, id)
+  if unknown.size == 1 { rest } else { none }
+}
+
+// Returns the name and the estimate of the group that a meter is in.
+fn World.group(self, own: [Figure?], id: Int) -> (Text, Figure)? {
+  if @net(own, id) is not none { return none }
+  (unknown, rest) = try @left_over(own, id)
+  (unknown.map(each => @name(each)).join("+"), rest)
+}
+
+fn World.used(self, own: [Figure?], id: Int) -> Figure? {
+  difference(@net(own, id), @branches(id).map(branch => @net(own, branch)))
+}
+
+// Returns a feeder's loss, and how much it may be off.
+fn World.check(self, own: [Figure?], id: Int) -> (Figure, Int)? {
+  branches = @branches(id).map(branch => @from_below(own, branch))
+  loss = try difference(own[id], branches)
+  through_branches = branches.filter_map(net => net).sum(net => net.watt_hours.abs())
+  carried = max((try own[id]).watt_hours.abs(), through_branches)
+  (loss, carried * @file.tolerance.percent / 100 + @file.tolerance.watt_hours)
+}
+
+fn difference(whole: Figure?, parts: [Figure?]) -> Figure? {
+  var terms: List<Figure> = [try whole]
+  for part in parts {
+    Figure { watt_hours, source } = try part
+    terms.push(Figure { watt_hours: -watt_hours, source })
+  }
+
+  sum_of(terms)
+}
+
+fn sum_of(terms: [Figure]) -> Figure? {
+  source = try [Source.deduced, :interpolated, :measured].first_where(
+    each => terms.any(term => term.source == each)
+  )
+  Figure { watt_hours: terms.sum(term => term.watt_hours), source }
+}
+
+// ## Rows
+
+fn shown(figure: Figure?) -> Text {
+  if figure is some(known) { "{known.watt_hours}:{known.source.name}" } else { "unknown" }
+}
+
+fn total_words(name: Str, terms: [Figure?]) -> Text {
+  known = terms.filter_map(term => term)
+  "{name}={shown(sum_of(known))} {name}_periods={known.size}/{terms.size}"
+}
+
+fn verdict(checks: [(Figure, Int)?]) -> Str {
+  known = checks.filter_map(check => check)
+  if known.is_empty() { return "unchecked" }
+  (loss, allowed) = (known.sum(check => check.0.watt_hours), known.sum(check => check.1))
+  if loss.abs() > allowed {
+    return if loss > 0 { "losing" } else { "gaining" }
+  }
+
+  if known.sum(check => check.0.watt_hours.abs()) > allowed { "uneven" } else { "balanced" }
+}
+
+fn World.period_words(self, own: [Figure?], id: Int, flow: Flow?) -> Text {
+  net = "net={shown(@net(own, id))}"
+  if flow is some(Flow { imported, exported, source }) {
+    return "{net} import={imported}:{source.name} export={exported}:{source.name}"
+  }
+
+  (name, estimate) = @group(own, id) else return net
+  "{net} group={name} combined={shown(estimate)}"
+}
+
+fn World.building_rows(self, periods: [List<Figure?>]) -> List<Text> {
+  var rows = @ids().filter(id => @is_a(id, :building)).map(id => {
+    net = total_words("net", periods.map(own => @net(own, id)))
+    "{@name(id)} {net} {total_words("use", periods.map(own => @used(own, id)))}"
+  })
+
+  groups = periods.map(own => Map.of_pairs(@ids().filter_map(id => @group(own, id))))
+  for name in Set.of(groups.flat_map(each => each.keys())) {
+    rows.push("{name} {total_words("combined", groups.map(each => each.get(name)))}")
+  }
+
+  rows
+}
+
+fn World.loss_row(self, periods: [List<Figure?>], id: Int) -> Text {
+  checks = periods.map(own => @check(own, id))
+  loss = total_words("loss", checks.map(check => check.map(each => each.0)))
+  off = checks.count(check => verdict([check]) is "losing" | "gaining")
+  "{@name(id)} verdict={verdict(checks)} {loss} off_periods={off}"
+}
+
+// ## Random campuses
+
+fn random_file(edit rng: random.Rng) -> SiteFile {
+  var meters = List<MeterEntry>()
+  for id in 0..2 + rng.below(6) {
+    parent = if id == 0 or rng.below(9) == 0 { none } else { some(rng.below(id)) }
+    if parent is some(at) {
+      meters[at].kind = if rng.below(4) == 0 { :building } else { :feeder }
+    }
+
+    meters.push(MeterEntry {
+      name: name_of("m".repeat(id + 1)),  // Each name begins with the one before it.
+      kind: [Kind.building, :building, :solar, :battery][rng.below(4)],
+      parent: parent.map(at => name_of(meters[at].name)),
+    })
+  }
+
+  period_minutes = [1, 15, 60][rng.below(3)]
+  SiteFile {
+    meters,
+    period_minutes,
+    silent_after_minutes: u32(rng.below(4 * period_minutes)),
+    tolerance: Tolerance { percent: rng.below(101), watt_hours: u32(rng.below(500)) },
+  }
+}
+
+// Readings on boundaries, a second to either side of them and anywhere, with silences and resets.
+fn random_history(edit rng: random.Rng, period: Int) -> List<Reading> {
+  var history = List<Reading>(), time = rng.below(2) * rng.below(3 * period)
+  var imported = 0, exported = 0
+  while time <= day_periods * period and rng.below(30) > 0 {
+    history.push(Reading { time, registers: Registers { imported, exported } })
+    time += 2 + rng.below(if rng.below(5) == 0 { 6 * period } else { period })
+    if rng.below(2) == 0 {
+      time = time.round_up(period) + [0, 0, 0, -1, 1][rng.below(5)]
+    }
+
+    imported = if rng.below(40) == 0 { 0 } else { imported + rng.below(3) * rng.below(900) }
+    exported = if rng.below(40) == 0 { 0 } else { exported + rng.below(2) * rng.below(900) }
+  }
+
+  history
+}
+
+// The State gets each reading twice, in any order. Some are voided when they first arrive.
+fn random_world(edit rng: random.Rng) -> (World, State) {
+  file = random_file(edit rng)
+  var state = State(), histories = List<List<Reading>>()
+  for meter in file.meters {
+    sent = random_history(edit rng, file.period_minutes * 60)
+    glitches = sent.filter(_ => rng.below(12) == 0)
+    var arrivals = sent + sent
+    rng.shuffle(edit arrivals)
+    for arrival in arrivals {
+      _ = state.record(meter.name, arrival)
+      if glitches.has(arrival) { expect state.void(meter.name, arrival.time) }
+    }
+
+    histories.push(sent.filter(each => not glitches.has(each)))
+  }
+
+  (World { file, histories }, state)
+}
+
+fn rows_by_time(window: Window, words: fn(Size) -> Text) -> List<Text> {
+  List.filled_by(
+    window.size,
+    at => "{readings.format_time(window.start + at * window.period)} {words(at)}",
+  )
+}
+
+test "the reports agree with the model, on any campus and over any range" (seed: Int) {
+  var rng = random.new(seed)
+  (world, state) = random_world(edit rng)
+  (campus, flows) = (Site(world.file), world.flows())
+  first = rng.below(day_periods)
+  window = Window {
+    start: first * world.period(),
+    period: campus.period,
+    size: 1 + rng.below(day_periods - first),
+  }
+
+  periods = List.filled_by(window.size, at => nets_in(flows, first + at))
+
+  for id in world.ids() {
+    expect reports.run(state, campus, :periods(id, window))
+      == rows_by_time(window, at => world.period_words(periods[at], id, flows[id][first + at]))
+  }
+
+  expect reports.run(state, campus, :buildings(window)).sorted()
+    == world.building_rows(periods).sorted()
+
+  feeders = world.ids().filter(id => world.is_a(id, :feeder))
+  expect reports.run(state, campus, :losses(window))
+    == feeders.map(id => world.loss_row(periods, id))
+  for id in feeders {
+    expect reports.run(state, campus, :balance(id, window)) == rows_by_time(window, at => {
+      check = world.check(periods[at], id)
+      "verdict={verdict([check])} loss={shown(check.map(each => each.0))}"
+    })
+  }
+}

@@ -88,3 +88,14 @@ test "the loss of a silent feeder shows on its parent" {
     "east verdict=unchecked loss=unknown loss_periods=0/2 off_periods=0",
   ]
 }
+
+test "the evidence of backward wiring is no more certain than its figures" {
+  var state = state_of([("main", [9_000, 9_000]), ("cell", [-4_000, -4_000])])
+  record(edit state, "hall", 0, 0, 0)
+  record(edit state, "hall", 30, 0, 10_000)
+  site = site_of("main:feeder hall:building:main cell:battery:main")
+  expect run(state, site, :backward(quarter_hours(0, 2))) == [
+    "hall evidence=direction net=-10000:interpolated",
+    "cell evidence=balance mismatch=16000:interpolated if_reversed=0:interpolated",
+  ]
+}

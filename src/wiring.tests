@@ -64,3 +64,46 @@ test "if nothing tells two meters apart, both are named" {
   meters: List<(Str, List<Int>)> = [("main", [900, -700, 0]), ("cell", [900, -700, 0])]
   expect suspects_in("main:feeder cell:battery:main", meters, ["cell"]) == ["main", "cell"]
 }
+
+test "a building may give back a little, as an inverter may draw it" {
+  expect suspects_in("hall:building", [("hall", [-50, -50, -50])]).is_empty()
+  expect suspects_in("hall:building", [("hall", [-50, -50, -51])]) == ["hall"]
+}
+
+test "a feeder that has only solar roofs can't draw" {
+  site = "array:feeder north:solar:array south:solar:array"
+  expect suspects_in(site, [("array", [-900, -900, -900])]).is_empty()
+  expect suspects_in(site, [("array", [900, 900, 900])]) == ["array"]
+}
+
+// The feeder may be off by 250 a period, and reversing the battery removes twice what it gives.
+test "a reversal has to remove half of the mismatch, and three quarters of the excess" {
+  (loss, given, is_named) = each(
+    (400, 100, true),
+    (400, 99, false),
+    (1_050, 300, true),
+    (1_050, 299, false),
+    (251, 125, true),
+    (250, 125, false),
+  )
+  meters: List<(Str, List<Int>)> = [
+    ("main", List.filled(3, 10_000)),
+    ("hall", List.filled(3, 10_000 - loss + given)),
+    ("cell", List.filled(3, -given)),
+  ]
+  named = suspects_in("main:feeder hall:building:main cell:battery:main", meters)
+  expect named.join(" ") == if is_named { "cell" } else { "" }
+}
+
+test "a reversed battery doesn't hide one on another feeder" {
+  site = "east:feeder big:battery:east lab:building:east west:feeder small:battery:west gym:building:west"
+  meters: List<(Str, List<Int>)> = [
+    ("east", [9_000]),
+    ("big", [4_000]),
+    ("lab", [5_000]),
+    ("west", [6_000]),
+    ("small", [1_000]),
+    ("gym", [5_000]),
+  ]
+  expect suspects_in(site, meters, ["big", "small"]) == ["big", "small"]
+}

@@ -62,6 +62,8 @@ fn is_in_future(time: Time, now: Moment) -> Bool {
   Moment.from_seconds(time) > now + max_clock_lead
 }
 
+expect not is_in_future(300, Moment.epoch()) and is_in_future(301, Moment.epoch())
+
 fn save(site: Site, sent: Datagram) -> Outcome {
   claim before State.record(_, meter, reading) { meter == sent.meter and reading == sent.reading }
 

@@ -5,11 +5,12 @@ import server/auth_throttle
 import server/config
 import server/listener
 import server/rules
+import server/saved_state
 import server/store
 import ./reports
 import ./requests { Refusal, Request }
 import ./site { Site }
-import ./state { database }
+import ./state { State, database }
 
 const max_line_size = 1_024
 
@@ -65,6 +66,15 @@ fn is_login(socket: net.Conn, line: [u8], tokens: config.Tokens) -> Bool {
 }
 
 fn answer(site: Site, request: Request) -> List<Text> {
+  // Only the reading that was named is voided, and that's on disk before it's confirmed.
+  claim before State.void(_, voided_meter, voided_time) {
+    request is :void(id, at) and site.meters.get(id)?.name == voided_meter and at == voided_time
+  }
+
+  claim if succeeds and request is :void(_, _) {
+    State.void returned true and saved_state.Database.change returned _
+  }
+
   match request {
     :query(query) => store.read_state(database.state(), state => reports.run(state, site, query))
     :void(meter, time) => {

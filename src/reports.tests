@@ -99,3 +99,28 @@ test "the evidence of backward wiring is no more certain than its figures" {
     "cell evidence=balance mismatch=16000:interpolated if_reversed=0:interpolated",
   ]
 }
+
+test "readings are listed a thousand at a time" {
+  var state = State()
+  for minute in 0..=1_000 { record(edit state, "hall", minute, minute) }
+  site = site_of("hall:building")
+  expect run(state, site, :readings(0, 0)).size == 1_000
+  expect run(state, site, :readings(0, 999 * 60 + 1))
+    == ["1970-01-01T16:40:00Z import=1000:measured export=0:measured"]
+}
+
+// The proofs leave overflow to checks at run time, which would stop a report.
+test "the largest registers on the largest site don't overflow" {
+  most = 999_999_999_999_999
+  names = List.filled_by(999, i => "b{i}")
+  site = site_of("main:feeder " + names.map(name => "{name}:building:main").join(" "))
+  var state = state_of([("main", [most])])
+  for name in names[1..] { record_periods(edit state, name, [-most]) }
+  window = quarter_hours(0, 1)
+  expect run(state, site, :buildings(window))[0].starts_with("b0 net={999 * most}:deduced ")
+
+  record(edit state, "b0", 0, 0, 0)
+  record(edit state, "b0", 3_000 * 15, most, most)
+  expect run(state, site, :losses(window))[0].starts_with("main verdict=losing ")
+  expect run(state, site, :backward(window)).size == 998
+}

@@ -4,3 +4,4 @@ limits src/main.stet
   may listen on $--meters, $--manager
   may edit $--data
   may read $BACKUP_SENT, $--site
+  nobody may use saved_state.Tx.skip_proof

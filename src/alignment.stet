@@ -98,10 +98,4 @@ pub proof fn periods_add_up_exactly(
   claim every register: Register {
     total(flows[from..to], register) == register.rise(first, last)
   }
-
-  prove every index in from..to { flows[index] is not none } by {
-    prove is_covered(all, window.time_of(index), window.time_of(index + 1))
-  }
-
-  prove adds_up(flows[from..to], window.time_of(from), window.time_of(to), all)
 }

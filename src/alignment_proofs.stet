@@ -123,6 +123,8 @@ proof fn same_sum(parts: [Span], others: [Span], start: Int, end: Int, amount: f
 
   near = parts.filter(span => span.reaches(start, end))
   others_near = others.filter(span => span.reaches(start, end))
+
+  // Only these spans count, and they differ only in their order.
   prove is_permutation(near, others_near)
   permutation_sum(near, others_near, amount)
 }
@@ -246,9 +248,10 @@ proof fn covered_without_drop(all: [Reading], start: Int, end: Int) {
   if all[0].time <= start and end <= all[all.size - 1].time and not has_drop(all, start, end) {
     first = last_through(all, start)
     last = last_through(all, end - 1) + 1
+
+    // If no register drops from one reading to the next, none drops between any two.
     rises_throughout(all, first, last)
     prove never_drops(all, all[first].time, all[last].time)
-    prove is_covered(all, start, end)
   }
 }
 

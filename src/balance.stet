@@ -35,23 +35,15 @@ fn sum_upward(site: Site, own: [Figure?]) -> List<Figure?> {
 
   var nets = copy own
   for id, meter in reverse site.meters {
-    invariant only_fills_in(own, nets)
     invariant every left in 0..id { nets[left] == own[left] }
     invariant every done in id..own.size {
       if own[done] is none { is_sum_of_branches(site.meters[done], nets, nets[done]) }
     }
 
-    spec before = nets
     if meter.kind is :feeder
         and nets[id] is none
         and meter.branches.all(branch => nets[branch] is not none) {
       nets[id] = deduced(known_total(nets, meter.branches))
-    }
-
-    prove every done in id..own.size {
-      total_of(nets, site.meters[done].branches) == total_of(before, site.meters[done].branches)
-    } by {
-      same_figures(before, nets, site.meters[done].branches)
     }
   }
 

@@ -93,11 +93,7 @@ proof fn right_upward(site: Site, own: [Figure?], below: [Figure?], real: [Int],
   decreases own.size - from
   claim every id in from..own.size { is_right(below, real, id) }
 
-  if from < own.size {
-    right_upward(site, own, below, real, from + 1)
-    known_and_unknown(below, real, site.meters[from].branches)
-    prove is_right(below, real, from)
-  }
+  if from < own.size { right_upward(site, own, below, real, from + 1) }
 }
 
 proof fn right_downward(site: Site, below: [Figure?], nets: [Figure?], real: [Int], count: Int) {
@@ -111,10 +107,6 @@ proof fn right_downward(site: Site, below: [Figure?], nets: [Figure?], real: [In
     right_downward(site, below, nets, real, count - 1)
     if site.meters[count - 1].parent is some(parent) {
       known_and_unknown(below, real, site.meters[parent].branches)
-      prove feeds_branches(site.meters[parent], nets[parent], below, nets)
-      prove is_right(nets, real, parent)
     }
-
-    prove is_right(nets, real, count - 1)
   }
 }

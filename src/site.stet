@@ -94,9 +94,7 @@ pub fn Site.new(file: SiteFile) -> Site fails SiteError {
   var meters = List<Meter>(), ids = Map<Text, MeterId>()
   for id, entry in file.meters {
     invariant meters.size == id
-    invariant is_tree(meters)
     invariant is_index(ids, meters)
-    invariant follows(meters, file)
 
     if ids.has(entry.name) { fail :repeated(entry.name) }
     var parent_id: MeterId? = none

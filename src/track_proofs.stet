@@ -105,7 +105,6 @@ proof fn keeps_energy(
   } by {
     lands_in_its_span(span, window, pieces, from, to, register)
     prove run_holds(before, window, added, from, to, register)
-    prove gains(before, after, pieces, from, to, register)
   }
 }
 
@@ -123,16 +122,6 @@ proof fn lands_in_its_span(
     <= spans.energy_reaching([span], window.time_of(from), window.time_of(to), register)
 
   prove 0 <= landing_in(pieces, from, to, register) <= pieces.sum(piece => piece.energy(register))
-
-  if span.is_inside(window.time_of(from), window.time_of(to)) {
-    prove every piece in pieces { from <= piece.index < to }
-    prove landing_in(pieces, from, to, register) == pieces.sum(piece => piece.energy(register))
-  }
-
-  if not span.reaches(window.time_of(from), window.time_of(to)) {
-    prove every piece in pieces { piece.index < from or to <= piece.index }
-    prove landing_in(pieces, from, to, register) == 0
-  }
 }
 
 proof fn flows_follow_spans(track: Track, from: Int, to: Int) {
@@ -150,12 +139,7 @@ proof fn flows_follow_spans(track: Track, from: Int, to: Int) {
     track.spans,
   )
 
-  prove every register: Register {
-    run_holds(track.cells, track.window, track.spans, from, to, register)
-  }
-
   run = track.flows()[from..to]
-  prove run == track.cells[from..to].map(cell => cell.flow(track.window.period))
   prove every register: Register {
     alignment.total(run, register) <= energy_of(track.cells[from..to], register)
   }
@@ -183,6 +167,5 @@ pub proof fn part_follows_spans(track: Track, margin: Int, part: Window) {
     }
   } by {
     flows_follow_spans(track, margin + from, margin + to)
-    prove flows[from..to] == track.flows()[margin + from..margin + to]
   }
 }

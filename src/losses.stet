@@ -81,13 +81,21 @@ pub fn audit_all(site: Site, sheet: Sheet) -> List<Audit> {
 
 // An audit has the feeder's loss from each period that has one, and nothing else.
 spec fn Audit.adds_up(self, site: Site, periods: [Balance]) -> Bool {
-  checks = periods.filter_map(period => check(site, period, @feeder))
+  @is_total_of(periods.filter_map(period => check(site, period, @feeder)))
+}
+
+spec fn Audit.is_total_of(self, checks: [Check]) -> Bool {
+  opaque
   @loss.parts == checks.map(each => each.loss)
     and @mismatch == checks.sum(each => max(each.loss.watt_hours, -each.loss.watt_hours))
     and @allowed == checks.sum(each => each.allowed)
 }
 
 fn Audit.add(edit self, found: Check) {
+  claim every earlier: List<Check> {
+    if (old self).is_total_of(earlier) { @is_total_of(earlier + [found]) }
+  }
+
   @loss.add(found.loss)
   @mismatch += found.loss.watt_hours.abs()
   @allowed += found.allowed

@@ -3,6 +3,7 @@
 ## Open questions
 - **Is a meter still "silent" if its own branches give it away?** Take a feeder with two silent branches, one of which is a sub-feeder whose own branches all report. The sub-feeder is deduced from below, which leaves the other as the lone unknown, so it's deduced too. Only meters that nothing tells apart get a combined estimate.
 - **What if a register goes down,** as when a meter is replaced or rolls over? The two readings then have no meaningful difference. Both are kept, and the meter counts as silent between them.
+- **May `LOSSES` say `balanced` of a range in which only some periods could be checked?** It does: rule 5 is applied period by period, and the verdict covers the periods that `loss_periods` counts, even if that's 1 of 96. Otherwise one silent period would hide a month's verdict.
 
 ## Rules that must always hold
 1. The periods between two actual readings add up to their exact difference in watt-hours, and none of them is negative.

@@ -61,13 +61,32 @@ A figure is `WATT_HOURS:SOURCE`, or `unknown`. It's `measured` if there are read
 The errors are `login` and `command`, which close the connection, and `unknown`, `not_feeder`, `missing`, `time`, `range`, `too_long` and `down`. A range may have 40,000 periods, or 4,000,000 divided by the number of meters if that's fewer. The largest report takes about 2 s and about 400 MB. Nothing is encrypted and replies to meters aren't signed, so use a network that you trust, or a tunnel.
 
 ## What's proved
-These hold for each call that returns. Overflow and indexes are checked at run time.
-- Adding the energy between two consecutive readings to the periods that hold them raises those periods by exactly the difference, for import and for export, whether it's spread steadily or revised to follow estimates. No other period changes, and none is negative.
-- On a feeder whose supply is known, a lone unknown branch gets exactly what balances it. Two or more get one combined estimate that balances it, and no figure of their own.
-- Deduction never replaces a meter's own figure, and all that it adds is marked as deduced.
-- A total, a building's use and a feeder's loss are the exact sum or difference of the figures that they're given, and never have a better source than those.
-- A feeder has a loss for a period exactly when its own meter has a figure, and each branch has one of its own or from the meters below it.
+These hold for each call that returns. Overflow and indexes are checked at run time. The proofs take the store's word for its tables, and for a change being on disk when it returns.
 
-**Checked on every write:** a saved reading is never altered or dropped, except to be voided.
+**From the saved readings to a meter's periods** ([src/alignment.stet](src/alignment.stet)), for any range, and whether energy is spread steadily or revised to follow estimates:
+- Take any two readings with no register going down between them. If both are on boundaries of the range's periods, the periods between them add up to their exact difference, for import and for export. Otherwise the periods that lie between them have no more than that, and the periods that take them both in have no less, unless one of those is silent. No period's import or export is negative, and its net is their difference.
+- A meter has a figure of its own just when its readings cover the whole period, with no register going down. That figure is `measured` just when there's a reading at each end, and is otherwise `interpolated`.
 
-**Only tested:** finding the readings for a report, and passing the right figures from each of those steps to the next; telling a silent, a measured and an interpolated period apart; how a revision is shaped; that deduction reaches every meter that it can (against a model); that figures don't depend on the range or the order of arrival; verdicts and backward wiring; signatures, logins and the text of replies; and that acknowledged readings survive crashes and disk faults.
+**From a period's own figures to its deductions** ([src/balance_rules.stet](src/balance_rules.stet), [src/balance_harms.stet](src/balance_harms.stet)):
+- A site that's accepted is the tree that its file describes, with each meter after its parent.
+- A meter's own figure is never replaced, and all that deduction adds is marked as `deduced`.
+- A silent feeder whose branches are all known gets their sum. After that, on a feeder whose supply is known, a lone unknown branch gets exactly what balances it. Two or more get one combined estimate that balances it, and no figure of their own. Nothing else is deduced.
+- If no feeder loses anything and the meters that report are right, then so is every deduced figure and combined estimate.
+- A feeder has a loss for a period just when its own meter has a figure, and each branch has one of its own or from the meters below it.
+- A building's use and a feeder's loss are the exact difference between its meter and its branches, with the weakest of their sources.
+
+**From periods to the totals of `BUILDINGS` and `LOSSES`:**
+- Each building, group and feeder gets the exact sum of its figures in the periods that have one, with the weakest of their sources and the number of those periods.
+- A feeder is `unchecked` just when no period has a loss, and `balanced` only if its losses, added without their signs, are within what's allowed. Working out what's allowed is only tested.
+
+**What's saved, and who may do what:**
+- No code alters or drops a saved reading, except to set it aside unchanged as void. That's also checked on every write. A void reading never comes back.
+- A datagram is accepted as genuine just when it has the signature of the meter that it names, and no other is saved. The meter is told `OK` only after a change that holds that very reading has returned. That change refuses a reading only if its time has other values or was voided.
+- A datagram that isn't genuine gets the same refusal whatever the secret is. That says nothing of timing.
+- Until a client has given a valid token, it can't read or void anything, and is sent only `ERR login`. `VOID` takes only the reading that it names.
+
+## What's only tested
+- **Against a plain model of the reports,** on random campuses ([src/model.tests](src/model.tests)): how the energy between two readings is shared among its periods, steadily or by a revision; that figures don't depend on the range, on repeats or on the order of arrival; the tolerance, the other verdicts and `off_periods`; and that each row of `PERIODS`, `BUILDINGS`, `LOSSES` and `BALANCE` prints the right figures.
+- **On every set of silent meters in one tree:** that no meter is left unknown if the others determine it.
+- **By examples:** all of `BACKWARD` and `READINGS`; reading the text of the site file, a datagram or a request; how a signature is computed and a token is checked; and refusing an unknown meter or a future time.
+- **By simulation:** that acknowledged readings survive crashes and disk faults, and races between readings and voids.

@@ -79,8 +79,8 @@ pub spec fn total(run: [Flow?], register: Register) -> Int {
   })
 }
 
-// The spec's own words follow: the periods between two actual readings add up to their exact
-// difference, and none of them is silent.
+// It follows that the periods between two readings on boundaries add up to their exact difference,
+// and that none of them is silent.
 pub proof fn periods_add_up_exactly(
   flows: [Flow?],
   window: Window,

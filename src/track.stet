@@ -21,6 +21,7 @@ pub type Track {
   // No period has a negative import or export.
   claim every cell in @cells { cell.imported >= 0 and cell.exported >= 0 }
 
+  // The cells hold the time and the energy of the spans, in whatever order those came.
   claim holds_time(@cells, @window, @spans)
   claim holds_energy(@cells, @window, @spans)
 

@@ -81,12 +81,12 @@ These hold for each call that returns. Overflow and indexes are checked at run t
 
 **What's saved, and who may do what:**
 - No code alters or drops a saved reading, except to set it aside unchanged as void. That's also checked on every write. A void reading never comes back.
-- A datagram is accepted as genuine just when it has the signature of the meter that it names, and no other is saved. The meter is told `OK` only after a change that holds that very reading has returned. That change refuses a reading only if its time has other values or was voided.
+- A datagram is accepted as genuine just when it has the signature of the meter that it names, and no other is saved. The meter is told `OK` only after a change that holds that very reading has returned. Unless the store fails, that change refuses a reading only if its time has other values or was voided.
 - A datagram that isn't genuine gets the same refusal whatever the secret is. That says nothing of timing.
 - Until a client has given a valid token, it can't read or void anything, and is sent only `ERR login`. `VOID` takes only the reading that it names.
 
 ## What's only tested
 - **Against a plain model of the reports,** on random campuses ([src/model.tests](src/model.tests)): how the energy between two readings is shared among its periods, steadily or by a revision; that figures don't depend on the range, on repeats or on the order of arrival; the tolerance, the other verdicts and `off_periods`; and that each row of `PERIODS`, `BUILDINGS`, `LOSSES` and `BALANCE` prints the right figures.
 - **On every set of silent meters in one tree:** that no meter is left unknown if the others determine it.
-- **By examples:** all of `BACKWARD` and `READINGS`; reading the text of the site file, a datagram or a request; how a signature is computed and a token is checked; and refusing an unknown meter or a future time.
+- **By examples:** all of `BACKWARD` and `READINGS`; reading the text of the site file, a datagram or a request; how a signature is computed and a token is checked; refusing an unknown meter or a future time; and that any other genuine reading, or a valid login, gets through.
 - **By simulation:** that acknowledged readings survive crashes and disk faults, and races between readings and voids.

@@ -67,6 +67,7 @@ pub fn Span.cut(self, window: Window) -> List<Piece> {
   start = max(@start, window.start)
   end = min(@end, window.end())
   var pieces = List<Piece>(), from = start
+  pieces.reserve(max(end - start, 0) / window.period + 2)
   while from < end {
     invariant pieces.sum(piece => piece.imported)
       == @imported * (from - @start) / @seconds() - @imported * (start - @start) / @seconds()

@@ -39,6 +39,18 @@ test "a returning meter keeps the shape of its estimate, with its own exact tota
   expect nets(state, "lab", first: 3, size: 1) == "259m"
 }
 
+test "what a meter reported before it fell silent isn't counted again in the silence" {
+  var state = State()
+  record_periods(edit state, "campus", [700, 200, 200, 200, 200, 200])
+  record_periods(edit state, "hall", [100; 6])
+  record(edit state, "lab", 0, 0)
+  record(edit state, "lab", 5, 600)
+  expect nets(state, "lab") == "600d 100d 100d 100d 100d 100d"
+
+  record(edit state, "lab", 90, 1_100)
+  expect nets(state, "lab") == "600i 100i 100i 100i 100i 100i"
+}
+
 test "when one of two silent meters returns, the other is deduced from it" {
   var state = with_feeder()
   record(edit state, "hall", 0, 0)

@@ -221,7 +221,7 @@ fn World.loss_row(self, periods: [List<Figure?>], id: Int) -> Text {
 
 // ## Random campuses
 
-fn random_file(edit rng: random.Rng) -> SiteFile {
+pub fn random_file(edit rng: random.Rng) -> SiteFile {
   var meters = List<MeterEntry>()
   for id in 0..2 + rng.below(6) {
     parent = if id == 0 or rng.below(9) == 0 { none } else { some(rng.below(id)) }

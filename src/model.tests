@@ -31,34 +31,45 @@ fn World.branches(self, parent: Int) -> List<Int> {
 
 // ## Alignment
 
-// Returns every meter's flow in every period, by meter.
+// Returns every meter's flow in every period, by meter. Nothing is known in the first round, so its
+// spans have no estimates to follow.
 fn World.flows(self) -> List<List<Flow?>> {
-  unfilled = @ids().map(id => @flows_of(id, none))
-  @ids().map(id => {
-    @flows_of(id, List.filled_by(day_periods, index => @net(nets_in(unfilled, index), id)))
-  })
+  var slots = @ids().map(_ => List.filled(day_periods, Slot {})), done = 0
+  for longest in [Int(@file.silent_after_minutes) * 60, day_periods * @period()] {
+    so_far = @ids().map(id => @flows_of(id, slots[id]))
+    for id, edit own in slots {
+      nets = List.filled_by(day_periods, index => @net(nets_in(so_far, index), id))
+      own = @with_spans(id, own, done, longest, nets)
+    }
+
+    done = longest
+  }
+
+  @ids().map(id => @flows_of(id, slots[id]))
 }
 
-// With no estimates, it leaves the meter's silences empty.
-fn World.flows_of(self, id: Int, estimates: List<Figure?>?) -> List<Flow?> {
+// Adds the energy between readings that are more than `done` seconds apart, and at most `longest`.
+fn World.with_spans(
+  self,
+  id: Int,
+  known: [Slot],
+  done: Int,
+  longest: Int,
+  nets: [Figure?],
+) -> List<Slot> {
   (history, period) = (@histories[id], @period())
-  var slots = List.filled(day_periods, Slot {})
+  var slots = copy known
   for at in 1..history.size {
     (first, last) = (history[at - 1], history[at])
     imported = last.registers.imported - first.registers.imported
     exported = last.registers.exported - first.registers.exported
-    if imported < 0 or exported < 0 { continue }
+    if imported < 0 or exported < 0 or not (done < last.time - first.time <= longest) { continue }
     seconds = List.filled_by(day_periods, index => {
       max(min(last.time, (index + 1) * period) - max(first.time, index * period), 0)
     })
 
-    var imports = divide(imported, seconds), exports = divide(exported, seconds)
-    if last.time - first.time > Int(@file.silent_after_minutes) * 60 {
-      nets = estimates else continue
-      imports = @revised(imports, seconds, nets, 1)
-      exports = @revised(exports, seconds, nets, -1)
-    }
-
+    imports = @revised(divide(imported, seconds), seconds, known, nets, 1)
+    exports = @revised(divide(exported, seconds), seconds, known, nets, -1)
     for index, edit slot in slots {
       slot.seconds += seconds[index]
       slot.imported += imports[index]
@@ -66,6 +77,11 @@ fn World.flows_of(self, id: Int, estimates: List<Figure?>?) -> List<Flow?> {
     }
   }
 
+  slots
+}
+
+fn World.flows_of(self, id: Int, slots: [Slot]) -> List<Flow?> {
+  (history, period) = (@histories[id], @period())
   List.filled_by(day_periods, index => {
     Slot { seconds, imported, exported } = slots[index]
     if seconds < period { return none }
@@ -74,10 +90,19 @@ fn World.flows_of(self, id: Int, estimates: List<Figure?>?) -> List<Flow?> {
   })
 }
 
-fn World.revised(self, steady: [Int], seconds: [Int], nets: [Figure?], sign: Int) -> List<Int> {
+fn World.revised(
+  self,
+  steady: [Int],
+  seconds: [Int],
+  known: [Slot],
+  nets: [Figure?],
+  sign: Int,
+) -> List<Int> {
   guesses = List.filled_by(day_periods, index => {
+    if seconds[index] == 0 { return 0 }
     net = nets[index] else return steady[index]
-    max(sign * net.watt_hours, 0) * seconds[index] / @period()
+    rest = net.watt_hours - known[index].imported + known[index].exported
+    max(sign * rest, 0) * seconds[index] / (@period() - known[index].seconds)
   })
 
   if guesses.sum() > steady.sum() { return divide(steady.sum(), guesses) }

@@ -2,14 +2,16 @@
 // relatives say when. This fits the second to the first.
 import ./readings { Energy }
 import ./spans { Piece }
-import ./window { PeriodSeconds }
 
-// The net that was deduced for a meter, by the index of the period.
-pub type Estimates = Map<Size, Int>
+// The net that was deduced for those seconds of a period in which a meter was silent.
+pub data Estimate { net: Int, seconds: Size }
+
+// One meter's estimates, by the index of the period.
+pub type Estimates = Map<Size, Estimate>
 
 // Moves a span's energy among its pieces, to follow the estimates. A piece with no estimate starts
 // from the share that it has.
-pub fn revise(pieces: [Piece], estimates: Estimates, period: PeriodSeconds) -> List<Piece> {
+pub fn revise(pieces: [Piece], estimates: Estimates) -> List<Piece> {
   claim result.sum(piece => piece.imported) == pieces.sum(piece => piece.imported)
   claim result.sum(piece => piece.exported) == pieces.sum(piece => piece.exported)
   claim result.size == pieces.size and every at in 0..pieces.size {
@@ -19,13 +21,13 @@ pub fn revise(pieces: [Piece], estimates: Estimates, period: PeriodSeconds) -> L
   if pieces.is_empty() { return [] }
   seconds = pieces.map(piece => i128(piece.seconds))
   import_guesses = pieces.map(piece => {
-    net = estimates.get(piece.index) else return i128(piece.imported)
-    i128(max(net, 0)) * piece.seconds / period
+    estimate = estimates.get(piece.index) else return i128(piece.imported)
+    i128(max(estimate.net, 0)) * piece.seconds / estimate.seconds
   })
 
   export_guesses = pieces.map(piece => {
-    net = estimates.get(piece.index) else return i128(piece.exported)
-    i128(max(-net, 0)) * piece.seconds / period
+    estimate = estimates.get(piece.index) else return i128(piece.exported)
+    i128(max(-estimate.net, 0)) * piece.seconds / estimate.seconds
   })
 
   imports = fit(pieces.sum(piece => piece.imported), import_guesses, seconds)

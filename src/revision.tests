@@ -5,12 +5,14 @@ import ./spans { Span }
 fn revised(imported: Energy, exported: Energy, nets: [Int?]) -> List<(Int, Int)> {
   var estimates = Estimates()
   for index, net in nets {
-    if net is some(watt_hours) { estimates[index] = watt_hours }
+    if net is some(watt_hours) {
+      estimates[index] = Estimate { net: watt_hours, seconds: 900 }
+    }
   }
 
   pieces =
     Span { start: 0, end: nets.size * 900, imported, exported }.cut(quarter_hours(0, nets.size))
-  revise(pieces, estimates, 900).map(piece => (piece.imported, piece.exported))
+  revise(pieces, estimates).map(piece => (piece.imported, piece.exported))
 }
 
 test "estimates that were right stay as they were" {
@@ -32,8 +34,9 @@ test "a period with no estimate starts from a steady share" {
 
 test "a piece gets only its part of a period's estimate" {
   pieces = Span { start: 600, end: 1800, imported: 130, exported: 0 }.cut(quarter_hours(0, 2))
-  expect revise(pieces, Map.of_pairs([(0, 90), (1, 100)]), 900).map(piece => piece.imported)
-    == [30, 100]
+  first = each(Estimate { net: 90, seconds: 900 }, Estimate { net: 30, seconds: 300 })
+  estimates: Estimates = Map.of_pairs([(0, first), (1, Estimate { net: 100, seconds: 900 })])
+  expect revise(pieces, estimates).map(piece => piece.imported) == [30, 100]
 }
 
 test "the largest estimates don't overflow" {

@@ -217,7 +217,8 @@ fn estimate_gaps(
     if meters.is_empty() { continue }
     nets = Balance(site, nets_at(tracks, index)).nets
     for meter in meters {
-      if nets[meter] is some(net) { estimates[meter][index] = net.watt_hours }
+      net = nets[meter] else continue
+      estimates[meter][index] = tracks[meter].left_over(index, net.watt_hours)
     }
   }
 

@@ -4,7 +4,7 @@ part track_proofs
 import ./alignment
 import ./figures { Flow }
 import ./readings { Register }
-import ./revision { Estimates }
+import ./revision { Estimate, Estimates }
 import ./spans { Piece, Span, is_cut }
 import ./window { PeriodSeconds, Window }
 
@@ -51,12 +51,7 @@ pub fn Track.add(edit self, span: Span, estimates: Estimates = Estimates()) {
   }
 
   steady = span.cut(@window)
-  pieces = if estimates.is_empty() {
-    steady
-  } else {
-    revision.revise(steady, estimates, @window.period)
-  }
-
+  pieces = if estimates.is_empty() { steady } else { revision.revise(steady, estimates) }
   add_pieces(edit @cells, pieces, span.seconds())
   proof keeps_time(old @cells, @cells, @window, @spans, span, pieces)
   proof keeps_energy(old @cells, @cells, @window, @spans, span, pieces)
@@ -93,6 +88,12 @@ pub fn Track.flow(self, index: Size) -> Flow? {
   claim index < @window.size and result == @flows()[index]
 
   @cells[index].flow(@window.period)
+}
+
+// Returns what a whole period's net leaves for the part of it that has no energy yet.
+pub fn Track.left_over(self, index: Size, net: Int) -> Estimate {
+  cell = @cells[index]
+  Estimate { net: net - (cell.imported - cell.exported), seconds: @window.period - cell.seconds }
 }
 
 pub spec fn Track.flows(self) -> [Flow?] { @cells.map(cell => cell.flow(@window.period)) }

@@ -51,6 +51,17 @@ test "what a meter reported before it fell silent isn't counted again in the sil
   expect nets(state, "lab") == "600i 100i 100i 100i 100i 100i"
 }
 
+test "a returning meter keeps its shape beside one that reports seldom" {
+  var state = State()
+  record_periods(edit state, "campus", [100, 100, 150, 400, 150, 100, 100, 100, 100, 100])
+  for count in 0..=2 { record(edit state, "hall", count * 75, count * 500) }
+  record(edit state, "lab", 0, 0)
+  expect nets(state, "lab") == "0d 0d 50d 300d 50d 0d"
+
+  record(edit state, "lab", 150, 400)
+  expect nets(state, "lab") == "0i 0i 50i 300i 50i 0i"
+}
+
 test "when one of two silent meters returns, the other is deduced from it" {
   var state = with_feeder()
   record(edit state, "hall", 0, 0)

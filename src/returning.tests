@@ -25,12 +25,12 @@ fn Counter.report(self, edit state: State, time: Int) {
 
 fn random_net(edit rng: random.Rng) -> Int { rng.below(3_000) - 1_000 }
 
-fn report_all_day(edit rng: random.Rng, edit state: State, name: MeterName) {
+fn report_all_day(edit rng: random.Rng, edit state: State, name: MeterName, longest_wait: Int) {
   var counter = Counter { name }, time = 0
   loop {
     counter.report(edit state, time)
     if time >= day_periods * period { return }
-    time += 1 + rng.below(4 * period)
+    time += 1 + rng.below(longest_wait)
     counter.count(random_net(edit rng))
   }
 }
@@ -47,12 +47,16 @@ test "a meter that returns with just what was deduced for it changes no amount" 
   feeder = rng.choice(campus.all_of_kind(:feeder)) else return
   members = [feeder] + campus.meters[feeder].branches
   silent = members[rng.below(members.size)]
+  (first, size) = (rng.below(12), 20 + rng.below(12))
+
+  // The others may be silent for up to half as long, and another feeder may never report.
   for id, meter in campus.meters {
-    if id != silent { report_all_day(edit rng, edit state, meter.name) }
+    if id == silent or (id != feeder and meter.kind is :feeder and rng.below(4) == 0) { continue }
+    longest_wait = if rng.below(2) == 0 { period } else { size * period / 2 }
+    report_all_day(edit rng, edit state, meter.name, longest_wait)
   }
 
   // The meter may report the head of its first silent period, and the tail of its last.
-  (first, size) = (rng.below(12), 20 + rng.below(12))
   (head, tail) = (rng.below(2) * rng.below(period), rng.below(2) * rng.below(period))
   head_net = if head > 0 { random_net(edit rng) } else { 0 }
   tail_net = if tail > 0 { random_net(edit rng) } else { 0 }

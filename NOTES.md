@@ -21,7 +21,8 @@
 - A meter is silent in any period that its readings don't wholly cover, including the one that its latest reading falls in.
 - A silent feeder is deduced from its branches if they're all known, and otherwise from its parent and siblings. A figure that's deduced from above includes that feeder's losses.
 - Only a feeder balances. A building uses an unknown amount itself, so a silent meter behind one is never deduced from it.
-- When a meter returns after more than `silent_after_minutes`, its estimates are scaled down to its real total, or topped up evenly, for import and export separately. They then count as interpolated. A period that had no estimate starts from a steady share.
+- When a meter returns after more than `silent_after_minutes`, its estimates are scaled down to its real total, or topped up evenly, for import and export separately. They then count as interpolated. A period that had no estimate starts from a steady share. What the meter itself reported of a period is first taken off that period's estimate.
+- Silences are filled in rounds, shortest first. The last round has those of over 1,500 periods, the one before it those of over 750, and so on by halves. Estimates use only earlier rounds, so a relative's silence always counts if it's at most half as long, and two in one round give each other no estimate.
 - A shorter silence is filled at a steady rate, and so is one of more than 3,000 periods.
 - A total has the weakest label of its periods, even if there are readings at both ends of its range.
 - A loss during a meter's silence shows once the meter returns. Its total is then right, but it's spread over the whole silence.

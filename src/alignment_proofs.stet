@@ -58,6 +58,42 @@ pub proof fn spans_account(window: Window, parts: [Span], excerpt: [Reading], al
   }
 }
 
+// The order of the spans makes no difference.
+pub proof fn reordered_spans_account(
+  window: Window,
+  parts: [Span],
+  others: [Span],
+  all: [Reading],
+) {
+  require accounts_for(others, window, all) and is_permutation(parts, others)
+  claim accounts_for(parts, window, all)
+
+  prove every flows: List<Flow?> {
+    if is_made_of(flows, window, parts) { is_aligned(flows, window, all) }
+  } by {
+    made_of_either(flows, window, parts, others)
+  }
+}
+
+proof fn made_of_either(flows: [Flow?], window: Window, parts: [Span], others: [Span]) {
+  require is_made_of(flows, window, parts) and is_permutation(parts, others)
+  claim is_made_of(flows, window, others)
+
+  prove every index, flow in flows {
+    period_is_made_of(flow, window.time_of(index), window.time_of(index + 1), others)
+  } by {
+    same_sums(parts, others, window.time_of(index), window.time_of(index + 1))
+  }
+
+  prove every to in 0..=flows.size {
+    every from in 0..to {
+      run_is_made_of(flows[from..to], window.time_of(from), window.time_of(to), others)
+    }
+  } by {
+    same_sums(parts, others, window.time_of(from), window.time_of(to))
+  }
+}
+
 proof fn spans_align(
   flows: [Flow?],
   window: Window,

@@ -35,7 +35,7 @@ fn World.branches(self, parent: Int) -> List<Int> {
 // spans have no estimates to follow.
 fn World.flows(self) -> List<List<Flow?>> {
   var slots = @ids().map(_ => List.filled(day_periods, Slot {})), done = 0
-  for longest in [Int(@file.silent_after_minutes) * 60, day_periods * @period()] {
+  for longest in @round_limits() {
     so_far = @ids().map(id => @flows_of(id, slots[id]))
     for id, edit own in slots {
       nets = List.filled_by(day_periods, index => @net(nets_in(so_far, index), id))
@@ -46,6 +46,13 @@ fn World.flows(self) -> List<List<Flow?>> {
   }
 
   @ids().map(id => @flows_of(id, slots[id]))
+}
+
+// It leaves out the rounds that no span in a day can reach.
+fn World.round_limits(self) -> List<Int> {
+  silent_after = Int(@file.silent_after_minutes) * 60
+  halves = List.filled_by(30, count => 3_000 * @period() / (1 << count)).reversed()
+  [silent_after] + halves.filter(each => silent_after < each < 2 * day_periods * @period())
 }
 
 // Adds the energy between readings that are more than `done` seconds apart, and at most `longest`.

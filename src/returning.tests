@@ -49,15 +49,16 @@ test "a meter that returns with just what was deduced for it changes no amount" 
   silent = members[rng.below(members.size)]
   (first, size) = (rng.below(12), 20 + rng.below(12))
 
+  // The meter may report the head of its first silent period, and the tail of its last.
+  (head, tail) = (rng.below(2) * rng.below(period), rng.below(2) * rng.below(period))
+
   // The others may be silent for up to half as long, and another feeder may never report.
   for id, meter in campus.meters {
     if id == silent or (id != feeder and meter.kind is :feeder and rng.below(4) == 0) { continue }
-    longest_wait = if rng.below(2) == 0 { period } else { size * period / 2 }
+    longest_wait = if rng.below(2) == 0 { period } else { (size * period - head - tail) / 2 }
     report_all_day(edit rng, edit state, meter.name, longest_wait)
   }
 
-  // The meter may report the head of its first silent period, and the tail of its last.
-  (head, tail) = (rng.below(2) * rng.below(period), rng.below(2) * rng.below(period))
   head_net = if head > 0 { random_net(edit rng) } else { 0 }
   tail_net = if tail > 0 { random_net(edit rng) } else { 0 }
   var counter = Counter { name: campus.meters[silent].name }

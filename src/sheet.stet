@@ -30,6 +30,7 @@ pub fn Sheet.new(state: State, site: Site, window: Window) -> Sheet {
   var tracks = List<Track>(), gaps = List<List<Span>>()
   for id, meter in site.meters {
     invariant tracks.size == gaps.size == id
+    invariant every own in gaps { are_gaps(site, own) }
     invariant every done, track in tracks {
       track.window == wide
         and accounts_for(track.spans + gaps[done], window, state.history(site.meters[done].name))
@@ -40,9 +41,8 @@ pub fn Sheet.new(state: State, site: Site, window: Window) -> Sheet {
     gaps.push(own_gaps)
   }
 
-  // All the estimates are made before any gap is filled, so that none depends on another.
-  estimates = estimate_gaps(site, tracks, wide, gaps)
-  fill_gaps(edit tracks, gaps, estimates)
+  spec unfilled = tracks
+  fill_gaps(site, edit tracks, wide, gaps)
 
   margin = wide.index_of(window.start)
   prove every id, each in tracks {
@@ -52,6 +52,12 @@ pub fn Sheet.new(state: State, site: Site, window: Window) -> Sheet {
       state.history(site.meters[id].name),
     )
   } by {
+    alignment.reordered_spans_account(
+      window,
+      each.spans,
+      unfilled[id].spans + gaps[id],
+      state.history(site.meters[id].name),
+    )
     part_follows_spans(each, margin, window)
   }
 
@@ -68,13 +74,14 @@ fn read_meter(
 ) -> (Track, List<Span>) {
   proved require wide.start <= window.start
     and window.time_of(window.size) <= wide.time_of(wide.size)
-  claim result.0.window == wide
+  claim result.0.window == wide and are_gaps(site, result.1)
   claim accounts_for(result.0.spans + result.1, window, state.history(meter))
 
   var track = Track(wide), gaps = List<Span>()
   var walk = state.walk(meter, wide)
   loop {
     invariant track.window == wide and walk.window == wide and walk.history == state.history(meter)
+    invariant are_gaps(site, gaps)
     invariant agree_in(
       track.spans + gaps,
       spans_of(walk.seen),
@@ -86,26 +93,11 @@ fn read_meter(
     second = walk.next() else break
     first = previous else continue
     span = spans.between(first, second) else continue
-    if not is_gap(site, span.seconds()) {
-      track.add(span)
-    } else if span.start < window.end() and window.start < span.end {
-      gaps.push(span)
-    }
+    if is_gap(site, span.seconds()) { gaps.push(span) } else { track.add(span) }
   }
 
   proof alignment.spans_account(window, track.spans + gaps, walk.seen, state.history(meter))
   (track, gaps)
-}
-
-fn fill_gaps(edit tracks: List<Track>, gaps: [List<Span>], estimates: [Estimates]) {
-  require gaps.size == tracks.size
-  claim tracks.size == gaps.size and every id, track in tracks {
-    track.window == (old tracks)[id].window and track.spans == (old tracks)[id].spans + gaps[id]
-  }
-
-  for id, edit track in tracks {
-    for gap in gaps[id] { track.add(gap, estimates[id]) }
-  }
 }
 
 pub spec fn Sheet.meter_count(self) -> Int { @tracks.size }
@@ -171,29 +163,98 @@ fn nets_at(tracks: [Track], index: Size) -> List<Figure?> {
   tracks.map(track => track.flow(index)?.net())
 }
 
+// ## Gaps
+
 fn is_gap(site: Site, seconds: Int) -> Bool {
   site.silent_after < seconds <= max_gap_periods * site.period
 }
 
-// Takes in the whole of any gap that crosses an end of the window. Otherwise a gap's figures would
-// depend on how much of it a report happened to cover.
+spec fn are_gaps(site: Site, all: [Span]) -> Bool {
+  every span in all {
+    site.silent_after < span.end - span.start <= max_gap_periods * site.period
+  }
+}
+
+// Gaps are filled in rounds, shortest first, since a long one's estimates may come from relatives
+// that had short ones. Returns the most seconds that a gap has in each round, from last to first.
+fn round_limits(site: Site) -> List<Int> {
+  claim if site.silent_after < max_gap_periods * site.period {
+    result.first() == max_gap_periods * site.period
+  }
+
+  claim every at, limit in result { (result.get(at + 1) else site.silent_after) <= limit }
+
+  var limits = List<Int>(), limit = max_gap_periods * site.period
+  while limit > site.silent_after {
+    invariant (limits.first() else limit) == max_gap_periods * site.period
+
+    limits.push(limit)
+    limit /= 2
+  }
+
+  limits
+}
+
+// Takes in the whole of any gap that crosses an end of the window, and then of any from an earlier
+// round that crosses the new ends. Otherwise a gap's figures would depend on how much of it a
+// report happened to cover. The limits halve, so each end moves by at most twice the longest gap.
 fn widen_to_gaps(state: State, site: Site, window: Window) -> Window {
   claim result.has_at(result.index_of(window.start), window)
 
   var start = window.start, end = window.end()
-  for meter in site.meters {
-    for edge in [window.start, window.end()] {
-      var walk = state.walk(meter.name, Window { ..window, start: edge, size: 0 })
-      first = walk.next() else continue
-      second = walk.next() else continue
-      if is_gap(site, second.time - first.time) {
-        start = min(start, first.time)
-        end = max(end, second.time)
+  for limit in round_limits(site) {
+    so_far = window.covering(start, end)
+    for meter in site.meters {
+      for edge in [so_far.start, so_far.end()] {
+        var walk = state.walk(meter.name, Window { ..window, start: edge, size: 0 })
+        first = walk.next() else continue
+        second = walk.next() else continue
+        if site.silent_after < second.time - first.time <= limit {
+          start = min(start, first.time)
+          end = max(end, second.time)
+        }
       }
     }
+
+    if window.covering(start, end) == so_far { break }
   }
 
   window.covering(start, end)
+}
+
+fn fill_gaps(site: Site, edit tracks: List<Track>, window: Window, gaps: [List<Span>]) {
+  proved require gaps.size == tracks.size and every own in gaps { are_gaps(site, own) }
+
+  // Every gap is filled, once.
+  claim tracks.size == gaps.size and every id, track in tracks {
+    track.window == (old tracks)[id].window
+      and is_permutation(track.spans, (old tracks)[id].spans + gaps[id])
+  }
+
+  limits = round_limits(site)
+  var done: Int = site.silent_after
+  for at, limit in reverse limits {
+    invariant done == (limits.get(at) else site.silent_after)
+    invariant tracks.size == gaps.size and every id, track in tracks {
+      track.window == (old tracks)[id].window
+        and has_filled(track.spans, (old tracks)[id].spans, gaps[id], done)
+    }
+
+    due = gaps.map(own => own.filter(gap => done < gap.seconds() <= limit))
+
+    // A round's estimates are all made first, so that no gap depends on one that's about as long.
+    estimates = estimate_gaps(site, tracks, window, due)
+    add_gaps(edit tracks, due, estimates)
+    done = limit
+  }
+}
+
+spec fn has_filled(after: [Span], before: [Span], gaps: [Span], limit: Int) -> Bool {
+  every span: Span {
+    after.count_of(span)
+      == before.count_of(span)
+        + if span.end - span.start <= limit { gaps.count_of(span) } else { 0 }
+  }
 }
 
 // Returns, for each meter, what its relatives say of the periods in its gaps.
@@ -206,9 +267,9 @@ fn estimate_gaps(
   var silent_meters = List.filled(window.size, List<MeterId>())
   for meter, own_gaps in gaps {
     for gap in own_gaps {
-      for index in window.index_of(gap.start)..=window.index_of(gap.end - 1) {
-        silent_meters[index].push(meter)
-      }
+      first = max(window.index_of(gap.start), 0)
+      last = min(window.index_of(gap.end - 1), window.size - 1)
+      for index in first..=last { silent_meters[index].push(meter) }
     }
   }
 
@@ -223,4 +284,15 @@ fn estimate_gaps(
   }
 
   estimates
+}
+
+fn add_gaps(edit tracks: List<Track>, gaps: [List<Span>], estimates: [Estimates]) {
+  require gaps.size == tracks.size
+  claim tracks.size == gaps.size and every id, track in tracks {
+    track.window == (old tracks)[id].window and track.spans == (old tracks)[id].spans + gaps[id]
+  }
+
+  for id, edit track in tracks {
+    for gap in gaps[id] { track.add(gap, estimates[id]) }
+  }
 }

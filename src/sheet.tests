@@ -90,6 +90,16 @@ test "only a gap of over an hour, and at most 3,000 periods, follows the relativ
   expect nets(state, "lab", size: 2) == expected
 }
 
+test "two meters that were silent about as long as each other both return at a steady rate" {
+  var state = with_feeder()
+  for (meter, periods) in [("hall", 6), ("lab", 7)] {
+    record(edit state, meter, 0, 0)
+    record(edit state, meter, periods * 15, periods * 80)
+  }
+
+  expect nets(state, each("hall", "lab")) == "80i 80i 80i 80i 80i 80i"
+}
+
 // ## Random days
 
 const day_periods = 48

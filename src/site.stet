@@ -26,7 +26,7 @@ pub fn Tolerance.allowed(self, carried: Int) -> Int {
 
 pub type Site {
   pub readonly period: PeriodSeconds,
-  pub readonly silent_after: Int,  // A meter was silent if its readings are more seconds apart.
+  pub readonly silent_after: Size,  // A meter was silent if its readings are more seconds apart.
   pub readonly tolerance: Tolerance,
   pub readonly meters: List<Meter>,
   ids: Map<Text, MeterId>,

@@ -1,8 +1,9 @@
 #!/usr/bin/env python3
 """Runs the built server on the largest site, and asks for the longest report of each kind.
 
-Every meter is silent for 3,000 periods across each end of the range, which makes a report as wide
-as it can be. In between, it reports once in the number of periods that the argument gives.
+Every meter is silent for 3,000 periods across each end of the range, and ever shorter silences
+cross the ends of those, which makes a report about as wide as it can be. In between, a meter reports
+once in the number of periods that the argument gives.
 """
 import functools, hmac, json, os, select, socket, subprocess, sys, time
 
@@ -32,7 +33,7 @@ key_of = functools.cache(lambda meter: sign(SECRET, meter))
 
 
 def reading(meter, period):
-    message = f"{meter} {stamp(period)} {METERS[meter][1] * (period + LONGEST_GAP)} 0"
+    message = f"{meter} {stamp(period)} {METERS[meter][1] * (period + 2 * LONGEST_GAP)} 0"
     return f"{message} {sign(key_of(meter), message)}".encode()
 
 
@@ -95,8 +96,16 @@ try:
     began = time.time()
     periods = [1 - LONGEST_GAP, *range(1, PERIODS - 1, STRIDE), PERIODS - 1, PERIODS - 1 + LONGEST_GAP]
     for period in periods:
-        send_all([reading(meter, period) for meter in METERS])
-    print(f"{len(periods) * len(METERS)} readings: {time.time() - began:.1f} s")
+        skipped = "b1-1" if period in (periods[0], periods[-1]) else None  # It's silent across them.
+        send_all([reading(meter, period) for meter in METERS if meter != skipped])
+    print(f"about {len(periods) * len(METERS)} readings: {time.time() - began:.1f} s")
+
+    start_edge, end_edge = periods[0], periods[-1]
+    for halvings in range(1, 10):
+        meter, gap = f"b1-{halvings}", LONGEST_GAP >> halvings
+        inner = [start_edge + 1, end_edge - 1]
+        start_edge, end_edge = inner[0] - gap, inner[1] + gap
+        send_all([reading(meter, period) for period in [*inner, start_edge, end_edge]])
 
     # What was acknowledged has to survive this.
     server.kill()

@@ -107,3 +107,15 @@ test "a reversed battery doesn't hide one on another feeder" {
   ]
   expect suspects_in(site, meters, ["big", "small"]) == ["big", "small"]
 }
+
+test "a reversed battery behind a silent feeder isn't blamed on another" {
+  site = "main:feeder hall:building:main good:battery:main east:feeder:main lab:building:east bad:battery:east"
+  meters: List<(Str, List<Int>)> = [
+    ("main", [9_200, 8_800]),
+    ("hall", [5_000, 5_000]),
+    ("good", [-1_800, 1_800]),
+    ("lab", [4_000, 4_000]),
+    ("bad", [2_000, -2_000]),
+  ]
+  expect suspects_in(site, meters, ["bad"]) == ["bad"]
+}

@@ -1,4 +1,7 @@
+import random
+import ./model { random_file }
 import ./samples { quarter_hours, record_periods, site_of }
+import ./site { SiteFile, Tolerance }
 import ./state { State }
 
 const campus = """
@@ -118,4 +121,58 @@ test "a reversed battery behind a silent feeder isn't blamed on another" {
     ("bad", [2_000, -2_000]),
   ]
   expect suspects_in(site, meters, ["bad"]) == ["bad"]
+}
+
+// Returns what flows through each meter in three periods, on a campus that loses nothing.
+fn random_flows(edit rng: random.Rng, site: Site) -> List<List<Int>> {
+  var flows = List.filled(site.meters.size, List<Int>())
+  for id, meter in reverse site.meters {
+    flows[id] = List.filled_by(3, index => {
+      own = match meter.kind {
+        :feeder => 0
+        :building => rng.below(20)
+        :solar => -rng.below(20)
+        :battery => rng.below(41) - 20
+      }
+
+      own + meter.branches.sum(branch => flows[branch][index])
+    })
+  }
+
+  flows
+}
+
+test "whichever meters are silent, a reversed one is named if it puts a feeder off" (seed: Int) {
+  var rng = random.new(seed)
+  site = Site(SiteFile {
+    meters: random_file(edit rng).meters,
+    tolerance: Tolerance { percent: 0, watt_hours: 0 },
+  })
+
+  // A meter may fall silent after any period, and a feeder's often does.
+  var reported = random_flows(edit rng, site)
+  for id, edit nets in reported {
+    if rng.below(if site.meters[id].kind is :feeder { 2 } else { 8 }) == 0 {
+      nets.truncate(rng.below(3))
+    }
+  }
+
+  for reversed in site.all_ids() {
+    var state = State()
+    for id, nets in reported {
+      record_periods(edit state, site.meters[id].name, nets.map(net => if id == reversed {
+        -net
+      } else {
+        net
+      }))
+    }
+
+    sheet = Sheet(state, site, quarter_hours(0, 3))
+    named = find_suspects(site, sheet).map(suspect => suspect.meter)
+    if losses.audit_all(site, sheet).any(audit => audit.off_periods > 0) {
+      expect named.has(reversed)
+    } else {
+      expect named.all(meter => meter == reversed)
+    }
+  }
 }

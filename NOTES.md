@@ -28,5 +28,5 @@
 - A loss during a meter's silence shows once the meter returns. Its total is then right, but it's spread over the whole silence.
 - The tolerance's percentage is of the feeder's net, or of its branches' nets added without their signs if that's more.
 - A meter whose energy can only go one way seems backward if its net goes the other way by more than the tolerance's watt-hours a period. So ask about a solar roof over a range that has daylight.
-- Any other meter seems backward if reversing it would remove half of its feeders' mismatch, and three quarters of the part that's over the tolerance. Of such meters on one feeder, only the best is named, or all that tie. A battery behind a building is part of no balance, so it's never named.
+- Any other meter seems backward if reversing it would remove half of its feeders' mismatch, and three quarters of the part that's over the tolerance. Of such meters on one feeder, only the best is named, or all that tie. While a feeder is silent, its branches count as its parent's. A battery behind a building is part of no balance, so it's never named.
 - A meter that seems backward is only named. Its figures stay as it reported them.

@@ -12,7 +12,12 @@ pub type Evidence =
 pub data Suspect { meter: MeterId, evidence: Evidence }
 
 // The mismatch of the feeders that a meter is part of, as it is and with that meter reversed.
-pub data Trial { as_wired: Total = Total(), if_reversed: Total = Total(), allowed: i128 = 0 }
+pub data Trial {
+  as_wired: Total = Total(),
+  if_reversed: Total = Total(),
+  allowed: i128 = 0,
+  gains: Map<MeterId, i128> = Map(),  // How much of each feeder's mismatch it would remove.
+}
 
 type Direction = draws | supplies | either
 
@@ -31,7 +36,9 @@ pub fn find_suspects(site: Site, sheet: Sheet) -> List<Suspect> {
   candidates = site.all_ids().filter(id => directions[id] is :either and trials[id].is_convincing())
   for meter in candidates {
     has_better_rival = candidates.any(rival => {
-      share_a_feeder(site, meter, rival) and trials[rival].gain() > trials[meter].gain()
+      trials[rival].gain() > trials[meter].gain()
+        and (share_a_feeder(site, meter, rival)
+          or trials[rival].chief_feeder() == trials[meter].chief_feeder())
     })
 
     if not has_better_rival {
@@ -82,9 +89,16 @@ fn try_reversing_each(site: Site, sheet: Sheet, already_reversed: [MeterId]) -> 
     period = Balance(site, own)
     for feeder in feeders {
       check = losses.check(site, period, feeder) else continue
-      if own[feeder] is some(net) { trials[feeder].add(check, -2 * net.watt_hours) }
-      for branch in site.meters[feeder].branches {
-        if own[branch] is some(net) { trials[branch].add(check, 2 * net.watt_hours) }
+      if own[feeder] is some(net) { trials[feeder].add(feeder, check, -2 * net.watt_hours) }
+
+      // A branch can be silent here only if it's a feeder, whose own branches then stand in for it.
+      var branches = copy site.meters[feeder].branches
+      while branches.pop() is some(branch) {
+        if own[branch] is some(net) {
+          trials[branch].add(feeder, check, 2 * net.watt_hours)
+        } else {
+          branches.extend(site.meters[branch].branches)
+        }
       }
     }
   }
@@ -92,14 +106,18 @@ fn try_reversing_each(site: Site, sheet: Sheet, already_reversed: [MeterId]) -> 
   trials
 }
 
-fn Trial.add(edit self, check: Check, change: Int) {
+fn Trial.add(edit self, feeder: MeterId, check: Check, change: Int) {
   Figure { watt_hours, source } = check.loss
   @as_wired.add(Figure { watt_hours: watt_hours.abs(), source })
   @if_reversed.add(Figure { watt_hours: (watt_hours + change).abs(), source })
   @allowed += check.allowed
+  @gains.get_or_insert(feeder, 0) += watt_hours.abs() - (watt_hours + change).abs()
 }
 
 fn Trial.gain(self) -> i128 { @as_wired.watt_hours - @if_reversed.watt_hours }
+
+// Returns the feeder that reversing would help most, which may be beyond a silent one.
+fn Trial.chief_feeder(self) -> MeterId? { @gains.entry_list().max_by(entry => entry.value)?.key }
 
 // Reversing has to remove half of the mismatch, and three quarters of the part that's over the
 // tolerance. A meter that only nudges a feeder back inside the tolerance explains nothing.
@@ -112,7 +130,7 @@ fn share_a_feeder(site: Site, first: MeterId, second: MeterId) -> Bool {
   feeders_of(site, first).any(feeder => feeders_of(site, second).has(feeder))
 }
 
-// Returns the feeders whose balance a meter is part of.
+// Returns the feeders whose balance a meter is part of when none is silent.
 fn feeders_of(site: Site, meter: MeterId) -> List<MeterId> {
   [some(meter), site.meters[meter].parent]
     .filter_map(id => id)

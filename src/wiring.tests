@@ -123,6 +123,20 @@ test "a reversed battery behind a silent feeder isn't blamed on another" {
   expect suspects_in(site, meters, ["bad"]) == ["bad"]
 }
 
+test "a feeder's short silence doesn't let one reversed battery hide another" {
+  site = "main:feeder upper:battery:main hall:building:main east:feeder:main lab:building:east lower:battery:east"
+  (upper, lower) = each((1_000, 1_500), (1_500, 1_000))
+  meters: List<(Str, List<Int>)> = [
+    ("main", [9_000 + upper + lower, 9_000 + upper + lower, 9_200]),
+    ("upper", [upper, upper, 100]),
+    ("hall", [5_000, 5_000, 5_000]),
+    ("east", [4_000 + lower, 4_000 + lower]),
+    ("lab", [4_000, 4_000, 4_000]),
+    ("lower", [lower, lower, 100]),
+  ]
+  expect suspects_in(site, meters, ["upper", "lower"]) == ["upper", "lower"]
+}
+
 // Returns what flows through each meter in three periods, on a campus that loses nothing.
 fn random_flows(edit rng: random.Rng, site: Site) -> List<List<Int>> {
   var flows = List.filled(site.meters.size, List<Int>())

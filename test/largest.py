@@ -5,7 +5,7 @@ Every meter is silent for 3,000 periods across each end of the range, and ever s
 cross the ends of those, which makes a report about as wide as it can be. In between, a meter reports
 once in the number of periods that the argument gives.
 """
-import functools, hmac, json, os, select, socket, subprocess, sys, time
+import concurrent.futures, functools, hmac, json, os, select, socket, subprocess, sys, time
 
 SECRET, TOKEN = "a secret for this test", "a-token-for-this-test"
 PORT = int(os.environ["PORT"])
@@ -80,7 +80,8 @@ def start():
     server = subprocess.Popen(
         [os.environ["PROGRAM"], "--site", "site.json", "--data", "data",
          "--manager", f"127.0.0.1:{PORT}", "--meters", f"127.0.0.1:{PORT + 1}"],
-        env={**os.environ, "METER_SECRET": SECRET, "MANAGER_TOKENS": f"test:{TOKEN}"},
+        env={**os.environ, "METER_SECRET": SECRET, "MANAGER_TOKENS": f"test:{TOKEN}",
+             "STET_MEMORY": "1G"},
         stdout=subprocess.PIPE)
     assert server.stdout.readline().startswith(b"listening")
     return server
@@ -112,7 +113,10 @@ try:
     server.wait()
     server = start()
 
-    buildings = ask("BUILDINGS")
+    # The server's memory can hold only one of these at a time.
+    with concurrent.futures.ThreadPoolExecutor(4) as managers:
+        buildings, *others = managers.map(ask, ["BUILDINGS"] * 4)
+    assert all(other == buildings for other in others)
     assert len(buildings) == 972
     assert all(" net=4000000:interpolated net_periods=4000/4000 " in row for row in buildings)
     assert [row for row in ask("LOSSES") if "verdict=balanced loss=0:" not in row] == [

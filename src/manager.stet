@@ -6,6 +6,7 @@ import server/config
 import server/listener
 import server/rules
 import server/saved_state
+import server/slots
 import server/store
 import ./reports
 import ./requests { Refusal, Request }
@@ -76,7 +77,10 @@ fn answer(site: Site, request: Request) -> List<Text> {
   }
 
   match request {
-    :query(query) => store.read_state(database.state(), state => reports.run(state, site, query))
+    // Reports take turns, since one may hold hundreds of megabytes, and they'd share a core anyway.
+    :query(query) => slots.run_when_free("report", () => 1, forever, () => {
+      store.read_state(database.state(), state => reports.run(state, site, query))
+    }) else fail error.new(503, code: "canceled")
     :void(meter, time) => {
       name = site.meters[meter].name
       is_void = database.change(rules.no_caller(), (state, _) => state.void(name, time))

@@ -80,7 +80,7 @@ These hold for each call that returns. Overflow and indexes are checked at run t
 - A feeder is `unchecked` just when no period has a loss, and `balanced` only if its losses, added without their signs, are within what's allowed. Working out what's allowed is only tested.
 
 **What's saved, and who may do what:**
-- No code alters or drops a saved reading, except to set it aside unchanged as void. That's also checked on every write. A void reading never comes back.
+- No code alters or drops a saved reading, except to set it aside unchanged as void. A void reading never comes back. Both are also checked on every write.
 - A datagram is accepted as genuine just when it has the signature of the meter that it names, and no other is saved. The meter is told `OK` only after a change that holds that very reading has returned. Unless the store fails, that change refuses a reading only if its time has other values or was voided.
 - A datagram that isn't genuine gets the same refusal whatever the secret is. That says nothing of timing.
 - Until a client has given a valid token, it can't read or void anything, and is sent only `ERR login`. `VOID` takes only the reading that it names.

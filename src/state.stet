@@ -23,6 +23,8 @@ pub State is saved_state.Stored {
   fn rules(before: State, after: State, edit tx: saved_state.Tx) {
     kept = tx.keeps_rule("a saved reading is never altered or lost", keeps_readings(before, after))
     proved require kept
+    stays_void = tx.keeps_rule("a void reading never comes back", revives_none(before, after))
+    proved require stays_void
   }
 }
 
@@ -32,6 +34,12 @@ fn keeps_readings(before: State, after: State) -> Bool {
     and after.readings.all_changes(before.readings, (key, old_row, new_row) => {
       old_row is none or (new_row is none and after.voided.get(key) == old_row)
     })
+}
+
+fn revives_none(before: State, after: State) -> Bool {
+  after.readings.all_changes(before.readings, (key, _, new_row) => {
+    new_row is none or not before.voided.has(key)
+  })
 }
 
 // The registers that figures are made from, if the meter has a reading at that time.

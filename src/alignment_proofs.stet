@@ -81,8 +81,6 @@ proof fn made_of_either(flows: [Flow?], window: Window, parts: [Span], others: [
 
   prove every index, flow in flows {
     period_is_made_of(flow, window.time_of(index), window.time_of(index + 1), others)
-  } by {
-    same_sums(parts, others, window.time_of(index), window.time_of(index + 1))
   }
 
   prove every to in 0..=flows.size {

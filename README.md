@@ -58,7 +58,9 @@ The first line is `LOGIN TOKEN`. Each request is a line, and its reply is `OK n`
 
 A figure is `WATT_HOURS:SOURCE`, or `unknown`. It's `measured` if there are readings at both ends of the period, `interpolated` if it's a share of the difference between readings at other times, and `deduced` if it comes from other meters. A sum has the weakest source of its parts, and `net_periods=90/96` says how many periods it covers.
 
-The errors are `login` and `command`, which close the connection, and `unknown`, `not_feeder`, `missing`, `time`, `range`, `too_long` and `down`. A range may have 40,000 periods, or 4,000,000 divided by the number of meters if that's fewer. The largest report takes about 2 s, or 5 s and 550 MB if silences of every length overlap. It takes about 0.3 s for each million readings, so longer if meters report many times a period. Reports are made one at a time, and meters don't wait for them. Nothing is encrypted and replies to meters aren't signed, so use a network that you trust, or a tunnel.
+The errors are `login` and `command`, which close the connection, and `unknown`, `not_feeder`, `missing`, `time`, `range`, `too_long` and `down`. A range may have 40,000 periods, or 4,000,000 divided by the number of meters if that's fewer. The largest report takes about 2 s, or 5 s and 550 MB if silences of every length overlap. It takes about 0.3 s for each million readings, so longer if meters report many times a period. Reports are made one at a time, and meters don't wait for them. One that doesn't fit in the server's memory resets its connection.
+
+Nothing is encrypted and replies to meters aren't signed, so use a network that you trust, or a tunnel.
 
 ## What's proved
 These hold for each call that returns. Overflow and indexes are checked at run time. The proofs take the store's word for its tables, and for a change being on disk when it returns.
@@ -72,7 +74,7 @@ These hold for each call that returns. Overflow and indexes are checked at run t
 - A meter's own figure is never replaced, and all that deduction adds is marked as `deduced`.
 - A silent feeder whose branches are all known gets their sum. After that, on a feeder whose supply is known, a lone unknown branch gets exactly what balances it. Two or more get one combined estimate that balances it, and no figure of their own. Nothing else is deduced.
 - If no feeder loses anything and the meters that report are right, then so is every deduced figure and combined estimate.
-- A feeder has a loss for a period just when its own meter has a figure, and each branch has one of its own or from the meters below it.
+- A feeder has a loss for a period just when its own meter has a figure, and each branch has one of its own or from the meters below it. A revised figure counts as a meter's own, though the feeder's balance shaped it.
 - A building's use and a feeder's loss are the exact difference between its meter and its branches, with the weakest of their sources.
 
 **From periods to the totals of `BUILDINGS` and `LOSSES`:**
@@ -87,6 +89,7 @@ These hold for each call that returns. Overflow and indexes are checked at run t
 
 ## What's only tested
 - **Against a plain model of the reports,** on random campuses ([src/model.tests](src/model.tests)): how the energy between two readings is shared among its periods, steadily or by a revision; that figures don't depend on the range, on repeats or on the order of arrival; the tolerance, the other verdicts and `off_periods`; and that each row of `PERIODS`, `BUILDINGS`, `LOSSES` and `BALANCE` prints the right figures.
+- **On random campuses, with no model:** that a meter which returns with just what was deduced for it changes no amount, if its relatives were silent for at most half as long ([src/returning.tests](src/returning.tests)); and that with no losses and no tolerance, `BACKWARD` names a lone reversed meter that puts a feeder off.
 - **On every set of silent meters in one tree:** that no meter is left unknown if the others determine it.
-- **By examples:** all of `BACKWARD` and `READINGS`; reading the text of the site file, a datagram or a request; how a signature is computed and a token is checked; refusing an unknown meter or a future time; and that any other genuine reading, or a valid login, gets through.
+- **By examples:** the rest of `BACKWARD`, and all of `READINGS`; reading the text of the site file, a datagram or a request; how a signature is computed and a token is checked; refusing an unknown meter or a future time; and that any other genuine reading, or a valid login, gets through.
 - **By simulation:** that acknowledged readings survive crashes and disk faults, and races between readings and voids.

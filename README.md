@@ -58,7 +58,7 @@ The first line is `LOGIN TOKEN`. Each request is a line, and its reply is `OK n`
 
 A figure is `WATT_HOURS:SOURCE`, or `unknown`. It's `measured` if there are readings at both ends of the period, `interpolated` if it's a share of the difference between readings at other times, and `deduced` if it comes from other meters. A sum has the weakest source of its parts, and `net_periods=90/96` says how many periods it covers.
 
-The errors are `login` and `command`, which close the connection, and `unknown`, `not_feeder`, `missing`, `time`, `range`, `too_long` and `down`. A range may have 40,000 periods, or 4,000,000 divided by the number of meters if that's fewer. The largest report takes about 2 s, or 5 s and 550 MB if silences of every length overlap. It takes about 0.3 s for each million readings, so longer if meters report many times a period. Reports are made one at a time, and meters don't wait for them. One that doesn't fit in the server's memory resets its connection.
+The errors are `login` and `command`, which close the connection, and `unknown`, `not_feeder`, `missing`, `time`, `range`, `too_long` and `down`. A range may have 40,000 periods, or 4,000,000 divided by the number of meters if that's fewer. The largest report takes about 3 s, or 5 s and 550 MB if silences of every length overlap. It takes about 0.3 s for each million readings, so longer if meters report many times a period. Reports are made one at a time, and meters don't wait for them. One that doesn't fit in the server's memory resets its connection.
 
 Nothing is encrypted and replies to meters aren't signed, so use a network that you trust, or a tunnel.
 

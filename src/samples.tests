@@ -2,14 +2,14 @@
 import codec
 import ./readings { MeterName, Reading, Registers, Time }
 import ./signature { SiteSecret }
-import ./site { Kind, MeterEntry, Site, SiteFile }
+import ./site { Kind, MeterEntry, PeriodMinutes, Site, SiteFile }
 import ./state { State }
 import ./window { Window }
 
 pub fn name_of(text: Str) -> MeterName { MeterName.of(text) else panic("{text} isn't a name") }
 
 // Each word is `name:kind` or `name:kind:parent`.
-pub fn site_of(description: Str) -> Site {
+pub fn site_of(description: Str, period_minutes: PeriodMinutes = 15) -> Site {
   meters = description.words().map(word => {
     parts = word.split(':').list()
     MeterEntry {
@@ -19,7 +19,7 @@ pub fn site_of(description: Str) -> Site {
     }
   })
 
-  Site(SiteFile { meters })
+  Site(SiteFile { meters, period_minutes })
 }
 
 pub const secret_text = "0123456789abcdef"
@@ -31,6 +31,10 @@ pub fn signed(meter: Str, message: Str) -> Text {
 }
 
 pub fn quarter_hours(start: Time, size: Size) -> Window { Window { start, period: 900, size } }
+
+pub fn hours(from: Size, to: Size) -> Window {
+  Window { start: from * 3_600, period: 3_600, size: to - from }
+}
 
 pub fn reading(minute: Int, imported: Int, exported: Int = 0) -> Reading {
   Reading { time: minute * 60, registers: Registers { imported, exported } }
@@ -51,5 +55,13 @@ pub fn record_periods(edit state: State, meter: Str, nets: [Int]) {
       so_far.sum(net => max(net, 0)),
       so_far.sum(net => max(-net, 0)),
     )
+  }
+}
+
+// Each word is a register on the hour, from 1970 on, or `-` if there's no reading.
+pub fn record_hours(edit state: State, meter: Str, imports: Str, exports: Str = "") {
+  for hour, word in imports.words().list() {
+    imported = word.to_int() else continue
+    record(edit state, meter, hour * 60, imported, exports.words().get(hour)?.to_int() else 0)
   }
 }

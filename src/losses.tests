@@ -1,0 +1,20 @@
+// Verdicts as the manager reads them, on sites whose period is an hour.
+import ./reports
+import ./samples { hours, record_hours, site_of }
+import ./state { State }
+
+fn losses_of(state: State, site: Str, from: Size, to: Size) -> List<Text> {
+  reports.run(state, site_of(site, 60), :losses(hours(from, to)))
+}
+
+const one_building = "main:feeder hall:building:main"
+
+test "a range is balanced only if all of it was checked" {
+  var state = State()
+  record_hours(edit state, "main", "0 1000 12000 23000")
+  record_hours(edit state, "hall", "0 1000 - -")
+  expect losses_of(state, one_building, 0, 3)
+    == ["main verdict=partial loss=0:measured loss_periods=1/3 off_periods=0 checked_periods=1/3"]
+  expect losses_of(state, one_building, 0, 1)
+    == ["main verdict=balanced loss=0:measured loss_periods=1/1 off_periods=0 checked_periods=1/1"]
+}

@@ -217,7 +217,8 @@ fn verdict(checks: [(Figure, Int)?]) -> Str {
     return if loss > 0 { "losing" } else { "gaining" }
   }
 
-  if known.sum(check => check.0.watt_hours.abs()) > allowed { "uneven" } else { "balanced" }
+  if known.sum(check => check.0.watt_hours.abs()) > allowed { return "uneven" }
+  if known.size == checks.size { "balanced" } else { "partial" }
 }
 
 fn World.period_words(self, own: [Figure?], id: Int, flow: Flow?) -> Text {
@@ -248,7 +249,8 @@ fn World.loss_row(self, periods: [List<Figure?>], id: Int) -> Text {
   checks = periods.map(own => @check(own, id))
   loss = total_words("loss", checks.map(check => check.map(each => each.0)))
   off = checks.count(check => verdict([check]) is "losing" | "gaining")
-  "{@name(id)} verdict={verdict(checks)} {loss} off_periods={off}"
+  checked = "checked_periods={checks.count(check => check is not none)}/{checks.size}"
+  "{@name(id)} verdict={verdict(checks)} {loss} off_periods={off} {checked}"
 }
 
 // ## Random campuses

@@ -1,5 +1,6 @@
 // Short ways for tests to write a site and its readings.
 import codec
+import random
 import ./readings { MeterName, Reading, Registers, Time }
 import ./signature { SiteSecret }
 import ./site { Kind, MeterEntry, PeriodMinutes, Site, SiteFile }
@@ -64,4 +65,23 @@ pub fn record_hours(edit state: State, meter: Str, imports: Str, exports: Str = 
     imported = word.to_int() else continue
     record(edit state, meter, hour * 60, imported, exports.words().get(hour)?.to_int() else 0)
   }
+}
+
+// Returns what flows through each meter in each period, on a campus that loses nothing.
+pub fn lossless_flows(edit rng: random.Rng, site: Site, periods: Size) -> List<List<Int>> {
+  var flows = List.filled(site.meters.size, List<Int>())
+  for id, meter in reverse site.meters {
+    flows[id] = List.filled_by(periods, index => {
+      own = match meter.kind {
+        :feeder => 0
+        :building => rng.below(20)
+        :solar => -rng.below(20)
+        :battery => rng.below(41) - 20
+      }
+
+      own + meter.branches.sum(branch => flows[branch][index])
+    })
+  }
+
+  flows
 }

@@ -1,6 +1,6 @@
 import random
 import ./model { random_file }
-import ./samples { quarter_hours, record_periods, site_of }
+import ./samples { lossless_flows, quarter_hours, record_periods, site_of }
 import ./site { SiteFile, Tolerance }
 import ./state { State }
 
@@ -137,25 +137,6 @@ test "a feeder's short silence doesn't let one reversed battery hide another" {
   expect suspects_in(site, meters, ["upper", "lower"]) == ["upper", "lower"]
 }
 
-// Returns what flows through each meter in three periods, on a campus that loses nothing.
-fn random_flows(edit rng: random.Rng, site: Site) -> List<List<Int>> {
-  var flows = List.filled(site.meters.size, List<Int>())
-  for id, meter in reverse site.meters {
-    flows[id] = List.filled_by(3, index => {
-      own = match meter.kind {
-        :feeder => 0
-        :building => rng.below(20)
-        :solar => -rng.below(20)
-        :battery => rng.below(41) - 20
-      }
-
-      own + meter.branches.sum(branch => flows[branch][index])
-    })
-  }
-
-  flows
-}
-
 test "whichever meters are silent, a reversed one is named if it puts a feeder off" (seed: Int) {
   var rng = random.new(seed)
   site = Site(SiteFile {
@@ -164,7 +145,7 @@ test "whichever meters are silent, a reversed one is named if it puts a feeder o
   })
 
   // A meter may fall silent after any period, and a feeder's often does.
-  var reported = random_flows(edit rng, site)
+  var reported = lossless_flows(edit rng, site, 3)
   for id, edit nets in reported {
     if rng.below(if site.meters[id].kind is :feeder { 2 } else { 8 }) == 0 {
       nets.truncate(rng.below(3))

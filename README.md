@@ -49,7 +49,7 @@ The first line is `LOGIN TOKEN`. Each request is a line, and its reply is `OK n`
 | Request | Rows |
 |-|-|
 | `BUILDINGS FROM TO` | Each building's `net` (import less export) and `use` (net less the meters behind it), and then the `combined` estimate of each group of meters that were silent together |
-| `LOSSES FROM TO` | Each feeder's `loss`, how many periods were off, and a `verdict`: `balanced`, `losing`, `gaining`, `uneven` (errors cancel out) or `unchecked` |
+| `LOSSES FROM TO` | Each feeder's `loss`, how many periods were off, how many were checked, and a `verdict`: `balanced`, `partial` (nothing wrong was found, but not every period was checked), `losing`, `gaining`, `uneven` (errors cancel out) or `unchecked` (there's nothing to judge) |
 | `BACKWARD FROM TO` | Each meter that seems to be wired backward, with the evidence |
 | `PERIODS METER FROM TO` | One meter, period by period |
 | `BALANCE FEEDER FROM TO` | One feeder's loss, period by period |

@@ -12,11 +12,14 @@ pub type Verdict =
   | losing     // More went in than came out.
   | gaining    // More came out than went in.
   | uneven     // The total adds up, but only because errors in the periods cancel.
-  | unchecked  // No period could be checked.
+  | partial    // Nothing was found wrong, but not every period was checked.
+  | unchecked  // There's nothing to judge.
 
-// One feeder's checks over a window. `mismatch` adds up the losses without their signs.
+// One feeder's checks over a window of `periods`. `mismatch` adds up the losses without their
+// signs.
 pub data Audit {
   feeder: MeterId,
+  periods: Size,
   loss: Total = Total(),
   mismatch: i128 = 0,
   allowed: i128 = 0,
@@ -53,7 +56,7 @@ pub fn audit_all(site: Site, sheet: Sheet) -> List<Audit> {
   claim result.map(audit => audit.feeder) == site.all_of_kind(:feeder)
   claim every audit in result { audit.adds_up(site, sheet.balances(site, sheet.window.size)) }
 
-  var audits = site.all_of_kind(:feeder).map(feeder => Audit { feeder })
+  var audits = site.all_of_kind(:feeder).map(feeder => Audit { feeder, periods: sheet.window.size })
   for index in 0..sheet.window.size {
     invariant audits.map(audit => audit.feeder) == site.all_of_kind(:feeder)
     invariant every audit in audits { audit.adds_up(site, sheet.balances(site, index)) }
@@ -105,11 +108,14 @@ fn Audit.add(edit self, found: Check) {
 pub fn Audit.verdict(self) -> Verdict {
   claim (result is :unchecked) == @loss.parts.is_empty()
   claim if result is :balanced {
-    -@allowed <= @loss.watt_hours <= @allowed and @mismatch <= @allowed
+    -@allowed <= @loss.watt_hours <= @allowed
+      and @mismatch <= @allowed
+      and @loss.periods == @periods
   }
 
   if @loss.periods == 0 { return :unchecked }
   if @loss.watt_hours > @allowed { return :losing }
   if @loss.watt_hours < -@allowed { return :gaining }
-  if @mismatch > @allowed { :uneven } else { :balanced }
+  if @mismatch > @allowed { return :uneven }
+  if @loss.periods == @periods { :balanced } else { :partial }
 }

@@ -238,8 +238,10 @@ test "the manager sees totals, losses and wiring for a campus with two meters re
       "hall net=-4000:measured net_periods=1/1 use=-4000:measured use_periods=1/1",
       "lab net=3000:measured net_periods=1/1 use=3500:measured use_periods=1/1",
     ]
-    expect ask("LOSSES {range}")
-      == ["OK 1", "campus verdict=losing loss=12000:measured loss_periods=1/1 off_periods=1"]
+    expect ask("LOSSES {range}") == [
+      "OK 1",
+      "campus verdict=losing loss=12000:measured loss_periods=1/1 off_periods=1 checked_periods=1/1",
+    ]
     expect ask("BALANCE campus {range}")
       == ["OK 1", "{at("10:00")} verdict=losing loss=12000:measured"]
     expect ask("BACKWARD {range}") == [

@@ -76,7 +76,8 @@ fn list_losses(site: Site, sheet: Sheet) -> List<Text> {
   losses.audit_all(site, sheet).map(audit => {
     loss = describe_total("loss", audit.loss, sheet.window.size)
     verdict = audit.verdict().name
-    "{site.meters[audit.feeder].name} verdict={verdict} {loss} off_periods={audit.off_periods}"
+    counts = "off_periods={audit.off_periods} checked_periods={audit.loss.periods}/{audit.periods}"
+    "{site.meters[audit.feeder].name} verdict={verdict} {loss} {counts}"
   })
 }
 

@@ -49,8 +49,8 @@ test "a loss is found on the branch where it happens" {
     ("lab", [5000, 4000]),
   ])
   expect losses_of(state) == [
-    "main verdict=balanced loss=10:measured loss_periods=2/2 off_periods=0",
-    "east verdict=losing loss=990:measured loss_periods=2/2 off_periods=1",
+    "main verdict=balanced loss=10:measured loss_periods=2/2 off_periods=0 checked_periods=2/2",
+    "east verdict=losing loss=990:measured loss_periods=2/2 off_periods=1 checked_periods=2/2",
   ]
   expect run(state, site_of(two_feeders), :balance(2, quarter_hours(0, 3))) == [
     "1970-01-01T00:00:00Z verdict=balanced loss=0:measured",
@@ -73,19 +73,20 @@ test "a feeder may be off by 2% of what it carries, and 50 Wh a period" {
 
 test "a feeder that was used to deduce a meter is unchecked, until the meter returns" {
   var state = state_of([("main", [9000, 9000]), ("east", [5000, 5000]), ("lab", [5000, 5000])])
-  expect losses_of(state)[0] == "main verdict=unchecked loss=unknown loss_periods=0/2 off_periods=0"
+  expect losses_of(state)[0]
+    == "main verdict=unchecked loss=unknown loss_periods=0/2 off_periods=0 checked_periods=0/2"
 
   record(edit state, "hall", 0, 0)
   record(edit state, "hall", 30, 6000)
   expect losses_of(state)[0]
-    == "main verdict=losing loss=2000:interpolated loss_periods=2/2 off_periods=2"
+    == "main verdict=losing loss=2000:interpolated loss_periods=2/2 off_periods=2 checked_periods=2/2"
 }
 
 test "the loss of a silent feeder shows on its parent" {
   state = state_of([("main", [9000, 9000]), ("hall", [4000, 4000]), ("lab", [5000, 4000])])
   expect losses_of(state) == [
-    "main verdict=losing loss=1000:deduced loss_periods=2/2 off_periods=1",
-    "east verdict=unchecked loss=unknown loss_periods=0/2 off_periods=0",
+    "main verdict=losing loss=1000:deduced loss_periods=2/2 off_periods=1 checked_periods=2/2",
+    "east verdict=unchecked loss=unknown loss_periods=0/2 off_periods=0 checked_periods=0/2",
   ]
 }
 

@@ -120,7 +120,8 @@ try:
     assert len(buildings) == 972
     assert all(" net=4000000:interpolated net_periods=4000/4000 " in row for row in buildings)
     assert [row for row in ask("LOSSES") if "verdict=balanced loss=0:" not in row] == [
-        "f26 verdict=losing loss=20000000:interpolated loss_periods=4000/4000 off_periods=4000"]
+        "f26 verdict=losing loss=20000000:interpolated loss_periods=4000/4000 off_periods=4000"
+        " checked_periods=4000/4000"]
     assert sum(" net=1000:" in row for row in ask("PERIODS b0-0")) == PERIODS
     assert sum(" loss=5000:" in row for row in ask("BALANCE f26")) == PERIODS
     assert ask("BACKWARD") == []

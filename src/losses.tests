@@ -18,3 +18,16 @@ test "a range is balanced only if all of it was checked" {
   expect losses_of(state, one_building, 0, 1)
     == ["main verdict=balanced loss=0:measured loss_periods=1/1 off_periods=0 checked_periods=1/1"]
 }
+
+test "a silent sub-feeder's tolerance passes up with its loss" {
+  (supplied, verdict, off) =
+    each((1_300, "balanced", 0), (1_551, "balanced", 0), (1_552, "losing", 1))
+  site = "main:feeder yard:feeder:main hall:building:yard roof:solar:yard"
+  var state = State()
+  record_hours(edit state, "main", "0 {supplied}")
+  record_hours(edit state, "hall", "0 11000")
+  record_hours(edit state, "roof", "0 0", exports: "0 10000")
+  loss = "loss={supplied - 1_000}:deduced loss_periods=1/1"
+  expect losses_of(state, site, 0, 1)[0]
+    == "main verdict={verdict} {loss} off_periods={off} checked_periods=1/1"
+}

@@ -174,11 +174,23 @@ fn World.used(self, own: [Figure?], id: Int) -> Figure? {
 
 // Returns a feeder's loss, and how much it may be off.
 fn World.check(self, own: [Figure?], id: Int) -> (Figure, Int)? {
-  branches = @branches(id).map(branch => @from_below(own, branch))
-  loss = try difference(own[id], branches)
-  through_branches = branches.filter_map(net => net).sum(net => net.watt_hours.abs())
-  carried = max((try own[id]).watt_hours.abs(), through_branches)
-  (loss, carried * @file.tolerance.percent / 100 + @file.tolerance.watt_hours)
+  loss = try difference(own[id], @branches(id).map(branch => @from_below(own, branch)))
+  silent = @ids().filter(each => own[each] is none and @reporter_above(own, each) == id)
+  (loss, ([id] + silent).sum(feeder => @tolerance(own, feeder)))
+}
+
+// Returns the nearest meter above this one that has a figure of its own.
+fn World.reporter_above(self, own: [Figure?], id: Int) -> Int? {
+  parent = try @ids().first_where(each => @branches(each).has(id))
+  if own[parent] is none { @reporter_above(own, parent) } else { parent }
+}
+
+fn World.tolerance(self, own: [Figure?], feeder: Int) -> Int {
+  sizes = ([feeder] + @branches(feeder)).map(id => {
+    (@from_below(own, id) else panic("there's a loss, so they're all known")).watt_hours.abs()
+  })
+
+  max(sizes[0], sizes[1..].sum()) * @file.tolerance.percent / 100 + @file.tolerance.watt_hours
 }
 
 fn difference(whole: Figure?, parts: [Figure?]) -> Figure? {

@@ -67,13 +67,18 @@ pub fn record_hours(edit state: State, meter: Str, imports: Str, exports: Str = 
   }
 }
 
-// Returns what flows through each meter in each period, on a campus that loses nothing.
-pub fn lossless_flows(edit rng: random.Rng, site: Site, periods: Size) -> List<List<Int>> {
+// Returns what flows through each meter in each period, if each feeder loses `loss`.
+pub fn random_flows(
+  edit rng: random.Rng,
+  site: Site,
+  periods: Size,
+  loss: Int = 0,
+) -> List<List<Int>> {
   var flows = List.filled(site.meters.size, List<Int>())
   for id, meter in reverse site.meters {
     flows[id] = List.filled_by(periods, index => {
       own = match meter.kind {
-        :feeder => 0
+        :feeder => loss
         :building => rng.below(20)
         :solar => -rng.below(20)
         :battery => rng.below(41) - 20

@@ -4,18 +4,17 @@ import random
 import ./model { random_file }
 import ./reports
 import ./requests { Query }
-import ./samples { lossless_flows, quarter_hours, record }
+import ./samples { quarter_hours, random_flows, record }
 import ./site { Site, SiteFile, Tolerance }
 import ./state { State }
 
 const day_periods = 12
 
-// A campus that's allowed no error at all.
-fn strict_site(edit rng: random.Rng) -> Site {
+fn random_site(edit rng: random.Rng, allowed: u32 = 0) -> Site {
   Site(SiteFile {
     meters: random_file(edit rng).meters,
     silent_after_minutes: 15,
-    tolerance: Tolerance { percent: 0, watt_hours: 0 },
+    tolerance: Tolerance { percent: 0, watt_hours: allowed },
   })
 }
 
@@ -40,18 +39,34 @@ fn verdicts(state: State, campus: Site, query: Query) -> List<Text> {
 
 test "a sound feeder's range is balanced just when each of its periods is" (seed: Int) {
   var rng = random.new(seed)
-  campus = strict_site(edit rng)
+  campus = random_site(edit rng)
   is_sent = campus.meters.map(_ => {
     (first, last) = (rng.below(2) * rng.below(4), day_periods - rng.below(2) * rng.below(4))
     List.filled_by(day_periods + 1, count => first <= count <= last)
   })
 
-  state = state_of(campus, lossless_flows(edit rng, campus, day_periods), is_sent)
+  state = state_of(campus, random_flows(edit rng, campus, day_periods), is_sent)
   first = rng.below(day_periods)
   window = quarter_hours(first * 900, 1 + rng.below(day_periods - first))
   of_ranges = verdicts(state, campus, :losses(window))
   for at, feeder in campus.all_of_kind(:feeder) {
     of_periods = verdicts(state, campus, :balance(feeder, window))
     expect (of_ranges[at] == "balanced") == of_periods.all(verdict => verdict == "balanced")
+  }
+}
+
+test "whichever feeders are silent, the others are off just if all lose too much" (seed: Int) {
+  var rng = random.new(seed)
+  campus = random_site(edit rng, allowed: 5)
+  is_sent = campus.meters.map(meter => {
+    List.filled(day_periods + 1, meter.kind is not :feeder or rng.below(2) == 0)
+  })
+
+  for (loss, expected) in [(5, "balanced"), (-5, "balanced"), (6, "losing"), (-6, "gaining")] {
+    state = state_of(campus, random_flows(edit rng, campus, day_periods, loss), is_sent)
+    found = verdicts(state, campus, :losses(quarter_hours(0, day_periods)))
+    for at, feeder in campus.all_of_kind(:feeder) {
+      expect found[at] == if is_sent[feeder][0] { expected } else { "unchecked" }
+    }
   }
 }

@@ -1,6 +1,6 @@
 import random
 import ./model { random_file }
-import ./samples { lossless_flows, quarter_hours, record_periods, site_of }
+import ./samples { quarter_hours, random_flows, record_periods, site_of }
 import ./site { SiteFile, Tolerance }
 import ./state { State }
 
@@ -145,7 +145,7 @@ test "whichever meters are silent, a reversed one is named if it puts a feeder o
   })
 
   // A meter may fall silent after any period, and a feeder's often does.
-  var reported = lossless_flows(edit rng, site, 3)
+  var reported = random_flows(edit rng, site, 3)
   for id, edit nets in reported {
     if rng.below(if site.meters[id].kind is :feeder { 2 } else { 8 }) == 0 {
       nets.truncate(rng.below(3))

@@ -5,7 +5,6 @@
 - **What if a register goes down,** as when a meter is replaced or rolls over? The two readings then have no meaningful difference. Both are kept, and the meter counts as silent between them. So after a glitch such as 70,000, 0 and 70,200, the climb back counts as 70,200 Wh, `measured`, until the manager voids the 0. The alternative is to ignore a dip that the next reading undoes.
 - **Should a feeder be checked period by period in a silence that has ended?** It is, though only the silence's total is really known. A lone meter's periods were shaped by that very balance, so faults that cancel out are hidden: a reversed battery beside a meter that reports daily gives `balanced`. Two meters that were silent in the same round, or one that was for over 3,000 periods, return at a steady rate, so a sound feeder can seem `uneven`, or `losing` over part of the silence. The alternative is to call those periods `unchecked`, and check only the silence as a whole.
 - **How much should `BACKWARD` find?** It misses two like batteries that are both reversed on one feeder, and a reversed building with a solar roof on a feeder that's unchecked, even if its `use` is negative. A sub-feeder is judged by its own tolerance plus its parent's, so a small one on a large campus can be missed, and a good battery behind it named instead. Judging it by its own tolerance alone would sometimes blame a good sub-feeder.
-- **Should a silent sub-feeder's tolerance pass to its parent?** Its loss does, but only its net counts toward the parent's tolerance. So if a roof supplies a building through it, an ordinary loss can make the parent `losing`. The alternative is to count all that its branches carry.
 - **Should a meter have dates of service?** It has none. One that's added to the site file is silent in all earlier periods, so it's deduced to have used its feeder's old losses, and that feeder's past becomes `unchecked`.
 
 ## Rules that must always hold
@@ -30,6 +29,7 @@
 - A total has the weakest label of its periods, even if there are readings at both ends of its range.
 - A loss during a meter's silence shows once the meter returns. Its total is then right, but it's spread over the whole silence.
 - The tolerance's percentage is of the feeder's net, or of its branches' nets added without their signs if that's more.
+- A silent sub-feeder that's deduced from below passes its loss to its parent, and its tolerance too, from any depth. That's worked out as for any feeder, from its deduced net and its branches.
 - A meter whose energy can only go one way seems backward if its net goes the other way by more than the tolerance's watt-hours a period. So ask about a solar roof over a range that has daylight.
 - Any other meter seems backward if reversing it would remove half of its feeders' mismatch, and three quarters of the part that's over the tolerance. Of such meters on one feeder, only the best is named, or all that tie. While a feeder is silent, its branches count as its parent's. A battery behind a building is part of no balance, so it's never named.
 - A meter that seems backward is only named. Its figures stay as it reported them.

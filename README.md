@@ -36,7 +36,7 @@ It lists up to 1,000 meters, each after its `parent`, as [example/site.json](exa
 |-|-|-|
 | `period_minutes` | 15 | The length of a period. |
 | `silent_after_minutes` | 60 | Between readings that are further apart, energy follows what the meter's relatives saw, and not a steady rate. |
-| `tolerance` | `{"percent": 2, "watt_hours": 50}` | A feeder may be off by the sum of these in each period. |
+| `tolerance` | `{"percent": 2, "watt_hours": 50}` | A feeder may be off by the sum of these in each period, plus what's allowed to each silent sub-feeder in its balance. |
 
 ## Meters, over UDP
 A datagram is `METER TIME IMPORT EXPORT SIGNATURE`. The time is RFC 3339, and the registers are watt-hours of up to 15 digits. Import flows away from the grid. The signature is the hex HMAC-SHA-256 of all that's before the last space. Its key is the meter's own: the lower-case hex HMAC-SHA-256 of its name under `METER_SECRET`.

@@ -109,8 +109,23 @@ pub fn Balance.loss(self, site: Site, feeder: MeterId) -> Figure? {
     is_remainder(result, @from_below, feeder, site.meters[feeder].branches)
   }
 
-  if @from_below[feeder]?.source == :deduced { return none }
+  if @is_summed(feeder) { return none }
   remainder(@from_below, feeder, site.meters[feeder].branches)
+}
+
+// Whether a meter is a silent feeder that was deduced from its branches.
+pub fn Balance.is_summed(self, meter: MeterId) -> Bool { @from_below[meter]?.source == :deduced }
+
+// Returns the meters in a feeder's balance: itself, its branches, and the branches that stand in
+// for a silent sub-feeder, at any depth.
+pub fn Balance.members(self, site: Site, feeder: MeterId) -> List<MeterId> {
+  var members = [feeder] + site.meters[feeder].branches, done = 1
+  while members.get(done) is some(meter) {
+    if @is_summed(meter) { members.extend(site.meters[meter].branches) }
+    done += 1
+  }
+
+  members
 }
 
 // Returns what entered a meter and didn't leave by its branches, or none if any of them is unknown.

@@ -5,7 +5,7 @@ import ./sheet { Sheet }
 import ./site { MeterId, Site }
 
 // One feeder in one period. `loss` is negative if its branches got more than it supplied.
-pub data Check { loss: Figure, allowed: Int }
+pub data Check { loss: Figure, allowed: i128 }
 
 pub type Verdict =
   | balanced
@@ -32,11 +32,24 @@ pub fn check(site: Site, balance: Balance, feeder: MeterId) -> Check? {
 
   loss = try balance.loss(site, feeder)
 
+  // A silent sub-feeder's loss is part of this one, so its tolerance is too.
+  allowed = balance.members(site, feeder).sum(meter => {
+    if meter == feeder or balance.is_summed(meter) {
+      i128(own_tolerance(site, balance, meter))
+    } else {
+      0
+    }
+  })
+
+  Check { loss, allowed }
+}
+
+fn own_tolerance(site: Site, balance: Balance, feeder: MeterId) -> Int {
   // A feeder's net can be near zero while a roof supplies a building through it, and the meters'
   // errors go by what they carry.
   carried =
     max(size_of(balance, feeder), site.meters[feeder].branches.sum(id => size_of(balance, id)))
-  Check { loss, allowed: site.tolerance.allowed(carried) }
+  site.tolerance.allowed(carried)
 }
 
 fn size_of(balance: Balance, meter: MeterId) -> Int {

@@ -1,6 +1,7 @@
 // Verdicts as the manager reads them, on sites whose period is an hour.
 import ./reports
-import ./samples { hours, record_hours, site_of }
+import ./samples { hours, name_of, record_hours, site_of }
+import ./site { MeterEntry, SiteFile, Tolerance }
 import ./state { State }
 
 fn losses_of(state: State, site: Str, from: Size, to: Size) -> List<Text> {
@@ -30,4 +31,20 @@ test "a silent sub-feeder's tolerance passes up with its loss" {
   loss = "loss={supplied - 1_000}:deduced loss_periods=1/1"
   expect losses_of(state, site, 0, 1)[0]
     == "main verdict={verdict} {loss} off_periods={off} checked_periods=1/1"
+}
+
+test "the tolerances of many silent feeders in a row don't overflow" {
+  var state = State(), meters: List<MeterEntry> = [MeterEntry { name: "f0", kind: :feeder }]
+  record_hours(edit state, "f0", "0 0")
+  for depth in 1..900 {
+    meters.push(MeterEntry { name: "f{depth}", kind: :feeder, parent: name_of("f{depth - 1}") })
+  }
+
+  for count in 0..100 {
+    meters.push(MeterEntry { name: "b{count}", kind: :building, parent: name_of("f899") })
+    record_hours(edit state, "b{count}", "0 999999999999999")
+  }
+
+  site = Site(SiteFile { meters, period_minutes: 60, tolerance: Tolerance { percent: 100 } })
+  expect reports.run(state, site, :losses(hours(0, 1)))[0].starts_with("f0 verdict=balanced ")
 }

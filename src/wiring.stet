@@ -89,16 +89,9 @@ fn try_reversing_each(site: Site, sheet: Sheet, already_reversed: [MeterId]) -> 
     period = Balance(site, own)
     for feeder in feeders {
       check = losses.check(site, period, feeder) else continue
-      if own[feeder] is some(net) { trials[feeder].add(feeder, check, -2 * net.watt_hours) }
-
-      // A branch can be silent here only if it's a feeder, whose own branches then stand in for it.
-      var branches = copy site.meters[feeder].branches
-      while branches.pop() is some(branch) {
-        if own[branch] is some(net) {
-          trials[branch].add(feeder, check, 2 * net.watt_hours)
-        } else {
-          branches.extend(site.meters[branch].branches)
-        }
+      for meter in period.members(site, feeder) {
+        net = own[meter]?.watt_hours else continue
+        trials[meter].add(feeder, check, if meter == feeder { -2 * net } else { 2 * net })
       }
     }
   }

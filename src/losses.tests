@@ -1,11 +1,19 @@
 // Verdicts as the manager reads them, on sites whose period is an hour.
 import ./reports
-import ./samples { hours, name_of, record_hours, site_of }
+import ./samples { hours, name_of, record, record_hours, site_of }
 import ./site { MeterEntry, SiteFile, Tolerance }
 import ./state { State }
 
 fn losses_of(state: State, site: Str, from: Size, to: Size) -> List<Text> {
   reports.run(state, site_of(site, 60), :losses(hours(from, to)))
+}
+
+fn balance_of_main(state: State, site: Str, from: Size, to: Size) -> List<Text> {
+  reports.run(state, site_of(site, 60), :balance(0, hours(from, to)))
+}
+
+fn backward_of(state: State, site: Str, from: Size, to: Size) -> List<Text> {
+  reports.run(state, site_of(site, 60), :backward(hours(from, to)))
 }
 
 const one_building = "main:feeder hall:building:main"
@@ -47,4 +55,60 @@ test "the tolerances of many silent feeders in a row don't overflow" {
 
   site = Site(SiteFile { meters, period_minutes: 60, tolerance: Tolerance { percent: 100 } })
   expect reports.run(state, site, :losses(hours(0, 1)))[0].starts_with("f0 verdict=balanced ")
+}
+
+// ## Silences that have ended
+
+const with_battery = "main:feeder hall:building:main lab:building:main battery:battery:main"
+
+fn two_silent_buildings(last_supply: Int) -> State {
+  var state = State()
+  record_hours(edit state, "main", "0 2500 6500 {last_supply}")
+  record_hours(edit state, "hall", "0 - - 4500")
+  record_hours(edit state, "lab", "0 - - 4500")
+  record_hours(edit state, "battery", "0 500 500 1000", exports: "0 0 1000 1000")
+  state
+}
+
+test "a sound feeder isn't faulted for how a silence was shared among its periods" {
+  state = two_silent_buildings(9_000)
+  expect losses_of(state, with_battery, 0, 3) == [
+    "main verdict=partial loss=0:interpolated loss_periods=3/3 off_periods=0 checked_periods=0/3",
+  ]
+  expect losses_of(state, with_battery, 1, 2) == [
+    "main verdict=unchecked loss=2000:interpolated loss_periods=1/1 off_periods=0 checked_periods=0/1",
+  ]
+  expect balance_of_main(state, with_battery, 1, 2)
+    == ["1970-01-01T01:00:00Z verdict=unchecked loss=2000:interpolated"]
+}
+
+test "a good battery isn't blamed for how a silence was shared among its periods" {
+  (from, to) = each((0, 3), (1, 2), (0, 2), (1, 3))
+  expect backward_of(two_silent_buildings(9_000), with_battery, from, to).is_empty()
+}
+
+test "a real loss in a silence still shows" {
+  expect losses_of(two_silent_buildings(12_000), with_battery, 0, 3) == [
+    "main verdict=losing loss=3000:interpolated loss_periods=3/3 off_periods=0 checked_periods=0/3",
+  ]
+}
+
+test "a silence that hides a reversed battery isn't called balanced" {
+  var state = State()
+  record_hours(edit state, "main", "0 3500 6500 9000")
+  record_hours(edit state, "hall", "0 - - 6000")
+  record_hours(edit state, "lab", "0 1000 2000 3000")
+  record_hours(edit state, "battery", "0 0 0 500", exports: "0 500 500 500")
+  expect losses_of(state, with_battery, 0, 3) == [
+    "main verdict=partial loss=0:interpolated loss_periods=3/3 off_periods=0 checked_periods=0/3",
+  ]
+}
+
+test "a silence of any length makes its periods rough" {
+  (minutes, verdict) = each((60, "balanced"), (61, "unchecked"), (3_001 * 60, "unchecked"))
+  var state = State()
+  record_hours(edit state, "main", "0 60")
+  record(edit state, "hall", 0, 0)
+  record(edit state, "hall", minutes, minutes)
+  expect losses_of(state, one_building, 0, 1)[0].starts_with("main verdict={verdict} loss=0:")
 }

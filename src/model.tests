@@ -193,6 +193,29 @@ fn World.tolerance(self, own: [Figure?], feeder: Int) -> Int {
   max(sizes[0], sizes[1..].sum()) * @file.tolerance.percent / 100 + @file.tolerance.watt_hours
 }
 
+// Returns the start and the end of each ended silence that makes a feeder's period rough.
+fn World.silences(self, own: [Figure?], feeder: Int, index: Int) -> List<(Int, Int)> {
+  var found = List<(Int, Int)>()
+  for id, history in @histories {
+    if own[id] is none or (id != feeder and @reporter_above(own, id) != feeder) { continue }
+    for at in 1..history.size {
+      (first, last) = (history[at - 1], history[at])
+      if last.time - first.time > Int(@file.silent_after_minutes) * 60
+          and not goes_down(first, last)
+          and max(first.time, index * @period()) < min(last.time, (index + 1) * @period()) {
+        found.push((first.time, last.time))
+      }
+    }
+  }
+
+  found
+}
+
+fn goes_down(first: Reading, last: Reading) -> Bool {
+  last.registers.imported < first.registers.imported
+    or last.registers.exported < first.registers.exported
+}
+
 fn difference(whole: Figure?, parts: [Figure?]) -> Figure? {
   var terms: List<Figure> = [try whole]
   for part in parts {
@@ -221,16 +244,16 @@ fn total_words(name: Str, terms: [Figure?]) -> Text {
   "{name}={shown(sum_of(known))} {name}_periods={known.size}/{terms.size}"
 }
 
-fn verdict(checks: [(Figure, Int)?]) -> Str {
-  known = checks.filter_map(check => check)
-  if known.is_empty() { return "unchecked" }
-  (loss, allowed) = (known.sum(check => check.0.watt_hours), known.sum(check => check.1))
+// `checks` has the periods that are judged.
+fn verdict(checks: [(Figure, Int)], is_all_checked: Bool) -> Str {
+  if checks.is_empty() { return "unchecked" }
+  (loss, allowed) = (checks.sum(check => check.0.watt_hours), checks.sum(check => check.1))
   if loss.abs() > allowed {
     return if loss > 0 { "losing" } else { "gaining" }
   }
 
-  if known.sum(check => check.0.watt_hours.abs()) > allowed { return "uneven" }
-  if known.size == checks.size { "balanced" } else { "partial" }
+  if checks.sum(check => check.0.watt_hours.abs()) > allowed { return "uneven" }
+  if is_all_checked { "balanced" } else { "partial" }
 }
 
 fn World.period_words(self, own: [Figure?], id: Int, flow: Flow?) -> Text {
@@ -257,12 +280,35 @@ fn World.building_rows(self, periods: [List<Figure?>]) -> List<Text> {
   rows
 }
 
-fn World.loss_row(self, periods: [List<Figure?>], id: Int) -> Text {
-  checks = periods.map(own => @check(own, id))
-  loss = total_words("loss", checks.map(check => check.map(each => each.0)))
-  off = checks.count(check => verdict([check]) is "losing" | "gaining")
-  checked = "checked_periods={checks.count(check => check is not none)}/{checks.size}"
-  "{@name(id)} verdict={verdict(checks)} {loss} off_periods={off} {checked}"
+fn World.balance_words(self, own: [Figure?], id: Int, index: Int) -> Text {
+  check = @check(own, id) else return "verdict=unchecked loss=unknown"
+  is_checked = @silences(own, id, index).is_empty()
+  "verdict={if is_checked { verdict([check], true) } else { "unchecked" }} loss={shown(check.0)}"
+}
+
+// The periods are those from `first` on.
+fn World.loss_row(self, periods: [List<Figure?>], id: Int, first: Int) -> Text {
+  (from, to) = (first * @period(), (first + periods.size) * @period())
+  var checked = List<(Figure, Int)>(), rough = List<(Figure, Int)>()
+  for at, own in periods {
+    check = @check(own, id) else continue
+    silences = @silences(own, id, first + at)
+    if silences.is_empty() {
+      checked.push(check)
+    } else if silences.all(((start, end)) => from <= start and end <= to) {
+      rough.push(check)
+    }
+  }
+
+  var judged = copy checked
+  if sum_of(rough.map(check => check.0)) is some(loss) {
+    judged.push((loss, rough.sum(check => check.1)))
+  }
+
+  loss = total_words("loss", periods.map(own => @check(own, id).map(each => each.0)))
+  off = checked.count(check => verdict([check], true) != "balanced")
+  counts = "off_periods={off} checked_periods={checked.size}/{periods.size}"
+  "{@name(id)} verdict={verdict(judged, checked.size == periods.size)} {loss} {counts}"
 }
 
 // ## Random campuses
@@ -359,11 +405,9 @@ test "the reports agree with the model, on any campus and over any range" (seed:
 
   feeders = world.ids().filter(id => world.is_a(id, :feeder))
   expect reports.run(state, campus, :losses(window))
-    == feeders.map(id => world.loss_row(periods, id))
+    == feeders.map(id => world.loss_row(periods, id, first))
   for id in feeders {
-    expect reports.run(state, campus, :balance(id, window)) == rows_by_time(window, at => {
-      check = world.check(periods[at], id)
-      "verdict={verdict([check])} loss={shown(check.map(each => each.0))}"
-    })
+    expect reports.run(state, campus, :balance(id, window))
+      == rows_by_time(window, at => world.balance_words(periods[at], id, first + at))
   }
 }

@@ -42,7 +42,7 @@ test "a sound feeder's range is balanced just when each of its periods is" (seed
   campus = random_site(edit rng)
   is_sent = campus.meters.map(_ => {
     (first, last) = (rng.below(2) * rng.below(4), day_periods - rng.below(2) * rng.below(4))
-    List.filled_by(day_periods + 1, count => first <= count <= last)
+    List.filled_by(day_periods + 1, count => first <= count <= last and rng.below(20) > 0)
   })
 
   state = state_of(campus, random_flows(edit rng, campus, day_periods), is_sent)
@@ -68,5 +68,65 @@ test "whichever feeders are silent, the others are off just if all lose too much
     for at, feeder in campus.all_of_kind(:feeder) {
       expect found[at] == if is_sent[feeder][0] { expected } else { "unchecked" }
     }
+  }
+}
+
+// ## Silences that have ended
+
+// Each meter reports at both ends of the day, and may miss any reading between. A feeder may never
+// report at all.
+fn with_ended_silences(edit rng: random.Rng, campus: Site) -> List<List<Bool>> {
+  campus.meters.map(meter => {
+    (has_meter, misses) =
+      (meter.kind is not :feeder or rng.below(4) > 0, rng.below(3) * rng.below(6))
+    List.filled_by(day_periods + 1, count => {
+      has_meter and (count == 0 or count == day_periods or rng.below(10) >= misses)
+    })
+  })
+}
+
+// Whether readings at both ends of a period give a meter's net, or else those of its branches.
+fn is_read(campus: Site, is_sent: [List<Bool>], id: Size, index: Size) -> Bool {
+  if is_sent[id][0] { return is_sent[id][index] and is_sent[id][index + 1] }
+  campus.meters[id].branches.all(branch => is_read(campus, is_sent, branch, index))
+}
+
+test "a period is judged just when all its meters were read, and the day by its total" (seed: Int) {
+  var rng = random.new(seed)
+  campus = random_site(edit rng)
+  is_sent = with_ended_silences(edit rng, campus)
+  (loss, real) = [(0, "balanced"), (0, "balanced"), (1, "losing"), (-1, "gaining")][rng.below(4)]
+  state = state_of(campus, random_flows(edit rng, campus, day_periods, loss), is_sent)
+  day = quarter_hours(0, day_periods)
+  of_day = verdicts(state, campus, :losses(day))
+  for at, feeder in campus.all_of_kind(:feeder) {
+    if not is_sent[feeder][0] { continue }
+    of_periods = verdicts(state, campus, :balance(feeder, day))
+    for index, verdict in of_periods {
+      members = [feeder] + campus.meters[feeder].branches
+      is_known = members.all(id => is_read(campus, is_sent, id, index))
+      expect verdict == if is_known { real } else { "unchecked" }
+    }
+
+    expect of_day[at] == if loss == 0 and of_periods.has("unchecked") { "partial" } else { real }
+  }
+}
+
+test "with any silences, BACKWARD clears a sound campus and finds a reversal" (seed: Int) {
+  var rng = random.new(seed)
+  campus = random_site(edit rng)
+  is_sent = with_ended_silences(edit rng, campus)
+  var flows = random_flows(edit rng, campus, day_periods)
+  day = quarter_hours(0, day_periods)
+  expect reports.run(state_of(campus, flows, is_sent), campus, :backward(day)).is_empty()
+
+  reversed = rng.below(flows.size)
+  for edit net in flows[reversed] { net = -net }
+  state = state_of(campus, flows, is_sent)
+  if verdicts(state, campus, :losses(day)).any(each => each is "losing" | "gaining" | "uneven") {
+    expect reports.run(state, campus, :backward(day)).any(row => {
+      row.starts_with("{campus.meters[reversed].name} ")
+        and (row.contains("evidence=direction") or row.contains("if_reversed=0:"))
+    })
   }
 }

@@ -3,7 +3,6 @@
 ## Open questions
 - **Is a meter still "silent" if its own branches give it away?** Take a feeder with two silent branches, one of which is a sub-feeder whose own branches all report. The sub-feeder is deduced from below, which leaves the other as the lone unknown, so it's deduced too. Only meters that nothing tells apart get a combined estimate.
 - **What if a register goes down,** as when a meter is replaced or rolls over? The two readings then have no meaningful difference. Both are kept, and the meter counts as silent between them. So after a glitch such as 70,000, 0 and 70,200, the climb back counts as 70,200 Wh, `measured`, until the manager voids the 0. The alternative is to ignore a dip that the next reading undoes.
-- **Should a feeder be checked period by period in a silence that has ended?** It is, though only the silence's total is really known. A lone meter's periods were shaped by that very balance, so faults that cancel out are hidden: a reversed battery beside a meter that reports daily gives `balanced`. Two meters that were silent in the same round, or one that was for over 3,000 periods, return at a steady rate, so a sound feeder can seem `uneven`, or `losing` over part of the silence. The alternative is to call those periods `unchecked`, and check only the silence as a whole.
 - **How much should `BACKWARD` find?** It misses two like batteries that are both reversed on one feeder, and a reversed building with a solar roof on a feeder that's unchecked, even if its `use` is negative. A sub-feeder is judged by its own tolerance plus its parent's, so a small one on a large campus can be missed, and a good battery behind it named instead. Judging it by its own tolerance alone would sometimes blame a good sub-feeder.
 - **Should a meter have dates of service?** It has none. One that's added to the site file is silent in all earlier periods, so it's deduced to have used its feeder's old losses, and that feeder's past becomes `unchecked`.
 
@@ -12,7 +11,7 @@
 2. A lone silent meter gets exactly what balances its feeder. When it returns, its own readings replace that estimate.
 3. Two silent meters on one feeder get only a combined estimate, and neither gets a figure of its own.
 4. Every figure says whether it was measured, interpolated or deduced, and never claims to be better than what it was made from.
-5. A feeder is never called `balanced`, for a period or a range, if any of that time has no loss, as when its own balance is standing in for a silent meter.
+5. A feeder is never called `balanced`, for a period or a range, if any of that time is rough or has no loss, as when its own balance is standing in for a silent meter.
 6. A reading that was acknowledged is never lost or altered, though the manager may void it, and nobody but its meter can send one.
 7. A period's figures depend only on which readings there are: not on their order of arrival, on repeats, or on the range of the report.
 
@@ -27,7 +26,8 @@
 - Silences are filled in rounds, shortest first. The last round has those of over 1,500 periods, the one before it those of over 750, and so on by halves. Estimates use only earlier rounds, so a relative's silence always counts if it's at most half as long, and two in one round give each other no estimate.
 - A shorter silence is filled at a steady rate, and so is one of more than 3,000 periods.
 - A total has the weakest label of its periods, even if there are readings at both ends of its range.
-- A loss during a meter's silence shows once the meter returns. Its total is then right, but it's spread over the whole silence.
+- A loss during a meter's silence shows once the meter returns, in a range that has the whole silence. Its total is then right, but it's spread over the whole silence.
+- `BACKWARD` tries each meter against all of a feeder's rough periods, even if the meter stands in the balance of only some of them.
 - The tolerance's percentage is of the feeder's net, or of its branches' nets added without their signs if that's more.
 - A silent sub-feeder that's deduced from below passes its loss to its parent, and its tolerance too, from any depth. That's worked out as for any feeder, from its deduced net and its branches.
 - A meter whose energy can only go one way seems backward if its net goes the other way by more than the tolerance's watt-hours a period. So ask about a solar roof over a range that has daylight.

@@ -58,9 +58,14 @@ The first line is `LOGIN TOKEN`. Each request is a line, and its reply is `OK n`
 
 A figure is `WATT_HOURS:SOURCE`, or `unknown`. It's `measured` if there are readings at both ends of the period, `interpolated` if it's a share of the difference between readings at other times, and `deduced` if it comes from other meters. A sum has the weakest source of its parts, and `net_periods=90/96` says how many periods it covers.
 
+Two successive readings that are more than `silent_after_minutes` apart, with no register going down, are an *ended silence*, of which only the total is known. A feeder's period that has a loss is *rough* if it overlaps an ended silence of a meter whose own figure stands in its balance, even behind a silent sub-feeder. Any other period that has a loss is *checked*, and only those count in `off_periods`. `BALANCE` shows a rough period's loss, but calls it `unchecked`. The verdict of `LOSSES` and the balance evidence of `BACKWARD` take a feeder's rough periods together as one long period, with the sum of their losses and of their tolerances. They leave out a rough period if any of its silences begins before FROM or ends after TO.
+
 The errors are `login` and `command`, which close the connection, and `unknown`, `not_feeder`, `missing`, `time`, `range`, `too_long` and `down`. A range may have 40,000 periods, or 4,000,000 divided by the number of meters if that's fewer. The largest report takes about 3 s, or 5 s and 550 MB if silences of every length overlap. It takes about 0.3 s for each million readings, so longer if meters report many times a period. Reports are made one at a time, and meters don't wait for them. One that doesn't fit in the server's memory resets its connection.
 
 Nothing is encrypted and replies to meters aren't signed, so use a network that you trust, or a tunnel.
+
+## Limits
+- Leaving out one silence can cut another that overlaps it. What's left of that one is still judged, though only its whole total is known, so a sound feeder can seem off. Ask about a range that has both silences. A silence is also cut by any period in it that has no loss, as when another meter was reset.
 
 ## What's proved
 These hold for each call that returns. Overflow and indexes are checked at run time. The proofs take the store's word for its tables, and for a change being on disk when it returns.

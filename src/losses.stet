@@ -2,10 +2,12 @@
 import ./balance { Balance }
 import ./figures { Figure, Total }
 import ./sheet { Sheet }
+import ./silences { Roughness }
 import ./site { MeterId, Site }
 
-// One feeder in one period. `loss` is negative if its branches got more than it supplied.
-pub data Check { loss: Figure, allowed: i128 }
+// One feeder in one period. `loss` is negative if its branches got more than it supplied. The
+// period counts as checked only if it's smooth.
+pub data Check { loss: Figure, allowed: i128, roughness: Roughness }
 
 pub type Verdict =
   | balanced
@@ -15,33 +17,36 @@ pub type Verdict =
   | partial    // Nothing was found wrong, but not every period was checked.
   | unchecked  // There's nothing to judge.
 
-// One feeder's checks over a window of `periods`. `mismatch` adds up the losses without their
-// signs.
+// Several of a feeder's periods, taken as one long period.
+pub data Pool { loss: Total = Total(), allowed: i128 = 0 }
+
+// One feeder's checks over a window of `periods`.
 pub data Audit {
   feeder: MeterId,
-  periods: Size,
+  periods: Size = 0,
   loss: Total = Total(),
-  mismatch: i128 = 0,
-  allowed: i128 = 0,
+  checked: Pool = Pool {},
+  rough: Pool = Pool {},
+  mismatch: i128 = 0,  // The checked periods' losses, added without their signs.
   off_periods: Size = 0,
 }
 
-// Returns none if the feeder can't be checked in this period.
-pub fn check(site: Site, balance: Balance, feeder: MeterId) -> Check? {
+// Returns none if the feeder has no loss in this period. `own_roughness` has each meter's.
+pub fn check(site: Site, balance: Balance, own_roughness: [Roughness], feeder: MeterId) -> Check? {
   claim result?.loss == balance.loss(site, feeder)
 
   loss = try balance.loss(site, feeder)
-
-  // A silent sub-feeder's loss is part of this one, so its tolerance is too.
-  allowed = balance.members(site, feeder).sum(meter => {
-    if meter == feeder or balance.is_summed(meter) {
-      i128(own_tolerance(site, balance, meter))
+  var allowed = i128(own_tolerance(site, balance, feeder)), roughness = Roughness.smooth
+  for meter in balance.members(site, feeder) {
+    // A silent sub-feeder's loss is part of this one, so its tolerance is too.
+    if balance.is_summed(meter) {
+      allowed += own_tolerance(site, balance, meter)
     } else {
-      0
+      roughness = silences.rougher(roughness, own_roughness[meter])
     }
-  })
+  }
 
-  Check { loss, allowed }
+  Check { loss, allowed, roughness }
 }
 
 fn own_tolerance(site: Site, balance: Balance, feeder: MeterId) -> Int {
@@ -60,75 +65,113 @@ fn size_of(balance: Balance, meter: MeterId) -> Int {
 pub fn Check.is_off(self) -> Bool { @loss.watt_hours.abs() > @allowed }
 
 pub fn Check.verdict(self) -> Verdict {
-  claim (result is :balanced) == (-@allowed <= @loss.watt_hours <= @allowed)
+  claim (result is :balanced)
+    == (@roughness is :smooth and -@allowed <= @loss.watt_hours <= @allowed)
 
+  if @roughness is not :smooth { return :unchecked }
   if not @is_off() { :balanced } else if @loss.watt_hours > 0 { :losing } else { :gaining }
+}
+
+pub fn Pool.add(edit self, found: Check) {
+  @loss.add(found.loss)
+  @allowed += found.allowed
 }
 
 pub fn audit_all(site: Site, sheet: Sheet) -> List<Audit> {
   claim result.map(audit => audit.feeder) == site.all_of_kind(:feeder)
-  claim every audit in result { audit.adds_up(site, sheet.balances(site, sheet.window.size)) }
+  claim every audit in result {
+    audit.is_total_of(checks_of(site, sheet, audit.feeder, sheet.window.size))
+  }
 
-  var audits = site.all_of_kind(:feeder).map(feeder => Audit { feeder, periods: sheet.window.size })
+  var audits = site.all_of_kind(:feeder).map(feeder => Audit { feeder })
   for index in 0..sheet.window.size {
     invariant audits.map(audit => audit.feeder) == site.all_of_kind(:feeder)
-    invariant every audit in audits { audit.adds_up(site, sheet.balances(site, index)) }
+    invariant every audit in audits {
+      audit.is_total_of(checks_of(site, sheet, audit.feeder, index))
+    }
 
-    balance = sheet.balance(site, index)
-    spec done = sheet.balances(site, index)
-    prove sheet.balances(site, index + 1) == done + [balance]
+    (balance, roughness) = (sheet.balance(site, index), sheet.own_roughness(index))
     spec before = audits
     for at, edit audit in audits {
       invariant audits.size == before.size and every other, each in audits {
         each.feeder == before[other].feeder
-          and if other < at {
-            each.adds_up(site, done + [balance])
-          } else {
-            each.adds_up(site, done)
-          }
+          and each.is_total_of(
+            checks_of(site, sheet, each.feeder, if other < at { index + 1 } else { index })
+          )
       }
 
-      if check(site, balance, audit.feeder) is some(found) { audit.add(found) }
+      audit.add(check(site, balance, roughness, audit.feeder))
     }
   }
 
   audits
 }
 
-// An audit has the feeder's loss from each period that has one, and nothing else.
-spec fn Audit.adds_up(self, site: Site, periods: [Balance]) -> Bool {
-  @is_total_of(periods.filter_map(period => check(site, period, @feeder)))
+// A feeder's check in each of the first `count` periods.
+spec fn checks_of(site: Site, sheet: Sheet, feeder: MeterId, count: Size) -> [Check?] {
+  claim result.size == count
+
+  if count == 0 { return [] }
+  checks_of(site, sheet, feeder, count - 1) + [check_at(site, sheet, feeder, count - 1)]
 }
 
-spec fn Audit.is_total_of(self, checks: [Check]) -> Bool {
+// Checks one feeder in one period. Returns none if it has no loss there.
+pub fn check_at(site: Site, sheet: Sheet, feeder: MeterId, index: Size) -> Check? {
+  check(site, sheet.balance(site, index), sheet.own_roughness(index), feeder)
+}
+
+// An audit has the feeder's loss from each period that has one, and nothing else. It judges the
+// smooth and the rough ones apart, and leaves out those that are cut.
+spec fn Audit.is_total_of(self, periods: [Check?]) -> Bool {
   opaque
-  @loss.parts == checks.map(each => each.loss)
-    and @mismatch == checks.sum(each => max(each.loss.watt_hours, -each.loss.watt_hours))
-    and @allowed == checks.sum(each => each.allowed)
+  checks = periods.filter_map(period => period)
+  smooth = checks.filter(each => each.roughness is :smooth)
+  @periods == periods.size
+    and @loss.parts == checks.map(each => each.loss)
+    and @checked.is_total_of(smooth)
+    and @rough.is_total_of(checks.filter(each => each.roughness is :rough))
+    and @mismatch == smooth.sum(each => max(each.loss.watt_hours, -each.loss.watt_hours))
 }
 
-fn Audit.add(edit self, found: Check) {
-  claim every earlier: List<Check> {
-    if (old self).is_total_of(earlier) { @is_total_of(earlier + [found]) }
+spec fn Pool.is_total_of(self, checks: [Check]) -> Bool {
+  @loss.parts == checks.map(each => each.loss) and @allowed == checks.sum(each => each.allowed)
+}
+
+fn Audit.add(edit self, period: Check?) {
+  claim every earlier: List<Check?> {
+    if (old self).is_total_of(earlier) { @is_total_of(earlier + [period]) }
   }
 
+  @periods += 1
+  found = period else return
   @loss.add(found.loss)
-  @mismatch += found.loss.watt_hours.abs()
-  @allowed += found.allowed
-  if found.is_off() { @off_periods += 1 }
+  match found.roughness {
+    :smooth => {
+      @checked.add(found)
+      @mismatch += found.loss.watt_hours.abs()
+      if found.is_off() { @off_periods += 1 }
+    }
+    :rough => @rough.add(found)
+    :cut => {}
+  }
 }
 
 pub fn Audit.verdict(self) -> Verdict {
-  claim (result is :unchecked) == @loss.parts.is_empty()
-  claim if result is :balanced {
-    -@allowed <= @loss.watt_hours <= @allowed
-      and @mismatch <= @allowed
-      and @loss.periods == @periods
+  claim (result is :unchecked) == (@checked.loss.parts.is_empty() and @rough.loss.parts.is_empty())
+  claim if result is :balanced { @checked.loss.periods == @periods }
+  claim if result is :balanced | :partial {
+    @mismatch + max(@rough.loss.watt_hours, -@rough.loss.watt_hours)
+        <= @checked.allowed + @rough.allowed
+      and -(@checked.allowed + @rough.allowed)
+        <= @checked.loss.watt_hours + @rough.loss.watt_hours
+        <= @checked.allowed + @rough.allowed
   }
 
-  if @loss.periods == 0 { return :unchecked }
-  if @loss.watt_hours > @allowed { return :losing }
-  if @loss.watt_hours < -@allowed { return :gaining }
-  if @mismatch > @allowed { return :uneven }
-  if @loss.periods == @periods { :balanced } else { :partial }
+  if @checked.loss.periods == 0 and @rough.loss.periods == 0 { return :unchecked }
+  loss = @checked.loss.watt_hours + @rough.loss.watt_hours
+  allowed = @checked.allowed + @rough.allowed
+  if loss > allowed { return :losing }
+  if loss < -allowed { return :gaining }
+  if @mismatch + @rough.loss.watt_hours.abs() > allowed { return :uneven }
+  if @checked.loss.periods == @periods { :balanced } else { :partial }
 }

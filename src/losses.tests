@@ -112,3 +112,24 @@ test "a silence of any length makes its periods rough" {
   record(edit state, "hall", minutes, minutes)
   expect losses_of(state, one_building, 0, 1)[0].starts_with("main verdict={verdict} loss=0:")
 }
+
+test "a silence is left out of a verdict if the range cuts it, however slightly" {
+  (start, end, verdict) = each((60, 180, "losing"), (59, 180, "unchecked"), (60, 181, "unchecked"))
+  var state = State()
+  record_hours(edit state, "main", "0 5000 10000 15000")
+  record(edit state, "hall", start, 0)
+  record(edit state, "hall", end, 1_000)
+  expect losses_of(state, one_building, 1, 3)[0].starts_with("main verdict={verdict} ")
+}
+
+test "the evidence against a battery counts a silence as one period, if it's all in the range" {
+  var state = State()
+  record_hours(edit state, "main", "0 3000 6000 9000 12000")
+  record_hours(edit state, "hall", "0 - - 4000 5000")
+  record_hours(edit state, "lab", "0 - - 4000 5500")
+  record_hours(edit state, "battery", "0 0 1000 1000 1000", exports: "0 1000 1000 2000 2500")
+  expect backward_of(state, with_battery, 0, 4)
+    == ["battery evidence=balance mismatch=3000:interpolated if_reversed=0:interpolated"]
+  expect backward_of(state, with_battery, 1, 4)
+    == ["battery evidence=balance mismatch=1000:measured if_reversed=0:measured"]
+}

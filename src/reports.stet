@@ -76,15 +76,15 @@ fn list_losses(site: Site, sheet: Sheet) -> List<Text> {
   losses.audit_all(site, sheet).map(audit => {
     loss = describe_total("loss", audit.loss, sheet.window.size)
     verdict = audit.verdict().name
-    counts = "off_periods={audit.off_periods} checked_periods={audit.loss.periods}/{audit.periods}"
+    counts =
+      "off_periods={audit.off_periods} checked_periods={audit.checked.loss.periods}/{audit.periods}"
     "{site.meters[audit.feeder].name} verdict={verdict} {loss} {counts}"
   })
 }
 
 fn list_checks(site: Site, sheet: Sheet, feeder: MeterId) -> List<Text> {
   row_per_period(sheet, index => {
-    check = losses.check(site, sheet.balance(site, index), feeder)
-      else return "verdict=unchecked loss=unknown"
+    check = losses.check_at(site, sheet, feeder, index) else return "verdict=unchecked loss=unknown"
     "verdict={check.verdict().name} loss={check.loss}"
   })
 }
@@ -93,7 +93,10 @@ fn list_suspects(site: Site, sheet: Sheet) -> List<Text> {
   wiring.find_suspects(site, sheet).map(suspect => {
     evidence = match suspect.evidence {
       :direction(net) => "direction net={net}"
-      :balance(trial) => "balance mismatch={trial.as_wired} if_reversed={trial.if_reversed}"
+      :balance(trial) => {
+        source = trial.source.name
+        "balance mismatch={trial.as_wired}:{source} if_reversed={trial.if_reversed}:{source}"
+      }
     }
 
     "{site.meters[suspect.meter].name} evidence={evidence}"

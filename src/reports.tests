@@ -122,6 +122,24 @@ test "the largest registers on the largest site don't overflow" {
 
   record(edit state, "b0", 0, 0, 0)
   record(edit state, "b0", 3_000 * 15, most, most)
-  expect run(state, site, :losses(window))[0].starts_with("main verdict=losing ")
+  expect run(state, site, :losses(window))[0].starts_with("main verdict=unchecked loss=998")
+  expect run(state, site, :losses(quarter_hours(0, 3_000)))[0].starts_with("main verdict=losing ")
   expect run(state, site, :backward(window)).size == 998
+}
+
+test "the largest registers don't overflow when many silences are taken as one" {
+  most = 999_999_999_999_999
+  names = List.filled_by(999, i => "b{i}")
+  site = site_of("main:feeder " + names.map(name => "{name}:battery:main").join(" "))
+  var state = state_of([("main", List.filled(60, 0))])
+  for name in names {
+    for count in 0..10 {
+      record(edit state, name, count * 90, 0)
+      record(edit state, name, count * 90 + 75, most)
+    }
+  }
+
+  expect run(state, site, :losses(quarter_hours(0, 60)))[0]
+    .starts_with("main verdict=gaining loss={i128(most) * -9_990}:interpolated ")
+  expect run(state, site, :backward(quarter_hours(0, 60))).is_empty()
 }

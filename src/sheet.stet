@@ -4,6 +4,7 @@ import ./balance { Balance }
 import ./figures { Figure, Flow, Total }
 import ./readings { MeterName }
 import ./revision { Estimates }
+import ./silences { Roughness }
 import ./site { MeterId, Site }
 import ./spans { Span }
 import ./state { State }
@@ -15,7 +16,12 @@ import ./window { Window }
 const max_gap_periods = 3_000
 
 // The tracks may begin `margin` periods before the window, and go on after it.
-pub type Sheet { pub readonly window: Window, margin: Size, tracks: List<Track> }
+pub type Sheet {
+  pub readonly window: Window,
+  margin: Size,
+  tracks: List<Track>,
+  roughness: List<List<Roughness>>,  // By meter, and then by the period of the window.
+}
   claim every track in @tracks { track.window.has_at(@margin, @window) }
 
 pub fn Sheet.new(state: State, site: Site, window: Window) -> Sheet {
@@ -27,7 +33,7 @@ pub fn Sheet.new(state: State, site: Site, window: Window) -> Sheet {
   }
 
   wide = widen_to_gaps(state, site, window)
-  var tracks = List<Track>(), gaps = List<List<Span>>()
+  var tracks = List<Track>(), gaps = List<List<Span>>(), roughness = List<List<Roughness>>()
   for id, meter in site.meters {
     invariant tracks.size == gaps.size == id
     invariant every own in gaps { are_gaps(site, own) }
@@ -36,9 +42,10 @@ pub fn Sheet.new(state: State, site: Site, window: Window) -> Sheet {
         and accounts_for(track.spans + gaps[done], window, state.history(site.meters[done].name))
     }
 
-    (track, own_gaps) = read_meter(state, site, meter.name, window, wide)
+    (track, own_gaps, own_roughness) = read_meter(state, site, meter.name, window, wide)
     tracks.push(track)
     gaps.push(own_gaps)
+    roughness.push(own_roughness)
   }
 
   spec unfilled = tracks
@@ -61,23 +68,25 @@ pub fn Sheet.new(state: State, site: Site, window: Window) -> Sheet {
     part_follows_spans(each, margin, window)
   }
 
-  Sheet { window, margin, tracks }
+  Sheet { window, margin, tracks, roughness }
 }
 
-// Spreads a meter's energy over the wide window, and returns the gaps that are left to fill.
+// Spreads a meter's energy over the wide window, and returns the gaps that are left to fill, and
+// how rough the report's own periods are.
 fn read_meter(
   state: State,
   site: Site,
   meter: MeterName,
   window: Window,
   wide: Window,
-) -> (Track, List<Span>) {
+) -> (Track, List<Span>, List<Roughness>) {
   proved require wide.start <= window.start
     and window.time_of(window.size) <= wide.time_of(wide.size)
   claim result.0.window == wide and are_gaps(site, result.1)
   claim accounts_for(result.0.spans + result.1, window, state.history(meter))
 
   var track = Track(wide), gaps = List<Span>()
+  var roughness = List.filled(window.size, Roughness.smooth)
   var walk = state.walk(meter, wide)
   loop {
     invariant track.window == wide and walk.window == wide and walk.history == state.history(meter)
@@ -93,11 +102,12 @@ fn read_meter(
     second = walk.next() else break
     first = previous else continue
     span = spans.between(first, second) else continue
+    if span.seconds() > site.silent_after { silences.mark(edit roughness, window, span) }
     if is_gap(site, span.seconds()) { gaps.push(span) } else { track.add(span) }
   }
 
   proof alignment.spans_account(window, track.spans + gaps, walk.seen, state.history(meter))
-  (track, gaps)
+  (track, gaps, roughness)
 }
 
 pub spec fn Sheet.meter_count(self) -> Int { @tracks.size }
@@ -128,6 +138,11 @@ spec fn is_net_of(net: Figure?, flow: Flow?) -> Bool {
   net is some(figure)
     and figure.watt_hours == known.imported - known.exported
     and figure.source == known.source
+}
+
+// Returns how one period lies among each meter's ended silences.
+pub fn Sheet.own_roughness(self, index: Size) -> List<Roughness> {
+  @roughness.map(periods => periods[index])
 }
 
 // Adds up a meter's net over the periods in which it wasn't silent.

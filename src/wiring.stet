@@ -1,7 +1,7 @@
 // Finds meters that seem to be wired backward, so that their import and export are swapped.
 import ./balance { Balance }
-import ./figures { Figure, Total }
-import ./losses { Check }
+import ./figures { Source, Total }
+import ./losses { Pool }
 import ./sheet { Sheet }
 import ./site { MeterId, Site }
 
@@ -13,11 +13,15 @@ pub data Suspect { meter: MeterId, evidence: Evidence }
 
 // The mismatch of the feeders that a meter is part of, as it is and with that meter reversed.
 pub data Trial {
-  as_wired: Total = Total(),
-  if_reversed: Total = Total(),
+  as_wired: i128 = 0,
+  if_reversed: i128 = 0,
+  source: Source = :measured,
   allowed: i128 = 0,
   gains: Map<MeterId, i128> = Map(),  // How much of each feeder's mismatch it would remove.
 }
+
+// A feeder's rough periods as one, and how far reversing each meter would move its loss.
+data RoughPeriods { pool: Pool = Pool {}, changes: Map<MeterId, i128> = Map() }
 
 type Direction = draws | supplies | either
 
@@ -79,35 +83,49 @@ fn is_wrong_way(site: Site, direction: Direction, net: Total) -> Bool {
 fn try_reversing_each(site: Site, sheet: Sheet, already_reversed: [MeterId]) -> List<Trial> {
   feeders = site.all_of_kind(:feeder)
   var trials = List.filled(site.meters.size, Trial {})
+  var rough = List.filled(site.meters.size, RoughPeriods {})
   for index in 0..sheet.window.size {
     var own = sheet.own_nets(index)
     for meter in already_reversed {
       if edit own[meter] is some(net) { net.watt_hours = -net.watt_hours }
     }
 
-    // Reversing a meter moves the loss by twice its net.
-    period = Balance(site, own)
+    (period, roughness) = (Balance(site, own), sheet.own_roughness(index))
     for feeder in feeders {
-      check = losses.check(site, period, feeder) else continue
+      check = losses.check(site, period, roughness, feeder) else continue
+      if check.roughness is :cut { continue }
+      if check.roughness is :rough { rough[feeder].pool.add(check) }
       for meter in period.members(site, feeder) {
+        // Reversing a meter moves the loss by twice its net.
         net = own[meter]?.watt_hours else continue
-        trials[meter].add(feeder, check, if meter == feeder { -2 * net } else { 2 * net })
+        change = i128(if meter == feeder { -2 * net } else { 2 * net })
+        if check.roughness is :rough {
+          rough[feeder].changes.get_or_insert(meter, 0) += change
+        } else {
+          trials[meter].add(feeder, check.loss.watt_hours, check.loss.source, check.allowed, change)
+        }
       }
+    }
+  }
+
+  for feeder, RoughPeriods { pool, changes } in rough {
+    for meter, change in changes {
+      trials[meter].add(feeder, pool.loss.watt_hours, pool.loss.source, pool.allowed, change)
     }
   }
 
   trials
 }
 
-fn Trial.add(edit self, feeder: MeterId, check: Check, change: Int) {
-  Figure { watt_hours, source } = check.loss
-  @as_wired.add(Figure { watt_hours: watt_hours.abs(), source })
-  @if_reversed.add(Figure { watt_hours: (watt_hours + change).abs(), source })
-  @allowed += check.allowed
-  @gains.get_or_insert(feeder, 0) += watt_hours.abs() - (watt_hours + change).abs()
+fn Trial.add(edit self, feeder: MeterId, loss: i128, source: Source, allowed: i128, change: i128) {
+  @as_wired += loss.abs()
+  @if_reversed += (loss + change).abs()
+  @source = figures.weaker(@source, source)
+  @allowed += allowed
+  @gains.get_or_insert(feeder, 0) += loss.abs() - (loss + change).abs()
 }
 
-fn Trial.gain(self) -> i128 { @as_wired.watt_hours - @if_reversed.watt_hours }
+fn Trial.gain(self) -> i128 { @as_wired - @if_reversed }
 
 // Returns the feeder that reversing would help most, which may be beyond a silent one.
 fn Trial.chief_feeder(self) -> MeterId? { @gains.entry_list().max_by(entry => entry.value)?.key }
@@ -115,8 +133,8 @@ fn Trial.chief_feeder(self) -> MeterId? { @gains.entry_list().max_by(entry => en
 // Reversing has to remove half of the mismatch, and three quarters of the part that's over the
 // tolerance. A meter that only nudges a feeder back inside the tolerance explains nothing.
 fn Trial.is_convincing(self) -> Bool {
-  excess = @as_wired.watt_hours - @allowed
-  excess > 0 and 2 * @gain() >= @as_wired.watt_hours and 4 * @gain() >= 3 * excess
+  excess = @as_wired - @allowed
+  excess > 0 and 2 * @gain() >= @as_wired and 4 * @gain() >= 3 * excess
 }
 
 fn share_a_feeder(site: Site, first: MeterId, second: MeterId) -> Bool {

@@ -119,9 +119,13 @@ try:
     assert all(other == buildings for other in others)
     assert len(buildings) == 972
     assert all(" net=4000000:interpolated net_periods=4000/4000 " in row for row in buildings)
-    assert [row for row in ask("LOSSES") if "verdict=balanced loss=0:" not in row] == [
-        "f26 verdict=losing loss=20000000:interpolated loss_periods=4000/4000 off_periods=4000"
-        " checked_periods=4000/4000"]
+    # A period is checked unless it's between readings that are over an hour apart.
+    checked = sum(end - start for start, end in zip(periods, periods[1:]) if end - start <= 4)
+    losses = ask("LOSSES")
+    assert len(losses) == 28 and all(row.endswith(f" checked_periods={checked}/4000") for row in losses)
+    assert [row for row in losses if "verdict=partial loss=0:" not in row] == [
+        "f26 verdict=losing loss=20000000:interpolated loss_periods=4000/4000"
+        f" off_periods={checked} checked_periods={checked}/4000"]
     assert sum(" net=1000:" in row for row in ask("PERIODS b0-0")) == PERIODS
     assert sum(" loss=5000:" in row for row in ask("BALANCE f26")) == PERIODS
     assert ask("BACKWARD") == []

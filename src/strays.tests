@@ -1,0 +1,49 @@
+import ./reports
+import ./requests { Query }
+import ./samples { hours, record_hours, site_of }
+import ./state { State }
+
+fn hall_with(imports: Str, exports: Str = "") -> State {
+  var state = State()
+  record_hours(edit state, "hall", imports, exports)
+  state
+}
+
+fn ask(state: State, query: Query) -> List<Text> {
+  reports.run(state, site_of("main:feeder hall:building:main", 60), query)
+}
+
+fn nets(state: State, from: Size, to: Size) -> Text {
+  ask(state, :periods(1, hours(from, to))).map(row => copy row.words().list()[1]).join(" ")
+}
+
+test "one glitched reading is left out of every figure" {
+  state = hall_with("70000 {each(0, 999_999)} 70200")
+  expect ask(state, :buildings(hours(0, 2)))
+    == ["hall net=200:interpolated net_periods=2/2 use=200:interpolated use_periods=2/2"]
+  expect nets(state, 0, 2) == "net=100:interpolated net=100:interpolated"
+  expect nets(state, 0, 1) == "net=100:interpolated" and nets(state, 1, 2) == "net=100:interpolated"
+}
+
+test "a stray is still listed, and marked" {
+  expect ask(hall_with("70000 0 70200"), :readings(1, 0)) == [
+    "1970-01-01T00:00:00Z import=70000:measured export=0:measured",
+    "1970-01-01T01:00:00Z import=0:measured export=0:measured stray=yes",
+    "1970-01-01T02:00:00Z import=70200:measured export=0:measured",
+  ]
+}
+
+test "a stray is judged afresh when a void or a late reading changes its neighbors" {
+  var state = hall_with("70000 999999 70200")
+  expect state.void("hall", 2 * 3_600)
+  expect nets(state, 0, 1) == "net=929999:measured"
+
+  record_hours(edit state, "hall", "- - - 70300")
+  expect nets(state, 0, 1) == "net=100:interpolated"
+}
+
+test "a meter that was replaced has no stray" {
+  state = hall_with("70000 0 200")
+  expect nets(state, 0, 2) == "net=unknown net=200:measured"
+  expect not ask(state, :readings(1, 0)).any(row => row.contains("stray"))
+}

@@ -11,8 +11,8 @@ import ./window { Window }
 
 const day_periods = 16
 
-// Each meter's readings are in order of time.
-data World { file: SiteFile, histories: List<List<Reading>> }
+// Each meter's readings are in order of time. `histories` leaves out the strays that `saved` has.
+data World { file: SiteFile, saved: List<List<Reading>>, histories: List<List<Reading>> }
 
 // What one meter's readings put in one period.
 data Slot { seconds: Int = 0, imported: Int = 0, exported: Int = 0 }
@@ -27,6 +27,20 @@ fn World.is_a(self, id: Int, kind: Kind) -> Bool { @file.meters[id].kind == kind
 
 fn World.branches(self, parent: Int) -> List<Int> {
   @ids().filter(id => @file.meters[id].parent == @file.meters[parent].name)
+}
+
+// ## Strays
+
+fn is_stray(saved: [Reading], at: Int) -> Bool {
+  if at == 0 or at == saved.size - 1 { return false }
+  imports = saved[at - 1..at + 2].map(each => each.registers.imported)
+  exports = saved[at - 1..at + 2].map(each => each.registers.exported)
+  [imports, exports].all(three => three[0] <= three[2])
+    and [imports, exports].any(three => three[1] < three[0] or three[1] > three[2])
+}
+
+pub fn without_strays(saved: [Reading]) -> List<Reading> {
+  List.filled_by(saved.size, at => at).filter(at => not is_stray(saved, at)).map(at => saved[at])
 }
 
 // ## Alignment
@@ -256,6 +270,14 @@ fn verdict(checks: [(Figure, Int)], is_all_checked: Bool) -> Str {
   if is_all_checked { "balanced" } else { "partial" }
 }
 
+fn World.reading_rows(self, id: Int, from: Int) -> List<Text> {
+  @saved[id].filter(each => each.time >= from).map(each => {
+    Registers { imported, exported } = each.registers
+    mark = if @histories[id].has(each) { "" } else { " stray=yes" }
+    "{readings.format_time(each.time)} import={imported}:measured export={exported}:measured{mark}"
+  })
+}
+
 fn World.period_words(self, own: [Figure?], id: Int, flow: Flow?) -> Text {
   net = "net={shown(@net(own, id))}"
   if flow is some(Flow { imported, exported, source }) {
@@ -337,12 +359,17 @@ pub fn random_file(edit rng: random.Rng) -> SiteFile {
   }
 }
 
-// Readings on boundaries, a second to either side of them and anywhere, with silences and resets.
+// Readings on boundaries, a second to either side of them and anywhere, with silences, resets and
+// glitches. Some meters glitch so often that they have many strays in a row.
 fn random_history(edit rng: random.Rng, period: Int) -> List<Reading> {
   var history = List<Reading>(), time = rng.below(2) * rng.below(3 * period)
   var imported = 0, exported = 0
+  glitch_percent = [0, 0, 5, 40][rng.below(4)]
   while time <= day_periods * period and rng.below(30) > 0 {
-    history.push(Reading { time, registers: Registers { imported, exported } })
+    var registers = Registers { imported, exported }
+    if rng.below(100) < glitch_percent { registers.imported = rng.below(3) * imported }
+    if rng.below(200) < glitch_percent { registers.exported = rng.below(3) * exported }
+    history.push(Reading { time, registers })
     time += 2 + rng.below(if rng.below(5) == 0 { 6 * period } else { period })
     if rng.below(2) == 0 {
       time = time.round_up(period) + [0, 0, 0, -1, 1][rng.below(5)]
@@ -358,21 +385,21 @@ fn random_history(edit rng: random.Rng, period: Int) -> List<Reading> {
 // The State gets each reading twice, in any order. Some are voided when they first arrive.
 fn random_world(edit rng: random.Rng) -> (World, State) {
   file = random_file(edit rng)
-  var state = State(), histories = List<List<Reading>>()
+  var state = State(), saved = List<List<Reading>>()
   for meter in file.meters {
     sent = random_history(edit rng, file.period_minutes * 60)
-    glitches = sent.filter(_ => rng.below(12) == 0)
+    voided = sent.filter(_ => rng.below(12) == 0)
     var arrivals = sent + sent
     rng.shuffle(edit arrivals)
     for arrival in arrivals {
       _ = state.record(meter.name, arrival)
-      if glitches.has(arrival) { expect state.void(meter.name, arrival.time) }
+      if voided.has(arrival) { expect state.void(meter.name, arrival.time) }
     }
 
-    histories.push(sent.filter(each => not glitches.has(each)))
+    saved.push(sent.filter(each => not voided.has(each)))
   }
 
-  (World { file, histories }, state)
+  (World { file, saved, histories: saved.map(own => without_strays(own)) }, state)
 }
 
 fn rows_by_time(window: Window, words: fn(Size) -> Text) -> List<Text> {
@@ -396,6 +423,8 @@ test "the reports agree with the model, on any campus and over any range" (seed:
   periods = List.filled_by(window.size, at => nets_in(flows, first + at))
 
   for id in world.ids() {
+    expect reports.run(state, campus, :readings(id, window.start))
+      == world.reading_rows(id, window.start)
     expect reports.run(state, campus, :periods(id, window))
       == rows_by_time(window, at => world.period_words(periods[at], id, flows[id][first + at]))
   }

@@ -1,6 +1,7 @@
+import random
 import ./reports
 import ./requests { Query }
-import ./samples { hours, record_hours, site_of }
+import ./samples { hours, record, record_hours, site_of }
 import ./state { State }
 
 fn hall_with(imports: Str, exports: Str = "") -> State {
@@ -46,4 +47,23 @@ test "a meter that was replaced has no stray" {
   state = hall_with("70000 0 200")
   expect nets(state, 0, 2) == "net=unknown net=200:measured"
   expect not ask(state, :readings(1, 0)).any(row => row.contains("stray"))
+}
+
+// This says nothing of what a stray is, so it would catch a mistake that the model shared.
+test "glitches of any size change no total, unless two come in a row" (seed: Int) {
+  var rng = random.new(seed), state = State(), real = [5_000, 5_000], is_glitch = false
+  record(edit state, "hall", 0, real[0], real[1])
+  for hour in 1..=12 {
+    for edit register in real { register += rng.below(3) * rng.below(500) }
+    var sent = copy real
+    is_glitch = not is_glitch and hour < 12 and rng.below(3) > 0
+    if is_glitch {
+      sent[rng.below(2)] = [0, rng.below(10_000), 999_999_999_999_999][rng.below(3)]
+    }
+
+    record(edit state, "hall", hour * 60, sent[0], sent[1])
+  }
+
+  [row] = ask(state, :buildings(hours(0, 12))) else panic("there's one building")
+  expect row.starts_with("hall net={real[0] - real[1]}:") and row.contains(" net_periods=12/12 ")
 }

@@ -2,12 +2,11 @@
 
 ## Open questions
 - **Is a meter still "silent" if its own branches give it away?** Take a feeder with two silent branches, one of which is a sub-feeder whose own branches all report. The sub-feeder is deduced from below, which leaves the other as the lone unknown, so it's deduced too. Only meters that nothing tells apart get a combined estimate.
-- **What if a register goes down,** as when a meter is replaced or rolls over? The two readings then have no meaningful difference. Both are kept, and the meter counts as silent between them. So after a glitch such as 70,000, 0 and 70,200, the climb back counts as 70,200 Wh, `measured`, until the manager voids the 0. The alternative is to ignore a dip that the next reading undoes.
 - **How much should `BACKWARD` find?** It misses two like batteries that are both reversed on one feeder, and a reversed building with a solar roof on a feeder that's unchecked, even if its `use` is negative. A sub-feeder is judged by its own tolerance plus its parent's, so a small one on a large campus can be missed, and a good battery behind it named instead. Judging it by its own tolerance alone would sometimes blame a good sub-feeder.
 - **Should a meter have dates of service?** It has none. One that's added to the site file is silent in all earlier periods, so it's deduced to have used its feeder's old losses, and that feeder's past becomes `unchecked`.
 
 ## Rules that must always hold
-1. The periods between two actual readings add up to their exact difference in watt-hours, and none of them is negative.
+1. The periods between two readings that aren't strays add up to their exact difference in watt-hours, unless the meter was reset between them, and none of them is negative.
 2. A lone silent meter gets exactly what balances its feeder. When it returns, its own readings replace that estimate.
 3. Two silent meters on one feeder get only a combined estimate, and neither gets a figure of its own.
 4. Every figure says whether it was measured, interpolated or deduced, and never claims to be better than what it was made from.
@@ -20,6 +19,7 @@
 - Readings are saved by the meter's name. The site file is read at startup, and applies to all of history.
 - Periods are counted in UTC. Their length divides an hour.
 - A meter is silent in any period that its readings don't wholly cover, including the one that its latest reading falls in.
+- If a register goes down from one reading to the next, strays aside, the meter counts as reset. Both readings are kept, and it's silent between them.
 - A silent feeder is deduced from its branches if they're all known, and otherwise from its parent and siblings. A figure that's deduced from above includes that feeder's losses.
 - Only a feeder balances. A building uses an unknown amount itself, so a silent meter behind one is never deduced from it.
 - When a meter returns after more than `silent_after_minutes`, its estimates are scaled down to its real total, or topped up evenly, for import and export separately. They then count as interpolated. A period that had no estimate starts from a steady share. What the meter itself reported of a period is first taken off that period's estimate.

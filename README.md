@@ -43,6 +43,8 @@ A datagram is `METER TIME IMPORT EXPORT SIGNATURE`. The time is RFC 3339, and th
 
 The reply is `OK METER TIME` once the reading is on disk. Repeats are harmless, so send again after no reply or `ERR down METER TIME`. In place of `down`, the word may be `conflict` (other values were sent for that time), `future`, `unknown` (not in the site file) or `voided`. A bad datagram gets `ERR syntax` or `ERR signature`, or nothing if it's unsigned or over 256 bytes.
 
+A lone glitch needs no `VOID`. Take a reading and its meter's saved readings just before and after it, void ones aside. It's a *stray* if neither register goes down from the one before to the one after, but either of its own is below the one before or above the one after. A neighbor counts even if it's a stray itself. A stray is acknowledged and kept, but is left out of every figure, as though it were void. It's judged afresh if a late reading or a void changes its neighbors.
+
 ## The manager, over TCP
 The first line is `LOGIN TOKEN`. Each request is a line, and its reply is `OK n` and n rows, or `ERR word`. A range includes FROM but not TO, and both have to be on period boundaries.
 
@@ -53,7 +55,7 @@ The first line is `LOGIN TOKEN`. Each request is a line, and its reply is `OK n`
 | `BACKWARD FROM TO` | Each meter that seems to be wired backward, with the evidence |
 | `PERIODS METER FROM TO` | One meter, period by period |
 | `BALANCE FEEDER FROM TO` | One feeder's loss, period by period |
-| `READINGS METER FROM` | The meter's next 1,000 readings |
+| `READINGS METER FROM` | The meter's next 1,000 readings. A stray's row ends with `stray=yes` |
 | `VOID METER TIME` | None. It leaves a glitched reading out of every figure, for good |
 
 A figure is `WATT_HOURS:SOURCE`, or `unknown`. It's `measured` if there are readings at both ends of the period, `interpolated` if it's a share of the difference between readings at other times, and `deduced` if it comes from other meters. A sum has the weakest source of its parts, and `net_periods=90/96` says how many periods it covers.
@@ -65,6 +67,7 @@ The errors are `login` and `command`, which close the connection, and `unknown`,
 Nothing is encrypted and replies to meters aren't signed, so use a network that you trust, or a tunnel.
 
 ## Limits
+- Two glitches in a row can look like a reset, and then still need `VOID`: 70,000, 0, 0 and 70,200 give 70,200 Wh, `measured`. A meter's first and latest readings are never strays, so a glitch counts until the next reading arrives.
 - Leaving out one silence can cut another that overlaps it. What's left of that one is still judged, though only its whole total is known, so a sound feeder can seem off. Ask about a range that has both silences. A silence is also cut by any period in it that has no loss, as when another meter was reset.
 
 ## What's proved

@@ -252,9 +252,9 @@ test "the manager sees totals, losses and wiring for a campus with two meters re
   })
 }
 
-test "a glitch can be voided, and stays void" {
+test "one of two glitches in a row can be voided, and stays void" {
   with_server(() => {
-    for (clock, imported) in [("10:00", 70_000), ("10:15", 0), ("10:30", 70_200)] {
+    for (clock, imported) in [("10:00", 70_000), ("10:15", 0), ("10:20", 0), ("10:30", 70_200)] {
       _ = report("hall", clock, imported)
     }
 
@@ -267,6 +267,21 @@ test "a glitch can be voided, and stays void" {
     start([])
     expect report("hall", "10:15", 0) == "ERR voided hall {at("10:15")}"
     expect ask(request)[1].starts_with("hall net=200:interpolated net_periods=2/2 ")
+  })
+}
+
+test "a stray is acknowledged and kept, and can be voided" {
+  with_server(() => {
+    for (clock, imported) in [("10:00", 70_000), ("10:30", 70_200), ("10:15", 0)] {
+      expect report("hall", clock, imported) == "OK hall {at(clock)}"
+    }
+
+    power_loss()
+    start([])
+    request = "READINGS hall {at("10:15")}"
+    expect ask(request)[1] == "{at("10:15")} import=0:measured export=0:measured stray=yes"
+    expect ask("VOID hall {at("10:15")}") == ["OK 0"]
+    expect ask(request) == ["OK 1", "{at("10:30")} import=70200:measured export=0:measured"]
   })
 }
 

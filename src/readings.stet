@@ -37,6 +37,10 @@ pub spec fn is_in_order(all: [Reading]) -> Bool {
   }
 }
 
+pub spec fn are_successive(all: [Reading], first: Reading, second: Reading) -> Bool {
+  first.time < second.time and not any other in all { first.time < other.time < second.time }
+}
+
 // `excerpt` has all of the readings from `start` to `end`, in order, and the next one beyond each
 // of those if it has none at that very time.
 pub spec fn is_excerpt(excerpt: [Reading], all: [Reading], start: Int, end: Int) -> Bool {
@@ -47,6 +51,32 @@ pub spec fn is_excerpt(excerpt: [Reading], all: [Reading], start: Int, end: Int)
         or (excerpt.first() is some(first) and reading.time < first.time <= start)
         or (excerpt.last() is some(last) and end <= last.time < reading.time)
     }
+}
+
+// A way through time. A place is the instant just before a time, so no reading is ever at one.
+pub type Direction = forward | backward
+
+pub spec fn Direction.opposite(self) -> Direction {
+  if self is :forward { :backward } else { :forward }
+}
+
+pub spec fn Direction.is_ahead(self, reading: Reading, place: Int) -> Bool {
+  if self is :forward { place <= reading.time } else { reading.time < place }
+}
+
+pub spec fn Direction.place_after(self, passed: Reading?, place: Int) -> Int {
+  reading = passed else return place
+  if self is :forward { reading.time + 1 } else { reading.time }
+}
+
+// `found` is the first reading ahead of a place, or none if there isn't one.
+pub spec fn Direction.is_nearest(self, found: Reading?, all: [Reading], place: Int) -> Bool {
+  nearest = found else return every other in all { not @is_ahead(other, place) }
+  all.has(nearest) and @is_ahead(nearest, place) and every other in all {
+    if @is_ahead(other, place) {
+      other == nearest or @is_ahead(other, @place_after(nearest, place))
+    }
+  }
 }
 
 fn is_meter_name(name: Str) -> Bool {

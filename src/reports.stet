@@ -8,6 +8,7 @@ import ./requests { Query }
 import ./sheet { Sheet }
 import ./site { MeterId, Site }
 import ./state { State }
+import ./strays { Judged }
 import ./wiring
 
 const readings_per_page = 1_000
@@ -24,10 +25,14 @@ pub fn run(state: State, site: Site, query: Query) -> List<Text> {
 }
 
 fn list_readings(state: State, meter: MeterName, from: Time) -> List<Text> {
-  state.readings_from(meter, from, readings_per_page).map(reading => {
+  var scan = strays.scan_both_ways(state, meter, from).1, rows = List<Text>()
+  while rows.size < readings_per_page and scan.next() is some(Judged { reading, is_stray }) {
     Registers { imported, exported } = reading.registers
-    "{readings.format_time(reading.time)} import={imported}:measured export={exported}:measured"
-  })
+    words = "import={imported}:measured export={exported}:measured{if is_stray { " stray=yes" } else { "" }}"
+    rows.push("{readings.format_time(reading.time)} {words}")
+  }
+
+  rows
 }
 
 fn row_per_period(sheet: Sheet, describe: fn(Size) -> Text) -> List<Text> {

@@ -110,6 +110,18 @@ test "readings are listed a thousand at a time" {
     == ["1970-01-01T16:40:00Z import=1000:measured export=0:measured"]
 }
 
+test "a stray is marked at either end of a page" {
+  var state = State()
+  for minute in 0..=1_000 {
+    record(edit state, "hall", minute, if minute == 999 { 0 } else { 5 })
+  }
+
+  site = site_of("hall:building")
+  stray = "1970-01-01T16:39:00Z import=0:measured export=0:measured stray=yes"
+  expect run(state, site, :readings(0, 0))[999] == stray
+  expect run(state, site, :readings(0, 999 * 60))[0] == stray
+}
+
 // The proofs leave overflow to checks at run time, which would stop a report.
 test "the largest registers on the largest site don't overflow" {
   most = 999_999_999_999_999
@@ -134,12 +146,13 @@ test "the largest registers don't overflow when many silences are taken as one" 
   var state = state_of([("main", List.filled(60, 0))])
   for name in names {
     for count in 0..10 {
-      record(edit state, name, count * 90, 0)
-      record(edit state, name, count * 90 + 75, most)
+      // Each reading is below the last but one, so that these are resets and not strays.
+      record(edit state, name, count * 90, 10 - count)
+      record(edit state, name, count * 90 + 75, most - count)
     }
   }
 
   expect run(state, site, :losses(quarter_hours(0, 60)))[0]
-    .starts_with("main verdict=gaining loss={i128(most) * -9_990}:interpolated ")
+    .starts_with("main verdict=gaining loss={i128(most - 10) * -9_990}:interpolated ")
   expect run(state, site, :backward(quarter_hours(0, 60))).is_empty()
 }

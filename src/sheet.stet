@@ -8,7 +8,9 @@ import ./silences { Roughness }
 import ./site { MeterId, Site }
 import ./spans { Span }
 import ./state { State }
+import ./strays { without_strays }
 import ./track { Track, part_follows_spans }
+import ./walk { Walk }
 import ./window { Window }
 
 // A report reads the whole of each gap that it touches, so this bounds its size. Any longer silence
@@ -27,9 +29,9 @@ pub type Sheet {
 pub fn Sheet.new(state: State, site: Site, window: Window) -> Sheet {
   claim result.window == window and result.meter_count() == site.meters.size
 
-  // Every meter's periods add up to its saved readings, and say how they're known.
+  // Every meter's periods add up to its saved readings, strays aside, and say how they're known.
   claim every id, meter in site.meters {
-    is_aligned(result.flows(id), window, state.history(meter.name))
+    is_aligned(result.flows(id), window, without_strays(state.history(meter.name)))
   }
 
   wide = widen_to_gaps(state, site, window)
@@ -39,7 +41,11 @@ pub fn Sheet.new(state: State, site: Site, window: Window) -> Sheet {
     invariant every own in gaps { are_gaps(site, own) }
     invariant every done, track in tracks {
       track.window == wide
-        and accounts_for(track.spans + gaps[done], window, state.history(site.meters[done].name))
+        and accounts_for(
+          track.spans + gaps[done],
+          window,
+          without_strays(state.history(site.meters[done].name)),
+        )
     }
 
     (track, own_gaps, own_roughness) = read_meter(state, site, meter.name, window, wide)
@@ -56,14 +62,14 @@ pub fn Sheet.new(state: State, site: Site, window: Window) -> Sheet {
     is_aligned(
       each.flows()[margin..margin + window.size],
       window,
-      state.history(site.meters[id].name),
+      without_strays(state.history(site.meters[id].name)),
     )
   } by {
     alignment.reordered_spans_account(
       window,
       each.spans,
       unfilled[id].spans + gaps[id],
-      state.history(site.meters[id].name),
+      without_strays(state.history(site.meters[id].name)),
     )
     part_follows_spans(each, margin, window)
   }
@@ -83,13 +89,15 @@ fn read_meter(
   proved require wide.start <= window.start
     and window.time_of(window.size) <= wide.time_of(wide.size)
   claim result.0.window == wide and are_gaps(site, result.1)
-  claim accounts_for(result.0.spans + result.1, window, state.history(meter))
+  claim accounts_for(result.0.spans + result.1, window, without_strays(state.history(meter)))
 
   var track = Track(wide), gaps = List<Span>()
   var roughness = List.filled(window.size, Roughness.smooth)
-  var walk = state.walk(meter, wide)
+  var walk = Walk(state, meter, wide)
   loop {
-    invariant track.window == wide and walk.window == wide and walk.history == state.history(meter)
+    invariant track.window == wide
+      and walk.window == wide
+      and walk.history == without_strays(state.history(meter))
     invariant are_gaps(site, gaps)
     invariant agree_in(
       track.spans + gaps,
@@ -106,7 +114,12 @@ fn read_meter(
     if is_gap(site, span.seconds()) { gaps.push(span) } else { track.add(span) }
   }
 
-  proof alignment.spans_account(window, track.spans + gaps, walk.seen, state.history(meter))
+  proof alignment.spans_account(
+    window,
+    track.spans + gaps,
+    walk.seen,
+    without_strays(state.history(meter)),
+  )
   (track, gaps, roughness)
 }
 
@@ -221,7 +234,7 @@ fn widen_to_gaps(state: State, site: Site, window: Window) -> Window {
     so_far = window.covering(start, end)
     for meter in site.meters {
       for edge in [so_far.start, so_far.end()] {
-        var walk = state.walk(meter.name, Window { ..window, start: edge, size: 0 })
+        var walk = Walk(state, meter.name, Window { ..window, start: edge, size: 0 })
         first = walk.next() else continue
         second = walk.next() else continue
         if site.silent_after < second.time - first.time <= limit {

@@ -1,4 +1,5 @@
 import random
+import ./model
 import ./readings { Reading, Registers }
 import ./samples { quarter_hours, reading, record, record_periods, site_of }
 
@@ -118,7 +119,8 @@ fn random_readings(edit rng: random.Rng) -> List<Reading> {
   all
 }
 
-// Returns each meter's readings, and a State that got them shuffled and twice over.
+// Returns each meter's readings but its strays, and a State that got them all, shuffled and twice
+// over.
 fn random_day(site: Site, seed: Int) -> (List<List<Reading>>, State) {
   var rng = random.new(seed), state = State(), by_meter = List<List<Reading>>()
   for meter in site.meters {
@@ -126,7 +128,7 @@ fn random_day(site: Site, seed: Int) -> (List<List<Reading>>, State) {
     var arrivals = all + all
     rng.shuffle(edit arrivals)
     for arrival in arrivals { expect state.record(meter.name, arrival) is :saved }
-    by_meter.push(all)
+    by_meter.push(model.without_strays(all))
   }
 
   (by_meter, state)

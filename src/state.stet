@@ -2,8 +2,7 @@
 // reading can't leave a stale estimate behind.
 import server/saved_state
 import server/store
-import ./readings { MeterName, Reading, Registers, Time, is_excerpt, is_in_order }
-import ./window { Window }
+import ./readings { Direction, MeterName, Reading, Registers, Time }
 
 pub type State {
   readings: store.Table<(MeterName, Time), Registers, store.OnDisk> = store.Table(),
@@ -42,7 +41,7 @@ fn revives_none(before: State, after: State) -> Bool {
   })
 }
 
-// The registers that figures are made from, if the meter has a reading at that time.
+// The registers of the meter's reading at that time, if it has one that isn't void.
 pub spec fn State.saved_at(self, meter: MeterName, time: Time) -> Registers? {
   @readings.row((meter, time))
 }
@@ -113,83 +112,51 @@ pub fn State.void(edit self, meter: MeterName, time: Time) -> Bool {
   true
 }
 
-// Returns a meter's first `count` readings at or after a time.
-pub fn State.readings_from(self, meter: MeterName, from: Time, count: Int) -> List<Reading> {
-  rows = @readings.all().under(meter).from((meter, from)).limit(count).to_list()
-  rows.map(((key, registers)) => Reading { time: key.1, registers })
-}
-
-// Returns the time of a meter's last reading at or before `time`.
-fn State.last_time_through(self, meter: MeterName, time: Time) -> Time? {
-  claim if result is some(last) { last <= time and @saved_at(meter, last) is not none }
-  claim every other: Time {
-    if (result else -1) < other <= time { @saved_at(meter, other) is none }
-  }
-
-  keys = @readings.all().under(meter).through((meter, time)).reversed().limit(1).keys()
-  (try keys.first()).1
-}
-
-// Goes through the readings that a meter's figures in a window rest on, in order of time. They're
-// read one at a time, since there may be one for every second.
-pub type Walk {
+// Goes through a meter's saved readings, away from a time in either direction. They're read one at
+// a time, since there may be one for every second.
+pub type Cursor {
   rows: store.Iter<(MeterName, Time), Registers, store.OnDisk>,
-  pub readonly window: Window,
-  pub readonly latest: Reading?,
-  pub readonly seen: ProofOnly<List<Reading>>,
+  pub readonly direction: Direction,
+  pub readonly place: ProofOnly<Int>,
   pub readonly history: ProofOnly<List<Reading>>,
   meter: ProofOnly<MeterName>,
-  start: ProofOnly<Time>,
 }
-  claim @latest == @seen.last() and is_in_order(@seen)
-  claim every reading in @seen { @history.has(reading) and @start <= reading.time }
-  claim @rows.plan.is_exact and not @rows.plan.is_reversed and not @rows.plan.is_limited
+  claim @rows.plan.is_exact and not @rows.plan.is_limited
+  claim @rows.plan.is_reversed == (@direction is :backward)
 
-  // It starts at a reading that's no later than the window, if there is one.
-  claim @start <= @window.start
-  claim @history.any(each => each.time == @start) or @history.all(each => @start < each.time)
-
-  // Each reading from there on has been seen, or is still to come.
-  claim every reading in @history {
-    reading.time < @start or @seen.has(reading) or (@latest?.time else -1) < reading.time
-  }
+  // The readings ahead of its place are still to come.
   claim every name: MeterName {
     every reading: Reading {
       (@rows.rows_left().get((name, reading.time)) == reading.registers)
-        == (name == @meter
-          and @history.has(reading)
-          and @start <= reading.time
-          and (@latest?.time else -1) < reading.time)
+        == (name == @meter and @history.has(reading) and @direction.is_ahead(reading, @place))
     }
   }
 
-pub fn State.walk(self, meter: MeterName, window: Window) -> Walk {
-  claim result.window == window and result.history == @history(meter) and result.seen.is_empty()
+pub fn State.cursor(self, meter: MeterName, place: Time, direction: Direction) -> Cursor {
+  claim result.history == @history(meter)
+    and result.place == place
+    and result.direction == direction
 
-  start = @last_time_through(meter, window.start) else window.start
-  Walk {
-    rows: @readings.all().under(meter).from((meter, start)),
-    window,
-    latest: none,
-    seen: proof_only([]),
+  all = @readings.all().under(meter)
+  Cursor {
+    rows: match direction {
+      :forward => all.from((meter, place))
+      :backward => all.before((meter, place)).reversed()
+    },
+    direction,
+    place: proof_only(place),
     history: proof_only(@history(meter)),
     meter: proof_only(meter),
-    start: proof_only(start),
   }
 }
 
-pub fn Walk.next(edit self) -> Reading? {
-  claim @window == old @window and @history == old @history
-  claim if result is some(reading) {
-    @seen == old @seen + [reading]
-  } else {
-    @seen == old @seen and is_excerpt(@seen, @history, @window.start, @window.time_of(@window.size))
-  }
+pub fn Cursor.next(edit self) -> Reading? {
+  claim @history == old @history and @direction == old @direction
+  claim @direction.is_nearest(result, @history, old @place)
+  claim @place == @direction.place_after(result, old @place)
 
-  if @latest is some(latest) and latest.time >= @window.end() { return none }
   row = try @rows.next()
   reading = Reading { time: row.key().1, registers: row.value() }
-  @latest = reading
-  @seen = proof_only(@seen + [reading])
+  @place = proof_only(@direction.place_after(reading, @place))
   reading
 }

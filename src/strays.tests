@@ -49,6 +49,13 @@ test "a meter that was replaced has no stray" {
   expect not ask(state, :readings(1, 0)).any(row => row.contains("stray"))
 }
 
+test "a neighbor counts even if it's a stray, so there may be many in a row" {
+  state = hall_with("100 0 300 0 500 0 700")
+  expect ask(state, :readings(1, 0)).count(row => row.ends_with(" stray=yes")) == 5
+  hour = each(0..6)
+  expect nets(state, hour, hour + 1) == "net=100:interpolated"
+}
+
 // This says nothing of what a stray is, so it would catch a mistake that the model shared.
 test "glitches of any size change no total, unless two come in a row" (seed: Int) {
   var rng = random.new(seed), state = State(), real = [5_000, 5_000], is_glitch = false

@@ -6,6 +6,7 @@ cross the ends of those, which makes a report about as wide as it can be. In bet
 once in the number of periods that the argument gives.
 """
 import concurrent.futures, functools, hmac, json, os, select, socket, subprocess, sys, time
+from fractions import Fraction
 
 SECRET, TOKEN = "a secret for this test", "a-token-for-this-test"
 PORT = int(os.environ["PORT"])
@@ -22,7 +23,7 @@ assert len(METERS) == 1_000
 
 
 def stamp(period):
-    return time.strftime("%Y-%m-%dT%H:%M:%SZ", time.gmtime(START + period * PERIOD))
+    return time.strftime("%Y-%m-%dT%H:%M:%SZ", time.gmtime(int(START + period * PERIOD)))
 
 
 def sign(key, message):
@@ -32,8 +33,9 @@ def sign(key, message):
 key_of = functools.cache(lambda meter: sign(SECRET, meter))
 
 
-def reading(meter, period):
-    message = f"{meter} {stamp(period)} {METERS[meter][1] * (period + 2 * LONGEST_GAP)} 0"
+def reading(meter, period, is_glitch=False):
+    imported = 0 if is_glitch else METERS[meter][1] * (period + 2 * LONGEST_GAP)
+    message = f"{meter} {stamp(period)} {imported} 0"
     return f"{message} {sign(key_of(meter), message)}".encode()
 
 
@@ -107,6 +109,11 @@ try:
         inner = [start_edge + 1, end_edge - 1]
         start_edge, end_edge = inner[0] - gap, inner[1] + gap
         send_all([reading(meter, period) for period in [*inner, start_edge, end_edge]])
+
+    # Every other reading is a zero, so all are strays, and a report has to look past them.
+    for edge in (periods[0], periods[-2]):
+        send_all([reading("b2-0", edge + Fraction(step, 10), is_glitch=step % 2)
+                  for step in range(1, 10 * LONGEST_GAP)])
 
     # What was acknowledged has to survive this.
     server.kill()

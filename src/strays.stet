@@ -15,20 +15,40 @@ fn keeps_up(earlier: Reading, later: Reading) -> Bool {
 pub data Judged { reading: Reading, is_stray: Bool }
 
 // Goes through a meter's saved readings, and judges each by its neighbors.
-pub type Scan { cursor: Cursor, behind: Reading?, ahead: Reading? }
+pub type Scan {
+  pub readonly cursor: Cursor,
+  behind: Reading?,
+  ahead: Reading?,
+  pub readonly place: ProofOnly<Int>,
+}
+  claim @cursor.place == @cursor.direction.place_after(@ahead, @place)
+  claim @cursor.direction.is_nearest(@ahead, @cursor.history, @place)
+  claim @cursor.direction.opposite().is_nearest(@behind, @cursor.history, @place)
 
 // Returns a scan of the readings before a time, latest first, and one of the rest. They're made
 // together since opening a cursor is most of what a short report costs.
-pub fn scan_both_ways(state: State, meter: MeterName, place: Time) -> (Scan, Scan) {
-  var earlier = state.cursor(meter, place, :backward), later = state.cursor(meter, place, :forward)
+pub fn scan_both_ways(state: State, meter: MeterName, time: Time) -> (Scan, Scan) {
+  claim result.0.cursor.direction is :backward and result.1.cursor.direction is :forward
+  claim result.0.place == time and result.1.place == time
+  claim result.0.cursor.history == state.history(meter)
+    and result.1.cursor.history == state.history(meter)
+
+  var earlier = state.cursor(meter, time, :backward), later = state.cursor(meter, time, :forward)
   (before, after) = (earlier.next(), later.next())
   (
-    Scan { cursor: earlier, behind: after, ahead: before },
-    Scan { cursor: later, behind: before, ahead: after },
+    Scan { cursor: earlier, behind: after, ahead: before, place: proof_only(time) },
+    Scan { cursor: later, behind: before, ahead: after, place: proof_only(time) },
   )
 }
 
 pub fn Scan.next(edit self) -> Judged? {
+  claim @cursor.history == old @cursor.history and @cursor.direction == old @cursor.direction
+  claim @cursor.direction.is_nearest(result?.reading, @cursor.history, old @place)
+  claim @place == @cursor.direction.place_after(result?.reading, old @place)
+  claim if result is some(judged) {
+    judged.is_stray == is_stray_in(@cursor.history, judged.reading)
+  }
+
   reading = try @ahead
   @ahead = @cursor.next()
   (before, after) = if @cursor.direction is :forward {
@@ -38,13 +58,26 @@ pub fn Scan.next(edit self) -> Judged? {
   }
 
   @behind = reading
+  @place = proof_only(@cursor.direction.place_after(reading, @place))
   is_stray = before is some(first) and after is some(last) and is_out_of_line(first, reading, last)
   Judged { reading, is_stray }
 }
 
 // Returns the next reading that isn't a stray.
 pub fn Scan.next_sound(edit self) -> Reading? {
+  claim @cursor.history == old @cursor.history and @cursor.direction == old @cursor.direction
+  claim @cursor.direction.is_nearest(result, without_strays(@cursor.history), old @place)
+  claim if result is not none { @place == @cursor.direction.place_after(result, old @place) }
+  claim if result is none {
+    @cursor.direction.is_nearest(none, without_strays(@cursor.history), @place)
+  }
+
   loop {
+    invariant @cursor.history == old @cursor.history and @cursor.direction == old @cursor.direction
+    invariant every each in without_strays(@cursor.history) {
+      @cursor.direction.is_ahead(each, @place) == @cursor.direction.is_ahead(each, old @place)
+    }
+
     Judged { reading, is_stray } = try @next()
     if not is_stray { return reading }
   }

@@ -1,6 +1,6 @@
 // Goes through the readings that a meter's figures in a window rest on, in order of time. Strays
 // are left out, so the first and the last may be any number of saved readings beyond the window.
-import ./readings { MeterName, Reading, is_excerpt, is_in_order }
+import ./readings { Direction, MeterName, Reading, is_excerpt, is_in_order }
 import ./state { State }
 import ./strays { Scan, without_strays }
 import ./window { Window }
@@ -12,21 +12,40 @@ pub type Walk {
   pub readonly latest: Reading?,
   pub readonly seen: ProofOnly<List<Reading>>,
   pub readonly history: ProofOnly<List<Reading>>,
+  start: ProofOnly<Reading?>,
 }
   claim @latest == @seen.last() and is_in_order(@seen)
+  claim @history == without_strays(@rest.cursor.history) and @rest.cursor.direction is :forward
+  claim every reading in @seen { @history.has(reading) }
+
+  // It starts at the last reading that's no later than the window, if there is one.
+  claim Direction.backward.is_nearest(@start, @history, @window.start + 1)
+  claim @first == if @seen.is_empty() { @start } else { none }
+  claim if @start is not none and not @seen.is_empty() { @start == @seen[0] }
+
+  // Each reading after that has been seen, or is still to come.
+  claim every reading in @history {
+    Direction.forward.is_ahead(reading, @rest.place)
+      == (@window.start < reading.time and (@latest?.time else -1) < reading.time)
+  }
+  claim every reading in @history {
+    if @window.start < reading.time <= (@latest?.time else -1) { @seen.has(reading) }
+  }
 
 pub fn Walk.new(state: State, meter: MeterName, window: Window) -> Walk {
   claim result.window == window and result.seen.is_empty()
   claim result.history == without_strays(state.history(meter))
 
   var (earlier, rest) = strays.scan_both_ways(state, meter, window.start + 1)
+  first = earlier.next_sound()
   Walk {
-    first: earlier.next_sound(),
+    first,
     rest,
     window,
     latest: none,
     seen: proof_only([]),
     history: proof_only(without_strays(state.history(meter))),
+    start: proof_only(first),
   }
 }
 

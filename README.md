@@ -73,21 +73,25 @@ Nothing is encrypted and replies to meters aren't signed, so use a network that 
 ## What's proved
 These hold for each call that returns. Overflow and indexes are checked at run time. The proofs take the store's word for its tables, and for a change being on disk when it returns.
 
-**From the saved readings to a meter's periods** ([src/alignment.stet](src/alignment.stet)), for any range, and whether energy is spread steadily or revised to follow estimates:
+**From the saved readings to a meter's periods** ([src/strays.stet](src/strays.stet), [src/alignment.stet](src/alignment.stet), [src/silences.stet](src/silences.stet)), for any range, and whether energy is spread steadily or revised to follow estimates:
+- A reading is taken for a stray just when the rule above says so. The rest of this list is about the readings that are neither strays nor void.
 - Take any two readings with no register going down between them. If both are on boundaries of the range's periods, the periods between them add up to their exact difference, for import and for export. Otherwise the periods that lie between them have no more than that, and the periods that take them both in have no less, unless one of those is silent. No period's import or export is negative, and its net is their difference.
 - A meter has a figure of its own just when its readings cover the whole period, with no register going down. That figure is `measured` just when there's a reading at each end, and is otherwise `interpolated`.
+- Each ended silence, however long, is noted in just the periods that it overlaps, along with whether the range cuts it.
 
 **From a period's own figures to its deductions** ([src/balance_rules.stet](src/balance_rules.stet), [src/balance_harms.stet](src/balance_harms.stet)):
 - A site that's accepted is the tree that its file describes, with each meter after its parent.
 - A meter's own figure is never replaced, and all that deduction adds is marked as `deduced`.
 - A silent feeder whose branches are all known gets their sum. After that, on a feeder whose supply is known, a lone unknown branch gets exactly what balances it. Two or more get one combined estimate that balances it, and no figure of their own. Nothing else is deduced.
 - If no feeder loses anything and the meters that report are right, then so is every deduced figure and combined estimate.
-- A feeder has a loss for a period just when its own meter has a figure, and each branch has one of its own or from the meters below it. A revised figure counts as a meter's own, though the feeder's balance shaped it.
+- A feeder has a loss for a period just when its own meter has a figure, and each branch has one of its own or from the meters below it.
+- That period is rough just when a meter whose own figure stands in the balance, at any depth, has an ended silence in it. It's `balanced` just when it isn't rough and its loss is within what's allowed.
 - A building's use and a feeder's loss are the exact difference between its meter and its branches, with the weakest of their sources.
 
 **From periods to the totals of `BUILDINGS` and `LOSSES`:**
 - Each building, group and feeder gets the exact sum of its figures in the periods that have one, with the weakest of their sources and the number of those periods.
-- A feeder is `unchecked` just when no period has a loss, and `balanced` only if its losses, added without their signs, are within what's allowed. Working out what's allowed is only tested.
+- A range is never `balanced` if any of its periods is rough or has no loss.
+- A feeder's verdict rests on its checked periods, and on the sum of the rough ones whose silences the range doesn't cut. It's `unchecked` just when there are none of either. Otherwise it's `balanced` or `partial` just when those losses, added without their signs, are within what's allowed. Working out what's allowed is only tested.
 
 **What's saved, and who may do what:**
 - No code alters or drops a saved reading, except to set it aside unchanged as void. A void reading never comes back. Both are also checked on every write.
@@ -96,8 +100,8 @@ These hold for each call that returns. Overflow and indexes are checked at run t
 - Until a client has given a valid token, it can't read or void anything, and is sent only `ERR login`. `VOID` takes only the reading that it names.
 
 ## What's only tested
-- **Against a plain model of the reports,** on random campuses ([src/model.tests](src/model.tests)): how the energy between two readings is shared among its periods, steadily or by a revision; that figures don't depend on the range, on repeats or on the order of arrival; the tolerance, the other verdicts and `off_periods`; and that each row of `PERIODS`, `BUILDINGS`, `LOSSES` and `BALANCE` prints the right figures.
-- **On random campuses, with no model:** that a meter which returns with just what was deduced for it changes no amount, if its relatives were silent for at most half as long ([src/returning.tests](src/returning.tests)); and that with no losses and no tolerance, `BACKWARD` names a lone reversed meter that puts a feeder off.
+- **Against a plain model of the reports,** on random campuses ([src/model.tests](src/model.tests)): how the energy between two readings is shared among its periods, steadily or by a revision; that figures don't depend on the range, on repeats or on the order of arrival; the tolerance, with that of silent sub-feeders, the other verdicts and `off_periods`; and that each row of `PERIODS`, `BUILDINGS`, `LOSSES`, `BALANCE` and `READINGS` prints the right figures.
+- **On random campuses, with no model:** that a meter which returns with just what was deduced for it changes no amount, if its relatives were silent for at most half as long ([src/returning.tests](src/returning.tests)); that glitches change no total unless two come in a row; that a range with a loss in every period, and no silence cut, gets the verdict that the real flows deserve, or `partial` ([src/verdicts.tests](src/verdicts.tests)); and that with no losses and no tolerance, `BACKWARD` over such a range names nobody on a sound campus, and names a lone reversed meter that puts a feeder off.
 - **On every set of silent meters in one tree:** that no meter is left unknown if the others determine it.
-- **By examples:** the rest of `BACKWARD`, and all of `READINGS`; reading the text of the site file, a datagram or a request; how a signature is computed and a token is checked; refusing an unknown meter or a future time; and that any other genuine reading, or a valid login, gets through.
+- **By examples:** the rest of `BACKWARD`, and the pages of `READINGS`; reading the text of the site file, a datagram or a request; how a signature is computed and a token is checked; refusing an unknown meter or a future time; and that any other genuine reading, or a valid login, gets through.
 - **By simulation:** that acknowledged readings survive crashes and disk faults, and races between readings and voids.

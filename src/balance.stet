@@ -119,8 +119,33 @@ pub fn Balance.is_summed(self, meter: MeterId) -> Bool { @from_below[meter]?.sou
 // Returns the meters in a feeder's balance: itself, its branches, and the branches that stand in
 // for a silent sub-feeder, at any depth.
 pub fn Balance.members(self, site: Site, feeder: MeterId) -> List<MeterId> {
+  require feeder < site.meters.size == @from_below.size
+  claim every id in result { id < site.meters.size }
+  claim every id, meter in site.meters {
+    result.has(id)
+      == (id == feeder
+        or (meter.parent is some(parent)
+          and result.has(parent)
+          and (parent == feeder or @is_summed(parent))))
+  }
+
   var members = [feeder] + site.meters[feeder].branches, done = 1
   while members.get(done) is some(meter) {
+    invariant 1 <= done <= members.size and members[0] == feeder
+    invariant every id in members { id < site.meters.size }
+    invariant every id in members[..done] {
+      if id == feeder or @is_summed(id) {
+        every branch in site.meters[id].branches { members.has(branch) }
+      }
+    }
+
+    invariant every id in members {
+      id == feeder
+        or (site.meters[id].parent is some(parent)
+          and members.has(parent)
+          and (parent == feeder or @is_summed(parent)))
+    }
+
     if @is_summed(meter) { members.extend(site.meters[meter].branches) }
     done += 1
   }

@@ -33,7 +33,17 @@ pub data Audit {
 
 // Returns none if the feeder has no loss in this period. `own_roughness` has each meter's.
 pub fn check(site: Site, balance: Balance, own_roughness: [Roughness], feeder: MeterId) -> Check? {
+  require own_roughness.size == site.meters.size
   claim result?.loss == balance.loss(site, feeder)
+
+  // A period is as rough as the roughest of the meters whose own figures stand in the balance.
+  claim if result is some(found) {
+    members = balance.members(site, feeder)
+    (found.roughness is :smooth)
+        == (every id in members { balance.is_summed(id) or own_roughness[id] is :smooth })
+      and (found.roughness is :cut)
+        == any id in members { not balance.is_summed(id) and own_roughness[id] is :cut }
+  }
 
   loss = try balance.loss(site, feeder)
   var allowed = i128(own_tolerance(site, balance, feeder)), roughness = Roughness.smooth
@@ -73,6 +83,10 @@ pub fn Check.verdict(self) -> Verdict {
 }
 
 pub fn Pool.add(edit self, found: Check) {
+  claim every earlier: List<Check> {
+    if (old self).is_total_of(earlier) { @is_total_of(earlier + [found]) }
+  }
+
   @loss.add(found.loss)
   @allowed += found.allowed
 }
@@ -129,11 +143,13 @@ spec fn Audit.is_total_of(self, periods: [Check?]) -> Bool {
   @periods == periods.size
     and @loss.parts == checks.map(each => each.loss)
     and @checked.is_total_of(smooth)
+    and @checked.loss.periods == periods.count(period => period?.roughness == :smooth)
     and @rough.is_total_of(checks.filter(each => each.roughness is :rough))
     and @mismatch == smooth.sum(each => max(each.loss.watt_hours, -each.loss.watt_hours))
 }
 
 spec fn Pool.is_total_of(self, checks: [Check]) -> Bool {
+  opaque
   @loss.parts == checks.map(each => each.loss) and @allowed == checks.sum(each => each.allowed)
 }
 
@@ -157,15 +173,13 @@ fn Audit.add(edit self, period: Check?) {
 }
 
 pub fn Audit.verdict(self) -> Verdict {
-  claim (result is :unchecked) == (@checked.loss.parts.is_empty() and @rough.loss.parts.is_empty())
-  claim if result is :balanced { @checked.loss.periods == @periods }
-  claim if result is :balanced | :partial {
-    @mismatch + max(@rough.loss.watt_hours, -@rough.loss.watt_hours)
-        <= @checked.allowed + @rough.allowed
-      and -(@checked.allowed + @rough.allowed)
-        <= @checked.loss.watt_hours + @rough.loss.watt_hours
-        <= @checked.allowed + @rough.allowed
-  }
+  spec is_empty = @checked.loss.parts.is_empty() and @rough.loss.parts.is_empty()
+  spec most = @checked.allowed + @rough.allowed
+  spec is_within = -most <= @checked.loss.watt_hours + @rough.loss.watt_hours <= most
+    and @mismatch + max(@rough.loss.watt_hours, -@rough.loss.watt_hours) <= most
+  claim (result is :unchecked) == is_empty
+  claim (result is :balanced) == (not is_empty and is_within and @checked.loss.periods == @periods)
+  claim (result is :partial) == (not is_empty and is_within and @checked.loss.periods != @periods)
 
   if @checked.loss.periods == 0 and @rough.loss.periods == 0 { return :unchecked }
   loss = @checked.loss.watt_hours + @rough.loss.watt_hours
@@ -174,4 +188,12 @@ pub fn Audit.verdict(self) -> Verdict {
   if loss < -allowed { return :gaining }
   if @mismatch + @rough.loss.watt_hours.abs() > allowed { return :uneven }
   if @checked.loss.periods == @periods { :balanced } else { :partial }
+}
+
+// A range is never called balanced if any of its periods is rough or has no loss.
+pub proof fn never_vouches_for_unchecked(audit: Audit, periods: [Check?]) {
+  require audit.is_total_of(periods)
+  claim if audit.verdict() returns verdict {
+    verdict is not :balanced or every period in periods { period?.roughness == :smooth }
+  }
 }

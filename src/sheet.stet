@@ -4,7 +4,7 @@ import ./balance { Balance }
 import ./figures { Figure, Flow, Total }
 import ./readings { MeterName }
 import ./revision { Estimates }
-import ./silences { Roughness }
+import ./silences { Roughness, is_marked }
 import ./site { MeterId, Site }
 import ./spans { Span }
 import ./state { State }
@@ -22,7 +22,7 @@ pub type Sheet {
   pub readonly window: Window,
   margin: Size,
   tracks: List<Track>,
-  roughness: List<List<Roughness>>,  // By meter, and then by the period of the window.
+  pub readonly roughness: List<List<Roughness>>,  // By meter, and then by the window's period.
 }
   claim every track in @tracks { track.window.has_at(@margin, @window) }
 
@@ -34,10 +34,29 @@ pub fn Sheet.new(state: State, site: Site, window: Window) -> Sheet {
     is_aligned(result.flows(id), window, without_strays(state.history(meter.name)))
   }
 
+  // Every ended silence is noted in the periods that it overlaps, and no others are.
+  claim result.roughness.size == site.meters.size and every id, meter in site.meters {
+    is_marked(
+      result.roughness[id],
+      window,
+      site.silent_after,
+      without_strays(state.history(meter.name)),
+    )
+  }
+
   wide = widen_to_gaps(state, site, window)
   var tracks = List<Track>(), gaps = List<List<Span>>(), roughness = List<List<Roughness>>()
   for id, meter in site.meters {
-    invariant tracks.size == gaps.size == id
+    invariant tracks.size == gaps.size == roughness.size == id
+    invariant every done, periods in roughness {
+      is_marked(
+        periods,
+        window,
+        site.silent_after,
+        without_strays(state.history(site.meters[done].name)),
+      )
+    }
+
     invariant every own in gaps { are_gaps(site, own) }
     invariant every done, track in tracks {
       track.window == wide
@@ -90,6 +109,7 @@ fn read_meter(
     and window.time_of(window.size) <= wide.time_of(wide.size)
   claim result.0.window == wide and are_gaps(site, result.1)
   claim accounts_for(result.0.spans + result.1, window, without_strays(state.history(meter)))
+  claim is_marked(result.2, window, site.silent_after, without_strays(state.history(meter)))
 
   var track = Track(wide), gaps = List<Span>()
   var roughness = List.filled(window.size, Roughness.smooth)
@@ -99,6 +119,7 @@ fn read_meter(
       and walk.window == wide
       and walk.history == without_strays(state.history(meter))
     invariant are_gaps(site, gaps)
+    invariant is_marked(roughness, window, site.silent_after, walk.seen)
     invariant agree_in(
       track.spans + gaps,
       spans_of(walk.seen),
@@ -120,6 +141,7 @@ fn read_meter(
     walk.seen,
     without_strays(state.history(meter)),
   )
+  proof silences.excerpt_marks(roughness, window, site.silent_after, walk.seen, walk.history)
   (track, gaps, roughness)
 }
 
@@ -155,6 +177,8 @@ spec fn is_net_of(net: Figure?, flow: Flow?) -> Bool {
 
 // Returns how one period lies among each meter's ended silences.
 pub fn Sheet.own_roughness(self, index: Size) -> List<Roughness> {
+  claim result.size == @roughness.size and every id, own in result { own == @roughness[id][index] }
+
   @roughness.map(periods => periods[index])
 }
 

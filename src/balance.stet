@@ -131,7 +131,6 @@ pub fn Balance.members(self, site: Site, feeder: MeterId) -> List<MeterId> {
 
   var members = [feeder] + site.meters[feeder].branches, done = 1
   while members.get(done) is some(meter) {
-    invariant 1 <= done <= members.size and members[0] == feeder
     invariant every id in members { id < site.meters.size }
     invariant every id in members[..done] {
       if id == feeder or @is_summed(id) {

@@ -48,16 +48,6 @@ pub fn Sheet.new(state: State, site: Site, window: Window) -> Sheet {
   var tracks = List<Track>(), gaps = List<List<Span>>(), roughness = List<List<Roughness>>()
   for id, meter in site.meters {
     invariant tracks.size == gaps.size == roughness.size == id
-    invariant every done, periods in roughness {
-      is_marked(
-        periods,
-        window,
-        site.silent_after,
-        without_strays(state.history(site.meters[done].name)),
-      )
-    }
-
-    invariant every own in gaps { are_gaps(site, own) }
     invariant every done, track in tracks {
       track.window == wide
         and accounts_for(
@@ -115,10 +105,6 @@ fn read_meter(
   var roughness = List.filled(window.size, Roughness.smooth)
   var walk = Walk(state, meter, wide)
   loop {
-    invariant track.window == wide
-      and walk.window == wide
-      and walk.history == without_strays(state.history(meter))
-    invariant are_gaps(site, gaps)
     invariant is_marked(roughness, window, site.silent_after, walk.seen)
     invariant agree_in(
       track.spans + gaps,

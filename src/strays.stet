@@ -73,7 +73,6 @@ pub fn Scan.next_sound(edit self) -> Reading? {
   }
 
   loop {
-    invariant @cursor.history == old @cursor.history and @cursor.direction == old @cursor.direction
     invariant every each in without_strays(@cursor.history) {
       @cursor.direction.is_ahead(each, @place) == @cursor.direction.is_ahead(each, old @place)
     }

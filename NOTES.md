@@ -1,14 +1,12 @@
 # Notes
 
 ## Open questions
-- **Is a meter still "silent" if its own branches give it away?** Take a feeder with two silent branches, one of which is a sub-feeder whose own branches all report. The sub-feeder is deduced from below, which leaves the other as the lone unknown, so it's deduced too. Only meters that nothing tells apart get a combined estimate.
-- **How much should `BACKWARD` find?** It misses two like batteries that are both reversed on one feeder, and a reversed building with a solar roof on a feeder that's unchecked, even if its `use` is negative. A sub-feeder is judged by its own tolerance plus its parent's, so a small one on a large campus can be missed, and a good battery behind it named instead. Judging it by its own tolerance alone would sometimes blame a good sub-feeder.
-- **Should a meter have dates of service?** It has none. One that's added to the site file is silent in all earlier periods, so it's deduced to have used its feeder's old losses, and that feeder's past becomes `unchecked`.
+- **Should a silence be left out if one of its periods has no loss?** It isn't, since only FROM and TO leave one out. So if another meter on the feeder is reset partway through a silence, or stops reporting, the rest of that silence is judged without that period, and a sound feeder can read `gaining` or `losing` in any range that has the silence. The alternative is to leave out such a silence too, which would also hide a real loss in it.
 
 ## Rules that must always hold
 1. The periods between two readings that aren't strays add up to their exact difference in watt-hours, unless the meter was reset between them, and none of them is negative.
 2. A lone silent meter gets exactly what balances its feeder. When it returns, its own readings replace that estimate.
-3. Two silent meters on one feeder get only a combined estimate, and neither gets a figure of its own.
+3. Two silent meters on one feeder get only a combined estimate, and neither gets a figure of its own. A sub-feeder that's deduced from below isn't one of the two.
 4. Every figure says whether it was measured, interpolated or deduced, and never claims to be better than what it was made from.
 5. A feeder is never called `balanced`, for a period or a range, if any of that time is rough or has no loss, as when its own balance is standing in for a silent meter.
 6. A reading that was acknowledged is never lost or altered, though the manager may void it, and nobody but its meter can send one.
@@ -17,6 +15,7 @@
 ## Other rules
 - A meter sends its own time with each reading. That may be any whole second from 1970 to five minutes ahead of the server's clock, so a backlog can be sent late and in any order. The reply gives that time in UTC, and a leap second counts as the second after it.
 - Readings are saved by the meter's name. The site file is read at startup, and applies to all of history.
+- A meter has no dates of service. One that's added to the site file is silent in all earlier periods, so it's deduced to have used its feeder's old losses, and that feeder's past becomes `unchecked`.
 - Periods are counted in UTC. Their length divides an hour.
 - A meter is silent in any period that its readings don't wholly cover, including the one that its latest reading falls in.
 - If a register goes down from one reading to the next, strays aside, the meter counts as reset. Both readings are kept, and it's silent between them.

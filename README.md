@@ -68,7 +68,9 @@ Nothing is encrypted and replies to meters aren't signed, so use a network that 
 
 ## Limits
 - Two glitches in a row can look like a reset, and then still need `VOID`: 70,000, 0, 0 and 70,200 give 70,200 Wh, `measured`. A meter's first and latest readings are never strays, so a glitch counts until the next reading arrives.
-- Leaving out one silence can cut another that overlaps it. What's left of that one is still judged, though only its whole total is known, so a sound feeder can seem off. Ask about a range that has both silences. A silence is also cut by any period in it that has no loss, as when another meter was reset.
+- Leaving out one silence can cut another that overlaps it. What's left of that one is still judged, though only its whole total is known, so a sound feeder can seem off, and `BACKWARD` can blame a good meter. Ask about a range that has both silences. A silence is also cut by any period in it that has no loss, as when another meter was reset.
+- `BACKWARD` can miss two like batteries that are both reversed on one feeder, a reversed battery whose charge and discharge cancel out over the rough periods, and a reversed building with a solar roof on a feeder that's unchecked, even if its `use` is negative. It never names a battery behind a building.
+- `BACKWARD` judges a sub-feeder by its own tolerance plus its parent's. So it can miss a small reversed one on a large campus, and name a good battery behind it instead.
 
 ## What's proved
 These hold for each call that returns. Overflow and indexes are checked at run time. The proofs take the store's word for its tables, and for a change being on disk when it returns.

@@ -133,3 +133,20 @@ test "the evidence against a battery counts a silence as one period, if it's all
   expect backward_of(state, with_battery, 1, 4)
     == ["battery evidence=balance mismatch=1000:measured if_reversed=0:measured"]
 }
+
+// README.md gives these as limits. The feeder loses nothing in either.
+test "a silence can be cut by leaving out another, or by a period that has no loss" {
+  site = "main:feeder hall:building:main lab:building:main"
+  var overlapping = State()
+  record_hours(edit overlapping, "main", "0 2000 4000 9000")
+  record_hours(edit overlapping, "hall", "0 - 2000 3000")
+  record_hours(edit overlapping, "lab", "0 1000 - 6000")
+  expect losses_of(overlapping, site, 1, 3)[0].starts_with("main verdict=losing ")
+  expect losses_of(overlapping, site, 0, 3)[0].starts_with("main verdict=partial loss=0:")
+
+  var reset = State()
+  record_hours(edit reset, "main", "0 2000 7000 9000")
+  record_hours(edit reset, "hall", "0 - - 6000")
+  record_hours(edit reset, "lab", "5000 6000 0 1000")
+  expect losses_of(reset, site, 0, 3)[0].starts_with("main verdict=gaining ")
+}

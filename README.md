@@ -43,7 +43,7 @@ A datagram is `METER TIME IMPORT EXPORT SIGNATURE`. The time is RFC 3339, and th
 
 The reply is `OK METER TIME` once the reading is on disk. Repeats are harmless, so send again after no reply or `ERR down METER TIME`. In place of `down`, the word may be `conflict` (other values were sent for that time), `future`, `unknown` (not in the site file) or `voided`. A bad datagram gets `ERR syntax` or `ERR signature`, or nothing if it's unsigned or over 256 bytes.
 
-A lone glitch needs no `VOID`. Take a reading and its meter's saved readings just before and after it, void ones aside. It's a *stray* if neither register goes down from the one before to the one after, but either of its own is below the one before or above the one after. A neighbor counts even if it's a stray itself. A stray is acknowledged and kept, but is left out of every figure, as though it were void. It's judged afresh if a late reading or a void changes its neighbors.
+A lone glitch usually needs no `VOID`. Take a reading and its meter's saved readings just before and after it, void ones aside. It's a *stray* if neither register goes down from the one before to the one after, but either of its own is below the one before or above the one after. A neighbor counts even if it's a stray itself. A stray is acknowledged and kept, but is left out of every figure, as though it were void. It's judged afresh if a late reading or a void changes its neighbors.
 
 ## The manager, over TCP
 The first line is `LOGIN TOKEN`. Each request is a line, and its reply is `OK n` and n rows, or `ERR word`. A range includes FROM but not TO, and both have to be on period boundaries.
@@ -67,7 +67,7 @@ The errors are `login` and `command`, which close the connection, and `unknown`,
 Nothing is encrypted and replies to meters aren't signed, so use a network that you trust, or a tunnel.
 
 ## Limits
-- Two glitches in a row can look like a reset, and then still need `VOID`: 70,000, 0, 0 and 70,200 give 70,200 Wh, `measured`. A meter's first and latest readings are never strays, so a glitch counts until the next reading arrives.
+- Two glitches in a row can still need `VOID`: 70,000, 0, 0 and 70,200 give 70,200 Wh, `measured`. So can a glitch in a meter's first reading, or one beside a real reset. A glitch in its latest reading counts until the next one arrives.
 - Leaving out one silence can cut another that overlaps it. What's left of that one is still judged, though only its whole total is known, so a sound feeder can seem off, and `BACKWARD` can blame a good meter. Ask about a range that has both silences. A silence is also cut by any period in it that has no loss, as when another meter was reset.
 - `BACKWARD` can miss two like batteries that are both reversed on one feeder, a reversed battery whose charge and discharge cancel out over the rough periods, and a reversed building with a solar roof on a feeder that's unchecked, even if its `use` is negative. It never names a battery behind a building.
 - `BACKWARD` judges a sub-feeder by its own tolerance plus its parent's. So it can miss a small reversed one on a large campus, and name a good battery behind it instead.

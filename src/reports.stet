@@ -28,8 +28,9 @@ fn list_readings(state: State, meter: MeterName, from: Time) -> List<Text> {
   var scan = strays.scan_both_ways(state, meter, from).1, rows = List<Text>()
   while rows.size < readings_per_page and scan.next() is some(Judged { reading, is_stray }) {
     Registers { imported, exported } = reading.registers
-    words = "import={imported}:measured export={exported}:measured{if is_stray { " stray=yes" } else { "" }}"
-    rows.push("{readings.format_time(reading.time)} {words}")
+    words = "import={imported}:measured export={exported}:measured"
+    mark = if is_stray { " stray=yes" } else { "" }
+    rows.push("{readings.format_time(reading.time)} {words}{mark}")
   }
 
   rows

@@ -1,7 +1,8 @@
-// The saved readings. Everything else is worked out from them when a report asks for it, so a late
-// reading can't leave a stale estimate behind.
+// The saved readings and corrections. Everything else is worked out from them when a report asks
+// for it, so a late reading can't leave a stale estimate behind.
 import server/saved_state
 import server/store
+import ./corrections { Correction, Entry, Fault }
 import ./readings { Direction, MeterName, Reading, Registers, Time }
 
 pub type State {
@@ -10,6 +11,17 @@ pub type State {
   // The readings that the manager has set aside. They're kept so that a repeat can't bring one
   // back.
   voided: store.Table<(MeterName, Time), Registers, store.OnDisk> = store.Table(),
+
+  // Every correction, by its number. A withdrawn one is kept, so its number is never reused.
+  corrections: store.Table<Int, Entry, store.InMemory, EntryIndexes> = store.Table(),
+}
+
+data EntryIndexes { in_force: store.Index<MeterName> }
+
+EntryIndexes is store.Indexes<Int, Entry> {
+  fn add_keys(edit self, _number: Int, entry: Entry) {
+    if entry.withdrawn_by is none { @in_force.add(entry.correction.meter) }
+  }
 }
 
 pub State is store.Tables
@@ -24,6 +36,8 @@ pub State is saved_state.Stored {
     proved require kept
     stays_void = tx.keeps_rule("a void reading never comes back", revives_none(before, after))
     proved require stays_void
+    on_record = tx.keeps_rule("a correction can only be withdrawn", keeps_entries(before, after))
+    proved require on_record
   }
 }
 
@@ -38,6 +52,16 @@ fn keeps_readings(before: State, after: State) -> Bool {
 fn revives_none(before: State, after: State) -> Bool {
   after.readings.all_changes(before.readings, (key, _, new_row) => {
     new_row is none or not before.voided.has(key)
+  })
+}
+
+fn keeps_entries(before: State, after: State) -> Bool {
+  after.corrections.all_changes(before.corrections, (_, old_row, new_row) => {
+    was = old_row else return true
+    was.withdrawn_by is none
+      and new_row is some(now)
+      and now.correction == was.correction
+      and now.made_by == was.made_by
   })
 }
 
@@ -111,6 +135,97 @@ pub fn State.void(edit self, meter: MeterName, time: Time) -> Bool {
   @voided.insert((meter, time), registers)
   true
 }
+
+// ## Corrections
+
+pub spec fn State.entry(self, number: Int) -> Entry? { @corrections.row(number) }
+
+pub spec fn State.is_in_force(self, meter: MeterName, fault: Fault) -> Bool {
+  any number: Int {
+    @entry(number) is some(entry)
+      and entry.withdrawn_by is none
+      and entry.correction.meter == meter
+      and entry.correction.fault == fault
+  }
+}
+
+spec fn State.differs_only_in_entry(self, was: State, number: Int) -> Bool {
+  identical(@readings, was.readings)
+    and identical(@voided, was.voided)
+    and every other: Int { other == number or @entry(other) == was.entry(other) }
+}
+
+// Returns every correction with its number, in order.
+pub fn State.entries(self) -> List<(Int, Entry)> { @corrections.all().to_list() }
+
+fn State.entries_in_force(self, meter: MeterName) -> List<(Int, Entry)> {
+  claim every number: Int {
+    every entry: Entry {
+      result.has((number, entry))
+        == (@entry(number) == entry
+          and entry.withdrawn_by is none
+          and entry.correction.meter == meter)
+    }
+  }
+
+  @corrections.all_with_key(it => it.in_force, meter).to_list()
+}
+
+// Saves a correction, unless it's already in force, and returns its number and its entry. Returns
+// none if it clashes with another.
+pub fn State.correct(edit self, correction: Correction, manager: Str) -> (Int, Entry)? {
+  spec is_repeat = (old self).is_in_force(correction.meter, correction.fault)
+  spec has_clash = any other: Fault {
+    (old self).is_in_force(correction.meter, other) and other.clashes_with(correction.fault)
+  }
+
+  claim (result is none) == (has_clash and not is_repeat)
+  claim if is_repeat or result is none { identical(self, old self) }
+
+  // What's returned is in force, under a number that no other correction has had.
+  claim if result is some((number, entry)) {
+    @entry(number) == entry
+      and entry.correction == correction
+      and entry.withdrawn_by is none
+      and @differs_only_in_entry(old self, number)
+      and (is_repeat or ((old self).entry(number) is none and entry.made_by == manager))
+  }
+
+  in_force = @entries_in_force(correction.meter)
+  if in_force.first_where(((_, entry)) => entry.correction == correction) is some(earlier) {
+    return earlier
+  }
+
+  if in_force.any(((_, entry)) => entry.correction.fault.clashes_with(correction.fault)) {
+    return none
+  }
+
+  (next, added) = (@corrections.size() + 1, Entry { correction, made_by: manager })
+  @corrections.insert(next, added)
+  (next, added)
+}
+
+// Ends a correction for good. Returns false if none has that number.
+pub fn State.withdraw(edit self, number: Int, manager: Str) -> Bool {
+  claim result == ((old self).entry(number) is not none)
+  claim @differs_only_in_entry(old self, number)
+
+  // It keeps the name of the first manager to withdraw it.
+  claim if (old self).entry(number) is some(was) {
+    @entry(number) == Entry { ..was, withdrawn_by: was.withdrawn_by else manager }
+  } else {
+    @entry(number) is none
+  }
+
+  entry = @corrections.get(number) else return false
+  if entry.withdrawn_by is none {
+    @corrections.put(number, Entry { ..entry, withdrawn_by: manager })
+  }
+
+  true
+}
+
+// ## Cursors
 
 // Goes through a meter's saved readings, away from a time in either direction. They're read one at
 // a time, since there may be one for every second.

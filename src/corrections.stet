@@ -1,0 +1,40 @@
+// What a manager can say was wrong with a meter. No correction alters a reading: reports allow for
+// the ones that are in force as they read.
+import ./readings { MeterName, Registers, Time }
+
+// It includes `from` but not `to`. None means no limit.
+pub data Range { from: Time?, to: Time? }
+
+// `closing` is none if the old meter couldn't be read.
+pub data Replacement { time: Time, closing: Registers?, opening: Registers }
+
+pub type Fault = reversed(Range) | absent(Range) | replaced(Replacement)
+
+pub data Correction { meter: MeterName, fault: Fault }
+
+// A correction as it's saved, with the names of the managers who made it and withdrew it.
+pub data Entry { correction: Correction, made_by: Text, withdrawn_by: Text? = none }
+
+pub spec fn Range.has(self, time: Int) -> Bool {
+  (if @from is some(start) { start <= time }) and if @to is some(end) { time < end }
+}
+
+pub fn Range.is_empty(self) -> Bool { @to is some(end) and end <= (@from else 0) }
+
+fn Range.overlaps(self, other: Range) -> Bool {
+  claim result == any time: Time { @has(time) and other.has(time) }
+
+  start = max(@from else 0, other.from else 0)
+  not Range { from: start, to: @to }.is_empty()
+    and not Range { from: start, to: other.to }.is_empty()
+}
+
+// Whether one meter can't have both of these in force.
+pub fn Fault.clashes_with(self, other: Fault) -> Bool {
+  match (self, other) {
+    (:reversed(first), :reversed(second)) | (:absent(first), :absent(second)) =>
+      first.overlaps(second)
+    (:replaced(first), :replaced(second)) => first.time == second.time
+    else => false
+  }
+}

@@ -4,14 +4,10 @@ import tasks
 import server/rules
 import server/saved_state
 import ./datagram { Datagram, Flaw }
-import ./readings { Time }
+import ./readings { is_in_future }
 import ./signature { SiteSecret }
 import ./site { Site }
 import ./state { Admission, State, database }
-
-// How far a meter's clock may run ahead. A reading from further in the future would fill periods
-// that haven't happened, and then clash with the real ones.
-const max_clock_lead = 5m
 
 data Arrival { sender: net.Peer, bytes: List<u8> }
 
@@ -57,12 +53,6 @@ fn reply_to(site: Site, secret: SiteSecret, bytes: [u8]) -> Text? {
 fn refusal(flaw: Flaw) -> Text? {
   if flaw is :unsigned { none } else { "ERR {flaw.name}" }
 }
-
-fn is_in_future(time: Time, now: Moment) -> Bool {
-  Moment.from_seconds(time) > now + max_clock_lead
-}
-
-expect not is_in_future(300, Moment.epoch()) and is_in_future(301, Moment.epoch())
 
 fn save(site: Site, sent: Datagram) -> Outcome {
   claim before State.record(_, meter, reading) { meter == sent.meter and reading == sent.reading }

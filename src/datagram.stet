@@ -1,6 +1,6 @@
 // The datagram that a meter sends: `METER TIME IMPORT EXPORT SIGNATURE`.
 import codec
-import ./readings { Energy, MeterName, Reading, Registers }
+import ./readings { MeterName, Reading }
 import ./signature { SiteSecret }
 
 pub const max_size = 256
@@ -42,12 +42,6 @@ spec fn signed_reading(bytes: [u8], secret: SiteSecret) -> (MeterName, Reading)?
 
 fn parse(message: [u8]) -> (MeterName, Reading)? {
   [meter, time, imported, exported] = (try message.utf8()).words().list()[..] else return none
-  registers = Registers {
-    imported: try parse_energy(imported),
-    exported: try parse_energy(exported),
-  }
-
+  registers = try readings.parse_registers(imported, exported)
   (try MeterName.of(meter), Reading { time: try readings.parse_time(time), registers })
 }
-
-fn parse_energy(digits: Str) -> Energy? { Energy.of(try digits.parse_digits(10)) }

@@ -7,7 +7,7 @@ const example =
 test "a signed reading is read, with or without a line ending" {
   sent = verify(example + each("", "\n", "\r\n"), secret())
   expect sent.meter == "hall" and readings.format_time(sent.reading.time) == "2027-01-08T10:00:00Z"
-  expect sent.reading.registers == Registers { imported: 500, exported: 0 }
+  expect sent.reading.registers == readings.Registers { imported: 500, exported: 0 }
 }
 
 test "a signature covers every field" {

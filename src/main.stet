@@ -15,9 +15,11 @@ import ./signature { SiteSecret }
 import ./site { Site, SiteFile }
 import ./state { State, database }
 
-// Readings are added only by meters, and are voided only by the manager.
+// Readings are added only by meters, and are voided or corrected only by the manager.
 claim never uses State.record except [collector.reply_to]
 claim never uses State.void except [manager.answer]
+claim never uses State.correct except [manager.answer]
+claim never uses State.withdraw except [manager.answer]
 claim never uses manager.answer except [manager.handle_connection]
 claim never uses saved_state.Database.change except [collector.save, manager.answer]
 claim never uses store.read_state except [manager.answer]
@@ -26,7 +28,7 @@ data Options is cli.Cli {
   site: cli.File,        // the JSON file that describes the tree of meters
   meters: net.Address,   // where meters send their readings, over UDP
   manager: net.Address,  // where the energy manager connects, over TCP
-  data: cli.File,        // the folder that holds the readings
+  data: cli.File,        // the folder that holds the readings and corrections
 }
 
 fn load_site() -> Site {

@@ -17,12 +17,20 @@ const arguments: List<Str> = [
 ]
 
 const token = "a-long-token-for-tests"
-const environment: List<Str> = ["METER_SECRET={secret_text}", "MANAGER_TOKENS=ann:{token}"]
+const bobs_token = "another-long-token-for-tests"
+
+const environment: List<Str> = [
+  "METER_SECRET={secret_text}",
+  "MANAGER_TOKENS=ann:{token},bob:{bobs_token}",
+]
+
 const site_file: [u8] = embed "../example/site.json"
 
 // Runs `scenario` against a new server, at noon on 8 January 2027.
-fn with_server(scenario: fn()) {
-  scenarios.run(main, settings: environment + arguments, files: [("site.json", site_file)], () => {
+fn with_server(scenario: fn()) { with_site(site_file, scenario) }
+
+fn with_site(file: [u8], scenario: fn()) {
+  scenarios.run(main, settings: environment + arguments, files: [("site.json", file)], () => {
     noon = time.parse("2027-01-08T12:00:00Z") else panic("that's a time")
     move_clock(noon - Clock.now())
     scenario()
@@ -43,8 +51,8 @@ fn report(meter: Str, clock: Str, imported: Int, exported: Int = 0, sender: Str 
 }
 
 // Logs in on a new connection, and returns the lines of the reply to one request.
-fn ask(request: Str, connection: Str = "manager") -> List<Text> {
-  expect write_bytes(connection, "LOGIN {token}\n", 5s).bytes() == "OK 0\n"
+fn ask(request: Str, connection: Str = "manager", login: Str = token) -> List<Text> {
+  expect write_bytes(connection, "LOGIN {login}\n", 5s).bytes() == "OK 0\n"
   reply = write_bytes(connection, "{request}\n", 5s).bytes().utf8_lossy()
   close(connection)
   reply.lines().map(line => copy line)
@@ -334,5 +342,117 @@ test "a shutdown doesn't wait for an idle manager" {
     since = checkpoint()
     send_sigterm()
     expect since.exit_codes() == [0] and checkpoint().at - since.at < 1000
+  })
+}
+
+// ## Corrections
+
+const hourly_site = """
+  \{"period_minutes": 60, "meters": [
+    \{"name": "main", "kind": "feeder"},
+    \{"name": "hall", "kind": "building", "parent": "main"},
+    \{"name": "lab", "kind": "building", "parent": "main"}
+  ]}
+  """
+
+fn december(clock: Str) -> Text { "2026-12-01T{clock}:00Z" }
+
+test "corrections are numbered, refused, withdrawn and kept over a restart" {
+  with_site(hourly_site, () => {
+    first = "REVERSED hall {december("00:00")} {december("02:00")}"
+    for login in [token, bobs_token] {
+      expect ask(first, login: login) == ["OK 1", "1 {first} by=ann"]
+    }
+
+    // They're all sent on one connection, which stays open.
+    lines = [
+      "LOGIN {token}",
+      "REVERSED hall {december("01:00")} -",
+      "REVERSED hall {december("02:30")} -",
+      "ABSENT main - -",
+      "REPLACED hall {december("01:00")} - 0 0 0",
+      "REPLACED hall 9999-01-01T00:00:00Z 0 0 0 0",
+      "WITHDRAW 2\n",
+    ]
+    reply = write_bytes("refused", lines.join("\n"), 5s)
+    expect reply.bytes()
+      == "OK 0\nERR conflict\nERR range\nERR feeder\nERR value\nERR future\nERR missing\n"
+    expect not reply.is_closed()
+
+    for login in [bobs_token, token] { expect ask("WITHDRAW 1", login: login) == ["OK 0"] }
+    second = "2 REVERSED hall 2026-12-01T01:00:00Z - by=ann"
+    expect ask("REVERSED hall 2026-12-01T02:00:00+01:00 -") == ["OK 1", second]
+
+    power_loss()
+    start([])
+    expect ask("CORRECTIONS") == ["OK 2", "1 {first} by=ann withdrawn_by=bob", second]
+    expect ask("REVERSED hall - -") == ["ERR conflict"]
+    expect ask("ABSENT hall - -", login: bobs_token) == ["OK 1", "3 ABSENT hall - - by=bob"]
+  })
+}
+
+test "a replacement may be a little ahead of the clock, but not far" {
+  with_server(() => {
+    request = "REPLACED hall {at("12:04")} {each("- -", "1 2")} 3 4"
+    expect ask(request) == ["OK 1", "1 {request} by=ann"]
+    expect ask("REPLACED hall {at("12:06")} 1 2 3 4") == ["ERR future"]
+  })
+}
+
+test "a correction or a withdrawal that can't be saved isn't confirmed" {
+  with_server(() => {
+    _ = ask("ABSENT hall - -")
+    set_disk_fault(:full)
+    expect ask(each("ABSENT lab - -", "WITHDRAW 1")) == ["ERR down"]
+    set_disk_fault(:ok)
+    expect ask("CORRECTIONS") == ["OK 1", "1 ABSENT hall - - by=ann"]
+  })
+}
+
+fn log_in_racers(count: Size) {
+  for index in 0..count {
+    expect write_bytes("racer-{index}", "LOGIN {token}\n", 5s).bytes() == "OK 0\n"
+  }
+}
+
+// Sends all of the requests at once, and returns their replies.
+fn race(lines: [Str]) -> List<Text> {
+  tasks.map_index(lines.size, index => {
+    write_bytes("racer-{index}", "{lines[index]}\n", 5s).bytes().utf8_lossy()
+  })
+}
+
+test "of corrections that race, a repeat is saved once and a clash is refused" {
+  with_server(() => {
+    log_in_racers(4)
+    replies = simulate(only: [], () => {
+      race([
+        "ABSENT lab - -",
+        "ABSENT lab - -",
+        "REVERSED hall - -",
+        "REVERSED hall - {at("10:00")}",
+      ])
+    })
+
+    expect replies[0] == replies[1] and replies[2..].count(each => each == "ERR conflict\n") == 1
+    confirmed = replies[1..].filter_map(reply => reply.strip_prefix("OK 1\n")?.trim_end()).sorted()
+    expect ask("CORRECTIONS") == ["OK 2", confirmed[0], confirmed[1]]
+    expect confirmed[0].starts_with("1 ") and confirmed[1].starts_with("2 ")
+  })
+}
+
+// The second copy may find the first one still on its way to the disk.
+test "whatever fails, a confirmed correction or withdrawal is kept" {
+  with_server(() => {
+    _ = ask("ABSENT hall - -")
+    log_in_racers(2)
+    (request, confirmation, row) = each(
+      ("ABSENT lab - -", "OK 1\n", "2 ABSENT lab - - by=ann"),
+      ("WITHDRAW 1", "OK 0\n", "1 ABSENT hall - - by=ann withdrawn_by=ann"),
+    )
+    replies = simulate(() => race([request, request]))
+    power_loss()
+    start([])
+    if replies.any(reply => reply.starts_with(confirmation)) { expect ask("CORRECTIONS").has(row) }
   })
 }

@@ -8,6 +8,7 @@ import server/rules
 import server/saved_state
 import server/slots
 import server/store
+import ./readings { is_in_future }
 import ./reports
 import ./requests { Refusal, Request }
 import ./site { Site }
@@ -22,22 +23,21 @@ pub const options: listener.Options = listener.Options {
 }
 
 pub fn handle_connection(edit connection: listener.Connection, site: Site, tokens: config.Tokens) {
-  // Until a client has logged in, it can't read or void anything, and is sent only a refusal.
-  claim before answer(_, _) { is_login returned true }
+  // Until a client has logged in, it can't read or change anything, and is sent only a refusal.
+  claim before answer(_, name, _) { last log_in returned owner and owner == name }
   claim before listener.Connection.send(_, bytes) {
-    is_login returned true or bytes == "ERR login\n"
+    log_in returned some(_) or bytes == "ERR login\n"
   }
 
   connection.mark_idle()
-  if not is_login(connection.socket, connection.read_line(max_line_size), tokens) {
-    return connection.send("ERR login\n")
-  }
+  manager = log_in(connection.socket, connection.read_line(max_line_size), tokens)
+    else return connection.send("ERR login\n")
 
   connection.send("OK 0\n")
   loop {
     connection.mark_idle()  // A shutdown doesn't wait for a connection that is between requests.
     line = connection.read_line(max_line_size)
-    rows = answer(site, requests.parse(site, line)) catch e {
+    rows = answer(site, manager, requests.parse(site, line)) catch e {
       match e {
         // The client may be speaking another protocol, so its later lines mustn't run as commands.
         Refusal(:command) => return connection.send("ERR command\n")
@@ -59,14 +59,21 @@ pub fn handle_connection(edit connection: listener.Connection, site: Site, token
 // The protocol has no message for the end of a connection.
 pub fn send_goodbye(_socket: net.Conn, _reason: listener.EndReason) {}
 
-fn is_login(socket: net.Conn, line: [u8], tokens: config.Tokens) -> Bool {
-  claim result == (auth_throttle.verify_token_text returned :valid(_))
+// Returns the name of the token that the line gives, or none if it doesn't give a valid one.
+fn log_in(socket: net.Conn, line: [u8], tokens: config.Tokens) -> Text? {
+  claim (result is not none) == (auth_throttle.verify_token_text returned :valid(_))
+  claim if result is some(name) {
+    last auth_throttle.verify_token_text returned outcome
+      and outcome is :valid(owner)
+      and owner == name
+  }
 
-  token = line.utf8()?.strip_prefix("LOGIN ") else return false
-  auth_throttle.verify_token_text(socket, token, tokens) is :valid(_)
+  token = try line.utf8()?.strip_prefix("LOGIN ")
+  :valid(name) = auth_throttle.verify_token_text(socket, token, tokens) else return none
+  name
 }
 
-fn answer(site: Site, request: Request) -> List<Text> {
+fn answer(site: Site, manager: Str, request: Request) -> List<Text> {
   // Only the reading that was named is voided, and that's on disk before it's confirmed.
   claim before State.void(_, voided_meter, voided_time) {
     request is :void(id, at) and site.meters.get(id)?.name == voided_meter and at == voided_time
@@ -74,6 +81,17 @@ fn answer(site: Site, request: Request) -> List<Text> {
 
   claim if succeeds and request is :void(_, _) {
     State.void returned true and saved_state.Database.change returned _
+  }
+
+  // The same goes for a correction and a withdrawal, which are saved under the manager's name.
+  claim before State.correct(_, asked, name) { request == :correct(asked) and name == manager }
+  claim before State.withdraw(_, asked, name) { request == :withdraw(asked) and name == manager }
+  claim if succeeds and request is :correct(_) {
+    State.correct returned some(_) and saved_state.Database.change returned _
+  }
+
+  claim if succeeds and request is :withdraw(_) {
+    State.withdraw returned true and saved_state.Database.change returned _
   }
 
   match request {
@@ -85,6 +103,21 @@ fn answer(site: Site, request: Request) -> List<Text> {
       name = site.meters[meter].name
       is_void = database.change(rules.no_caller(), (state, _) => state.void(name, time))
       if not is_void { fail Refusal.missing }
+      []
+    }
+    :correct(correction) => {
+      if correction.fault is :replaced(replacement)
+          and is_in_future(replacement.time, Clock.now()) {
+        fail Refusal.future
+      }
+
+      saved = database.change(rules.no_caller(), (state, _) => state.correct(correction, manager))
+      (number, entry) = saved else fail Refusal.conflict
+      [reports.describe_entry(number, entry)]
+    }
+    :withdraw(number) => {
+      is_found = database.change(rules.no_caller(), (state, _) => state.withdraw(number, manager))
+      if not is_found { fail Refusal.missing }
       []
     }
   }

@@ -4,6 +4,10 @@ import time
 const max_name_size = 32
 const name_characters = ascii_set_where(c => c is 'a'..='z' | '0'..='9' | '-' | '_')
 
+// How far a meter's clock may run ahead. A reading from further in the future would fill periods
+// that haven't happened, and then clash with the real ones.
+const max_clock_lead = 5m
+
 pub type MeterName = Text where is_meter_name(it), "must be 1 to 32 of a-z, 0-9, - and _"
 
 // Seconds since 1970, up to the end of the year 9999.
@@ -82,6 +86,18 @@ pub spec fn Direction.is_nearest(self, found: Reading?, all: [Reading], place: I
 fn is_meter_name(name: Str) -> Bool {
   1 <= name.size <= max_name_size and name.bytes.all(c => name_characters.has(c))
 }
+
+pub fn parse_registers(imported: Str, exported: Str) -> Registers? {
+  Registers { imported: try parse_energy(imported), exported: try parse_energy(exported) }
+}
+
+fn parse_energy(digits: Str) -> Energy? { Energy.of(try digits.parse_digits(10)) }
+
+pub fn is_in_future(at: Time, now: Moment) -> Bool {
+  Moment.from_seconds(at) > now + max_clock_lead
+}
+
+expect not is_in_future(300, Moment.epoch()) and is_in_future(301, Moment.epoch())
 
 // Reads an RFC 3339 time. Returns none if it has a fraction of a second.
 pub fn parse_time(text: [u8]) -> Time? {

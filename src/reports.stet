@@ -1,6 +1,7 @@
 // The rows of the manager's reports. A row is a subject, and then words of the form `name=value`.
 import ./balance { Balance }
 import ./buildings
+import ./corrections { Entry, Range }
 import ./figures { Figure, Total }
 import ./losses
 import ./readings { MeterName, Registers, Time }
@@ -21,7 +22,31 @@ pub fn run(state: State, site: Site, query: Query) -> List<Text> {
     :backward(window) => list_suspects(site, Sheet(state, site, window))
     :losses(window) => list_losses(site, Sheet(state, site, window))
     :balance(feeder, window) => list_checks(site, Sheet(state, site, window), feeder)
+    :corrections => state.entries().map(((number, entry)) => describe_entry(number, entry))
   }
+}
+
+pub fn describe_entry(number: Int, entry: Entry) -> Text {
+  meter = entry.correction.meter
+  request = match entry.correction.fault {
+    :reversed(range) => "REVERSED {meter} {describe_range(range)}"
+    :absent(range) => "ABSENT {meter} {describe_range(range)}"
+    :replaced(replacement) => {
+      pairs = "{describe_pair(replacement.closing)} {describe_pair(replacement.opening)}"
+      "REPLACED {meter} {readings.format_time(replacement.time)} {pairs}"
+    }
+  }
+
+  ending = if entry.withdrawn_by is some(manager) { " withdrawn_by={manager}" } else { "" }
+  "{number} {request} by={entry.made_by}{ending}"
+}
+
+fn describe_range(range: Range) -> Text {
+  [range.from, range.to].map(end => end.map(time => readings.format_time(time)) else "-").join(" ")
+}
+
+fn describe_pair(pair: Registers?) -> Text {
+  if pair is some(Registers { imported, exported }) { "{imported} {exported}" } else { "- -" }
 }
 
 fn list_readings(state: State, meter: MeterName, from: Time) -> List<Text> {

@@ -28,3 +28,44 @@ test "only a feeder has a balance" {
     "BALANCE b0 1970-01-01T00:00:00Z 1970-01-01T01:00:00Z",
   ) fails :not_feeder
 }
+
+test "a correction's range may have any length, and no limit at either end" {
+  (words, from, to) = each<(Str, Time?, Time?)>(
+    ("- -", none, none),
+    ("1970-01-01T00:15:00Z -", 900, none),
+    ("- 1970-01-01T01:15:00+01:00", none, 900),
+    ("1970-01-01T00:00:00Z 9999-12-31T23:45:00Z", 0, 253_402_299_900),
+  )
+  expect parse(buildings(1), "ABSENT b0 {words}")
+    == :correct(Correction { meter: "b0", fault: :absent(Range { from, to }) })
+}
+
+test "a faulty correction is refused for its first mistake" {
+  (line, expected) = each<(Str, Refusal)>(
+    ("REVERSED gym noon -", :unknown),
+    ("ABSENT gym - -", :unknown),
+    ("REPLACED gym noon x 0 0 0", :unknown),
+    ("REVERSED hall 1970-01-01T00:00:01Z noon", :time),
+    ("REPLACED hall - x 0 0 0", :time),
+    ("REVERSED hall - 1970-01-01T00:14:59Z", :range),
+    ("REVERSED hall - 1970-01-01T00:00:00Z", :range),
+    ("REVERSED hall 1970-01-01T00:15:00Z 1970-01-01T00:15:00Z", :range),
+    ("ABSENT main 1970-01-01T00:30:00Z 1970-01-01T00:15:00Z", :range),
+    ("ABSENT main - -", :feeder),
+    ("REPLACED hall 1970-01-01T00:00:01Z 0 - 0 0", :value),
+    ("REPLACED hall 1970-01-01T00:00:01Z 0 0 - -", :value),
+    ("REPLACED hall 1970-01-01T00:00:01Z 0 0 0 1000000000000000", :value),
+    ("WITHDRAW -1", :value),
+    ("WITHDRAW 1.0", :value),
+    ("WITHDRAW 99999999999999999999", :missing),
+    ("REVERSED hall -", :command),
+    ("CORRECTIONS hall", :command),
+  )
+  site = site_of("main:feeder hall:building:main")
+  _ = parse(site, line) catch refusal {
+    expect refusal == expected
+    return
+  }
+
+  panic("{line} was accepted")
+}

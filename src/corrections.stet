@@ -38,3 +38,9 @@ pub fn Fault.clashes_with(self, other: Fault) -> Bool {
     else => false
   }
 }
+
+pub fn reversals(faults: [Fault]) -> List<Range> {
+  claim every range: Range { result.has(range) == faults.has(:reversed(range)) }
+
+  faults.filter_map(fault => if fault is :reversed(range) { some(range) } else { none })
+}

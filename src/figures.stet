@@ -22,6 +22,10 @@ pub fn Flow.net(self) -> Figure {
   Figure { watt_hours: @imported - @exported, source: @source }
 }
 
+pub fn Flow.swapped(self) -> Flow {
+  Flow { imported: @exported, exported: @imported, source: @source }
+}
+
 spec fn doubt(source: Source) -> Int {
   match source {
     :measured => 0

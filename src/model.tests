@@ -1,6 +1,7 @@
 // A slow, plain version of the reports, written from README.md and NOTES.md. It shares no logic
 // with the real ones, and works out each period with no regard to the range that was asked for.
 import random
+import ./corrections { Correction, Fault, Range }
 import ./figures { Figure, Flow, Source }
 import ./readings { Reading, Registers }
 import ./reports
@@ -12,7 +13,13 @@ import ./window { Window }
 const day_periods = 16
 
 // Each meter's readings are in order of time. `histories` leaves out the strays that `saved` has.
-data World { file: SiteFile, saved: List<List<Reading>>, histories: List<List<Reading>> }
+// `faults` has each meter's corrections that are in force.
+data World {
+  file: SiteFile,
+  saved: List<List<Reading>>,
+  histories: List<List<Reading>>,
+  faults: List<List<Fault>>,
+}
 
 // What one meter's readings put in one period.
 data Slot { seconds: Int = 0, imported: Int = 0, exported: Int = 0 }
@@ -27,6 +34,16 @@ fn World.is_a(self, id: Int, kind: Kind) -> Bool { @file.meters[id].kind == kind
 
 fn World.branches(self, parent: Int) -> List<Int> {
   @ids().filter(id => @file.meters[id].parent == @file.meters[parent].name)
+}
+
+// ## Corrections
+
+fn World.begins_in(self, index: Int, range: Range) -> Bool {
+  (range.from else 0) <= index * @period() < (range.to else Int.max_value())
+}
+
+fn World.is_reversed(self, id: Int, index: Int) -> Bool {
+  @faults[id].any(fault => fault is :reversed(range) and @begins_in(index, range))
 }
 
 // ## Strays
@@ -52,7 +69,13 @@ fn World.flows(self) -> List<List<Flow?>> {
   for longest in @round_limits() {
     so_far = @ids().map(id => @flows_of(id, slots[id]))
     for id, edit own in slots {
-      nets = List.filled_by(day_periods, index => @net(nets_in(so_far, index), id))
+      nets = List.filled_by(day_periods, index => {
+        net = try @net(nets_in(so_far, index), id)
+        some(
+          if @is_reversed(id, index) { Figure { ..net, watt_hours: -net.watt_hours } } else { net }
+        )
+      })
+
       own = @with_spans(id, own, done, longest, nets)
     }
 
@@ -107,7 +130,12 @@ fn World.flows_of(self, id: Int, slots: [Slot]) -> List<Flow?> {
     Slot { seconds, imported, exported } = slots[index]
     if seconds < period { return none }
     ends = history.count(each => each.time == index * period or each.time == (index + 1) * period)
-    some(Flow { imported, exported, source: if ends == 2 { :measured } else { :interpolated } })
+    source: Source = if ends == 2 { :measured } else { :interpolated }
+    if @is_reversed(id, index) {
+      return Flow { imported: exported, exported: imported, source }
+    }
+
+    some(Flow { imported, exported, source })
   })
 }
 
@@ -361,7 +389,7 @@ pub fn random_file(edit rng: random.Rng) -> SiteFile {
 
 // Readings on boundaries, a second to either side of them and anywhere, with silences, resets and
 // glitches. Some meters glitch so often that they have many strays in a row.
-fn random_history(edit rng: random.Rng, period: Int) -> List<Reading> {
+pub fn random_history(edit rng: random.Rng, period: Int) -> List<Reading> {
   var history = List<Reading>(), time = rng.below(2) * rng.below(3 * period)
   var imported = 0, exported = 0
   glitch_percent = [0, 0, 5, 40][rng.below(4)]
@@ -382,10 +410,54 @@ fn random_history(edit rng: random.Rng, period: Int) -> List<Reading> {
   history
 }
 
+// Ranges that may meet, but don't overlap.
+fn random_ranges(edit rng: random.Rng, period: Int) -> List<Range> {
+  var ranges = List<Range>(), from = rng.below(2) * rng.below(day_periods)
+  while from < day_periods and rng.below(3) == 0 {
+    to = from + 1 + rng.below(day_periods)
+    ranges.push(Range {
+      from: if from == 0 and rng.below(2) == 0 { none } else { some(from * period) },
+      to: if to >= day_periods and rng.below(2) == 0 { none } else { some(to * period) },
+    })
+
+    from = to + rng.below(3)
+  }
+
+  ranges
+}
+
+fn random_faults(edit rng: random.Rng, period: Int) -> List<Fault> {
+  random_ranges(edit rng, period).map(range => Fault.reversed(range))
+}
+
+// Makes some corrections and withdraws them, and then makes others twice each, in any order.
+// Returns those that are in force.
+fn correct_at_random(
+  edit rng: random.Rng,
+  edit state: State,
+  meter: MeterEntry,
+  period: Int,
+) -> List<Fault> {
+  for fault in random_faults(edit rng, period) {
+    (number, _) =
+      state.correct(Correction { meter: meter.name, fault }, "ann") else panic("a clash")
+    expect state.withdraw(number, "bob")
+  }
+
+  faults = random_faults(edit rng, period)
+  var arrivals = faults + faults
+  rng.shuffle(edit arrivals)
+  for fault in arrivals {
+    expect state.correct(Correction { meter: meter.name, fault }, "ann") is not none
+  }
+
+  faults
+}
+
 // The State gets each reading twice, in any order. Some are voided when they first arrive.
 fn random_world(edit rng: random.Rng) -> (World, State) {
   file = random_file(edit rng)
-  var state = State(), saved = List<List<Reading>>()
+  var state = State(), saved = List<List<Reading>>(), faults = List<List<Fault>>()
   for meter in file.meters {
     sent = random_history(edit rng, file.period_minutes * 60)
     voided = sent.filter(_ => rng.below(12) == 0)
@@ -397,9 +469,10 @@ fn random_world(edit rng: random.Rng) -> (World, State) {
     }
 
     saved.push(sent.filter(each => not voided.has(each)))
+    faults.push(correct_at_random(edit rng, edit state, meter, file.period_minutes * 60))
   }
 
-  (World { file, saved, histories: saved.map(own => without_strays(own)) }, state)
+  (World { file, saved, histories: saved.map(own => without_strays(own)), faults }, state)
 }
 
 fn rows_by_time(window: Window, words: fn(Size) -> Text) -> List<Text> {

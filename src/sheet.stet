@@ -1,7 +1,9 @@
 // The figures of every meter in every period of a window.
 import ./alignment { accounts_for, agree_in, is_aligned, spans_of }
 import ./balance { Balance }
+import ./corrections
 import ./figures { Figure, Flow, Total }
+import ./overlay { Overlay, PeriodSet }
 import ./readings { MeterName }
 import ./revision { Estimates }
 import ./silences { Roughness, is_marked }
@@ -17,11 +19,13 @@ import ./window { Window }
 // is filled at a steady rate.
 const max_gap_periods = 3_000
 
-// The tracks may begin `margin` periods before the window, and go on after it.
+// The tracks have what the meters' registers say, and the overlays correct that. Both may begin
+// `margin` periods before the window, and go on after it.
 pub type Sheet {
   pub readonly window: Window,
   margin: Size,
   tracks: List<Track>,
+  overlays: List<Overlay>,
   pub readonly roughness: List<List<Roughness>>,  // By meter, and then by the window's period.
 }
   claim every track in @tracks { track.window.has_at(@margin, @window) }
@@ -31,7 +35,7 @@ pub fn Sheet.new(state: State, site: Site, window: Window) -> Sheet {
 
   // Every meter's periods add up to its saved readings, strays aside, and say how they're known.
   claim every id, meter in site.meters {
-    is_aligned(result.flows(id), window, without_strays(state.history(meter.name)))
+    is_aligned(result.reported(id), window, without_strays(state.history(meter.name)))
   }
 
   // Every ended silence is noted in the periods that it overlaps, and no others are.
@@ -44,6 +48,7 @@ pub fn Sheet.new(state: State, site: Site, window: Window) -> Sheet {
     )
   }
 
+  faults = site.meters.map(meter => state.faults(meter.name))
   wide = widen_to_gaps(state, site, window)
   var tracks = List<Track>(), gaps = List<List<Span>>(), roughness = List<List<Roughness>>()
   for id, meter in site.meters {
@@ -63,8 +68,9 @@ pub fn Sheet.new(state: State, site: Site, window: Window) -> Sheet {
     roughness.push(own_roughness)
   }
 
+  overlays = faults.map(own => Overlay { reversed: PeriodSet(wide, corrections.reversals(own)) })
   spec unfilled = tracks
-  fill_gaps(site, edit tracks, wide, gaps)
+  fill_gaps(site, edit tracks, overlays, wide, gaps)
 
   margin = wide.index_of(window.start)
   prove every id, each in tracks {
@@ -83,7 +89,7 @@ pub fn Sheet.new(state: State, site: Site, window: Window) -> Sheet {
     part_follows_spans(each, margin, window)
   }
 
-  Sheet { window, margin, tracks, roughness }
+  Sheet { window, margin, tracks, overlays, roughness }
 }
 
 // Spreads a meter's energy over the wide window, and returns the gaps that are left to fill, and
@@ -133,31 +139,51 @@ fn read_meter(
 
 pub spec fn Sheet.meter_count(self) -> Int { @tracks.size }
 
-pub spec fn Sheet.flows(self, meter: Int) -> [Flow?] {
+// What a meter's registers say of each period, before any swap.
+pub spec fn Sheet.reported(self, meter: Int) -> [Flow?] {
   track = @tracks.get(meter) else return []
   track.flows()[@margin..@margin + @window.size]
 }
 
+pub spec fn Sheet.is_reversed(self, meter: Int, index: Int) -> Bool {
+  @overlays[meter].reversed.has(@margin + index)
+}
+
 pub fn Sheet.flow(self, meter: MeterId, index: Size) -> Flow? {
   require index < @window.size
-  claim result == @flows(meter)[index]
+  claim is_real_flow(result, @reported(meter)[index], @is_reversed(meter, index))
 
-  @tracks[meter].flow(@margin + index)
+  @overlays[meter].real_flow(@margin + index, @tracks[meter].flow(@margin + index))
+}
+
+// In a reversed period, import and export swap places and keep their label.
+spec fn is_real_flow(real: Flow?, reported: Flow?, is_reversed: Bool) -> Bool {
+  shown = reported else return real is none
+  real is some(flow)
+    and flow.source == shown.source
+    and flow.imported == (if is_reversed { shown.exported } else { shown.imported })
+    and flow.exported == (if is_reversed { shown.imported } else { shown.exported })
 }
 
 // Returns each meter's net in one period, from its own readings.
 pub fn Sheet.own_nets(self, index: Size) -> List<Figure?> {
   require index < @window.size
-  claim result.size == @meter_count()
-    and every id, net in result { is_net_of(net, @flows(id)[index]) }
+  claim result.size == @meter_count() and every id, net in result {
+    is_net_of(net, @reported(id)[index], @is_reversed(id, index))
+  }
 
-  nets_at(@tracks, @margin + index)
+  nets_at(@tracks, @overlays, @margin + index)
 }
 
-spec fn is_net_of(net: Figure?, flow: Flow?) -> Bool {
-  known = flow else return net is none
+spec fn is_net_of(net: Figure?, reported: Flow?, is_reversed: Bool) -> Bool {
+  known = reported else return net is none
   net is some(figure)
-    and figure.watt_hours == known.imported - known.exported
+    and figure.watt_hours
+      == (if is_reversed {
+        known.exported - known.imported
+      } else {
+        known.imported - known.exported
+      })
     and figure.source == known.source
 }
 
@@ -197,8 +223,8 @@ pub spec fn Sheet.balances(self, site: Site, count: Size) -> [Balance] {
 // To a proof, this is none if working out the balance would overflow, which stops a report.
 fn Sheet.known_balance(self, site: Site, index: Size) -> Balance? { @balance(site, index) }
 
-fn nets_at(tracks: [Track], index: Size) -> List<Figure?> {
-  tracks.map(track => track.flow(index)?.net())
+fn nets_at(tracks: [Track], overlays: [Overlay], index: Size) -> List<Figure?> {
+  List.filled_by(tracks.size, id => overlays[id].real_flow(index, tracks[id].flow(index))?.net())
 }
 
 // ## Gaps
@@ -260,7 +286,13 @@ fn widen_to_gaps(state: State, site: Site, window: Window) -> Window {
   window.covering(start, end)
 }
 
-fn fill_gaps(site: Site, edit tracks: List<Track>, window: Window, gaps: [List<Span>]) {
+fn fill_gaps(
+  site: Site,
+  edit tracks: List<Track>,
+  overlays: [Overlay],
+  window: Window,
+  gaps: [List<Span>],
+) {
   proved require gaps.size == tracks.size and every own in gaps { are_gaps(site, own) }
 
   // Every gap is filled, once.
@@ -281,7 +313,7 @@ fn fill_gaps(site: Site, edit tracks: List<Track>, window: Window, gaps: [List<S
     due = gaps.map(own => own.filter(gap => done < gap.seconds() <= limit))
 
     // A round's estimates are all made first, so that no gap depends on one that's about as long.
-    estimates = estimate_gaps(site, tracks, window, due)
+    estimates = estimate_gaps(site, tracks, overlays, window, due)
     add_gaps(edit tracks, due, estimates)
     done = limit
   }
@@ -299,6 +331,7 @@ spec fn has_filled(after: [Span], before: [Span], gaps: [Span], limit: Int) -> B
 fn estimate_gaps(
   site: Site,
   tracks: [Track],
+  overlays: [Overlay],
   window: Window,
   gaps: [List<Span>],
 ) -> List<Estimates> {
@@ -314,10 +347,11 @@ fn estimate_gaps(
   var estimates = List.filled(tracks.size, Estimates())
   for index, meters in silent_meters {
     if meters.is_empty() { continue }
-    nets = Balance(site, nets_at(tracks, index)).nets
+    nets = Balance(site, nets_at(tracks, overlays, index)).nets
     for meter in meters {
       net = nets[meter] else continue
-      estimates[meter][index] = tracks[meter].left_over(index, net.watt_hours)
+      reported = overlays[meter].reported_net(index, net.watt_hours)
+      estimates[meter][index] = tracks[meter].left_over(index, reported)
     }
   }
 

@@ -171,6 +171,13 @@ fn State.entries_in_force(self, meter: MeterName) -> List<(Int, Entry)> {
   @corrections.all_with_key(it => it.in_force, meter).to_list()
 }
 
+// Returns what the corrections that are in force say of a meter.
+pub fn State.faults(self, meter: MeterName) -> List<Fault> {
+  claim every fault: Fault { result.has(fault) == @is_in_force(meter, fault) }
+
+  @entries_in_force(meter).map(((_, entry)) => entry.correction.fault)
+}
+
 // Saves a correction, unless it's already in force, and returns its number and its entry. Returns
 // none if it clashes with another.
 pub fn State.correct(edit self, correction: Correction, manager: Str) -> (Int, Entry)? {

@@ -21,6 +21,13 @@ pub fn Window.index_of(self, time: Time) -> Int {
   (time - @start).floor_div(@period)
 }
 
+// Returns how many of the window's periods begin before a time.
+pub fn Window.count_before(self, time: Time) -> Size {
+  claim result <= @size and every index in 0..@size { (index < result) == (@time_of(index) < time) }
+
+  (time - @start).ceil_div(@period).clamp(0, @size)
+}
+
 // The periods of `part` are those of this window from `index` on.
 pub spec fn Window.has_at(self, index: Int, part: Window) -> Bool {
   part.period == @period and part.start == @time_of(index) and 0 <= index <= @size - part.size

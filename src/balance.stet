@@ -8,41 +8,46 @@ import ./site { Meter, MeterId, Site }
 // Silent branches of one feeder, which nothing tells apart.
 pub data Group { meters: List<MeterId>, net: Figure }
 
-// A meter's net is none if neither its readings nor its relatives give it.
+// A meter's net is none if neither its readings nor its relatives give it, or if it's absent.
 pub type Balance {
   pub readonly nets: List<Figure?>,
   pub readonly groups: List<Group>,
 
   // The nets that owe nothing to a meter's parent or siblings.
   pub readonly from_below: List<Figure?>,
+
+  // By meter. One that wasn't connected isn't silent, so nothing waits for its figure.
+  pub readonly absent: List<Bool>,
 }
 
 // `own` has what each meter's own readings say.
-pub fn Balance.new(site: Site, own: [Figure?]) -> Balance {
-  require own.size == site.meters.size
-  claim result.solves(site, own)
+pub fn Balance.new(site: Site, own: [Figure?], take absent: List<Bool>) -> Balance {
+  require own.size == absent.size == site.meters.size
+  claim result.absent == old absent and result.solves(site, own)
 
   // Work upward first, since a feeder's own branches say more about it than its siblings do.
-  from_below = sum_upward(site, own)
+  from_below = sum_upward(site, own, absent)
   var nets = copy from_below
-  groups = share_downward(site, edit nets)
-  Balance { nets, groups, from_below }
+  groups = share_downward(site, edit nets, absent)
+  Balance { nets, groups, from_below, absent }
 }
 
-fn sum_upward(site: Site, own: [Figure?]) -> List<Figure?> {
-  require own.size == site.meters.size
-  claim only_fills_in(own, result) and is_summed_upward(site, own, result)
+fn sum_upward(site: Site, own: [Figure?], absent: [Bool]) -> List<Figure?> {
+  require own.size == absent.size == site.meters.size
+  claim only_fills_in(own, result) and is_summed_upward(site, own, absent, result)
 
   var nets = copy own
   for id, meter in reverse site.meters {
     invariant every left in 0..id { nets[left] == own[left] }
     invariant every done in id..own.size {
-      if own[done] is none { is_sum_of_branches(site.meters[done], nets, nets[done]) }
+      if own[done] is none {
+        is_sum_of_branches(site.meters[done], nets, absent, nets[done])
+      }
     }
 
     if meter.kind is :feeder
         and nets[id] is none
-        and meter.branches.all(branch => nets[branch] is not none) {
+        and meter.branches.all(branch => nets[branch] is not none or absent[branch]) {
       nets[id] = deduced(known_total(nets, meter.branches))
     }
   }
@@ -50,11 +55,11 @@ fn sum_upward(site: Site, own: [Figure?]) -> List<Figure?> {
   nets
 }
 
-fn share_downward(site: Site, edit nets: List<Figure?>) -> List<Group> {
-  require nets.size == site.meters.size
+fn share_downward(site: Site, edit nets: List<Figure?>, absent: [Bool]) -> List<Group> {
+  require nets.size == absent.size == site.meters.size
   spec below = old nets
-  claim only_fills_in(below, nets) and is_shared_downward(site, below, nets)
-  claim are_groups(site, below, nets, result) and are_distinct(result)
+  claim only_fills_in(below, nets) and is_shared_downward(site, below, absent, nets)
+  claim are_groups(site, below, absent, nets, result) and are_distinct(result)
 
   var groups = List<Group>()
   for id, meter in site.meters {
@@ -63,28 +68,35 @@ fn share_downward(site: Site, edit nets: List<Figure?>) -> List<Group> {
       nets[other] == below[other] or (branch.parent is some(parent) and parent < id)
     }
 
-    invariant every done in 0..id { feeds_branches(site.meters[done], nets[done], below, nets) }
+    invariant every done in 0..id {
+      feeds_branches(site.meters[done], nets[done], below, absent, nets)
+    }
+
     invariant are_distinct(groups)
     invariant every group in groups {
-      any done in 0..id { is_group_of(site.meters[done], nets[done], below, group) }
+      any done in 0..id {
+        is_group_of(site.meters[done], nets[done], below, absent, group)
+      }
     }
 
     invariant every done in 0..id {
-      if needs_group(site.meters[done], nets[done], below) {
-        any group in groups { is_group_of(site.meters[done], nets[done], below, group) }
+      if needs_group(site.meters[done], nets[done], below, absent) {
+        any group in groups {
+          is_group_of(site.meters[done], nets[done], below, absent, group)
+        }
       }
     }
 
     if meter.kind is not :feeder { continue }
     supply = nets[id]?.watt_hours else continue
     spec before = nets
-    proof same_figures(below, nets, meter.branches)
+    proof same_figures(below, nets, absent, meter.branches)
 
     // allow(slow-guard): it only loops over the branches, which the call does anyway.
-    if solve_feeder(supply, meter.branches, edit nets) is some(group) { groups.push(group) }
+    if solve_feeder(supply, meter.branches, edit nets, absent) is some(group) { groups.push(group) }
     prove every other, branch in site.meters { branch.parent == id or nets[other] == before[other] }
     prove every done in 0..=id { nets[done] == before[done] }
-    prove feeds_branches(meter, nets[id], below, nets)
+    prove feeds_branches(meter, nets[id], below, absent, nets)
   }
 
   groups
@@ -93,9 +105,9 @@ fn share_downward(site: Site, edit nets: List<Figure?>) -> List<Group> {
 // Returns what a building consumed itself.
 pub fn Balance.used(self, site: Site, building: MeterId) -> Figure? {
   require building < site.meters.size
-  claim is_remainder(result, @nets, building, site.meters[building].branches)
+  claim is_remainder(result, @nets, @absent, building, site.meters[building].branches)
 
-  remainder(@nets, building, site.meters[building].branches)
+  remainder(@nets, @absent, building, site.meters[building].branches)
 }
 
 // Returns what a feeder lost. That's none if the feeder's balance was used to deduce one of its
@@ -103,14 +115,15 @@ pub fn Balance.used(self, site: Site, building: MeterId) -> Figure? {
 pub fn Balance.loss(self, site: Site, feeder: MeterId) -> Figure? {
   require feeder < site.meters.size and feeder < @from_below.size
   spec has_own_figure = @from_below[feeder] is some(net) and net.source is not :deduced
-  spec has_branches = site.meters[feeder].branches.all(id => is_known(@from_below, id))
+  spec has_branches =
+    site.meters[feeder].branches.all(id => not is_missing(@from_below, @absent, id))
   claim (result is not none) == (has_own_figure and has_branches)
   claim if has_own_figure {
-    is_remainder(result, @from_below, feeder, site.meters[feeder].branches)
+    is_remainder(result, @from_below, @absent, feeder, site.meters[feeder].branches)
   }
 
   if @is_summed(feeder) { return none }
-  remainder(@from_below, feeder, site.meters[feeder].branches)
+  remainder(@from_below, @absent, feeder, site.meters[feeder].branches)
 }
 
 // Whether a meter is a silent feeder that was deduced from its branches.
@@ -153,23 +166,34 @@ pub fn Balance.members(self, site: Site, feeder: MeterId) -> List<MeterId> {
 }
 
 // Returns what entered a meter and didn't leave by its branches, or none if any of them is unknown.
-fn remainder(nets: [Figure?], meter: MeterId, branches: [MeterId]) -> Figure? {
-  require meter < nets.size and branches.all(branch => branch < nets.size)
-  claim is_remainder(result, nets, meter, branches)
+fn remainder(nets: [Figure?], absent: [Bool], meter: MeterId, branches: [MeterId]) -> Figure? {
+  require meter < nets.size == absent.size and branches.all(branch => branch < nets.size)
+  claim is_remainder(result, nets, absent, meter, branches)
 
   supply = try nets[meter]
   var source = supply.source
-  for branch in branches { source = figures.weaker(source, (try nets[branch]).source) }
+  for branch in branches {
+    if nets[branch] is some(net) {
+      source = figures.weaker(source, net.source)
+    } else if not absent[branch] {
+      return none
+    }
+  }
 
   Figure { watt_hours: supply.watt_hours - known_total(nets, branches), source }
 }
 
 // Gives what a feeder's other branches leave of its supply to its silent ones. A lone one gets it
 // as its own figure, and several are returned as a group.
-fn solve_feeder(supply: Int, branches: [MeterId], edit nets: List<Figure?>) -> Group? {
-  require branches.all(branch => branch < nets.size)
+fn solve_feeder(
+  supply: Int,
+  branches: [MeterId],
+  edit nets: List<Figure?>,
+  absent: [Bool],
+) -> Group? {
+  require nets.size == absent.size and branches.all(branch => branch < nets.size)
   spec before = old nets
-  spec unknown = branches.filter(branch => before[branch] is none)
+  spec unknown = branches.filter(branch => before[branch] is none and not absent[branch])
   spec explained = branches.sum(branch => before[branch]?.watt_hours else 0)
   claim only_fills_in(before, nets)
 
@@ -189,7 +213,7 @@ fn solve_feeder(supply: Int, branches: [MeterId], edit nets: List<Figure?>) -> G
       and group.net.source is :deduced
   }
 
-  silent = branches.filter(branch => nets[branch] is none)
+  silent = branches.filter(branch => nets[branch] is none and not absent[branch])
   rest = deduced(supply - known_total(nets, branches))
   if silent.size == 1 { nets[silent[0]] = rest }
   if silent.size >= 2 { Group { meters: silent, net: rest } } else { none }

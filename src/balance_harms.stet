@@ -2,21 +2,26 @@
 // mistake that balance_rules.stet shared with the code.
 part of balance
 
-// Suppose that no feeder loses anything, and that the meters which report are right. Then whichever
-// meters are silent, every figure and every combined estimate is what really flowed.
-pub proof fn never_misleads(site: Site, own: [Figure?], real: [Int]) {
-  require own.size == real.size == site.meters.size
-  require is_lossless(site, real) and every id in 0..own.size { is_right(own, real, id) }
-  claim every id in 0..own.size { is_right(Balance(site, own).nets, real, id) }
-  claim every group in Balance(site, own).groups {
+// Suppose that no feeder loses anything, that the meters which report are right, and that nothing
+// flows through absent ones. Then whichever meters are silent, every figure and every combined
+// estimate is what really flowed.
+pub proof fn never_misleads(site: Site, own: [Figure?], absent: [Bool], real: [Int]) {
+  require own.size == absent.size == real.size == site.meters.size
+  require is_lossless(site, real)
+    and carry_nothing(absent, real)
+    and every id in 0..own.size { is_right(own, real, id) }
+  claim every id in 0..own.size { is_right(Balance(site, own, absent).nets, real, id) }
+  claim every group in Balance(site, own, absent).groups {
     group.net.watt_hours == real_total(real, group.meters)
   }
 
-  if Balance(site, own) returns solved {
-    right_upward(site, own, solved.from_below, real, 0)
-    right_downward(site, solved.from_below, solved.nets, real, own.size)
-    prove every meter in site.meters { splits(solved.from_below, real, meter.branches) } by {
-      known_and_unknown(solved.from_below, real, meter.branches)
+  if Balance(site, own, absent) returns solved {
+    right_upward(site, own, absent, solved.from_below, real, 0)
+    right_downward(site, solved.from_below, absent, solved.nets, real, own.size)
+    prove every meter in site.meters {
+      splits(solved.from_below, absent, real, meter.branches)
+    } by {
+      known_and_unknown(solved.from_below, absent, real, meter.branches)
     }
   }
 }
@@ -26,19 +31,22 @@ pub proof fn never_misleads(site: Site, own: [Figure?], real: [Int]) {
 pub proof fn never_guesses_between(
   site: Site,
   own: [Figure?],
+  absent: [Bool],
   feeder: MeterId,
   first: MeterId,
   second: MeterId,
 ) {
-  require feeder < site.meters.size == own.size and site.meters[feeder].kind is :feeder
+  require site.meters.size == own.size == absent.size
+  require feeder < own.size and site.meters[feeder].kind is :feeder
   require first != second and every id in [first, second] {
     id < own.size
       and own[id] is none
+      and not absent[id]
       and site.meters[id].parent == feeder
       and site.meters[id].kind is not :feeder
   }
 
-  claim if Balance(site, own) returns solved {
+  claim if Balance(site, own, absent) returns solved {
     solved.nets[first] is none
       and solved.nets[second] is none
       and if solved.nets[feeder] is not none {
@@ -52,13 +60,32 @@ pub proof fn never_guesses_between(
 pub proof fn never_vouches_for_itself(
   site: Site,
   own: [Figure?],
+  absent: [Bool],
   feeder: MeterId,
   silent: MeterId,
 ) {
-  require feeder < site.meters.size == own.size and silent < own.size and own[silent] is none
+  require site.meters.size == own.size == absent.size
+  require feeder < own.size and silent < own.size
+  require own[silent] is none and not absent[silent]
   require silent == feeder
     or (site.meters[silent].parent == feeder and site.meters[silent].kind is not :feeder)
-  claim if Balance(site, own) returns solved { solved.loss(site, feeder) is none }
+  claim if Balance(site, own, absent) returns solved { solved.loss(site, feeder) is none }
+}
+
+// An absent building, roof or battery is never given a figure, or a share in an estimate.
+pub proof fn never_bills_the_absent(site: Site, own: [Figure?], absent: [Bool], meter: MeterId) {
+  require site.meters.size == own.size == absent.size
+  require meter < own.size
+  require absent[meter] and own[meter] is none and site.meters[meter].kind is not :feeder
+  claim if Balance(site, own, absent) returns solved {
+    solved.nets[meter] is none and every group in solved.groups { not group.meters.has(meter) }
+  }
+}
+
+spec fn carry_nothing(absent: [Bool], real: [Int]) -> Bool {
+  every id, is_absent in absent {
+    if is_absent { real.get(id) == 0 }
+  }
 }
 
 spec fn real_total(real: [Int], meters: [MeterId]) -> Int { meters.sum(id => real.get(id) else 0) }
@@ -77,36 +104,55 @@ spec fn is_right(nets: [Figure?], real: [Int], id: Int) -> Bool {
 
 // ## Lemmas
 
-spec fn splits(nets: [Figure?], real: [Int], meters: [MeterId]) -> Bool {
-  real_total(real, meters) == total_of(nets, meters) + real_total(real, unknown_of(nets, meters))
+spec fn splits(nets: [Figure?], absent: [Bool], real: [Int], meters: [MeterId]) -> Bool {
+  real_total(real, meters)
+    == total_of(nets, meters) + real_total(real, unknown_of(nets, absent, meters))
 }
 
-proof fn known_and_unknown(nets: [Figure?], real: [Int], meters: [MeterId]) {
-  require every id in meters { is_right(nets, real, id) }
-  claim splits(nets, real, meters)
+proof fn known_and_unknown(nets: [Figure?], absent: [Bool], real: [Int], meters: [MeterId]) {
+  require carry_nothing(absent, real) and every id in meters { is_right(nets, real, id) }
+  claim splits(nets, absent, real, meters)
 }
 
-proof fn right_upward(site: Site, own: [Figure?], below: [Figure?], real: [Int], from: Int) {
+proof fn right_upward(
+  site: Site,
+  own: [Figure?],
+  absent: [Bool],
+  below: [Figure?],
+  real: [Int],
+  from: Int,
+) {
   require 0 <= from <= own.size and own.size == real.size == site.meters.size
-  require is_lossless(site, real) and every id in 0..own.size { is_right(own, real, id) }
-  require only_fills_in(own, below) and is_summed_upward(site, own, below)
+  require is_lossless(site, real)
+    and carry_nothing(absent, real)
+    and every id in 0..own.size { is_right(own, real, id) }
+  require only_fills_in(own, below) and is_summed_upward(site, own, absent, below)
   decreases own.size - from
   claim every id in from..own.size { is_right(below, real, id) }
 
-  if from < own.size { right_upward(site, own, below, real, from + 1) }
+  if from < own.size { right_upward(site, own, absent, below, real, from + 1) }
 }
 
-proof fn right_downward(site: Site, below: [Figure?], nets: [Figure?], real: [Int], count: Int) {
+proof fn right_downward(
+  site: Site,
+  below: [Figure?],
+  absent: [Bool],
+  nets: [Figure?],
+  real: [Int],
+  count: Int,
+) {
   require 0 <= count <= real.size == site.meters.size
-  require is_lossless(site, real) and every id in 0..real.size { is_right(below, real, id) }
-  require only_fills_in(below, nets) and is_shared_downward(site, below, nets)
+  require is_lossless(site, real)
+    and carry_nothing(absent, real)
+    and every id in 0..real.size { is_right(below, real, id) }
+  require only_fills_in(below, nets) and is_shared_downward(site, below, absent, nets)
   decreases count
   claim every id in 0..count { is_right(nets, real, id) }
 
   if count > 0 {
-    right_downward(site, below, nets, real, count - 1)
+    right_downward(site, below, absent, nets, real, count - 1)
     if site.meters[count - 1].parent is some(parent) {
-      known_and_unknown(below, real, site.meters[parent].branches)
+      known_and_unknown(below, absent, real, site.meters[parent].branches)
     }
   }
 }

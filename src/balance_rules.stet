@@ -3,12 +3,13 @@
 part of balance
 
 pub spec fn Balance.solves(self, site: Site, own: [Figure?]) -> Bool {
-  only_fills_in(own, @nets)
+  @absent.size == own.size
+    and only_fills_in(own, @nets)
     and only_fills_in(own, @from_below)
-    and is_summed_upward(site, own, @from_below)
+    and is_summed_upward(site, own, @absent, @from_below)
     and only_fills_in(@from_below, @nets)
-    and is_shared_downward(site, @from_below, @nets)
-    and are_groups(site, @from_below, @nets, @groups)
+    and is_shared_downward(site, @from_below, @absent, @nets)
+    and are_groups(site, @from_below, @absent, @nets, @groups)
     and are_distinct(@groups)
 }
 
@@ -21,8 +22,13 @@ spec fn amount(nets: [Figure?], id: Int) -> Int {
 // Adds up those of the meters that have a figure.
 spec fn total_of(nets: [Figure?], meters: [MeterId]) -> Int { meters.sum(id => amount(nets, id)) }
 
-spec fn unknown_of(nets: [Figure?], meters: [MeterId]) -> [MeterId] {
-  meters.filter(id => not is_known(nets, id))
+// A meter is unknown if it has no figure, and yet was connected.
+spec fn is_missing(nets: [Figure?], absent: [Bool], id: Int) -> Bool {
+  not is_known(nets, id) and absent.get(id) != true
+}
+
+spec fn unknown_of(nets: [Figure?], absent: [Bool], meters: [MeterId]) -> [MeterId] {
+  meters.filter(id => is_missing(nets, absent, id))
 }
 
 // A meter's own figure is never replaced, and any other figure is marked as deduced.
@@ -32,16 +38,16 @@ spec fn only_fills_in(before: [Figure?], after: [Figure?]) -> Bool {
   }
 }
 
-// A silent meter gets a figure from below just when it's a feeder whose branches all have one, and
-// that figure is their sum.
-spec fn is_summed_upward(site: Site, own: [Figure?], below: [Figure?]) -> Bool {
+// A silent meter gets a figure from below just when it's a feeder whose branches all have one or
+// are absent, and that figure is their sum.
+spec fn is_summed_upward(site: Site, own: [Figure?], absent: [Bool], below: [Figure?]) -> Bool {
   below.size == site.meters.size and every id, meter in site.meters {
-    is_known(own, id) or is_sum_of_branches(meter, below, below[id])
+    is_known(own, id) or is_sum_of_branches(meter, below, absent, below[id])
   }
 }
 
-spec fn is_sum_of_branches(meter: Meter, nets: [Figure?], net: Figure?) -> Bool {
-  if meter.kind is :feeder and meter.branches.all(branch => is_known(nets, branch)) {
+spec fn is_sum_of_branches(meter: Meter, nets: [Figure?], absent: [Bool], net: Figure?) -> Bool {
+  if meter.kind is :feeder and meter.branches.all(branch => not is_missing(nets, absent, branch)) {
     net is some(sum) and sum.watt_hours == total_of(nets, meter.branches)
   } else {
     net is none
@@ -49,19 +55,28 @@ spec fn is_sum_of_branches(meter: Meter, nets: [Figure?], net: Figure?) -> Bool 
 }
 
 // A meter that's still unknown can get a figure only from its parent.
-spec fn is_shared_downward(site: Site, below: [Figure?], nets: [Figure?]) -> Bool {
+spec fn is_shared_downward(site: Site, below: [Figure?], absent: [Bool], nets: [Figure?]) -> Bool {
   nets.size == below.size == site.meters.size and every id, meter in site.meters {
-    feeds_branches(meter, nets[id], below, nets)
+    feeds_branches(meter, nets[id], below, absent, nets)
       and (meter.parent is not none or nets[id] == below[id])
   }
 }
 
 // The lone unknown branch of a feeder with a known supply gets exactly what balances it. No other
 // unknown branch gets a figure of its own.
-spec fn feeds_branches(meter: Meter, supply: Figure?, below: [Figure?], nets: [Figure?]) -> Bool {
-  unknown = unknown_of(below, meter.branches)
+spec fn feeds_branches(
+  meter: Meter,
+  supply: Figure?,
+  below: [Figure?],
+  absent: [Bool],
+  nets: [Figure?],
+) -> Bool {
+  unknown = unknown_of(below, absent, meter.branches)
   if meter.kind is :feeder and supply is some(net) and unknown.size == 1 {
     is_known(nets, unknown[0])
+      and (every branch in meter.branches {
+        branch == unknown[0] or is_known(nets, branch) == is_known(below, branch)
+      })
       and total_of(below, meter.branches) + amount(nets, unknown[0]) == net.watt_hours
   } else {
     every branch in meter.branches { is_known(nets, branch) == is_known(below, branch) }
@@ -69,14 +84,20 @@ spec fn feeds_branches(meter: Meter, supply: Figure?, below: [Figure?], nets: [F
 }
 
 // Each feeder that needs a group has one, and there are no others.
-spec fn are_groups(site: Site, below: [Figure?], nets: [Figure?], groups: [Group]) -> Bool {
+spec fn are_groups(
+  site: Site,
+  below: [Figure?],
+  absent: [Bool],
+  nets: [Figure?],
+  groups: [Group],
+) -> Bool {
   nets.size == site.meters.size
     and (every group in groups {
-      any id, meter in site.meters { is_group_of(meter, nets[id], below, group) }
+      any id, meter in site.meters { is_group_of(meter, nets[id], below, absent, group) }
     })
     and every id, meter in site.meters {
-      if needs_group(meter, nets[id], below) {
-        any group in groups { is_group_of(meter, nets[id], below, group) }
+      if needs_group(meter, nets[id], below, absent) {
+        any group in groups { is_group_of(meter, nets[id], below, absent, group) }
       }
     }
 }
@@ -88,33 +109,51 @@ spec fn are_distinct(groups: [Group]) -> Bool {
   }
 }
 
-spec fn needs_group(meter: Meter, supply: Figure?, below: [Figure?]) -> Bool {
-  meter.kind is :feeder and supply is not none and unknown_of(below, meter.branches).size >= 2
+spec fn needs_group(meter: Meter, supply: Figure?, below: [Figure?], absent: [Bool]) -> Bool {
+  meter.kind is :feeder
+    and supply is not none
+    and unknown_of(below, absent, meter.branches).size >= 2
 }
 
 // A group has all of a feeder's unknown branches, and exactly what balances that feeder.
-spec fn is_group_of(meter: Meter, supply: Figure?, below: [Figure?], group: Group) -> Bool {
-  needs_group(meter, supply, below)
-    and group.meters == unknown_of(below, meter.branches)
+spec fn is_group_of(
+  meter: Meter,
+  supply: Figure?,
+  below: [Figure?],
+  absent: [Bool],
+  group: Group,
+) -> Bool {
+  needs_group(meter, supply, below, absent)
+    and group.meters == unknown_of(below, absent, meter.branches)
     and group.net.source is :deduced
     and supply is some(net)
     and total_of(below, meter.branches) + group.net.watt_hours == net.watt_hours
 }
 
-// There's a remainder just when a meter and its branches all have figures. It's their exact
-// difference, and has the weakest of their sources.
-spec fn is_remainder(rest: Figure?, nets: [Figure?], meter: MeterId, branches: [MeterId]) -> Bool {
+// There's a remainder just when a meter and its branches all have figures, absent branches aside.
+// It's their exact difference, and has the weakest of their sources.
+spec fn is_remainder(
+  rest: Figure?,
+  nets: [Figure?],
+  absent: [Bool],
+  meter: MeterId,
+  branches: [MeterId],
+) -> Bool {
   members = [meter] + branches
-  figure = rest else return members.any(id => not is_known(nets, id))
-  figure.watt_hours == amount(nets, meter) - total_of(nets, branches)
-    and members.all(
-      id => is_known(nets, id) and nets[id] is some(net) and is_no_better(figure.source, net.source)
-    )
+  is_whole = is_known(nets, meter) and branches.all(id => not is_missing(nets, absent, id))
+  figure = rest else return not is_whole
+  is_whole
+    and figure.watt_hours == amount(nets, meter) - total_of(nets, branches)
+    and members.all(id => if is_known(nets, id) and nets[id] is some(net) {
+      is_no_better(figure.source, net.source)
+    } else {
+      true
+    })
     and members.any(id => is_known(nets, id) and nets[id]?.source == figure.source)
 }
 
-proof fn same_figures(before: [Figure?], after: [Figure?], meters: [MeterId]) {
+proof fn same_figures(before: [Figure?], after: [Figure?], absent: [Bool], meters: [MeterId]) {
   require every id in meters { before.get(id) == after.get(id) }
   claim total_of(before, meters) == total_of(after, meters)
-  claim unknown_of(before, meters) == unknown_of(after, meters)
+  claim unknown_of(before, absent, meters) == unknown_of(after, absent, meters)
 }

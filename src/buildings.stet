@@ -5,7 +5,8 @@ import ./sheet { Sheet }
 import ./site { MeterId, Site }
 
 // `net` is what passed the building's meter, and `used` what the building itself consumed.
-pub data Building { meter: MeterId, net: Total = Total(), used: Total = Total() }
+// `periods` counts those in which it wasn't absent.
+pub data Building { meter: MeterId, periods: Size = 0, net: Total = Total(), used: Total = Total() }
 
 // A group's estimate is kept apart, since it belongs to no one of its meters.
 pub data Totals { buildings: List<Building>, groups: Map<List<MeterId>, Total> }
@@ -37,6 +38,7 @@ pub fn add_up(site: Site, sheet: Sheet) -> Totals {
           }
       }
 
+      if not balance.absent[building.meter] { building.periods += 1 }
       if balance.nets[building.meter] is some(net) { building.net.add(net) }
       if balance.used(site, building.meter) is some(used) { building.used.add(used) }
     }
@@ -53,7 +55,8 @@ pub fn add_up(site: Site, sheet: Sheet) -> Totals {
 
 // A building's totals have its figure from each period that has one, and nothing else.
 spec fn Building.adds_up(self, site: Site, periods: [Balance]) -> Bool {
-  @net.parts == periods.filter_map(period => net_in(period, @meter))
+  @periods == periods.count(period => period.absent.get(@meter) == false)
+    and @net.parts == periods.filter_map(period => net_in(period, @meter))
     and @used.parts == periods.filter_map(period => use_in(period, site, @meter))
 }
 

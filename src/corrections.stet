@@ -44,3 +44,9 @@ pub fn reversals(faults: [Fault]) -> List<Range> {
 
   faults.filter_map(fault => if fault is :reversed(range) { some(range) } else { none })
 }
+
+pub fn absences(faults: [Fault]) -> List<Range> {
+  claim every range: Range { result.has(range) == faults.has(:absent(range)) }
+
+  faults.filter_map(fault => if fault is :absent(range) { some(range) } else { none })
+}

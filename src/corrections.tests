@@ -4,7 +4,7 @@ import ./model { random_file, random_history }
 import ./readings { Reading }
 import ./reports
 import ./requests
-import ./samples { record_hours, site_of }
+import ./samples { record, record_hours, site_of }
 import ./site { Site }
 import ./state { State }
 import ./window { Window }
@@ -138,4 +138,71 @@ test "meters that were always backward, once marked, read as if wired right" (se
 
   window = random_window(edit rng, listed)
   expect backward.all_rows(window, listed.meters.size) == right.all_rows(window, listed.meters.size)
+}
+
+// ## Absent
+
+test "a building that wasn't connected isn't billed for its feeder's loss" {
+  var campus = campus_with("lab:building:main")
+  campus.record("main", "0 1300 2600 4600")
+  campus.record("hall", "0 1000 2000 3000")
+  campus.record("lab", "- - 0 700")
+  expect campus.ask("BUILDINGS 00:00 03:00")[1].starts_with("lab net=1300:deduced ")
+
+  campus.tell("ABSENT lab - {each("02:00", "-")}")
+  expect campus.ask("BUILDINGS 00:00 03:00")[1]
+    == "lab net=700:measured net_periods=1/1 use=700:measured use_periods=1/1"
+  expect campus.ask("BUILDINGS 00:00 02:00")
+    == ["hall net=2000:measured net_periods=2/2 use=2000:measured use_periods=2/2"]
+  expect campus.ask("PERIODS lab 00:00 03:00")[0] == "00:00 net=absent"
+  expect campus.ask("LOSSES 00:00 03:00")
+    == ["main verdict=losing loss=900:measured loss_periods=3/3 off_periods=3 checked_periods=3/3"]
+}
+
+test "an absent meter is in no group, and no building's use waits for it" {
+  var campus = campus_with("lab:building:main roof:solar:hall")
+  campus.record("main", "0 1000")
+  expect campus.ask("BUILDINGS 00:00 01:00")[2]
+    == "hall+lab combined=1000:deduced combined_periods=1/1"
+
+  campus.tell("ABSENT lab - -")
+  expect campus.ask("BUILDINGS 00:00 01:00")
+    == ["hall net=1000:deduced net_periods=1/1 use=unknown use_periods=0/1"]
+  campus.tell("ABSENT roof - -")
+  expect campus.ask("BUILDINGS 00:00 01:00")
+    == ["hall net=1000:deduced net_periods=1/1 use=1000:deduced use_periods=1/1"]
+}
+
+test "a meter isn't absent in a silence that has ended, so that still follows its relatives" {
+  var campus = campus_with()
+  campus.record("main", "0 1000 4000 6000 9000")
+  campus.record("hall", "0 - - 6000")
+  campus.tell("ABSENT hall - -")
+  expect campus.nets("hall", "00:00 04:00")
+    == "1000:interpolated 3000:interpolated 2000:interpolated absent"
+}
+
+test "a period that's only partly covered is absent, and isn't rough" {
+  var campus = campus_with("lab:building:main")
+  campus.record("main", "0 1000")
+  campus.record("hall", "0 1000")
+  for minute in [30, 180] { record(edit campus.state, "lab", minute, minute) }
+  campus.tell("ABSENT lab - -")
+  expect campus.ask("BALANCE main 00:00 01:00") == ["00:00 verdict=balanced loss=0:measured"]
+}
+
+test "a meter behind an absent building keeps its own figures, and is in no balance" {
+  var campus = campus_with("roof:solar:hall")
+  campus.record("roof", "0 0", exports: "0 400")
+  campus.tell("ABSENT hall - -")
+  expect campus.nets("roof", "00:00 02:00") == "-400:measured unknown"
+  expect campus.nets("main", "00:00 01:00") == "0:deduced"
+}
+
+test "a meter that has since been made a feeder isn't absent" {
+  var campus = campus_with()
+  campus.record("main", "0 1000")
+  campus.tell("ABSENT hall - -")
+  campus.site = site_of("main:feeder hall:feeder:main lab:building:hall", 60)
+  expect campus.nets("hall", "00:00 01:00") == "1000:deduced"
 }

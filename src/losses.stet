@@ -40,9 +40,9 @@ pub fn check(site: Site, balance: Balance, own_roughness: [Roughness], feeder: M
   claim if result is some(found) {
     members = balance.members(site, feeder)
     (found.roughness is :smooth)
-        == (every id in members { balance.is_summed(id) or own_roughness[id] is :smooth })
+        == (every id in members { not stands_in(balance, id) or own_roughness[id] is :smooth })
       and (found.roughness is :cut)
-        == any id in members { not balance.is_summed(id) and own_roughness[id] is :cut }
+        == any id in members { stands_in(balance, id) and own_roughness[id] is :cut }
   }
 
   loss = try balance.loss(site, feeder)
@@ -51,12 +51,18 @@ pub fn check(site: Site, balance: Balance, own_roughness: [Roughness], feeder: M
     // A silent sub-feeder's loss is part of this one, so its tolerance is too.
     if balance.is_summed(meter) {
       allowed += own_tolerance(site, balance, meter)
-    } else {
+    } else if not balance.absent[meter] {
       roughness = silences.rougher(roughness, own_roughness[meter])
     }
   }
 
   Check { loss, allowed, roughness }
+}
+
+spec fn stands_in(balance: Balance, meter: MeterId) -> Bool {
+  balance.from_below.get(meter) is some(net)
+    and net?.source != :deduced
+    and balance.absent.get(meter) == false
 }
 
 fn own_tolerance(site: Site, balance: Balance, feeder: MeterId) -> Int {
@@ -68,6 +74,7 @@ fn own_tolerance(site: Site, balance: Balance, feeder: MeterId) -> Int {
 }
 
 fn size_of(balance: Balance, meter: MeterId) -> Int {
+  if balance.absent[meter] { return 0 }
   net = balance.nets[meter] else panic("a feeder is checked only if all its meters are known")
   net.watt_hours.abs()
 }

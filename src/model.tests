@@ -46,6 +46,33 @@ fn World.is_reversed(self, id: Int, index: Int) -> Bool {
   @faults[id].any(fault => fault is :reversed(range) and @begins_in(index, range))
 }
 
+// Its readings cover a period if each second of it is between two that follow each other.
+fn World.is_absent(self, id: Int, index: Int) -> Bool {
+  if not @faults[id].any(fault => fault is :absent(range) and @begins_in(index, range)) {
+    return false
+  }
+
+  history = @histories[id]
+  var covered = 0
+  for at in 1..history.size {
+    (first, last) = (history[at - 1], history[at])
+    if goes_down(first, last) { continue }
+    covered += max(min(last.time, (index + 1) * @period()) - max(first.time, index * @period()), 0)
+  }
+
+  covered < @period()
+}
+
+// Returns the campus as it is in one period, with each absent meter taken off its parent.
+fn World.during(self, index: Int) -> World {
+  var file = copy @file
+  for id, edit meter in file.meters {
+    if @is_absent(id, index) { meter.parent = none }
+  }
+
+  World { ..self, file }
+}
+
 // ## Strays
 
 fn is_stray(saved: [Reading], at: Int) -> Bool {
@@ -62,15 +89,17 @@ pub fn without_strays(saved: [Reading]) -> List<Reading> {
 
 // ## Alignment
 
-// Returns every meter's flow in every period, by meter. Nothing is known in the first round, so its
-// spans have no estimates to follow.
+// Returns every meter's flow in every period, by meter. The first round's spans aren't silences,
+// so they have no estimates to follow.
 fn World.flows(self) -> List<List<Flow?>> {
   var slots = @ids().map(_ => List.filled(day_periods, Slot {})), done = 0
+  campuses = List.filled_by(day_periods, index => @during(index))
   for longest in @round_limits() {
     so_far = @ids().map(id => @flows_of(id, slots[id]))
     for id, edit own in slots {
       nets = List.filled_by(day_periods, index => {
-        net = try @net(nets_in(so_far, index), id)
+        if longest <= Int(@file.silent_after_minutes) * 60 { return none }
+        net = try campuses[index].net(nets_in(so_far, index), id)
         some(
           if @is_reversed(id, index) { Figure { ..net, watt_hours: -net.watt_hours } } else { net }
         )
@@ -306,7 +335,8 @@ fn World.reading_rows(self, id: Int, from: Int) -> List<Text> {
   })
 }
 
-fn World.period_words(self, own: [Figure?], id: Int, flow: Flow?) -> Text {
+fn World.period_words(self, own: [Figure?], id: Int, index: Int, flow: Flow?) -> Text {
+  if @is_absent(id, index) { return "net=absent" }
   net = "net={shown(@net(own, id))}"
   if flow is some(Flow { imported, exported, source }) {
     return "{net} import={imported}:{source.name} export={exported}:{source.name}"
@@ -316,13 +346,22 @@ fn World.period_words(self, own: [Figure?], id: Int, flow: Flow?) -> Text {
   "{net} group={name} combined={shown(estimate)}"
 }
 
-fn World.building_rows(self, periods: [List<Figure?>]) -> List<Text> {
-  var rows = @ids().filter(id => @is_a(id, :building)).map(id => {
-    net = total_words("net", periods.map(own => @net(own, id)))
-    "{@name(id)} {net} {total_words("use", periods.map(own => @used(own, id)))}"
+// The periods are those from `first` on.
+fn World.building_rows(self, periods: [List<Figure?>], first: Int) -> List<Text> {
+  campuses = List.filled_by(periods.size, at => @during(first + at))
+  var rows = List<Text>()
+  for id in @ids().filter(each => @is_a(each, :building)) {
+    present = List.filled_by(periods.size, at => at).filter(at => not @is_absent(id, first + at))
+    if present.is_empty() { continue }
+    net = total_words("net", present.map(at => campuses[at].net(periods[at], id)))
+    used = total_words("use", present.map(at => campuses[at].used(periods[at], id)))
+    rows.push("{@name(id)} {net} {used}")
+  }
+
+  groups = List.filled_by(periods.size, at => {
+    Map.of_pairs(@ids().filter_map(id => campuses[at].group(periods[at], id)))
   })
 
-  groups = periods.map(own => Map.of_pairs(@ids().filter_map(id => @group(own, id))))
   for name in Set.of(groups.flat_map(each => each.keys())) {
     rows.push("{name} {total_words("combined", groups.map(each => each.get(name)))}")
   }
@@ -339,10 +378,12 @@ fn World.balance_words(self, own: [Figure?], id: Int, index: Int) -> Text {
 // The periods are those from `first` on.
 fn World.loss_row(self, periods: [List<Figure?>], id: Int, first: Int) -> Text {
   (from, to) = (first * @period(), (first + periods.size) * @period())
-  var checked = List<(Figure, Int)>(), rough = List<(Figure, Int)>()
+  var checked = List<(Figure, Int)>(), rough = List<(Figure, Int)>(), losses = List<Figure?>()
   for at, own in periods {
-    check = @check(own, id) else continue
-    silences = @silences(own, id, first + at)
+    campus = @during(first + at)
+    losses.push(campus.check(own, id)?.0)
+    check = campus.check(own, id) else continue
+    silences = campus.silences(own, id, first + at)
     if silences.is_empty() {
       checked.push(check)
     } else if silences.all(((start, end)) => from <= start and end <= to) {
@@ -355,7 +396,7 @@ fn World.loss_row(self, periods: [List<Figure?>], id: Int, first: Int) -> Text {
     judged.push((loss, rough.sum(check => check.1)))
   }
 
-  loss = total_words("loss", periods.map(own => @check(own, id).map(each => each.0)))
+  loss = total_words("loss", losses)
   off = checked.count(check => verdict([check], true) != "balanced")
   counts = "off_periods={off} checked_periods={checked.size}/{periods.size}"
   "{@name(id)} verdict={verdict(judged, checked.size == periods.size)} {loss} {counts}"
@@ -426,8 +467,13 @@ fn random_ranges(edit rng: random.Rng, period: Int) -> List<Range> {
   ranges
 }
 
-fn random_faults(edit rng: random.Rng, period: Int) -> List<Fault> {
-  random_ranges(edit rng, period).map(range => Fault.reversed(range))
+fn random_faults(edit rng: random.Rng, kind: Kind, period: Int) -> List<Fault> {
+  var faults = random_ranges(edit rng, period).map(range => Fault.reversed(range))
+  if kind is not :feeder {
+    faults += random_ranges(edit rng, period).map(range => Fault.absent(range))
+  }
+
+  faults
 }
 
 // Makes some corrections and withdraws them, and then makes others twice each, in any order.
@@ -438,13 +484,13 @@ fn correct_at_random(
   meter: MeterEntry,
   period: Int,
 ) -> List<Fault> {
-  for fault in random_faults(edit rng, period) {
+  for fault in random_faults(edit rng, meter.kind, period) {
     (number, _) =
       state.correct(Correction { meter: meter.name, fault }, "ann") else panic("a clash")
     expect state.withdraw(number, "bob")
   }
 
-  faults = random_faults(edit rng, period)
+  faults = random_faults(edit rng, meter.kind, period)
   var arrivals = faults + faults
   rng.shuffle(edit arrivals)
   for fault in arrivals {
@@ -498,18 +544,23 @@ test "the reports agree with the model, on any campus and over any range" (seed:
   for id in world.ids() {
     expect reports.run(state, campus, :readings(id, window.start))
       == world.reading_rows(id, window.start)
-    expect reports.run(state, campus, :periods(id, window))
-      == rows_by_time(window, at => world.period_words(periods[at], id, flows[id][first + at]))
+    expect reports.run(state, campus, :periods(id, window)) == rows_by_time(
+      window,
+      at => world.during(first + at)
+        .period_words(periods[at], id, first + at, flows[id][first + at]),
+    )
   }
 
   expect reports.run(state, campus, :buildings(window)).sorted()
-    == world.building_rows(periods).sorted()
+    == world.building_rows(periods, first).sorted()
 
   feeders = world.ids().filter(id => world.is_a(id, :feeder))
   expect reports.run(state, campus, :losses(window))
     == feeders.map(id => world.loss_row(periods, id, first))
   for id in feeders {
-    expect reports.run(state, campus, :balance(id, window))
-      == rows_by_time(window, at => world.balance_words(periods[at], id, first + at))
+    expect reports.run(state, campus, :balance(id, window)) == rows_by_time(
+      window,
+      at => world.during(first + at).balance_words(periods[at], id, first + at),
+    )
   }
 }

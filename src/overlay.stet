@@ -1,6 +1,9 @@
 // Which periods of a window a meter's corrections apply to.
-import ./corrections { Range }
+import ./corrections { Fault, Range }
 import ./figures { Flow }
+import ./site { Kind }
+import ./spans { Span, seconds_covered }
+import ./track { Track }
 import ./window { Window }
 
 // Some of a window's periods. The list only goes as far as the last of them, so the many meters
@@ -26,7 +29,26 @@ pub fn PeriodSet.new(window: Window, ranges: [Range]) -> PeriodSet {
 
 pub fn PeriodSet.has(self, index: Size) -> Bool { index < @periods.size and @periods[index] }
 
-pub data Overlay { reversed: PeriodSet }
+// Removes the periods that a meter's readings wholly cover. A gap covers its periods however its
+// energy will be shared among them.
+fn PeriodSet.remove_covered(edit self, track: Track, gaps: [Span]) {
+  var whole = copy track
+  for gap in gaps { whole.add(gap) }
+  for index, edit is_member in @periods {
+    if whole.flow(index) is not none { is_member = false }
+  }
+}
+
+pub data Overlay { reversed: PeriodSet, absent: PeriodSet }
+
+// `gaps` are the meter's spans that its track doesn't have yet.
+pub fn Overlay.new(kind: Kind, faults: [Fault], track: Track, gaps: [Span]) -> Overlay {
+  // The site file may have made a meter a feeder since it was marked absent.
+  absences = if kind is :feeder { [] } else { corrections.absences(faults) }
+  var absent = PeriodSet(track.window, absences)
+  if not absences.is_empty() { absent.remove_covered(track, gaps) }
+  Overlay { reversed: PeriodSet(track.window, corrections.reversals(faults)), absent }
+}
 
 // Turns what a meter's registers say of a period into what really flowed.
 pub fn Overlay.real_flow(self, index: Size, reported: Flow?) -> Flow? {

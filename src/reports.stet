@@ -81,6 +81,7 @@ fn describe_period(site: Site, sheet: Sheet, meter: MeterId, index: Size) -> Tex
 
 // Relatives give only a net, and can't say how much was import and how much export.
 fn describe_silence(site: Site, balance: Balance, meter: MeterId) -> Text {
+  if balance.absent[meter] { return "net=absent" }
   if balance.nets[meter] is some(net) { return "net={net}" }
   group = balance.groups.first_where(each => each.meters.has(meter)) else return "net=unknown"
   "net=unknown group={group_name(site, group.meters)} combined={group.net}"
@@ -93,9 +94,10 @@ fn group_name(site: Site, meters: [MeterId]) -> Text {
 fn list_buildings(site: Site, sheet: Sheet) -> List<Text> {
   totals = buildings.add_up(site, sheet)
   size = sheet.window.size
-  building_rows = totals.buildings.map(building => {
-    net = describe_total("net", building.net, size)
-    "{site.meters[building.meter].name} {net} {describe_total("use", building.used, size)}"
+  building_rows = totals.buildings.filter(building => building.periods > 0).map(building => {
+    net = describe_total("net", building.net, building.periods)
+    used = describe_total("use", building.used, building.periods)
+    "{site.meters[building.meter].name} {net} {used}"
   })
 
   building_rows + totals.groups.map(

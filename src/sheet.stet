@@ -1,9 +1,8 @@
 // The figures of every meter in every period of a window.
 import ./alignment { accounts_for, agree_in, is_aligned, spans_of }
 import ./balance { Balance }
-import ./corrections
 import ./figures { Figure, Flow, Total }
-import ./overlay { Overlay, PeriodSet }
+import ./overlay { Overlay }
 import ./readings { MeterName }
 import ./revision { Estimates }
 import ./silences { Roughness, is_marked }
@@ -68,7 +67,10 @@ pub fn Sheet.new(state: State, site: Site, window: Window) -> Sheet {
     roughness.push(own_roughness)
   }
 
-  overlays = faults.map(own => Overlay { reversed: PeriodSet(wide, corrections.reversals(own)) })
+  overlays = List.filled_by(tracks.size, id => {
+    Overlay(site.meters[id].kind, faults[id], tracks[id], gaps[id])
+  })
+
   spec unfilled = tracks
   fill_gaps(site, edit tracks, overlays, wide, gaps)
 
@@ -187,6 +189,13 @@ spec fn is_net_of(net: Figure?, reported: Flow?, is_reversed: Bool) -> Bool {
     and figure.source == known.source
 }
 
+// Returns whether each meter is absent in one period.
+pub fn Sheet.absent_meters(self, index: Size) -> List<Bool> {
+  require index < @window.size
+
+  absent_at(@overlays, @margin + index)
+}
+
 // Returns how one period lies among each meter's ended silences.
 pub fn Sheet.own_roughness(self, index: Size) -> List<Roughness> {
   claim result.size == @roughness.size and every id, own in result { own == @roughness[id][index] }
@@ -206,9 +215,9 @@ pub fn Sheet.own_total(self, meter: MeterId) -> Total {
 
 // Works out one period. Balances aren't kept, since a report needs only one at a time.
 pub fn Sheet.balance(self, site: Site, index: Size) -> Balance {
-  claim result.solves(site, @own_nets(index))
+  claim result.absent == @absent_meters(index) and result.solves(site, @own_nets(index))
 
-  Balance(site, @own_nets(index))
+  Balance(site, @own_nets(index), @absent_meters(index))
 }
 
 // The balances of the first `count` periods, for claims about totals.
@@ -225,6 +234,10 @@ fn Sheet.known_balance(self, site: Site, index: Size) -> Balance? { @balance(sit
 
 fn nets_at(tracks: [Track], overlays: [Overlay], index: Size) -> List<Figure?> {
   List.filled_by(tracks.size, id => overlays[id].real_flow(index, tracks[id].flow(index))?.net())
+}
+
+fn absent_at(overlays: [Overlay], index: Size) -> List<Bool> {
+  overlays.map(each => each.absent.has(index))
 }
 
 // ## Gaps
@@ -347,7 +360,7 @@ fn estimate_gaps(
   var estimates = List.filled(tracks.size, Estimates())
   for index, meters in silent_meters {
     if meters.is_empty() { continue }
-    nets = Balance(site, nets_at(tracks, overlays, index)).nets
+    nets = Balance(site, nets_at(tracks, overlays, index), absent_at(overlays, index)).nets
     for meter in meters {
       net = nets[meter] else continue
       reported = overlays[meter].reported_net(index, net.watt_hours)

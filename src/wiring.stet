@@ -90,7 +90,8 @@ fn try_reversing_each(site: Site, sheet: Sheet, already_reversed: [MeterId]) -> 
       if edit own[meter] is some(net) { net.watt_hours = -net.watt_hours }
     }
 
-    (period, roughness) = (Balance(site, own), sheet.own_roughness(index))
+    (period, roughness) =
+      (Balance(site, own, sheet.absent_meters(index)), sheet.own_roughness(index))
     for feeder in feeders {
       check = losses.check(site, period, roughness, feeder) else continue
       if check.roughness is :cut { continue }

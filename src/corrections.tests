@@ -5,7 +5,7 @@ import ./readings { Reading }
 import ./reports
 import ./requests
 import ./samples { record, record_hours, site_of }
-import ./site { Site }
+import ./site { Kind, MeterEntry, Site }
 import ./state { State }
 import ./window { Window }
 
@@ -205,4 +205,34 @@ test "a meter that has since been made a feeder isn't absent" {
   campus.tell("ABSENT hall - -")
   campus.site = site_of("main:feeder hall:feeder:main lab:building:hall", 60)
   expect campus.nets("hall", "00:00 01:00") == "1000:deduced"
+}
+
+test "a roof that's absent for the whole range can't explain a building's export" {
+  var campus = campus_with("roof:solar:hall")
+  campus.record("hall", "0 0 0 0", exports: "0 1000 2000 3000")
+  campus.tell("ABSENT roof - 02:00")
+  expect campus.ask("BACKWARD 00:00 02:00") == ["hall evidence=direction net=-2000:measured"]
+  expect campus.ask("BACKWARD 00:00 03:00").is_empty()
+}
+
+// This says nothing of how a meter is left out, so it would catch a mistake that the model shared.
+test "listing meters that are always absent changes no other row" (seed: Int) {
+  var rng = random.new(seed)
+  file = random_file(edit rng)
+  var plain = Campus { site: Site(file) }, longer = copy file
+  for meter in file.meters {
+    for reading in random_history(edit rng, plain.site.period) {
+      expect plain.state.record(meter.name, reading) is :saved
+    }
+
+    if meter.kind is :feeder | :building and rng.below(2) == 0 {
+      kind = [Kind.building, :solar, :battery][rng.below(3)]
+      longer.meters.push(MeterEntry { name: "new-{meter.name}", kind, parent: meter.name })
+    }
+  }
+
+  var listed = Campus { site: Site(longer), state: copy plain.state }
+  for meter in longer.meters[file.meters.size..] { listed.tell("ABSENT {meter.name} - -") }
+  window = random_window(edit rng, plain.site)
+  expect listed.all_rows(window, file.meters.size) == plain.all_rows(window, file.meters.size)
 }

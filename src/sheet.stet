@@ -196,6 +196,10 @@ pub fn Sheet.absent_meters(self, index: Size) -> List<Bool> {
   absent_at(@overlays, @margin + index)
 }
 
+pub fn Sheet.is_always_absent(self, meter: MeterId) -> Bool {
+  every index in 0..@window.size { @overlays[meter].absent.has(@margin + index) }
+}
+
 // Returns how one period lies among each meter's ended silences.
 pub fn Sheet.own_roughness(self, index: Size) -> List<Roughness> {
   claim result.size == @roughness.size and every id, own in result { own == @roughness[id][index] }

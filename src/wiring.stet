@@ -26,7 +26,7 @@ data RoughPeriods { pool: Pool = Pool {}, changes: Map<MeterId, i128> = Map() }
 type Direction = draws | supplies | either
 
 pub fn find_suspects(site: Site, sheet: Sheet) -> List<Suspect> {
-  directions = possible_directions(site)
+  directions = possible_directions(site, sheet)
   var suspects = List<Suspect>()
   for meter, direction in directions {
     net = sheet.own_total(meter)
@@ -53,12 +53,14 @@ pub fn find_suspects(site: Site, sheet: Sheet) -> List<Suspect> {
   suspects.sorted_by(suspect => suspect.meter)
 }
 
-// Returns the way that energy can flow through each meter, given what's behind it.
-fn possible_directions(site: Site) -> List<Direction> {
+// Returns the way that energy can flow through each meter, given what's behind it at any time in
+// the sheet's window.
+fn possible_directions(site: Site, sheet: Sheet) -> List<Direction> {
   var directions = List.filled(site.meters.size, Direction.either)
   for id, meter in reverse site.meters {
-    all_draw = meter.branches.all(branch => directions[branch] is :draws)
-    all_supply = meter.branches.all(branch => directions[branch] is :supplies)
+    branches = meter.branches.filter(branch => not sheet.is_always_absent(branch))
+    all_draw = branches.all(branch => directions[branch] is :draws)
+    all_supply = branches.all(branch => directions[branch] is :supplies)
     directions[id] = match meter.kind {
       :solar => :supplies
       :battery => :either

@@ -50,3 +50,9 @@ pub fn absences(faults: [Fault]) -> List<Range> {
 
   faults.filter_map(fault => if fault is :absent(range) { some(range) } else { none })
 }
+
+pub fn replacements(faults: [Fault]) -> List<Replacement> {
+  claim every each: Replacement { result.has(each) == faults.has(:replaced(each)) }
+
+  faults.filter_map(fault => if fault is :replaced(each) { some(each) } else { none })
+}

@@ -236,3 +236,101 @@ test "listing meters that are always absent changes no other row" (seed: Int) {
   window = random_window(edit rng, plain.site)
   expect listed.all_rows(window, file.meters.size) == plain.all_rows(window, file.meters.size)
 }
+
+// ## Replaced
+
+test "a replacement in mid-period is measured, unless the old meter couldn't be read" {
+  var campus = campus_with()
+  campus.record("hall", "70000 71000 500600 501600")
+  expect campus.nets("hall") == "1000:measured 429600:measured 1000:measured"
+
+  campus.tell("REPLACED hall 01:30 71400 0 500000 0")
+  expect campus.nets("hall") == "1000:measured 1000:measured 1000:measured"
+
+  campus.tell("WITHDRAW 1")
+  campus.tell("REPLACED hall 01:30 - - 500000 0")
+  expect campus.nets("hall") == "1000:measured unknown 1000:measured"
+}
+
+test "closing registers are a stray's neighbor, and a reading at the same time is a stray" {
+  var campus = campus_with()
+  is_told_first = each(true, false)
+  if is_told_first { campus.tell("REPLACED hall 02:00 70200 0 0 0") }
+  campus.record("hall", "70000 0 5 1000")
+  if not is_told_first { campus.tell("REPLACED hall 02:00 70200 0 0 0") }
+
+  expect campus.nets("hall") == "100:interpolated 100:interpolated 1000:measured"
+  expect campus.ask("READINGS hall 00:00") == [
+    "00:00 import=70000:measured export=0:measured",
+    "01:00 import=0:measured export=0:measured stray=yes",
+    "02:00 import=5:measured export=0:measured stray=yes",
+    "03:00 import=1000:measured export=0:measured",
+  ]
+
+  campus.tell("VOID hall 02:00")
+  expect campus.nets("hall") == "100:interpolated 100:interpolated 1000:measured"
+  expect campus.ask("READINGS hall 02:00") == ["03:00 import=1000:measured export=0:measured"]
+}
+
+test "a replaced roof doesn't cost its building any use" {
+  var campus = campus_with("lab:building:main roof:solar:hall")
+  campus.record("hall", "0 1000 2000 3000")
+  campus.record("roof", "0 - - 0", exports: "9000 - - 400")
+  expect campus.ask("BUILDINGS 00:00 03:00")[0].contains(" use=unknown ")
+
+  campus.tell("REPLACED roof 02:00 0 10000 0 0")
+  expect campus.ask("BUILDINGS 00:00 03:00")[0]
+    == "hall net=3000:measured net_periods=3/3 use=4400:interpolated use_periods=3/3"
+}
+
+test "a meter that never sent a reading has figures between two replacements" {
+  var campus = campus_with()
+  campus.tell("REPLACED hall 02:00 700 0 0 0")
+  campus.tell("REPLACED hall 01:00 - - 100 0")
+  expect campus.nets("hall") == "unknown 600:measured unknown"
+  expect campus.ask("READINGS hall 00:00").is_empty()
+}
+
+test "a page of readings has a thousand, however many replacements it crosses" {
+  var campus = campus_with()
+  for minute in 0..=1_000 { record(edit campus.state, "hall", minute, minute) }
+  for time in ["00:10", "16:39", "16:40"] { campus.tell("REPLACED hall {time} 10 0 10 0") }
+  rows = campus.ask("READINGS hall 00:00")
+  expect rows.size == 1_000 and rows[999] == "16:39 import=999:measured export=0:measured stray=yes"
+}
+
+// This says nothing of how the sides are kept apart, so it would catch a mistake that the model
+// shared.
+test "no energy is lost or made up when a meter is replaced or rewired" (seed: Int) {
+  var rng = random.new(seed), campus = campus_with()
+  var shown = Registers { imported: 0, exported: 0 }, real_net = 0, is_backward = false
+  record(edit campus.state, "hall", 0, 0)
+  for quarter in 1..=48 {
+    time = "{((quarter - 1) / 4).zero_pad(2)}:00"
+    if quarter % 4 == 1 { is_backward = rng.below(4) == 0 }
+    if quarter % 4 == 1 and is_backward {
+      campus.tell("REVERSED hall {time} {(quarter / 4 + 1).zero_pad(2)}:00")
+    }
+
+    used = rng.below(500)
+    real_net += used
+    if is_backward { shown.exported += used } else { shown.imported += used }
+    if rng.below(8) == 0 {
+      opening = Registers { imported: rng.below(20_000), exported: rng.below(20_000) }
+      pairs = "{shown.imported} {shown.exported} {opening.imported} {opening.exported}"
+      campus.tell(
+        "REPLACED hall {(quarter / 4).zero_pad(2)}:{(quarter % 4 * 15).zero_pad(2)} {pairs}"
+      )
+      if rng.below(2) == 0 {
+        record(edit campus.state, "hall", quarter * 15, rng.below(20_000))
+      }
+
+      shown = copy opening
+    } else if quarter % 4 == 0 or rng.below(2) == 0 {
+      record(edit campus.state, "hall", quarter * 15, shown.imported, shown.exported)
+    }
+  }
+
+  expect campus.ask("BUILDINGS 00:00 12:00")[0]
+    .starts_with("hall net={real_net}:measured net_periods=12/12 ")
+}

@@ -1,9 +1,9 @@
 // A slow, plain version of the reports, written from README.md and NOTES.md. It shares no logic
 // with the real ones, and works out each period with no regard to the range that was asked for.
 import random
-import ./corrections { Correction, Fault, Range }
+import ./corrections { Correction, Fault, Range, Replacement }
 import ./figures { Figure, Flow, Source }
-import ./readings { Reading, Registers }
+import ./readings { Reading, Registers, Time }
 import ./reports
 import ./samples { name_of }
 import ./site { Kind, MeterEntry, Site, SiteFile, Tolerance }
@@ -12,12 +12,12 @@ import ./window { Window }
 
 const day_periods = 16
 
-// Each meter's readings are in order of time. `histories` leaves out the strays that `saved` has.
-// `faults` has each meter's corrections that are in force.
+// Each meter's readings are in order of time. `histories` has a list for each of its devices, with
+// no strays. `faults` has each meter's corrections that are in force.
 data World {
   file: SiteFile,
   saved: List<List<Reading>>,
-  histories: List<List<Reading>>,
+  histories: List<List<List<Reading>>>,
   faults: List<List<Fault>>,
 }
 
@@ -52,11 +52,8 @@ fn World.is_absent(self, id: Int, index: Int) -> Bool {
     return false
   }
 
-  history = @histories[id]
   var covered = 0
-  for at in 1..history.size {
-    (first, last) = (history[at - 1], history[at])
-    if goes_down(first, last) { continue }
+  for (first, last) in @steps(id) {
     covered += max(min(last.time, (index + 1) * @period()) - max(first.time, index * @period()), 0)
   }
 
@@ -71,6 +68,42 @@ fn World.during(self, index: Int) -> World {
   }
 
   World { ..self, file }
+}
+
+// A replacement gives one reading to the old device, and one to the new.
+fn by_device(saved: [Reading], faults: [Fault]) -> List<List<Reading>> {
+  var devices: List<List<Reading>> = [[]]
+  for time in Set.of(saved.map(each => each.time) + faults.filter_map(replaced_at))
+      .keys()
+      .sorted() {
+    if faults.first_where(fault => replaced_at(fault) == time) is some(:replaced(change)) {
+      if change.closing is some(registers) {
+        devices[devices.size - 1].push(Reading { time, registers })
+      }
+
+      devices.push([Reading { time, registers: change.opening }])
+    } else {
+      devices[devices.size - 1] += saved.filter(each => each.time == time)
+    }
+  }
+
+  devices
+}
+
+fn replaced_at(fault: Fault) -> Time? {
+  if fault is :replaced(change) { change.time } else { none }
+}
+
+// Returns each reading with its device's next one, unless a register goes down between them.
+fn World.steps(self, id: Int) -> List<(Reading, Reading)> {
+  var steps = List<(Reading, Reading)>()
+  for history in @histories[id] {
+    for at in 1..history.size {
+      if not goes_down(history[at - 1], history[at]) { steps.push((history[at - 1], history[at])) }
+    }
+  }
+
+  steps
 }
 
 // ## Strays
@@ -130,13 +163,12 @@ fn World.with_spans(
   longest: Int,
   nets: [Figure?],
 ) -> List<Slot> {
-  (history, period) = (@histories[id], @period())
+  period = @period()
   var slots = copy known
-  for at in 1..history.size {
-    (first, last) = (history[at - 1], history[at])
+  for (first, last) in @steps(id) {
     imported = last.registers.imported - first.registers.imported
     exported = last.registers.exported - first.registers.exported
-    if imported < 0 or exported < 0 or not (done < last.time - first.time <= longest) { continue }
+    if not (done < last.time - first.time <= longest) { continue }
     seconds = List.filled_by(day_periods, index => {
       max(min(last.time, (index + 1) * period) - max(first.time, index * period), 0)
     })
@@ -154,11 +186,12 @@ fn World.with_spans(
 }
 
 fn World.flows_of(self, id: Int, slots: [Slot]) -> List<Flow?> {
-  (history, period) = (@histories[id], @period())
+  (steps, period) = (@steps(id), @period())
   List.filled_by(day_periods, index => {
     Slot { seconds, imported, exported } = slots[index]
     if seconds < period { return none }
-    ends = history.count(each => each.time == index * period or each.time == (index + 1) * period)
+    ends = steps.count(step => step.0.time == index * period)
+      + steps.count(step => step.1.time == (index + 1) * period)
     source: Source = if ends == 2 { :measured } else { :interpolated }
     if @is_reversed(id, index) {
       return Flow { imported: exported, exported: imported, source }
@@ -267,12 +300,10 @@ fn World.tolerance(self, own: [Figure?], feeder: Int) -> Int {
 // Returns the start and the end of each ended silence that makes a feeder's period rough.
 fn World.silences(self, own: [Figure?], feeder: Int, index: Int) -> List<(Int, Int)> {
   var found = List<(Int, Int)>()
-  for id, history in @histories {
+  for id in @ids() {
     if own[id] is none or (id != feeder and @reporter_above(own, id) != feeder) { continue }
-    for at in 1..history.size {
-      (first, last) = (history[at - 1], history[at])
+    for (first, last) in @steps(id) {
       if last.time - first.time > Int(@file.silent_after_minutes) * 60
-          and not goes_down(first, last)
           and max(first.time, index * @period()) < min(last.time, (index + 1) * @period()) {
         found.push((first.time, last.time))
       }
@@ -330,7 +361,9 @@ fn verdict(checks: [(Figure, Int)], is_all_checked: Bool) -> Str {
 fn World.reading_rows(self, id: Int, from: Int) -> List<Text> {
   @saved[id].filter(each => each.time >= from).map(each => {
     Registers { imported, exported } = each.registers
-    mark = if @histories[id].has(each) { "" } else { " stray=yes" }
+    is_sound = @histories[id].any(history => history.has(each))
+      and not @faults[id].any(fault => replaced_at(fault) == each.time)
+    mark = if is_sound { "" } else { " stray=yes" }
     "{readings.format_time(each.time)} import={imported}:measured export={exported}:measured{mark}"
   })
 }
@@ -467,10 +500,39 @@ fn random_ranges(edit rng: random.Rng, period: Int) -> List<Range> {
   ranges
 }
 
-fn random_faults(edit rng: random.Rng, kind: Kind, period: Int) -> List<Fault> {
+// It may be on a boundary, at a reading or anywhere, and its registers may or may not fit those of
+// the readings beside it.
+fn random_replacement(edit rng: random.Rng, sent: [Reading], period: Int) -> Replacement {
+  anywhere = rng.below(day_periods * period)
+  time = [anywhere, anywhere.round_up(period), rng.choice(sent)?.time else anywhere][rng.below(3)]
+  var pairs = [
+    sent.last_where(each => each.time < time),
+    sent.first_where(each => each.time > time),
+  ].map(beside => beside?.registers else Registers { imported: 0, exported: 0 })
+  pairs[0].imported += rng.below(900)
+  pairs[1].imported -= min(rng.below(900), pairs[1].imported)
+  for edit pair in pairs {
+    if rng.below(5) == 0 { pair.exported = rng.below(5_000) }
+  }
+
+  Replacement {
+    time,
+    closing: if rng.below(4) == 0 { none } else { some(pairs[0]) },
+    opening: pairs[1],
+  }
+}
+
+fn random_faults(edit rng: random.Rng, kind: Kind, sent: [Reading], period: Int) -> List<Fault> {
   var faults = random_ranges(edit rng, period).map(range => Fault.reversed(range))
   if kind is not :feeder {
     faults += random_ranges(edit rng, period).map(range => Fault.absent(range))
+  }
+
+  for _ in 0..rng.below(2) * rng.below(5) {
+    replacement = random_replacement(edit rng, sent, period)
+    if not faults.any(fault => replaced_at(fault) == replacement.time) {
+      faults.push(:replaced(replacement))
+    }
   }
 
   faults
@@ -482,15 +544,16 @@ fn correct_at_random(
   edit rng: random.Rng,
   edit state: State,
   meter: MeterEntry,
+  sent: [Reading],
   period: Int,
 ) -> List<Fault> {
-  for fault in random_faults(edit rng, meter.kind, period) {
+  for fault in random_faults(edit rng, meter.kind, sent, period) {
     (number, _) =
       state.correct(Correction { meter: meter.name, fault }, "ann") else panic("a clash")
     expect state.withdraw(number, "bob")
   }
 
-  faults = random_faults(edit rng, meter.kind, period)
+  faults = random_faults(edit rng, meter.kind, sent, period)
   var arrivals = faults + faults
   rng.shuffle(edit arrivals)
   for fault in arrivals {
@@ -515,10 +578,14 @@ fn random_world(edit rng: random.Rng) -> (World, State) {
     }
 
     saved.push(sent.filter(each => not voided.has(each)))
-    faults.push(correct_at_random(edit rng, edit state, meter, file.period_minutes * 60))
+    faults.push(correct_at_random(edit rng, edit state, meter, sent, file.period_minutes * 60))
   }
 
-  (World { file, saved, histories: saved.map(own => without_strays(own)), faults }, state)
+  histories = List.filled_by(
+    saved.size,
+    id => by_device(saved[id], faults[id]).map(own => without_strays(own)),
+  )
+  (World { file, saved, histories, faults }, state)
 }
 
 fn rows_by_time(window: Window, words: fn(Size) -> Text) -> List<Text> {

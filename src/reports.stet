@@ -4,11 +4,12 @@ import ./buildings
 import ./corrections { Entry, Range }
 import ./figures { Figure, Total }
 import ./losses
-import ./readings { MeterName, Registers, Time }
+import ./readings { MeterName, Reading, Registers, Time }
 import ./requests { Query }
 import ./sheet { Sheet }
 import ./site { MeterId, Site }
 import ./state { State }
+import ./stints
 import ./strays { Judged }
 import ./wiring
 
@@ -50,15 +51,32 @@ fn describe_pair(pair: Registers?) -> Text {
 }
 
 fn list_readings(state: State, meter: MeterName, from: Time) -> List<Text> {
-  var scan = strays.scan_both_ways(state, meter, from).1, rows = List<Text>()
-  while rows.size < readings_per_page and scan.next() is some(Judged { reading, is_stray }) {
-    Registers { imported, exported } = reading.registers
-    words = "import={imported}:measured export={exported}:measured"
-    mark = if is_stray { " stray=yes" } else { "" }
-    rows.push("{readings.format_time(reading.time)} {words}{mark}")
+  var rows = List<Text>()
+  for stint in stints.all_of(state.faults(meter)) {
+    if rows.size == readings_per_page { break }
+    if stint.until is some(end) and end.time <= from { continue }
+
+    // What was sent for the time of a replacement is in no stint, and is always a stray.
+    if stint.after is some(start)
+        and from <= start.time
+        and state.reading_at(meter, start.time) is some(sent) {
+      rows.push(describe_reading(sent, is_stray: true))
+    }
+
+    var scan = strays.scan_both_ways(state, meter, stint, from).1
+    while rows.size < readings_per_page and scan.next() is some(Judged { reading, is_stray }) {
+      if stint.surrounds(reading.time) { rows.push(describe_reading(reading, is_stray)) }
+    }
   }
 
   rows
+}
+
+fn describe_reading(reading: Reading, is_stray: Bool) -> Text {
+  Registers { imported, exported } = reading.registers
+  words = "import={imported}:measured export={exported}:measured"
+  mark = if is_stray { " stray=yes" } else { "" }
+  "{readings.format_time(reading.time)} {words}{mark}"
 }
 
 fn row_per_period(sheet: Sheet, describe: fn(Size) -> Text) -> List<Text> {

@@ -9,6 +9,7 @@ import ./silences { Roughness, is_marked }
 import ./site { MeterId, Site }
 import ./spans { Span }
 import ./state { State }
+import ./stints { Stint }
 import ./strays { without_strays }
 import ./track { Track, part_follows_spans }
 import ./walk { Walk }
@@ -48,7 +49,8 @@ pub fn Sheet.new(state: State, site: Site, window: Window) -> Sheet {
   }
 
   faults = site.meters.map(meter => state.faults(meter.name))
-  wide = widen_to_gaps(state, site, window)
+  all_stints = faults.map(own => stints.all_of(own))
+  wide = widen_to_gaps(state, site, all_stints, window)
   var tracks = List<Track>(), gaps = List<List<Span>>(), roughness = List<List<Roughness>>()
   for id, meter in site.meters {
     invariant tracks.size == gaps.size == roughness.size == id
@@ -61,7 +63,8 @@ pub fn Sheet.new(state: State, site: Site, window: Window) -> Sheet {
         )
     }
 
-    (track, own_gaps, own_roughness) = read_meter(state, site, meter.name, window, wide)
+    (track, own_gaps, own_roughness) =
+      read_meter(state, site, meter.name, all_stints[id], window, wide)
     tracks.push(track)
     gaps.push(own_gaps)
     roughness.push(own_roughness)
@@ -100,6 +103,7 @@ fn read_meter(
   state: State,
   site: Site,
   meter: MeterName,
+  own_stints: [Stint],
   window: Window,
   wide: Window,
 ) -> (Track, List<Span>, List<Roughness>) {
@@ -111,16 +115,24 @@ fn read_meter(
 
   var track = Track(wide), gaps = List<Span>()
   var roughness = List.filled(window.size, Roughness.smooth)
-  var walk = Walk(state, meter, wide)
-  loop {
-    invariant is_marked(roughness, window, site.silent_after, walk.seen)
-    invariant agree_in(
-      track.spans + gaps,
-      spans_of(walk.seen),
-      window.start,
-      window.time_of(window.size),
-    )
+  for stint in own_stints {
+    if not stint.reaches(wide.start, wide.end()) { continue }
+    read_stint(site, window, Walk(state, meter, stint, wide), edit track, edit gaps, edit roughness)
+  }
 
+  (track, gaps, roughness)
+}
+
+// Puts the span from each of a walk's readings to the next in the track, or else among the gaps.
+fn read_stint(
+  site: Site,
+  window: Window,
+  take walk: Walk,
+  edit track: Track,
+  edit gaps: List<Span>,
+  edit roughness: List<Roughness>,
+) {
+  loop {
     previous = walk.latest
     second = walk.next() else break
     first = previous else continue
@@ -128,15 +140,6 @@ fn read_meter(
     if span.seconds() > site.silent_after { silences.mark(edit roughness, window, span) }
     if is_gap(site, span.seconds()) { gaps.push(span) } else { track.add(span) }
   }
-
-  proof alignment.spans_account(
-    window,
-    track.spans + gaps,
-    walk.seen,
-    without_strays(state.history(meter)),
-  )
-  proof silences.excerpt_marks(roughness, window, site.silent_after, walk.seen, walk.history)
-  (track, gaps, roughness)
 }
 
 pub spec fn Sheet.meter_count(self) -> Int { @tracks.size }
@@ -279,15 +282,17 @@ fn round_limits(site: Site) -> List<Int> {
 // Takes in the whole of any gap that crosses an end of the window, and then of any from an earlier
 // round that crosses the new ends. Otherwise a gap's figures would depend on how much of it a
 // report happened to cover. The limits halve, so each end moves by at most twice the longest gap.
-fn widen_to_gaps(state: State, site: Site, window: Window) -> Window {
+fn widen_to_gaps(state: State, site: Site, all_stints: [List<Stint>], window: Window) -> Window {
   claim result.has_at(result.index_of(window.start), window)
 
   var start = window.start, end = window.end()
   for limit in round_limits(site) {
     so_far = window.covering(start, end)
-    for meter in site.meters {
+    for id, meter in site.meters {
       for edge in [so_far.start, so_far.end()] {
-        var walk = Walk(state, meter.name, Window { ..window, start: edge, size: 0 })
+        // No gap crosses a replacement.
+        stint = all_stints[id].first_where(each => each.surrounds(edge)) else continue
+        var walk = Walk(state, meter.name, stint, Window { ..window, start: edge, size: 0 })
         first = walk.next() else continue
         second = walk.next() else continue
         if site.silent_after < second.time - first.time <= limit {

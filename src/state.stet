@@ -4,6 +4,7 @@ import server/saved_state
 import server/store
 import ./corrections { Correction, Entry, Fault }
 import ./readings { Direction, MeterName, Reading, Registers, Time }
+import ./stints { Stint }
 
 pub type State {
   readings: store.Table<(MeterName, Time), Registers, store.OnDisk> = store.Table(),
@@ -68,6 +69,10 @@ fn keeps_entries(before: State, after: State) -> Bool {
 // The registers of the meter's reading at that time, if it has one that isn't void.
 pub spec fn State.saved_at(self, meter: MeterName, time: Time) -> Registers? {
   @readings.row((meter, time))
+}
+
+pub fn State.reading_at(self, meter: MeterName, time: Time) -> Reading? {
+  Reading { time, registers: try @readings.get((meter, time)) }
 }
 
 // All of a meter's readings that aren't void.
@@ -234,14 +239,17 @@ pub fn State.withdraw(edit self, number: Int, manager: Str) -> Bool {
 
 // ## Cursors
 
-// Goes through a meter's saved readings, away from a time in either direction. They're read one at
-// a time, since there may be one for every second.
+// Goes through the readings of one of a meter's stints, away from a time in either direction.
+// They're read one at a time, since there may be one for every second.
 pub type Cursor {
+  first: Reading?,  // A replacement's registers that come before the rows.
   rows: store.Iter<(MeterName, Time), Registers, store.OnDisk>,
+  last: Reading?,  // Those that come after them.
   pub readonly direction: Direction,
   pub readonly place: ProofOnly<Int>,
   pub readonly history: ProofOnly<List<Reading>>,
   meter: ProofOnly<MeterName>,
+  stint: ProofOnly<Stint>,
 }
   claim @rows.plan.is_exact and not @rows.plan.is_limited
   claim @rows.plan.is_reversed == (@direction is :backward)
@@ -250,26 +258,57 @@ pub type Cursor {
   claim every name: MeterName {
     every reading: Reading {
       (@rows.rows_left().get((name, reading.time)) == reading.registers)
-        == (name == @meter and @history.has(reading) and @direction.is_ahead(reading, @place))
+        == (name == @meter
+          and @history.has(reading)
+          and @stint.surrounds(reading.time)
+          and @direction.is_ahead(reading, @place))
     }
   }
+  claim (@first, @last) == ends_ahead(@stint, @direction, @place)
+  claim every reading: Reading {
+    (@history.has(reading) and not @stint.surrounds(reading.time))
+      == (@stint.opening() == reading or @stint.closing() == reading)
+  }
 
-pub fn State.cursor(self, meter: MeterName, place: Time, direction: Direction) -> Cursor {
-  claim result.history == @history(meter)
+pub fn State.cursor(
+  self,
+  meter: MeterName,
+  stint: Stint,
+  place: Time,
+  direction: Direction,
+) -> Cursor {
+  claim result.history == stint.history(@history(meter))
     and result.place == place
     and result.direction == direction
 
-  all = @readings.all().under(meter)
+  var all = @readings.all().under(meter)
+  if stint.after is some(start) { all = all.after((meter, start.time)) }
+  if stint.until is some(end) { all = all.before((meter, end.time)) }
+  (first, last) = ends_ahead(stint, direction, place)
   Cursor {
+    first,
     rows: match direction {
       :forward => all.from((meter, place))
       :backward => all.before((meter, place)).reversed()
     },
+    last,
     direction,
     place: proof_only(place),
-    history: proof_only(@history(meter)),
+    history: proof_only(stint.history(@history(meter))),
     meter: proof_only(meter),
+    stint: proof_only(stint),
   }
+}
+
+// Returns the readings at a stint's two ends, in the order that they'd be met, if they're ahead.
+fn ends_ahead(stint: Stint, direction: Direction, place: Int) -> (Reading?, Reading?) {
+  opening = if_ahead(stint.opening(), direction, place)
+  closing = if_ahead(stint.closing(), direction, place)
+  if direction is :forward { (opening, closing) } else { (closing, opening) }
+}
+
+fn if_ahead(end: Reading?, direction: Direction, place: Int) -> Reading? {
+  if direction.is_ahead(try end, place) { end } else { none }
 }
 
 pub fn Cursor.next(edit self) -> Reading? {
@@ -277,8 +316,14 @@ pub fn Cursor.next(edit self) -> Reading? {
   claim @direction.is_nearest(result, @history, old @place)
   claim @place == @direction.place_after(result, old @place)
 
-  row = try @rows.next()
-  reading = Reading { time: row.key().1, registers: row.value() }
+  reading = if @first.take() is some(end) {
+    end
+  } else if @rows.next() is some(row) {
+    Reading { time: row.key().1, registers: row.value() }
+  } else {
+    try @last.take()
+  }
+
   @place = proof_only(@direction.place_after(reading, @place))
   reading
 }

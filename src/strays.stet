@@ -2,6 +2,7 @@
 // read, so a late reading or a void can't leave a stale verdict behind.
 import ./readings { MeterName, Reading, Register, Time, are_successive }
 import ./state { Cursor, State }
+import ./stints { Stint }
 
 fn is_out_of_line(before: Reading, reading: Reading, after: Reading) -> Bool {
   keeps_up(before, after) and not (keeps_up(before, reading) and keeps_up(reading, after))
@@ -14,7 +15,8 @@ fn keeps_up(earlier: Reading, later: Reading) -> Bool {
 
 pub data Judged { reading: Reading, is_stray: Bool }
 
-// Goes through a meter's saved readings, and judges each by its neighbors.
+// Goes through a stint's readings, and judges each by its neighbors. A replacement's registers have
+// none on one side, so they're never a stray.
 pub type Scan {
   pub readonly cursor: Cursor,
   behind: Reading?,
@@ -27,13 +29,14 @@ pub type Scan {
 
 // Returns a scan of the readings before a time, latest first, and one of the rest. They're made
 // together since opening a cursor is most of what a short report costs.
-pub fn scan_both_ways(state: State, meter: MeterName, time: Time) -> (Scan, Scan) {
+pub fn scan_both_ways(state: State, meter: MeterName, stint: Stint, time: Time) -> (Scan, Scan) {
   claim result.0.cursor.direction is :backward and result.1.cursor.direction is :forward
   claim result.0.place == time and result.1.place == time
-  claim result.0.cursor.history == state.history(meter)
-    and result.1.cursor.history == state.history(meter)
+  claim result.0.cursor.history == stint.history(state.history(meter))
+    and result.1.cursor.history == stint.history(state.history(meter))
 
-  var earlier = state.cursor(meter, time, :backward), later = state.cursor(meter, time, :forward)
+  var earlier = state.cursor(meter, stint, time, :backward)
+  var later = state.cursor(meter, stint, time, :forward)
   (before, after) = (earlier.next(), later.next())
   (
     Scan { cursor: earlier, behind: after, ahead: before, place: proof_only(time) },
@@ -83,6 +86,11 @@ pub fn Scan.next_sound(edit self) -> Reading? {
 }
 
 // ## The rule, for claims
+
+// The readings that a stint's figures rest on, given all that the meter sent.
+pub spec fn sound_in(stint: Stint, sent: [Reading]) -> [Reading] {
+  without_strays(stint.history(sent))
+}
 
 pub spec fn without_strays(all: [Reading]) -> [Reading] {
   opaque

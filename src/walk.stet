@@ -1,8 +1,9 @@
-// Goes through the readings that a meter's figures in a window rest on, in order of time. Strays
+// Goes through the readings that a stint's figures in a window rest on, in order of time. Strays
 // are left out, so the first and the last may be any number of saved readings beyond the window.
 import ./readings { Direction, MeterName, Reading, is_excerpt, is_in_order }
 import ./state { State }
-import ./strays { Scan, without_strays }
+import ./stints { Stint }
+import ./strays { Scan, sound_in, without_strays }
 import ./window { Window }
 
 pub type Walk {
@@ -32,11 +33,11 @@ pub type Walk {
     if @window.start < reading.time <= (@latest?.time else -1) { @seen.has(reading) }
   }
 
-pub fn Walk.new(state: State, meter: MeterName, window: Window) -> Walk {
+pub fn Walk.new(state: State, meter: MeterName, stint: Stint, window: Window) -> Walk {
   claim result.window == window and result.seen.is_empty()
-  claim result.history == without_strays(state.history(meter))
+  claim result.history == sound_in(stint, state.history(meter))
 
-  var (earlier, rest) = strays.scan_both_ways(state, meter, window.start + 1)
+  var (earlier, rest) = strays.scan_both_ways(state, meter, stint, window.start + 1)
   first = earlier.next_sound()
   Walk {
     first,
@@ -44,7 +45,7 @@ pub fn Walk.new(state: State, meter: MeterName, window: Window) -> Walk {
     window,
     latest: none,
     seen: proof_only([]),
-    history: proof_only(without_strays(state.history(meter))),
+    history: proof_only(sound_in(stint, state.history(meter))),
     start: proof_only(first),
   }
 }

@@ -3,7 +3,8 @@
 
 Every meter is silent for 3,000 periods across each end of the range, and ever shorter silences
 cross the ends of those, which makes a report about as wide as it can be. In between, a meter reports
-once in the number of periods that the argument gives.
+once in the number of periods that the argument gives. The reports are then made again, with every
+kind of correction on every meter that can have it.
 """
 import concurrent.futures, functools, hmac, json, os, select, socket, subprocess, sys, time
 from fractions import Fraction
@@ -60,13 +61,13 @@ def send_all(datagrams):
                     pass
 
 
-def ask(request):
+def ask(request, times=f"{stamp(0)} {stamp(PERIODS)}"):
     """Returns a report's rows, and checks that meters are still answered while it's made."""
     with socket.create_connection(("127.0.0.1", PORT)) as tcp, tcp.makefile() as lines:
         tcp.sendall(f"LOGIN {TOKEN}\n".encode())
         assert lines.readline() == "OK 0\n"
         began, longest_wait = time.time(), 0
-        tcp.sendall(f"{request} {stamp(0)} {stamp(PERIODS)}\n".encode())
+        tcp.sendall(f"{request} {times}\n".encode())
         while not select.select([tcp], [], [], 0.05)[0]:
             sent = time.time()
             send_all([reading("campus", 1)])
@@ -76,6 +77,22 @@ def ask(request):
         print(f"{request}: {time.time() - began:.1f} s, and a meter waited {longest_wait:.2f} s")
         assert longest_wait < 5
         return [lines.readline().rstrip() for _ in range(int(status[3:]))]
+
+
+def correct(requests):
+    with socket.create_connection(("127.0.0.1", PORT)) as tcp, tcp.makefile() as lines:
+        tcp.sendall(f"LOGIN {TOKEN}\n".encode())
+        assert lines.readline() == "OK 0\n"
+        for request in requests:
+            tcp.sendall(f"{request}\n".encode())
+            assert lines.readline() == "OK 1\n"
+            assert lines.readline().endswith(f" {request} by=test\n")
+
+
+def replacement(meter, period):
+    """The new meter starts where the old one ended, so no total changes."""
+    pair = f"{int(METERS[meter][1] * (period + 2 * LONGEST_GAP))} 0"
+    return f"REPLACED {meter} {stamp(period)} {pair} {pair}"
 
 
 def start():
@@ -136,6 +153,28 @@ try:
     assert sum(" net=1000:" in row for row in ask("PERIODS b0-0")) == PERIODS
     assert sum(" loss=5000:" in row for row in ask("BALANCE f26")) == PERIODS
     assert ask("BACKWARD") == []
+
+    # Every meter is backward, and its readings cover the range, so none is absent there.
+    began = time.time()
+    requests = [f"REVERSED {meter} - -" for meter in METERS]
+    requests += [f"ABSENT {meter} - -" for meter in METERS if meter[0] == "b"]
+    requests += [replacement(meter, 2_000.5) for meter in METERS]
+    requests += [replacement("b0-0", period + 0.25) for period in range(1, PERIODS - 1)]
+    with concurrent.futures.ThreadPoolExecutor(8) as managers:
+        list(managers.map(correct, [requests[first::8] for first in range(8)]))
+    print(f"{len(requests)} corrections: {time.time() - began:.1f} s")
+    server.kill()
+    server.wait()
+    server = start()
+
+    assert [int(row.split()[0]) for row in ask("CORRECTIONS", "")] == [*range(1, len(requests) + 1)]
+    assert ask("BUILDINGS") == [row.replace("=4000000:", "=-4000000:") for row in buildings]
+    assert [row.split()[:3] for row in ask("LOSSES") if "verdict=partial loss=0:" not in row] == [
+        ["f26", "verdict=gaining", "loss=-20000000:interpolated"]]
+    assert sum(" net=-1000:" in row for row in ask("PERIODS b0-0")) == PERIODS
+    assert sum(" loss=-5000:" in row for row in ask("BALANCE f26")) == PERIODS
+    assert len(ask("BACKWARD")) == len(METERS)
+    assert len(ask("READINGS b0-0", stamp(0))) == min(len(periods) - 1, 1_000)
 
     server.terminate()
     assert server.wait(20) == 0

@@ -39,22 +39,10 @@ pub spec fn is_made_of(flows: [Flow?], window: Window, parts: [Span]) -> Bool {
 }
 
 // Any periods that are made of these spans are aligned to the readings.
-pub spec fn accounts_for(parts: [Span], window: Window, all: [Reading]) -> Bool {
+pub spec fn accounts_for(parts: [Span], window: Window, stints: [Stint], sent: [Reading]) -> Bool {
   opaque
   every flows: List<Flow?> {
-    if is_made_of(flows, window, parts) { is_aligned(flows, window, all) }
-  }
-}
-
-pub proof fn spans_account(window: Window, parts: [Span], excerpt: [Reading], all: [Reading]) {
-  require is_excerpt(excerpt, all, window.start, window.time_of(window.size))
-  require agree_in(parts, spans_of(excerpt), window.start, window.time_of(window.size))
-  claim accounts_for(parts, window, all)
-
-  prove every flows: List<Flow?> {
-    if is_made_of(flows, window, parts) { is_aligned(flows, window, all) }
-  } by {
-    spans_align(flows, window, parts, excerpt, all)
+    if is_made_of(flows, window, parts) { is_aligned(flows, window, stints, sent) }
   }
 }
 
@@ -63,13 +51,14 @@ pub proof fn reordered_spans_account(
   window: Window,
   parts: [Span],
   others: [Span],
-  all: [Reading],
+  stints: [Stint],
+  sent: [Reading],
 ) {
-  require accounts_for(others, window, all) and is_permutation(parts, others)
-  claim accounts_for(parts, window, all)
+  require accounts_for(others, window, stints, sent) and is_permutation(parts, others)
+  claim accounts_for(parts, window, stints, sent)
 
   prove every flows: List<Flow?> {
-    if is_made_of(flows, window, parts) { is_aligned(flows, window, all) }
+    if is_made_of(flows, window, parts) { is_aligned(flows, window, stints, sent) }
   } by {
     made_of_either(flows, window, parts, others)
   }
@@ -92,36 +81,77 @@ proof fn made_of_either(flows: [Flow?], window: Window, parts: [Span], others: [
   }
 }
 
-proof fn spans_align(
-  flows: [Flow?],
-  window: Window,
-  parts: [Span],
-  excerpt: [Reading],
-  all: [Reading],
-) {
-  require is_excerpt(excerpt, all, window.start, window.time_of(window.size))
-  require agree_in(parts, spans_of(excerpt), window.start, window.time_of(window.size))
-  require is_made_of(flows, window, parts)
-  claim is_aligned(flows, window, all)
+// From `start` to `end`, the spans have the time and the energy that the readings call for.
+spec fn explains(parts: [Span], start: Int, end: Int, all: [Reading]) -> Bool {
+  opaque
+  explains_time(parts, start, end, all) and explains_energy(parts, start, end, all)
+}
 
-  prove every index, flow in flows {
-    is_labeled(flow, window.time_of(index), window.time_of(index + 1), all)
-  } by {
-    (start, end) = (window.time_of(index), window.time_of(index + 1))
-    same_sums(parts, spans_of(excerpt), start, end)
-    period_is_labeled(flow, start, end, excerpt)
+spec fn explains_time(parts: [Span], start: Int, end: Int, all: [Reading]) -> Bool {
+  seconds_covered(parts, start, end) <= end - start
+    and (seconds_covered(parts, start, end) == end - start) == is_covered(all, start, end)
+    and if is_covered(all, start, end) {
+      any_crosses(parts, start, end) != has_both_ends(all, start, end)
+    }
+}
+
+spec fn explains_energy(parts: [Span], start: Int, end: Int, all: [Reading]) -> Bool {
+  every register: Register {
+    is_capped(energy_reaching(parts, start, end, register), register, start, end, all)
+      and is_enough(energy_inside(parts, start, end, register), register, start, end, all)
+  }
+}
+
+spec fn is_capped(energy: Int, register: Register, start: Int, end: Int, all: [Reading]) -> Bool {
+  every first in all {
+    every last in all {
+      if first.time <= start and end <= last.time and never_drops(all, first.time, last.time) {
+        energy <= register.rise(first, last)
+      }
+    }
+  }
+}
+
+spec fn is_enough(energy: Int, register: Register, start: Int, end: Int, all: [Reading]) -> Bool {
+  every first in all {
+    every last in all {
+      if start <= first.time < last.time <= end and never_drops(all, first.time, last.time) {
+        energy >= register.rise(first, last)
+      }
+    }
+  }
+}
+
+proof fn spans_explain(parts: [Span], start: Int, end: Int, excerpt: [Reading], all: [Reading]) {
+  require start < end and is_excerpt(excerpt, all, start, end)
+  require agree_in(parts, spans_of(excerpt), start, end)
+  claim explains(parts, start, end, all)
+
+  same_sums(parts, spans_of(excerpt), start, end)
+  prove explains_time(parts, start, end, all) by {
+    spans_explain_time(start, end, excerpt)
     excerpt_covers(excerpt, all, start, end)
   }
 
-  prove every to in 0..=flows.size {
-    every from in 0..to {
-      adds_up(flows[from..to], window.time_of(from), window.time_of(to), all)
-    }
+  prove every register: Register {
+    is_capped(energy_reaching(parts, start, end, register), register, start, end, all)
   } by {
-    (start, end) = (window.time_of(from), window.time_of(to))
-    same_sums(parts, spans_of(excerpt), start, end)
-    run_adds_up(flows[from..to], start, end, excerpt)
-    excerpt_adds_up(flows[from..to], excerpt, all, start, end)
+    spans_are_capped(register, start, end, excerpt)
+    excerpt_caps(energy_reaching(parts, start, end, register), register, start, end, excerpt, all)
+  }
+
+  prove every register: Register {
+    is_enough(energy_inside(parts, start, end, register), register, start, end, all)
+  } by {
+    spans_are_enough(register, start, end, excerpt)
+    excerpt_is_enough(
+      energy_inside(parts, start, end, register),
+      register,
+      start,
+      end,
+      excerpt,
+      all,
+    )
   }
 }
 
@@ -168,11 +198,33 @@ proof fn same_sum(parts: [Span], others: [Span], start: Int, end: Int, amount: f
 proof fn excerpt_covers(excerpt: [Reading], all: [Reading], start: Int, end: Int) {
   require is_excerpt(excerpt, all, start, end) and start < end
   claim is_covered(excerpt, start, end) == is_covered(all, start, end)
+  claim has_both_ends(excerpt, start, end) == has_both_ends(all, start, end)
 }
 
-proof fn excerpt_adds_up(run: [Flow?], excerpt: [Reading], all: [Reading], start: Int, end: Int) {
-  require is_excerpt(excerpt, all, start, end) and start < end and adds_up(run, start, end, excerpt)
-  claim adds_up(run, start, end, all)
+proof fn excerpt_caps(
+  energy: Int,
+  register: Register,
+  start: Int,
+  end: Int,
+  excerpt: [Reading],
+  all: [Reading],
+) {
+  require is_excerpt(excerpt, all, start, end) and start < end
+  require is_capped(energy, register, start, end, excerpt)
+  claim is_capped(energy, register, start, end, all)
+}
+
+proof fn excerpt_is_enough(
+  energy: Int,
+  register: Register,
+  start: Int,
+  end: Int,
+  excerpt: [Reading],
+  all: [Reading],
+) {
+  require is_excerpt(excerpt, all, start, end) and start < end
+  require is_enough(energy, register, start, end, excerpt)
+  claim is_enough(energy, register, start, end, all)
 }
 
 // ## Energy
@@ -220,26 +272,54 @@ pub spec fn run_is_made_of(run: [Flow?], start: Int, end: Int, parts: [Span]) ->
   }
 }
 
-proof fn run_adds_up(run: [Flow?], start: Int, end: Int, all: [Reading]) {
-  require is_in_order(all) and run_is_made_of(run, start, end, spans_of(all))
-  claim adds_up(run, start, end, all)
+proof fn spans_are_capped(register: Register, start: Int, end: Int, all: [Reading]) {
+  require is_in_order(all) and start < end
+
+  spec energy = energy_reaching(spans_of(all), start, end, register)
+  claim is_capped(energy, register, start, end, all)
 
   prove every from, first in all {
     every to, last in all {
-      every register: Register {
-        if first.time < last.time and never_drops(all, first.time, last.time) {
-          (if first.time <= start and end <= last.time {
-            energy_reaching(spans_of(all), start, end, register) <= register.rise(first, last)
-          })
-            and if start <= first.time and last.time <= end {
-              energy_inside(spans_of(all), start, end, register) >= register.rise(first, last)
-            }
-        }
+      if first.time <= start and end <= last.time and never_drops(all, first.time, last.time) {
+        energy <= register.rise(first, last)
       }
     }
   } by {
     spans_telescope(all, from, to, register)
+    more_time_more_energy(spans_of(all), register, first.time, start, end, last.time)
   }
+}
+
+proof fn spans_are_enough(register: Register, start: Int, end: Int, all: [Reading]) {
+  require is_in_order(all)
+
+  spec energy = energy_inside(spans_of(all), start, end, register)
+  claim is_enough(energy, register, start, end, all)
+
+  prove every from, first in all {
+    every to, last in all {
+      if start <= first.time < last.time <= end and never_drops(all, first.time, last.time) {
+        energy >= register.rise(first, last)
+      }
+    }
+  } by {
+    spans_telescope(all, from, to, register)
+    more_time_more_energy(spans_of(all), register, start, first.time, last.time, end)
+  }
+}
+
+proof fn more_time_more_energy(
+  parts: [Span],
+  register: Register,
+  earlier: Int,
+  start: Int,
+  end: Int,
+  later: Int,
+) {
+  require earlier <= start and end <= later
+  claim energy_inside(parts, start, end, register) <= energy_inside(parts, earlier, later, register)
+  claim energy_reaching(parts, start, end, register)
+    <= energy_reaching(parts, earlier, later, register)
 }
 
 // ## Time
@@ -321,13 +401,13 @@ pub spec fn period_is_made_of(flow: Flow?, start: Int, end: Int, parts: [Span]) 
     and known.exported >= 0
 }
 
-proof fn period_is_labeled(flow: Flow?, start: Int, end: Int, all: [Reading]) {
-  require is_in_order(all) and start < end and period_is_made_of(flow, start, end, spans_of(all))
-  claim is_labeled(flow, start, end, all)
+proof fn spans_explain_time(start: Int, end: Int, all: [Reading]) {
+  require is_in_order(all) and start < end
+  claim explains_time(spans_of(all), start, end, all)
 
   if all.size > 0 {
     spans_cover(all, start, end)
     covered_without_drop(all, start, end)
-    if flow is not none { spans_cross(all, start, end) }
+    if is_covered(all, start, end) { spans_cross(all, start, end) }
   }
 }

@@ -39,10 +39,12 @@ pub fn check(site: Site, balance: Balance, own_roughness: [Roughness], feeder: M
   // A period is as rough as the roughest of the meters whose own figures stand in the balance.
   claim if result is some(found) {
     members = balance.members(site, feeder)
-    (found.roughness is :smooth)
-        == (every id in members { not stands_in(balance, id) or own_roughness[id] is :smooth })
-      and (found.roughness is :cut)
-        == any id in members { stands_in(balance, id) and own_roughness[id] is :cut }
+    (found.roughness is :smooth) == (every id in members {
+      balance.is_summed(id) or balance.absent[id] or own_roughness[id] is :smooth
+    })
+      and (found.roughness is :cut) == any id in members {
+        not balance.is_summed(id) and not balance.absent[id] and own_roughness[id] is :cut
+      }
   }
 
   loss = try balance.loss(site, feeder)
@@ -57,12 +59,6 @@ pub fn check(site: Site, balance: Balance, own_roughness: [Roughness], feeder: M
   }
 
   Check { loss, allowed, roughness }
-}
-
-spec fn stands_in(balance: Balance, meter: MeterId) -> Bool {
-  balance.from_below.get(meter) is some(net)
-    and net?.source != :deduced
-    and balance.absent.get(meter) == false
 }
 
 fn own_tolerance(site: Site, balance: Balance, feeder: MeterId) -> Int {

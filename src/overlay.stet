@@ -1,8 +1,9 @@
 // Which periods of a window a meter's corrections apply to.
-import ./corrections { Fault, Range }
+import ./corrections { Range }
 import ./figures { Flow }
-import ./site { Kind }
+import ./site { Meter }
 import ./spans { Span, seconds_covered }
+import ./state { State }
 import ./track { Track }
 import ./window { Window }
 
@@ -13,11 +14,15 @@ pub type PeriodSet { periods: List<Bool> }
 // Returns the periods that begin in any of the ranges.
 pub fn PeriodSet.new(window: Window, ranges: [Range]) -> PeriodSet {
   claim every index in 0..window.size {
-    result.has(index) == any range in ranges { range.has(window.time_of(index)) }
+    result.includes(index) == any range in ranges { range.has(window.time_of(index)) }
   }
 
   var periods = List<Bool>()
-  for range in ranges {
+  for at, range in ranges {
+    invariant periods.size <= window.size and every index in 0..window.size {
+      (periods.get(index) == true) == any done in ranges[..at] { done.has(window.time_of(index)) }
+    }
+
     from = if range.from is some(time) { window.count_before(time) } else { 0 }
     to = if range.to is some(time) { window.count_before(time) } else { window.size }
     periods.grow_to(to, false)
@@ -29,11 +34,23 @@ pub fn PeriodSet.new(window: Window, ranges: [Range]) -> PeriodSet {
 
 pub fn PeriodSet.has(self, index: Size) -> Bool { index < @periods.size and @periods[index] }
 
+pub spec fn PeriodSet.includes(self, index: Int) -> Bool { @periods.get(index) == true }
+
 // Removes the periods that a meter's readings wholly cover. A gap covers its periods however its
 // energy will be shared among them.
 fn PeriodSet.remove_covered(edit self, track: Track, gaps: [Span]) {
+  claim every index in 0..track.window.size {
+    @includes(index)
+      == ((old self).includes(index) and is_uncovered(track.spans + gaps, track.window, index))
+  }
+
   var whole = copy track
-  for gap in gaps { whole.add(gap) }
+  for at, gap in gaps {
+    invariant whole.window == track.window and whole.spans == track.spans + gaps[..at]
+
+    whole.add(gap)
+  }
+
   for index, edit is_member in @periods {
     if whole.flow(index) is not none { is_member = false }
   }
@@ -42,9 +59,13 @@ fn PeriodSet.remove_covered(edit self, track: Track, gaps: [Span]) {
 pub data Overlay { reversed: PeriodSet, absent: PeriodSet }
 
 // `gaps` are the meter's spans that its track doesn't have yet.
-pub fn Overlay.new(kind: Kind, faults: [Fault], track: Track, gaps: [Span]) -> Overlay {
+pub fn Overlay.new(state: State, meter: Meter, track: Track, gaps: [Span]) -> Overlay {
+  claim result.follows(state, meter, track.window, track.spans + gaps)
+
+  faults = state.faults(meter.name)
+
   // The site file may have made a meter a feeder since it was marked absent.
-  absences = if kind is :feeder { [] } else { corrections.absences(faults) }
+  absences = if meter.kind is :feeder { [] } else { corrections.absences(faults) }
   var absent = PeriodSet(track.window, absences)
   if not absences.is_empty() { absent.remove_covered(track, gaps) }
   Overlay { reversed: PeriodSet(track.window, corrections.reversals(faults)), absent }
@@ -59,4 +80,79 @@ pub fn Overlay.real_flow(self, index: Size, reported: Flow?) -> Flow? {
 // Returns the net that a meter's registers would show if `real` had flowed.
 pub fn Overlay.reported_net(self, index: Size, real: Int) -> Int {
   if @reversed.has(index) { -real } else { real }
+}
+
+// ## The rule, for claims
+
+pub spec fn is_marked_reversed(state: State, meter: Meter, time: Int) -> Bool {
+  any range: Range {
+    state.is_in_force(meter.name, :reversed(range)) and range.has(time)
+  }
+}
+
+pub spec fn is_marked_absent(state: State, meter: Meter, time: Int) -> Bool {
+  meter.kind is not :feeder and any range: Range {
+    state.is_in_force(meter.name, :absent(range)) and range.has(time)
+  }
+}
+
+spec fn is_uncovered(parts: [Span], window: Window, index: Int) -> Bool {
+  seconds_covered(parts, window.time_of(index), window.time_of(index + 1)) < window.period
+}
+
+// It has a meter's corrections in each of the window's periods, given all of the meter's spans.
+pub spec fn Overlay.follows(
+  self,
+  state: State,
+  meter: Meter,
+  window: Window,
+  parts: [Span],
+) -> Bool {
+  opaque
+  every index in 0..window.size {
+    @reversed.includes(index) == is_marked_reversed(state, meter, window.time_of(index))
+      and @absent.includes(index)
+        == (is_marked_absent(state, meter, window.time_of(index))
+          and is_uncovered(parts, window, index))
+  }
+}
+
+// The same for the part of a finished track that begins at `margin`.
+pub spec fn Overlay.fits(
+  self,
+  state: State,
+  meter: Meter,
+  track: Track,
+  margin: Int,
+  part: Window,
+) -> Bool {
+  every index in 0..part.size {
+    @reversed.includes(margin + index) == is_marked_reversed(state, meter, part.time_of(index))
+      and @absent.includes(margin + index)
+        == (is_marked_absent(state, meter, part.time_of(index))
+          and track.flows()[margin + index] is none)
+  }
+}
+
+pub proof fn fits_part(
+  overlay: Overlay,
+  state: State,
+  meter: Meter,
+  parts: [Span],
+  track: Track,
+  margin: Int,
+  part: Window,
+) {
+  require overlay.follows(state, meter, track.window, parts) and is_permutation(track.spans, parts)
+  require track.window.has_at(margin, part)
+  claim overlay.fits(state, meter, track, margin, part)
+
+  prove every index in 0..track.window.size {
+    (track.flows()[index] is none) == is_uncovered(parts, track.window, index)
+  } by {
+    (start, end) = (track.window.time_of(index), track.window.time_of(index + 1))
+    permutation_sum(track.spans, parts, span => span.seconds_in(start, end))
+  }
+
+  prove every index in 0..part.size { part.time_of(index) == track.window.time_of(margin + index) }
 }

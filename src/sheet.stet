@@ -1,16 +1,19 @@
 // The figures of every meter in every period of a window.
-import ./alignment { accounts_for, agree_in, is_aligned, spans_of }
+import ./alignment {
+  accounts_for, agree_in, are_held, explains_stint, grows_in, is_aligned, spans_of,
+}
 import ./balance { Balance }
+import ./corrections { Replacement }
 import ./figures { Figure, Flow, Total }
-import ./overlay { Overlay }
+import ./overlay { Overlay, is_marked_absent, is_marked_reversed }
 import ./readings { MeterName }
 import ./revision { Estimates }
-import ./silences { Roughness, is_marked }
+import ./silences { Roughness, adds_marks, is_marked }
 import ./site { MeterId, Site }
 import ./spans { Span }
 import ./state { State }
-import ./stints { Stint }
-import ./strays { without_strays }
+import ./stints { Stint, are_a_chain }
+import ./strays { sound_in }
 import ./track { Track, part_follows_spans }
 import ./walk { Walk }
 import ./window { Window }
@@ -26,16 +29,21 @@ pub type Sheet {
   margin: Size,
   tracks: List<Track>,
   overlays: List<Overlay>,
-  pub readonly roughness: List<List<Roughness>>,  // By meter, and then by the window's period.
+  pub readonly roughness: List<List<Roughness>>,      // By meter, and then by the window's period.
+  pub readonly stints: ProofOnly<List<List<Stint>>>,  // By meter.
 }
   claim every track in @tracks { track.window.has_at(@margin, @window) }
 
 pub fn Sheet.new(state: State, site: Site, window: Window) -> Sheet {
   claim result.window == window and result.meter_count() == site.meters.size
 
+  // Each meter's history is cut at just those of its replacements that are in force.
+  claim result.stints.size == site.meters.size
+    and every id, meter in site.meters { are_stints_of(result.stints[id], state, meter.name) }
+
   // Every meter's periods add up to its saved readings, strays aside, and say how they're known.
   claim every id, meter in site.meters {
-    is_aligned(result.reported(id), window, without_strays(state.history(meter.name)))
+    is_aligned(result.reported(id), window, result.stints[id], state.history(meter.name))
   }
 
   // Every ended silence is noted in the periods that it overlaps, and no others are.
@@ -44,35 +52,49 @@ pub fn Sheet.new(state: State, site: Site, window: Window) -> Sheet {
       result.roughness[id],
       window,
       site.silent_after,
-      without_strays(state.history(meter.name)),
+      result.stints[id],
+      state.history(meter.name),
     )
   }
 
-  faults = site.meters.map(meter => state.faults(meter.name))
-  all_stints = faults.map(own => stints.all_of(own))
+  // A meter is reversed in just the periods that begin in a range which says so. The same goes for
+  // being absent, unless it's a feeder or has a figure of its own.
+  claim every id, meter in site.meters {
+    every index in 0..window.size {
+      result.is_reversed(id, index) == is_marked_reversed(state, meter, window.time_of(index))
+        and result.is_absent(id, index)
+          == (is_marked_absent(state, meter, window.time_of(index))
+            and result.reported(id)[index] is none)
+    }
+  }
+
+  all_stints = site.meters.map(meter => stints_of(state, meter.name))
   wide = widen_to_gaps(state, site, all_stints, window)
   var tracks = List<Track>(), gaps = List<List<Span>>(), roughness = List<List<Roughness>>()
+  var overlays = List<Overlay>()
   for id, meter in site.meters {
-    invariant tracks.size == gaps.size == roughness.size == id
+    invariant tracks.size == gaps.size == overlays.size == roughness.size == id
     invariant every done, track in tracks {
       track.window == wide
         and accounts_for(
           track.spans + gaps[done],
           window,
-          without_strays(state.history(site.meters[done].name)),
+          all_stints[done],
+          state.history(site.meters[done].name),
         )
+    }
+
+    invariant every done, each in overlays {
+      each.follows(state, site.meters[done], wide, tracks[done].spans + gaps[done])
     }
 
     (track, own_gaps, own_roughness) =
       read_meter(state, site, meter.name, all_stints[id], window, wide)
+    overlays.push(Overlay(state, meter, track, own_gaps))
     tracks.push(track)
     gaps.push(own_gaps)
     roughness.push(own_roughness)
   }
-
-  overlays = List.filled_by(tracks.size, id => {
-    Overlay(site.meters[id].kind, faults[id], tracks[id], gaps[id])
-  })
 
   spec unfilled = tracks
   fill_gaps(site, edit tracks, overlays, wide, gaps)
@@ -82,19 +104,48 @@ pub fn Sheet.new(state: State, site: Site, window: Window) -> Sheet {
     is_aligned(
       each.flows()[margin..margin + window.size],
       window,
-      without_strays(state.history(site.meters[id].name)),
+      all_stints[id],
+      state.history(site.meters[id].name),
     )
   } by {
     alignment.reordered_spans_account(
       window,
       each.spans,
       unfilled[id].spans + gaps[id],
-      without_strays(state.history(site.meters[id].name)),
+      all_stints[id],
+      state.history(site.meters[id].name),
     )
     part_follows_spans(each, margin, window)
   }
 
-  Sheet { window, margin, tracks, overlays, roughness }
+  prove every id, each in tracks {
+    overlays[id].fits(state, site.meters[id], each, margin, window)
+  } by {
+    overlay.fits_part(
+      overlays[id],
+      state,
+      site.meters[id],
+      unfilled[id].spans + gaps[id],
+      each,
+      margin,
+      window,
+    )
+  }
+
+  Sheet { window, margin, tracks, overlays, roughness, stints: proof_only(all_stints) }
+}
+
+fn stints_of(state: State, meter: MeterName) -> List<Stint> {
+  claim are_stints_of(result, state, meter)
+
+  stints.all_of(state.faults(meter))
+}
+
+spec fn are_stints_of(all: [Stint], state: State, meter: MeterName) -> Bool {
+  are_a_chain(all) and every replacement: Replacement {
+    state.is_in_force(meter, :replaced(replacement))
+      == any stint in all { stint.until == replacement }
+  }
 }
 
 // Spreads a meter's energy over the wide window, and returns the gaps that are left to fill, and
@@ -109,30 +160,78 @@ fn read_meter(
 ) -> (Track, List<Span>, List<Roughness>) {
   proved require wide.start <= window.start
     and window.time_of(window.size) <= wide.time_of(wide.size)
+  proved require are_a_chain(own_stints)
+  spec sent = state.history(meter)
   claim result.0.window == wide and are_gaps(site, result.1)
-  claim accounts_for(result.0.spans + result.1, window, without_strays(state.history(meter)))
-  claim is_marked(result.2, window, site.silent_after, without_strays(state.history(meter)))
+  claim accounts_for(result.0.spans + result.1, window, own_stints, sent)
+  claim is_marked(result.2, window, site.silent_after, own_stints, sent)
 
   var track = Track(wide), gaps = List<Span>()
   var roughness = List.filled(window.size, Roughness.smooth)
-  for stint in own_stints {
-    if not stint.reaches(wide.start, wide.end()) { continue }
-    read_stint(site, window, Walk(state, meter, stint, wide), edit track, edit gaps, edit roughness)
+  for at, stint in own_stints {
+    invariant track.window == wide and are_gaps(site, gaps)
+    invariant are_held(track.spans + gaps, own_stints[..at])
+    invariant every done in 0..at {
+      explains_stint(track.spans + gaps, window, own_stints[done], sent)
+    }
+
+    invariant is_marked(roughness, window, site.silent_after, own_stints[..at], sent)
+
+    spec parts = track.spans + gaps
+    spec marks = roughness
+    read_stint(state, site, meter, stint, window, edit track, edit gaps, edit roughness)
+    prove grows_in(stint, parts, track.spans + gaps)
+    prove every done in 0..at {
+      explains_stint(track.spans + gaps, window, own_stints[done], sent)
+    } by {
+      alignment.stays_explained(parts, track.spans + gaps, window, own_stints[done], stint, sent)
+    }
+
+    proof silences.marks_next_stint(
+      marks, roughness, window, site.silent_after, own_stints, at, sent,
+    )
   }
 
+  proof alignment.stints_account(track.spans + gaps, window, own_stints, sent)
   (track, gaps, roughness)
 }
 
-// Puts the span from each of a walk's readings to the next in the track, or else among the gaps.
+// Puts the span from each of a stint's readings to the next in the track, or else among the gaps.
 fn read_stint(
+  state: State,
   site: Site,
+  meter: MeterName,
+  stint: Stint,
   window: Window,
-  take walk: Walk,
   edit track: Track,
   edit gaps: List<Span>,
   edit roughness: List<Roughness>,
 ) {
+  proved require track.window.start <= window.start
+    and window.time_of(window.size) <= track.window.time_of(track.window.size)
+  proved require roughness.size == window.size and are_gaps(site, gaps)
+  proved require every span in track.spans + gaps { not stint.shares_time(span.start, span.end) }
+  spec sent = state.history(meter)
+  spec before = old track.spans + old gaps
+  claim track.window == old track.window and are_gaps(site, gaps)
+  claim grows_in(stint, before, track.spans + gaps)
+  claim explains_stint(track.spans + gaps, window, stint, sent)
+  claim adds_marks(old roughness, roughness, window, site.silent_after, sound_in(stint, sent))
+
+  if not stint.reaches(track.window.start, track.window.end()) {
+    proof alignment.nothing_to_explain(before, window, stint, sent)
+    return
+  }
+
+  var walk = Walk(state, meter, stint, track.window)
   loop {
+    invariant adds_marks(old roughness, roughness, window, site.silent_after, walk.seen)
+    invariant grows_in(stint, before, track.spans + gaps)
+    invariant every each: Span {
+      (track.spans + gaps).count_of(each)
+        == before.count_of(each) + spans_of(walk.seen).count_of(each)
+    }
+
     previous = walk.latest
     second = walk.next() else break
     first = previous else continue
@@ -140,6 +239,16 @@ fn read_stint(
     if span.seconds() > site.silent_after { silences.mark(edit roughness, window, span) }
     if is_gap(site, span.seconds()) { gaps.push(span) } else { track.add(span) }
   }
+
+  proof alignment.excerpt_explains(track.spans + gaps, window, stint, walk.seen, sent)
+  proof silences.excerpt_marks(
+    old roughness,
+    roughness,
+    window,
+    site.silent_after,
+    walk.seen,
+    walk.history,
+  )
 }
 
 pub spec fn Sheet.meter_count(self) -> Int { @tracks.size }
@@ -151,7 +260,11 @@ pub spec fn Sheet.reported(self, meter: Int) -> [Flow?] {
 }
 
 pub spec fn Sheet.is_reversed(self, meter: Int, index: Int) -> Bool {
-  @overlays[meter].reversed.has(@margin + index)
+  @overlays.get(meter) is some(own) and own.reversed.includes(@margin + index)
+}
+
+pub spec fn Sheet.is_absent(self, meter: Int, index: Int) -> Bool {
+  @overlays.get(meter) is some(own) and own.absent.includes(@margin + index)
 }
 
 pub fn Sheet.flow(self, meter: MeterId, index: Size) -> Flow? {
@@ -195,6 +308,7 @@ spec fn is_net_of(net: Figure?, reported: Flow?, is_reversed: Bool) -> Bool {
 // Returns whether each meter is absent in one period.
 pub fn Sheet.absent_meters(self, index: Size) -> List<Bool> {
   require index < @window.size
+  claim every id, is_absent in result { is_absent == @is_absent(id, index) }
 
   absent_at(@overlays, @margin + index)
 }
@@ -287,9 +401,15 @@ fn widen_to_gaps(state: State, site: Site, all_stints: [List<Stint>], window: Wi
 
   var start = window.start, end = window.end()
   for limit in round_limits(site) {
+    invariant start <= window.start and window.time_of(window.size) <= end
+
     so_far = window.covering(start, end)
     for id, meter in site.meters {
+      invariant start <= window.start and window.time_of(window.size) <= end
+
       for edge in [so_far.start, so_far.end()] {
+        invariant start <= window.start and window.time_of(window.size) <= end
+
         // No gap crosses a replacement.
         stint = all_stints[id].first_where(each => each.surrounds(edge)) else continue
         var walk = Walk(state, meter.name, stint, Window { ..window, start: edge, size: 0 })

@@ -2,6 +2,8 @@
 // can be judged only together, and only in a range that has the whole silence.
 import ./readings { Reading, Register, are_successive, is_excerpt }
 import ./spans { Span }
+import ./stints { Stint }
+import ./strays { sound_in }
 import ./window { Window }
 
 // How a period lies among the ended silences of one meter, or of several.
@@ -34,12 +36,25 @@ pub fn mark(edit periods: List<Roughness>, window: Window, silence: Span) {
 
 // ## The rule, for claims
 
-// `periods` says how each of the window's periods lies among the ended silences of these readings.
-pub spec fn is_marked(periods: [Roughness], window: Window, limit: Int, all: [Reading]) -> Bool {
+// `periods` says how each of the window's periods lies among the ended silences of these stints.
+pub spec fn is_marked(
+  periods: [Roughness],
+  window: Window,
+  limit: Int,
+  stints: [Stint],
+  sent: [Reading],
+) -> Bool {
   periods.size == window.size and every index, roughness in periods {
-    (roughness is not :smooth) == overlaps_silence(window, index, limit, all, must_be_cut: false)
-      and (roughness is :cut) == overlaps_silence(window, index, limit, all, must_be_cut: true)
+    every must_be_cut: Bool {
+      roughness.shows(must_be_cut) == any stint in stints {
+        overlaps_silence(window, index, limit, sound_in(stint, sent), must_be_cut)
+      }
+    }
   }
+}
+
+spec fn Roughness.shows(self, must_be_cut: Bool) -> Bool {
+  if must_be_cut { self is :cut } else { self is not :smooth }
 }
 
 spec fn overlaps_silence(
@@ -67,15 +82,72 @@ pub spec fn is_ended_silence(all: [Reading], first: Reading, last: Reading, limi
     and every register: Register { register.rise(first, last) >= 0 }
 }
 
+// ## One stint at a time
+
+// `after` has the marks of `before`, and those for the ended silences of these readings.
+pub spec fn adds_marks(
+  before: [Roughness],
+  after: [Roughness],
+  window: Window,
+  limit: Int,
+  all: [Reading],
+) -> Bool {
+  before.size == after.size == window.size and every index, roughness in after {
+    every must_be_cut: Bool {
+      roughness.shows(must_be_cut)
+        == (before[index].shows(must_be_cut)
+          or overlaps_silence(window, index, limit, all, must_be_cut))
+    }
+  }
+}
+
 // The readings outside an excerpt make no difference.
 pub proof fn excerpt_marks(
-  periods: [Roughness],
+  before: [Roughness],
+  after: [Roughness],
   window: Window,
   limit: Int,
   excerpt: [Reading],
   all: [Reading],
 ) {
   require is_excerpt(excerpt, all, window.start, window.time_of(window.size))
-  require is_marked(periods, window, limit, excerpt)
-  claim is_marked(periods, window, limit, all)
+  require adds_marks(before, after, window, limit, excerpt)
+  claim adds_marks(before, after, window, limit, all)
+
+  prove every index in 0..window.size {
+    every must_be_cut: Bool {
+      overlaps_silence(window, index, limit, excerpt, must_be_cut)
+        == overlaps_silence(window, index, limit, all, must_be_cut)
+    }
+  } by {
+    excerpt_overlaps(window, index, limit, excerpt, all, must_be_cut)
+  }
+}
+
+proof fn excerpt_overlaps(
+  window: Window,
+  index: Int,
+  limit: Int,
+  excerpt: [Reading],
+  all: [Reading],
+  must_be_cut: Bool,
+) {
+  require 0 <= index < window.size
+  require is_excerpt(excerpt, all, window.time_of(index), window.time_of(index + 1))
+  claim overlaps_silence(window, index, limit, excerpt, must_be_cut)
+    == overlaps_silence(window, index, limit, all, must_be_cut)
+}
+
+pub proof fn marks_next_stint(
+  before: [Roughness],
+  after: [Roughness],
+  window: Window,
+  limit: Int,
+  stints: [Stint],
+  at: Int,
+  sent: [Reading],
+) {
+  require 0 <= at < stints.size and is_marked(before, window, limit, stints[..at], sent)
+  require adds_marks(before, after, window, limit, sound_in(stints[at], sent))
+  claim is_marked(after, window, limit, stints[..at + 1], sent)
 }

@@ -281,15 +281,22 @@ pub fn State.cursor(
     and result.place == place
     and result.direction == direction
 
-  var all = @readings.all().under(meter)
-  if stint.after is some(start) { all = all.after((meter, start.time)) }
-  if stint.until is some(end) { all = all.before((meter, end.time)) }
+  var rows = @readings.all().under(meter)
+  if stint.after is some(start) { rows = rows.after((meter, start.time)) }
+  if stint.until is some(end) { rows = rows.before((meter, end.time)) }
+  prove every name: MeterName {
+    every time: Time {
+      rows.rows_left().get((name, time))
+        == if name == meter and stint.surrounds(time) { @saved_at(meter, time) } else { none }
+    }
+  }
+
   (first, last) = ends_ahead(stint, direction, place)
   Cursor {
     first,
     rows: match direction {
-      :forward => all.from((meter, place))
-      :backward => all.before((meter, place)).reversed()
+      :forward => rows.from((meter, place))
+      :backward => rows.before((meter, place)).reversed()
     },
     last,
     direction,

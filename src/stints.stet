@@ -12,7 +12,14 @@ pub fn all_of(faults: [Fault]) -> List<Stint> {
   claim are_cut_by(result, faults)
 
   var stints = List<Stint>(), after: Replacement? = none
-  for replacement in corrections.replacements(faults).sorted_by(each => each.time) {
+  in_order = corrections.replacements(faults).sorted_by(each => each.time)
+  for at, replacement in in_order {
+    invariant stints.size == at and after == (if at == 0 { none } else { some(in_order[at - 1]) })
+    invariant every done, stint in stints {
+      stint.until == in_order[done]
+        and stint.after == (if done == 0 { none } else { some(in_order[done - 1]) })
+    }
+
     stints.push(Stint { after, until: replacement })
     after = replacement
   }
@@ -61,14 +68,36 @@ spec fn listed(reading: Reading?) -> [Reading] {
   if reading is some(known) { [known] } else { [] }
 }
 
+// The part of the time from `start` to `end` that's in the stint begins here, and ends there.
+pub spec fn Stint.start_from(self, start: Int) -> Int { max(start, @after?.time else start) }
+
+pub spec fn Stint.end_by(self, end: Int) -> Int { min(end, @until?.time else end) }
+
+pub spec fn Stint.shares_time(self, start: Int, end: Int) -> Bool {
+  @start_from(start) < @end_by(end)
+}
+
+pub spec fn Stint.holds(self, start: Int, end: Int) -> Bool {
+  @start_from(start) == start and @end_by(end) == end
+}
+
 // The stints follow each other, and together take in all of time.
 pub spec fn are_a_chain(stints: [Stint]) -> Bool {
   stints.size > 0
     and stints[0].after is none
     and stints[stints.size - 1].until is none
-    and every at in 1..stints.size {
-      stints[at].after is not none and stints[at].after == stints[at - 1].until
-    }
+    and (every at in 1..stints.size { stints[at].after == stints[at - 1].until })
+    and are_in_order(stints)
+}
+
+spec fn are_in_order(stints: [Stint]) -> Bool {
+  every later, stint in stints {
+    every earlier in 0..later { stints[earlier].precedes(stint) }
+  }
+}
+
+pub spec fn Stint.precedes(self, later: Stint) -> Bool {
+  @until is some(end) and later.after is some(start) and end.time <= start.time
 }
 
 // They meet at each replacement, and nowhere else.

@@ -89,6 +89,8 @@ pub fn Scan.next_sound(edit self) -> Reading? {
 
 // The readings that a stint's figures rest on, given all that the meter sent.
 pub spec fn sound_in(stint: Stint, sent: [Reading]) -> [Reading] {
+  claim every reading in result { stint.holds(reading.time, reading.time) }
+
   without_strays(stint.history(sent))
 }
 

@@ -286,7 +286,6 @@ proof fn spans_are_capped(register: Register, start: Int, end: Int, all: [Readin
     }
   } by {
     spans_telescope(all, from, to, register)
-    more_time_more_energy(spans_of(all), register, first.time, start, end, last.time)
   }
 }
 
@@ -304,7 +303,6 @@ proof fn spans_are_enough(register: Register, start: Int, end: Int, all: [Readin
     }
   } by {
     spans_telescope(all, from, to, register)
-    more_time_more_energy(spans_of(all), register, start, first.time, last.time, end)
   }
 }
 

@@ -57,11 +57,6 @@ pub proof fn excerpt_explains(
   }
 }
 
-pub proof fn nothing_to_explain(parts: [Span], window: Window, stint: Stint, sent: [Reading]) {
-  require not stint.shares_time(window.start, window.time_of(window.size))
-  claim explains_stint(parts, window, stint, sent)
-}
-
 // A later stint's spans make no difference.
 pub proof fn stays_explained(
   before: [Span],
@@ -80,7 +75,6 @@ pub proof fn stays_explained(
       explains_part(after, window.time_of(from), window.time_of(to), stint, sent)
     }
   } by {
-    prove explains_part(before, window.time_of(from), window.time_of(to), stint, sent)
     (first, last) = (stint.start_from(window.time_of(from)), stint.end_by(window.time_of(to)))
     if first < last {
       explains_either(before, after, first, last, sound_in(stint, sent))
@@ -124,10 +118,6 @@ proof fn stints_align(
     is_labeled(flow, window.time_of(index), window.time_of(index + 1), stints, sent)
   } by {
     (start, end) = (window.time_of(index), window.time_of(index + 1))
-    prove every stint in stints { explains_part(parts, start, end, stint, sent) } by {
-      explains_run(parts, window, stint, sent, index, index + 1)
-    }
-
     period_is_labeled(flow, start, end, parts, stints, sent)
   }
 
@@ -138,21 +128,8 @@ proof fn stints_align(
       }
     }
   } by {
-    explains_run(parts, window, stint, sent, from, to)
     run_adds_up(flows[from..to], window.time_of(from), window.time_of(to), parts, stint, sent)
   }
-}
-
-proof fn explains_run(
-  parts: [Span],
-  window: Window,
-  stint: Stint,
-  sent: [Reading],
-  from: Int,
-  to: Int,
-) {
-  require explains_stint(parts, window, stint, sent) and 0 <= from < to <= window.size
-  claim explains_part(parts, window.time_of(from), window.time_of(to), stint, sent)
 }
 
 proof fn run_adds_up(
@@ -169,7 +146,6 @@ proof fn run_adds_up(
 
   (first, last) = (stint.start_from(start), stint.end_by(end))
   if first < last {
-    prove explains_energy(parts, first, last, sound_in(stint, sent))
     more_time_more_energy(parts, :imported, start, first, last, end)
     more_time_more_energy(parts, :exported, start, first, last, end)
   }
@@ -187,12 +163,6 @@ proof fn period_is_labeled(
   require period_is_made_of(flow, start, end, parts)
   require every stint in stints { explains_part(parts, start, end, stint, sent) }
   claim is_labeled(flow, start, end, stints, sent)
-
-  prove every stint in stints {
-    if stint.shares_time(start, end) {
-      explains_time(parts, stint.start_from(start), stint.end_by(end), sound_in(stint, sent))
-    }
-  }
 
   covered_from(parts, start, end, stints, sent, 0)
   crosses_a_part(parts, start, end, stints)
@@ -217,10 +187,7 @@ proof fn covered_from(
     == every later in at..stints.size { covers_part(stints[later], sent, start, end) }
 
   to = max(stints[at].end_by(end), from)
-  prove explains_part(parts, start, end, stints[at], sent)
   seconds_split(parts, from, to, end)
-  prove seconds_covered(parts, from, to) <= to - from
-  prove (seconds_covered(parts, from, to) == to - from) == covers_part(stints[at], sent, start, end)
   if at + 1 < stints.size {
     prove to == min(stints[at + 1].start_from(start), end)
     covered_from(parts, start, end, stints, sent, at + 1)

@@ -144,7 +144,6 @@ pub fn Balance.members(self, site: Site, feeder: MeterId) -> List<MeterId> {
 
   var members = [feeder] + site.meters[feeder].branches, done = 1
   while members.get(done) is some(meter) {
-    invariant every id in members { id < site.meters.size }
     invariant every id in members[..done] {
       if id == feeder or @is_summed(id) {
         every branch in site.meters[id].branches { members.has(branch) }

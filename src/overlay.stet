@@ -18,11 +18,7 @@ pub fn PeriodSet.new(window: Window, ranges: [Range]) -> PeriodSet {
   }
 
   var periods = List<Bool>()
-  for at, range in ranges {
-    invariant periods.size <= window.size and every index in 0..window.size {
-      (periods.get(index) == true) == any done in ranges[..at] { done.has(window.time_of(index)) }
-    }
-
+  for range in ranges {
     from = if range.from is some(time) { window.count_before(time) } else { 0 }
     to = if range.to is some(time) { window.count_before(time) } else { window.size }
     periods.grow_to(to, false)
@@ -149,10 +145,5 @@ pub proof fn fits_part(
 
   prove every index in 0..track.window.size {
     (track.flows()[index] is none) == is_uncovered(parts, track.window, index)
-  } by {
-    (start, end) = (track.window.time_of(index), track.window.time_of(index + 1))
-    permutation_sum(track.spans, parts, span => span.seconds_in(start, end))
   }
-
-  prove every index in 0..part.size { part.time_of(index) == track.window.time_of(margin + index) }
 }

@@ -218,10 +218,7 @@ fn read_stint(
   claim explains_stint(track.spans + gaps, window, stint, sent)
   claim adds_marks(old roughness, roughness, window, site.silent_after, sound_in(stint, sent))
 
-  if not stint.reaches(track.window.start, track.window.end()) {
-    proof alignment.nothing_to_explain(before, window, stint, sent)
-    return
-  }
+  if not stint.reaches(track.window.start, track.window.end()) { return }
 
   var walk = Walk(state, meter, stint, track.window)
   loop {
@@ -408,8 +405,6 @@ fn widen_to_gaps(state: State, site: Site, all_stints: [List<Stint>], window: Wi
       invariant start <= window.start and window.time_of(window.size) <= end
 
       for edge in [so_far.start, so_far.end()] {
-        invariant start <= window.start and window.time_of(window.size) <= end
-
         // No gap crosses a replacement.
         stint = all_stints[id].first_where(each => each.surrounds(edge)) else continue
         var walk = Walk(state, meter.name, stint, Window { ..window, start: edge, size: 0 })

@@ -1,6 +1,6 @@
 # Campus Meter Balance
 
-A collector for a tree of energy meters. Meters send cumulative readings over UDP whenever they like. The server divides the energy into common periods, deduces a silent meter from its relatives, and revises that estimate when the meter returns. Over TCP, the energy manager reads building totals, unexplained losses and meters that seem to be wired backward.
+A collector for a tree of energy meters. Meters send cumulative readings over UDP whenever they like. The server divides the energy into common periods, deduces a silent meter from its relatives, and revises that estimate when the meter returns. Over TCP, the energy manager reads building totals, unexplained losses and meters that seem to be wired backward, and corrects the figures for meters that were reversed, absent or replaced.
 
 ## Try it
 Build it with `stet build`, and start it:
@@ -43,7 +43,7 @@ A datagram is `METER TIME IMPORT EXPORT SIGNATURE`. The time is RFC 3339, and th
 
 The reply is `OK METER TIME` once the reading is on disk. Repeats are harmless, so send again after no reply or `ERR down METER TIME`. In place of `down`, the word may be `conflict` (other values were sent for that time), `future`, `unknown` (not in the site file) or `voided`. A bad datagram gets `ERR syntax` or `ERR signature`, or nothing if it's unsigned or over 256 bytes.
 
-A lone glitch usually needs no `VOID`. Take a reading and its meter's saved readings just before and after it, void ones aside. It's a *stray* if neither register goes down from the one before to the one after, but either of its own is below the one before or above the one after. A neighbor counts even if it's a stray itself. A stray is acknowledged and kept, but is left out of every figure, as though it were void. It's judged afresh if a late reading or a void changes its neighbors.
+A lone glitch usually needs no `VOID`. Take a reading and its meter's saved readings just before and after it, void ones aside. It's a *stray* if neither register goes down from the one before to the one after, but either of its own is below the one before or above the one after. A neighbor counts even if it's a stray itself. A stray is acknowledged and kept, but is left out of every figure, as though it were void. It's judged afresh if a late reading, a void or a replacement changes its neighbors.
 
 ## The manager, over TCP
 The first line is `LOGIN TOKEN`. Each request is a line, and its reply is `OK n` and n rows, or `ERR word`. A range includes FROM but not TO, and both have to be on period boundaries.
@@ -57,53 +57,77 @@ The first line is `LOGIN TOKEN`. Each request is a line, and its reply is `OK n`
 | `BALANCE FEEDER FROM TO` | One feeder's loss, period by period |
 | `READINGS METER FROM` | The meter's next 1,000 readings. A stray's row ends with `stray=yes` |
 | `VOID METER TIME` | None. It leaves a glitched reading out of every figure, for good |
+| `REVERSED`, `ABSENT` or `REPLACED` | The correction's row (see below) |
+| `WITHDRAW NUMBER` | None. It ends a correction, for good |
+| `CORRECTIONS` | Every correction's row, by number. A withdrawn one ends with `withdrawn_by=NAME` |
 
 A figure is `WATT_HOURS:SOURCE`, or `unknown`. It's `measured` if there are readings at both ends of the period, `interpolated` if it's a share of the difference between readings at other times, and `deduced` if it comes from other meters. A sum has the weakest source of its parts, and `net_periods=90/96` says how many periods it covers.
 
 Two successive readings that are more than `silent_after_minutes` apart, with no register going down, are an *ended silence*, of which only the total is known. A feeder's period that has a loss is *rough* if it overlaps an ended silence of a meter whose own figure stands in its balance, even behind a silent sub-feeder. Any other period that has a loss is *checked*, and only those count in `off_periods`. `BALANCE` shows a rough period's loss, but calls it `unchecked`. The verdict of `LOSSES` and the balance evidence of `BACKWARD` take a feeder's rough periods together as one long period, with the sum of their losses and of their tolerances. They leave out a rough period if any of its silences begins before FROM or ends after TO.
 
-The errors are `login` and `command`, which close the connection, and `unknown`, `not_feeder`, `missing`, `time`, `range`, `too_long` and `down`. A range may have 40,000 periods, or 4,000,000 divided by the number of meters if that's fewer. The largest report takes about 3 s, or 5 s and 550 MB if silences of every length overlap. It takes about 0.3 s for each million readings, so longer if meters report many times a period. Reports are made one at a time, and meters don't wait for them. One that doesn't fit in the server's memory resets its connection.
+The errors are `login` and `command`, which close the connection, and `unknown`, `not_feeder`, `missing`, `time`, `range`, `too_long`, `value`, `future`, `feeder`, `conflict` and `down`. A report's range may have 40,000 periods, or 4,000,000 divided by the number of meters if that's fewer. The largest report takes about 3 s, or 5 s and 550 MB if silences of every length overlap. It takes about 0.3 s for each million readings, so longer if meters report many times a period. Reports are made one at a time, and meters don't wait for them. One that doesn't fit in the server's memory resets its connection.
 
 Nothing is encrypted and replies to meters aren't signed, so use a network that you trust, or a tunnel.
+
+## Corrections
+A correction alters no reading, and every report follows it at once. When it's on disk, the reply is its row: its number, the request with times in UTC, and the name of the manager's token, as in `1 REVERSED hall - 2026-12-01T02:00:00Z by=ann`. Repeating one that's in force gives that row again.
+
+**`REVERSED METER FROM TO`** says that a meter was wired backward. In each period that begins in the range, its own import and export swap places, and keep their label. When its silence is revised, the estimates allow for that.
+
+**`ABSENT METER FROM TO`** says that a building, roof or battery wasn't connected. It's *absent* in each period that begins in the range, unless its readings wholly cover that period. It then has no figure and isn't silent: balances, groups and `use` are worked out as though it weren't listed. `PERIODS` gives `net=absent`. Its row in `BUILDINGS` leaves those periods out of both sides of each count, and is dropped if none remain. Mark the meters behind it separately.
+
+These ranges are on period boundaries, and may have any length or reach into the future. FROM or TO may be `-`, for no limit.
+
+**`REPLACED METER TIME IMPORT EXPORT NEW_IMPORT NEW_EXPORT`** gives the old meter's closing registers and the new one's opening registers, at any whole second. Each pair counts as a reading at TIME for its own side alone, and is never a stray. Nothing is compared across TIME. If the old meter can't be read, give `- -` for its pair, and it's silent from its last reading until TIME. What the meter sends for TIME itself is kept, but is a stray, and is nobody's neighbor. `READINGS` lists only what the meter sent, unswapped.
+
+The refusals are `unknown`, `time` and `range`, as for a report, and `value` (a register or a number is malformed), `future` (TIME is over five minutes ahead), `feeder` (`ABSENT` names one), `missing` (no correction has that number) and `conflict` (the meter has a different correction of that kind in force, with an overlapping range or the same TIME).
+
+Once a correction has been saved, a build from before corrections refuses the data.
 
 ## Limits
 - Two glitches in a row can still need `VOID`: 70,000, 0, 0 and 70,200 give 70,200 Wh, `measured`. So can a glitch in a meter's first reading, or one beside a real reset. A glitch in its latest reading counts until the next one arrives.
 - Leaving out one silence can cut another that overlaps it. What's left of that one is still judged, though only its whole total is known, so a sound feeder can seem off, and `BACKWARD` can blame a good meter. Ask about a range that has both silences. A silence is also cut by any period in it that has no loss, as when another meter was reset.
-- `BACKWARD` can miss two like batteries that are both reversed on one feeder, a reversed battery whose charge and discharge cancel out over the rough periods, and a reversed building with a solar roof on a feeder that's unchecked, even if its `use` is negative. It never names a battery behind a building.
+- `BACKWARD` can miss two like batteries that are both reversed on one feeder, a reversed battery whose charge and discharge cancel out over the rough periods, and a reversed building with a solar roof on a feeder that's unchecked, even if its `use` is negative. It never names a battery behind a building. It ignores a roof or a battery behind a meter only if that's absent for the whole range.
 - `BACKWARD` judges a sub-feeder by its own tolerance plus its parent's. So it can miss a small reversed one on a large campus, and name a good battery behind it instead.
 
 ## What's proved
 These hold for each call that returns. Overflow and indexes are checked at run time. The proofs take the store's word for its tables, and for a change being on disk when it returns.
 
-**From the saved readings to a meter's periods** ([src/strays.stet](src/strays.stet), [src/alignment.stet](src/alignment.stet), [src/silences.stet](src/silences.stet)), for any range, and whether energy is spread steadily or revised to follow estimates:
-- A reading is taken for a stray just when the rule above says so. The rest of this list is about the readings that are neither strays nor void.
-- Take any two readings with no register going down between them. If both are on boundaries of the range's periods, the periods between them add up to their exact difference, for import and for export. Otherwise the periods that lie between them have no more than that, and the periods that take them both in have no less, unless one of those is silent. No period's import or export is negative, and its net is their difference.
-- A meter has a figure of its own just when its readings cover the whole period, with no register going down. That figure is `measured` just when there's a reading at each end, and is otherwise `interpolated`.
+**From the saved readings to a meter's periods** ([src/stints.stet](src/stints.stet), [src/strays.stet](src/strays.stet), [src/alignment.stet](src/alignment.stet), [src/silences.stet](src/silences.stet), [src/overlay.stet](src/overlay.stet)), for any range, and whether energy is spread steadily or revised to follow estimates:
+- A meter's history is cut at just the replacements that are in force. Each side has what was sent strictly within it, and its own pairs of registers.
+- A reading is left out of its side as a stray just when the rule above says so. The rest of this list is about the readings that are neither strays nor void.
+- Take any two readings on one side, with no register going down between them, and undo any swaps. If both are on boundaries of the range's periods, the periods between them add up to their exact difference, for import and for export. Otherwise the periods that lie between them have no more than that, and the periods that take them both in have no less, unless one of those is silent. No period's import or export is negative, and its net is their difference.
+- A meter has a figure of its own just when its readings cover the whole period, with no register going down. That figure is `measured` just when there's a reading at each end, and is otherwise `interpolated`. If a replacement cuts the period, each part has to meet those tests with its own side's readings.
+- A period's import and export are swapped, with the same label, just when it begins in a `REVERSED` range that's in force. A meter is absent in a period just when that begins in an `ABSENT` range that's in force, the meter has no figure of its own there, and it isn't a feeder.
 - Each ended silence, however long, is noted in just the periods that it overlaps, along with whether the range cuts it.
 
 **From a period's own figures to its deductions** ([src/balance_rules.stet](src/balance_rules.stet), [src/balance_harms.stet](src/balance_harms.stet)):
 - A site that's accepted is the tree that its file describes, with each meter after its parent.
 - A meter's own figure is never replaced, and all that deduction adds is marked as `deduced`.
+- An absent meter gets no figure, and is in no group. In the rest of this list, it doesn't count as a branch.
 - A silent feeder whose branches are all known gets their sum. After that, on a feeder whose supply is known, a lone unknown branch gets exactly what balances it. Two or more get one combined estimate that balances it, and no figure of their own. Nothing else is deduced.
-- If no feeder loses anything and the meters that report are right, then so is every deduced figure and combined estimate.
+- If no feeder loses anything, nothing flows through absent meters and the meters that report are right, then so is every deduced figure and combined estimate.
 - A feeder has a loss for a period just when its own meter has a figure, and each branch has one of its own or from the meters below it.
 - That period is rough just when a meter whose own figure stands in the balance, at any depth, has an ended silence in it. It's `balanced` just when it isn't rough and its loss is within what's allowed.
 - A building's use and a feeder's loss are the exact difference between its meter and its branches, with the weakest of their sources.
 
 **From periods to the totals of `BUILDINGS` and `LOSSES`:**
-- Each building, group and feeder gets the exact sum of its figures in the periods that have one, with the weakest of their sources and the number of those periods.
+- Each building, group and feeder gets the exact sum of its figures in the periods that have one, with the weakest of their sources and the number of those periods. A building's count is out of the periods in which it wasn't absent.
 - A range is never `balanced` if any of its periods is rough or has no loss.
 - A feeder's verdict rests on its checked periods, and on the sum of the rough ones whose silences the range doesn't cut. It's `unchecked` just when there are none of either. Otherwise it's `balanced` or `partial` just when those losses, added without their signs, are within what's allowed. Working out what's allowed is only tested.
 
 **What's saved, and who may do what:**
 - No code alters or drops a saved reading, except to set it aside unchanged as void. A void reading never comes back. Both are also checked on every write.
+- No code alters or drops a correction, except to mark it as withdrawn, once. So its number is never reused. That's also checked on every write.
+- Unless the store fails, the change that saves a correction refuses it just when it clashes with one that's in force, and isn't a repeat. A repeat or a refusal changes nothing. A correction or a withdrawal is confirmed only after its change has returned, is saved under the name that the client's token gave, and touches no reading or other correction.
 - A datagram is accepted as genuine just when it has the signature of the meter that it names, and no other is saved. The meter is told `OK` only after a change that holds that very reading has returned. Unless the store fails, that change refuses a reading only if its time has other values or was voided.
 - A datagram that isn't genuine gets the same refusal whatever the secret is. That says nothing of timing.
-- Until a client has given a valid token, it can't read or void anything, and is sent only `ERR login`. `VOID` takes only the reading that it names.
+- Until a client has given a valid token, it can't read, void or correct anything, and is sent only `ERR login`. `VOID` takes only the reading that it names.
 
 ## What's only tested
-- **Against a plain model of the reports,** on random campuses ([src/model.tests](src/model.tests)): how the energy between two readings is shared among its periods, steadily or by a revision; that figures don't depend on the range, on repeats or on the order of arrival; the tolerance, with that of silent sub-feeders, the other verdicts and `off_periods`; and that each row of `PERIODS`, `BUILDINGS`, `LOSSES`, `BALANCE` and `READINGS` prints the right figures.
+- **Against a plain model of the reports,** on random campuses with random corrections ([src/model.tests](src/model.tests)): how the energy between two readings is shared among its periods, steadily or by a revision, and how that allows for swaps and absences; that figures don't depend on the range, on repeats, on withdrawn corrections or on the order of arrival; the tolerance, with that of silent sub-feeders, the other verdicts and `off_periods`; and that each row of `PERIODS`, `BUILDINGS`, `LOSSES`, `BALANCE` and `READINGS` prints the right figures.
 - **On random campuses, with no model:** that a meter which returns with just what was deduced for it changes no amount, if its relatives were silent for at most half as long ([src/returning.tests](src/returning.tests)); that glitches change no total unless two come in a row; that a range with a loss in every period, and no silence cut, gets the verdict that the real flows deserve, or `partial` ([src/verdicts.tests](src/verdicts.tests)); and that with no losses and no tolerance, `BACKWARD` over such a range names nobody on a sound campus, and names a lone reversed meter that puts a feeder off.
+- **On random corrections, with no model** ([src/corrections.tests](src/corrections.tests)): that meters which were always backward, once marked, give every row of figures that they would have given if wired right; that listing meters which are always absent changes no other row; and that replacing or rewiring a meter loses no energy and makes none up.
 - **On every set of silent meters in one tree:** that no meter is left unknown if the others determine it.
-- **By examples:** the rest of `BACKWARD`, and the pages of `READINGS`; reading the text of the site file, a datagram or a request; how a signature is computed and a token is checked; refusing an unknown meter or a future time; and that any other genuine reading, or a valid login, gets through.
-- **By simulation:** that acknowledged readings survive crashes and disk faults, and races between readings and voids.
+- **By examples:** the rest of `BACKWARD`, and the pages of `READINGS`; that corrections are numbered from 1, and how their rows read; reading the text of the site file, a datagram or a request; how a signature is computed and a token is checked; refusing an unknown meter or a future time; and that any other genuine reading, or a valid login, gets through.
+- **By simulation:** that acknowledged readings, corrections and withdrawals survive crashes and disk faults, and races between readings and voids, and between corrections.

@@ -65,7 +65,7 @@ A figure is `WATT_HOURS:SOURCE`, or `unknown`. It's `measured` if there are read
 
 Two successive readings that are more than `silent_after_minutes` apart, with no register going down, are an *ended silence*, of which only the total is known. A feeder's period that has a loss is *rough* if it overlaps an ended silence of a meter whose own figure stands in its balance, even behind a silent sub-feeder. Any other period that has a loss is *checked*, and only those count in `off_periods`. `BALANCE` shows a rough period's loss, but calls it `unchecked`. The verdict of `LOSSES` and the balance evidence of `BACKWARD` take a feeder's rough periods together as one long period, with the sum of their losses and of their tolerances. They leave out a rough period if any of its silences begins before FROM or ends after TO.
 
-The errors are `login` and `command`, which close the connection, and `unknown`, `not_feeder`, `missing`, `time`, `range`, `too_long`, `value`, `future`, `feeder`, `conflict` and `down`. A report's range may have 40,000 periods, or 4,000,000 divided by the number of meters if that's fewer. The largest report takes about 3 s, or 5 s and 550 MB if silences of every length overlap. It takes about 0.3 s for each million readings, so longer if meters report many times a period. Reports are made one at a time, and meters don't wait for them. One that doesn't fit in the server's memory resets its connection.
+The errors are `login` and `command`, which close the connection, and `unknown`, `not_feeder`, `missing`, `time`, `range`, `too_long`, `value`, `future`, `feeder`, `conflict` and `down`. A report's range may have 40,000 periods, or 4,000,000 divided by the number of meters if that's fewer. The largest report takes about 3 s, or 5 s and 550 MB if silences of every length overlap. Corrections on every meter add about 1 s and 50 MB. It takes about 0.3 s for each million readings, so longer if meters report many times a period. Reports are made one at a time, and meters don't wait for them. One that doesn't fit in about half of the server's memory limit resets its connection, so the largest needs a `STET_MEMORY` of 1G or more.
 
 Nothing is encrypted and replies to meters aren't signed, so use a network that you trust, or a tunnel.
 

@@ -8,8 +8,9 @@ import ./revision { Estimate, Estimates }
 import ./spans { Piece, Span, is_cut }
 import ./window { PeriodSeconds, Window }
 
-// The pieces that fell in one period. `is_split` says that one was cut from a longer span.
-data Cell { seconds: Size = 0, imported: Int = 0, exported: Int = 0, is_split: Bool = false }
+// The pieces that fell in one period. `is_split` says that one was cut from a longer span. Cells
+// are most of a report's memory, so the two small fields share a word.
+data Cell { imported: Int = 0, exported: Int = 0, seconds: u32 = 0, is_split: Bool = false }
 
 pub type Track {
   pub readonly window: Window,
@@ -77,7 +78,7 @@ fn add_pieces(edit cells: List<Cell>, pieces: [Piece], span_seconds: Int) {
 }
 
 fn Cell.add(edit self, piece: Piece, is_split: Bool) {
-  @seconds += piece.seconds
+  @seconds += u32(piece.seconds)
   @imported += piece.imported
   @exported += piece.exported
   @is_split = @is_split or is_split

@@ -31,6 +31,19 @@ fn Range.overlaps(self, other: Range) -> Bool {
 
 // Whether one meter can't have both of these in force.
 pub fn Fault.clashes_with(self, other: Fault) -> Bool {
+  claim result
+    == ((self is :replaced(first) and other is :replaced(second) and first.time == second.time)
+      or any time: Time {
+        (self is :reversed(first)
+            and other is :reversed(second)
+            and first.has(time)
+            and second.has(time))
+          or (self is :absent(first)
+            and other is :absent(second)
+            and first.has(time)
+            and second.has(time))
+      })
+
   match (self, other) {
     (:reversed(first), :reversed(second)) | (:absent(first), :absent(second)) =>
       first.overlaps(second)

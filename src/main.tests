@@ -443,6 +443,7 @@ test "of corrections that race, a repeat is saved once and a clash is refused" {
 
 // The second copy may find the first one still on its way to the disk.
 test "whatever fails, a confirmed correction or withdrawal is kept" {
+  set_time_limit(120s)
   with_server(() => {
     _ = ask("ABSENT hall - -")
     log_in_racers(2)

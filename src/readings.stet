@@ -64,7 +64,7 @@ pub spec fn Direction.opposite(self) -> Direction {
   if self is :forward { :backward } else { :forward }
 }
 
-pub fn Direction.is_ahead(self, reading: Reading, place: Int) -> Bool {
+pub spec fn Direction.is_ahead(self, reading: Reading, place: Int) -> Bool {
   if self is :forward { place <= reading.time } else { reading.time < place }
 }
 

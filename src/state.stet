@@ -315,7 +315,11 @@ fn ends_ahead(stint: Stint, direction: Direction, place: Int) -> (Reading?, Read
 }
 
 fn if_ahead(end: Reading?, direction: Direction, place: Int) -> Reading? {
-  if direction.is_ahead(try end, place) { end } else { none }
+  claim result
+    == if end is some(reading) and direction.is_ahead(reading, place) { end } else { none }
+
+  is_earlier = (try end).time < place
+  if is_earlier == (direction is :backward) { end } else { none }
 }
 
 pub fn Cursor.next(edit self) -> Reading? {

@@ -29,11 +29,15 @@ pub fn all_of(faults: [Fault]) -> List<Stint> {
 }
 
 pub fn Stint.opening(self) -> Reading? {
+  claim result?.time == @after?.time and result?.registers == @after?.opening
+
   replacement = try @after
   Reading { time: replacement.time, registers: replacement.opening }
 }
 
 pub fn Stint.closing(self) -> Reading? {
+  claim result?.registers == @until?.closing and (result is none or result?.time == @until?.time)
+
   replacement = try @until
   Reading { time: replacement.time, registers: try replacement.closing }
 }
@@ -45,7 +49,11 @@ pub fn Stint.reaches(self, start: Int, end: Int) -> Bool {
 }
 
 // What a meter sends for the very time of a replacement belongs to neither side.
-pub fn Stint.surrounds(self, time: Int) -> Bool { @reaches(time, time) }
+pub fn Stint.surrounds(self, time: Int) -> Bool {
+  claim result == (@holds(time, time) and @after?.time != time and @until?.time != time)
+
+  @reaches(time, time)
+}
 
 // ## The rule, for claims
 

@@ -1,12 +1,11 @@
 # Notes
 
 ## Open questions
-- **Should a meter behind an absent building join the balance above that building?** It doesn't. It keeps its own figures, but stands in no balance and no `use` while the building is absent. So a roof that fed the feeder before its building was connected shows there as a gain.
-- **Should `BACKWARD` judge direction period by period?** It doesn't. A meter is left out of what can flow through its parent only if it's absent for the whole range. So a reversed building whose roof was added partway through can be named only by its feeder's balance, unless the range ends before that.
+None.
 
 ## Rules that must always hold
 1. The periods between two readings that aren't strays add up to their exact difference in watt-hours, with any swaps undone, unless the meter was reset or replaced between them, and none of them is negative. A replacement's registers count as a reading on their own side.
-2. A lone silent meter gets exactly what balances its feeder. When it returns, its own readings replace that estimate.
+2. A lone silent meter gets exactly what balances its feeder, after that feeder's stated load. When it returns, its own readings replace that estimate.
 3. Two silent meters on one feeder get only a combined estimate, and neither gets a figure of its own. A sub-feeder that's deduced from below isn't one of the two, and nor is an absent meter.
 4. Every figure says whether it was measured, interpolated or deduced, and never claims to be better than what it was made from.
 5. A feeder is never called `balanced`, for a period or a range, if any of that time is rough or has no loss, as when its own balance is standing in for a silent meter.
@@ -15,6 +14,7 @@
 8. A meter that was always backward, once marked so, gives every figure that it would have given if wired right.
 9. Listing a meter that's always absent changes no other figure.
 10. A correction that was confirmed is never lost or altered, though a manager may withdraw it, for good. Its number is never reused.
+11. A stated load is never reported as a loss, and a real loss on top of it still shows in full.
 
 ## Other rules
 - A meter sends its own time with each reading. That may be any whole second from 1970 to five minutes ahead of the server's clock, so a backlog can be sent late and in any order. The reply gives that time in UTC, and a leap second counts as the second after it.
@@ -23,7 +23,7 @@
 - Periods are counted in UTC. Their length divides an hour.
 - A meter is silent in any period that its readings don't wholly cover, including the one that its latest reading falls in, unless it's absent.
 - If a register goes down from one reading to the next, strays aside, the meter counts as reset. Both readings are kept, and they cover none of the time between them. Nothing is compared across a replacement.
-- A silent feeder is deduced from its branches if they're all known, and otherwise from its parent and siblings. A figure that's deduced from above includes that feeder's losses.
+- A silent feeder is deduced from its branches and its stated load if the branches are all known, and otherwise from its parent and siblings. A figure or a combined estimate that's deduced from above includes that feeder's losses, but not its stated load.
 - Only a feeder balances. A building uses an unknown amount itself, so a silent meter behind one is never deduced from it.
 - When a meter returns after more than `silent_after_minutes`, its estimates are scaled down to its real total, or topped up evenly, for import and export separately. They then count as interpolated. A period that had no estimate starts from a steady share. What the meter itself reported of a period is first taken off that period's estimate.
 - Silences are filled in rounds, shortest first. The last round has those of over 1,500 periods, the one before it those of over 750, and so on by halves. Estimates use only earlier rounds, so a relative's silence always counts if it's at most half as long, and two in one round give each other no estimate.
@@ -32,13 +32,14 @@
 - A loss during a meter's silence shows once the meter returns, in a range that has the whole silence. Its total is then right, but it's spread over the whole silence.
 - Only a report's range leaves a silence out of a verdict. If one of its periods has no loss, the rest are still judged.
 - `BACKWARD` tries each meter against all of a feeder's rough periods, even if the meter stands in the balance of only some of them.
-- The tolerance's percentage is of the feeder's net, or of its branches' nets added without their signs if that's more.
+- The tolerance's percentage is of the feeder's net, or of its branches' nets added without their signs if that's more. A stated load isn't one of those branches.
 - A silent sub-feeder that's deduced from below passes its loss to its parent, and its tolerance too, from any depth. That's worked out as for any feeder, from its deduced net and its branches.
-- A meter whose energy can only go one way seems backward if its net goes the other way by more than the tolerance's watt-hours a period. So ask about a solar roof over a range that has daylight.
+- A meter whose energy can only go one way seems backward if its net goes the other way by more than the tolerance's watt-hours a period. So ask about a solar roof over a range that has daylight. A feeder that has a stated load can draw, even if its branches only supply.
 - Any other meter seems backward if reversing it would remove half of its feeders' mismatch, and three quarters of the part that's over the tolerance. Of such meters on one feeder, only the best is named, or all that tie. While a feeder is silent, its branches count as its parent's. A battery behind a building is part of no balance, so it's never named.
 - A meter that seems backward is only named. Its figures stay as it reported them until it's marked `REVERSED`, and `BACKWARD` then judges the swapped ones.
 - A replacement's registers are given as the meters show them, even if they're wired backward.
 - A silence that has ended covers its periods, so a meter isn't absent in them. If it covers only part of a period in which the meter is absent, that part has no estimate, and makes no feeder's period rough.
-- A feeder whose branches are all absent should carry nothing. If it's silent, it's deduced to be 0.
+- A feeder whose branches are all absent should carry just its stated load. If it's silent, it's deduced to be that, or 0 if it has none.
+- A feeder has to have a branch, even if it has a stated load. A load is written as plain digits, so `null`, `500.0` and `"500"` are refused.
 - A group's row in `BUILDINGS` counts all of the range's periods, even if one of its meters is absent in some.
 - A correction with several mistakes gets the first of `unknown`, `time`, `range`, `value`, `future`, `feeder` and `conflict`. A range from `-` to the start of 1970 is empty. A number is just digits, so `WITHDRAW 0` is `missing` and `WITHDRAW -1` is `value`.

@@ -457,3 +457,40 @@ test "whatever fails, a confirmed correction or withdrawal is kept" {
     if replies.any(reply => reply.starts_with(confirmation)) { expect ask("CORRECTIONS").has(row) }
   })
 }
+
+// ## Stated loads
+
+// The same site as `hourly_site`, with a load on one meter.
+fn loaded_site(meter: Str, watts: Str) -> Text {
+  hourly_site.replace(
+    "\"name\": \"{meter}\",",
+    "\"name\": \"{meter}\", \"unmetered_watts\": {watts},",
+  )
+}
+
+test "the server starts with a load of up to a gigawatt" {
+  with_site(loaded_site("main", each("0", "1000000000")), () => {
+    expect ask("CORRECTIONS") == ["OK 0"]
+  })
+}
+
+test "the server doesn't start with any other load, or with one that isn't a feeder's" {
+  (meter, watts) = each(
+    ("main", "-1"),
+    ("main", "1.5"),
+    ("main", "1000000001"),
+    ("main", "null"),
+    ("main", `"500"`),
+    ("hall", "0"),
+    ("hall", "null"),
+  )
+  scenarios.run(
+    main,
+    autostart: false,
+    settings: environment,
+    files: [("site.json", loaded_site(meter, watts))],
+    () => {
+      expect scenarios.run_command(arguments.join(" ")).exit_code == 2
+    },
+  )
+}

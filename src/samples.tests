@@ -3,20 +3,22 @@ import codec
 import random
 import ./readings { MeterName, Reading, Registers, Time }
 import ./signature { SiteSecret }
-import ./site { Kind, MeterEntry, PeriodMinutes, Site, SiteFile }
+import ./site { Kind, MeterEntry, PeriodMinutes, Site, SiteFile, Watts }
 import ./state { State }
 import ./window { Window }
 
 pub fn name_of(text: Str) -> MeterName { MeterName.of(text) else panic("{text} isn't a name") }
 
-// Each word is `name:kind` or `name:kind:parent`.
+// Each word is `name:kind` or `name:kind:parent`, and may end with a load, as in `main:feeder+500`.
 pub fn site_of(description: Str, period_minutes: PeriodMinutes = 15) -> Site {
   meters = description.words().map(word => {
-    parts = word.split(':').list()
+    (place, load) = word.cut('+')
+    parts = place.split(':').list()
     MeterEntry {
       name: name_of(parts[0]),
       kind: Kind.from_name(parts[1]) else panic("{word} has no kind"),
       parent: parts.get(2).map(parent => name_of(parent)),
+      unmetered_watts: load.map(watts => Watts.of(watts.to_int() else panic("{word} has no load"))),
     }
   })
 

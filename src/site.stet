@@ -5,14 +5,22 @@ import ./window { PeriodSeconds }
 
 const max_meters = 1_000
 
-// A feeder passes on all that it gets, so it should equal the sum of its branches. A building uses
-// some itself. Solar roofs and batteries have no branches.
+// A feeder passes on all that it gets, so it should equal the sum of its branches and its load. A
+// building uses some itself. Solar roofs and batteries have no branches.
 pub type Kind = feeder | building | solar | battery
 
 // A meter's position in `Site.meters`.
 pub type MeterId = Size
 
-pub data Meter { name: MeterName, kind: Kind, parent: MeterId?, branches: List<MeterId> = [] }
+pub type Watts = Int where 0 <= it <= 1_000_000_000
+
+pub data Meter {
+  name: MeterName,
+  kind: Kind,
+  parent: MeterId?,
+  unmetered_watts: Watts,  // A feeder's load, which is steady and is drawn beside its branches.
+  branches: List<MeterId> = [],
+}
 
 pub type Percent = Int where 0 <= it <= 100
 
@@ -56,7 +64,12 @@ spec fn is_index(ids: Map<Text, MeterId>, meters: [Meter]) -> Bool {
 
 pub type PeriodMinutes = Int where 1 <= it <= 60 and 60 % it == 0, "must divide an hour"
 
-pub data MeterEntry { name: MeterName, kind: Kind, parent: MeterName? = none }
+pub data MeterEntry {
+  name: MeterName,
+  kind: Kind,
+  parent: MeterName? = none,
+  unmetered_watts: Watts?? = none,  // This tells a null, which is refused, from a missing field.
+}
 
 pub data SiteFile is Json {
   meters: List<MeterEntry>,
@@ -71,6 +84,8 @@ pub type SiteError =
   | unknown_parent(meter: Text)
   | cannot_have_branches(meter: Text)
   | no_branches(meter: Text)
+  | cannot_have_load(meter: Text)
+  | null_load(meter: Text)
 
 pub SiteError is Shown {
   fn text(self) -> LogLine {
@@ -80,12 +95,14 @@ pub SiteError is Shown {
       :unknown_parent(meter) => "the parent of {meter} has to be listed before it"
       :cannot_have_branches(meter) => "{meter} is a parent, so it has to be a feeder or a building"
       :no_branches(meter) => "the feeder {meter} has no branches"
+      :cannot_have_load(meter) => "{meter} has unmetered_watts, so it has to be a feeder"
+      :null_load(meter) => "the unmetered_watts of {meter} has to be a number"
     }
   }
 }
 
 pub fn Site.new(file: SiteFile) -> Site fails SiteError {
-  // Each meter has the name, the kind and the parent that the file gives it.
+  // Each meter has the name, the kind, the parent and the load that the file gives it.
   claim if succeeds {
     result.meters.size == file.meters.size and follows(result.meters, file)
   }
@@ -105,11 +122,12 @@ pub fn Site.new(file: SiteFile) -> Site fails SiteError {
       parent_id = found
     }
 
-    meters.push(Meter { name: entry.name, kind: entry.kind, parent: parent_id })
+    unmetered_watts = stated_watts(entry)
+    meters.push(Meter { name: entry.name, kind: entry.kind, parent: parent_id, unmetered_watts })
     ids[entry.name] = id
   }
 
-  // Such a feeder would be deduced to carry nothing.
+  // Such a feeder would be deduced to carry nothing but its load.
   if meters.first_where(meter => meter.kind is :feeder and meter.branches.is_empty())
       is some(bare) {
     fail :no_branches(bare.name)
@@ -124,11 +142,22 @@ pub fn Site.new(file: SiteFile) -> Site fails SiteError {
   }
 }
 
+fn stated_watts(entry: MeterEntry) -> Watts fails SiteError {
+  given = entry.unmetered_watts else return 0
+  if entry.kind is not :feeder { fail :cannot_have_load(entry.name) }
+  given else fail :null_load(entry.name)
+}
+
 spec fn follows(meters: [Meter], file: SiteFile) -> Bool {
   every id, meter in meters {
     file.meters.get(id) is some(entry)
       and meter.name == entry.name
       and meter.kind == entry.kind
+      and (if entry.unmetered_watts is some(given) {
+        meter.kind is :feeder and given == meter.unmetered_watts
+      } else {
+        meter.unmetered_watts == 0
+      })
       and (meter.parent is none) == (entry.parent is none)
       and if meter.parent is some(parent) { parent < id and meters[parent].name == entry.parent }
   }
@@ -139,6 +168,23 @@ pub fn Site.find(self, name: Str) -> MeterId? {
   claim if result is some(id) { id < @meters.size }
 
   @ids.get(name)
+}
+
+// Returns the watt-hours that each meter's load uses in the period that begins at `start`.
+pub fn Site.loads_at(self, start: Int) -> List<Int> {
+  claim result.size == @meters.size and every id, meter in @meters {
+    result[id] == load_between(meter.unmetered_watts, start, start + @period)
+  }
+
+  second = start.floor_mod(3_600)
+  (from, to) = (second, second + @period)
+  @meters.map(meter => meter.unmetered_watts * to / 3_600 - meter.unmetered_watts * from / 3_600)
+}
+
+// What a load has used so far is rounded down. That's a whole number at each hour, so it may be
+// counted from 1970 as well as from the start of the hour.
+pub spec fn load_between(watts: Int, start: Int, end: Int) -> Int {
+  (watts * end).floor_div(3_600) - (watts * start).floor_div(3_600)
 }
 
 pub fn Site.all_ids(self) -> List<MeterId> { List.filled_by(@meters.size, id => MeterId(id)) }

@@ -18,18 +18,26 @@ pub type Balance {
 
   // By meter. One that wasn't connected isn't silent, so nothing waits for its figure.
   pub readonly absent: List<Bool>,
+
+  // By meter, the watt-hours that a feeder's unmetered load used. They're taken as exact.
+  pub readonly loads: List<Int>,
 }
 
 // `own` has what each meter's own readings say.
-pub fn Balance.new(site: Site, own: [Figure?], take absent: List<Bool>) -> Balance {
-  require own.size == absent.size == site.meters.size
-  claim result.absent == old absent and result.solves(site, own)
+pub fn Balance.new(
+  site: Site,
+  own: [Figure?],
+  take absent: List<Bool>,
+  take loads: List<Int>,
+) -> Balance {
+  require own.size == absent.size == loads.size == site.meters.size
+  claim result.absent == old absent and result.loads == old loads and result.solves(site, own)
 
   // Work upward first, since a feeder's own branches say more about it than its siblings do.
   from_below = sum_upward(site, own, absent)
   var nets = copy from_below
   groups = share_downward(site, edit nets, absent)
-  Balance { nets, groups, from_below, absent }
+  Balance { nets, groups, from_below, absent, loads }
 }
 
 fn sum_upward(site: Site, own: [Figure?], absent: [Bool]) -> List<Figure?> {
@@ -105,25 +113,25 @@ fn share_downward(site: Site, edit nets: List<Figure?>, absent: [Bool]) -> List<
 // Returns what a building consumed itself.
 pub fn Balance.used(self, site: Site, building: MeterId) -> Figure? {
   require building < site.meters.size
-  claim is_remainder(result, @nets, @absent, building, site.meters[building].branches)
+  claim is_remainder(result, @nets, @absent, building, site.meters[building].branches, load: 0)
 
-  remainder(@nets, @absent, building, site.meters[building].branches)
+  remainder(@nets, @absent, building, site.meters[building].branches, load: 0)
 }
 
 // Returns what a feeder lost. That's none if the feeder's balance was used to deduce one of its
 // meters, since it would then come out as zero whatever had happened.
 pub fn Balance.loss(self, site: Site, feeder: MeterId) -> Figure? {
-  require feeder < site.meters.size and feeder < @from_below.size
+  require feeder < site.meters.size and feeder < @from_below.size and feeder < @loads.size
   spec has_own_figure = @from_below[feeder] is some(net) and net.source is not :deduced
   spec has_branches =
     site.meters[feeder].branches.all(id => not is_missing(@from_below, @absent, id))
   claim (result is not none) == (has_own_figure and has_branches)
   claim if has_own_figure {
-    is_remainder(result, @from_below, @absent, feeder, site.meters[feeder].branches)
+    is_remainder(result, @from_below, @absent, feeder, site.meters[feeder].branches, @loads[feeder])
   }
 
   if @is_summed(feeder) { return none }
-  remainder(@from_below, @absent, feeder, site.meters[feeder].branches)
+  remainder(@from_below, @absent, feeder, site.meters[feeder].branches, @loads[feeder])
 }
 
 // Whether a meter is a silent feeder that was deduced from its branches.
@@ -164,10 +172,17 @@ pub fn Balance.members(self, site: Site, feeder: MeterId) -> List<MeterId> {
   members
 }
 
-// Returns what entered a meter and didn't leave by its branches, or none if any of them is unknown.
-fn remainder(nets: [Figure?], absent: [Bool], meter: MeterId, branches: [MeterId]) -> Figure? {
+// Returns what entered a meter and didn't go to its branches or its load, or none if any of them is
+// unknown.
+fn remainder(
+  nets: [Figure?],
+  absent: [Bool],
+  meter: MeterId,
+  branches: [MeterId],
+  load: Int,
+) -> Figure? {
   require meter < nets.size == absent.size and branches.all(branch => branch < nets.size)
-  claim is_remainder(result, nets, absent, meter, branches)
+  claim is_remainder(result, nets, absent, meter, branches, load)
 
   supply = try nets[meter]
   var source = supply.source
@@ -179,7 +194,7 @@ fn remainder(nets: [Figure?], absent: [Bool], meter: MeterId, branches: [MeterId
     }
   }
 
-  Figure { watt_hours: supply.watt_hours - known_total(nets, branches), source }
+  Figure { watt_hours: supply.watt_hours - known_total(nets, branches) - load, source }
 }
 
 // Gives what a feeder's other branches leave of its supply to its silent ones. A lone one gets it

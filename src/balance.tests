@@ -7,7 +7,7 @@ const campus = "campus:feeder hall:building:campus east:feeder:campus lab:buildi
 fn balance_of(words: Str) -> Balance {
   own = words.words()
     .map(word => word.to_int().map(watt_hours => Figure { watt_hours, source: :measured }))
-  Balance(site_of(campus), own, own.map(_ => false))
+  Balance(site_of(campus), own, own.map(_ => false), own.map(_ => 0))
 }
 
 // Returns the nets in the same form, with a `*` on those that were deduced, and then the groups.
@@ -91,7 +91,7 @@ test "whichever meters are silent, just those that the others determine are dedu
       }
     })
 
-    balance = Balance(site, own, List.filled(8, false))
+    balance = Balance(site, own, List.filled(8, false), List.filled(8, 0))
     uncertain = uncertain_meters(silent)
     for id, net in balance.nets {
       expect net?.watt_hours == if uncertain.has(id) { none } else { some(true_nets[id]) }
@@ -106,7 +106,7 @@ test "whichever meters are silent, just those that the others determine are dedu
     for feeder in site.all_of_kind(:feeder) {
       var high = copy own
       if edit high[feeder] is some(net) { net.watt_hours += 1_000 }
-      expect Balance(site, high, balance.absent).loss(site, feeder)?.watt_hours
+      expect Balance(site, high, balance.absent, balance.loads).loss(site, feeder)?.watt_hours
         == balance.loss(site, feeder).map(_ => 1_000)
     }
   }

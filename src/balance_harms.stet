@@ -5,17 +5,17 @@ part of balance
 // Suppose that no feeder loses anything, that the meters which report are right, and that nothing
 // flows through absent ones. Then whichever meters are silent, every figure and every combined
 // estimate is what really flowed.
-pub proof fn never_misleads(site: Site, own: [Figure?], absent: [Bool], real: [Int]) {
-  require own.size == absent.size == real.size == site.meters.size
+pub proof fn never_misleads(site: Site, own: [Figure?], absent: [Bool], loads: [Int], real: [Int]) {
+  require own.size == absent.size == loads.size == real.size == site.meters.size
   require is_lossless(site, real)
     and carry_nothing(absent, real)
     and every id in 0..own.size { is_right(own, real, id) }
-  claim every id in 0..own.size { is_right(Balance(site, own, absent).nets, real, id) }
-  claim every group in Balance(site, own, absent).groups {
+  claim every id in 0..own.size { is_right(Balance(site, own, absent, loads).nets, real, id) }
+  claim every group in Balance(site, own, absent, loads).groups {
     group.net.watt_hours == real_total(real, group.meters)
   }
 
-  if Balance(site, own, absent) returns solved {
+  if Balance(site, own, absent, loads) returns solved {
     right_upward(site, own, absent, solved.from_below, real, 0)
     right_downward(site, solved.from_below, absent, solved.nets, real, own.size)
     prove every meter in site.meters {
@@ -32,11 +32,12 @@ pub proof fn never_guesses_between(
   site: Site,
   own: [Figure?],
   absent: [Bool],
+  loads: [Int],
   feeder: MeterId,
   first: MeterId,
   second: MeterId,
 ) {
-  require site.meters.size == own.size == absent.size
+  require site.meters.size == own.size == absent.size == loads.size
   require feeder < own.size and site.meters[feeder].kind is :feeder
   require first != second and every id in [first, second] {
     id < own.size
@@ -46,7 +47,7 @@ pub proof fn never_guesses_between(
       and site.meters[id].kind is not :feeder
   }
 
-  claim if Balance(site, own, absent) returns solved {
+  claim if Balance(site, own, absent, loads) returns solved {
     solved.nets[first] is none
       and solved.nets[second] is none
       and if solved.nets[feeder] is not none {
@@ -61,23 +62,30 @@ pub proof fn never_vouches_for_itself(
   site: Site,
   own: [Figure?],
   absent: [Bool],
+  loads: [Int],
   feeder: MeterId,
   silent: MeterId,
 ) {
-  require site.meters.size == own.size == absent.size
+  require site.meters.size == own.size == absent.size == loads.size
   require feeder < own.size and silent < own.size
   require own[silent] is none and not absent[silent]
   require silent == feeder
     or (site.meters[silent].parent == feeder and site.meters[silent].kind is not :feeder)
-  claim if Balance(site, own, absent) returns solved { solved.loss(site, feeder) is none }
+  claim if Balance(site, own, absent, loads) returns solved { solved.loss(site, feeder) is none }
 }
 
 // An absent building, roof or battery is never given a figure, or a share in an estimate.
-pub proof fn never_bills_the_absent(site: Site, own: [Figure?], absent: [Bool], meter: MeterId) {
-  require site.meters.size == own.size == absent.size
+pub proof fn never_bills_the_absent(
+  site: Site,
+  own: [Figure?],
+  absent: [Bool],
+  loads: [Int],
+  meter: MeterId,
+) {
+  require site.meters.size == own.size == absent.size == loads.size
   require meter < own.size
   require absent[meter] and own[meter] is none and site.meters[meter].kind is not :feeder
-  claim if Balance(site, own, absent) returns solved {
+  claim if Balance(site, own, absent, loads) returns solved {
     solved.nets[meter] is none and every group in solved.groups { not group.meters.has(meter) }
   }
 }

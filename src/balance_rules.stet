@@ -131,19 +131,20 @@ spec fn is_group_of(
 }
 
 // There's a remainder just when a meter and its branches all have figures, absent branches aside.
-// It's their exact difference, and has the weakest of their sources.
+// It's their exact difference less the load, and has the weakest of their sources.
 spec fn is_remainder(
   rest: Figure?,
   nets: [Figure?],
   absent: [Bool],
   meter: MeterId,
   branches: [MeterId],
+  load: Int,
 ) -> Bool {
   members = [meter] + branches
   is_whole = is_known(nets, meter) and branches.all(id => not is_missing(nets, absent, id))
   figure = rest else return not is_whole
   is_whole
-    and figure.watt_hours == amount(nets, meter) - total_of(nets, branches)
+    and figure.watt_hours == amount(nets, meter) - total_of(nets, branches) - load
     and members.all(id => if is_known(nets, id) and nets[id] is some(net) {
       is_no_better(figure.source, net.source)
     } else {

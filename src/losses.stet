@@ -1,12 +1,12 @@
-// Whether each feeder adds up to its branches.
+// Whether each feeder adds up to its branches and its load.
 import ./balance { Balance }
 import ./figures { Figure, Total }
 import ./sheet { Sheet }
 import ./silences { Roughness }
 import ./site { MeterId, Site }
 
-// One feeder in one period. `loss` is negative if its branches got more than it supplied. The
-// period counts as checked only if it's smooth.
+// One feeder in one period. `loss` is negative if its branches and its load got more than it
+// supplied. The period counts as checked only if it's smooth.
 pub data Check { loss: Figure, allowed: i128, roughness: Roughness }
 
 pub type Verdict =

@@ -494,3 +494,29 @@ test "the server doesn't start with any other load, or with one that isn't a fee
     },
   )
 }
+
+test "a load isn't a loss, and applies to all of history once the server restarts" {
+  with_site(loaded_site("main", "500"), () => {
+    for (meter, hourly) in [("main", 3_500), ("hall", 1_000), ("lab", 2_000)] {
+      for hour in 0..=3 {
+        message = "{meter} {december("0{hour}:00")} {hour * hourly} 0"
+        expect send_datagram("meter", signed(meter, message)).starts_with("OK ")
+      }
+    }
+
+    range = "{december("00:00")} {december("03:00")}"
+    hall = "hall net=3000:measured net_periods=3/3 use=3000:measured use_periods=3/3"
+    expect ask("LOSSES {range}")[1..] == [
+      "main verdict=balanced loss=0:measured loss_periods=3/3 off_periods=0 checked_periods=3/3",
+    ]
+    expect ask("BUILDINGS {range}")[1] == hall
+
+    send_sigterm()
+    scenarios.write_file("site.json", each(loaded_site("main", "0"), copy hourly_site))
+    start([])
+    expect ask("LOSSES {range}")[1..] == [
+      "main verdict=losing loss=1500:measured loss_periods=3/3 off_periods=3 checked_periods=3/3",
+    ]
+    expect ask("BUILDINGS {range}")[1] == hall
+  })
+}

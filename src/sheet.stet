@@ -334,8 +334,9 @@ pub fn Sheet.own_total(self, meter: MeterId) -> Total {
 // Works out one period. Balances aren't kept, since a report needs only one at a time.
 pub fn Sheet.balance(self, site: Site, index: Size) -> Balance {
   claim result.absent == @absent_meters(index) and result.solves(site, @own_nets(index))
+  claim result.loads == site.loads_at(@window.boundary(index))
 
-  Balance(site, @own_nets(index), @absent_meters(index))
+  Balance(site, @own_nets(index), @absent_meters(index), site.loads_at(@window.boundary(index)))
 }
 
 // The balances of the first `count` periods, for claims about totals.
@@ -484,7 +485,8 @@ fn estimate_gaps(
   var estimates = List.filled(tracks.size, Estimates())
   for index, meters in silent_meters {
     if meters.is_empty() { continue }
-    nets = Balance(site, nets_at(tracks, overlays, index), absent_at(overlays, index)).nets
+    loads = site.loads_at(window.boundary(index))
+    nets = Balance(site, nets_at(tracks, overlays, index), absent_at(overlays, index), loads).nets
     for meter in meters {
       net = nets[meter] else continue
       reported = overlays[meter].reported_net(index, net.watt_hours)

@@ -92,8 +92,9 @@ fn try_reversing_each(site: Site, sheet: Sheet, already_reversed: [MeterId]) -> 
       if edit own[meter] is some(net) { net.watt_hours = -net.watt_hours }
     }
 
-    (period, roughness) =
-      (Balance(site, own, sheet.absent_meters(index)), sheet.own_roughness(index))
+    loads = site.loads_at(sheet.window.boundary(index))
+    period = Balance(site, own, sheet.absent_meters(index), loads)
+    roughness = sheet.own_roughness(index)
     for feeder in feeders {
       check = losses.check(site, period, roughness, feeder) else continue
       if check.roughness is :cut { continue }

@@ -1,0 +1,90 @@
+// Feeders that have a stated load, as the manager reads them.
+import ./corrections { Correction, Range }
+import ./reports
+import ./samples { hours, quarter_hours, record_hours, record_periods, site_of }
+import ./site { Site }
+import ./state { State }
+import ./window { Window }
+
+const two_buildings = "main:feeder+500 hall:building:main lab:building:main"
+
+// The hall uses 1,000 Wh an hour, and the lab 2,000.
+fn with_supply(imports: Str) -> State {
+  var state = State()
+  record_hours(edit state, "main", imports)
+  record_hours(edit state, "hall", "0 1000 2000 3000")
+  record_hours(edit state, "lab", "0 2000 4000 6000")
+  state
+}
+
+fn losses_of(state: State, site: Str) -> List<Text> {
+  reports.run(state, site_of(site, 60), :losses(hours(0, 3)))
+}
+
+fn backward_of(state: State, site: Str) -> List<Text> {
+  reports.run(state, site_of(site, 60), :backward(hours(0, 3)))
+}
+
+// Returns the rows of `BALANCE main`, without their times.
+fn checks_of(state: State, site: Site, window: Window = hours(0, 3)) -> List<Text> {
+  reports.run(state, site, :balance(0, window)).map(row => row.words().list()[1..].join(" "))
+}
+
+fn balanced_row(feeder: Str, source: Str = "measured") -> Text {
+  "{feeder} verdict=balanced loss=0:{source} loss_periods=3/3 off_periods=0 checked_periods=3/3"
+}
+
+test "a loss or a gain on top of a load shows in full" {
+  state = with_supply("0 3500 7400 10500")
+  expect checks_of(state, site_of(two_buildings, 60)) == [
+    "verdict=balanced loss=0:measured",
+    "verdict=losing loss=400:measured",
+    "verdict=gaining loss=-400:measured",
+  ]
+  expect losses_of(state, two_buildings)
+    == ["main verdict=uneven loss=0:measured loss_periods=3/3 off_periods=2 checked_periods=3/3"]
+}
+
+test "a load isn't a branch when the tolerance is worked out" {
+  site = site_of(two_buildings, 60)
+  expect checks_of(with_supply("0 3622 7245 9635"), site) == [
+    "verdict=balanced loss=122:measured",
+    "verdict=losing loss=123:measured",
+    "verdict=gaining loss=-1110:measured",
+  ]
+
+  // As a branch, the load would raise what's allowed from 117 to 120.
+  expect checks_of(with_supply("0 3383 6765"), site, hours(0, 2))
+    == ["verdict=balanced loss=-117:measured", "verdict=gaining loss=-118:measured"]
+}
+
+test "a small load is rounded the same way in any range" {
+  site = site_of("main:feeder+10 hall:building:main lab:building:main")
+  var state = State()
+  for meter in ["main", "hall"] { record_periods(edit state, meter, [100, 100, 100, 100]) }
+  record_periods(edit state, "lab", [0, 0, 0, 0])
+  expect checks_of(state, site, quarter_hours(0, 4))
+    == [-2, -3, -2, -3].map(loss => "verdict=balanced loss={loss}:measured")
+  expect checks_of(state, site, quarter_hours(900, 1)) == ["verdict=balanced loss=-3:measured"]
+}
+
+const two_feeders = "main:feeder+500 lab:building:main north:feeder:main+200 hall:building:north"
+
+test "each feeder's load comes off its own loss" {
+  var state = with_supply("0 3700 7400 11100")
+  record_hours(edit state, "north", "0 1200 2400 3600")
+  expect losses_of(state, two_feeders) == [balanced_row("main"), balanced_row("north")]
+}
+
+test "a load is drawn whichever way its feeder's net flows" {
+  site = "main:feeder+500 hall:building:main roof:solar:main"
+  var state = with_supply("0 1500 3000 4500")
+  record_hours(edit state, "roof", "0 0 0 0", exports: "0 3000 6000 9000")
+  expect backward_of(state, site)
+    == ["main evidence=balance mismatch=9000:measured if_reversed=0:measured"]
+
+  always = Range { from: none, to: none }
+  expect state.correct(Correction { meter: "main", fault: :reversed(always) }, "ann") is not none
+  expect backward_of(state, site).is_empty()
+  expect losses_of(state, site) == [balanced_row("main")]
+}

@@ -1,5 +1,5 @@
-// One period across the whole tree. A feeder carries the sum of its branches, so a silent meter can
-// often be deduced from its relatives.
+// One period across the whole tree. A feeder carries the sum of its branches and its load, so a
+// silent meter can often be deduced from its relatives.
 part balance_harms, balance_rules
 
 import ./figures { Figure, is_no_better }
@@ -34,40 +34,45 @@ pub fn Balance.new(
   claim result.absent == old absent and result.loads == old loads and result.solves(site, own)
 
   // Work upward first, since a feeder's own branches say more about it than its siblings do.
-  from_below = sum_upward(site, own, absent)
+  from_below = sum_upward(site, own, absent, loads)
   var nets = copy from_below
-  groups = share_downward(site, edit nets, absent)
+  groups = share_downward(site, edit nets, absent, loads)
   Balance { nets, groups, from_below, absent, loads }
 }
 
-fn sum_upward(site: Site, own: [Figure?], absent: [Bool]) -> List<Figure?> {
-  require own.size == absent.size == site.meters.size
-  claim only_fills_in(own, result) and is_summed_upward(site, own, absent, result)
+fn sum_upward(site: Site, own: [Figure?], absent: [Bool], loads: [Int]) -> List<Figure?> {
+  require own.size == absent.size == loads.size == site.meters.size
+  claim only_fills_in(own, result) and is_summed_upward(site, own, absent, loads, result)
 
   var nets = copy own
   for id, meter in reverse site.meters {
     invariant every left in 0..id { nets[left] == own[left] }
     invariant every done in id..own.size {
       if own[done] is none {
-        is_sum_of_branches(site.meters[done], nets, absent, nets[done])
+        is_sum_of_branches(site.meters[done], loads[done], nets, absent, nets[done])
       }
     }
 
     if meter.kind is :feeder
         and nets[id] is none
         and meter.branches.all(branch => nets[branch] is not none or absent[branch]) {
-      nets[id] = deduced(known_total(nets, meter.branches))
+      nets[id] = deduced(known_total(nets, meter.branches) + loads[id])
     }
   }
 
   nets
 }
 
-fn share_downward(site: Site, edit nets: List<Figure?>, absent: [Bool]) -> List<Group> {
-  require nets.size == absent.size == site.meters.size
+fn share_downward(
+  site: Site,
+  edit nets: List<Figure?>,
+  absent: [Bool],
+  loads: [Int],
+) -> List<Group> {
+  require nets.size == absent.size == loads.size == site.meters.size
   spec below = old nets
-  claim only_fills_in(below, nets) and is_shared_downward(site, below, absent, nets)
-  claim are_groups(site, below, absent, nets, result) and are_distinct(result)
+  claim only_fills_in(below, nets) and is_shared_downward(site, below, absent, loads, nets)
+  claim are_groups(site, below, absent, loads, nets, result) and are_distinct(result)
 
   var groups = List<Group>()
   for id, meter in site.meters {
@@ -77,26 +82,27 @@ fn share_downward(site: Site, edit nets: List<Figure?>, absent: [Bool]) -> List<
     }
 
     invariant every done in 0..id {
-      feeds_branches(site.meters[done], nets[done], below, absent, nets)
+      feeds_branches(site.meters[done], nets[done], loads[done], below, absent, nets)
     }
 
     invariant are_distinct(groups)
     invariant every group in groups {
       any done in 0..id {
-        is_group_of(site.meters[done], nets[done], below, absent, group)
+        is_group_of(site.meters[done], nets[done], loads[done], below, absent, group)
       }
     }
 
     invariant every done in 0..id {
       if needs_group(site.meters[done], nets[done], below, absent) {
         any group in groups {
-          is_group_of(site.meters[done], nets[done], below, absent, group)
+          is_group_of(site.meters[done], nets[done], loads[done], below, absent, group)
         }
       }
     }
 
     if meter.kind is not :feeder { continue }
-    supply = nets[id]?.watt_hours else continue
+    net = nets[id] else continue
+    supply = net.watt_hours - loads[id]
     spec before = nets
     proof same_figures(below, nets, absent, meter.branches)
 
@@ -104,7 +110,7 @@ fn share_downward(site: Site, edit nets: List<Figure?>, absent: [Bool]) -> List<
     if solve_feeder(supply, meter.branches, edit nets, absent) is some(group) { groups.push(group) }
     prove every other, branch in site.meters { branch.parent == id or nets[other] == before[other] }
     prove every done in 0..=id { nets[done] == before[done] }
-    prove feeds_branches(meter, nets[id], below, absent, nets)
+    prove feeds_branches(meter, nets[id], loads[id], below, absent, nets)
   }
 
   groups
@@ -197,8 +203,8 @@ fn remainder(
   Figure { watt_hours: supply.watt_hours - known_total(nets, branches) - load, source }
 }
 
-// Gives what a feeder's other branches leave of its supply to its silent ones. A lone one gets it
-// as its own figure, and several are returned as a group.
+// `supply` is a feeder's net less its load. Gives what the other branches leave of that to the
+// silent ones. A lone one gets it as its own figure, and several are returned as a group.
 fn solve_feeder(
   supply: Int,
   branches: [MeterId],

@@ -2,12 +2,12 @@
 // mistake that balance_rules.stet shared with the code.
 part of balance
 
-// Suppose that no feeder loses anything, that the meters which report are right, and that nothing
-// flows through absent ones. Then whichever meters are silent, every figure and every combined
-// estimate is what really flowed.
+// Suppose that no feeder loses anything beyond its load, that the meters which report are right,
+// and that nothing flows through absent ones. Then whichever meters are silent, every figure and
+// every combined estimate is what really flowed.
 pub proof fn never_misleads(site: Site, own: [Figure?], absent: [Bool], loads: [Int], real: [Int]) {
   require own.size == absent.size == loads.size == real.size == site.meters.size
-  require is_lossless(site, real)
+  require is_lossless(site, loads, real)
     and carry_nothing(absent, real)
     and every id in 0..own.size { is_right(own, real, id) }
   claim every id in 0..own.size { is_right(Balance(site, own, absent, loads).nets, real, id) }
@@ -16,8 +16,8 @@ pub proof fn never_misleads(site: Site, own: [Figure?], absent: [Bool], loads: [
   }
 
   if Balance(site, own, absent, loads) returns solved {
-    right_upward(site, own, absent, solved.from_below, real, 0)
-    right_downward(site, solved.from_below, absent, solved.nets, real, own.size)
+    right_upward(site, own, absent, loads, solved.from_below, real, 0)
+    right_downward(site, solved.from_below, absent, loads, solved.nets, real, own.size)
     prove every meter in site.meters {
       splits(solved.from_below, absent, real, meter.branches)
     } by {
@@ -98,10 +98,12 @@ spec fn carry_nothing(absent: [Bool], real: [Int]) -> Bool {
 
 spec fn real_total(real: [Int], meters: [MeterId]) -> Int { meters.sum(id => real.get(id) else 0) }
 
-spec fn is_lossless(site: Site, real: [Int]) -> Bool {
+spec fn is_lossless(site: Site, loads: [Int], real: [Int]) -> Bool {
   every id, meter in site.meters {
     if meter.kind is :feeder {
-      real.get(id) is some(net) and net == real_total(real, meter.branches)
+      real.get(id) is some(net)
+        and loads.get(id) is some(load)
+        and net == real_total(real, meter.branches) + load
     }
   }
 }
@@ -126,39 +128,43 @@ proof fn right_upward(
   site: Site,
   own: [Figure?],
   absent: [Bool],
+  loads: [Int],
   below: [Figure?],
   real: [Int],
   from: Int,
 ) {
   require 0 <= from <= own.size and own.size == real.size == site.meters.size
-  require is_lossless(site, real)
+  require is_lossless(site, loads, real)
     and carry_nothing(absent, real)
     and every id in 0..own.size { is_right(own, real, id) }
-  require only_fills_in(own, below) and is_summed_upward(site, own, absent, below)
+  require only_fills_in(own, below) and is_summed_upward(site, own, absent, loads, below)
   decreases own.size - from
   claim every id in from..own.size { is_right(below, real, id) }
 
-  if from < own.size { right_upward(site, own, absent, below, real, from + 1) }
+  if from < own.size {
+    right_upward(site, own, absent, loads, below, real, from + 1)
+  }
 }
 
 proof fn right_downward(
   site: Site,
   below: [Figure?],
   absent: [Bool],
+  loads: [Int],
   nets: [Figure?],
   real: [Int],
   count: Int,
 ) {
   require 0 <= count <= real.size == site.meters.size
-  require is_lossless(site, real)
+  require is_lossless(site, loads, real)
     and carry_nothing(absent, real)
     and every id in 0..real.size { is_right(below, real, id) }
-  require only_fills_in(below, nets) and is_shared_downward(site, below, absent, nets)
+  require only_fills_in(below, nets) and is_shared_downward(site, below, absent, loads, nets)
   decreases count
   claim every id in 0..count { is_right(nets, real, id) }
 
   if count > 0 {
-    right_downward(site, below, absent, nets, real, count - 1)
+    right_downward(site, below, absent, loads, nets, real, count - 1)
     if site.meters[count - 1].parent is some(parent) {
       known_and_unknown(below, absent, real, site.meters[parent].branches)
     }

@@ -3,13 +3,13 @@
 part of balance
 
 pub spec fn Balance.solves(self, site: Site, own: [Figure?]) -> Bool {
-  @absent.size == own.size
+  @absent.size == @loads.size == own.size
     and only_fills_in(own, @nets)
     and only_fills_in(own, @from_below)
-    and is_summed_upward(site, own, @absent, @from_below)
+    and is_summed_upward(site, own, @absent, @loads, @from_below)
     and only_fills_in(@from_below, @nets)
-    and is_shared_downward(site, @from_below, @absent, @nets)
-    and are_groups(site, @from_below, @absent, @nets, @groups)
+    and is_shared_downward(site, @from_below, @absent, @loads, @nets)
+    and are_groups(site, @from_below, @absent, @loads, @nets, @groups)
     and are_distinct(@groups)
 }
 
@@ -39,25 +39,43 @@ spec fn only_fills_in(before: [Figure?], after: [Figure?]) -> Bool {
 }
 
 // A silent meter gets a figure from below just when it's a feeder whose branches all have one or
-// are absent, and that figure is their sum.
-spec fn is_summed_upward(site: Site, own: [Figure?], absent: [Bool], below: [Figure?]) -> Bool {
-  below.size == site.meters.size and every id, meter in site.meters {
-    is_known(own, id) or is_sum_of_branches(meter, below, absent, below[id])
+// are absent, and that figure is their sum plus its load.
+spec fn is_summed_upward(
+  site: Site,
+  own: [Figure?],
+  absent: [Bool],
+  loads: [Int],
+  below: [Figure?],
+) -> Bool {
+  below.size == loads.size == site.meters.size and every id, meter in site.meters {
+    is_known(own, id) or is_sum_of_branches(meter, loads[id], below, absent, below[id])
   }
 }
 
-spec fn is_sum_of_branches(meter: Meter, nets: [Figure?], absent: [Bool], net: Figure?) -> Bool {
+spec fn is_sum_of_branches(
+  meter: Meter,
+  load: Int,
+  nets: [Figure?],
+  absent: [Bool],
+  net: Figure?,
+) -> Bool {
   if meter.kind is :feeder and meter.branches.all(branch => not is_missing(nets, absent, branch)) {
-    net is some(sum) and sum.watt_hours == total_of(nets, meter.branches)
+    net is some(sum) and sum.watt_hours == total_of(nets, meter.branches) + load
   } else {
     net is none
   }
 }
 
 // A meter that's still unknown can get a figure only from its parent.
-spec fn is_shared_downward(site: Site, below: [Figure?], absent: [Bool], nets: [Figure?]) -> Bool {
-  nets.size == below.size == site.meters.size and every id, meter in site.meters {
-    feeds_branches(meter, nets[id], below, absent, nets)
+spec fn is_shared_downward(
+  site: Site,
+  below: [Figure?],
+  absent: [Bool],
+  loads: [Int],
+  nets: [Figure?],
+) -> Bool {
+  nets.size == below.size == loads.size == site.meters.size and every id, meter in site.meters {
+    feeds_branches(meter, nets[id], loads[id], below, absent, nets)
       and (meter.parent is not none or nets[id] == below[id])
   }
 }
@@ -67,6 +85,7 @@ spec fn is_shared_downward(site: Site, below: [Figure?], absent: [Bool], nets: [
 spec fn feeds_branches(
   meter: Meter,
   supply: Figure?,
+  load: Int,
   below: [Figure?],
   absent: [Bool],
   nets: [Figure?],
@@ -77,7 +96,7 @@ spec fn feeds_branches(
       and (every branch in meter.branches {
         branch == unknown[0] or is_known(nets, branch) == is_known(below, branch)
       })
-      and total_of(below, meter.branches) + amount(nets, unknown[0]) == net.watt_hours
+      and total_of(below, meter.branches) + amount(nets, unknown[0]) + load == net.watt_hours
   } else {
     every branch in meter.branches { is_known(nets, branch) == is_known(below, branch) }
   }
@@ -88,16 +107,21 @@ spec fn are_groups(
   site: Site,
   below: [Figure?],
   absent: [Bool],
+  loads: [Int],
   nets: [Figure?],
   groups: [Group],
 ) -> Bool {
-  nets.size == site.meters.size
+  nets.size == loads.size == site.meters.size
     and (every group in groups {
-      any id, meter in site.meters { is_group_of(meter, nets[id], below, absent, group) }
+      any id, meter in site.meters {
+        is_group_of(meter, nets[id], loads[id], below, absent, group)
+      }
     })
     and every id, meter in site.meters {
       if needs_group(meter, nets[id], below, absent) {
-        any group in groups { is_group_of(meter, nets[id], below, absent, group) }
+        any group in groups {
+          is_group_of(meter, nets[id], loads[id], below, absent, group)
+        }
       }
     }
 }
@@ -119,6 +143,7 @@ spec fn needs_group(meter: Meter, supply: Figure?, below: [Figure?], absent: [Bo
 spec fn is_group_of(
   meter: Meter,
   supply: Figure?,
+  load: Int,
   below: [Figure?],
   absent: [Bool],
   group: Group,
@@ -127,7 +152,7 @@ spec fn is_group_of(
     and group.meters == unknown_of(below, absent, meter.branches)
     and group.net.source is :deduced
     and supply is some(net)
-    and total_of(below, meter.branches) + group.net.watt_hours == net.watt_hours
+    and total_of(below, meter.branches) + group.net.watt_hours + load == net.watt_hours
 }
 
 // There's a remainder just when a meter and its branches all have figures, absent branches aside.

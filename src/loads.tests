@@ -88,3 +88,51 @@ test "a load is drawn whichever way its feeder's net flows" {
   expect backward_of(state, site).is_empty()
   expect losses_of(state, site) == [balanced_row("main")]
 }
+
+// ## Silent meters
+
+fn nets_of(state: State, site: Str, meter: Size) -> List<Text> {
+  reports.run(state, site_of(site, 60), :periods(meter, hours(0, 3)))
+    .map(row => copy row.words().list()[1].trim_prefix("net="))
+}
+
+test "silent buildings aren't billed for their feeder's load" {
+  var state = State()
+  record_hours(edit state, "main", "0 3500")
+  site = site_of(two_buildings, 60)
+  expect reports.run(state, site, :buildings(hours(0, 1)))[2]
+    == "hall+lab combined=3000:deduced combined_periods=1/1"
+
+  record_hours(edit state, "lab", "0 2000")
+  expect reports.run(state, site, :buildings(hours(0, 1)))[0]
+    == "hall net=1000:deduced net_periods=1/1 use=1000:deduced use_periods=1/1"
+}
+
+test "a silent sub-feeder's load isn't its parent's loss" {
+  state = with_supply("0 3700 7400 11100")
+  expect nets_of(state, two_feeders, 2) == List.filled(3, "1200:deduced")
+  expect losses_of(state, two_feeders)[0] == balanced_row("main", "deduced")
+}
+
+test "a meter behind a silent sub-feeder is deduced past both loads" {
+  var state = State()
+  record_hours(edit state, "main", "0 3700 7400 11100")
+  record_hours(edit state, "lab", "0 2000 4000 6000")
+  expect nets_of(state, two_feeders, 2) == List.filled(3, "1200:deduced")
+  expect nets_of(state, two_feeders, 3) == List.filled(3, "1000:deduced")
+}
+
+test "a silence that has ended follows what the load left" {
+  var state = State()
+  record_hours(edit state, "main", "0 1500 5000 7500")
+  record_hours(edit state, "hall", "0 - - 6000")
+  expect nets_of(state, "main:feeder+500 hall:building:main", 1)
+    == ["1000:interpolated", "3000:interpolated", "2000:interpolated"]
+}
+
+test "a silent feeder whose branches are all absent carries its load" {
+  var state = State()
+  always = Range { from: none, to: none }
+  expect state.correct(Correction { meter: "hall", fault: :absent(always) }, "ann") is not none
+  expect nets_of(state, "main:feeder+500 hall:building:main", 0) == List.filled(3, "500:deduced")
+}

@@ -136,3 +136,31 @@ test "a silent feeder whose branches are all absent carries its load" {
   expect state.correct(Correction { meter: "hall", fault: :absent(always) }, "ann") is not none
   expect nets_of(state, "main:feeder+500 hall:building:main", 0) == List.filled(3, "500:deduced")
 }
+
+// ## Direction
+
+const roof_feeders = "main:feeder array:feeder:main+500 roof:solar:array"
+
+test "a feeder of roofs isn't called backward for drawing its load, and nor is its parent" {
+  var state = State()
+  for feeder in ["main", "array"] { record_hours(edit state, feeder, "0 500 1000 1500") }
+  record_hours(edit state, "roof", "0 0 0 0")
+  expect backward_of(state, roof_feeders).is_empty()
+  expect backward_of(state, roof_feeders.replace("+500", "+0"))
+    == ["main evidence=direction net=1500:measured", "array evidence=direction net=1500:measured"]
+}
+
+test "a reversed feeder of roofs that has a load is named by its balance" {
+  var state = State()
+  record_hours(edit state, "main", "0 0 0 0", exports: "0 2500 5000 7500")
+  record_hours(edit state, "array", "0 2500 5000 7500")
+  record_hours(edit state, "roof", "0 0 0 0", exports: "0 3000 6000 9000")
+  expect backward_of(state, roof_feeders)
+    == ["array evidence=balance mismatch=30000:measured if_reversed=0:measured"]
+}
+
+test "a feeder of buildings still can't export if it has a load" {
+  var state = with_supply("")
+  record_hours(edit state, "main", "0 0 0 0", exports: "0 3500 7000 10500")
+  expect backward_of(state, two_buildings) == ["main evidence=direction net=-10500:measured"]
+}

@@ -60,7 +60,8 @@ fn possible_directions(site: Site, sheet: Sheet) -> List<Direction> {
   for id, meter in reverse site.meters {
     branches = meter.branches.filter(branch => not sheet.is_always_absent(branch))
     all_draw = branches.all(branch => directions[branch] is :draws)
-    all_supply = branches.all(branch => directions[branch] is :supplies)
+    all_supply =
+      meter.unmetered_watts == 0 and branches.all(branch => directions[branch] is :supplies)
     directions[id] = match meter.kind {
       :solar => :supplies
       :battery => :either

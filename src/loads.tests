@@ -1,8 +1,11 @@
 // Feeders that have a stated load, as the manager reads them.
+import random
 import ./corrections { Correction, Range }
+import ./model { random_file, random_history, used_by }
 import ./reports
-import ./samples { hours, quarter_hours, record_hours, record_periods, site_of }
-import ./site { Site }
+import ./requests { Query }
+import ./samples { hours, quarter_hours, record, record_hours, record_periods, site_of }
+import ./site { MeterEntry, Site }
 import ./state { State }
 import ./window { Window }
 
@@ -163,4 +166,44 @@ test "a feeder of buildings still can't export if it has a load" {
   var state = with_supply("")
   record_hours(edit state, "main", "0 0 0 0", exports: "0 3500 7000 10500")
   expect backward_of(state, two_buildings) == ["main evidence=direction net=-10500:measured"]
+}
+
+// ## On any campus
+
+// This says nothing of how a load is taken off, so it would catch a mistake that the model shared.
+// The tolerance has no percentage, since a building would count toward that.
+test "a stated load gives the same rows as a building that measures it" (seed: Int) {
+  var rng = random.new(seed), file = random_file(edit rng), state = State()
+  file.tolerance.percent = 0
+  file.silent_after_minutes = max(file.silent_after_minutes, u32(file.period_minutes))
+  var with_pumps = copy file
+  for id, meter in file.meters {
+    for reading in random_history(edit rng, file.period_minutes * 60) {
+      expect state.record(meter.name, reading) is :saved
+    }
+
+    if used_by(meter, 60) == 0 { continue }
+    pump = MeterEntry { name: "pump-{meter.name}", kind: :building, parent: meter.name }
+    for minute in 0..=16 * file.period_minutes by file.period_minutes {
+      record(edit state, pump.name, minute, used_by(meter, minute))
+    }
+
+    with_pumps.meters[id].unmetered_watts = none
+    with_pumps.meters.push(pump)
+  }
+
+  (stated, metered, first) = (Site(file), Site(with_pumps), rng.below(2) * rng.below(16))
+  window = Window {
+    start: first * stated.period,
+    period: stated.period,
+    size: 1 + rng.below(16 - first),
+  }
+
+  var queries: List<Query> = [:buildings(window), :losses(window), :backward(window)]
+  queries += stated.all_ids().map(id => Query.periods(id, window))
+  queries += stated.all_of_kind(:feeder).map(id => Query.balance(id, window))
+  for query in queries {
+    expect reports.run(state, stated, query)
+      == reports.run(state, metered, query).filter(row => not row.starts_with("pump-"))
+  }
 }

@@ -6,7 +6,7 @@ import ./figures { Figure, Flow, Source }
 import ./readings { Reading, Registers, Time }
 import ./reports
 import ./samples { name_of }
-import ./site { Kind, MeterEntry, Site, SiteFile, Tolerance }
+import ./site { Kind, MeterEntry, Site, SiteFile, Tolerance, Watts }
 import ./state { State }
 import ./window { Window }
 
@@ -19,6 +19,7 @@ data World {
   saved: List<List<Reading>>,
   histories: List<List<List<Reading>>>,
   faults: List<List<Fault>>,
+  loads: List<Int> = [],  // By meter, once `during` has chosen a period.
 }
 
 // What one meter's readings put in one period.
@@ -67,7 +68,17 @@ fn World.during(self, index: Int) -> World {
     if @is_absent(id, index) { meter.parent = none }
   }
 
-  World { ..self, file }
+  first = index * file.period_minutes % 60
+  loads = file.meters.map(meter => {
+    used_by(meter, first + file.period_minutes) - used_by(meter, first)
+  })
+
+  World { ..self, file, loads }
+}
+
+// Returns what a meter's load has used after some minutes of an hour.
+pub fn used_by(meter: MeterEntry, minutes: Int) -> Int {
+  if meter.unmetered_watts is some(some(watts)) { watts * minutes / 60 } else { 0 }
 }
 
 // A replacement gives one reading to the old device, and one to the new.
@@ -239,7 +250,7 @@ fn nets_in(flows: [List<Flow?>], index: Int) -> List<Figure?> {
 
 fn World.from_below(self, own: [Figure?], id: Int) -> Figure? {
   if own[id] is not none or not @is_a(id, :feeder) { return own[id] }
-  var watt_hours = 0
+  var watt_hours = @loads[id]
   for branch in @branches(id) { watt_hours += (try @from_below(own, branch)).watt_hours }
   Figure { watt_hours, source: :deduced }
 }
@@ -247,7 +258,7 @@ fn World.from_below(self, own: [Figure?], id: Int) -> Figure? {
 // Returns the unknown meters on a meter's feeder, and what's left for them.
 fn World.left_over(self, own: [Figure?], id: Int) -> (List<Int>, Figure)? {
   feeder = try @ids().first_where(each => @is_a(each, :feeder) and @branches(each).has(id))
-  var watt_hours = (try @net(own, feeder)).watt_hours, unknown = List<Int>()
+  var watt_hours = (try @net(own, feeder)).watt_hours - @loads[feeder], unknown = List<Int>()
   for branch in @branches(feeder) {
     if @from_below(own, branch) is some(net) {
       watt_hours -= net.watt_hours
@@ -278,7 +289,8 @@ fn World.used(self, own: [Figure?], id: Int) -> Figure? {
 
 // Returns a feeder's loss, and how much it may be off.
 fn World.check(self, own: [Figure?], id: Int) -> (Figure, Int)? {
-  loss = try difference(own[id], @branches(id).map(branch => @from_below(own, branch)))
+  var loss = try difference(own[id], @branches(id).map(branch => @from_below(own, branch)))
+  loss.watt_hours -= @loads[id]
   silent = @ids().filter(each => own[each] is none and @reporter_above(own, each) == id)
   (loss, ([id] + silent).sum(feeder => @tolerance(own, feeder)))
 }
@@ -450,6 +462,12 @@ pub fn random_file(edit rng: random.Rng) -> SiteFile {
       kind: [Kind.building, :building, :solar, :battery][rng.below(4)],
       parent: parent.map(at => name_of(meters[at].name)),
     })
+  }
+
+  for edit meter in meters {
+    if meter.kind is :feeder and rng.below(3) == 0 {
+      meter.unmetered_watts = some(Watts.of(rng.below([100, 5_000][rng.below(2)])))
+    }
   }
 
   period_minutes = [1, 15, 60][rng.below(3)]

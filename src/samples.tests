@@ -69,7 +69,8 @@ pub fn record_hours(edit state: State, meter: Str, imports: Str, exports: Str = 
   }
 }
 
-// Returns what flows through each meter in each period, if each feeder loses `loss`.
+// Returns what flows through each meter in each quarter of an hour from 1970, if each feeder loses
+// `loss` on top of its load.
 pub fn random_flows(
   edit rng: random.Rng,
   site: Site,
@@ -80,7 +81,8 @@ pub fn random_flows(
   for id, meter in reverse site.meters {
     flows[id] = List.filled_by(periods, index => {
       own = match meter.kind {
-        :feeder => loss
+        :feeder =>
+          loss + meter.unmetered_watts * (index + 1) / 4 - meter.unmetered_watts * index / 4
         :building => rng.below(20)
         :solar => -rng.below(20)
         :battery => rng.below(41) - 20

@@ -26,6 +26,34 @@ pub proof fn never_misleads(site: Site, own: [Figure?], absent: [Bool], loads: [
   }
 }
 
+// Suppose the same, except that one feeder loses `lost` on top of its load. Then whichever meters
+// are silent, any loss that it's given is just that. So no load is in it, not even a sub-feeder's.
+pub proof fn never_calls_a_load_a_loss(
+  site: Site,
+  own: [Figure?],
+  absent: [Bool],
+  loads: [Int],
+  real: [Int],
+  feeder: MeterId,
+  lost: Int,
+) {
+  require own.size == absent.size == loads.size == real.size == site.meters.size
+  require feeder < own.size and site.meters[feeder].kind is :feeder
+  require every id in 0..own.size {
+    loses(site, loads, real, id, if id == feeder { lost } else { 0 })
+  }
+
+  require carry_nothing(absent, real) and every id in 0..own.size { is_right(own, real, id) }
+  claim if Balance(site, own, absent, loads) returns solved {
+    if solved.loss(site, feeder) is some(loss) { loss.watt_hours == lost }
+  }
+
+  if Balance(site, own, absent, loads) returns solved {
+    right_upward(site, own, absent, loads, solved.from_below, real, feeder + 1)
+    known_and_unknown(solved.from_below, absent, real, site.meters[feeder].branches)
+  }
+}
+
 // Of two silent buildings, roofs or batteries on one feeder, neither gets a figure of its own. If
 // the feeder's supply is known, they share an estimate.
 pub proof fn never_guesses_between(
@@ -99,12 +127,15 @@ spec fn carry_nothing(absent: [Bool], real: [Int]) -> Bool {
 spec fn real_total(real: [Int], meters: [MeterId]) -> Int { meters.sum(id => real.get(id) else 0) }
 
 spec fn is_lossless(site: Site, loads: [Int], real: [Int]) -> Bool {
-  every id, meter in site.meters {
-    if meter.kind is :feeder {
-      real.get(id) is some(net)
-        and loads.get(id) is some(load)
-        and net == real_total(real, meter.branches) + load
-    }
+  every id in 0..site.meters.size { loses(site, loads, real, id, 0) }
+}
+
+// If a meter is a feeder, this much of what it carries goes to neither its branches nor its load.
+spec fn loses(site: Site, loads: [Int], real: [Int], id: Int, lost: Int) -> Bool {
+  if site.meters.get(id) is some(meter) and meter.kind is :feeder {
+    real.get(id) is some(net)
+      and loads.get(id) is some(load)
+      and net == real_total(real, meter.branches) + load + lost
   }
 }
 
@@ -134,9 +165,8 @@ proof fn right_upward(
   from: Int,
 ) {
   require 0 <= from <= own.size and own.size == real.size == site.meters.size
-  require is_lossless(site, loads, real)
-    and carry_nothing(absent, real)
-    and every id in 0..own.size { is_right(own, real, id) }
+  require every id in from..own.size { loses(site, loads, real, id, 0) }
+  require carry_nothing(absent, real) and every id in 0..own.size { is_right(own, real, id) }
   require only_fills_in(own, below) and is_summed_upward(site, own, absent, loads, below)
   decreases own.size - from
   claim every id in from..own.size { is_right(below, real, id) }

@@ -4,7 +4,7 @@
 Every meter is silent for 3,000 periods across each end of the range, and ever shorter silences
 cross the ends of those, which makes a report about as wide as it can be. In between, a meter reports
 once in the number of periods that the argument gives. The reports are then made again, with every
-kind of correction on every meter that can have it.
+kind of correction on every meter that can have it, and last with the largest load on every feeder.
 """
 import concurrent.futures, functools, hmac, json, os, select, socket, subprocess, sys, time
 from fractions import Fraction
@@ -106,11 +106,15 @@ def start():
     return server
 
 
-with open("site.json", "w") as site:
-    json.dump({"meters": [
-        {"name": name, "kind": "building" if name[0] == "b" else "feeder", "parent": parent}
-        for name, (parent, _) in METERS.items()]}, site)
+def write_site(**feeder_settings):
+    with open("site.json", "w") as site:
+        json.dump({"meters": [
+            {"name": name, "parent": parent,
+             **({"kind": "building"} if name[0] == "b" else {"kind": "feeder", **feeder_settings})}
+            for name, (parent, _) in METERS.items()]}, site)
 
+
+write_site()
 server = start()
 try:
     began = time.time()
@@ -175,6 +179,20 @@ try:
     assert sum(" loss=-5000:" in row for row in ask("BALANCE f26")) == PERIODS
     assert len(ask("BACKWARD")) == len(METERS)
     assert len(ask("READINGS b0-0", stamp(0))) == min(len(periods) - 1, 1_000)
+
+    server.terminate()
+    assert server.wait(20) == 0
+
+    write_site(unmetered_watts=1_000_000_000)
+    server = start()
+    load = 250_000_000  # in each period
+    assert ask("BUILDINGS") == [row.replace("=4000000:", "=-4000000:") for row in buildings]
+    assert [row.split()[:3] for row in ask("LOSSES")] == [
+        [name, "verdict=gaining", f"loss={-(load + 5_000 * (name == 'f26')) * PERIODS}:interpolated"]
+        for name in METERS if name[0] != "b"]
+    assert sum(" net=-1000:" in row for row in ask("PERIODS b0-0")) == PERIODS
+    assert sum(f" loss={-load - 5_000}:" in row for row in ask("BALANCE f26")) == PERIODS
+    assert len(ask("BACKWARD")) == len(METERS)
 
     server.terminate()
     assert server.wait(20) == 0

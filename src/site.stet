@@ -178,7 +178,13 @@ pub fn Site.loads_at(self, start: Int) -> List<Int> {
 
   second = start.floor_mod(3_600)
   (from, to) = (second, second + @period)
-  @meters.map(meter => meter.unmetered_watts * to / 3_600 - meter.unmetered_watts * from / 3_600)
+  var loads = List.filled(@meters.size, 0)
+  for id, meter in @meters {
+    watts = meter.unmetered_watts
+    if watts > 0 { loads[id] = watts * to / 3_600 - watts * from / 3_600 }  // Few meters have one.
+  }
+
+  loads
 }
 
 // What a load has used so far is rounded down. That's a whole number at each hour, so it may be

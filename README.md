@@ -30,13 +30,19 @@ After an `OK` for each reading, that prints:
     lab net=3000:interpolated net_periods=1/1 use=3500:interpolated use_periods=1/1
 
 ## The site file
-It lists up to 1,000 meters, each after its `parent`, as [example/site.json](example/site.json) does. A `feeder` should equal the sum of its branches. A `building` uses energy itself, and may have other meters behind it. A `solar` roof or a `battery` has no branches.
+It lists up to 1,000 meters, each after its `parent`, as [example/site.json](example/site.json) does. A `feeder` should equal the sum of its branches and any stated load. A `building` uses energy itself, and may have other meters behind it. A `solar` roof or a `battery` has no branches.
 
 | Optional setting | Default | Meaning |
 |-|-|-|
 | `period_minutes` | 15 | The length of a period. |
 | `silent_after_minutes` | 60 | Between readings that are further apart, energy follows what the meter's relatives saw, and not a steady rate. |
 | `tolerance` | `{"percent": 2, "watt_hours": 50}` | A feeder may be off by the sum of these in each period, plus what's allowed to each silent sub-feeder in its balance. |
+
+A feeder that supplies a steady load with no meter, such as a pump, can state it: `{"name": "main", "kind": "feeder", "unmetered_watts": 500}`. That's a whole number from 0, the default, to 1,000,000,000. The server refuses to start if it has any other value, or is on a meter that isn't a feeder. Like the rest of the file, it applies to all of history.
+- The load is drawn behind the feeder's meter, beside its branches, whichever way the feeder's net flows. By minute M of each hour in UTC it has used watts × M / 60 watt-hours, rounded down, and a period's load is the difference between its two ends.
+- The feeder's loss is its net, less its branches and that load, and may be negative. `BALANCE`, `LOSSES` and the balance evidence of `BACKWARD` all use that loss.
+- Deduction allows for it too. A silent feeder carries its branches and its load, and silent branches get only what the load leaves.
+- It's taken as exact, so it changes no label. It has no row, and isn't a branch when the tolerance is worked out.
 
 ## Meters, over UDP
 A datagram is `METER TIME IMPORT EXPORT SIGNATURE`. The time is RFC 3339, and the registers are watt-hours of up to 15 digits. Import flows away from the grid. The signature is the hex HMAC-SHA-256 of all that's before the last space. Its key is the meter's own: the lower-case hex HMAC-SHA-256 of its name under `METER_SECRET`.
@@ -87,8 +93,11 @@ Once a correction has been saved, a build from before corrections refuses the da
 ## Limits
 - Two glitches in a row can still need `VOID`: 70,000, 0, 0 and 70,200 give 70,200 Wh, `measured`. So can a glitch in a meter's first reading, or one beside a real reset. A glitch in its latest reading counts until the next one arrives.
 - Leaving out one silence can cut another that overlaps it. What's left of that one is still judged, though only its whole total is known, so a sound feeder can seem off, and `BACKWARD` can blame a good meter. Ask about a range that has both silences. A silence is also cut by any period in it that has no loss, as when another meter was reset.
-- `BACKWARD` can miss two like batteries that are both reversed on one feeder, a reversed battery whose charge and discharge cancel out over the rough periods, and a reversed building with a solar roof on a feeder that's unchecked, even if its `use` is negative. It never names a battery behind a building. It ignores a roof or a battery behind a meter only if that's absent for the whole range.
+- `BACKWARD` can miss two like batteries that are both reversed on one feeder, a reversed battery whose charge and discharge cancel out over the rough periods, and a reversed building with a solar roof on a feeder that's unchecked, even if its `use` is negative. It never names a battery behind a building.
+- `BACKWARD` judges direction over the whole range, and ignores a roof or a battery behind a meter only if that's absent for all of it. So a reversed building whose roof was added partway through can be named only by its feeder's balance, unless the range ends before that. A feeder that has roofs and a stated load can flow either way, so it too can be named only by a balance.
 - `BACKWARD` judges a sub-feeder by its own tolerance plus its parent's. So it can miss a small reversed one on a large campus, and name a good battery behind it instead.
+- A meter behind an absent building keeps its own figures, but stands in no balance and no `use`. So a roof that fed the feeder before its building was connected shows there as a gain.
+- A stated load is the same in every hour of history. While the real one is off, its feeder shows a gain, and a lone silent branch is deduced too low.
 
 ## What's proved
 These hold for each call that returns. Overflow and indexes are checked at run time. The proofs take the store's word for its tables, and for a change being on disk when it returns.
@@ -102,14 +111,15 @@ These hold for each call that returns. Overflow and indexes are checked at run t
 - Each ended silence, however long, is noted in just the periods that it overlaps, along with whether the range cuts it.
 
 **From a period's own figures to its deductions** ([src/balance_rules.stet](src/balance_rules.stet), [src/balance_harms.stet](src/balance_harms.stet)):
-- A site that's accepted is the tree that its file describes, with each meter after its parent.
+- A site that's accepted is the tree that its file describes, with each meter after its parent. Each feeder has just the load that the file states, and no other meter has one.
+- In `PERIODS`, `BUILDINGS`, `LOSSES` and `BALANCE`, a period is worked out with each load's watt-hours for that period, rounded as above. That a revision's estimates and `BACKWARD` use the same ones is only tested.
 - A meter's own figure is never replaced, and all that deduction adds is marked as `deduced`.
 - An absent meter gets no figure, and is in no group. In the rest of this list, it doesn't count as a branch.
-- A silent feeder whose branches are all known gets their sum. After that, on a feeder whose supply is known, a lone unknown branch gets exactly what balances it. Two or more get one combined estimate that balances it, and no figure of their own. Nothing else is deduced.
-- If no feeder loses anything, nothing flows through absent meters and the meters that report are right, then so is every deduced figure and combined estimate.
+- A silent feeder whose branches are all known gets their sum plus its load. After that, on a feeder whose supply is known, a lone unknown branch gets exactly what balances it, load included. Two or more get one combined estimate that balances it, and no figure of their own. Nothing else is deduced.
+- If no feeder loses anything beyond its load, nothing flows through absent meters and the meters that report are right, then so is every deduced figure and combined estimate. If instead one feeder loses something more, any loss that it's given is exactly that amount, whichever meters are silent.
 - A feeder has a loss for a period just when its own meter has a figure, and each branch has one of its own or from the meters below it.
 - That period is rough just when a meter whose own figure stands in the balance, at any depth, has an ended silence in it. It's `balanced` just when it isn't rough and its loss is within what's allowed.
-- A building's use and a feeder's loss are the exact difference between its meter and its branches, with the weakest of their sources.
+- A building's use and a feeder's loss are the exact difference between its meter and its branches, less the feeder's load, with the weakest of those meters' sources.
 
 **From periods to the totals of `BUILDINGS` and `LOSSES`:**
 - Each building, group and feeder gets the exact sum of its figures in the periods that have one, with the weakest of their sources and the number of those periods. A building's count is out of the periods in which it wasn't absent.
@@ -125,9 +135,10 @@ These hold for each call that returns. Overflow and indexes are checked at run t
 - Until a client has given a valid token, it can't read, void or correct anything, and is sent only `ERR login`. `VOID` takes only the reading that it names.
 
 ## What's only tested
-- **Against a plain model of the reports,** on random campuses with random corrections ([src/model.tests](src/model.tests)): how the energy between two readings is shared among its periods, steadily or by a revision, and how that allows for swaps and absences; that figures don't depend on the range, on repeats, on withdrawn corrections or on the order of arrival; the tolerance, with that of silent sub-feeders, the other verdicts and `off_periods`; and that each row of `PERIODS`, `BUILDINGS`, `LOSSES`, `BALANCE` and `READINGS` prints the right figures.
+- **Against a plain model of the reports,** on random campuses with random loads and corrections ([src/model.tests](src/model.tests)): how the energy between two readings is shared among its periods, steadily or by a revision, and how that allows for swaps and absences; that figures don't depend on the range, on repeats, on withdrawn corrections or on the order of arrival; the tolerance, with that of silent sub-feeders, the other verdicts and `off_periods`; and that each row of `PERIODS`, `BUILDINGS`, `LOSSES`, `BALANCE` and `READINGS` prints the right figures.
 - **On random campuses, with no model:** that a meter which returns with just what was deduced for it changes no amount, if its relatives were silent for at most half as long ([src/returning.tests](src/returning.tests)); that glitches change no total unless two come in a row; that a range with a loss in every period, and no silence cut, gets the verdict that the real flows deserve, or `partial` ([src/verdicts.tests](src/verdicts.tests)); and that with no losses and no tolerance, `BACKWARD` over such a range names nobody on a sound campus, and names a lone reversed meter that puts a feeder off.
 - **On random corrections, with no model** ([src/corrections.tests](src/corrections.tests)): that meters which were always backward, once marked, give every row of figures that they would have given if wired right; that listing meters which are always absent changes no other row; and that replacing or rewiring a meter loses no energy and makes none up.
+- **On random loads, with no model** ([src/loads.tests](src/loads.tests)): that a stated load gives the same rows as a building that measures it would, if the tolerance has no percentage.
 - **On every set of silent meters in one tree:** that no meter is left unknown if the others determine it.
 - **By examples:** the rest of `BACKWARD`, and the pages of `READINGS`; that corrections are numbered from 1, and how their rows read; reading the text of the site file, a datagram or a request; how a signature is computed and a token is checked; refusing an unknown meter or a future time; and that any other genuine reading, or a valid login, gets through.
 - **By simulation:** that acknowledged readings, corrections and withdrawals survive crashes and disk faults, and races between readings and voids, and between corrections.

@@ -480,6 +480,7 @@ test "the server doesn't start with any other load, or with one that isn't a fee
     ("main", "1.5"),
     ("main", "1000000001"),
     ("main", "null"),
+    ("main", "500.0"),
     ("main", `"500"`),
     ("hall", "0"),
     ("hall", "null"),

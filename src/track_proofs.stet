@@ -155,12 +155,6 @@ pub proof fn part_follows_spans(track: Track, margin: Int, part: Window) {
   spec flows = track.flows()[margin..margin + part.size]
   claim alignment.is_made_of(flows, part, track.spans)
 
-  prove every index, flow in flows {
-    alignment.period_is_made_of(flow, part.time_of(index), part.time_of(index + 1), track.spans)
-  } by {
-    flows_follow_spans(track, margin + index, margin + index + 1)
-  }
-
   prove every to in 0..=flows.size {
     every from in 0..to {
       alignment.run_is_made_of(flows[from..to], part.time_of(from), part.time_of(to), track.spans)

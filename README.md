@@ -100,31 +100,35 @@ Once a correction has been saved, a build from before corrections refuses the da
 - A stated load is the same in every hour of history. While the real one is off, its feeder shows a gain, and a lone silent branch is deduced too low.
 
 ## What's proved
-These hold for each call that returns. Overflow and indexes are checked at run time. The proofs take the store's word for its tables, and for a change being on disk when it returns.
+These hold for each call that returns. Overflow and indexes are checked at run time. The proofs take the store's word for its tables, and for a change being on disk when it returns. They begin once a site file, a datagram or a request has been read, and end before a row is printed. The reading and the printing are only tested, and so is working out a feeder's tolerance, a signature or whether a token is valid.
 
 **From the saved readings to a meter's periods** ([src/stints.stet](src/stints.stet), [src/strays.stet](src/strays.stet), [src/alignment.stet](src/alignment.stet), [src/silences.stet](src/silences.stet), [src/overlay.stet](src/overlay.stet)), for any range, and whether energy is spread steadily or revised to follow estimates:
 - A meter's history is cut at just the replacements that are in force. Each side has what was sent strictly within it, and its own pairs of registers.
 - A reading is left out of its side as a stray just when the rule above says so. The rest of this list is about the readings that are neither strays nor void.
-- Take any two readings on one side, with no register going down between them, and undo any swaps. If both are on boundaries of the range's periods, the periods between them add up to their exact difference, for import and for export. Otherwise the periods that lie between them have no more than that, and the periods that take them both in have no less, unless one of those is silent. No period's import or export is negative, and its net is their difference.
+- Take any two readings on one side, with no register going down between them. If both are on boundaries of the range's periods, the periods between them add up to their exact difference, for import and for export. Otherwise the periods that lie between them have no more than that, and the periods that take them both in have no less, unless one of those is silent.
+- Those sums hold before `REVERSED` swaps anything. If a `REVERSED` range begins or ends between two successive readings, the total after the swap can be wrong (bug 1 in [REVIEWS.md](REVIEWS.md)).
+- No period's import or export is negative, and its net is their difference.
 - A meter has a figure of its own just when its readings cover the whole period, with no register going down. That figure is `measured` just when there's a reading at each end, and is otherwise `interpolated`. If a replacement cuts the period, each part has to meet those tests with its own side's readings.
 - A period's import and export are swapped, with the same label, just when it begins in a `REVERSED` range that's in force. A meter is absent in a period just when that begins in an `ABSENT` range that's in force, the meter has no figure of its own there, and it isn't a feeder.
 - Each ended silence, however long, is noted in just the periods that it overlaps, along with whether the range cuts it.
 
 **From a period's own figures to its deductions** ([src/balance_rules.stet](src/balance_rules.stet), [src/balance_harms.stet](src/balance_harms.stet)):
 - A site that's accepted is the tree that its file describes, with each meter after its parent. Each feeder has just the load that the file states, and no other meter has one.
-- In `PERIODS`, `BUILDINGS`, `LOSSES` and `BALANCE`, a period is worked out with each load's watt-hours for that period, rounded as above. That a revision's estimates and `BACKWARD` use the same ones is only tested.
+- Deductions and losses use each load's watt-hours for that period, rounded as above. For `BACKWARD`, and for revising a silence that has ended, that's only tested.
 - A meter's own figure is never replaced, and all that deduction adds is marked as `deduced`.
 - An absent meter gets no figure, and is in no group. In the rest of this list, it doesn't count as a branch.
 - A silent feeder whose branches are all known gets their sum plus its load. After that, on a feeder whose supply is known, a lone unknown branch gets exactly what balances it, load included. Two or more get one combined estimate that balances it, and no figure of their own. Nothing else is deduced.
-- If no feeder loses anything beyond its load, nothing flows through absent meters and the meters that report are right, then so is every deduced figure and combined estimate. If instead one feeder loses something more, any loss that it's given is exactly that amount, whichever meters are silent.
+- Deduction adds no error of its own. Suppose that each meter's own figure and each stated load is just what flowed in the period, and that absent meters carried nothing. (An `interpolated` figure is often inexact, even from a good meter.)
+  - If no feeder loses anything, every deduced figure and combined estimate is right.
+  - If just one feeder loses something on top of its load, its loss is exactly that, or is `unknown`. When it's `unknown`, that energy can end up in a deduced figure or in the loss of a feeder above it.
 - A feeder has a loss for a period just when its own meter has a figure, and each branch has one of its own or from the meters below it.
-- That period is rough just when a meter whose own figure stands in the balance, at any depth, has an ended silence in it. It's `balanced` just when it isn't rough and its loss is within what's allowed.
+- That period is rough just when a meter whose own figure stands in the balance, at any depth, has an ended silence in it. It's `balanced` just when it isn't rough and its loss is within the tolerance.
 - A building's use and a feeder's loss are the exact difference between its meter and its branches, less the feeder's load, with the weakest of those meters' sources.
 
 **From periods to the totals of `BUILDINGS` and `LOSSES`:**
 - Each building, group and feeder gets the exact sum of its figures in the periods that have one, with the weakest of their sources and the number of those periods. A building's count is out of the periods in which it wasn't absent.
 - A range is never `balanced` if any of its periods is rough or has no loss.
-- A feeder's verdict rests on its checked periods, and on the sum of the rough ones whose silences the range doesn't cut. It's `unchecked` just when there are none of either. Otherwise it's `balanced` or `partial` just when those losses, added without their signs, are within what's allowed. Working out what's allowed is only tested.
+- A feeder's verdict rests on its checked periods, and on the sum of the rough ones whose silences the range doesn't cut. It's `unchecked` just when there are none of either. Otherwise it's `balanced` or `partial` just when those losses, added without their signs, are within the sum of their tolerances. So a `balanced` range can have periods that are off.
 
 **What's saved, and who may do what:**
 - No code alters or drops a saved reading, except to set it aside unchanged as void. A void reading never comes back. Both are also checked on every write.
@@ -136,8 +140,9 @@ These hold for each call that returns. Overflow and indexes are checked at run t
 
 ## What's only tested
 - **Against a plain model of the reports,** on random campuses with random loads and corrections ([src/model.tests](src/model.tests)): how the energy between two readings is shared among its periods, steadily or by a revision, and how that allows for swaps and absences; that figures don't depend on the range, on repeats, on withdrawn corrections or on the order of arrival; the tolerance, with that of silent sub-feeders, the other verdicts and `off_periods`; and that each row of `PERIODS`, `BUILDINGS`, `LOSSES`, `BALANCE` and `READINGS` prints the right figures.
-- **On random campuses, with no model:** that a meter which returns with just what was deduced for it changes no amount, if its relatives were silent for at most half as long ([src/returning.tests](src/returning.tests)); that glitches change no total unless two come in a row; that a range with a loss in every period, and no silence cut, gets the verdict that the real flows deserve, or `partial` ([src/verdicts.tests](src/verdicts.tests)); and that with no losses and no tolerance, `BACKWARD` over such a range names nobody on a sound campus, and names a lone reversed meter that puts a feeder off.
-- **On random corrections, with no model** ([src/corrections.tests](src/corrections.tests)): that meters which were always backward, once marked, give every row of figures that they would have given if wired right; that listing meters which are always absent changes no other row; and that replacing or rewiring a meter loses no energy and makes none up.
+- **On random campuses, with no model:** that a meter which returns with just what was deduced for it changes no amount, if its relatives were silent for at most half as long ([src/returning.tests](src/returning.tests)); and that glitches change no total unless two come in a row.
+- **On random campuses whose meters report only on boundaries,** where one missed reading makes a silence: that a range with a loss in every period, and no silence cut, gets the verdict that the real flows deserve, or `partial` ([src/verdicts.tests](src/verdicts.tests)); and that with no losses and no tolerance, `BACKWARD` over such a range names nobody on a sound campus, and names a lone reversed meter that puts a feeder off.
+- **On random corrections, with no model** ([src/corrections.tests](src/corrections.tests)): that meters which were always backward, once marked, give every row of figures that they would have given if wired right; that listing meters which are always absent changes no other row; and that replacing a meter, or rewiring it at the time of one of its readings, loses no energy and makes none up.
 - **On random loads, with no model** ([src/loads.tests](src/loads.tests)): that a stated load gives the same rows as a building that measures it would, if the tolerance has no percentage.
 - **On every set of silent meters in one tree:** that no meter is left unknown if the others determine it.
 - **By examples:** the rest of `BACKWARD`, and the pages of `READINGS`; that corrections are numbered from 1, and how their rows read; reading the text of the site file, a datagram or a request; how a signature is computed and a token is checked; refusing an unknown meter or a future time; and that any other genuine reading, or a valid login, gets through.

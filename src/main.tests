@@ -458,6 +458,70 @@ test "whatever fails, a confirmed correction or withdrawal is kept" {
   })
 }
 
+// ## Mistimed replacements
+
+const hall_site = `{"period_minutes": 60, "meters": [{"name": "hall", "kind": "building"}]}`
+
+// Sends the hall's imports, some minutes apart from midnight on.
+fn report_hall(minutes: Int, imports: [Int]) {
+  for count, imported in imports {
+    clock = "{(count * minutes / 60).zero_pad(2)}:{(count * minutes % 60).zero_pad(2)}"
+    message = "hall {december(clock)} {imported} 0"
+    expect send_datagram("meter", signed("hall", message)).starts_with("OK ")
+  }
+}
+
+fn hall_row() -> Text { ask("BUILDINGS {december("00:00")} {december("04:00")}")[1] }
+
+test "a replacement that's an hour early or late is refused, and one that fits isn't" {
+  with_site(hall_site, () => {
+    report_hall(30, [70_000, 70_500, 71_000, 71_500, 72_000, 250, 750, 1_250, 1_750])
+
+    // They're both sent on one connection, which stays open.
+    lines = ["01:15", "03:15"].map(clock => "REPLACED hall {december(clock)} 72250 0 0 0\n")
+    reply = write_bytes("refused", "LOGIN {token}\n{lines.join("")}", 5s)
+    expect reply.bytes() == "OK 0\nERR mismatch\nERR mismatch\n" and not reply.is_closed()
+    expect ask("CORRECTIONS") == ["OK 0"]
+
+    // At 02:45, the 250 is a stray.
+    for (number, clock) in [(1, "02:15"), (2, "02:45")] {
+      request = "REPLACED hall {december(clock)} 72250 0 0 0"
+      expect ask(request) == ["OK 1", "{number} {request} by=ann"]
+      expect hall_row()
+        == "hall net=4000:measured net_periods=4/4 use=4000:measured use_periods=4/4"
+      expect ask("WITHDRAW {number}") == ["OK 0"]
+    }
+  })
+}
+
+test "a replacement near a real reset has to be forced" {
+  with_site(hall_site, () => {
+    report_hall(60, [70_000, 71_000, 0, 1_000, 500])
+    request = "REPLACED hall {december("03:30")} 1500 0 0 0"
+    expect ask(request) == ["ERR mismatch"]
+    for ending in [" FORCE", "", " FORCE"] {
+      expect ask(request + ending) == ["OK 1", "1 {request} by=ann"]
+    }
+
+    row = "hall net=3000:measured net_periods=3/4 use=3000:measured use_periods=3/4"
+    expect hall_row() == row
+    power_loss()
+    start([])
+    expect hall_row() == row
+    for ending in ["", " FORCE"] {
+      expect ask("REPLACED hall {december("03:30")} 1600 0 0 0{ending}") == ["ERR conflict"]
+    }
+  })
+}
+
+test "only a reset within 24 hours stops a replacement" {
+  with_site(hall_site, () => {
+    report_hall(60, [70_000, 71_000, 0, 1_000, 500])
+    expect ask("REPLACED hall 2026-12-02T01:00:00Z 22000 0 0 0") == ["ERR mismatch"]
+    expect ask("REPLACED hall 2026-12-02T01:00:01Z 22000 0 0 0")[0] == "OK 1"
+  })
+}
+
 // ## Stated loads
 
 // The same site as `hourly_site`, with a load on one meter.

@@ -28,7 +28,7 @@ fn Campus.ask(edit self, request: Str) -> List<Text> {
     :query(query) => return reports.run(@state, @site, query)
       .map(row => row.replace("1970-01-01T", "").replace(":00Z", ""))
     :void(meter, time) => expect @state.void(@site.meters[meter].name, time)
-    :correct(correction) => expect @state.correct(correction, "ann") is not none
+    :correct(correction) => if @state.correct(correction, "ann") is none { return ["refused"] }
     :withdraw(number) => expect @state.withdraw(number, "ann")
   }
 
@@ -333,4 +333,32 @@ test "no energy is lost or made up when a meter is replaced or rewired" (seed: I
 
   expect campus.ask("BUILDINGS 00:00 12:00")[0]
     .starts_with("hall net={real_net}:measured net_periods=12/12 ")
+}
+
+// The two meters' registers are far apart, so a reading on the wrong side would cost a lot.
+test "whatever time a replacement is given, it's refused or the total is right" (seed: Int) {
+  var rng = random.new(seed), campus = campus_with()
+  (first, opening) = [(70_000, 0), (0, 70_000)][rng.below(2)]
+  real = 1 + rng.below(719)
+  told = if rng.below(4) == 0 { real } else { 1 + rng.below(719) }
+  var shown = first, closing = 0, used = 0
+  odds = 1 + rng.below(120)
+  for minute in 0..=720 {
+    if minute == real { closing = replace(edit shown, opening) }
+    if minute % 720 == 0 or rng.below(odds) == 0 {
+      record(edit campus.state, "hall", minute, shown)
+    }
+
+    more = if minute < 720 { rng.below(50) } else { 0 }
+    shown += more
+    used += more
+  }
+
+  time = "{(told / 60).zero_pad(2)}:{(told % 60).zero_pad(2)}"
+  if campus.ask("REPLACED hall {time} {closing} 0 {opening} 0") == ["refused"] {
+    expect told != real and campus.ask("CORRECTIONS").is_empty()
+  } else {
+    row = campus.ask("BUILDINGS 00:00 12:00")[0]
+    expect row.starts_with("hall net={used}:") and row.contains(" net_periods=12/12 ")
+  }
 }

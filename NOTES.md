@@ -38,8 +38,9 @@ None.
 - Any other meter seems backward if reversing it would remove half of its feeders' mismatch, and three quarters of the part that's over the tolerance. Of such meters on one feeder, only the best is named, or all that tie. While a feeder is silent, its branches count as its parent's. A battery behind a building is part of no balance, so it's never named.
 - A meter that seems backward is only named. Its figures stay as it reported them until it's marked `REVERSED`, and `BACKWARD` then judges the swapped ones.
 - A replacement's registers are given as the meters show them, even if they're wired backward.
+- Any reset within 24 hours makes a replacement a `mismatch`, even one beyond another replacement. `WITHDRAW` and `VOID` are never refused for leaving one. `FORCE` is in capitals, and a line that has it on any other request isn't a command.
 - A silence that has ended covers its periods, so a meter isn't absent in them. If it covers only part of a period in which the meter is absent, that part has no estimate, and makes no feeder's period rough.
 - A feeder whose branches are all absent should carry just its stated load. If it's silent, it's deduced to be that, or 0 if it has none.
 - A feeder has to have a branch, even if it has a stated load. A load is written as plain digits, so `null`, `500.0` and `"500"` are refused.
 - A group's row in `BUILDINGS` counts all of the range's periods, even if one of its meters is absent in some.
-- A correction with several mistakes gets the first of `unknown`, `time`, `range`, `value`, `future`, `feeder` and `conflict`. A range from `-` to the start of 1970 is empty. A number is just digits, so `WITHDRAW 0` is `missing` and `WITHDRAW -1` is `value`.
+- A correction with several mistakes gets the first of `unknown`, `time`, `range`, `value`, `future`, `feeder`, `conflict` and `mismatch`. A range from `-` to the start of 1970 is empty. A number is just digits, so `WITHDRAW 0` is `missing` and `WITHDRAW -1` is `value`.

@@ -71,7 +71,7 @@ A figure is `WATT_HOURS:SOURCE`, or `unknown`. It's `measured` if there are read
 
 Two successive readings that are more than `silent_after_minutes` apart, with no register going down, are an *ended silence*, of which only the total is known. A feeder's period that has a loss is *rough* if it overlaps an ended silence of a meter whose own figure stands in its balance, even behind a silent sub-feeder. Any other period that has a loss is *checked*, and only those count in `off_periods`. `BALANCE` shows a rough period's loss, but calls it `unchecked`. The verdict of `LOSSES` and the balance evidence of `BACKWARD` take a feeder's rough periods together as one long period, with the sum of their losses and of their tolerances. They leave out a rough period if any of its silences begins before FROM or ends after TO.
 
-The errors are `login` and `command`, which close the connection, and `unknown`, `not_feeder`, `missing`, `time`, `range`, `too_long`, `value`, `future`, `feeder`, `conflict` and `down`. A report's range may have 40,000 periods, or 4,000,000 divided by the number of meters if that's fewer. The largest report takes about 3 s, or 5 s and 550 MB if silences of every length overlap. Corrections on every meter add about 1 s and 50 MB. It takes about 0.3 s for each million readings, so longer if meters report many times a period. Reports are made one at a time, and meters don't wait for them. One that doesn't fit in about half of the server's memory limit resets its connection, so the largest needs a `STET_MEMORY` of 1G or more.
+The errors are `login` and `command`, which close the connection, and `unknown`, `not_feeder`, `missing`, `time`, `range`, `too_long`, `value`, `future`, `feeder`, `conflict`, `mismatch` and `down`. A report's range may have 40,000 periods, or 4,000,000 divided by the number of meters if that's fewer. The largest report takes about 3 s, or 5 s and 550 MB if silences of every length overlap. Corrections on every meter add about 1 s and 50 MB. It takes about 0.3 s for each million readings, so longer if meters report many times a period. Reports are made one at a time, and meters don't wait for them. One that doesn't fit in about half of the server's memory limit resets its connection, so the largest needs a `STET_MEMORY` of 1G or more.
 
 Nothing is encrypted and replies to meters aren't signed, so use a network that you trust, or a tunnel.
 
@@ -86,12 +86,15 @@ These ranges are on period boundaries, and may have any length or reach into the
 
 **`REPLACED METER TIME IMPORT EXPORT NEW_IMPORT NEW_EXPORT`** gives the old meter's closing registers and the new one's opening registers, at any whole second. Each pair counts as a reading at TIME for its own side alone, and is never a stray. Nothing is compared across TIME. If the old meter can't be read, give `- -` for its pair, and it's silent from its last reading until TIME. What the meter sends for TIME itself is kept, but is a stray, and is nobody's neighbor. `READINGS` lists only what the meter sent, unswapped.
 
-The refusals are `unknown`, `time` and `range`, as for a report, and `value` (a register or a number is malformed), `future` (TIME is over five minutes ahead), `feeder` (`ABSENT` names one), `missing` (no correction has that number) and `conflict` (the meter has a different correction of that kind in force, with an overlapping range or the same TIME).
+A replacement with the wrong time can make up a whole register of energy. So it's refused with `mismatch` if, with it in force, the meter would count as reset between two successive readings that are both at most 24 hours from TIME. Its pairs count as readings, and strays and voids don't. If the meter really was reset, end the request with the word `FORCE`, which skips just this check and isn't part of the row. Later readings never end a correction.
+
+The refusals are `unknown`, `time` and `range`, as for a report, and `value` (a register or a number is malformed), `future` (TIME is over five minutes ahead), `feeder` (`ABSENT` names one), `missing` (no correction has that number), `conflict` (the meter has a different correction of that kind in force, with an overlapping range or the same TIME) and `mismatch`.
 
 Once a correction has been saved, a build from before corrections refuses the data.
 
 ## Limits
 - Two glitches in a row can still need `VOID`: 70,000, 0, 0 and 70,200 give 70,200 Wh, `measured`. So can a glitch in a meter's first reading, or one beside a real reset. A glitch in its latest reading counts until the next one arrives.
+- Only readings that are already saved can show a mistimed replacement. One that's sent before the readings around it is accepted, and stays in force.
 - Leaving out one silence can cut another that overlaps it. What's left of that one is still judged, though only its whole total is known, so a sound feeder can seem off, and `BACKWARD` can blame a good meter. Ask about a range that has both silences. A silence is also cut by any period in it that has no loss, as when another meter was reset.
 - `BACKWARD` can miss two like batteries that are both reversed on one feeder, a reversed battery whose charge and discharge cancel out over the rough periods, and a reversed building with a solar roof on a feeder that's unchecked, even if its `use` is negative. It never names a battery behind a building.
 - `BACKWARD` judges direction over the whole range, and ignores a roof or a battery behind a meter only if that's absent for all of it. So a reversed building whose roof was added partway through can be named only by its feeder's balance, unless the range ends before that. A feeder that has roofs and a stated load can flow either way, so it too can be named only by a balance.
@@ -133,7 +136,7 @@ These hold for each call that returns. Overflow and indexes are checked at run t
 **What's saved, and who may do what:**
 - No code alters or drops a saved reading, except to set it aside unchanged as void. A void reading never comes back. Both are also checked on every write.
 - No code alters or drops a correction, except to mark it as withdrawn, once. So its number is never reused. That's also checked on every write.
-- Unless the store fails, the change that saves a correction refuses it just when it clashes with one that's in force, and isn't a repeat. A repeat or a refusal changes nothing. A correction or a withdrawal is confirmed only after its change has returned, is saved under the name that the client's token gave, and touches no reading or other correction.
+- Unless the store fails, the change that saves a correction gives `conflict` just when it clashes with one that's in force, and isn't a repeat. It gives `mismatch` just when any other new replacement, unless it's forced, would leave a reset within 24 hours ([src/mismatch.stet](src/mismatch.stet)). It refuses nothing else. A repeat or a refusal changes nothing. A correction or a withdrawal is confirmed only after its change has returned, is saved under the name that the client's token gave, and touches no reading or other correction.
 - A datagram is accepted as genuine just when it has the signature of the meter that it names, and no other is saved. The meter is told `OK` only after a change that holds that very reading has returned. Unless the store fails, that change refuses a reading only if its time has other values or was voided.
 - A datagram that isn't genuine gets the same refusal whatever the secret is. That says nothing of timing.
 - Until a client has given a valid token, it can't read, void or correct anything, and is sent only `ERR login`. `VOID` takes only the reading that it names.
@@ -142,7 +145,7 @@ These hold for each call that returns. Overflow and indexes are checked at run t
 - **Against a plain model of the reports,** on random campuses with random loads and corrections ([src/model.tests](src/model.tests)): how the energy between two readings is shared among its periods, steadily or by a revision, and how that allows for swaps and absences; that figures don't depend on the range, on repeats, on withdrawn corrections or on the order of arrival; the tolerance, with that of silent sub-feeders, the other verdicts and `off_periods`; and that each row of `PERIODS`, `BUILDINGS`, `LOSSES`, `BALANCE` and `READINGS` prints the right figures.
 - **On random campuses, with no model:** that a meter which returns with just what was deduced for it changes no amount, if its relatives were silent for at most half as long ([src/returning.tests](src/returning.tests)); and that glitches change no total unless two come in a row.
 - **On random campuses whose meters report only on boundaries,** where one missed reading makes a silence: that a range with a loss in every period, and no silence cut, gets the verdict that the real flows deserve, or `partial` ([src/verdicts.tests](src/verdicts.tests)); and that with no losses and no tolerance, `BACKWARD` over such a range names nobody on a sound campus, and names a lone reversed meter that puts a feeder off.
-- **On random corrections, with no model** ([src/corrections.tests](src/corrections.tests)): that meters which were always backward, once marked, give every row of figures that they would have given if wired right; that listing meters which are always absent changes no other row; and that replacing a meter, or rewiring it at the time of one of its readings, loses no energy and makes none up.
+- **On random corrections, with no model** ([src/corrections.tests](src/corrections.tests)): that meters which were always backward, once marked, give every row of figures that they would have given if wired right; that listing meters which are always absent changes no other row; that replacing a meter, or rewiring it at the time of one of its readings, loses no energy and makes none up; and that a replacement with the wrong time, between two meters whose registers are far apart, is refused or gives the right total.
 - **On random loads, with no model** ([src/loads.tests](src/loads.tests)): that a stated load gives the same rows as a building that measures it would, if the tolerance has no percentage.
 - **On every set of silent meters in one tree:** that no meter is left unknown if the others determine it.
 - **By examples:** the rest of `BACKWARD`, and the pages of `READINGS`; that corrections are numbered from 1, and how their rows read; reading the text of the site file, a datagram or a request; how a signature is computed and a token is checked; refusing an unknown meter or a future time; and that any other genuine reading, or a valid login, gets through.

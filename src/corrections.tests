@@ -28,7 +28,10 @@ fn Campus.ask(edit self, request: Str) -> List<Text> {
     :query(query) => return reports.run(@state, @site, query)
       .map(row => row.replace("1970-01-01T", "").replace(":00Z", ""))
     :void(meter, time) => expect @state.void(@site.meters[meter].name, time)
-    :correct(correction) => if @state.correct(correction, "ann") is none { return ["refused"] }
+    :correct(correction, is_forced) => if @state.correct(correction, "ann", is_forced)
+        is not :in_force(_, _) {
+      return ["refused"]
+    }
     :withdraw(number) => expect @state.withdraw(number, "ann")
   }
 
@@ -294,9 +297,32 @@ test "a meter that never sent a reading has figures between two replacements" {
 test "a page of readings has a thousand, however many replacements it crosses" {
   var campus = campus_with()
   for minute in 0..=1_000 { record(edit campus.state, "hall", minute, minute) }
-  for time in ["00:10", "16:39", "16:40"] { campus.tell("REPLACED hall {time} 10 0 10 0") }
+  for time in ["00:10", "16:39", "16:40"] { campus.tell("REPLACED hall {time} 10 0 10 0 FORCE") }
   rows = campus.ask("READINGS hall 00:00")
   expect rows.size == 1_000 and rows[999] == "16:39 import=999:measured export=0:measured stray=yes"
+}
+
+test "a reset that's up to a day after a replacement stops it, even beyond another one" {
+  var campus = campus_with()
+  campus.tell("REPLACED hall 12:00 - - 0 0")
+  (minute, expected) = each<(Int, List<Text>)>((1_500, ["refused"]), (1_501, []))
+  record(edit campus.state, "hall", 1_440, 0, 900)
+  record(edit campus.state, "hall", 1_470, 0, 950)
+  record(edit campus.state, "hall", minute, 0, 10)
+  expect campus.ask("REPLACED hall 01:00 - - 0 0") == expected
+}
+
+test "a void reading doesn't stop a replacement, and a later one doesn't end it" {
+  var campus = campus_with()
+  campus.record("hall", "70000 71000 9")
+  request = "REPLACED hall 03:00 - - 0 0"
+  expect campus.ask(request) == ["refused"]
+
+  campus.tell("VOID hall 02:00")
+  campus.tell(request)
+  record(edit campus.state, "hall", 150, 8)
+  campus.tell(request)
+  expect campus.ask("CORRECTIONS") == ["1 {request} by=ann"]
 }
 
 // This says nothing of how the sides are kept apart, so it would catch a mistake that the model

@@ -395,7 +395,9 @@ test "a replacement may be a little ahead of the clock, but not far" {
   with_server(() => {
     request = "REPLACED hall {at("12:04")} {each("- -", "1 2")} 3 4"
     expect ask(request) == ["OK 1", "1 {request} by=ann"]
-    expect ask("REPLACED hall {at("12:06")} 1 2 3 4") == ["ERR future"]
+    for ending in ["", " FORCE"] {
+      expect ask("REPLACED hall {at("12:06")} 1 2 3 4{ending}") == ["ERR future"]
+    }
   })
 }
 
@@ -438,6 +440,17 @@ test "of corrections that race, a repeat is saved once and a clash is refused" {
     confirmed = replies[1..].filter_map(reply => reply.strip_prefix("OK 1\n")?.trim_end()).sorted()
     expect ask("CORRECTIONS") == ["OK 2", confirmed[0], confirmed[1]]
     expect confirmed[0].starts_with("1 ") and confirmed[1].starts_with("2 ")
+  })
+}
+
+test "of two replacements that race and don't fit each other, one is refused" {
+  with_server(() => {
+    log_in_racers(2)
+    replies = simulate(only: [], () => {
+      race(["REPLACED hall {at("10:00")} 9 0 500 0", "REPLACED hall {at("11:00")} 400 0 0 0"])
+    })
+
+    expect replies.count(each => each == "ERR mismatch\n") == 1 and ask("CORRECTIONS")[0] == "OK 1"
   })
 }
 

@@ -84,10 +84,13 @@ fn answer(site: Site, manager: Str, request: Request) -> List<Text> {
   }
 
   // The same goes for a correction and a withdrawal, which are saved under the manager's name.
-  claim before State.correct(_, asked, name) { request == :correct(asked) and name == manager }
+  claim before State.correct(_, asked, name, forced) {
+    request == :correct(asked, forced) and name == manager
+  }
+
   claim before State.withdraw(_, asked, name) { request == :withdraw(asked) and name == manager }
-  claim if succeeds and request is :correct(_) {
-    State.correct returned some(_) and saved_state.Database.change returned _
+  claim if succeeds and request is :correct(_, _) {
+    State.correct returned :in_force(_, _) and saved_state.Database.change returned _
   }
 
   claim if succeeds and request is :withdraw(_) {
@@ -105,15 +108,21 @@ fn answer(site: Site, manager: Str, request: Request) -> List<Text> {
       if not is_void { fail Refusal.missing }
       []
     }
-    :correct(correction) => {
+    :correct(correction, is_forced) => {
       if correction.fault is :replaced(replacement)
           and is_in_future(replacement.time, Clock.now()) {
         fail Refusal.future
       }
 
-      saved = database.change(rules.no_caller(), (state, _) => state.correct(correction, manager))
-      (number, entry) = saved else fail Refusal.conflict
-      [reports.describe_entry(number, entry)]
+      decision = database.change(rules.no_caller(), (state, _) => {
+        state.correct(correction, manager, is_forced)
+      })
+
+      match decision {
+        :in_force(number, entry) => [reports.describe_entry(number, entry)]
+        :conflict => fail Refusal.conflict
+        :mismatch => fail Refusal.mismatch
+      }
     }
     :withdraw(number) => {
       is_found = database.change(rules.no_caller(), (state, _) => state.withdraw(number, manager))

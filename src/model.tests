@@ -7,7 +7,7 @@ import ./readings { Reading, Registers, Time }
 import ./reports
 import ./samples { name_of }
 import ./site { Kind, MeterEntry, Site, SiteFile, Tolerance, Watts }
-import ./state { State }
+import ./state { Decision, State }
 import ./window { Window }
 
 const day_periods = 16
@@ -556,6 +556,10 @@ fn random_faults(edit rng: random.Rng, kind: Kind, sent: [Reading], period: Int)
   faults
 }
 
+fn force(edit state: State, meter: MeterEntry, fault: Fault) -> Decision {
+  state.correct(Correction { meter: meter.name, fault }, "ann", is_forced: true)
+}
+
 // Makes some corrections and withdraws them, and then makes others twice each, in any order.
 // Returns those that are in force.
 fn correct_at_random(
@@ -566,17 +570,14 @@ fn correct_at_random(
   period: Int,
 ) -> List<Fault> {
   for fault in random_faults(edit rng, meter.kind, sent, period) {
-    (number, _) =
-      state.correct(Correction { meter: meter.name, fault }, "ann") else panic("a clash")
+    :in_force(number, _) = force(edit state, meter, fault) else panic("a clash")
     expect state.withdraw(number, "bob")
   }
 
   faults = random_faults(edit rng, meter.kind, sent, period)
   var arrivals = faults + faults
   rng.shuffle(edit arrivals)
-  for fault in arrivals {
-    expect state.correct(Correction { meter: meter.name, fault }, "ann") is not none
-  }
+  for fault in arrivals { expect force(edit state, meter, fault) is :in_force(_, _) }
 
   faults
 }

@@ -11,7 +11,7 @@ const max_meter_periods = 4_000_000
 pub type Request =
   | query(Query)
   | void(meter: MeterId, time: Time)
-  | correct(Correction)
+  | correct(correction: Correction, is_forced: Bool)
   | withdraw(number: Int)
 
 pub type Query =
@@ -35,6 +35,7 @@ pub type Refusal =
   | future      // A replacement is too far ahead of the clock.
   | feeder      // A feeder can't be absent.
   | conflict    // A correction clashes with one that's in force.
+  | mismatch    // A replacement doesn't fit the readings around it.
 
 pub fn parse(site: Site, line: [u8]) -> Request fails Refusal {
   words = (line.utf8() else fail :command).words().list()
@@ -42,14 +43,18 @@ pub fn parse(site: Site, line: [u8]) -> Request fails Refusal {
     ["VOID", meter, time] => :void(parse_meter(site, meter), parse_time(time))
     ["REVERSED", meter, from, to] => {
       name = site.meters[parse_meter(site, meter)].name
-      :correct(Correction { meter: name, fault: :reversed(parse_range(site, from, to)) })
+      :correct(
+        Correction { meter: name, fault: :reversed(parse_range(site, from, to)) },
+        is_forced: false,
+      )
     }
     ["ABSENT", meter, from, to] => {
       (named, range) = (site.meters[parse_meter(site, meter)], parse_range(site, from, to))
       if named.kind is :feeder { fail :feeder }
-      :correct(Correction { meter: named.name, fault: :absent(range) })
+      :correct(Correction { meter: named.name, fault: :absent(range) }, is_forced: false)
     }
-    ["REPLACED", meter, time, imported, exported, new_imported, new_exported] => {
+    ["REPLACED", meter, time, imported, exported, new_imported, new_exported, ..]
+        if words[7..] is [] | ["FORCE"] => {
       name = site.meters[parse_meter(site, meter)].name
       is_unread = imported == "-" and exported == "-"
       replacement = Replacement {
@@ -58,7 +63,7 @@ pub fn parse(site: Site, line: [u8]) -> Request fails Refusal {
         opening: parse_registers(new_imported, new_exported),
       }
 
-      :correct(Correction { meter: name, fault: :replaced(replacement) })
+      :correct(Correction { meter: name, fault: :replaced(replacement) }, is_forced: words.size > 7)
     }
     ["WITHDRAW", number] => :withdraw(parse_number(number))
     else => :query(parse_query(site, words))

@@ -37,7 +37,7 @@ test "a correction's range may have any length, and no limit at either end" {
     ("1970-01-01T00:00:00Z 9999-12-31T23:45:00Z", 0, 253_402_299_900),
   )
   expect parse(buildings(1), "ABSENT b0 {words}")
-    == :correct(Correction { meter: "b0", fault: :absent(Range { from, to }) })
+    == :correct(Correction { meter: "b0", fault: :absent(Range { from, to }) }, false)
 }
 
 test "a faulty correction is refused for its first mistake" {
@@ -58,6 +58,10 @@ test "a faulty correction is refused for its first mistake" {
     ("WITHDRAW -1", :value),
     ("WITHDRAW 1.0", :value),
     ("WITHDRAW 99999999999999999999", :missing),
+    ("REPLACED hall 1970-01-01T00:00:01Z 0 0 0 FORCE", :value),
+    ("REPLACED hall 1970-01-01T00:00:01Z 0 0 0 0 force", :command),
+    ("REPLACED hall 1970-01-01T00:00:01Z 0 0 0 0 FORCE FORCE", :command),
+    ("REVERSED hall - - FORCE", :command),
     ("REVERSED hall -", :command),
     ("CORRECTIONS hall", :command),
   )

@@ -3,6 +3,7 @@
 import server/saved_state
 import server/store
 import ./corrections { Correction, Entry, Fault }
+import ./mismatch
 import ./readings { Direction, MeterName, Reading, Registers, Time }
 import ./stints { Stint }
 
@@ -183,19 +184,30 @@ pub fn State.faults(self, meter: MeterName) -> List<Fault> {
   @entries_in_force(meter).map(((_, entry)) => entry.correction.fault)
 }
 
-// Saves a correction, unless it's already in force, and returns its number and its entry. Returns
-// none if it clashes with another.
-pub fn State.correct(edit self, correction: Correction, manager: Str) -> (Int, Entry)? {
+pub type Decision = in_force(number: Int, entry: Entry) | conflict | mismatch
+
+// Saves a correction, unless it's already in force or clashes with another. A replacement also has
+// to fit the readings around it, unless it's forced.
+pub fn State.correct(
+  edit self,
+  correction: Correction,
+  manager: Str,
+  is_forced: Bool = false,
+) -> Decision {
   spec is_repeat = (old self).is_in_force(correction.meter, correction.fault)
   spec has_clash = any other: Fault {
     (old self).is_in_force(correction.meter, other) and other.clashes_with(correction.fault)
   }
 
-  claim (result is none) == (has_clash and not is_repeat)
-  claim if is_repeat or result is none { identical(self, old self) }
+  claim (result is :conflict) == (has_clash and not is_repeat)
+  claim (result is :mismatch)
+    == (not (has_clash or is_repeat or is_forced)
+      and correction.fault is :replaced(replacement)
+      and mismatch.would_reset(old self, correction.meter, replacement))
+  claim if is_repeat or result is :conflict | :mismatch { identical(self, old self) }
 
   // What's returned is in force, under a number that no other correction has had.
-  claim if result is some((number, entry)) {
+  claim if result is :in_force(number, entry) {
     @entry(number) == entry
       and entry.correction == correction
       and entry.withdrawn_by is none
@@ -205,16 +217,22 @@ pub fn State.correct(edit self, correction: Correction, manager: Str) -> (Int, E
 
   in_force = @entries_in_force(correction.meter)
   if in_force.first_where(((_, entry)) => entry.correction == correction) is some(earlier) {
-    return earlier
+    return :in_force(earlier.0, earlier.1)
   }
 
   if in_force.any(((_, entry)) => entry.correction.fault.clashes_with(correction.fault)) {
-    return none
+    return :conflict
+  }
+
+  if not is_forced
+      and correction.fault is :replaced(replacement)
+      and mismatch.is_found(self, correction.meter, replacement) {
+    return :mismatch
   }
 
   (next, added) = (@corrections.size() + 1, Entry { correction, made_by: manager })
   @corrections.insert(next, added)
-  (next, added)
+  :in_force(next, added)
 }
 
 // Ends a correction for good. Returns false if none has that number.

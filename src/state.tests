@@ -20,7 +20,8 @@ test "the store's rule lets a reading be voided, but not altered or dropped" {
 
 // Returns the correction's number, or none if it's refused.
 fn number_for(edit state: State, fault: Fault, meter: Str = "hall") -> Int? {
-  state.correct(Correction { meter: name_of(meter), fault }, "ann").map(((number, _)) => number)
+  decision = state.correct(Correction { meter: name_of(meter), fault }, "ann")
+  if decision is :in_force(number, _) { number } else { none }
 }
 
 fn replaced(time: Time, imported: Int) -> Fault {

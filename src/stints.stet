@@ -114,3 +114,15 @@ pub spec fn are_cut_by(stints: [Stint], faults: [Fault]) -> Bool {
     faults.has(:replaced(replacement)) == any stint in stints { stint.until == replacement }
   }
 }
+
+// So a stint is one of them just when it has a replacement or nothing at each end, and none inside.
+pub proof fn has_each_stint(stints: [Stint], faults: [Fault], stint: Stint) {
+  require are_cut_by(stints, faults)
+  claim stints.has(stint) == every each: Replacement {
+    if faults.has(:replaced(each)) {
+      not stint.surrounds(each.time)
+    } else {
+      stint.after != each and stint.until != each
+    }
+  }
+}

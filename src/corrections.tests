@@ -105,6 +105,40 @@ test "a meter may be rewired while it's silent" {
   expect campus.nets("hall") == "1000:interpolated 3000:interpolated 2000:interpolated"
 }
 
+test "a roof that's rewired between two readings keeps all that it supplied" {
+  var campus = Campus { site: site_of("hall:building roof:solar:hall", 60) }
+  campus.record("hall", "0 1000 2000 3000 4000")
+  campus.record("roof", "0 - - - 2000", exports: "0 - - - 2000")
+  campus.tell("REVERSED roof - 02:00")
+  rows = ["00:00", "01:00", "02:00", "03:00"].map(
+    time => "{time} net=-1000:interpolated import=0:interpolated export=1000:interpolated"
+  )
+  expect campus.ask("PERIODS roof 00:00 04:00") == rows
+  expect campus.ask("PERIODS roof 01:00 02:00") == [rows[1]]
+  expect campus.ask("BUILDINGS 00:00 04:00")[0].ends_with(" use=8000:interpolated use_periods=4/4")
+}
+
+test "a building that's rewired between two readings doesn't make its feeder lose" {
+  var campus = campus_with()
+  campus.record("main", "0 1000 2000 3000 4000")
+  for (minute, imported, exported) in [
+    (0, 0, 0),
+    (30, 0, 500),
+    (90, 0, 1_500),
+    (150, 500, 2_000),
+    (210, 1_500, 2_000),
+    (240, 2_000, 2_000),
+  ] {
+    record(edit campus.state, "hall", minute, imported, exported)
+  }
+
+  campus.tell("REVERSED hall - 02:00")
+  expect campus.nets("hall", "00:00 04:00") == List.filled(4, "1000:interpolated").join(" ")
+  expect campus.ask("LOSSES 00:00 04:00") == [
+    "main verdict=balanced loss=0:interpolated loss_periods=4/4 off_periods=0 checked_periods=4/4",
+  ]
+}
+
 test "BACKWARD names a sound meter that was wrongly marked" {
   var campus = campus_with()
   campus.record("hall", "0 1000 2000 3000")

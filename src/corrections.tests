@@ -4,7 +4,8 @@ import ./model { random_file, random_history }
 import ./readings { Reading }
 import ./reports
 import ./requests
-import ./samples { record, record_hours, site_of }
+import ./samples { hours, record, record_hours, site_of }
+import ./sheet { Sheet }
 import ./site { Kind, MeterEntry, Site }
 import ./state { State }
 import ./window { Window }
@@ -22,8 +23,8 @@ fn Campus.record(edit self, meter: Str, imports: Str, exports: Str = "") {
 
 // A time such as 02:00 is on the first day of 1970, in the request and in the rows.
 fn Campus.ask(edit self, request: Str) -> List<Text> {
-  words =
-    request.words().map(word => if word.has(':') { "1970-01-01T{word}:00Z" } else { copy word })
+  words = request.words()
+    .map(word => if word.get(2) == ':' { "1970-01-01T{word}:00Z" } else { copy word })
   match requests.parse(@site, words.join(" ")) {
     :query(query) => return reports.run(@state, @site, query)
       .map(row => row.replace("1970-01-01T", "").replace(":00Z", ""))
@@ -175,6 +176,40 @@ test "meters that were always backward, once marked, read as if wired right" (se
 
   window = random_window(edit rng, listed)
   expect backward.all_rows(window, listed.meters.size) == right.all_rows(window, listed.meters.size)
+}
+
+// A silence of over 3,000 periods is cut by the report, where a shorter one is read whole.
+test "a meter that flows one way loses nothing, wherever it's rewired" (seed: Int) {
+  var rng = random.new(seed)
+  (kind, sign) = [("building", 1), ("solar", -1)][rng.below(2)]
+  var campus = Campus { site: site_of("meter:{kind}", 60) }
+  (hours_each, odds) = ([1, 1, 1, 400][rng.below(4)], 1 + rng.below(60))
+  var shown = Registers { imported: 0, exported: 0 }, real = 0, is_backward = false
+  record(edit campus.state, "meter", 0, 0)
+  for quarter in 0..48 {
+    if quarter % 4 == 0 {
+      is_backward = rng.below(2) == 0
+      ends = [quarter / 4, quarter / 4 + 1].map(at => readings.format_time(at * hours_each * 3_600))
+      if is_backward { campus.tell("REVERSED meter {ends.join(" ")}") }
+    }
+
+    energy = rng.below(5_000)
+    real += sign * energy
+    if is_backward == (sign > 0) { shown.exported += energy } else { shown.imported += energy }
+    if quarter == 47 or rng.below(odds) == 0 {
+      minute = (quarter + 1) * 15 * hours_each
+      record(edit campus.state, "meter", minute, shown.imported, shown.exported)
+    }
+  }
+
+  // It's asked for in two reports, so each has to allow for the rewirings in the other.
+  middle = 1 + rng.below(12 * hours_each - 1)
+  var total = 0
+  for window in [hours(0, middle), hours(middle, 12 * hours_each)] {
+    total += Int(Sheet(campus.state, campus.site, window).own_total(0).watt_hours)
+  }
+
+  expect total == real
 }
 
 // ## Absent

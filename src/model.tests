@@ -184,8 +184,8 @@ fn World.with_spans(
       max(min(last.time, (index + 1) * period) - max(first.time, index * period), 0)
     })
 
-    imports = @revised(divide(imported, seconds), seconds, known, nets, 1)
-    exports = @revised(divide(exported, seconds), seconds, known, nets, -1)
+    imports = @revised(id, imported, seconds, known, nets, 1)
+    exports = @revised(id, exported, seconds, known, nets, -1)
     for index, edit slot in slots {
       slot.seconds += seconds[index]
       slot.imported += imports[index]
@@ -212,14 +212,32 @@ fn World.flows_of(self, id: Int, slots: [Slot]) -> List<Flow?> {
   })
 }
 
+// Returns the seconds that a register is spread over. `sign` is 1 for import, and -1 for export.
+fn World.spread_over(self, id: Int, seconds: [Int], sign: Int) -> List<Int> {
+  swaps = all_periods().filter(index => seconds[index] > 0).map(index => @is_reversed(id, index))
+  if @is_a(id, :feeder) or @is_a(id, :battery) or not (swaps.has(true) and swaps.has(false)) {
+    return copy seconds
+  }
+
+  List.filled_by(day_periods, index => {
+    is_import = (sign > 0) != @is_reversed(id, index)
+    if is_import == @is_a(id, :building) { seconds[index] } else { 0 }
+  })
+}
+
+fn all_periods() -> List<Int> { List.filled_by(day_periods, index => index) }
+
 fn World.revised(
   self,
-  steady: [Int],
+  id: Int,
+  total: Int,
   seconds: [Int],
   known: [Slot],
   nets: [Figure?],
   sign: Int,
 ) -> List<Int> {
+  weights = @spread_over(id, seconds, sign)
+  steady = divide(total, weights)
   guesses = List.filled_by(day_periods, index => {
     if seconds[index] == 0 { return 0 }
     net = nets[index] else return steady[index]
@@ -227,8 +245,8 @@ fn World.revised(
     max(sign * rest, 0) * seconds[index] / (@period() - known[index].seconds)
   })
 
-  if guesses.sum() > steady.sum() { return divide(steady.sum(), guesses) }
-  extras = divide(steady.sum() - guesses.sum(), seconds)
+  if guesses.sum() > total { return divide(total, guesses) }
+  extras = divide(total - guesses.sum(), weights)
   List.filled_by(day_periods, index => guesses[index] + extras[index])
 }
 

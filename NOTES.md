@@ -15,6 +15,7 @@ None.
 9. Listing a meter that's always absent changes no other figure.
 10. A correction that was confirmed is never lost or altered, though a manager may withdraw it, for good. Its number is never reused.
 11. A stated load is never reported as a loss, and a real loss on top of it still shows in full.
+12. Rewiring a building that only draws, or a roof that only supplies, on a period boundary and with no estimates from relatives, loses no energy once it's marked.
 
 ## Other rules
 - A meter sends its own time with each reading. That may be any whole second from 1970 to five minutes ahead of the server's clock, so a backlog can be sent late and in any order. The reply gives that time in UTC, and a leap second counts as the second after it.
@@ -37,6 +38,7 @@ None.
 - A meter whose energy can only go one way seems backward if its net goes the other way by more than the tolerance's watt-hours a period. So ask about a solar roof over a range that has daylight. A feeder that has a stated load can draw, even if its branches only supply.
 - Any other meter seems backward if reversing it would remove half of its feeders' mismatch, and three quarters of the part that's over the tolerance. Of such meters on one feeder, only the best is named, or all that tie. While a feeder is silent, its branches count as its parent's. A battery behind a building is part of no balance, so it's never named.
 - A meter that seems backward is only named. Its figures stay as it reported them until it's marked `REVERSED`, and `BACKWARD` then judges the swapped ones.
+- A building is taken to draw across a rewiring even if it has a roof or a battery behind it.
 - A replacement's registers are given as the meters show them, even if they're wired backward.
 - Any reset within 24 hours makes a replacement a `mismatch`, even one beyond another replacement. `WITHDRAW` and `VOID` are never refused for leaving one. `FORCE` is in capitals, and a line that has it on any other request isn't a command.
 - A silence that has ended covers its periods, so a meter isn't absent in them. If it covers only part of a period in which the meter is absent, that part has no estimate, and makes no feeder's period rough.

@@ -80,6 +80,8 @@ A correction alters no reading, and every report follows it at once. When it's o
 
 **`REVERSED METER FROM TO`** says that a meter was wired backward. In each period that begins in the range, its own import and export swap places, and keep their label. When its silence is revised, the estimates allow for that.
 
+A building or a roof may be rewired between two successive readings, so that only some of the periods between them are reversed. Whatever of a register would be spread steadily, or topped up evenly, then goes only to the periods where, after any swap, it's a building's import or a roof's export. Estimates from relatives are followed as usual. Feeders and batteries can flow either way, so theirs goes to all of those periods.
+
 **`ABSENT METER FROM TO`** says that a building, roof or battery wasn't connected. It's *absent* in each period that begins in the range, unless its readings wholly cover that period. It then has no figure and isn't silent: balances, groups and `use` are worked out as though it weren't listed. `PERIODS` gives `net=absent`. Its row in `BUILDINGS` leaves those periods out of both sides of each count, and is dropped if none remain. Mark the meters behind it separately.
 
 These ranges are on period boundaries, and may have any length or reach into the future. FROM or TO may be `-`, for no limit.
@@ -95,6 +97,7 @@ Once a correction has been saved, a build from before corrections refuses the da
 ## Limits
 - Two glitches in a row can still need `VOID`: 70,000, 0, 0 and 70,200 give 70,200 Wh, `measured`. So can a glitch in a meter's first reading, or one beside a real reset. A glitch in its latest reading counts until the next one arrives.
 - Only readings that are already saved can show a mistimed replacement. One that's sent before the readings around it is accepted, and stays in force.
+- Sharing energy across a rewiring is a guess. It takes a building to have only drawn between the two readings, and a roof to have only supplied. A feeder's or a battery's total can be wrong there.
 - Leaving out one silence can cut another that overlaps it. What's left of that one is still judged, though only its whole total is known, so a sound feeder can seem off, and `BACKWARD` can blame a good meter. Ask about a range that has both silences. A silence is also cut by any period in it that has no loss, as when another meter was reset.
 - `BACKWARD` can miss two like batteries that are both reversed on one feeder, a reversed battery whose charge and discharge cancel out over the rough periods, and a reversed building with a solar roof on a feeder that's unchecked, even if its `use` is negative. It never names a battery behind a building.
 - `BACKWARD` judges direction over the whole range, and ignores a roof or a battery behind a meter only if that's absent for all of it. So a reversed building whose roof was added partway through can be named only by its feeder's balance, unless the range ends before that. A feeder that has roofs and a stated load can flow either way, so it too can be named only by a balance.
@@ -109,7 +112,7 @@ These hold for each call that returns. Overflow and indexes are checked at run t
 - A meter's history is cut at just the replacements that are in force. Each side has what was sent strictly within it, and its own pairs of registers.
 - A reading is left out of its side as a stray just when the rule above says so. The rest of this list is about the readings that are neither strays nor void.
 - Take any two readings on one side, with no register going down between them. If both are on boundaries of the range's periods, the periods between them add up to their exact difference, for import and for export. Otherwise the periods that lie between them have no more than that, and the periods that take them both in have no less, unless one of those is silent.
-- Those sums hold before `REVERSED` swaps anything. If a `REVERSED` range begins or ends between two successive readings, the total after the swap can be wrong (bug 1 in [REVIEWS.md](REVIEWS.md)).
+- Those sums hold before `REVERSED` swaps anything. Which side of a rewiring gets each register's energy is only tested.
 - No period's import or export is negative, and its net is their difference.
 - A meter has a figure of its own just when its readings cover the whole period, with no register going down. That figure is `measured` just when there's a reading at each end, and is otherwise `interpolated`. If a replacement cuts the period, each part has to meet those tests with its own side's readings.
 - A period's import and export are swapped, with the same label, just when it begins in a `REVERSED` range that's in force. A meter is absent in a period just when that begins in an `ABSENT` range that's in force, the meter has no figure of its own there, and it isn't a feeder.
@@ -142,10 +145,10 @@ These hold for each call that returns. Overflow and indexes are checked at run t
 - Until a client has given a valid token, it can't read, void or correct anything, and is sent only `ERR login`. `VOID` takes only the reading that it names.
 
 ## What's only tested
-- **Against a plain model of the reports,** on random campuses with random loads and corrections ([src/model.tests](src/model.tests)): how the energy between two readings is shared among its periods, steadily or by a revision, and how that allows for swaps and absences; that figures don't depend on the range, on repeats, on withdrawn corrections or on the order of arrival; the tolerance, with that of silent sub-feeders, the other verdicts and `off_periods`; and that each row of `PERIODS`, `BUILDINGS`, `LOSSES`, `BALANCE` and `READINGS` prints the right figures.
+- **Against a plain model of the reports,** on random campuses with random loads and corrections ([src/model.tests](src/model.tests)): how the energy between two readings is shared among its periods, steadily or by a revision, and how that allows for swaps, rewirings and absences; that figures don't depend on the range, on repeats, on withdrawn corrections or on the order of arrival; the tolerance, with that of silent sub-feeders, the other verdicts and `off_periods`; and that each row of `PERIODS`, `BUILDINGS`, `LOSSES`, `BALANCE` and `READINGS` prints the right figures.
 - **On random campuses, with no model:** that a meter which returns with just what was deduced for it changes no amount, if its relatives were silent for at most half as long ([src/returning.tests](src/returning.tests)); and that glitches change no total unless two come in a row.
 - **On random campuses whose meters report only on boundaries,** where one missed reading makes a silence: that a range with a loss in every period, and no silence cut, gets the verdict that the real flows deserve, or `partial` ([src/verdicts.tests](src/verdicts.tests)); and that with no losses and no tolerance, `BACKWARD` over such a range names nobody on a sound campus, and names a lone reversed meter that puts a feeder off.
-- **On random corrections, with no model** ([src/corrections.tests](src/corrections.tests)): that meters which were always backward, once marked, give every row of figures that they would have given if wired right; that listing meters which are always absent changes no other row; that replacing a meter, or rewiring it at the time of one of its readings, loses no energy and makes none up; and that a replacement with the wrong time, between two meters whose registers are far apart, is refused or gives the right total.
+- **On random corrections, with no model** ([src/corrections.tests](src/corrections.tests)): that meters which were always backward, once marked, give every row of figures that they would have given if wired right; that listing meters which are always absent changes no other row; that replacing a meter, or rewiring it at the time of one of its readings, loses no energy and makes none up; that the same goes for rewiring a building that only draws or a roof that only supplies, on any boundary, if it has no relatives; and that a replacement with the wrong time, between two meters whose registers are far apart, is refused or gives the right total.
 - **On random loads, with no model** ([src/loads.tests](src/loads.tests)): that a stated load gives the same rows as a building that measures it would, if the tolerance has no percentage.
 - **On every set of silent meters in one tree:** that no meter is left unknown if the others determine it.
 - **By examples:** the rest of `BACKWARD`, and the pages of `READINGS`; that corrections are numbered from 1, and how their rows read; reading the text of the site file, a datagram or a request; how a signature is computed and a token is checked; refusing an unknown meter or a future time; and that any other genuine reading, or a valid login, gets through.

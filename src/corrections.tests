@@ -155,6 +155,31 @@ test "if periods have since been lengthened, a range has those that begin in it"
   expect campus.nets("hall") == "1000:measured -1000:measured 1000:measured"
 }
 
+test "a rewiring counts from the first period that begins after it" {
+  var campus = Campus { site: site_of("hall:building", 15) }
+  campus.record("hall", "0 - - 2000", exports: "0 - - 1000")
+  campus.tell("REVERSED hall 00:15 01:15")
+  campus.tell("REVERSED hall 02:15 02:30")
+  campus.site = site_of("hall:building", 60)
+  expect campus.nets("hall") == List.filled(3, "1000:interpolated").join(" ")
+}
+
+test "what estimates miss of a rewired meter's energy is topped up on the right side" {
+  var campus = campus_with()
+  campus.record("main", "0 1000 4000 6000")
+  campus.record("hall", "0 - - 2300", exports: "0 - - 4600")
+  campus.tell("REVERSED hall - 02:00")
+  expect campus.nets("hall") == "1300:interpolated 3300:interpolated 2300:interpolated"
+}
+
+test "a rewired battery or feeder is still spread over both sides" {
+  var campus = Campus { site: site_of("main:feeder hall:building:main cell:battery", 60) }
+  meter = each("main", "cell")
+  campus.record(meter, "0 - 600", exports: "0 - 200")
+  campus.tell("REVERSED {meter} - 01:00")
+  expect campus.nets(meter, "00:00 02:00") == "-200:interpolated 200:interpolated"
+}
+
 fn swapped(registers: Registers) -> Registers {
   Registers { imported: registers.exported, exported: registers.imported }
 }

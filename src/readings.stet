@@ -19,7 +19,7 @@ pub type Energy = Int where 0 <= it <= 999_999_999_999_999
 // Imported energy flows away from the grid, and exported energy flows toward it.
 pub data Registers { imported: Energy, exported: Energy }
 
-// Lets a claim say the same of import and of export.
+// Lets code or a claim say the same of import and of export.
 pub type Register = imported | exported
 
 pub spec fn Register.pick(self, imported: Int, exported: Int) -> Int {

@@ -1,6 +1,6 @@
 // When a silent meter returns, its readings say how much energy passed, and the estimates from its
 // relatives say when. This fits the second to the first.
-import ./readings { Energy }
+import ./readings { Energy, Register }
 import ./spans { Piece }
 
 // The net that was deduced for those seconds of a period in which a meter was silent.
@@ -19,7 +19,6 @@ pub fn revise(pieces: [Piece], estimates: Estimates) -> List<Piece> {
   }
 
   if pieces.is_empty() { return [] }
-  seconds = pieces.map(piece => i128(piece.seconds))
   import_guesses = pieces.map(piece => {
     estimate = estimates.get(piece.index) else return i128(piece.imported)
     i128(max(estimate.net, 0)) * piece.seconds / estimate.seconds
@@ -30,13 +29,20 @@ pub fn revise(pieces: [Piece], estimates: Estimates) -> List<Piece> {
     i128(max(-estimate.net, 0)) * piece.seconds / estimate.seconds
   })
 
-  imports = fit(pieces.sum(piece => piece.imported), import_guesses, seconds)
-  exports = fit(pieces.sum(piece => piece.exported), export_guesses, seconds)
+  imports =
+    fit(pieces.sum(piece => piece.imported), import_guesses, spread_seconds(pieces, :imported))
+  exports =
+    fit(pieces.sum(piece => piece.exported), export_guesses, spread_seconds(pieces, :exported))
   List.filled_by(pieces.size, at => Piece {
     ..pieces[at],
     imported: imports[at],
     exported: exports[at],
   })
+}
+
+// Returns each piece's weight when some of a register is spread evenly.
+fn spread_seconds(pieces: [Piece], register: Register) -> List<i128> {
+  pieces.map(piece => i128(if (piece.only else register) == register { piece.seconds } else { 0 }))
 }
 
 // Adjusts the guesses to add up to `total`. Guesses that are too high are scaled down, so none goes
@@ -54,9 +60,10 @@ fn fit(total: Energy, guesses: [i128], seconds: [i128]) -> List<Energy> {
 
 // Divides `total` in proportion to the weights.
 fn apportion(total: Energy, weights: [i128]) -> List<Energy> {
-  require weights.sum() > 0
+  require total == 0 or weights.sum() > 0
   claim result.size == weights.size and result.sum() == total
 
+  if total == 0 { return List.filled(weights.size, 0) }
   whole = weights.sum()
   var shares = List<Energy>(), done = i128(0)
   for at, weight in weights {

@@ -8,8 +8,9 @@ import ./figures { Figure, Flow, Total }
 import ./overlay { Overlay, is_marked_absent, is_marked_reversed }
 import ./readings { MeterName }
 import ./revision { Estimates }
+import ./rewiring { Rewiring }
 import ./silences { Roughness, adds_marks, is_marked }
-import ./site { MeterId, Site }
+import ./site { Meter, MeterId, Site }
 import ./spans { Span }
 import ./state { State }
 import ./stints { Stint, are_a_chain }
@@ -88,8 +89,7 @@ pub fn Sheet.new(state: State, site: Site, window: Window) -> Sheet {
       each.follows(state, site.meters[done], wide, tracks[done].spans + gaps[done])
     }
 
-    (track, own_gaps, own_roughness) =
-      read_meter(state, site, meter.name, all_stints[id], window, wide)
+    (track, own_gaps, own_roughness) = read_meter(state, site, meter, all_stints[id], window, wide)
     overlays.push(Overlay(state, meter, track, own_gaps))
     tracks.push(track)
     gaps.push(own_gaps)
@@ -153,7 +153,7 @@ spec fn are_stints_of(all: [Stint], state: State, meter: MeterName) -> Bool {
 fn read_meter(
   state: State,
   site: Site,
-  meter: MeterName,
+  meter: Meter,
   own_stints: [Stint],
   window: Window,
   wide: Window,
@@ -161,12 +161,13 @@ fn read_meter(
   proved require wide.start <= window.start
     and window.time_of(window.size) <= wide.time_of(wide.size)
   proved require are_a_chain(own_stints)
-  spec sent = state.history(meter)
+  spec sent = state.history(meter.name)
   claim result.0.window == wide and are_gaps(site, result.1)
   claim accounts_for(result.0.spans + result.1, window, own_stints, sent)
   claim is_marked(result.2, window, site.silent_after, own_stints, sent)
 
-  var track = Track(wide), gaps = List<Span>()
+  rewiring = Rewiring(meter.kind, site.period, corrections.reversals(state.faults(meter.name)))
+  var track = Track(wide, rewiring), gaps = List<Span>()
   var roughness = List.filled(window.size, Roughness.smooth)
   for at, stint in own_stints {
     invariant track.window == wide and are_gaps(site, gaps)
@@ -179,7 +180,7 @@ fn read_meter(
 
     spec parts = track.spans + gaps
     spec marks = roughness
-    read_stint(state, site, meter, stint, window, edit track, edit gaps, edit roughness)
+    read_stint(state, site, meter.name, stint, window, edit track, edit gaps, edit roughness)
     prove grows_in(stint, parts, track.spans + gaps)
     prove every done in 0..at {
       explains_stint(track.spans + gaps, window, own_stints[done], sent)

@@ -5,7 +5,13 @@ import ./window { Window }
 pub data Span { start: Time, end: Time, imported: Energy, exported: Energy } where start < end
 
 // The part of a span that falls in the period at `index`.
-pub data Piece { index: Size, seconds: Size, imported: Energy, exported: Energy }
+pub data Piece {
+  index: Size,
+  seconds: Size,
+  imported: Energy,
+  exported: Energy,
+  only: Register? = none,  // The one register that's spread over it, if the span has a rewiring.
+}
 
 // Returns none if a register went down, as when the meter was replaced, since the difference then
 // says nothing about the energy.

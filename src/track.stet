@@ -5,6 +5,7 @@ import ./alignment
 import ./figures { Flow }
 import ./readings { Register }
 import ./revision { Estimate, Estimates }
+import ./rewiring { Rewiring }
 import ./spans { Piece, Span, is_cut }
 import ./window { PeriodSeconds, Window }
 
@@ -15,6 +16,7 @@ data Cell { imported: Int = 0, exported: Int = 0, seconds: u32 = 0, is_split: Bo
 pub type Track {
   pub readonly window: Window,
   pub readonly spans: ProofOnly<List<Span>>,  // All that have been added.
+  rewiring: Rewiring,
   cells: List<Cell>,
 }
   claim @cells.size == @window.size
@@ -26,10 +28,10 @@ pub type Track {
   claim holds_time(@cells, @window, @spans)
   claim holds_energy(@cells, @window, @spans)
 
-pub fn Track.new(window: Window) -> Track {
+pub fn Track.new(window: Window, take rewiring: Rewiring) -> Track {
   claim result.window == window and result.spans.is_empty()
 
-  Track { window, spans: proof_only([]), cells: List.filled(window.size, Cell {}) }
+  Track { window, spans: proof_only([]), rewiring, cells: List.filled(window.size, Cell {}) }
 }
 
 // Adds the energy between two readings that follow each other. It follows the estimates if there
@@ -51,7 +53,7 @@ pub fn Track.add(edit self, span: Span, estimates: Estimates = Estimates()) {
     }
   }
 
-  steady = span.cut(@window)
+  steady = @rewiring.cut(span, @window)
   pieces = if estimates.is_empty() { steady } else { revision.revise(steady, estimates) }
   add_pieces(edit @cells, pieces, span.seconds())
   proof keeps_time(old @cells, @cells, @window, @spans, span, pieces)

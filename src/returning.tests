@@ -3,10 +3,11 @@
 import random
 import ./model { random_file }
 import ./readings { MeterName, Reading, Registers }
-import ./samples { quarter_hours }
+import ./samples { hours, quarter_hours, record_hours, site_of }
 import ./sheet { Sheet }
 import ./site { Site, SiteFile }
 import ./state { State }
+import ./window { Window }
 
 const period = 900
 const day_periods = 48
@@ -76,4 +77,44 @@ test "a meter that returns with just what was deduced for it changes no amount" 
   counter.report(edit state, (first + size) * period)
 
   expect amounts(state, campus, first, size) == before
+}
+
+// ## One of a group
+
+// `main` has `hall` and `other`, which never reports.
+fn hourly_nets(supply: Str, hall: Str, window: Window, other: Str = "building") -> List<Text> {
+  var state = State()
+  record_hours(edit state, "main", supply)
+  record_hours(edit state, "hall", hall)
+  campus = site_of("main:feeder hall:building:main other:{other}:main", 60)
+  page = Sheet(state, campus, window)
+  [1, 2].map(meter => {
+    List
+      .filled_by(window.size, index => page.balance(campus, index).nets[meter])
+      .map(net => "{net else panic("both are known")}")
+      .join(" ")
+  })
+}
+
+fn labeled(nets: Str, source: Str) -> Text { nets.words().map(net => "{net}:{source}").join(" ") }
+
+test "a building that returns gets no more than its group had, until there's no room left" {
+  (supply, last, hall, lab) = each(
+    ("0 1000 2000 12000", 10_500, "1000 1000 8500", "0 0 1500"),
+    ("0 1000 2000 12000", 12_300, "1100 1100 10100", "-100 -100 -100"),
+    ("0 1000 6000 13000", 12_000, "1000 4750 6250", "0 250 750"),
+    ("0 1000 6000 13000", 3_000, "1000 1000 1000", "0 4000 6000"),
+  )
+  expect hourly_nets(supply, "0 - - {last}", hours(0, 3))
+    == [labeled(hall, "interpolated"), labeled(lab, "deduced")]
+}
+
+test "a group caps a building in a range that has only part of its silence" {
+  expect hourly_nets("0 1000 2000 12000", "0 - - 10500", hours(0, 2))
+    == [labeled("1000 1000", "interpolated"), labeled("0 0", "deduced")]
+}
+
+test "a group that has a roof or a battery caps nothing" {
+  expect hourly_nets("0 1000 2000 12000", "0 - - 10500", hours(0, 3), each("solar", "battery"))[0]
+    == labeled("3500 3500 3500", "interpolated")
 }

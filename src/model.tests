@@ -25,6 +25,9 @@ data World {
 // What one meter's readings put in one period.
 data Slot { seconds: Int = 0, imported: Int = 0, exported: Int = 0 }
 
+// What a silent meter's relatives say of one period, as its own registers would show it.
+data Hint { own: Int? = none, combined: Int? = none }
+
 fn World.period(self) -> Int { @file.period_minutes * 60 }
 
 fn World.ids(self) -> List<Int> { List.filled_by(@file.meters.size, id => id) }
@@ -141,15 +144,17 @@ fn World.flows(self) -> List<List<Flow?>> {
   for longest in @round_limits() {
     so_far = @ids().map(id => @flows_of(id, slots[id]))
     for id, edit own in slots {
-      nets = List.filled_by(day_periods, index => {
-        if longest <= Int(@file.silent_after_minutes) * 60 { return none }
-        net = try campuses[index].net(nets_in(so_far, index), id)
-        some(
-          if @is_reversed(id, index) { Figure { ..net, watt_hours: -net.watt_hours } } else { net }
-        )
+      hints = List.filled_by(day_periods, index => {
+        if longest <= Int(@file.silent_after_minutes) * 60 { return Hint {} }
+        (campus, nets) = (campuses[index], nets_in(so_far, index))
+        sign = if @is_reversed(id, index) { -1 } else { 1 }
+        Hint {
+          own: campus.net(nets, id).map(net => sign * net.watt_hours),
+          combined: campus.buildings_estimate(nets, id).map(net => sign * net),
+        }
       })
 
-      own = @with_spans(id, own, done, longest, nets)
+      own = @with_spans(id, own, done, longest, hints)
     }
 
     done = longest
@@ -172,7 +177,7 @@ fn World.with_spans(
   known: [Slot],
   done: Int,
   longest: Int,
-  nets: [Figure?],
+  hints: [Hint],
 ) -> List<Slot> {
   period = @period()
   var slots = copy known
@@ -184,8 +189,8 @@ fn World.with_spans(
       max(min(last.time, (index + 1) * period) - max(first.time, index * period), 0)
     })
 
-    imports = @revised(id, imported, seconds, known, nets, 1)
-    exports = @revised(id, exported, seconds, known, nets, -1)
+    imports = @revised(id, imported, seconds, known, hints, 1)
+    exports = @revised(id, exported, seconds, known, hints, -1)
     for index, edit slot in slots {
       slot.seconds += seconds[index]
       slot.imported += imports[index]
@@ -233,21 +238,43 @@ fn World.revised(
   total: Int,
   seconds: [Int],
   known: [Slot],
-  nets: [Figure?],
+  hints: [Hint],
   sign: Int,
 ) -> List<Int> {
   weights = @spread_over(id, seconds, sign)
   steady = divide(total, weights)
-  guesses = List.filled_by(day_periods, index => {
-    if seconds[index] == 0 { return 0 }
-    net = nets[index] else return steady[index]
-    rest = net.watt_hours - known[index].imported + known[index].exported
-    max(sign * rest, 0) * seconds[index] / (@period() - known[index].seconds)
+  guesses = all_periods().map(index => {
+    @start_from(hints[index].own, sign, seconds[index], known[index]) else steady[index]
   })
 
-  if guesses.sum() > total { return divide(total, guesses) }
-  extras = divide(total - guesses.sum(), weights)
-  List.filled_by(day_periods, index => guesses[index] + extras[index])
+  var shares = if guesses.sum() > total {
+    divide(total, guesses)
+  } else {
+    added(guesses, divide(total - guesses.sum(), weights))
+  }
+
+  caps = all_periods().map(index => {
+    @start_from(hints[index].combined, sign, seconds[index], known[index])
+  })
+
+  over = all_periods().sum(index => max(shares[index] - (caps[index] else shares[index]), 0))
+  if over == 0 { return shares }
+  room = all_periods().map(index => max((caps[index] else 0) - shares[index], 0))
+  for index, edit share in shares { share = min(share, caps[index] else share) }
+  if over <= room.sum() { return added(shares, divide(over, room)) }
+  evenly = all_periods().map(index => if caps[index] is none { 0 } else { weights[index] })
+  added(added(shares, room), divide(over - room.sum(), evenly))
+}
+
+// Returns what some seconds of a silence start from, given a net for their whole period.
+fn World.start_from(self, net: Int?, sign: Int, seconds: Int, known: Slot) -> Int? {
+  if seconds == 0 { return none }
+  rest = (try net) - known.imported + known.exported
+  max(sign * rest, 0) * seconds / (@period() - known.seconds)
+}
+
+fn added(first: [Int], second: [Int]) -> List<Int> {
+  all_periods().map(index => first[index] + second[index])
 }
 
 fn divide(total: Int, weights: [Int]) -> List<Int> {
@@ -292,6 +319,13 @@ fn World.net(self, own: [Figure?], id: Int) -> Figure? {
   if @from_below(own, id) is some(net) { return net }
   (unknown, rest) = try @left_over(own, id)
   if unknown.size == 1 { rest } else { none }
+}
+
+// Returns the estimate of the group that a meter is in, if that has only buildings.
+fn World.buildings_estimate(self, own: [Figure?], id: Int) -> Int? {
+  if @net(own, id) is not none { return none }
+  (unknown, rest) = try @left_over(own, id)
+  if unknown.all(each => @is_a(each, :building)) { rest.watt_hours } else { none }
 }
 
 // Returns the name and the estimate of the group that a meter is in.

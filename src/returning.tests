@@ -3,7 +3,9 @@
 import random
 import ./model { random_file }
 import ./readings { MeterName, Reading, Registers }
-import ./samples { hours, quarter_hours, record_hours, site_of }
+import ./samples {
+  hours, quarter_hours, random_flows, record, record_hours, record_periods, site_of,
+}
 import ./sheet { Sheet }
 import ./site { Site, SiteFile }
 import ./state { State }
@@ -117,4 +119,36 @@ test "a group caps a building in a range that has only part of its silence" {
 test "a group that has a roof or a battery caps nothing" {
   expect hourly_nets("0 1000 2000 12000", "0 - - 10500", hours(0, 3), each("solar", "battery"))[0]
     == labeled("3500 3500 3500", "interpolated")
+}
+
+test "when one of several silent buildings returns, nobody goes below zero" (seed: Int) {
+  var rng = random.new(seed), state = State()
+  (count, size) = (2 + rng.below(4), 5 + rng.below(30))
+  names = List.filled_by(count, at => "b{at}:building:main").join(" ")
+  campus = site_of("main:feeder+{rng.below(2) * rng.below(900)} {names}")
+
+  // Any period may be far busier than the rest.
+  var flows = random_flows(edit rng, campus, size)
+  for _ in 0..rng.below(20) {
+    (building, index, more) = (1 + rng.below(count), rng.below(size), rng.below(9_000))
+    flows[0][index] += more
+    flows[building][index] += more
+  }
+
+  // The first building returns, the second never reports, and the others always or never do.
+  for id, meter in campus.meters {
+    if id == 0 or (id > 2 and rng.below(2) == 0) {
+      record_periods(edit state, meter.name, flows[id])
+    }
+  }
+
+  record(edit state, "b0", 0, 0)
+  record(edit state, "b0", size * 15, flows[1].sum())
+  page = Sheet(state, campus, quarter_hours(0, size))
+  expect page.own_total(1).watt_hours == flows[1].sum()
+  for index in 0..size {
+    balance = page.balance(campus, index)
+    figures = balance.nets.filter_map(net => net) + balance.groups.map(group => group.net)
+    expect figures.all(figure => figure.watt_hours >= 0)
+  }
 }

@@ -27,7 +27,8 @@ None.
 - A silent feeder is deduced from its branches and its stated load if the branches are all known, and otherwise from its parent and siblings. A figure or a combined estimate that's deduced from above includes that feeder's losses, but not its stated load.
 - Only a feeder balances. A building uses an unknown amount itself, so a silent meter behind one is never deduced from it.
 - When a meter returns after more than `silent_after_minutes`, its estimates are scaled down to its real total, or topped up evenly, for import and export separately. They then count as interpolated. A period that had no estimate starts from a steady share. What the meter itself reported of a period is first taken off that period's estimate.
-- Silences are filled in rounds, shortest first. The last round has those of over 1,500 periods, the one before it those of over 750, and so on by halves. Estimates use only earlier rounds, so a relative's silence always counts if it's at most half as long, and two in one round give each other no estimate.
+- A group caps a returning building even if its buildings have roofs or batteries behind them. A cap is never below zero, so a group that drew leaves no room for export.
+- Silences are filled in rounds, shortest first. The last round has those of over 1,500 periods, the one before it those of over 750, and so on by halves. Estimates use only earlier rounds, so a relative's silence always counts if it's at most half as long, and two in one round give each other no estimate, though their group may cap both.
 - A shorter silence is filled at a steady rate, and so is one of more than 3,000 periods.
 - A total has the weakest label of its periods, even if there are readings at both ends of its range.
 - A loss during a meter's silence shows once the meter returns, in a range that has the whole silence. Its total is then right, but it's spread over the whole silence.

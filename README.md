@@ -71,6 +71,8 @@ A figure is `WATT_HOURS:SOURCE`, or `unknown`. It's `measured` if there are read
 
 Two successive readings that are more than `silent_after_minutes` apart, with no register going down, are an *ended silence*, of which only the total is known. A feeder's period that has a loss is *rough* if it overlaps an ended silence of a meter whose own figure stands in its balance, even behind a silent sub-feeder. Any other period that has a loss is *checked*, and only those count in `off_periods`. `BALANCE` shows a rough period's loss, but calls it `unchecked`. The verdict of `LOSSES` and the balance evidence of `BACKWARD` take a feeder's rough periods together as one long period, with the sum of their losses and of their tolerances. They leave out a rough period if any of its silences begins before FROM or ends after TO.
 
+When a building's silence is revised, the periods in which it was in a group of only buildings have caps, for import and export separately. A cap is what the period would start from if the group's combined estimate were the building's own. What's over a cap is cut, and shared among the others of those periods in proportion to their room. If there's too little room, each gets its cap, and they're topped up evenly. So their total doesn't change. A group that has any other kind of meter caps nothing.
+
 The errors are `login` and `command`, which close the connection, and `unknown`, `not_feeder`, `missing`, `time`, `range`, `too_long`, `value`, `future`, `feeder`, `conflict`, `mismatch` and `down`. A report's range may have 40,000 periods, or 4,000,000 divided by the number of meters if that's fewer. The largest report takes about 3 s, or 5 s and 550 MB if silences of every length overlap. Corrections on every meter add about 1 s and 50 MB. It takes about 0.3 s for each million readings, so longer if meters report many times a period. Reports are made one at a time, and meters don't wait for them. One that doesn't fit in about half of the server's memory limit resets its connection, so the largest needs a `STET_MEMORY` of 1G or more.
 
 Nothing is encrypted and replies to meters aren't signed, so use a network that you trust, or a tunnel.
@@ -98,6 +100,7 @@ Once a correction has been saved, a build from before corrections refuses the da
 - Two glitches in a row can still need `VOID`: 70,000, 0, 0 and 70,200 give 70,200 Wh, `measured`. So can a glitch in a meter's first reading, or one beside a real reset. A glitch in its latest reading counts until the next one arrives.
 - Only readings that are already saved can show a mistimed replacement. One that's sent before the readings around it is accepted, and stays in force.
 - Sharing energy across a rewiring is a guess. It takes a building to have only drawn between the two readings, and a roof to have only supplied. A feeder's or a battery's total can be wrong there.
+- A cap doesn't recover each building's real pattern. It only keeps one building from getting more than its whole group had. Two that return after about as long are each capped alone, so a third can still be deduced below zero.
 - Leaving out one silence can cut another that overlaps it. What's left of that one is still judged, though only its whole total is known, so a sound feeder can seem off, and `BACKWARD` can blame a good meter. Ask about a range that has both silences. A silence is also cut by any period in it that has no loss, as when another meter was reset.
 - `BACKWARD` can miss two like batteries that are both reversed on one feeder, a reversed battery whose charge and discharge cancel out over the rough periods, and a reversed building with a solar roof on a feeder that's unchecked, even if its `use` is negative. It never names a battery behind a building.
 - `BACKWARD` judges direction over the whole range, and ignores a roof or a battery behind a meter only if that's absent for all of it. So a reversed building whose roof was added partway through can be named only by its feeder's balance, unless the range ends before that. A feeder that has roofs and a stated load can flow either way, so it too can be named only by a balance.
@@ -145,8 +148,8 @@ These hold for each call that returns. Overflow and indexes are checked at run t
 - Until a client has given a valid token, it can't read, void or correct anything, and is sent only `ERR login`. `VOID` takes only the reading that it names.
 
 ## What's only tested
-- **Against a plain model of the reports,** on random campuses with random loads and corrections ([src/model.tests](src/model.tests)): how the energy between two readings is shared among its periods, steadily or by a revision, and how that allows for swaps, rewirings and absences; that figures don't depend on the range, on repeats, on withdrawn corrections or on the order of arrival; the tolerance, with that of silent sub-feeders, the other verdicts and `off_periods`; and that each row of `PERIODS`, `BUILDINGS`, `LOSSES`, `BALANCE` and `READINGS` prints the right figures.
-- **On random campuses, with no model:** that a meter which returns with just what was deduced for it changes no amount, if its relatives were silent for at most half as long ([src/returning.tests](src/returning.tests)); and that glitches change no total unless two come in a row.
+- **Against a plain model of the reports,** on random campuses with random loads and corrections ([src/model.tests](src/model.tests)): how the energy between two readings is shared among its periods, steadily or by a revision and its caps, and how that allows for swaps, rewirings and absences; that figures don't depend on the range, on repeats, on withdrawn corrections or on the order of arrival; the tolerance, with that of silent sub-feeders, the other verdicts and `off_periods`; and that each row of `PERIODS`, `BUILDINGS`, `LOSSES`, `BALANCE` and `READINGS` prints the right figures.
+- **On random campuses, with no model:** that a meter which returns with just what was deduced for it changes no amount, if its relatives were silent for at most half as long ([src/returning.tests](src/returning.tests)); that when one of a group of buildings returns, on a feeder that loses nothing, nobody is deduced below zero; and that glitches change no total unless two come in a row.
 - **On random campuses whose meters report only on boundaries,** where one missed reading makes a silence: that a range with a loss in every period, and no silence cut, gets the verdict that the real flows deserve, or `partial` ([src/verdicts.tests](src/verdicts.tests)); and that with no losses and no tolerance, `BACKWARD` over such a range names nobody on a sound campus, and names a lone reversed meter that puts a feeder off.
 - **On random corrections, with no model** ([src/corrections.tests](src/corrections.tests)): that meters which were always backward, once marked, give every row of figures that they would have given if wired right; that listing meters which are always absent changes no other row; that replacing a meter, or rewiring it at the time of one of its readings, loses no energy and makes none up; that the same goes for rewiring a building that only draws or a roof that only supplies, on any boundary, if it has no relatives; and that a replacement with the wrong time, between two meters whose registers are far apart, is refused or gives the right total.
 - **On random loads, with no model** ([src/loads.tests](src/loads.tests)): that a stated load gives the same rows as a building that measures it would, if the tolerance has no percentage.

@@ -172,6 +172,14 @@ test "what estimates miss of a rewired meter's energy is topped up on the right 
   expect campus.nets("hall") == "1300:interpolated 3300:interpolated 2300:interpolated"
 }
 
+test "what's over a group's caps is topped up on the right side of a rewiring" {
+  var campus = campus_with("lab:building:main")
+  campus.record("main", "0 1000 4000 6000")
+  campus.record("hall", "0 - - 1500", exports: "0 - - 4600")
+  campus.tell("REVERSED hall - 02:00")
+  expect campus.nets("hall") == "1300:interpolated 3300:interpolated 1500:interpolated"
+}
+
 test "a rewired battery or feeder is still spread over both sides" {
   var campus = Campus { site: site_of("main:feeder hall:building:main cell:battery", 60) }
   meter = each("main", "cell")

@@ -10,29 +10,21 @@ pub data Estimate { net: Int, seconds: Size }
 pub type Estimates = Map<Size, Estimate>
 
 // Moves a span's energy among its pieces, to follow the estimates. A piece with no estimate starts
-// from the share that it has.
-pub fn revise(pieces: [Piece], estimates: Estimates) -> List<Piece> {
+// from the share that it has. `combined` has the estimates of the groups of buildings that the
+// meter was in, which cap those periods.
+pub fn revise(
+  pieces: [Piece],
+  estimates: Estimates,
+  combined: Estimates = Estimates(),
+) -> List<Piece> {
   claim result.sum(piece => piece.imported) == pieces.sum(piece => piece.imported)
   claim result.sum(piece => piece.exported) == pieces.sum(piece => piece.exported)
   claim result.size == pieces.size and every at in 0..pieces.size {
     result[at].index == pieces[at].index and result[at].seconds == pieces[at].seconds
   }
 
-  if pieces.is_empty() { return [] }
-  import_guesses = pieces.map(piece => {
-    estimate = estimates.get(piece.index) else return i128(piece.imported)
-    i128(max(estimate.net, 0)) * piece.seconds / estimate.seconds
-  })
-
-  export_guesses = pieces.map(piece => {
-    estimate = estimates.get(piece.index) else return i128(piece.exported)
-    i128(max(-estimate.net, 0)) * piece.seconds / estimate.seconds
-  })
-
-  imports =
-    fit(pieces.sum(piece => piece.imported), import_guesses, spread_seconds(pieces, :imported))
-  exports =
-    fit(pieces.sum(piece => piece.exported), export_guesses, spread_seconds(pieces, :exported))
+  imports = revise_register(pieces, :imported, estimates, combined)
+  exports = revise_register(pieces, :exported, estimates, combined)
   List.filled_by(pieces.size, at => Piece {
     ..pieces[at],
     imported: imports[at],
@@ -40,9 +32,49 @@ pub fn revise(pieces: [Piece], estimates: Estimates) -> List<Piece> {
   })
 }
 
-// Returns each piece's weight when some of a register is spread evenly.
-fn spread_seconds(pieces: [Piece], register: Register) -> List<i128> {
-  pieces.map(piece => i128(if (piece.only else register) == register { piece.seconds } else { 0 }))
+fn revise_register(
+  pieces: [Piece],
+  register: Register,
+  estimates: Estimates,
+  combined: Estimates,
+) -> List<Energy> {
+  claim result.size == pieces.size and result.sum() == pieces.sum(piece => piece.energy(register))
+
+  steady = pieces.map(piece => if register is :imported { piece.imported } else { piece.exported })
+  guesses = List.filled_by(pieces.size, at => {
+    start_from(pieces[at], register, estimates) else i128(steady[at])
+  })
+
+  seconds = pieces.map(piece => {
+    i128(if (piece.only else register) == register { piece.seconds } else { 0 })
+  })
+
+  shares = fit(steady.sum(), guesses, seconds)
+  if combined.is_empty() { return shares }
+  hold_to_caps(shares, pieces.map(piece => start_from(piece, register, combined)), seconds)
+}
+
+// Returns a piece's part of its period's estimate, if there is one.
+fn start_from(piece: Piece, register: Register, estimates: Estimates) -> i128? {
+  estimate = try estimates.get(piece.index)
+  net = if register is :imported { estimate.net } else { -estimate.net }
+  i128(max(net, 0)) * piece.seconds / estimate.seconds
+}
+
+// Cuts what's over a cap, and gives it to the other shares that have one, in proportion to their
+// room. What there's no room for is spread over their time.
+fn hold_to_caps(shares: [Energy], caps: [i128?], seconds: [i128]) -> List<Energy> {
+  require shares.size == caps.size == seconds.size
+  claim result.size == shares.size and result.sum() == shares.sum()
+
+  kept = List.filled_by(shares.size, at => {
+    if caps[at] is some(cap) and cap < shares[at] { Int(cap) } else { Int(shares[at]) }
+  })
+
+  room = List.filled_by(shares.size, at => if caps[at] is some(cap) { cap - kept[at] } else { 0 })
+  capped = List.filled_by(shares.size, at => if caps[at] is none { 0 } else { seconds[at] })
+  extras = fit(shares.sum() - kept.sum(), room, capped)
+  List.filled_by(shares.size, at => kept[at] + extras[at])
 }
 
 // Adjusts the guesses to add up to `total`. Guesses that are too high are scaled down, so none goes

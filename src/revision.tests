@@ -1,8 +1,7 @@
 import ./samples { quarter_hours }
 import ./spans { Span }
 
-// Revises a span of whole periods, which has an estimate or none for each.
-fn revised(imported: Energy, exported: Energy, nets: [Int?]) -> List<(Int, Int)> {
+fn estimates_of(nets: [Int?]) -> Estimates {
   var estimates = Estimates()
   for index, net in nets {
     if net is some(watt_hours) {
@@ -10,9 +9,17 @@ fn revised(imported: Energy, exported: Energy, nets: [Int?]) -> List<(Int, Int)>
     }
   }
 
-  pieces =
-    Span { start: 0, end: nets.size * 900, imported, exported }.cut(quarter_hours(0, nets.size))
-  revise(pieces, estimates).map(piece => (piece.imported, piece.exported))
+  estimates
+}
+
+fn whole_periods(imported: Energy, exported: Energy, count: Size) -> List<Piece> {
+  Span { start: 0, end: count * 900, imported, exported }.cut(quarter_hours(0, count))
+}
+
+// Revises a span of whole periods, which has an estimate or none for each.
+fn revised(imported: Energy, exported: Energy, nets: [Int?]) -> List<(Int, Int)> {
+  pieces = whole_periods(imported, exported, nets.size)
+  revise(pieces, estimates_of(nets)).map(piece => (piece.imported, piece.exported))
 }
 
 test "estimates that were right stay as they were" {
@@ -39,12 +46,26 @@ test "a piece gets only its part of a period's estimate" {
   expect revise(pieces, estimates).map(piece => piece.imported) == [30, 100]
 }
 
+// Revises a span of whole periods, which has a group's estimate or none for each.
+fn capped(imported: Energy, exported: Energy, nets: [Int?]) -> List<(Int, Int)> {
+  pieces = whole_periods(imported, exported, nets.size)
+  revise(pieces, Estimates(), estimates_of(nets)).map(piece => (piece.imported, piece.exported))
+}
+
+test "what's over a cap goes only to other periods that have one" {
+  expect capped(90, 0, [10, none, 90]) == [(10, 0), (30, 0), (50, 0)]
+  expect capped(90, 0, [10, none, 20]) == [(25, 0), (30, 0), (35, 0)]
+}
+
+test "import and export are capped separately" {
+  expect capped(40, 20, [100, -100]) == [(40, 0), (0, 20)]
+  expect capped(0, 20, [100, 300]) == [(0, 10), (0, 10)]
+}
+
 test "the largest estimates don't overflow" {
   most = 999_999_999_999_999
-  shares = revised(
-    most,
-    most,
-    List.filled_by(3_000, at => some(most * if at % 9 == 0 { -1000 } else { 1000 })),
-  )
-  expect shares.sum(share => share.0) == most and shares.sum(share => share.1) == most
+  nets = List.filled_by(3_000, at => some(most * if at % 9 == 0 { -1000 } else { 1000 }))
+  for shares in [revised(most, most, nets), capped(most, most, nets)] {
+    expect shares.sum(share => share.0) == most and shares.sum(share => share.1) == most
+  }
 }

@@ -453,7 +453,7 @@ fn fill_gaps(
 
     // A round's estimates are all made first, so that no gap depends on one that's about as long.
     estimates = estimate_gaps(site, tracks, overlays, window, due)
-    add_gaps(edit tracks, due, estimates)
+    add_gaps(site, edit tracks, overlays, due, estimates)
     done = limit
   }
 }
@@ -466,45 +466,92 @@ spec fn has_filled(after: [Span], before: [Span], gaps: [Span], limit: Int) -> B
   }
 }
 
-// Returns, for each meter, what its relatives say of the periods in its gaps.
+// What relatives say of the periods in one round's gaps.
+data RoundEstimates {
+  own: List<Estimates>,  // By meter.
+
+  // By feeder and period, the net of a group of only buildings. A group may have hundreds, so this
+  // isn't kept for each of them.
+  combined: List<List<Int?>>,
+}
+
 fn estimate_gaps(
   site: Site,
   tracks: [Track],
   overlays: [Overlay],
   window: Window,
   gaps: [List<Span>],
-) -> List<Estimates> {
-  var silent_meters = List.filled(window.size, List<MeterId>())
+) -> RoundEstimates {
+  // Every meter may be listed in every period, so their ids are kept small.
+  var silent_meters = List.filled(window.size, List<u16>())
   for meter, own_gaps in gaps {
     for gap in own_gaps {
-      first = max(window.index_of(gap.start), 0)
-      last = min(window.index_of(gap.end - 1), window.size - 1)
-      for index in first..=last { silent_meters[index].push(meter) }
+      (first, last) = window.periods_reached(gap.start, gap.end)
+      for index in first..=last { silent_meters[index].push(u16(meter)) }
     }
   }
 
-  var estimates = List.filled(tracks.size, Estimates())
+  var own = List.filled(tracks.size, Estimates()), combined = List.filled(tracks.size, List<Int?>())
   for index, meters in silent_meters {
     if meters.is_empty() { continue }
     loads = site.loads_at(window.boundary(index))
-    nets = Balance(site, nets_at(tracks, overlays, index), absent_at(overlays, index), loads).nets
+    balance = Balance(site, nets_at(tracks, overlays, index), absent_at(overlays, index), loads)
     for meter in meters {
-      net = nets[meter] else continue
+      net = balance.nets[meter] else continue
       reported = overlays[meter].reported_net(index, net.watt_hours)
-      estimates[meter][index] = tracks[meter].left_over(index, reported)
+      own[meter][index] = tracks[meter].left_over(index, reported)
+    }
+
+    for group in balance.groups {
+      if group.meters.any(id => site.meters[id].kind is not :building) { continue }
+      if group.meters.all(id => gaps[id].is_empty()) { continue }
+      feeder = site.meters[group.meters[0]].parent else panic("a group is a feeder's branches")
+      combined[feeder].grow_to(window.size, none)
+      combined[feeder][index] = group.net.watt_hours
+    }
+  }
+
+  RoundEstimates { own, combined }
+}
+
+// Returns the combined estimates for a meter's gaps, as though they were its own. A building is in
+// its feeder's group in any period of a gap, unless it's absent.
+fn RoundEstimates.combined_for(
+  self,
+  meter: Meter,
+  track: Track,
+  overlay: Overlay,
+  gaps: [Span],
+) -> Estimates {
+  var estimates = Estimates()
+  feeder = meter.parent else return estimates
+  if meter.kind is not :building or @combined[feeder].is_empty() { return estimates }
+  for gap in gaps {
+    (first, last) = track.window.periods_reached(gap.start, gap.end)
+    for index in first..=last {
+      if overlay.absent.has(index) { continue }
+      net = @combined[feeder][index] else continue
+      estimates[index] = track.left_over(index, overlay.reported_net(index, net))
     }
   }
 
   estimates
 }
 
-fn add_gaps(edit tracks: List<Track>, gaps: [List<Span>], estimates: [Estimates]) {
+fn add_gaps(
+  site: Site,
+  edit tracks: List<Track>,
+  overlays: [Overlay],
+  gaps: [List<Span>],
+  estimates: RoundEstimates,
+) {
   require gaps.size == tracks.size
   claim tracks.size == gaps.size and every id, track in tracks {
     track.window == (old tracks)[id].window and track.spans == (old tracks)[id].spans + gaps[id]
   }
 
   for id, edit track in tracks {
-    for gap in gaps[id] { track.add(gap, estimates[id]) }
+    combined = estimates.combined_for(site.meters[id], track, overlays[id], gaps[id])
+    for gap in gaps[id] { track.add(gap, estimates.own[id], combined) }
   }
 }

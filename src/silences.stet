@@ -27,8 +27,7 @@ pub fn mark(edit periods: List<Roughness>, window: Window, silence: Span) {
   }
 
   is_whole = window.start <= silence.start and silence.end <= window.end()
-  first = max(window.index_of(silence.start), 0)
-  last = min(window.index_of(silence.end - 1), window.size - 1)
+  (first, last) = window.periods_reached(silence.start, silence.end)
   for index in first..=last {
     periods[index] = rougher(periods[index], if is_whole { :rough } else { :cut })
   }

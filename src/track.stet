@@ -36,7 +36,12 @@ pub fn Track.new(window: Window, take rewiring: Rewiring) -> Track {
 
 // Adds the energy between two readings that follow each other. It follows the estimates if there
 // are any, and is otherwise spread at a steady rate.
-pub fn Track.add(edit self, span: Span, estimates: Estimates = Estimates()) {
+pub fn Track.add(
+  edit self,
+  span: Span,
+  estimates: Estimates = Estimates(),
+  combined: Estimates = Estimates(),
+) {
   claim @window == old @window and @spans == old @spans + [span]
 
   // The periods between two readings gain exactly their difference.
@@ -54,7 +59,8 @@ pub fn Track.add(edit self, span: Span, estimates: Estimates = Estimates()) {
   }
 
   steady = @rewiring.cut(span, @window)
-  pieces = if estimates.is_empty() { steady } else { revision.revise(steady, estimates) }
+  is_steady = estimates.is_empty() and combined.is_empty()
+  pieces = if is_steady { steady } else { revision.revise(steady, estimates, combined) }
   add_pieces(edit @cells, pieces, span.seconds())
   proof keeps_time(old @cells, @cells, @window, @spans, span, pieces)
   proof keeps_energy(old @cells, @cells, @window, @spans, span, pieces)

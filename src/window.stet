@@ -21,6 +21,12 @@ pub fn Window.index_of(self, time: Time) -> Int {
   (time - @start).floor_div(@period)
 }
 
+// Returns the first and the last of the window's periods that the time from `start` to `end`
+// overlaps.
+pub fn Window.periods_reached(self, start: Time, end: Time) -> (Int, Int) {
+  (max(@index_of(start), 0), min(@index_of(end - 1), @size - 1))
+}
+
 // Returns how many of the window's periods begin before a time.
 pub fn Window.count_before(self, time: Time) -> Size {
   claim result <= @size and every index in 0..@size { (index < result) == (@time_of(index) < time) }

@@ -320,6 +320,22 @@ test "a roof that's absent for the whole range can't explain a building's export
   expect campus.ask("BACKWARD 00:00 03:00").is_empty()
 }
 
+test "a roof behind an absent building can explain its feeder's export, unless it's absent too" {
+  var campus = campus_with("lab:building:main roof:solar:lab")
+  campus.record("hall", "0 1000 2000 3000")
+  campus.record("main", "0 0 0 0", exports: "0 2000 4000 6000")
+  campus.tell("ABSENT lab - -")
+  if each(true, false) {
+    campus.record("roof", "0 0 0 0", exports: "0 3000 6000 9000")
+    expect campus.ask("BACKWARD 00:00 03:00").is_empty()
+    expect campus.ask("LOSSES 00:00 03:00")[0]
+      .starts_with("main verdict=gaining loss=-9000:measured ")
+  } else {
+    campus.tell("ABSENT roof - -")
+    expect campus.ask("BACKWARD 00:00 03:00") == ["main evidence=direction net=-6000:measured"]
+  }
+}
+
 // This says nothing of how a meter is left out, so it would catch a mistake that the model shared.
 test "listing meters that are always absent changes no other row" (seed: Int) {
   var rng = random.new(seed)

@@ -70,12 +70,13 @@ pub fn record_hours(edit state: State, meter: Str, imports: Str, exports: Str = 
 }
 
 // Returns what flows through each meter in each quarter of an hour from 1970, if each feeder loses
-// `loss` on top of its load.
+// `loss` on top of its load. An absent meter passes on just what's behind it.
 pub fn random_flows(
   edit rng: random.Rng,
   site: Site,
   periods: Size,
   loss: Int = 0,
+  absent: [Size] = [],
 ) -> List<List<Int>> {
   var flows = List.filled(site.meters.size, List<Int>())
   for id, meter in reverse site.meters {
@@ -88,7 +89,7 @@ pub fn random_flows(
         :battery => rng.below(41) - 20
       }
 
-      own + meter.branches.sum(branch => flows[branch][index])
+      (if absent.has(id) { 0 } else { own }) + meter.branches.sum(branch => flows[branch][index])
     })
   }
 

@@ -1,7 +1,8 @@
 import random
+import ./corrections { Correction, Range }
 import ./model { random_file }
 import ./samples { quarter_hours, random_flows, record_periods, site_of }
-import ./site { SiteFile, Tolerance }
+import ./site { MeterEntry, SiteFile, Tolerance }
 import ./state { State }
 
 const campus = """
@@ -169,5 +170,35 @@ test "whichever meters are silent, a reversed one is named if it puts a feeder o
     } else {
       expect named.all(meter => meter == reversed)
     }
+  }
+}
+
+// An absent meter carries nothing of its own, but what's behind it may already be connected.
+test "whichever meters are absent, no good one is named for its direction" (seed: Int) {
+  var rng = random.new(seed), file = random_file(edit rng)
+  file.period_minutes = 15
+  file.tolerance.watt_hours = 0
+  for edit meter in file.meters[1..] {
+    if meter.kind is :feeder and rng.below(2) == 0 {
+      meter = MeterEntry { name: meter.name, kind: :building, parent: meter.parent }
+    }
+  }
+
+  site = Site(file)
+  for _ in 0..10 {
+    var state = State()
+    absent = site.all_ids().filter(id => site.meters[id].kind is not :feeder and rng.below(2) == 0)
+    for id, nets in random_flows(edit rng, site, 3, absent: absent) {
+      meter = site.meters[id].name
+      if absent.has(id) {
+        always = Correction { meter, fault: :absent(Range { from: none, to: none }) }
+        expect state.correct(always, "ann") is :in_force(_, _)
+      } else {
+        record_periods(edit state, meter, nets)
+      }
+    }
+
+    suspects = find_suspects(site, Sheet(state, site, quarter_hours(0, 3)))
+    expect not suspects.any(suspect => suspect.evidence is :direction(_))
   }
 }

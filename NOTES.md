@@ -1,7 +1,7 @@
 # Notes
 
 ## Open questions
-None.
+- Should a building behind an absent one count when direction is judged? The owner named only roofs and batteries. It does count, since otherwise a good feeder of roofs is called backward for supplying it. The cost is that such a feeder, if it's really reversed, can be named only by a balance.
 
 ## Rules that must always hold
 1. The periods between two readings that aren't strays add up to their exact difference in watt-hours, with any swaps undone, unless the meter was reset or replaced between them, and none of them is negative. A replacement's registers count as a reading on their own side.

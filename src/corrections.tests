@@ -336,6 +336,19 @@ test "a roof behind an absent building can explain its feeder's export, unless i
   }
 }
 
+test "a feeder of roofs still can't draw through an absent building, unless a building is behind it" {
+  (others, expected) = each<(Str, List<Text>)>(
+    ("field:solar:main", ["main evidence=direction net=1000:measured"]),
+    ("roof:solar:hall", ["main evidence=direction net=1000:measured"]),
+    ("roof:solar:hall annex:building:hall", []),
+    ("field:solar:main annex:building:hall", []),
+  )
+  var campus = campus_with(others)
+  campus.record("main", "0 1000")
+  campus.tell("ABSENT hall - -")
+  expect campus.ask("BACKWARD 00:00 01:00") == expected
+}
+
 // This says nothing of how a meter is left out, so it would catch a mistake that the model shared.
 test "listing meters that are always absent changes no other row" (seed: Int) {
   var rng = random.new(seed)

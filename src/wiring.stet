@@ -57,17 +57,26 @@ pub fn find_suspects(site: Site, sheet: Sheet) -> List<Suspect> {
 // the sheet's window.
 fn possible_directions(site: Site, sheet: Sheet) -> List<Direction> {
   var directions = List.filled(site.meters.size, Direction.either)
+  var behind = List.filled(site.meters.size, List<Direction>())
   for id, meter in reverse site.meters {
-    branches = meter.branches.filter(branch => not sheet.is_always_absent(branch))
-    all_draw = branches.all(branch => directions[branch] is :draws)
-    all_supply =
-      meter.unmetered_watts == 0 and branches.all(branch => directions[branch] is :supplies)
+    all_draw = behind[id].all(each => each is :draws)
+    all_supply = meter.unmetered_watts == 0 and behind[id].all(each => each is :supplies)
     directions[id] = match meter.kind {
       :solar => :supplies
       :battery => :either
       :building => if all_draw { :draws } else { :either }
       :feeder => if all_draw { :draws } else if all_supply { :supplies } else { :either }
     }
+
+    // An absent meter adds nothing itself, but what's behind it may already be connected.
+    parent = meter.parent else continue
+    passed_up: List<Direction> = if sheet.is_always_absent(id) {
+      behind[id]
+    } else {
+      [directions[id]]
+    }
+
+    behind[parent] += passed_up
   }
 
   directions

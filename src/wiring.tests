@@ -1,7 +1,8 @@
 import random
 import ./corrections { Correction, Range }
 import ./model { random_file }
-import ./samples { quarter_hours, random_flows, record_periods, site_of }
+import ./reports
+import ./samples { hours, quarter_hours, random_flows, record_hours, record_periods, site_of }
 import ./site { MeterEntry, SiteFile, Tolerance }
 import ./state { State }
 
@@ -122,6 +123,23 @@ test "a reversed battery behind a silent feeder isn't blamed on another" {
     ("bad", [2_000, -2_000]),
   ]
   expect suspects_in(site, meters, ["bad"]) == ["bad"]
+}
+
+test "a reversed feeder behind a silent one isn't also blamed on a good battery" {
+  var state = State()
+  record_hours(edit state, "main", "0 990 1980 2970")
+  record_hours(edit state, "hall", "0 1000 2000 3000")
+  record_hours(edit state, "store", "0 2000 4000 6000")
+  for meter in ["cell", "north"] {
+    record_hours(edit state, meter, "0 0 0 0", exports: "0 2000 4000 6000")
+  }
+
+  site = site_of(
+    "main:feeder hall:building:main cell:battery:main mid:feeder:main north:feeder:mid store:battery:north",
+    60,
+  )
+  expect reports.run(state, site, :backward(hours(0, 3)))
+    == ["north evidence=balance mismatch=23970:deduced if_reversed=30:deduced"]
 }
 
 test "a feeder's short silence doesn't let one reversed battery hide another" {

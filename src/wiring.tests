@@ -2,7 +2,9 @@ import random
 import ./corrections { Correction, Range }
 import ./model { random_file }
 import ./reports
-import ./samples { hours, quarter_hours, random_flows, record_hours, record_periods, site_of }
+import ./samples {
+  hours, quarter_hours, random_flows, record, record_hours, record_periods, site_of,
+}
 import ./site { MeterEntry, SiteFile, Tolerance }
 import ./state { State }
 
@@ -188,6 +190,49 @@ test "whichever meters are silent, a reversed one is named if it puts a feeder o
     } else {
       expect named.all(meter => meter == reversed)
     }
+  }
+}
+
+fn gain_of(suspect: Suspect) -> i128? {
+  if suspect.evidence is :balance(trial) { trial.as_wired - trial.if_reversed } else { none }
+}
+
+// A good battery on the top feeder gives back just what the reversed meter takes, in some periods
+// or in all, so that it could pass for the fault. Each feeder's meter is a little off.
+test "whichever feeders are silent, one reversal gets only the best named, or a tie" (seed: Int) {
+  var rng = random.new(seed)
+  twin = MeterEntry { name: "twin", kind: :battery, parent: "top" }
+  var meters = [MeterEntry { name: "top", kind: :feeder }, twin] + random_file(edit rng).meters
+  for edit meter in meters[2..] {
+    meter = MeterEntry { name: meter.name, kind: meter.kind, parent: meter.parent else "top" }
+  }
+
+  site = Site(SiteFile { meters, tolerance: Tolerance { percent: 0, watt_hours: 10 } })
+  for reversed in 2..meters.size {
+    var flows = random_flows(edit rng, site, 3), state = State()
+    first_idle = 1 + rng.below(4)
+    for index in 0..3 {
+      net = if index < first_idle { -flows[reversed][index] } else { 0 }
+      flows[0][index] += net - flows[1][index]
+      flows[1][index] = net
+    }
+
+    for id, meter in site.meters {
+      var nets = flows[id].map(net => if id == reversed { -100 * net } else { 100 * net })
+      if meter.kind is :feeder {
+        for edit net in nets { net += rng.below(5) - 2 }
+      }
+
+      // A feeder may start reporting after any period, or never.
+      first = if meter.kind is :feeder and id != 0 and id != reversed { rng.below(5) } else { 0 }
+      for count in first..=3 {
+        imported = nets[..count].sum(net => max(net, 0))
+        record(edit state, meter.name, count * 15, imported, imported - nets[..count].sum())
+      }
+    }
+
+    named = find_suspects(site, Sheet(state, site, quarter_hours(0, 3)))
+    expect named.all(suspect => gain_of(suspect) == gain_of(named[0]))
   }
 }
 

@@ -37,7 +37,7 @@
 - The tolerance's percentage is of the feeder's net, or of its branches' nets added without their signs if that's more. A stated load isn't one of those branches.
 - A silent sub-feeder that's deduced from below passes its loss to its parent, and its tolerance too, from any depth. That's worked out as for any feeder, from its deduced net and its branches.
 - A meter whose energy can only go one way seems backward if its net goes the other way by more than the tolerance's watt-hours a period. So ask about a solar roof over a range that has daylight. A feeder that has a stated load can draw, even if its branches only supply.
-- Any other meter seems backward if reversing it would remove half of its feeders' mismatch, and three quarters of the part that's over the tolerance. Of such meters on one feeder, only the best is named, or all that tie. While a feeder is silent, its branches count as its parent's. A battery behind a building is part of no balance, so it's never named.
+- Any other meter seems backward if reversing it would remove half of its feeders' mismatch, and three quarters of the part that's over the tolerance. Of such meters on one feeder, only the best is named, or all that tie. While a feeder is silent, its branches count as its parent's. If that's for only part of the range, a better meter hides another just if it would remove at least half as much on the feeder that the other helps most. A battery behind a building is part of no balance, so it's never named.
 - A meter that seems backward is only named. Its figures stay as it reported them until it's marked `REVERSED`, and `BACKWARD` then judges the swapped ones.
 - A building is taken to draw across a rewiring even if it has a roof or a battery behind it.
 - A replacement's registers are given as the meters show them, even if they're wired backward.

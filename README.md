@@ -104,7 +104,7 @@ Once a correction has been saved, a build from before corrections refuses the da
 - Leaving out one silence can cut another that overlaps it. What's left of that one is still judged, though only its whole total is known, so a sound feeder can seem off, and `BACKWARD` can blame a good meter. Ask about a range that has both silences. A silence is also cut by any period in it that has no loss, as when another meter was reset.
 - `BACKWARD` can miss two like batteries that are both reversed on one feeder, a reversed battery whose charge and discharge cancel out over the rough periods, and a reversed building with a solar roof on a feeder that's unchecked, even if its `use` is negative. It never names a battery behind a building.
 - `BACKWARD` judges direction over the whole range, and a roof or a battery counts for every meter above it, even through an absent building, unless it's itself absent for all of the range. So a reversed building whose roof was added partway through can be named only by its feeder's balance, unless the range ends before that. A feeder that has roofs and a stated load can flow either way, so it too can be named only by a balance.
-- `BACKWARD` judges a sub-feeder by its own tolerance plus its parent's. So it can miss a small reversed one on a large campus, and name a good battery behind it instead.
+- `BACKWARD` judges a sub-feeder by its own tolerance plus its parent's. So it can miss a small reversed one on a large campus, and name a good battery behind it instead. The same can happen if a better meter is named on that sub-feeder's parent, so ask again after each correction.
 - A meter behind an absent building keeps its own figures, but stands in no balance and no `use`. So a roof that fed the feeder before its building was connected shows there as a gain, and can still get a good meter named by balance in `BACKWARD`.
 - A stated load is the same in every hour of history. While the real one is off, its feeder shows a gain, and a lone silent branch is deduced too low.
 
@@ -152,7 +152,7 @@ These hold for each call that returns. Overflow and indexes are checked at run t
 - **On random campuses, with no model:** that a meter which returns with just what was deduced for it changes no amount, if its relatives were silent for at most half as long ([src/returning.tests](src/returning.tests)); that when one of a group of buildings returns, on a feeder that loses nothing, nobody is deduced below zero; and that glitches change no total unless two come in a row.
 - **On random campuses whose meters report only on boundaries,** where one missed reading makes a silence: that a range with a loss in every period, and no silence cut, gets the verdict that the real flows deserve, or `partial` ([src/verdicts.tests](src/verdicts.tests)); and that with no losses and no tolerance, `BACKWARD` over such a range names nobody on a sound campus, and names a lone reversed meter that puts a feeder off.
 - **On random corrections, with no model** ([src/corrections.tests](src/corrections.tests)): that meters which were always backward, once marked, give every row of figures that they would have given if wired right; that listing meters which are always absent changes no other row; that replacing a meter, or rewiring it at the time of one of its readings, loses no energy and makes none up; that the same goes for rewiring a building that only draws or a roof that only supplies, on any boundary, if it has no relatives; and that a replacement with the wrong time, between two meters whose registers are far apart, is refused or gives the right total.
-- **On random sound campuses with absent meters** ([src/wiring.tests](src/wiring.tests)): that `BACKWARD` names nobody for its direction.
+- **On random campuses made from known flows** ([src/wiring.tests](src/wiring.tests)): that whichever meters are absent, `BACKWARD` names no good one for its direction; and that whichever feeders are silent, a lone reversed meter gets only the best named, or all that tie.
 - **On random loads, with no model** ([src/loads.tests](src/loads.tests)): that a stated load gives the same rows as a building that measures it would, if the tolerance has no percentage.
 - **On every set of silent meters in one tree:** that no meter is left unknown if the others determine it.
 - **By examples:** the rest of `BACKWARD`, and the pages of `READINGS`; that corrections are numbered from 1, and how their rows read; reading the text of the site file, a datagram or a request; how a signature is computed and a token is checked; refusing an unknown meter or a future time; and that any other genuine reading, or a valid login, gets through.

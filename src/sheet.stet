@@ -315,6 +315,10 @@ pub fn Sheet.is_always_absent(self, meter: MeterId) -> Bool {
   every index in 0..@window.size { @overlays[meter].absent.has(@margin + index) }
 }
 
+pub fn Sheet.is_always_silent(self, meter: MeterId) -> Bool {
+  every index in 0..@window.size { @flow(meter, index) is none }
+}
+
 // Returns how one period lies among each meter's ended silences.
 pub fn Sheet.own_roughness(self, index: Size) -> List<Roughness> {
   claim result.size == @roughness.size and every id, own in result { own == @roughness[id][index] }

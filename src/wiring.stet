@@ -38,11 +38,12 @@ pub fn find_suspects(site: Site, sheet: Sheet) -> List<Suspect> {
   // Those are put right first, or their mismatch would be blamed on an innocent neighbor.
   trials = try_reversing_each(site, sheet, suspects.map(suspect => suspect.meter))
   candidates = site.all_ids().filter(id => directions[id] is :either and trials[id].is_convincing())
+  feeders = feeders_by_meter(site, sheet)
   for meter in candidates {
     has_better_rival = candidates.any(rival => {
       trials[rival].gain() > trials[meter].gain()
-        and (share_a_feeder(site, meter, rival)
-          or trials[rival].chief_feeder() == trials[meter].chief_feeder())
+        and (feeders[rival].any(feeder => feeders[meter].has(feeder))
+          or trials[rival].competes_with(trials[meter]))
     })
 
     if not has_better_rival {
@@ -141,8 +142,12 @@ fn Trial.add(edit self, feeder: MeterId, loss: i128, source: Source, allowed: i1
 
 fn Trial.gain(self) -> i128 { @as_wired - @if_reversed }
 
-// Returns the feeder that reversing would help most, which may be beyond a silent one.
-fn Trial.chief_feeder(self) -> MeterId? { @gains.entry_list().max_by(entry => entry.value)?.key }
+// Whether this would do at least half as much as `other` for the feeder that `other` helps most.
+// Two meters may be on that one for just part of the window, while a feeder between them is silent.
+fn Trial.competes_with(self, other: Trial) -> Bool {
+  chief = other.gains.entry_list().max_by(entry => entry.value) else return false
+  2 * (@gains.get(chief.key) else 0) >= chief.value
+}
 
 // Reversing has to remove half of the mismatch, and three quarters of the part that's over the
 // tolerance. A meter that only nudges a feeder back inside the tolerance explains nothing.
@@ -151,13 +156,16 @@ fn Trial.is_convincing(self) -> Bool {
   excess > 0 and 2 * @gain() >= @as_wired and 4 * @gain() >= 3 * excess
 }
 
-fn share_a_feeder(site: Site, first: MeterId, second: MeterId) -> Bool {
-  feeders_of(site, first).any(feeder => feeders_of(site, second).has(feeder))
-}
+// Returns the feeders that each meter is on: the one above it, and its own if it's a feeder. The
+// branches of a feeder that's silent for the whole window count as its parent's.
+fn feeders_by_meter(site: Site, sheet: Sheet) -> List<List<MeterId>> {
+  var feeders = List.filled(site.meters.size, List<MeterId>())
+  for id in site.all_of_kind(:feeder) {
+    above = feeders[id].first() else id
+    stand_in = if sheet.is_always_silent(id) { above } else { id }
+    for branch in site.meters[id].branches { feeders[branch].push(stand_in) }
+    feeders[id].push(id)
+  }
 
-// Returns the feeders whose balance a meter is part of when none is silent.
-fn feeders_of(site: Site, meter: MeterId) -> List<MeterId> {
-  [some(meter), site.meters[meter].parent]
-    .filter_map(id => id)
-    .filter(id => site.meters[id].kind is :feeder)
+  feeders
 }

@@ -144,6 +144,23 @@ test "a reversed feeder behind a silent one isn't also blamed on a good battery"
     == ["north evidence=balance mismatch=23970:deduced if_reversed=30:deduced"]
 }
 
+test "a silent feeder's branches count as its parent's, even if that has no balance" {
+  site = """
+    main:feeder mid:feeder:main north:feeder:mid roof:solar:north lab:building:north
+    south:feeder:main field:solar:south gym:building:south
+    """
+  meters: List<(Str, List<Int>)> = [
+    ("north", [4_000]),
+    ("roof", [-1_000]),
+    ("lab", [5_000]),
+    ("south", [1_000]),
+    ("field", [-1_000]),
+    ("gym", [2_000]),
+  ]
+  expect suspects_in(site, meters, ["north", "south"]) == ["north"]
+  expect suspects_in(site, meters, ["south"]) == ["south"]
+}
+
 test "a feeder's short silence doesn't let one reversed battery hide another" {
   site = "main:feeder upper:battery:main hall:building:main east:feeder:main lab:building:east lower:battery:east"
   (upper, lower) = each((1_000, 1_500), (1_500, 1_000))

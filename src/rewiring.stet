@@ -33,9 +33,12 @@ fn Rewiring.reversed_before(self, time: Int) -> Int {
   latest.earlier + min(time, latest.end) - latest.start
 }
 
-// The same for the seconds in which its usual flow would show as export.
-fn Rewiring.exporting_before(self, time: Int) -> Int {
-  if @is_roof { time - @reversed_before(time) } else { @reversed_before(time) }
+// Returns for how many of a span's seconds, up to a time, the meter's usual flow would show as
+// import, and for how many as export.
+fn Rewiring.seconds_of(self, span: Span, until: Int) -> (Int, Int) {
+  reversed = @reversed_before(until) - @reversed_before(span.start)
+  upright = until - span.start - reversed
+  if @is_roof { (reversed, upright) } else { (upright, reversed) }
 }
 
 // Cuts a span into pieces at a steady rate. If the meter was rewired during the span, each register
@@ -43,21 +46,54 @@ fn Rewiring.exporting_before(self, time: Int) -> Int {
 pub fn Rewiring.cut(self, span: Span, window: Window) -> List<Piece> {
   claim is_cut(span, window, result)
 
-  var pieces = span.cut(window)
-  origin = @exporting_before(span.start)
-  exporting = @exporting_before(span.end) - origin
-  importing = span.seconds() - exporting
-  if exporting == 0 or importing == 0 { return pieces }
+  steady = span.cut(window)
+  (importing, exporting) = @seconds_of(span, span.end)
+  if exporting == 0 or importing == 0 { return steady }
 
-  var from = max(span.start, window.start)
-  for edit piece in pieces {
-    to = from + piece.seconds
-    (before, after) = (@exporting_before(from) - origin, @exporting_before(to) - origin)
-    piece.exported = share(span.exported, before, after, exporting)
-    piece.imported =
-      share(span.imported, from - span.start - before, to - span.start - after, importing)
-    piece.only = if after > before { Register.exported } else { Register.imported }
-    from = to
+  var pieces = List<Piece>(), from = max(span.start, window.start)
+  var done = @seconds_of(span, from)
+  spec skipped = done
+  for at, piece in steady {
+    invariant pieces.size == at and every earlier in 0..at {
+      pieces[earlier].index == steady[earlier].index
+        and pieces[earlier].seconds == steady[earlier].seconds
+    }
+
+    invariant from
+      == if at == 0 {
+        max(span.start, window.start)
+      } else {
+        min(window.time_of(steady[0].index + at), span.end)
+      }
+
+    invariant done == @seconds_of(span, from)
+    invariant pieces.sum(each => each.imported)
+      == span.imported * done.0 / importing - span.imported * skipped.0 / importing
+    invariant pieces.sum(each => each.exported)
+      == span.exported * done.1 / exporting - span.exported * skipped.1 / exporting
+    invariant at == 0
+      or (0 <= skipped.0 <= done.0 <= importing and 0 <= skipped.1 <= done.1 <= exporting)
+
+    from += piece.seconds
+    next = @seconds_of(span, from)
+    pieces.push(Piece {
+      ..piece,
+      imported: share(span.imported, done.0, next.0, importing),
+      exported: share(span.exported, done.1, next.1, exporting),
+      only: if next.0 > done.0 { Register.imported } else { Register.exported },
+    })
+
+    done = next
+  }
+
+  prove if window.start <= span.start and span.end <= window.time_of(window.size) {
+    skipped == (0, 0) and done == (importing, exporting)
+  } by {
+    prove steady.size > 0 and from == span.end by {
+      spec last = (span.end - 1 - window.start) / window.period
+      prove 0 <= last < window.size
+        and span.seconds_in(window.time_of(last), window.time_of(last + 1)) > 0
+    }
   }
 
   pieces

@@ -26,6 +26,16 @@ const environment: List<Str> = [
 
 const site_file: [u8] = embed "../example/site.json"
 
+const hall_site = `{"period_minutes": 60, "meters": [{"name": "hall", "kind": "building"}]}`
+
+const hourly_site = """
+  \{"period_minutes": 60, "meters": [
+    \{"name": "main", "kind": "feeder"},
+    \{"name": "hall", "kind": "building", "parent": "main"},
+    \{"name": "lab", "kind": "building", "parent": "main"}
+  ]}
+  """
+
 // Runs `scenario` against a new server, at noon on 8 January 2027.
 fn with_server(scenario: fn()) { with_site(site_file, scenario) }
 
@@ -37,6 +47,18 @@ fn with_site(file: [u8], scenario: fn()) {
   })
 }
 
+fn expect_refused_start(file: [u8], settings: [Str] = environment) {
+  scenarios.run(main, autostart: false, settings: settings, files: [("site.json", file)], () => {
+    expect scenarios.run_command(arguments.join(" ")).exit_code == 2
+  })
+}
+
+fn restart_with_site(file: Str) {
+  send_sigterm()
+  scenarios.write_file("site.json", file)
+  start([])
+}
+
 // Sends one datagram, and returns the reply, which is empty if there wasn't one.
 fn send_datagram(sender: Str, text: Str) -> Text {
   udp_connect_to(sender, meter_port)
@@ -45,9 +67,30 @@ fn send_datagram(sender: Str, text: Str) -> Text {
 
 fn at(clock: Str) -> Text { "2027-01-08T{clock}:00Z" }
 
+fn december(clock: Str) -> Text { "2026-12-01T{clock}:00Z" }
+
+fn report_at(
+  meter: Str,
+  time: Str,
+  imported: Int,
+  exported: Int = 0,
+  sender: Str = "meter",
+) -> Text {
+  send_datagram(sender, signed(meter, "{meter} {time} {imported} {exported}"))
+}
+
 // Sends a reading for a time of day such as "10:15".
 fn report(meter: Str, clock: Str, imported: Int, exported: Int = 0, sender: Str = "meter") -> Text {
-  send_datagram(sender, signed(meter, "{meter} {at(clock)} {imported} {exported}"))
+  report_at(meter, at(clock), imported, exported, sender)
+}
+
+// Sends a meter's imports, some minutes apart from the start of 1 December 2026. A `-` is left out.
+fn report_december(meter: Str, imports: Str, minutes: Int = 60) {
+  for count, word in imports.words().list() {
+    imported = word.to_int() else continue
+    clock = "{(count * minutes / 60).zero_pad(2)}:{(count * minutes % 60).zero_pad(2)}"
+    expect report_at(meter, december(clock), imported).starts_with("OK ")
+  }
 }
 
 // Logs in on a new connection, and returns the lines of the reply to one request.
@@ -81,30 +124,25 @@ test "a meter that isn't in the site file is refused" {
   })
 }
 
+test "a leap second is the second after it, and a reply gives its time in UTC" {
+  with_site(hall_site, () => {
+    for sent in ["2016-12-31T23:59:60Z", "2017-01-01T01:00:00+01:00"] {
+      expect report_at("hall", sent, 500) == "OK hall 2017-01-01T00:00:00Z"
+    }
+
+    expect report_at("hall", "2017-01-01T00:00:00Z", 501)
+      == "ERR conflict hall 2017-01-01T00:00:00Z"
+  })
+}
+
 test "the server doesn't start with a bad site file" {
   bad_site = each(`{"meters": [{"name": "main", "kind": "feeder"}]}`, `{"meters": [{"name": "A"}]}`)
-  scenarios.run(
-    main,
-    autostart: false,
-    settings: environment,
-    files: [("site.json", bad_site)],
-    () => {
-      expect scenarios.run_command(arguments.join(" ")).exit_code == 2
-    },
-  )
+  expect_refused_start(bad_site)
 }
 
 test "the server doesn't start without a long secret" {
   short_secret = "METER_SECRET={each("", "short")}"
-  scenarios.run(
-    main,
-    autostart: false,
-    settings: [short_secret, "MANAGER_TOKENS=ann:{token}"],
-    files: [("site.json", site_file)],
-    () => {
-      expect scenarios.run_command(arguments.join(" ")).exit_code == 2
-    },
-  )
+  expect_refused_start(site_file, [short_secret, "MANAGER_TOKENS=ann:{token}"])
 }
 
 test "a forged reading isn't saved" {
@@ -224,6 +262,22 @@ test "two silent meters share an estimate, which is revised as they return" {
     _ = report("hall", "10:15", 5_290)
     expect ask(request)
       == ["OK 1", "{at("10:00")} net=290:measured import=290:measured export=0:measured"]
+  })
+}
+
+test "a relative's silence of over 3,000 periods is filled first, so it shapes a short one" {
+  (since, last, first_net, second_net) = each(
+    ("2026-07-29T01:00:00Z", 3_001_000, 0, 2_000),
+    ("2026-07-29T02:00:00Z", 3_000_000, 1_000, 1_000),
+  )
+  with_site(hourly_site, () => {
+    report_december("main", "0 1000 4000")
+    report_december("hall", "0 - 2000")
+    expect report_at("lab", since, 0).starts_with("OK ")
+    report_december("lab", "- - {last}")
+    rows = ask("PERIODS hall {december("00:00")} {december("02:00")}")
+    expect rows[1].contains(" net={first_net}:interpolated ")
+    expect rows[2].contains(" net={second_net}:interpolated ")
   })
 }
 
@@ -347,16 +401,6 @@ test "a shutdown doesn't wait for an idle manager" {
 
 // ## Corrections
 
-const hourly_site = """
-  \{"period_minutes": 60, "meters": [
-    \{"name": "main", "kind": "feeder"},
-    \{"name": "hall", "kind": "building", "parent": "main"},
-    \{"name": "lab", "kind": "building", "parent": "main"}
-  ]}
-  """
-
-fn december(clock: Str) -> Text { "2026-12-01T{clock}:00Z" }
-
 test "corrections are numbered, refused, withdrawn and kept over a restart" {
   with_site(hourly_site, () => {
     first = "REVERSED hall {december("00:00")} {december("02:00")}"
@@ -388,6 +432,27 @@ test "corrections are numbered, refused, withdrawn and kept over a restart" {
     expect ask("CORRECTIONS") == ["OK 2", "1 {first} by=ann withdrawn_by=bob", second]
     expect ask("REVERSED hall - -") == ["ERR conflict"]
     expect ask("ABSENT hall - -", login: bobs_token) == ["OK 1", "3 ABSENT hall - - by=bob"]
+  })
+}
+
+test "a meter that the site file drops keeps its readings, and its corrections can be withdrawn" {
+  with_lab = hall_site.replace("}]", `}, {"name": "lab", "kind": "building"}]`)
+  with_site(with_lab, () => {
+    report_december("lab", "0 1000")
+    expect ask("REVERSED lab - -")[0] == "OK 1"
+
+    restart_with_site(hall_site)
+    expect report_at("lab", december("02:00"), 2_000) == "ERR unknown lab 2026-12-01T02:00:00Z"
+    expect ask("REVERSED lab - -") == ["ERR unknown"]
+    expect ask("CORRECTIONS") == ["OK 1", "1 REVERSED lab - - by=ann"]
+    expect ask("WITHDRAW 1") == ["OK 0"] and ask("WITHDRAW 0") == ["ERR missing"]
+
+    restart_with_site(with_lab)
+    expect ask("PERIODS lab {december("00:00")} {december("02:00")}") == [
+      "OK 2",
+      "2026-12-01T00:00:00Z net=1000:measured import=1000:measured export=0:measured",
+      "2026-12-01T01:00:00Z net=unknown",
+    ]
   })
 }
 
@@ -473,22 +538,11 @@ test "whatever fails, a confirmed correction or withdrawal is kept" {
 
 // ## Mistimed replacements
 
-const hall_site = `{"period_minutes": 60, "meters": [{"name": "hall", "kind": "building"}]}`
-
-// Sends the hall's imports, some minutes apart from midnight on.
-fn report_hall(minutes: Int, imports: [Int]) {
-  for count, imported in imports {
-    clock = "{(count * minutes / 60).zero_pad(2)}:{(count * minutes % 60).zero_pad(2)}"
-    message = "hall {december(clock)} {imported} 0"
-    expect send_datagram("meter", signed("hall", message)).starts_with("OK ")
-  }
-}
-
 fn hall_row() -> Text { ask("BUILDINGS {december("00:00")} {december("04:00")}")[1] }
 
 test "a replacement that's an hour early or late is refused, and one that fits isn't" {
   with_site(hall_site, () => {
-    report_hall(30, [70_000, 70_500, 71_000, 71_500, 72_000, 250, 750, 1_250, 1_750])
+    report_december("hall", "70000 70500 71000 71500 72000 250 750 1250 1750", minutes: 30)
 
     // They're both sent on one connection, which stays open.
     lines = ["01:15", "03:15"].map(clock => "REPLACED hall {december(clock)} 72250 0 0 0\n")
@@ -509,7 +563,7 @@ test "a replacement that's an hour early or late is refused, and one that fits i
 
 test "a replacement near a real reset has to be forced" {
   with_site(hall_site, () => {
-    report_hall(60, [70_000, 71_000, 0, 1_000, 500])
+    report_december("hall", "70000 71000 0 1000 500")
     request = "REPLACED hall {december("03:30")} 1500 0 0 0"
     expect ask(request) == ["ERR mismatch"]
     for ending in [" FORCE", "", " FORCE"] {
@@ -529,7 +583,7 @@ test "a replacement near a real reset has to be forced" {
 
 test "only a reset within 24 hours stops a replacement" {
   with_site(hall_site, () => {
-    report_hall(60, [70_000, 71_000, 0, 1_000, 500])
+    report_december("hall", "70000 71000 0 1000 500")
     expect ask("REPLACED hall 2026-12-02T01:00:00Z 22000 0 0 0") == ["ERR mismatch"]
     expect ask("REPLACED hall 2026-12-02T01:00:01Z 22000 0 0 0")[0] == "OK 1"
   })
@@ -562,25 +616,14 @@ test "the server doesn't start with any other load, or with one that isn't a fee
     ("hall", "0"),
     ("hall", "null"),
   )
-  scenarios.run(
-    main,
-    autostart: false,
-    settings: environment,
-    files: [("site.json", loaded_site(meter, watts))],
-    () => {
-      expect scenarios.run_command(arguments.join(" ")).exit_code == 2
-    },
-  )
+  expect_refused_start(loaded_site(meter, watts))
 }
 
 test "a load isn't a loss, and applies to all of history once the server restarts" {
   with_site(loaded_site("main", "500"), () => {
-    for (meter, hourly) in [("main", 3_500), ("hall", 1_000), ("lab", 2_000)] {
-      for hour in 0..=3 {
-        message = "{meter} {december("0{hour}:00")} {hour * hourly} 0"
-        expect send_datagram("meter", signed(meter, message)).starts_with("OK ")
-      }
-    }
+    report_december("main", "0 3500 7000 10500")
+    report_december("hall", "0 1000 2000 3000")
+    report_december("lab", "0 2000 4000 6000")
 
     range = "{december("00:00")} {december("03:00")}"
     hall = "hall net=3000:measured net_periods=3/3 use=3000:measured use_periods=3/3"
@@ -589,9 +632,7 @@ test "a load isn't a loss, and applies to all of history once the server restart
     ]
     expect ask("BUILDINGS {range}")[1] == hall
 
-    send_sigterm()
-    scenarios.write_file("site.json", each(loaded_site("main", "0"), copy hourly_site))
-    start([])
+    restart_with_site(each(loaded_site("main", "0"), copy hourly_site))
     expect ask("LOSSES {range}")[1..] == [
       "main verdict=losing loss=1500:measured loss_periods=3/3 off_periods=3 checked_periods=3/3",
     ]

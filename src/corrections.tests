@@ -1,59 +1,12 @@
 // Corrections as the manager makes them and reads their effects, on sites whose period is an hour.
 import random
+import ./campus { Campus, campus_of, campus_with, labeled }
 import ./model { random_file, random_history }
 import ./readings { Reading }
-import ./reports
-import ./requests
 import ./samples { hours, record, record_hours, site_of }
 import ./sheet { Sheet }
 import ./site { Kind, MeterEntry, Site }
-import ./state { State }
 import ./window { Window }
-
-data Campus { site: Site, state: State = State() }
-
-// The feeder `main` has the building `hall`, and `others` describes any more meters.
-fn campus_with(others: Str = "") -> Campus {
-  Campus { site: site_of("main:feeder hall:building:main {others}", 60) }
-}
-
-fn Campus.record(edit self, meter: Str, imports: Str, exports: Str = "") {
-  record_hours(edit @state, meter, imports, exports)
-}
-
-// A time such as 02:00 is on the first day of 1970, in the request and in the rows.
-fn Campus.ask(edit self, request: Str) -> List<Text> {
-  words = request.words()
-    .map(word => if word.get(2) == ':' { "1970-01-01T{word}:00Z" } else { copy word })
-  match requests.parse(@site, words.join(" ")) {
-    :query(query) => return reports.run(@state, @site, query)
-      .map(row => row.replace("1970-01-01T", "").replace(":00Z", ""))
-    :void(meter, time) => expect @state.void(@site.meters[meter].name, time)
-    :correct(correction, is_forced) => if @state.correct(correction, "ann", is_forced)
-        is not :in_force(_, _) {
-      return ["refused"]
-    }
-    :withdraw(number) => expect @state.withdraw(number, "ann")
-  }
-
-  []
-}
-
-fn Campus.tell(edit self, request: Str) { expect @ask(request).is_empty() }
-
-fn Campus.nets(edit self, meter: Str, range: Str = "00:00 03:00") -> Text {
-  @ask("PERIODS {meter} {range}")
-    .map(row => copy row.words().list()[1].trim_prefix("net="))
-    .join(" ")
-}
-
-// Returns the rows of every report of figures but `PERIODS`, and of that for the first few meters.
-fn Campus.all_rows(self, window: Window, meter_count: Size) -> List<Text> {
-  queries: List<requests.Query> = [:buildings(window), :losses(window), :backward(window)]
-  periods = List.filled_by(meter_count, id => requests.Query.periods(id, window))
-  balances = @site.all_of_kind(:feeder).map(id => requests.Query.balance(id, window))
-  (queries + periods + balances).flat_map(query => reports.run(@state, @site, query))
-}
 
 fn random_window(edit rng: random.Rng, campus: Site) -> Window {
   first = rng.below(2) * rng.below(16)
@@ -107,7 +60,7 @@ test "a meter may be rewired while it's silent" {
 }
 
 test "a roof that's rewired between two readings keeps all that it supplied" {
-  var campus = Campus { site: site_of("hall:building roof:solar:hall", 60) }
+  var campus = campus_of("hall:building roof:solar:hall")
   campus.record("hall", "0 1000 2000 3000 4000")
   campus.record("roof", "0 - - - 2000", exports: "0 - - - 2000")
   campus.tell("REVERSED roof - 02:00")
@@ -148,7 +101,7 @@ test "BACKWARD names a sound meter that was wrongly marked" {
 }
 
 test "if periods have since been lengthened, a range has those that begin in it" {
-  var campus = Campus { site: site_of("hall:building", 15) }
+  var campus = campus_of("hall:building", 15)
   campus.record("hall", "0 1000 2000 3000")
   campus.tell("REVERSED hall 00:15 01:15")
   campus.site = site_of("hall:building", 60)
@@ -156,7 +109,7 @@ test "if periods have since been lengthened, a range has those that begin in it"
 }
 
 test "a rewiring counts from the first period that begins after it" {
-  var campus = Campus { site: site_of("hall:building", 15) }
+  var campus = campus_of("hall:building", 15)
   campus.record("hall", "0 - - 2000", exports: "0 - - 1000")
   campus.tell("REVERSED hall 00:15 01:15")
   campus.tell("REVERSED hall 02:15 02:30")
@@ -181,7 +134,7 @@ test "what's over a group's caps is topped up on the right side of a rewiring" {
 }
 
 test "a rewired battery or feeder is still spread over both sides" {
-  var campus = Campus { site: site_of("main:feeder hall:building:main cell:battery", 60) }
+  var campus = campus_of("main:feeder hall:building:main cell:battery")
   meter = each("main", "cell")
   campus.record(meter, "0 - 600", exports: "0 - 200")
   campus.tell("REVERSED {meter} - 01:00")
@@ -215,7 +168,7 @@ test "meters that were always backward, once marked, read as if wired right" (se
 test "a meter that flows one way loses nothing, wherever it's rewired" (seed: Int) {
   var rng = random.new(seed)
   (kind, sign) = [("building", 1), ("solar", -1)][rng.below(2)]
-  var campus = Campus { site: site_of("meter:{kind}", 60) }
+  var campus = campus_of("meter:{kind}")
   (hours_each, odds) = ([1, 1, 1, 400][rng.below(4)], 1 + rng.below(60))
   var shown = Registers { imported: 0, exported: 0 }, real = 0, is_backward = false
   record(edit campus.state, "meter", 0, 0)
@@ -285,6 +238,21 @@ test "a meter isn't absent in a silence that has ended, so that still follows it
   campus.tell("ABSENT hall - -")
   expect campus.nets("hall", "00:00 04:00")
     == "1000:interpolated 3000:interpolated 2000:interpolated absent"
+}
+
+test "a meter that returns is no longer absent, unless a replacement opens it again" {
+  var campus = campus_with("lab:building:main")
+  campus.record("main", "0 1500 3000 4500 6400")
+  campus.record("hall", "0 1000 2000 3000 4000")
+  campus.record("lab", "7000 - - - 7400")
+  campus.tell("ABSENT lab - 03:00")
+  expect campus.nets("lab", "00:00 04:00") == labeled("83 83 84 150", "interpolated")
+  expect campus.ask("LOSSES 00:00 03:00")[0].starts_with("main verdict=unchecked ")
+
+  campus.tell("REPLACED lab 03:00 - - 7000 0")
+  expect campus.nets("lab", "00:00 04:00") == "absent absent absent 400:measured"
+  expect campus.ask("LOSSES 00:00 03:00")
+    == ["main verdict=losing loss=1500:measured loss_periods=3/3 off_periods=3 checked_periods=3/3"]
 }
 
 test "a period that's only partly covered is absent, and isn't rough" {
@@ -436,18 +404,18 @@ test "a page of readings has a thousand, however many replacements it crosses" {
 test "a reset that's up to a day after a replacement stops it, even beyond another one" {
   var campus = campus_with()
   campus.tell("REPLACED hall 12:00 - - 0 0")
-  (minute, expected) = each<(Int, List<Text>)>((1_500, ["refused"]), (1_501, []))
+  (minute, is_accepted) = each((1_500, false), (1_501, true))
   record(edit campus.state, "hall", 1_440, 0, 900)
   record(edit campus.state, "hall", 1_470, 0, 950)
   record(edit campus.state, "hall", minute, 0, 10)
-  expect campus.ask("REPLACED hall 01:00 - - 0 0") == expected
+  expect campus.accepts("REPLACED hall 01:00 - - 0 0") == is_accepted
 }
 
 test "a void reading doesn't stop a replacement, and a later one doesn't end it" {
   var campus = campus_with()
   campus.record("hall", "70000 71000 9")
   request = "REPLACED hall 03:00 - - 0 0"
-  expect campus.ask(request) == ["refused"]
+  expect not campus.accepts(request)
 
   campus.tell("VOID hall 02:00")
   campus.tell(request)
@@ -512,7 +480,7 @@ test "whatever time a replacement is given, it's refused or the total is right" 
   }
 
   time = "{(told / 60).zero_pad(2)}:{(told % 60).zero_pad(2)}"
-  if campus.ask("REPLACED hall {time} {closing} 0 {opening} 0") == ["refused"] {
+  if not campus.accepts("REPLACED hall {time} {closing} 0 {opening} 0") {
     expect told != real and campus.ask("CORRECTIONS").is_empty()
   } else {
     row = campus.ask("BUILDINGS 00:00 12:00")[0]

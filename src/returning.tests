@@ -1,6 +1,7 @@
 // What a meter's return must never do to the manager. This says nothing of how a revision works, so
 // it would catch a mistake that model.tests shared with the code.
 import random
+import ./campus { campus_with, labeled }
 import ./model { random_file }
 import ./readings { MeterName, Reading, Registers }
 import ./samples {
@@ -98,8 +99,6 @@ fn hourly_nets(supply: Str, hall: Str, window: Window, other: Str = "building") 
   })
 }
 
-fn labeled(nets: Str, source: Str) -> Text { nets.words().map(net => "{net}:{source}").join(" ") }
-
 test "a building that returns gets no more than its group had, until there's no room left" {
   (supply, last, hall, lab) = each(
     ("0 1000 2000 12000", 10_500, "1000 1000 8500", "0 0 1500"),
@@ -119,6 +118,14 @@ test "a group caps a building in a range that has only part of its silence" {
 test "a group that has a roof or a battery caps nothing" {
   expect hourly_nets("0 1000 2000 12000", "0 - - 10500", hours(0, 3), each("solar", "battery"))[0]
     == labeled("3500 3500 3500", "interpolated")
+}
+
+test "two buildings that return together are each capped alone, so a third can go below zero" {
+  var campus = campus_with("lab:building:main gym:building:main")
+  campus.record("main", "0 1000 10000")
+  for meter in ["hall", "lab"] { campus.record(meter, "0 - 4000") }
+  expect campus.nets(each("hall", "lab"), "00:00 02:00") == labeled("1000 3000", "interpolated")
+  expect campus.nets("gym", "00:00 02:00") == labeled("-1000 3000", "deduced")
 }
 
 test "when one of several silent buildings returns, nobody goes below zero" (seed: Int) {

@@ -1,4 +1,5 @@
 import random
+import ./campus { campus_of }
 import ./corrections { Correction, Range }
 import ./model { random_file }
 import ./reports
@@ -8,7 +9,7 @@ import ./samples {
 import ./site { MeterEntry, SiteFile, Tolerance }
 import ./state { State }
 
-const campus = """
+const whole_campus = """
   main:feeder hall:building:main cell:battery:main east:feeder:main
   lab:building:east roof:solar:lab gym:building:east field:solar:main
   """
@@ -37,16 +38,16 @@ fn suspects_in(description: Str, meters: [(Str, List<Int>)], reversed: [Str] = [
 }
 
 test "a campus that's wired properly has no suspects" {
-  expect suspects_in(campus, true_nets).is_empty()
+  expect suspects_in(whole_campus, true_nets).is_empty()
 }
 
 test "any one reversed meter is named, and no other" {
   (meter, _) = true_nets[each(0..true_nets.size)]
-  expect suspects_in(campus, true_nets, [meter]) == [meter]
+  expect suspects_in(whole_campus, true_nets, [meter]) == [meter]
 }
 
 test "a reversed building doesn't hide a reversed battery beside it" {
-  expect suspects_in(campus, true_nets, ["hall", "cell"]) == ["hall", "cell"]
+  expect suspects_in(whole_campus, true_nets, ["hall", "cell"]) == ["hall", "cell"]
 }
 
 test "a real loss isn't blamed on wiring" {
@@ -54,7 +55,7 @@ test "a real loss isn't blamed on wiring" {
   meters = true_nets.map(
     ((meter, nets)) => (meter, nets.map(net => if meter == "main" { net + loss } else { net }))
   )
-  expect suspects_in(campus, meters).is_empty()
+  expect suspects_in(whole_campus, meters).is_empty()
 }
 
 test "an inverter that draws a little at night isn't a suspect" {
@@ -173,6 +174,30 @@ test "a feeder's short silence doesn't let one reversed battery hide another" {
     ("lower", [lower, lower, 100]),
   ]
   expect suspects_in(site, meters, ["upper", "lower"]) == ["upper", "lower"]
+}
+
+test "a better meter can get a good battery named in place of its feeder, until it's marked" {
+  var campus = campus_of("""
+    main:feeder mid:feeder:main north:feeder:mid cell:battery:north
+    south:feeder:main store:battery:south hall:building:main
+    """)
+  campus.record("main", "0 10000")
+  campus.record("hall", "0 5000")
+  campus.record("cell", "0 3000")
+  campus.record("store", "0 2000")
+  campus.record("north", "0 0", exports: "0 3000")
+  campus.record("south", "0 0", exports: "0 2000")
+  expect campus.ask("BACKWARD 00:00 01:00") == [
+    "north evidence=balance mismatch=16000:deduced if_reversed=4000:deduced",
+    "store evidence=balance mismatch=4000:measured if_reversed=0:measured",
+  ]
+
+  campus.tell("REVERSED north - -")
+  expect campus.ask("BACKWARD 00:00 01:00")
+    == ["south evidence=balance mismatch=8000:deduced if_reversed=0:deduced"]
+
+  campus.tell("REVERSED south - -")
+  expect campus.ask("BACKWARD 00:00 01:00").is_empty()
 }
 
 test "whichever meters are silent, a reversed one is named if it puts a feeder off" (seed: Int) {

@@ -1,6 +1,6 @@
 // Which periods of a window a meter's corrections apply to.
 import ./corrections { Range }
-import ./figures { Flow }
+import ./figures { Figure, Flow }
 import ./site { Meter }
 import ./spans { Span, seconds_covered }
 import ./state { State }
@@ -32,19 +32,19 @@ pub fn PeriodSet.has(self, index: Size) -> Bool { index < @periods.size and @per
 
 pub spec fn PeriodSet.includes(self, index: Int) -> Bool { @periods.get(index) == true }
 
-// Removes the periods that a meter's readings wholly cover. A gap covers its periods however its
-// energy will be shared among them.
-fn PeriodSet.remove_covered(edit self, track: Track, gaps: [Span]) {
+// Removes the periods that a meter's readings wholly cover. An ended silence covers its periods
+// however its energy will be shared among them.
+fn PeriodSet.remove_covered(edit self, track: Track, revisable: [Span]) {
   claim every index in 0..track.window.size {
     @includes(index)
-      == ((old self).includes(index) and is_uncovered(track.spans + gaps, track.window, index))
+      == ((old self).includes(index) and is_uncovered(track.spans + revisable, track.window, index))
   }
 
   var whole = copy track
-  for at, gap in gaps {
-    invariant whole.window == track.window and whole.spans == track.spans + gaps[..at]
+  for at, silence in revisable {
+    invariant whole.window == track.window and whole.spans == track.spans + revisable[..at]
 
-    whole.add(gap)
+    whole.add(silence)
   }
 
   for index, edit is_member in @periods {
@@ -54,16 +54,16 @@ fn PeriodSet.remove_covered(edit self, track: Track, gaps: [Span]) {
 
 pub data Overlay { reversed: PeriodSet, absent: PeriodSet }
 
-// `gaps` are the meter's spans that its track doesn't have yet.
-pub fn Overlay.new(state: State, meter: Meter, track: Track, gaps: [Span]) -> Overlay {
-  claim result.follows(state, meter, track.window, track.spans + gaps)
+// `revisable` has the meter's ended silences that its track doesn't have yet.
+pub fn Overlay.new(state: State, meter: Meter, track: Track, revisable: [Span]) -> Overlay {
+  claim result.follows(state, meter, track.window, track.spans + revisable)
 
   faults = state.faults(meter.name)
 
   // The site file may have made a meter a feeder since it was marked absent.
   absences = if meter.kind is :feeder { [] } else { corrections.absences(faults) }
   var absent = PeriodSet(track.window, absences)
-  if not absences.is_empty() { absent.remove_covered(track, gaps) }
+  if not absences.is_empty() { absent.remove_covered(track, revisable) }
   Overlay { reversed: PeriodSet(track.window, corrections.reversals(faults)), absent }
 }
 
@@ -76,6 +76,15 @@ pub fn Overlay.real_flow(self, index: Size, reported: Flow?) -> Flow? {
 // Returns the net that a meter's registers would show if `real` had flowed.
 pub fn Overlay.reported_net(self, index: Size, real: Int) -> Int {
   if @reversed.has(index) { -real } else { real }
+}
+
+// Returns each meter's real net in one period, from its own readings.
+pub fn nets_at(tracks: [Track], overlays: [Overlay], index: Size) -> List<Figure?> {
+  List.filled_by(tracks.size, id => overlays[id].real_flow(index, tracks[id].flow(index))?.net())
+}
+
+pub fn absent_at(overlays: [Overlay], index: Size) -> List<Bool> {
+  overlays.map(each => each.absent.has(index))
 }
 
 // ## The rule, for claims

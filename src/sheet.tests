@@ -81,7 +81,7 @@ test "a meter that was replaced while it was silent stays deduced" {
   expect nets(state, "lab") == "0d 0d 50d 300d 50d 0d"
 }
 
-test "only a gap of over an hour, and at most 3,000 periods, follows the relatives" {
+test "only a silence of over an hour, and at most 3,000 periods, follows the relatives" {
   (periods, expected) =
     each((4, "400i 400i"), (5, "320i 320i"), (3_000, "0i 1i"), (3_001, "400i 400i"))
   var state = with_feeder()

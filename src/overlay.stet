@@ -28,6 +28,13 @@ pub fn PeriodSet.new(window: Window, ranges: [Range]) -> PeriodSet {
   PeriodSet { periods }
 }
 
+pub fn PeriodSet.empty() -> PeriodSet { PeriodSet { periods: [] } }
+
+pub fn PeriodSet.add(edit self, index: Size) {
+  @periods.grow_to(index + 1, false)
+  @periods[index] = true
+}
+
 pub fn PeriodSet.has(self, index: Size) -> Bool { index < @periods.size and @periods[index] }
 
 pub spec fn PeriodSet.includes(self, index: Int) -> Bool { @periods.get(index) == true }

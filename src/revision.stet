@@ -3,28 +3,29 @@
 import ./readings { Energy, Register }
 import ./spans { Piece }
 
-// The net that was deduced for those seconds of a period in which a meter was silent.
-pub data Estimate { net: Int, seconds: Size }
+pub type Scope =
+  | own       // It was deduced for this meter alone, whose energy then follows it.
+  | combined  // It was deduced for a group of buildings, and only caps each of them.
+
+// The net that was deduced for those seconds of a period in which a meter was silent. A report may
+// hold millions, so the two small fields share a word.
+pub data Estimate { net: Int, seconds: u32, scope: Scope }
 
 // One meter's estimates, by the index of the period.
 pub type Estimates = Map<Size, Estimate>
 
-// Moves a span's energy among its pieces, to follow the estimates. A piece with no estimate starts
-// from the share that it has. `combined` has the estimates of the groups of buildings that the
-// meter was in, which cap those periods.
-pub fn revise(
-  pieces: [Piece],
-  estimates: Estimates,
-  combined: Estimates = Estimates(),
-) -> List<Piece> {
+// Moves a span's energy among its pieces, to follow the meter's own estimates and keep within its
+// groups'. A piece with none of its own starts from the share that it has.
+pub fn revise(pieces: [Piece], estimates: Estimates) -> List<Piece> {
   claim result.sum(piece => piece.imported) == pieces.sum(piece => piece.imported)
   claim result.sum(piece => piece.exported) == pieces.sum(piece => piece.exported)
   claim result.size == pieces.size and every at in 0..pieces.size {
     result[at].index == pieces[at].index and result[at].seconds == pieces[at].seconds
   }
 
-  imports = revise_register(pieces, :imported, estimates, combined)
-  exports = revise_register(pieces, :exported, estimates, combined)
+  by_piece = pieces.map<Estimate?>(piece => estimates.get(piece.index))
+  imports = revise_register(pieces, :imported, by_piece)
+  exports = revise_register(pieces, :exported, by_piece)
   List.filled_by(pieces.size, at => Piece {
     ..pieces[at],
     imported: imports[at],
@@ -32,17 +33,12 @@ pub fn revise(
   })
 }
 
-fn revise_register(
-  pieces: [Piece],
-  register: Register,
-  estimates: Estimates,
-  combined: Estimates,
-) -> List<Energy> {
+fn revise_register(pieces: [Piece], register: Register, estimates: [Estimate?]) -> List<Energy> {
   claim result.size == pieces.size and result.sum() == pieces.sum(piece => piece.energy(register))
 
   steady = pieces.map(piece => if register is :imported { piece.imported } else { piece.exported })
   guesses = List.filled_by(pieces.size, at => {
-    start_from(pieces[at], register, estimates) else i128(steady[at])
+    part_of(estimates[at], :own, pieces[at], register) else i128(steady[at])
   })
 
   seconds = pieces.map(piece => {
@@ -50,13 +46,15 @@ fn revise_register(
   })
 
   shares = fit(steady.sum(), guesses, seconds)
-  if combined.is_empty() { return shares }
-  hold_to_caps(shares, pieces.map(piece => start_from(piece, register, combined)), seconds)
+  if estimates.all(estimate => estimate?.scope != :combined) { return shares }
+  caps = List.filled_by(pieces.size, at => part_of(estimates[at], :combined, pieces[at], register))
+  hold_to_caps(shares, caps, seconds)
 }
 
-// Returns a piece's part of its period's estimate, if there is one.
-fn start_from(piece: Piece, register: Register, estimates: Estimates) -> i128? {
-  estimate = try estimates.get(piece.index)
+// Returns a piece's part of its period's estimate, if there is one with that scope.
+fn part_of(found: Estimate?, scope: Scope, piece: Piece, register: Register) -> i128? {
+  estimate = try found
+  if estimate.scope != scope { return none }
   net = if register is :imported { estimate.net } else { -estimate.net }
   i128(max(net, 0)) * piece.seconds / estimate.seconds
 }

@@ -4,7 +4,7 @@ part track_proofs
 import ./alignment
 import ./figures { Flow }
 import ./readings { Register }
-import ./revision { Estimate, Estimates }
+import ./revision { Estimate, Estimates, Scope }
 import ./rewiring { Rewiring }
 import ./spans { Piece, Span, is_cut }
 import ./window { PeriodSeconds, Window }
@@ -36,12 +36,7 @@ pub fn Track.new(window: Window, take rewiring: Rewiring) -> Track {
 
 // Adds the energy between two readings that follow each other. It follows the estimates if there
 // are any, and is otherwise spread at a steady rate.
-pub fn Track.add(
-  edit self,
-  span: Span,
-  estimates: Estimates = Estimates(),
-  combined: Estimates = Estimates(),
-) {
+pub fn Track.add(edit self, span: Span, estimates: Estimates = Estimates()) {
   claim @window == old @window and @spans == old @spans + [span]
 
   // The periods between two readings gain exactly their difference.
@@ -59,8 +54,7 @@ pub fn Track.add(
   }
 
   steady = @rewiring.cut(span, @window)
-  is_steady = estimates.is_empty() and combined.is_empty()
-  pieces = if is_steady { steady } else { revision.revise(steady, estimates, combined) }
+  pieces = if estimates.is_empty() { steady } else { revision.revise(steady, estimates) }
   add_pieces(edit @cells, pieces, span.seconds())
   proof keeps_time(old @cells, @cells, @window, @spans, span, pieces)
   proof keeps_energy(old @cells, @cells, @window, @spans, span, pieces)
@@ -100,9 +94,13 @@ pub fn Track.flow(self, index: Size) -> Flow? {
 }
 
 // Returns what a whole period's net leaves for the part of it that has no energy yet.
-pub fn Track.left_over(self, index: Size, net: Int) -> Estimate {
+pub fn Track.left_over(self, index: Size, net: Int, scope: Scope) -> Estimate {
   cell = @cells[index]
-  Estimate { net: net - (cell.imported - cell.exported), seconds: @window.period - cell.seconds }
+  Estimate {
+    net: net - (cell.imported - cell.exported),
+    seconds: u32(@window.period - cell.seconds),
+    scope,
+  }
 }
 
 pub spec fn Track.flows(self) -> [Flow?] { @cells.map(cell => cell.flow(@window.period)) }

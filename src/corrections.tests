@@ -117,6 +117,15 @@ test "a rewiring counts from the first period that begins after it" {
   expect campus.nets("hall") == List.filled(3, "1000:interpolated").join(" ")
 }
 
+test "a range that has no period left doesn't end a later one that was marked first" {
+  var campus = campus_of("hall:building", 15)
+  campus.record("hall", "0 - - 1000", exports: "0 - - 2000")
+  campus.tell("REVERSED hall 00:45 -")
+  campus.tell("REVERSED hall 00:15 00:30")
+  campus.site = site_of("hall:building", 60)
+  expect campus.nets("hall") == labeled("1000 1000 1000", "interpolated")
+}
+
 test "what estimates miss of a rewired meter's energy is topped up on the right side" {
   var campus = campus_with()
   campus.record("main", "0 1000 4000 6000")

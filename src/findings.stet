@@ -1,7 +1,8 @@
 // What the balances say of the meters whose silences are due in one round. In each period, such a
 // meter may have an estimate of its own, or share its group's, but never both.
 import ./balance { Balance, Group }
-import ./overlay { Overlay, PeriodSet, absent_at, nets_at }
+import ./overlay { Overlay, absent_at, nets_at }
+import ./periods { PeriodSet }
 import ./revision { Estimate, Estimates, Scope }
 import ./site { MeterId, Site }
 import ./spans { Span }

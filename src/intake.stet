@@ -3,12 +3,13 @@
 import ./alignment { accounts_for, are_held, explains_stint, grows_in, spans_of }
 import ./corrections
 import ./overlay { Overlay }
+import ./periods
 import ./readings { MeterName }
-import ./rewiring { Rewiring }
 import ./rounds { are_revisable }
 import ./silences { Roughness, adds_marks, is_marked }
 import ./site { Meter, Site }
 import ./spans { Span }
+import ./spread { Spread }
 import ./state { State }
 import ./stints { Stint, are_a_chain }
 import ./strays { sound_in }
@@ -36,8 +37,10 @@ pub fn read_all(state: State, site: Site, all_stints: [List<Stint>], window: Win
   for id, meter in site.meters {
     invariant all.wide == wide and all.has_read(id, state, site, all_stints, window)
 
-    (track, revisable, roughness) = read_meter(state, site, meter, all_stints[id], window, wide)
-    all.overlays.push(Overlay(state, meter, track, revisable))
+    reversed = periods.runs_of(wide, corrections.reversals(state.faults(meter.name)))
+    var track = Track(wide, Spread(meter.kind, wide, reversed))
+    (revisable, roughness) = read_meter(state, site, meter.name, all_stints[id], window, edit track)
+    all.overlays.push(Overlay(state, meter, reversed, track, revisable))
     all.tracks.push(track)
     all.revisable.push(revisable)
     all.roughness.push(roughness)
@@ -101,28 +104,28 @@ fn widen(state: State, site: Site, all_stints: [List<Stint>], window: Window) ->
   window.covering(start, end)
 }
 
-// Returns a meter's track, its revisable silences, and how rough the report's own periods are.
+// Reads a meter into an empty track. Returns its revisable silences, and how rough the report's own
+// periods are.
 fn read_meter(
   state: State,
   site: Site,
-  meter: Meter,
+  meter: MeterName,
   own_stints: [Stint],
   window: Window,
-  wide: Window,
-) -> (Track, List<Span>, List<Roughness>) {
-  proved require wide.start <= window.start
-    and window.time_of(window.size) <= wide.time_of(wide.size)
-  proved require are_a_chain(own_stints)
-  spec sent = state.history(meter.name)
-  claim result.0.window == wide and are_revisable(site, result.1)
-  claim accounts_for(result.0.spans + result.1, window, own_stints, sent)
-  claim is_marked(result.2, window, site.silent_after, own_stints, sent)
+  edit track: Track,
+) -> (List<Span>, List<Roughness>) {
+  proved require track.window.start <= window.start
+    and window.time_of(window.size) <= track.window.time_of(track.window.size)
+  proved require track.spans.is_empty() and are_a_chain(own_stints)
+  spec sent = state.history(meter)
+  claim track.window == old track.window and are_revisable(site, result.0)
+  claim accounts_for(track.spans + result.0, window, own_stints, sent)
+  claim is_marked(result.1, window, site.silent_after, own_stints, sent)
 
-  rewiring = Rewiring(meter.kind, site.period, corrections.reversals(state.faults(meter.name)))
-  var track = Track(wide, rewiring), revisable = List<Span>()
+  var revisable = List<Span>()
   var roughness = List.filled(window.size, Roughness.smooth)
   for at, stint in own_stints {
-    invariant track.window == wide and are_revisable(site, revisable)
+    invariant track.window == old track.window and are_revisable(site, revisable)
     invariant are_held(track.spans + revisable, own_stints[..at])
     invariant every done in 0..at {
       explains_stint(track.spans + revisable, window, own_stints[done], sent)
@@ -132,7 +135,7 @@ fn read_meter(
 
     spec parts = track.spans + revisable
     spec marks = roughness
-    read_stint(state, site, meter.name, stint, window, edit track, edit revisable, edit roughness)
+    read_stint(state, site, meter, stint, window, edit track, edit revisable, edit roughness)
     prove grows_in(stint, parts, track.spans + revisable)
     prove every done in 0..at {
       explains_stint(track.spans + revisable, window, own_stints[done], sent)
@@ -153,7 +156,7 @@ fn read_meter(
   }
 
   proof alignment.stints_account(track.spans + revisable, window, own_stints, sent)
-  (track, revisable, roughness)
+  (revisable, roughness)
 }
 
 // Puts the span from each of a stint's readings to the next in the track, or else in `revisable`.

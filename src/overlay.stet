@@ -1,50 +1,19 @@
 // Which periods of a window a meter's corrections apply to.
 import ./corrections { Range }
 import ./figures { Figure, Flow }
+import ./periods { PeriodSet, Run }
 import ./site { Meter }
 import ./spans { Span, seconds_covered }
 import ./state { State }
 import ./track { Track }
 import ./window { Window }
 
-// Some of a window's periods. The list only goes as far as the last of them, so the many meters
-// that have no corrections cost a report nothing.
-pub type PeriodSet { periods: List<Bool> }
-
-// Returns the periods that begin in any of the ranges.
-pub fn PeriodSet.new(window: Window, ranges: [Range]) -> PeriodSet {
-  claim every index in 0..window.size {
-    result.includes(index) == any range in ranges { range.has(window.time_of(index)) }
-  }
-
-  var periods = List<Bool>()
-  for range in ranges {
-    from = if range.from is some(time) { window.count_before(time) } else { 0 }
-    to = if range.to is some(time) { window.count_before(time) } else { window.size }
-    periods.grow_to(to, false)
-    for index in from..to { periods[index] = true }
-  }
-
-  PeriodSet { periods }
-}
-
-pub fn PeriodSet.empty() -> PeriodSet { PeriodSet { periods: [] } }
-
-pub fn PeriodSet.add(edit self, index: Size) {
-  @periods.grow_to(index + 1, false)
-  @periods[index] = true
-}
-
-pub fn PeriodSet.has(self, index: Size) -> Bool { index < @periods.size and @periods[index] }
-
-pub spec fn PeriodSet.includes(self, index: Int) -> Bool { @periods.get(index) == true }
-
 // Removes the periods that a meter's readings wholly cover. An ended silence covers its periods
 // however its energy will be shared among them.
-fn PeriodSet.remove_covered(edit self, track: Track, revisable: [Span]) {
+fn remove_covered(edit set: PeriodSet, track: Track, revisable: [Span]) {
   claim every index in 0..track.window.size {
-    @includes(index)
-      == ((old self).includes(index) and is_uncovered(track.spans + revisable, track.window, index))
+    set.includes(index)
+      == ((old set).includes(index) and is_uncovered(track.spans + revisable, track.window, index))
   }
 
   var whole = copy track
@@ -54,24 +23,34 @@ fn PeriodSet.remove_covered(edit self, track: Track, revisable: [Span]) {
     whole.add(silence)
   }
 
-  for index, edit is_member in @periods {
-    if whole.flow(index) is not none { is_member = false }
+  for index in 0..track.window.size {
+    if whole.flow(index) is not none { set.remove(index) }
   }
 }
 
 pub data Overlay { reversed: PeriodSet, absent: PeriodSet }
 
-// `revisable` has the meter's ended silences that its track doesn't have yet.
-pub fn Overlay.new(state: State, meter: Meter, track: Track, revisable: [Span]) -> Overlay {
+// `reversed` has the meter's reversed periods, which its track needed too, and `revisable` has the
+// ended silences that the track doesn't have yet.
+pub fn Overlay.new(
+  state: State,
+  meter: Meter,
+  reversed: [Run],
+  track: Track,
+  revisable: [Span],
+) -> Overlay {
+  proved require every index in 0..track.window.size {
+    (any run in reversed { run.has(index) })
+      == is_marked_reversed(state, meter, track.window.time_of(index))
+  }
+
   claim result.follows(state, meter, track.window, track.spans + revisable)
 
-  faults = state.faults(meter.name)
-
   // The site file may have made a meter a feeder since it was marked absent.
-  absences = if meter.kind is :feeder { [] } else { corrections.absences(faults) }
-  var absent = PeriodSet(track.window, absences)
-  if not absences.is_empty() { absent.remove_covered(track, revisable) }
-  Overlay { reversed: PeriodSet(track.window, corrections.reversals(faults)), absent }
+  absences = if meter.kind is :feeder { [] } else { corrections.absences(state.faults(meter.name)) }
+  var absent = PeriodSet(track.window, periods.runs_of(track.window, absences))
+  if not absences.is_empty() { remove_covered(edit absent, track, revisable) }
+  Overlay { reversed: PeriodSet(track.window, reversed), absent }
 }
 
 // Turns what a meter's registers say of a period into what really flowed.

@@ -41,10 +41,7 @@ fn revise_register(pieces: [Piece], register: Register, estimates: [Estimate?]) 
     part_of(estimates[at], :own, pieces[at], register) else i128(steady[at])
   })
 
-  seconds = pieces.map(piece => {
-    i128(if (piece.only else register) == register { piece.seconds } else { 0 })
-  })
-
+  seconds = pieces.map(piece => i128(piece.counting.seconds(register)))
   shares = fit(steady.sum(), guesses, seconds)
   if estimates.all(estimate => estimate?.scope != :combined) { return shares }
   caps = List.filled_by(pieces.size, at => part_of(estimates[at], :combined, pieces[at], register))

@@ -1,5 +1,6 @@
 // The energy between two readings of one meter, and how it's cut at the periods' boundaries.
 import ./readings { Energy, Reading, Register, Time }
+import ./spread { Counting, Spread }
 import ./window { Window }
 
 pub data Span { start: Time, end: Time, imported: Energy, exported: Energy } where start < end
@@ -10,10 +11,10 @@ pub data Piece {
   seconds: Size,
   imported: Energy,
   exported: Energy,
-  only: Register? = none,  // The one register that's spread over it, if the span has a rewiring.
+  counting: Counting,  // For each register, all of the piece's seconds or none of them.
 }
 
-// Returns none if a register went down, as when the meter was replaced, since the difference then
+// Returns none if a register went down, as when the meter was reset, since the difference then
 // says nothing about the energy.
 pub fn between(first: Reading, second: Reading) -> Span? {
   require first.time < second.time
@@ -54,51 +55,52 @@ pub fn share(total: Energy, from: i128, to: i128, whole: i128) -> Energy {
   Int(total * to / whole - total * from / whole)
 }
 
-// Cuts the part of a span that's in the window into pieces, as if the power had been steady.
-pub fn Span.cut(self, window: Window) -> List<Piece> {
-  claim if window.start <= @start and @end <= window.end() {
-    result.sum(piece => piece.imported) == @imported
-      and result.sum(piece => piece.exported) == @exported
-  }
-
-  // No energy is put in a period that the span doesn't reach.
-  claim every piece in result {
-    piece.index < window.size
-      and window.boundary(piece.index) < @end
-      and @start < window.boundary(piece.index + 1)
-  }
-
+// Cuts the part of a span that's in the window into pieces, as if each register had counted at a
+// steady rate for the seconds that it's spread over.
+pub fn Span.cut(self, window: Window, spread: Spread = Spread.steady()) -> List<Piece> {
   claim is_cut(self, window, result)
 
   start = max(@start, window.start)
   end = min(@end, window.end())
-  var pieces = List<Piece>(), from = start
+  is_rewired = spread.is_rewired(@start, @end)
+  whole = spread.counting(@start, @end, is_rewired)
+  var pieces = List<Piece>(), from = start, done = spread.counting(@start, start, is_rewired)
+  spec skipped = done
   pieces.reserve(max(end - start, 0) / window.period + 2)
   while from < end {
+    invariant done == spread.counting(@start, from, is_rewired)
     invariant pieces.sum(piece => piece.imported)
-      == @imported * (from - @start) / @seconds() - @imported * (start - @start) / @seconds()
+      == @imported * done.imported / whole.imported - @imported * skipped.imported / whole.imported
     invariant pieces.sum(piece => piece.exported)
-      == @exported * (from - @start) / @seconds() - @exported * (start - @start) / @seconds()
+      == @exported * done.exported / whole.exported - @exported * skipped.exported / whole.exported
     invariant if pieces.is_empty() {
       from == start
     } else {
       start < from
         and from == min(window.boundary(pieces[0].index + pieces.size), end)
         and window.boundary(pieces[0].index) <= start
+        and 0 <= skipped.imported <= done.imported <= whole.imported
+        and 0 <= skipped.exported <= done.exported <= whole.exported
     }
 
     invariant are_in_a_row(self, window, pieces)
 
     index = window.index_of(from)
     to = min(window.boundary(index + 1), end)
+    next = spread.counting(@start, to, is_rewired)
     pieces.push(Piece {
       index,
       seconds: to - from,
-      imported: share(@imported, from - @start, to - @start, @seconds()),
-      exported: share(@exported, from - @start, to - @start, @seconds()),
+      imported: share(@imported, done.imported, next.imported, whole.imported),
+      exported: share(@exported, done.exported, next.exported, whole.exported),
+      counting: Counting {
+        imported: next.imported - done.imported,
+        exported: next.exported - done.exported,
+      },
     })
 
     from = to
+    done = next
   }
 
   pieces

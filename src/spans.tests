@@ -1,12 +1,32 @@
+import ./periods { Run }
 import ./samples { quarter_hours }
+
+fn steady_piece(index: Size, seconds: Size, imported: Energy, exported: Energy) -> Piece {
+  Piece {
+    index,
+    seconds,
+    imported,
+    exported,
+    counting: Counting { imported: seconds, exported: seconds },
+  }
+}
 
 test "a span is cut in proportion to time" {
   pieces = Span { start: 600, end: 2100, imported: 500, exported: 5 }.cut(quarter_hours(0, 4))
   expect pieces == [
-    Piece { index: 0, seconds: 300, imported: 100, exported: 1 },
-    Piece { index: 1, seconds: 900, imported: 300, exported: 3 },
-    Piece { index: 2, seconds: 300, imported: 100, exported: 1 },
+    steady_piece(index: 0, seconds: 300, imported: 100, exported: 1),
+    steady_piece(index: 1, seconds: 900, imported: 300, exported: 3),
+    steady_piece(index: 2, seconds: 300, imported: 100, exported: 1),
   ]
+}
+
+test "each register of a rewired building is cut over just its own side" {
+  window = quarter_hours(0, 3)
+  spread = Spread(:building, window, [Run { from: 0, to: 1 }])
+  pieces = Span { start: 600, end: 2100, imported: 400, exported: 5 }.cut(window, spread)
+  expect pieces.map(piece => (piece.imported, piece.exported)) == [(0, 5), (300, 0), (100, 0)]
+  expect pieces.map(piece => (piece.counting.imported, piece.counting.exported))
+    == [(0, 300), (900, 0), (300, 0)]
 }
 
 test "rounding loses no watt-hour" {

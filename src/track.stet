@@ -5,8 +5,8 @@ import ./alignment
 import ./figures { Flow }
 import ./readings { Register }
 import ./revision { Estimate, Estimates, Scope }
-import ./rewiring { Rewiring }
 import ./spans { Piece, Span, is_cut }
+import ./spread { Spread }
 import ./window { PeriodSeconds, Window }
 
 // The pieces that fell in one period. `is_split` says that one was cut from a longer span. Cells
@@ -16,7 +16,7 @@ data Cell { imported: Int = 0, exported: Int = 0, seconds: u32 = 0, is_split: Bo
 pub type Track {
   pub readonly window: Window,
   pub readonly spans: ProofOnly<List<Span>>,  // All that have been added.
-  rewiring: Rewiring,
+  spread: Spread,
   cells: List<Cell>,
 }
   claim @cells.size == @window.size
@@ -28,10 +28,10 @@ pub type Track {
   claim holds_time(@cells, @window, @spans)
   claim holds_energy(@cells, @window, @spans)
 
-pub fn Track.new(window: Window, take rewiring: Rewiring) -> Track {
+pub fn Track.new(window: Window, take spread: Spread) -> Track {
   claim result.window == window and result.spans.is_empty()
 
-  Track { window, spans: proof_only([]), rewiring, cells: List.filled(window.size, Cell {}) }
+  Track { window, spans: proof_only([]), spread, cells: List.filled(window.size, Cell {}) }
 }
 
 // Adds the energy between two readings that follow each other. It follows the estimates if there
@@ -53,7 +53,7 @@ pub fn Track.add(edit self, span: Span, estimates: Estimates = Estimates()) {
     }
   }
 
-  steady = @rewiring.cut(span, @window)
+  steady = span.cut(@window, @spread)
   pieces = if estimates.is_empty() { steady } else { revision.revise(steady, estimates) }
   add_pieces(edit @cells, pieces, span.seconds())
   proof keeps_time(old @cells, @cells, @window, @spans, span, pieces)

@@ -2,7 +2,7 @@ import ./samples { quarter_hours, reading }
 
 // Each reading is a minute and an import. Returns the imports of the first three periods.
 fn imports(points: [(Int, Int)]) -> List<Text> {
-  var track = Track(quarter_hours(0, 3), Rewiring(:building, 900, []))
+  var track = Track(quarter_hours(0, 3), Spread.steady())
   all = points.map(((minute, imported)) => reading(minute, imported))
   for at in 1..all.size {
     if spans.between(all[at - 1], all[at]) is some(span) { track.add(span) }

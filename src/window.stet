@@ -27,11 +27,12 @@ pub fn Window.periods_reached(self, start: Time, end: Time) -> (Int, Int) {
   (max(@index_of(start), 0), min(@index_of(end - 1), @size - 1))
 }
 
-// Returns how many of the window's periods begin before a time.
-pub fn Window.count_before(self, time: Time) -> Size {
-  claim result <= @size and every index in 0..@size { (index < result) == (@time_of(index) < time) }
+// Returns the index of the first period that begins at a time or after it, which may be outside the
+// window.
+pub fn Window.first_from(self, time: Time) -> Int {
+  claim every index in 0..@size { (index < result) == (@time_of(index) < time) }
 
-  (time - @start).ceil_div(@period).clamp(0, @size)
+  (time - @start).ceil_div(@period)
 }
 
 // The periods of `part` are those of this window from `index` on.

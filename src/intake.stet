@@ -2,6 +2,7 @@
 // silences that can be revised, which are set aside for rounds.stet to fill.
 import ./alignment { accounts_for, are_held, explains_stint, grows_in, spans_of }
 import ./corrections
+import ./history { Walk }
 import ./overlay { Overlay }
 import ./periods
 import ./readings { MeterName }
@@ -14,7 +15,6 @@ import ./state { State }
 import ./stints { Stint, are_a_chain }
 import ./strays { sound_in }
 import ./track { Track }
-import ./walk { Walk }
 import ./window { Window }
 
 // Each list goes by meter.

@@ -2,11 +2,11 @@
 // seem to jump at one end of those, which would count as energy, and to be reset at the other.
 import ./alignment { never_drops }
 import ./corrections { Replacement }
+import ./history
 import ./readings { MeterName, Reading, Time }
-import ./spans
 import ./state { State }
 import ./stints { Stint }
-import ./strays { Judged, sound_in }
+import ./strays { sound_in }
 
 const day = 86_400
 
@@ -28,34 +28,12 @@ pub fn is_found(state: State, meter: MeterName, replacement: Replacement) -> Boo
       never_drops(sound_in(done, state.history(meter)), start, end)
     }
 
-    if stint.reaches(start, end) and is_reset(state, meter, stint, start, end) { return true }
+    if stint.reaches(start, end) and history.is_reset(state, meter, stint, start, end) {
+      return true
+    }
   }
 
   false
-}
-
-fn is_reset(state: State, meter: MeterName, stint: Stint, start: Time, end: Int) -> Bool {
-  spec sound = sound_in(stint, state.history(meter))
-  claim result == not never_drops(sound, start, end)
-
-  var scan = strays.scan_both_ways(state, meter, stint, start).1, latest: Reading? = none
-  loop {
-    invariant scan.cursor.history == stint.history(state.history(meter))
-    invariant scan.cursor.direction is :forward and start <= scan.place
-    invariant never_drops(sound, start, scan.place - 1)
-    invariant if latest is some(last) { sound.has(last) and start <= last.time < scan.place }
-    invariant every each in sound {
-      if start <= each.time < scan.place {
-        latest is some(last) and (each == last or each.time < last.time)
-      }
-    }
-
-    Judged { reading, is_stray } = scan.next() else return false
-    if reading.time > end { return false }
-    if is_stray { continue }
-    if latest is some(previous) and spans.between(previous, reading) is none { return true }
-    latest = reading
-  }
 }
 
 // ## The rule, for claims

@@ -3,14 +3,13 @@ import ./balance { Balance }
 import ./buildings
 import ./corrections { Entry, Range }
 import ./figures { Figure, Total }
+import ./history { Judged }
 import ./losses
 import ./readings { MeterName, Reading, Registers, Time }
 import ./requests { Query }
 import ./sheet { Sheet }
 import ./site { MeterId, Site }
 import ./state { State }
-import ./stints
-import ./strays { Judged }
 import ./wiring
 
 const readings_per_page = 1_000
@@ -51,28 +50,11 @@ fn describe_pair(pair: Registers?) -> Text {
 }
 
 fn list_readings(state: State, meter: MeterName, from: Time) -> List<Text> {
-  var rows = List<Text>()
-  for stint in stints.all_of(state.faults(meter)) {
-    if rows.size == readings_per_page { break }
-    if stint.until is some(end) and end.time <= from { continue }
-
-    // What was sent for the time of a replacement is in no stint, and is always a stray.
-    if stint.after is some(start)
-        and from <= start.time
-        and state.reading_at(meter, start.time) is some(sent) {
-      rows.push(describe_reading(sent, is_stray: true))
-    }
-
-    var scan = strays.scan_both_ways(state, meter, stint, from).1
-    while rows.size < readings_per_page and scan.next() is some(Judged { reading, is_stray }) {
-      if stint.surrounds(reading.time) { rows.push(describe_reading(reading, is_stray)) }
-    }
-  }
-
-  rows
+  history.list_sent(state, meter, from, readings_per_page).map(sent => describe_reading(sent))
 }
 
-fn describe_reading(reading: Reading, is_stray: Bool) -> Text {
+fn describe_reading(sent: Judged) -> Text {
+  Judged { reading, is_stray } = sent
   Registers { imported, exported } = reading.registers
   words = "import={imported}:measured export={exported}:measured"
   mark = if is_stray { " stray=yes" } else { "" }

@@ -1,8 +1,8 @@
 // The figures of every meter in every period of a window, for the reports to ask about.
 import ./alignment { is_aligned }
 import ./balance { Balance }
-import ./corrections { Replacement }
 import ./figures { Figure, Flow, Total }
+import ./history { are_stints_of }
 import ./intake { Intake }
 import ./overlay { Overlay, absent_at, is_marked_absent, is_marked_reversed, nets_at }
 import ./readings { MeterName }
@@ -60,7 +60,7 @@ pub fn Sheet.new(state: State, site: Site, window: Window) -> Sheet {
     }
   }
 
-  all_stints = site.meters.map(meter => stints_of(state, meter.name))
+  all_stints = site.meters.map(meter => history.stints_of(state, meter.name))
   var Intake { wide, tracks, overlays, revisable, roughness } =
     intake.read_all(state, site, all_stints, window)
   spec unfilled = tracks
@@ -100,19 +100,6 @@ pub fn Sheet.new(state: State, site: Site, window: Window) -> Sheet {
   }
 
   Sheet { window, margin, tracks, overlays, roughness, stints: proof_only(all_stints) }
-}
-
-fn stints_of(state: State, meter: MeterName) -> List<Stint> {
-  claim are_stints_of(result, state, meter)
-
-  stints.all_of(state.faults(meter))
-}
-
-spec fn are_stints_of(all: [Stint], state: State, meter: MeterName) -> Bool {
-  are_a_chain(all) and every replacement: Replacement {
-    state.is_in_force(meter, :replaced(replacement))
-      == any stint in all { stint.until == replacement }
-  }
 }
 
 pub spec fn Sheet.meter_count(self) -> Int { @tracks.size }

@@ -1,10 +1,6 @@
 // Goes through the readings that a stint's figures in a window rest on, in order of time. Strays
 // are left out, so the first and the last may be any number of saved readings beyond the window.
-import ./readings { Direction, MeterName, Reading, is_excerpt, is_in_order }
-import ./state { State }
-import ./stints { Stint }
-import ./strays { Scan, sound_in, without_strays }
-import ./window { Window }
+part of history
 
 pub type Walk {
   first: Reading?,  // The last reading that's no later than the window, until it has been seen.
@@ -37,7 +33,7 @@ pub fn Walk.new(state: State, meter: MeterName, stint: Stint, window: Window) ->
   claim result.window == window and result.seen.is_empty()
   claim result.history == sound_in(stint, state.history(meter))
 
-  var (earlier, rest) = strays.scan_both_ways(state, meter, stint, window.start + 1)
+  var (earlier, rest) = scan_both_ways(state, meter, stint, window.start + 1)
   first = earlier.next_sound()
   Walk {
     first,

@@ -1,4 +1,5 @@
 // A site and its saved state, which tests talk to as the manager would, but with no server.
+import ./decisions
 import ./reports
 import ./requests { Query }
 import ./samples { record, record_hours, record_periods, site_of }
@@ -40,7 +41,7 @@ pub fn Campus.accepts(edit self, line: Str) -> Bool {
     :query(_) => panic("{line} changes nothing")
     :void(meter, time) => @state.void(@site.meters[meter].name, time)
     :correct(correction, is_forced) =>
-      @state.correct(correction, "ann", is_forced) is :in_force(_, _)
+      decisions.correct(edit @state, correction, "ann", is_forced) is :in_force(_, _)
     :withdraw(number) => @state.withdraw(number, "ann")
   }
 }

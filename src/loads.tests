@@ -1,6 +1,7 @@
 // Feeders that have a stated load, as the manager reads them.
 import random
 import ./corrections { Correction, Range }
+import ./decisions
 import ./model { random_file, random_history, used_by }
 import ./reports
 import ./requests { Query }
@@ -87,8 +88,11 @@ test "a load is drawn whichever way its feeder's net flows" {
     == ["main evidence=balance mismatch=9000:measured if_reversed=0:measured"]
 
   always = Range { from: none, to: none }
-  expect state.correct(Correction { meter: "main", fault: :reversed(always) }, "ann")
-    is :in_force(_, _)
+  expect decisions.correct(
+    edit state,
+    Correction { meter: "main", fault: :reversed(always) },
+    "ann",
+  ) is :in_force(_, _)
   expect backward_of(state, site).is_empty()
   expect losses_of(state, site) == [balanced_row("main")]
 }
@@ -137,7 +141,7 @@ test "a silence that has ended follows what the load left" {
 test "a silent feeder whose branches are all absent carries its load" {
   var state = State()
   always = Range { from: none, to: none }
-  expect state.correct(Correction { meter: "hall", fault: :absent(always) }, "ann")
+  expect decisions.correct(edit state, Correction { meter: "hall", fault: :absent(always) }, "ann")
     is :in_force(_, _)
   expect nets_of(state, "main:feeder+500 hall:building:main", 0) == List.filled(3, "500:deduced")
 }

@@ -10,6 +10,7 @@ import server/saved_state
 import server/saved_state_disk
 import server/store
 import ./collector
+import ./decisions
 import ./manager
 import ./signature { SiteSecret }
 import ./site { Site, SiteFile }
@@ -18,7 +19,8 @@ import ./state { State, database }
 // Readings are added only by meters, and are voided or corrected only by the manager.
 claim never uses State.record except [collector.reply_to]
 claim never uses State.void except [manager.answer]
-claim never uses State.correct except [manager.answer]
+claim never uses State.add_entry except [decisions.correct]
+claim never uses decisions.correct except [manager.answer]
 claim never uses State.withdraw except [manager.answer]
 claim never uses manager.answer except [manager.handle_connection]
 claim never uses saved_state.Database.change except [collector.save, manager.answer]

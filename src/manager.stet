@@ -8,6 +8,7 @@ import server/rules
 import server/saved_state
 import server/slots
 import server/store
+import ./decisions
 import ./readings { is_in_future }
 import ./reports
 import ./requests { Refusal, Request }
@@ -84,13 +85,13 @@ fn answer(site: Site, manager: Str, request: Request) -> List<Text> {
   }
 
   // The same goes for a correction and a withdrawal, which are saved under the manager's name.
-  claim before State.correct(_, asked, name, forced) {
+  claim before decisions.correct(_, asked, name, forced) {
     request == :correct(asked, forced) and name == manager
   }
 
   claim before State.withdraw(_, asked, name) { request == :withdraw(asked) and name == manager }
   claim if succeeds and request is :correct(_, _) {
-    State.correct returned :in_force(_, _) and saved_state.Database.change returned _
+    decisions.correct returned :in_force(_, _) and saved_state.Database.change returned _
   }
 
   claim if succeeds and request is :withdraw(_) {
@@ -115,7 +116,7 @@ fn answer(site: Site, manager: Str, request: Request) -> List<Text> {
       }
 
       decision = database.change(rules.no_caller(), (state, _) => {
-        state.correct(correction, manager, is_forced)
+        decisions.correct(edit state, correction, manager, is_forced)
       })
 
       match decision {

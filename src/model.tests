@@ -2,12 +2,13 @@
 // with the real ones, and works out each period with no regard to the range that was asked for.
 import random
 import ./corrections { Correction, Fault, Range, Replacement }
+import ./decisions { Decision }
 import ./figures { Figure, Flow, Source }
 import ./readings { Reading, Registers, Time }
 import ./reports
 import ./samples { name_of }
 import ./site { Kind, MeterEntry, Site, SiteFile, Tolerance, Watts }
-import ./state { Decision, State }
+import ./state { State }
 import ./window { Window }
 
 const day_periods = 16
@@ -609,7 +610,7 @@ fn random_faults(edit rng: random.Rng, kind: Kind, sent: [Reading], period: Int)
 }
 
 fn force(edit state: State, meter: MeterEntry, fault: Fault) -> Decision {
-  state.correct(Correction { meter: meter.name, fault }, "ann", is_forced: true)
+  decisions.correct(edit state, Correction { meter: meter.name, fault }, "ann", is_forced: true)
 }
 
 // Makes some corrections and withdraws them, and then makes others twice each, in any order.

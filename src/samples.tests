@@ -1,6 +1,7 @@
 // Short ways for tests to write a site and its readings.
 import codec
 import random
+import ./corrections { Fault, Replacement }
 import ./readings { MeterName, Reading, Registers, Time }
 import ./signature { SiteSecret }
 import ./site { Kind, MeterEntry, PeriodMinutes, Site, SiteFile, Watts }
@@ -41,6 +42,11 @@ pub fn hours(from: Size, to: Size) -> Window {
 
 pub fn reading(minute: Int, imported: Int, exported: Int = 0) -> Reading {
   Reading { time: minute * 60, registers: Registers { imported, exported } }
+}
+
+// A replacement whose old meter couldn't be read.
+pub fn replaced(time: Time, imported: Int) -> Fault {
+  :replaced(Replacement { time, closing: none, opening: Registers { imported, exported: 0 } })
 }
 
 pub fn record(edit state: State, meter: Str, minute: Int, imported: Int, exported: Int = 0) {

@@ -2,8 +2,7 @@
 // for it, so a late reading can't leave a stale estimate behind.
 import server/saved_state
 import server/store
-import ./corrections { Correction, Entry, Fault }
-import ./mismatch
+import ./corrections { Entry, Fault }
 import ./readings { MeterName, Reading, Registers, Time }
 
 pub type State {
@@ -170,7 +169,7 @@ pub spec fn State.is_in_force(self, meter: MeterName, fault: Fault) -> Bool {
   }
 }
 
-spec fn State.differs_only_in_entry(self, was: State, number: Int) -> Bool {
+pub spec fn State.differs_only_in_entry(self, was: State, number: Int) -> Bool {
   identical(@readings, was.readings)
     and identical(@voided, was.voided)
     and every other: Int { other == number or @entry(other) == was.entry(other) }
@@ -179,7 +178,7 @@ spec fn State.differs_only_in_entry(self, was: State, number: Int) -> Bool {
 // Returns every correction with its number, in order.
 pub fn State.entries(self) -> List<(Int, Entry)> { @corrections.all().to_list() }
 
-fn State.entries_in_force(self, meter: MeterName) -> List<(Int, Entry)> {
+pub fn State.entries_in_force(self, meter: MeterName) -> List<(Int, Entry)> {
   claim every number: Int {
     every entry: Entry {
       result.has((number, entry))
@@ -199,55 +198,14 @@ pub fn State.faults(self, meter: MeterName) -> List<Fault> {
   @entries_in_force(meter).map(((_, entry)) => entry.correction.fault)
 }
 
-pub type Decision = in_force(number: Int, entry: Entry) | conflict | mismatch
+// Saves a correction under the next number. decisions.stet says which ones may be saved.
+pub fn State.add_entry(edit self, entry: Entry) -> Int {
+  claim (old self).entry(result) is none and @entry(result) == entry
+  claim @differs_only_in_entry(old self, result)
 
-// Saves a correction, unless it's already in force or clashes with another. A replacement also has
-// to fit the readings around it, unless it's forced.
-pub fn State.correct(
-  edit self,
-  correction: Correction,
-  manager: Str,
-  is_forced: Bool = false,
-) -> Decision {
-  spec is_repeat = (old self).is_in_force(correction.meter, correction.fault)
-  spec has_clash = any other: Fault {
-    (old self).is_in_force(correction.meter, other) and other.clashes_with(correction.fault)
-  }
-
-  claim (result is :conflict) == (has_clash and not is_repeat)
-  claim (result is :mismatch)
-    == (not (has_clash or is_repeat or is_forced)
-      and correction.fault is :replaced(replacement)
-      and mismatch.would_reset(old self, correction.meter, replacement))
-  claim if is_repeat or result is :conflict | :mismatch { identical(self, old self) }
-
-  // What's returned is in force, under a number that no other correction has had.
-  claim if result is :in_force(number, entry) {
-    @entry(number) == entry
-      and entry.correction == correction
-      and entry.withdrawn_by is none
-      and @differs_only_in_entry(old self, number)
-      and (is_repeat or ((old self).entry(number) is none and entry.made_by == manager))
-  }
-
-  in_force = @entries_in_force(correction.meter)
-  if in_force.first_where(((_, entry)) => entry.correction == correction) is some(earlier) {
-    return :in_force(earlier.0, earlier.1)
-  }
-
-  if in_force.any(((_, entry)) => entry.correction.fault.clashes_with(correction.fault)) {
-    return :conflict
-  }
-
-  if not is_forced
-      and correction.fault is :replaced(replacement)
-      and mismatch.is_found(self, correction.meter, replacement) {
-    return :mismatch
-  }
-
-  (next, added) = (@corrections.size() + 1, Entry { correction, made_by: manager })
-  @corrections.insert(next, added)
-  :in_force(next, added)
+  number = @corrections.size() + 1
+  @corrections.insert(number, entry)
+  number
 }
 
 // Ends a correction for good. Returns false if none has that number.

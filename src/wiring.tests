@@ -1,6 +1,7 @@
 import random
 import ./campus { campus_of }
 import ./corrections { Correction, Range }
+import ./decisions
 import ./model { random_file }
 import ./reports
 import ./samples {
@@ -297,7 +298,7 @@ test "whichever meters are absent, no good one is named for its direction" (seed
       meter = site.meters[id].name
       if absent.has(id) {
         always = Correction { meter, fault: :absent(Range { from: none, to: none }) }
-        expect state.correct(always, "ann") is :in_force(_, _)
+        expect decisions.correct(edit state, always, "ann") is :in_force(_, _)
       } else {
         record_periods(edit state, meter, nets)
       }

@@ -143,6 +143,11 @@ pub fn Balance.loss(self, site: Site, feeder: MeterId) -> Figure? {
 // Whether a meter is a silent feeder that was deduced from its branches.
 pub fn Balance.is_summed(self, meter: MeterId) -> Bool { @from_below[meter]?.source == :deduced }
 
+// Returns what a meter's own readings say.
+pub fn Balance.own_net(self, meter: MeterId) -> Figure? {
+  if @is_summed(meter) { none } else { @from_below[meter] }
+}
+
 // Returns the meters in a feeder's balance: itself, its branches, and the branches that stand in
 // for a silent sub-feeder, at any depth.
 pub fn Balance.members(self, site: Site, feeder: MeterId) -> List<MeterId> {

@@ -85,6 +85,12 @@ pub fn Check.verdict(self) -> Verdict {
   if not @is_off() { :balanced } else if @loss.watt_hours > 0 { :losing } else { :gaining }
 }
 
+pub fn Pool.of(found: Check) -> Pool {
+  var pool = Pool {}
+  pool.add(found)
+  pool
+}
+
 pub fn Pool.add(edit self, found: Check) {
   claim every earlier: List<Check> {
     if (old self).is_total_of(earlier) { @is_total_of(earlier + [found]) }

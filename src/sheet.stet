@@ -197,6 +197,16 @@ pub fn Sheet.balance(self, site: Site, index: Size) -> Balance {
   Balance(site, @own_nets(index), @absent_meters(index), site.loads_at(@window.boundary(index)))
 }
 
+// The same, as it would be if these meters were reversed as well.
+pub fn Sheet.balance_if_reversed(self, site: Site, index: Size, meters: [MeterId]) -> Balance {
+  var own = @own_nets(index)
+  for meter in meters {
+    if edit own[meter] is some(net) { net.watt_hours = -net.watt_hours }
+  }
+
+  Balance(site, own, @absent_meters(index), site.loads_at(@window.boundary(index)))
+}
+
 // The balances of the first `count` periods, for claims about totals.
 pub spec fn Sheet.balances(self, site: Site, count: Size) -> [Balance] {
   claim result.size <= count

@@ -2,6 +2,7 @@ import random
 import ./campus { campus_of }
 import ./corrections { Correction, Range }
 import ./decisions
+import ./losses
 import ./model { random_file }
 import ./reports
 import ./samples {

@@ -1,5 +1,6 @@
 // Finds meters that seem to be wired backward, so that their import and export are swapped.
 import ./figures { Total }
+import ./rivals
 import ./sheet { Sheet }
 import ./site { MeterId, Site }
 import ./trials { Trial, try_reversing_each }
@@ -24,17 +25,8 @@ pub fn find_suspects(site: Site, sheet: Sheet) -> List<Suspect> {
   // Those are put right first, or their mismatch would be blamed on an innocent neighbor.
   trials = try_reversing_each(site, sheet, suspects.map(suspect => suspect.meter))
   candidates = site.all_ids().filter(id => ways[id] is :either and trials[id].is_convincing())
-  feeders = feeders_by_meter(site, sheet)
-  for meter in candidates {
-    has_better_rival = candidates.any(rival => {
-      trials[rival].gain() > trials[meter].gain()
-        and (feeders[rival].any(feeder => feeders[meter].has(feeder))
-          or competes_with(trials[rival], trials[meter]))
-    })
-
-    if not has_better_rival {
-      suspects.push(Suspect { meter, evidence: :balance(trials[meter]) })
-    }
+  for meter in rivals.keep_best(site, sheet, trials, candidates) {
+    suspects.push(Suspect { meter, evidence: :balance(trials[meter]) })
   }
 
   suspects.sorted_by(suspect => suspect.meter)
@@ -58,7 +50,6 @@ fn possible_ways(site: Site, sheet: Sheet) -> List<Way> {
     // An absent meter adds nothing itself, but what's behind it may already be connected.
     parent = meter.parent else continue
     passed_up: List<Way> = if sheet.is_always_absent(id) { behind[id] } else { [ways[id]] }
-
     behind[parent] += passed_up
   }
 
@@ -73,25 +64,4 @@ fn is_wrong_way(site: Site, way: Way, net: Total) -> Bool {
     :supplies => net.watt_hours > slack
     :either => false
   }
-}
-
-// Whether `rival` would do at least half as much as `other` for the feeder that `other` helps most.
-// Two meters may be on that one for just part of the window, while a feeder between them is silent.
-fn competes_with(rival: Trial, other: Trial) -> Bool {
-  chief = other.gains.entry_list().max_by(entry => entry.value) else return false
-  2 * (rival.gains.get(chief.key) else 0) >= chief.value
-}
-
-// Returns the feeders that each meter is on: the one above it, and its own if it's a feeder. The
-// branches of a feeder that's silent for the whole window count as its parent's.
-fn feeders_by_meter(site: Site, sheet: Sheet) -> List<List<MeterId>> {
-  var feeders = List.filled(site.meters.size, List<MeterId>())
-  for id in site.all_of_kind(:feeder) {
-    above = feeders[id].first() else id
-    stand_in = if sheet.is_always_silent(id) { above } else { id }
-    for branch in site.meters[id].branches { feeders[branch].push(stand_in) }
-    feeders[id].push(id)
-  }
-
-  feeders
 }

@@ -147,6 +147,20 @@ test "a reversed feeder behind a silent one isn't also blamed on a good battery"
     == ["north evidence=balance mismatch=23970:deduced if_reversed=30:deduced"]
 }
 
+test "a good battery isn't blamed if the feeder between them is silent for only some of the range" {
+  var campus = campus_of(
+    "main:feeder hall:building:main cell:battery:main mid:feeder:main north:feeder:mid store:battery:north"
+  )
+  campus.record("main", "0 990 1980 4970")
+  campus.record("hall", "0 1000 2000 3000")
+  campus.record("cell", "0 0 0 0", exports: "0 2000 4000 4000")
+  campus.record("mid", "- - 0 2000")
+  campus.record("north", "0 0 0 0", exports: "0 2000 4000 6000")
+  campus.record("store", "0 2000 4000 6000")
+  expect campus.ask("BACKWARD 00:00 03:00")
+    == ["north evidence=balance mismatch=23980:deduced if_reversed=20:deduced"]
+}
+
 test "a silent feeder's branches count as its parent's, even if that has no balance" {
   site = """
     main:feeder mid:feeder:main north:feeder:mid roof:solar:north lab:building:north

@@ -78,11 +78,11 @@ pub type Rows = store.Iter<(MeterName, Time), Registers, store.OnDisk>
 
 // Returns a meter's readings that aren't void, in order of time, for history.stet to narrow.
 pub fn State.rows(self, meter: MeterName) -> Rows {
-  claim not result.has_started
+  claim not result.has_started and result.rows_left() == result.plan.rows
   claim result.plan.is_exact and not result.plan.is_limited and not result.plan.is_reversed
   claim every name: MeterName {
     every time: Time {
-      result.rows_left().get((name, time))
+      result.plan.rows.get((name, time))
         == if name == meter { @saved_at(meter, time) } else { none }
     }
   }

@@ -14,9 +14,6 @@ pub data Trial {
   gains: Map<MeterId, i128> = Map(),  // How much of each feeder's mismatch it would remove.
 }
 
-// How far reversing a meter would move a feeder's loss.
-data Shift { meter: MeterId, watt_hours: i128 }
-
 // A feeder's rough periods as one, with the sum of each meter's shifts in them.
 data RoughPeriods { pool: Pool = Pool {}, shifts: Map<MeterId, i128> = Map() }
 
@@ -31,45 +28,45 @@ pub fn try_reversing_each(site: Site, sheet: Sheet, already_reversed: [MeterId])
     for feeder in feeders {
       check = losses.check(site, balance, roughness, feeder) else continue
       match check.roughness {
-        :smooth => score(edit trials, feeder, Pool.of(check), shifts_in(site, balance, feeder))
-        :rough => rough[feeder].add(check, shifts_in(site, balance, feeder))
+        :smooth => {
+          period = Pool.of(check)
+          each_shift(site, balance, feeder, (id, shift) => trials[id].add(feeder, period, shift))
+        }
+        :rough => rough[feeder].add(site, balance, feeder, check)
         :cut => {}
       }
     }
   }
 
   for feeder, RoughPeriods { pool, shifts } in rough {
-    score(edit trials, feeder, pool, shifts.map((meter, watt_hours) => Shift { meter, watt_hours }))
+    for id, shift in shifts { trials[id].add(feeder, pool, shift) }
   }
 
   trials
 }
 
-// Reversing a meter moves the loss by twice its net. A silent one has no registers to reverse.
-fn shifts_in(site: Site, balance: Balance, feeder: MeterId) -> List<Shift> {
-  balance.members(site, feeder).filter_map(meter => {
-    net = (try balance.own_net(meter)).watt_hours
-    some(Shift { meter, watt_hours: if meter == feeder { -2 * net } else { 2 * net } })
-  })
-}
-
-fn RoughPeriods.add(edit self, check: Check, shifts: [Shift]) {
-  @pool.add(check)
-  for shift in shifts { @shifts.get_or_insert(shift.meter, 0) += shift.watt_hours }
-}
-
-// Adds one of a feeder's periods, or its rough ones taken together, to the trials of its meters.
-fn score(edit trials: List<Trial>, feeder: MeterId, judged: Pool, shifts: [Shift]) {
-  as_wired = judged.loss.watt_hours.abs()
-  for shift in shifts {
-    if_reversed = (judged.loss.watt_hours + shift.watt_hours).abs()
-    edit trial = trials[shift.meter]
-    trial.as_wired += as_wired
-    trial.if_reversed += if_reversed
-    trial.source = figures.weaker(trial.source, judged.loss.source)
-    trial.allowed += judged.allowed
-    trial.gains.get_or_insert(feeder, 0) += as_wired - if_reversed
+// Visits the meters in a feeder's balance, with how far reversing each would shift its loss. A
+// silent one has no registers to reverse.
+fn each_shift(site: Site, balance: Balance, feeder: MeterId, visit: fn(MeterId, i128)) {
+  for id in balance.members(site, feeder) {
+    net = balance.own_net(id)?.watt_hours else continue
+    visit(id, if id == feeder { -2 * net } else { 2 * net })
   }
+}
+
+fn RoughPeriods.add(edit self, site: Site, balance: Balance, feeder: MeterId, check: Check) {
+  @pool.add(check)
+  each_shift(site, balance, feeder, (id, shift) => { @shifts.get_or_insert(id, 0) += shift })
+}
+
+// Scores one of a feeder's periods, or its rough ones taken together.
+fn Trial.add(edit self, feeder: MeterId, judged: Pool, shift: i128) {
+  loss = judged.loss.watt_hours
+  @as_wired += loss.abs()
+  @if_reversed += (loss + shift).abs()
+  @source = figures.weaker(@source, judged.loss.source)
+  @allowed += judged.allowed
+  @gains.get_or_insert(feeder, 0) += loss.abs() - (loss + shift).abs()
 }
 
 pub fn Trial.gain(self) -> i128 { @as_wired - @if_reversed }

@@ -1,17 +1,11 @@
 // Corrections as the manager makes them and reads their effects, on sites whose period is an hour.
 import random
 import ./campus { Campus, campus_of, campus_with, labeled }
-import ./model { random_file, random_history }
+import ./random_campuses { random_file, random_history, random_window }
 import ./readings { Reading }
 import ./samples { hours, record, record_hours, site_of }
 import ./sheet { Sheet }
 import ./site { Kind, MeterEntry, Site }
-import ./window { Window }
-
-fn random_window(edit rng: random.Rng, campus: Site) -> Window {
-  first = rng.below(2) * rng.below(16)
-  Window { start: first * campus.period, period: campus.period, size: 1 + rng.below(16 - first) }
-}
 
 // ## Reversed
 

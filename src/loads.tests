@@ -2,9 +2,10 @@
 import random
 import ./corrections { Correction, Range }
 import ./decisions
-import ./model { random_file, random_history, used_by }
+import ./campus { Campus }
+import ./model { used_by }
+import ./random_campuses { day_periods, random_file, random_history, random_window }
 import ./reports
-import ./requests { Query }
 import ./samples { hours, quarter_hours, record, record_hours, record_periods, site_of }
 import ./site { MeterEntry, Site }
 import ./state { State }
@@ -190,7 +191,7 @@ test "a stated load gives the same rows as a building that measures it" (seed: I
 
     if used_by(meter, 60) == 0 { continue }
     pump = MeterEntry { name: "pump-{meter.name}", kind: :building, parent: meter.name }
-    for minute in 0..=16 * file.period_minutes by file.period_minutes {
+    for minute in 0..=day_periods * file.period_minutes by file.period_minutes {
       record(edit state, pump.name, minute, used_by(meter, minute))
     }
 
@@ -198,18 +199,9 @@ test "a stated load gives the same rows as a building that measures it" (seed: I
     with_pumps.meters.push(pump)
   }
 
-  (stated, metered, first) = (Site(file), Site(with_pumps), rng.below(2) * rng.below(16))
-  window = Window {
-    start: first * stated.period,
-    period: stated.period,
-    size: 1 + rng.below(16 - first),
-  }
-
-  var queries: List<Query> = [:buildings(window), :losses(window), :backward(window)]
-  queries += stated.all_ids().map(id => Query.periods(id, window))
-  queries += stated.all_of_kind(:feeder).map(id => Query.balance(id, window))
-  for query in queries {
-    expect reports.run(state, stated, query)
-      == reports.run(state, metered, query).filter(row => not row.starts_with("pump-"))
-  }
+  stated = Campus { site: Site(file), state: copy state }
+  metered = Campus { site: Site(with_pumps), state }
+  window = random_window(edit rng, stated.site)
+  expect stated.all_rows(window, file.meters.size)
+    == metered.all_rows(window, file.meters.size).filter(row => not row.starts_with("pump-"))
 }

@@ -2,11 +2,9 @@
 // it would catch a mistake that model.tests shared with the code.
 import random
 import ./campus { campus_with, labeled }
-import ./model { random_file }
+import ./random_campuses { random_file, random_flows }
 import ./readings { MeterName, Reading, Registers }
-import ./samples {
-  hours, quarter_hours, random_flows, record, record_hours, record_periods, site_of,
-}
+import ./samples { hours, quarter_hours, record, record_hours, record_periods, site_of }
 import ./sheet { Sheet }
 import ./site { Site, SiteFile }
 import ./state { State }

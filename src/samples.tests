@@ -1,6 +1,5 @@
 // Short ways for tests to write a site and its readings.
 import codec
-import random
 import ./corrections { Fault, Replacement }
 import ./readings { MeterName, Reading, Registers, Time }
 import ./signature { SiteSecret }
@@ -73,31 +72,4 @@ pub fn record_hours(edit state: State, meter: Str, imports: Str, exports: Str = 
     imported = word.to_int() else continue
     record(edit state, meter, hour * 60, imported, exports.words().get(hour)?.to_int() else 0)
   }
-}
-
-// Returns what flows through each meter in each quarter of an hour from 1970, if each feeder loses
-// `loss` on top of its load. An absent meter passes on just what's behind it.
-pub fn random_flows(
-  edit rng: random.Rng,
-  site: Site,
-  periods: Size,
-  loss: Int = 0,
-  absent: [Size] = [],
-) -> List<List<Int>> {
-  var flows = List.filled(site.meters.size, List<Int>())
-  for id, meter in reverse site.meters {
-    flows[id] = List.filled_by(periods, index => {
-      own = match meter.kind {
-        :feeder =>
-          loss + meter.unmetered_watts * (index + 1) / 4 - meter.unmetered_watts * index / 4
-        :building => rng.below(20)
-        :solar => -rng.below(20)
-        :battery => rng.below(41) - 20
-      }
-
-      (if absent.has(id) { 0 } else { own }) + meter.branches.sum(branch => flows[branch][index])
-    })
-  }
-
-  flows
 }

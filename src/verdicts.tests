@@ -1,10 +1,10 @@
 // What a verdict must never do to the manager. This says nothing of how one is reached, so it would
 // catch a mistake that model.tests shared with the code.
 import random
-import ./model { random_file }
+import ./random_campuses { random_file, random_flows }
 import ./reports
 import ./requests { Query }
-import ./samples { quarter_hours, random_flows, record }
+import ./samples { quarter_hours, record }
 import ./site { Site, SiteFile, Tolerance }
 import ./state { State }
 

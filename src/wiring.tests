@@ -3,11 +3,9 @@ import ./campus { campus_of }
 import ./corrections { Correction, Range }
 import ./decisions
 import ./losses
-import ./model { random_file }
+import ./random_campuses { random_file, random_flows }
 import ./reports
-import ./samples {
-  hours, quarter_hours, random_flows, record, record_hours, record_periods, site_of,
-}
+import ./samples { hours, quarter_hours, record, record_hours, record_periods, site_of }
 import ./site { MeterEntry, SiteFile, Tolerance }
 import ./state { State }
 

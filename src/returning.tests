@@ -3,8 +3,9 @@
 import random
 import ./campus { campus_with, labeled }
 import ./random_campuses { random_file, random_flows }
-import ./readings { MeterName, Reading, Registers }
-import ./samples { hours, quarter_hours, record, record_hours, record_periods, site_of }
+import ./samples {
+  hours, quarter_hours, record, record_after, record_hours, record_periods, site_of,
+}
 import ./sheet { Sheet }
 import ./site { Site, SiteFile }
 import ./state { State }
@@ -13,27 +14,15 @@ import ./window { Window }
 const period = 900
 const day_periods = 48
 
-// A meter that counts up what flows through it.
-data Counter { name: MeterName, registers: Registers = Registers { imported: 0, exported: 0 } }
-
-fn Counter.count(edit self, net: Int) {
-  @registers.imported += max(net, 0)
-  @registers.exported += max(-net, 0)
-}
-
-fn Counter.report(self, edit state: State, time: Int) {
-  expect state.record(@name, Reading { time, registers: @registers }) is :saved
-}
-
 fn random_net(edit rng: random.Rng) -> Int { rng.below(3_000) - 1_000 }
 
-fn report_all_day(edit rng: random.Rng, edit state: State, name: MeterName, longest_wait: Int) {
-  var counter = Counter { name }, time = 0
+fn report_all_day(edit rng: random.Rng, edit state: State, name: Str, longest_wait: Int) {
+  var so_far = List<Int>(), time = 0
   loop {
-    counter.report(edit state, time)
+    record_after(edit state, name, time, so_far)
     if time >= day_periods * period { return }
     time += 1 + rng.below(longest_wait)
-    counter.count(random_net(edit rng))
+    so_far.push(random_net(edit rng))
   }
 }
 
@@ -63,19 +52,16 @@ test "a meter that returns with just what was deduced for it changes no amount" 
 
   head_net = if head > 0 { random_net(edit rng) } else { 0 }
   tail_net = if tail > 0 { random_net(edit rng) } else { 0 }
-  var counter = Counter { name: campus.meters[silent].name }
-  counter.report(edit state, first * period)
-  counter.count(head_net)
-  counter.report(edit state, first * period + head)
+  name = campus.meters[silent].name
+  record_after(edit state, name, first * period, [])
+  record_after(edit state, name, first * period + head, [head_net])
 
   before = amounts(state, campus, first, size)
   var unreported = before.map(nets => nets[silent] else panic("a lone silent meter is deduced"))
   unreported[0] -= head_net
   unreported[size - 1] -= tail_net
-  for net in unreported { counter.count(net) }
-  counter.report(edit state, (first + size) * period - tail)
-  counter.count(tail_net)
-  counter.report(edit state, (first + size) * period)
+  record_after(edit state, name, (first + size) * period - tail, [head_net] + unreported)
+  record_after(edit state, name, (first + size) * period, [head_net] + unreported + [tail_net])
 
   expect amounts(state, campus, first, size) == before
 }

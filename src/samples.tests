@@ -52,18 +52,19 @@ pub fn record(edit state: State, meter: Str, minute: Int, imported: Int, exporte
   expect state.record(name_of(meter), reading(minute, imported, exported)) is :saved
 }
 
+// Gives a meter the reading that it shows at `time`, once these nets have flowed through it.
+pub fn record_after(edit state: State, meter: Str, time: Time, nets: [Int]) {
+  registers = Registers {
+    imported: nets.sum(net => max(net, 0)),
+    exported: nets.sum(net => max(-net, 0)),
+  }
+
+  expect state.record(name_of(meter), Reading { time, registers }) is :saved
+}
+
 // Gives a meter a reading at each quarter of an hour from 1970, so that it measures these nets.
 pub fn record_periods(edit state: State, meter: Str, nets: [Int]) {
-  for count in 0..=nets.size {
-    so_far = nets[..count]
-    record(
-      edit state,
-      meter,
-      count * 15,
-      so_far.sum(net => max(net, 0)),
-      so_far.sum(net => max(-net, 0)),
-    )
-  }
+  for count in 0..=nets.size { record_after(edit state, meter, count * 900, nets[..count]) }
 }
 
 // Each word is a register on the hour, from 1970 on, or `-` if there's no reading.

@@ -4,7 +4,7 @@ import random
 import ./random_campuses { random_file, random_flows }
 import ./reports
 import ./requests { Query }
-import ./samples { quarter_hours, record }
+import ./samples { quarter_hours, record_after }
 import ./site { Site, SiteFile, Tolerance }
 import ./state { State }
 
@@ -24,9 +24,7 @@ fn state_of(campus: Site, flows: [List<Int>], is_sent: [List<Bool>]) -> State {
   for id, nets in flows {
     for count in 0..=day_periods {
       if not is_sent[id][count] { continue }
-      imported = nets[..count].sum(net => max(net, 0))
-      exported = nets[..count].sum(net => max(-net, 0))
-      record(edit state, campus.meters[id].name, count * 15, imported, exported)
+      record_after(edit state, campus.meters[id].name, count * 900, nets[..count])
     }
   }
 

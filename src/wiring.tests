@@ -5,7 +5,7 @@ import ./decisions
 import ./losses
 import ./random_campuses { random_file, random_flows }
 import ./reports
-import ./samples { hours, quarter_hours, record, record_hours, record_periods, site_of }
+import ./samples { hours, quarter_hours, record_after, record_hours, record_periods, site_of }
 import ./site { MeterEntry, SiteFile, Tolerance }
 import ./state { State }
 
@@ -282,8 +282,7 @@ test "whichever feeders are silent, one reversal gets only the best named, or a 
       // A feeder may start reporting after any period, or never.
       first = if meter.kind is :feeder and id != 0 and id != reversed { rng.below(5) } else { 0 }
       for count in first..=3 {
-        imported = nets[..count].sum(net => max(net, 0))
-        record(edit state, meter.name, count * 15, imported, imported - nets[..count].sum())
+        record_after(edit state, meter.name, count * 900, nets[..count])
       }
     }
 

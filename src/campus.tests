@@ -26,6 +26,15 @@ pub fn Campus.record(edit self, meter: Str, imports: Str, exports: Str = "") {
   record_hours(edit @state, meter, imports, exports)
 }
 
+pub fn Campus.record_at(edit self, meter: Str, minute: Int, imported: Int, exported: Int = 0) {
+  record(edit @state, meter, minute, imported, exported)
+}
+
+// The meter measures these nets in the first quarters of an hour, and is silent after them.
+pub fn Campus.record_periods(edit self, meter: Str, nets: [Int]) {
+  record_periods(edit @state, meter, nets)
+}
+
 // ## Requests
 
 // A time such as 02:00 is on the first day of 1970.

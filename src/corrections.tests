@@ -3,7 +3,7 @@ import random
 import ./campus { Campus, campus_of, campus_with, labeled }
 import ./random_campuses { random_file, random_history, random_window }
 import ./readings { Reading }
-import ./samples { hours, record, record_hours, site_of }
+import ./samples { hours, site_of }
 import ./sheet { Sheet }
 import ./site { Kind, MeterEntry, Site }
 
@@ -77,7 +77,7 @@ test "a building that's rewired between two readings doesn't make its feeder los
     (210, 1_500, 2_000),
     (240, 2_000, 2_000),
   ] {
-    record(edit campus.state, "hall", minute, imported, exported)
+    campus.record_at("hall", minute, imported, exported)
   }
 
   campus.tell("REVERSED hall - 02:00")
@@ -174,7 +174,7 @@ test "a meter that flows one way loses nothing, wherever it's rewired" (seed: In
   var campus = campus_of("meter:{kind}")
   (hours_each, odds) = ([1, 1, 1, 400][rng.below(4)], 1 + rng.below(60))
   var shown = Registers { imported: 0, exported: 0 }, real = 0, is_backward = false
-  record(edit campus.state, "meter", 0, 0)
+  campus.record_at("meter", 0, 0)
   for quarter in 0..48 {
     if quarter % 4 == 0 {
       is_backward = rng.below(2) == 0
@@ -187,7 +187,7 @@ test "a meter that flows one way loses nothing, wherever it's rewired" (seed: In
     if is_backward == (sign > 0) { shown.exported += energy } else { shown.imported += energy }
     if quarter == 47 or rng.below(odds) == 0 {
       minute = (quarter + 1) * 15 * hours_each
-      record(edit campus.state, "meter", minute, shown.imported, shown.exported)
+      campus.record_at("meter", minute, shown.imported, shown.exported)
     }
   }
 
@@ -262,7 +262,7 @@ test "a period that's only partly covered is absent, and isn't rough" {
   var campus = campus_with("lab:building:main")
   campus.record("main", "0 1000")
   campus.record("hall", "0 1000")
-  for minute in [30, 180] { record(edit campus.state, "lab", minute, minute) }
+  for minute in [30, 180] { campus.record_at("lab", minute, minute) }
   campus.tell("ABSENT lab - -")
   expect campus.ask("BALANCE main 00:00 01:00") == ["00:00 verdict=balanced loss=0:measured"]
 }
@@ -398,7 +398,7 @@ test "a meter that never sent a reading has figures between two replacements" {
 
 test "a page of readings has a thousand, however many replacements it crosses" {
   var campus = campus_with()
-  for minute in 0..=1_000 { record(edit campus.state, "hall", minute, minute) }
+  for minute in 0..=1_000 { campus.record_at("hall", minute, minute) }
   for time in ["00:10", "16:39", "16:40"] { campus.tell("REPLACED hall {time} 10 0 10 0 FORCE") }
   rows = campus.ask("READINGS hall 00:00")
   expect rows.size == 1_000 and rows[999] == "16:39 import=999:measured export=0:measured stray=yes"
@@ -408,9 +408,9 @@ test "a reset that's up to a day after a replacement stops it, even beyond anoth
   var campus = campus_with()
   campus.tell("REPLACED hall 12:00 - - 0 0")
   (minute, is_accepted) = each((1_500, false), (1_501, true))
-  record(edit campus.state, "hall", 1_440, 0, 900)
-  record(edit campus.state, "hall", 1_470, 0, 950)
-  record(edit campus.state, "hall", minute, 0, 10)
+  campus.record_at("hall", 1_440, 0, 900)
+  campus.record_at("hall", 1_470, 0, 950)
+  campus.record_at("hall", minute, 0, 10)
   expect campus.accepts("REPLACED hall 01:00 - - 0 0") == is_accepted
 }
 
@@ -422,7 +422,7 @@ test "a void reading doesn't stop a replacement, and a later one doesn't end it"
 
   campus.tell("VOID hall 02:00")
   campus.tell(request)
-  record(edit campus.state, "hall", 150, 8)
+  campus.record_at("hall", 150, 8)
   campus.tell(request)
   expect campus.ask("CORRECTIONS") == ["1 {request} by=ann"]
 }
@@ -432,7 +432,7 @@ test "a void reading doesn't stop a replacement, and a later one doesn't end it"
 test "no energy is lost or made up when a meter is replaced or rewired" (seed: Int) {
   var rng = random.new(seed), campus = campus_with()
   var shown = Registers { imported: 0, exported: 0 }, real_net = 0, is_backward = false
-  record(edit campus.state, "hall", 0, 0)
+  campus.record_at("hall", 0, 0)
   for quarter in 1..=48 {
     time = "{((quarter - 1) / 4).zero_pad(2)}:00"
     if quarter % 4 == 1 { is_backward = rng.below(4) == 0 }
@@ -449,13 +449,11 @@ test "no energy is lost or made up when a meter is replaced or rewired" (seed: I
       campus.tell(
         "REPLACED hall {(quarter / 4).zero_pad(2)}:{(quarter % 4 * 15).zero_pad(2)} {pairs}"
       )
-      if rng.below(2) == 0 {
-        record(edit campus.state, "hall", quarter * 15, rng.below(20_000))
-      }
+      if rng.below(2) == 0 { campus.record_at("hall", quarter * 15, rng.below(20_000)) }
 
       shown = copy opening
     } else if quarter % 4 == 0 or rng.below(2) == 0 {
-      record(edit campus.state, "hall", quarter * 15, shown.imported, shown.exported)
+      campus.record_at("hall", quarter * 15, shown.imported, shown.exported)
     }
   }
 
@@ -473,9 +471,7 @@ test "whatever time a replacement is given, it's refused or the total is right" 
   odds = 1 + rng.below(120)
   for minute in 0..=720 {
     if minute == real { closing = replace(edit shown, opening) }
-    if minute % 720 == 0 or rng.below(odds) == 0 {
-      record(edit campus.state, "hall", minute, shown)
-    }
+    if minute % 720 == 0 or rng.below(odds) == 0 { campus.record_at("hall", minute, shown) }
 
     more = if minute < 720 { rng.below(50) } else { 0 }
     shown += more

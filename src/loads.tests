@@ -1,38 +1,21 @@
 // Feeders that have a stated load, as the manager reads them.
 import random
-import ./corrections { Correction, Range }
-import ./decisions
-import ./campus { Campus }
+import ./campus { Campus, campus_of, labeled }
 import ./model { used_by }
 import ./random_campuses { day_periods, random_file, random_history, random_window }
-import ./reports
-import ./samples { hours, quarter_hours, record, record_hours, record_periods, site_of }
+import ./samples { record, site_of }
 import ./site { MeterEntry, Site }
 import ./state { State }
-import ./window { Window }
 
 const two_buildings = "main:feeder+500 hall:building:main lab:building:main"
 
 // The hall uses 1,000 Wh an hour, and the lab 2,000.
-fn with_supply(imports: Str) -> State {
-  var state = State()
-  record_hours(edit state, "main", imports)
-  record_hours(edit state, "hall", "0 1000 2000 3000")
-  record_hours(edit state, "lab", "0 2000 4000 6000")
-  state
-}
-
-fn losses_of(state: State, site: Str) -> List<Text> {
-  reports.run(state, site_of(site, 60), :losses(hours(0, 3)))
-}
-
-fn backward_of(state: State, site: Str) -> List<Text> {
-  reports.run(state, site_of(site, 60), :backward(hours(0, 3)))
-}
-
-// Returns the rows of `BALANCE main`, without their times.
-fn checks_of(state: State, site: Site, window: Window = hours(0, 3)) -> List<Text> {
-  reports.run(state, site, :balance(0, window)).map(row => row.words().list()[1..].join(" "))
+fn with_supply(site: Str, imports: Str) -> Campus {
+  var campus = campus_of(site)
+  campus.record("main", imports)
+  campus.record("hall", "0 1000 2000 3000")
+  campus.record("lab", "0 2000 4000 6000")
+  campus
 }
 
 fn balanced_row(feeder: Str, source: Str = "measured") -> Text {
@@ -40,111 +23,100 @@ fn balanced_row(feeder: Str, source: Str = "measured") -> Text {
 }
 
 test "a loss or a gain on top of a load shows in full" {
-  state = with_supply("0 3500 7400 10500")
-  expect checks_of(state, site_of(two_buildings, 60)) == [
-    "verdict=balanced loss=0:measured",
-    "verdict=losing loss=400:measured",
-    "verdict=gaining loss=-400:measured",
+  campus = with_supply(two_buildings, "0 3500 7400 10500")
+  expect campus.ask("BALANCE main 00:00 03:00") == [
+    "00:00 verdict=balanced loss=0:measured",
+    "01:00 verdict=losing loss=400:measured",
+    "02:00 verdict=gaining loss=-400:measured",
   ]
-  expect losses_of(state, two_buildings)
+  expect campus.ask("LOSSES 00:00 03:00")
     == ["main verdict=uneven loss=0:measured loss_periods=3/3 off_periods=2 checked_periods=3/3"]
 }
 
 test "a load isn't a branch when the tolerance is worked out" {
-  site = site_of(two_buildings, 60)
-  expect checks_of(with_supply("0 3622 7245 9635"), site) == [
-    "verdict=balanced loss=122:measured",
-    "verdict=losing loss=123:measured",
-    "verdict=gaining loss=-1110:measured",
+  expect with_supply(two_buildings, "0 3622 7245 9635").ask("BALANCE main 00:00 03:00") == [
+    "00:00 verdict=balanced loss=122:measured",
+    "01:00 verdict=losing loss=123:measured",
+    "02:00 verdict=gaining loss=-1110:measured",
   ]
 
   // As a branch, the load would raise what's allowed from 117 to 120.
-  expect checks_of(with_supply("0 3383 6765"), site, hours(0, 2))
-    == ["verdict=balanced loss=-117:measured", "verdict=gaining loss=-118:measured"]
+  expect with_supply(two_buildings, "0 3383 6765").ask("BALANCE main 00:00 02:00")
+    == ["00:00 verdict=balanced loss=-117:measured", "01:00 verdict=gaining loss=-118:measured"]
 }
 
 test "a small load is rounded the same way in any range" {
-  site = site_of("main:feeder+10 hall:building:main lab:building:main")
-  var state = State()
-  for meter in ["main", "hall"] { record_periods(edit state, meter, [100, 100, 100, 100]) }
-  record_periods(edit state, "lab", [0, 0, 0, 0])
-  expect checks_of(state, site, quarter_hours(0, 4))
-    == [-2, -3, -2, -3].map(loss => "verdict=balanced loss={loss}:measured")
-  expect checks_of(state, site, quarter_hours(900, 1)) == ["verdict=balanced loss=-3:measured"]
+  var campus = campus_of("main:feeder+10 hall:building:main lab:building:main", 15)
+  for meter in ["main", "hall"] { campus.record_periods(meter, [100, 100, 100, 100]) }
+  campus.record_periods("lab", [0, 0, 0, 0])
+  expect campus.ask("BALANCE main 00:00 01:00") == [
+    "00:00 verdict=balanced loss=-2:measured",
+    "00:15 verdict=balanced loss=-3:measured",
+    "00:30 verdict=balanced loss=-2:measured",
+    "00:45 verdict=balanced loss=-3:measured",
+  ]
+  expect campus.ask("BALANCE main 00:15 00:30") == ["00:15 verdict=balanced loss=-3:measured"]
 }
 
 const two_feeders = "main:feeder+500 lab:building:main north:feeder:main+200 hall:building:north"
 
 test "each feeder's load comes off its own loss" {
-  var state = with_supply("0 3700 7400 11100")
-  record_hours(edit state, "north", "0 1200 2400 3600")
-  expect losses_of(state, two_feeders) == [balanced_row("main"), balanced_row("north")]
+  var campus = with_supply(two_feeders, "0 3700 7400 11100")
+  campus.record("north", "0 1200 2400 3600")
+  expect campus.ask("LOSSES 00:00 03:00") == [balanced_row("main"), balanced_row("north")]
 }
 
 test "a load is drawn whichever way its feeder's net flows" {
-  site = "main:feeder+500 hall:building:main roof:solar:main"
-  var state = with_supply("0 1500 3000 4500")
-  record_hours(edit state, "roof", "0 0 0 0", exports: "0 3000 6000 9000")
-  expect backward_of(state, site)
+  var campus = campus_of("main:feeder+500 hall:building:main roof:solar:main")
+  campus.record("main", "0 1500 3000 4500")
+  campus.record("hall", "0 1000 2000 3000")
+  campus.record("roof", "0 0 0 0", exports: "0 3000 6000 9000")
+  expect campus.ask("BACKWARD 00:00 03:00")
     == ["main evidence=balance mismatch=9000:measured if_reversed=0:measured"]
 
-  always = Range { from: none, to: none }
-  expect decisions.correct(
-    edit state,
-    Correction { meter: "main", fault: :reversed(always) },
-    "ann",
-  ) is :in_force(_, _)
-  expect backward_of(state, site).is_empty()
-  expect losses_of(state, site) == [balanced_row("main")]
+  campus.tell("REVERSED main - -")
+  expect campus.ask("BACKWARD 00:00 03:00").is_empty()
+  expect campus.ask("LOSSES 00:00 03:00") == [balanced_row("main")]
 }
 
 // ## Silent meters
 
-fn nets_of(state: State, site: Str, meter: Size) -> List<Text> {
-  reports.run(state, site_of(site, 60), :periods(meter, hours(0, 3)))
-    .map(row => copy row.words().list()[1].trim_prefix("net="))
-}
-
 test "silent buildings aren't billed for their feeder's load" {
-  var state = State()
-  record_hours(edit state, "main", "0 3500")
-  site = site_of(two_buildings, 60)
-  expect reports.run(state, site, :buildings(hours(0, 1)))[2]
+  var campus = campus_of(two_buildings)
+  campus.record("main", "0 3500")
+  expect campus.ask("BUILDINGS 00:00 01:00")[2]
     == "hall+lab combined=3000:deduced combined_periods=1/1"
 
-  record_hours(edit state, "lab", "0 2000")
-  expect reports.run(state, site, :buildings(hours(0, 1)))[0]
+  campus.record("lab", "0 2000")
+  expect campus.ask("BUILDINGS 00:00 01:00")[0]
     == "hall net=1000:deduced net_periods=1/1 use=1000:deduced use_periods=1/1"
 }
 
 test "a silent sub-feeder's load isn't its parent's loss" {
-  state = with_supply("0 3700 7400 11100")
-  expect nets_of(state, two_feeders, 2) == List.filled(3, "1200:deduced")
-  expect losses_of(state, two_feeders)[0] == balanced_row("main", "deduced")
+  campus = with_supply(two_feeders, "0 3700 7400 11100")
+  expect campus.nets("north") == labeled("1200 1200 1200", "deduced")
+  expect campus.ask("LOSSES 00:00 03:00")[0] == balanced_row("main", "deduced")
 }
 
 test "a meter behind a silent sub-feeder is deduced past both loads" {
-  var state = State()
-  record_hours(edit state, "main", "0 3700 7400 11100")
-  record_hours(edit state, "lab", "0 2000 4000 6000")
-  expect nets_of(state, two_feeders, 2) == List.filled(3, "1200:deduced")
-  expect nets_of(state, two_feeders, 3) == List.filled(3, "1000:deduced")
+  var campus = campus_of(two_feeders)
+  campus.record("main", "0 3700 7400 11100")
+  campus.record("lab", "0 2000 4000 6000")
+  expect campus.nets("north") == labeled("1200 1200 1200", "deduced")
+  expect campus.nets("hall") == labeled("1000 1000 1000", "deduced")
 }
 
 test "a silence that has ended follows what the load left" {
-  var state = State()
-  record_hours(edit state, "main", "0 1500 5000 7500")
-  record_hours(edit state, "hall", "0 - - 6000")
-  expect nets_of(state, "main:feeder+500 hall:building:main", 1)
-    == ["1000:interpolated", "3000:interpolated", "2000:interpolated"]
+  var campus = campus_of("main:feeder+500 hall:building:main")
+  campus.record("main", "0 1500 5000 7500")
+  campus.record("hall", "0 - - 6000")
+  expect campus.nets("hall") == labeled("1000 3000 2000", "interpolated")
 }
 
 test "a silent feeder whose branches are all absent carries its load" {
-  var state = State()
-  always = Range { from: none, to: none }
-  expect decisions.correct(edit state, Correction { meter: "hall", fault: :absent(always) }, "ann")
-    is :in_force(_, _)
-  expect nets_of(state, "main:feeder+500 hall:building:main", 0) == List.filled(3, "500:deduced")
+  var campus = campus_of("main:feeder+500 hall:building:main")
+  campus.tell("ABSENT hall - -")
+  expect campus.nets("main") == labeled("500 500 500", "deduced")
 }
 
 // ## Direction
@@ -152,27 +124,29 @@ test "a silent feeder whose branches are all absent carries its load" {
 const roof_feeders = "main:feeder array:feeder:main+500 roof:solar:array"
 
 test "a feeder of roofs isn't called backward for drawing its load, and nor is its parent" {
-  var state = State()
-  for feeder in ["main", "array"] { record_hours(edit state, feeder, "0 500 1000 1500") }
-  record_hours(edit state, "roof", "0 0 0 0")
-  expect backward_of(state, roof_feeders).is_empty()
-  expect backward_of(state, roof_feeders.replace("+500", "+0"))
+  var campus = campus_of(roof_feeders)
+  for feeder in ["main", "array"] { campus.record(feeder, "0 500 1000 1500") }
+  campus.record("roof", "0 0 0 0")
+  expect campus.ask("BACKWARD 00:00 03:00").is_empty()
+
+  campus.site = site_of(roof_feeders.replace("+500", "+0"), 60)
+  expect campus.ask("BACKWARD 00:00 03:00")
     == ["main evidence=direction net=1500:measured", "array evidence=direction net=1500:measured"]
 }
 
 test "a reversed feeder of roofs that has a load is named by its balance" {
-  var state = State()
-  record_hours(edit state, "main", "0 0 0 0", exports: "0 2500 5000 7500")
-  record_hours(edit state, "array", "0 2500 5000 7500")
-  record_hours(edit state, "roof", "0 0 0 0", exports: "0 3000 6000 9000")
-  expect backward_of(state, roof_feeders)
+  var campus = campus_of(roof_feeders)
+  campus.record("main", "0 0 0 0", exports: "0 2500 5000 7500")
+  campus.record("array", "0 2500 5000 7500")
+  campus.record("roof", "0 0 0 0", exports: "0 3000 6000 9000")
+  expect campus.ask("BACKWARD 00:00 03:00")
     == ["array evidence=balance mismatch=30000:measured if_reversed=0:measured"]
 }
 
 test "a feeder of buildings still can't export if it has a load" {
-  var state = with_supply("")
-  record_hours(edit state, "main", "0 0 0 0", exports: "0 3500 7000 10500")
-  expect backward_of(state, two_buildings) == ["main evidence=direction net=-10500:measured"]
+  var campus = with_supply(two_buildings, "")
+  campus.record("main", "0 0 0 0", exports: "0 3500 7000 10500")
+  expect campus.ask("BACKWARD 00:00 03:00") == ["main evidence=direction net=-10500:measured"]
 }
 
 // ## On any campus

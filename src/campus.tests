@@ -19,6 +19,13 @@ pub fn campus_with(others: Str = "", period_minutes: PeriodMinutes = 60) -> Camp
   campus_of("main:feeder hall:building:main {others}", period_minutes)
 }
 
+// Its period is a quarter of an hour, and each meter has its nets as for `Campus.record_periods`.
+pub fn campus_measuring(description: Str, meters: [(Str, List<Int>)]) -> Campus {
+  var campus = campus_of(description, 15)
+  for (meter, nets) in meters { campus.record_periods(meter, nets) }
+  campus
+}
+
 // ## Readings
 
 // Each word is a register on the hour, from 1970 on, or `-` if there's no reading.

@@ -1,15 +1,12 @@
 // What a meter's return must never do to the manager. This says nothing of how a revision works, so
 // it would catch a mistake that model.tests shared with the code.
 import random
-import ./campus { campus_with, labeled }
+import ./campus { Campus, campus_with, labeled }
 import ./random_campuses { random_file, random_flows }
-import ./samples {
-  hours, quarter_hours, record, record_after, record_hours, record_periods, site_of,
-}
+import ./samples { quarter_hours, record, record_after, record_periods, site_of }
 import ./sheet { Sheet }
 import ./site { Site, SiteFile }
 import ./state { State }
-import ./window { Window }
 
 const period = 900
 const day_periods = 48
@@ -68,40 +65,36 @@ test "a meter that returns with just what was deduced for it changes no amount" 
 
 // ## One of a group
 
-// `main` has `hall` and `other`, which never reports.
-fn hourly_nets(supply: Str, hall: Str, window: Window, other: Str = "building") -> List<Text> {
-  var state = State()
-  record_hours(edit state, "main", supply)
-  record_hours(edit state, "hall", hall)
-  campus = site_of("main:feeder hall:building:main other:{other}:main", 60)
-  page = Sheet(state, campus, window)
-  [1, 2].map(meter => {
-    List
-      .filled_by(window.size, index => page.balance(campus, index).nets[meter])
-      .map(net => "{net else panic("both are known")}")
-      .join(" ")
-  })
+// `main` has `hall`, and `other`, which never reports.
+fn hall_returning(supply: Str, hall: Str, other: Str = "building") -> Campus {
+  var campus = campus_with("other:{other}:main")
+  campus.record("main", supply)
+  campus.record("hall", hall)
+  campus
 }
 
 test "a building that returns gets no more than its group had, until there's no room left" {
-  (supply, last, hall, lab) = each(
+  (supply, last, hall, other) = each(
     ("0 1000 2000 12000", 10_500, "1000 1000 8500", "0 0 1500"),
     ("0 1000 2000 12000", 12_300, "1100 1100 10100", "-100 -100 -100"),
     ("0 1000 6000 13000", 12_000, "1000 4750 6250", "0 250 750"),
     ("0 1000 6000 13000", 3_000, "1000 1000 1000", "0 4000 6000"),
   )
-  expect hourly_nets(supply, "0 - - {last}", hours(0, 3))
-    == [labeled(hall, "interpolated"), labeled(lab, "deduced")]
+  campus = hall_returning(supply, "0 - - {last}")
+  expect campus.nets("hall") == labeled(hall, "interpolated")
+  expect campus.nets("other") == labeled(other, "deduced")
 }
 
 test "a group caps a building in a range that has only part of its silence" {
-  expect hourly_nets("0 1000 2000 12000", "0 - - 10500", hours(0, 2))
-    == [labeled("1000 1000", "interpolated"), labeled("0 0", "deduced")]
+  campus = hall_returning("0 1000 2000 12000", "0 - - 10500")
+  expect campus.nets("hall", "00:00 02:00") == labeled("1000 1000", "interpolated")
+  expect campus.nets("other", "00:00 02:00") == labeled("0 0", "deduced")
 }
 
 test "a group that has a roof or a battery caps nothing" {
-  expect hourly_nets("0 1000 2000 12000", "0 - - 10500", hours(0, 3), each("solar", "battery"))[0]
-    == labeled("3500 3500 3500", "interpolated")
+  campus = hall_returning("0 1000 2000 12000", "0 - - 10500", each("solar", "battery"))
+  expect campus.nets("hall") == labeled("3500 3500 3500", "interpolated")
+  expect campus.nets("other") == labeled("-2500 -2500 6500", "deduced")
 }
 
 test "two buildings that return together are each capped alone, so a third can go below zero" {

@@ -1,104 +1,92 @@
 import random
+import ./campus { Campus, campus_measuring, campus_of, labeled }
 import ./model
 import ./readings { Reading, Registers }
-import ./samples { quarter_hours, reading, record, record_periods, site_of }
+import ./samples { quarter_hours, reading, site_of }
 
-const campus = "campus:feeder hall:building:campus lab:building:campus"
+const two_buildings = "main:feeder hall:building:main lab:building:main"
+const six_periods = "00:00 01:30"
 
 // The hall uses 100 a period, and the lab 0, 0, 50, 300, 50 and 0. Only the feeder has reported.
-fn with_feeder() -> State {
-  var state = State()
-  record_periods(edit state, "campus", [100, 100, 150, 400, 150, 100])
-  state
-}
-
-fn nets(state: State, meter: Str, first: Size = 0, size: Size = 6) -> Text {
-  site = site_of(campus)
-  id = site.find(meter) else panic("no such meter")
-  sheet = Sheet(state, site, quarter_hours(first * 900, size))
-  List
-    .filled_by(size, index => {
-      net = sheet.balance(site, index).nets[id] else return "-"
-      "{net.watt_hours}{net.source.name[..1]}"
-    })
-    .join(" ")
+fn with_feeder() -> Campus {
+  campus_measuring(two_buildings, [("main", [100, 100, 150, 400, 150, 100])])
 }
 
 test "a returning meter keeps the shape of its estimate, with its own exact total" {
-  var state = with_feeder()
-  record_periods(edit state, "hall", [100; 6])
-  record(edit state, "lab", 0, 7_000)
-  expect nets(state, "lab") == "0d 0d 50d 300d 50d 0d"
+  var campus = with_feeder()
+  campus.record_periods("hall", [100; 6])
+  campus.record_at("lab", 0, 7_000)
+  expect campus.nets("lab", six_periods) == labeled("0 0 50 300 50 0", "deduced")
 
-  record(edit state, "lab", 90, 7_360)
-  expect nets(state, "lab") == "0i 0i 45i 270i 45i 0i"
-  expect nets(state, "lab", first: 3, size: 1) == "270i"
+  campus.record_at("lab", 90, 7_360)
+  expect campus.nets("lab", six_periods) == labeled("0 0 45 270 45 0", "interpolated")
+  expect campus.nets("lab", "00:45 01:00") == "270:interpolated"
 
   // Readings from the meter's backlog are better still.
-  record(edit state, "lab", 45, 7_041)
-  record(edit state, "lab", 60, 7_300)
-  expect nets(state, "lab", first: 3, size: 1) == "259m"
+  campus.record_at("lab", 45, 7_041)
+  campus.record_at("lab", 60, 7_300)
+  expect campus.nets("lab", "00:45 01:00") == "259:measured"
 }
 
 test "what a meter reported before it fell silent isn't counted again in the silence" {
-  var state = State()
-  record_periods(edit state, "campus", [700, 200, 200, 200, 200, 200])
-  record_periods(edit state, "hall", [100; 6])
-  record(edit state, "lab", 0, 0)
-  record(edit state, "lab", 5, 600)
-  expect nets(state, "lab") == "600d 100d 100d 100d 100d 100d"
+  var campus = campus_of(two_buildings, 15)
+  campus.record_periods("main", [700, 200, 200, 200, 200, 200])
+  campus.record_periods("hall", [100; 6])
+  campus.record_at("lab", 0, 0)
+  campus.record_at("lab", 5, 600)
+  expect campus.nets("lab", six_periods) == labeled("600 100 100 100 100 100", "deduced")
 
-  record(edit state, "lab", 90, 1_100)
-  expect nets(state, "lab") == "600i 100i 100i 100i 100i 100i"
+  campus.record_at("lab", 90, 1_100)
+  expect campus.nets("lab", six_periods) == labeled("600 100 100 100 100 100", "interpolated")
 }
 
 test "a returning meter keeps its shape beside one that reports seldom" {
-  var state = State()
-  record_periods(edit state, "campus", [100, 100, 150, 400, 150, 100, 100, 100, 100, 100])
-  for count in 0..=2 { record(edit state, "hall", count * 75, count * 500) }
-  record(edit state, "lab", 0, 0)
-  expect nets(state, "lab") == "0d 0d 50d 300d 50d 0d"
+  var campus = campus_of(two_buildings, 15)
+  campus.record_periods("main", [100, 100, 150, 400, 150, 100, 100, 100, 100, 100])
+  for count in 0..=2 { campus.record_at("hall", count * 75, count * 500) }
+  campus.record_at("lab", 0, 0)
+  expect campus.nets("lab", six_periods) == labeled("0 0 50 300 50 0", "deduced")
 
-  record(edit state, "lab", 150, 400)
-  expect nets(state, "lab") == "0i 0i 50i 300i 50i 0i"
+  campus.record_at("lab", 150, 400)
+  expect campus.nets("lab", six_periods) == labeled("0 0 50 300 50 0", "interpolated")
 }
 
 test "when one of two silent meters returns, the other is deduced from it" {
-  var state = with_feeder()
-  record(edit state, "hall", 0, 0)
-  expect nets(state, "lab") == "- - - - - -"
+  var campus = with_feeder()
+  campus.record_at("hall", 0, 0)
+  expect campus.nets("lab", six_periods) == List.filled(6, "unknown").join(" ")
 
-  record(edit state, "hall", 90, 600)
-  expect nets(state, "hall") == "100i 100i 100i 100i 100i 100i"
-  expect nets(state, "lab") == "0d 0d 50d 300d 50d 0d"
+  campus.record_at("hall", 90, 600)
+  expect campus.nets("hall", six_periods) == labeled("100 100 100 100 100 100", "interpolated")
+  expect campus.nets("lab", six_periods) == labeled("0 0 50 300 50 0", "deduced")
 }
 
 test "a meter that was replaced while it was silent stays deduced" {
-  var state = with_feeder()
-  record_periods(edit state, "hall", [100; 6])
-  record(edit state, "lab", 0, 7_000)
-  record(edit state, "lab", 90, 12)
-  expect nets(state, "lab") == "0d 0d 50d 300d 50d 0d"
+  var campus = with_feeder()
+  campus.record_periods("hall", [100; 6])
+  campus.record_at("lab", 0, 7_000)
+  campus.record_at("lab", 90, 12)
+  expect campus.nets("lab", six_periods) == labeled("0 0 50 300 50 0", "deduced")
 }
 
 test "only a silence of over an hour, and at most 3,000 periods, follows the relatives" {
-  (periods, expected) =
-    each((4, "400i 400i"), (5, "320i 320i"), (3_000, "0i 1i"), (3_001, "400i 400i"))
-  var state = with_feeder()
-  record_periods(edit state, "hall", [100; 6])
-  record(edit state, "lab", 0, 0)
-  record(edit state, "lab", periods * 15, periods * 400)
-  expect nets(state, "lab", size: 2) == expected
+  (periods, expected) = each((4, "400 400"), (5, "320 320"), (3_000, "0 1"), (3_001, "400 400"))
+  var campus = with_feeder()
+  campus.record_periods("hall", [100; 6])
+  campus.record_at("lab", 0, 0)
+  campus.record_at("lab", periods * 15, periods * 400)
+  expect campus.nets("lab", "00:00 00:30") == labeled(expected, "interpolated")
 }
 
 test "two meters that were silent about as long as each other both return at a steady rate" {
-  var state = with_feeder()
+  var campus = with_feeder()
   for (meter, periods) in [("hall", 6), ("lab", 7)] {
-    record(edit state, meter, 0, 0)
-    record(edit state, meter, periods * 15, periods * 80)
+    campus.record_at(meter, 0, 0)
+    campus.record_at(meter, periods * 15, periods * 80)
   }
 
-  expect nets(state, each("hall", "lab")) == "80i 80i 80i 80i 80i 80i"
+  expect campus.nets(each("hall", "lab"), six_periods)
+    == labeled("80 80 80 80 80 80", "interpolated")
 }
 
 // ## Random days
@@ -135,7 +123,7 @@ fn random_day(site: Site, seed: Int) -> (List<List<Reading>>, State) {
 }
 
 test "the periods from one reading to a later one add up to their difference" (seed: Int) {
-  site = site_of(campus)
+  site = site_of(two_buildings)
   (by_meter, state) = random_day(site, seed)
   sheet = Sheet(state, site, quarter_hours(0, day_periods))
   for meter, all in by_meter {
@@ -189,7 +177,7 @@ test "a period's figures don't depend on the range of the report" (
   start: u8,
   length: u8,
 ) {
-  site = site_of(campus)
+  site = site_of(two_buildings)
   (_, state) = random_day(site, seed)
   first = Int(start) % day_periods
   size = 1 + Int(length) % (day_periods - first)

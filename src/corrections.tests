@@ -87,13 +87,6 @@ test "a building that's rewired between two readings doesn't make its feeder los
   ]
 }
 
-test "BACKWARD names a sound meter that was wrongly marked" {
-  var campus = campus_with()
-  campus.record("hall", "0 1000 2000 3000")
-  campus.tell("REVERSED hall 01:00 -")
-  expect campus.ask("BACKWARD 00:00 03:00") == ["hall evidence=direction net=-1000:measured"]
-}
-
 test "if periods have since been lengthened, a range has those that begin in it" {
   var campus = campus_of("hall:building", 15)
   campus.record("hall", "0 1000 2000 3000")
@@ -281,43 +274,6 @@ test "a meter that has since been made a feeder isn't absent" {
   campus.tell("ABSENT hall - -")
   campus.site = site_of("main:feeder hall:feeder:main lab:building:hall", 60)
   expect campus.nets("hall", "00:00 01:00") == "1000:deduced"
-}
-
-test "a roof that's absent for the whole range can't explain a building's export" {
-  var campus = campus_with("roof:solar:hall")
-  campus.record("hall", "0 0 0 0", exports: "0 1000 2000 3000")
-  campus.tell("ABSENT roof - 02:00")
-  expect campus.ask("BACKWARD 00:00 02:00") == ["hall evidence=direction net=-2000:measured"]
-  expect campus.ask("BACKWARD 00:00 03:00").is_empty()
-}
-
-test "a roof behind an absent building can explain its feeder's export, unless it's absent too" {
-  var campus = campus_with("lab:building:main roof:solar:lab")
-  campus.record("hall", "0 1000 2000 3000")
-  campus.record("main", "0 0 0 0", exports: "0 2000 4000 6000")
-  campus.tell("ABSENT lab - -")
-  if each(true, false) {
-    campus.record("roof", "0 0 0 0", exports: "0 3000 6000 9000")
-    expect campus.ask("BACKWARD 00:00 03:00").is_empty()
-    expect campus.ask("LOSSES 00:00 03:00")[0]
-      .starts_with("main verdict=gaining loss=-9000:measured ")
-  } else {
-    campus.tell("ABSENT roof - -")
-    expect campus.ask("BACKWARD 00:00 03:00") == ["main evidence=direction net=-6000:measured"]
-  }
-}
-
-test "a feeder of roofs still can't draw through an absent building, unless a building is behind it" {
-  (others, expected) = each<(Str, List<Text>)>(
-    ("field:solar:main", ["main evidence=direction net=1000:measured"]),
-    ("roof:solar:hall", ["main evidence=direction net=1000:measured"]),
-    ("roof:solar:hall annex:building:hall", []),
-    ("field:solar:main annex:building:hall", []),
-  )
-  var campus = campus_with(others)
-  campus.record("main", "0 1000")
-  campus.tell("ABSENT hall - -")
-  expect campus.ask("BACKWARD 00:00 01:00") == expected
 }
 
 // This says nothing of how a meter is left out, so it would catch a mistake that the model shared.

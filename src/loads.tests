@@ -3,7 +3,7 @@ import random
 import ./campus { Campus, campus_of, labeled }
 import ./model { used_by }
 import ./random_campuses { day_periods, random_file, random_history, random_window }
-import ./samples { record, site_of }
+import ./samples { record }
 import ./site { MeterEntry, Site }
 import ./state { State }
 
@@ -66,19 +66,6 @@ test "each feeder's load comes off its own loss" {
   expect campus.ask("LOSSES 00:00 03:00") == [balanced_row("main"), balanced_row("north")]
 }
 
-test "a load is drawn whichever way its feeder's net flows" {
-  var campus = campus_of("main:feeder+500 hall:building:main roof:solar:main")
-  campus.record("main", "0 1500 3000 4500")
-  campus.record("hall", "0 1000 2000 3000")
-  campus.record("roof", "0 0 0 0", exports: "0 3000 6000 9000")
-  expect campus.ask("BACKWARD 00:00 03:00")
-    == ["main evidence=balance mismatch=9000:measured if_reversed=0:measured"]
-
-  campus.tell("REVERSED main - -")
-  expect campus.ask("BACKWARD 00:00 03:00").is_empty()
-  expect campus.ask("LOSSES 00:00 03:00") == [balanced_row("main")]
-}
-
 // ## Silent meters
 
 test "silent buildings aren't billed for their feeder's load" {
@@ -117,36 +104,6 @@ test "a silent feeder whose branches are all absent carries its load" {
   var campus = campus_of("main:feeder+500 hall:building:main")
   campus.tell("ABSENT hall - -")
   expect campus.nets("main") == labeled("500 500 500", "deduced")
-}
-
-// ## Direction
-
-const roof_feeders = "main:feeder array:feeder:main+500 roof:solar:array"
-
-test "a feeder of roofs isn't called backward for drawing its load, and nor is its parent" {
-  var campus = campus_of(roof_feeders)
-  for feeder in ["main", "array"] { campus.record(feeder, "0 500 1000 1500") }
-  campus.record("roof", "0 0 0 0")
-  expect campus.ask("BACKWARD 00:00 03:00").is_empty()
-
-  campus.site = site_of(roof_feeders.replace("+500", "+0"), 60)
-  expect campus.ask("BACKWARD 00:00 03:00")
-    == ["main evidence=direction net=1500:measured", "array evidence=direction net=1500:measured"]
-}
-
-test "a reversed feeder of roofs that has a load is named by its balance" {
-  var campus = campus_of(roof_feeders)
-  campus.record("main", "0 0 0 0", exports: "0 2500 5000 7500")
-  campus.record("array", "0 2500 5000 7500")
-  campus.record("roof", "0 0 0 0", exports: "0 3000 6000 9000")
-  expect campus.ask("BACKWARD 00:00 03:00")
-    == ["array evidence=balance mismatch=30000:measured if_reversed=0:measured"]
-}
-
-test "a feeder of buildings still can't export if it has a load" {
-  var campus = with_supply(two_buildings, "")
-  campus.record("main", "0 0 0 0", exports: "0 3500 7000 10500")
-  expect campus.ask("BACKWARD 00:00 03:00") == ["main evidence=direction net=-10500:measured"]
 }
 
 // ## On any campus

@@ -67,11 +67,6 @@ test "a sound feeder isn't faulted for how a silence was shared among its period
     == ["1970-01-01T01:00:00Z verdict=unchecked loss=2000:interpolated"]
 }
 
-test "a good battery isn't blamed for how a silence was shared among its periods" {
-  (from, to) = each((0, 3), (1, 2), (0, 2), (1, 3))
-  expect two_silent_buildings(9_000).rows(:backward(hours(from, to))).is_empty()
-}
-
 test "a real loss in a silence still shows" {
   expect two_silent_buildings(12_000).ask("LOSSES 00:00 03:00") == [
     "main verdict=losing loss=3000:interpolated loss_periods=3/3 off_periods=0 checked_periods=0/3",
@@ -105,18 +100,6 @@ test "a silence is left out of a verdict if the range cuts it, however slightly"
   campus.record_at("hall", start, 0)
   campus.record_at("hall", end, 1_000)
   expect campus.ask("LOSSES 01:00 03:00")[0].starts_with("main verdict={verdict} ")
-}
-
-test "the evidence against a battery counts a silence as one period, if it's all in the range" {
-  var campus = with_battery()
-  campus.record("main", "0 3000 6000 9000 12000")
-  campus.record("hall", "0 - - 4000 5000")
-  campus.record("lab", "0 - - 4000 5500")
-  campus.record("battery", "0 0 1000 1000 1000", exports: "0 1000 1000 2000 2500")
-  expect campus.ask("BACKWARD 00:00 04:00")
-    == ["battery evidence=balance mismatch=3000:interpolated if_reversed=0:interpolated"]
-  expect campus.ask("BACKWARD 01:00 04:00")
-    == ["battery evidence=balance mismatch=1000:measured if_reversed=0:measured"]
 }
 
 // README.md gives these as limits. The feeder loses nothing in either.

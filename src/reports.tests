@@ -111,19 +111,6 @@ test "the loss of a silent feeder shows on its parent" {
   ]
 }
 
-test "the evidence of backward wiring is no more certain than its figures" {
-  var campus = campus_measuring("main:feeder hall:building:main cell:battery:main", [
-    ("main", [9_000, 9_000]),
-    ("cell", [-4_000, -4_000]),
-  ])
-  campus.record_at("hall", 0, 0, 0)
-  campus.record_at("hall", 30, 0, 10_000)
-  expect campus.ask("BACKWARD 00:00 00:30") == [
-    "hall evidence=direction net=-10000:interpolated",
-    "cell evidence=balance mismatch=16000:interpolated if_reversed=0:interpolated",
-  ]
-}
-
 test "readings are listed a thousand at a time" {
   var campus = campus_of("hall:building", 15)
   for minute in 0..=1_000 { campus.record_at("hall", minute, minute) }

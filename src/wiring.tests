@@ -1,11 +1,9 @@
+// Which meters `BACKWARD` names, and on what evidence.
 import random
-import ./campus { campus_of }
-import ./corrections { Correction, Range }
-import ./decisions
+import ./campus { Campus, campus_measuring, campus_of, campus_with }
 import ./losses
 import ./random_campuses { random_file, random_flows }
-import ./reports
-import ./samples { hours, quarter_hours, record_after, record_hours, record_periods, site_of }
+import ./samples { hours, quarter_hours, record_after, record_periods, site_of }
 import ./site { MeterEntry, SiteFile, Tolerance }
 import ./state { State }
 
@@ -27,14 +25,12 @@ const true_nets: List<(Str, List<Int>)> = [
 ]
 
 fn suspects_in(description: Str, meters: [(Str, List<Int>)], reversed: [Str] = []) -> List<Text> {
-  var state = State()
+  var campus = campus_of(description, 15)
   for (meter, nets) in meters {
-    record_periods(edit state, meter, nets.map(net => if reversed.has(meter) { -net } else { net }))
+    campus.record_periods(meter, nets.map(net => if reversed.has(meter) { -net } else { net }))
   }
 
-  site = site_of(description)
-  find_suspects(site, Sheet(state, site, quarter_hours(0, 3)))
-    .map(suspect => "{site.meters[suspect.meter].name}")
+  campus.ask("BACKWARD 00:00 00:45").map(row => copy row.words().list()[0])
 }
 
 test "a campus that's wired properly has no suspects" {
@@ -103,6 +99,8 @@ test "a reversal has to remove half of the mismatch, and three quarters of the e
   expect named.join(" ") == if is_named { "cell" } else { "" }
 }
 
+// ## Rivals
+
 test "a reversed battery doesn't hide one on another feeder" {
   site = "east:feeder big:battery:east lab:building:east west:feeder small:battery:west gym:building:west"
   meters: List<(Str, List<Int>)> = [
@@ -129,19 +127,15 @@ test "a reversed battery behind a silent feeder isn't blamed on another" {
 }
 
 test "a reversed feeder behind a silent one isn't also blamed on a good battery" {
-  var state = State()
-  record_hours(edit state, "main", "0 990 1980 2970")
-  record_hours(edit state, "hall", "0 1000 2000 3000")
-  record_hours(edit state, "store", "0 2000 4000 6000")
-  for meter in ["cell", "north"] {
-    record_hours(edit state, meter, "0 0 0 0", exports: "0 2000 4000 6000")
-  }
-
-  site = site_of(
-    "main:feeder hall:building:main cell:battery:main mid:feeder:main north:feeder:mid store:battery:north",
-    60,
+  var campus = campus_of(
+    "main:feeder hall:building:main cell:battery:main mid:feeder:main north:feeder:mid store:battery:north"
   )
-  expect reports.run(state, site, :backward(hours(0, 3)))
+  campus.record("main", "0 990 1980 2970")
+  campus.record("hall", "0 1000 2000 3000")
+  campus.record("store", "0 2000 4000 6000")
+  for meter in ["cell", "north"] { campus.record(meter, "0 0 0 0", exports: "0 2000 4000 6000") }
+
+  expect campus.ask("BACKWARD 00:00 03:00")
     == ["north evidence=balance mismatch=23970:deduced if_reversed=30:deduced"]
 }
 
@@ -213,6 +207,136 @@ test "a better meter can get a good battery named in place of its feeder, until 
   campus.tell("REVERSED south - -")
   expect campus.ask("BACKWARD 00:00 01:00").is_empty()
 }
+
+// ## Silences that have ended
+
+test "a good battery isn't blamed for how a silence was shared among its periods" {
+  (from, to) = each((0, 3), (1, 2), (0, 2), (1, 3))
+  var campus = campus_with("lab:building:main battery:battery:main")
+  campus.record("main", "0 2500 6500 9000")
+  for meter in ["hall", "lab"] { campus.record(meter, "0 - - 4500") }
+  campus.record("battery", "0 500 500 1000", exports: "0 0 1000 1000")
+  expect campus.rows(:backward(hours(from, to))).is_empty()
+}
+
+test "the evidence against a battery counts a silence as one period, if it's all in the range" {
+  var campus = campus_with("lab:building:main battery:battery:main")
+  campus.record("main", "0 3000 6000 9000 12000")
+  campus.record("hall", "0 - - 4000 5000")
+  campus.record("lab", "0 - - 4000 5500")
+  campus.record("battery", "0 0 1000 1000 1000", exports: "0 1000 1000 2000 2500")
+  expect campus.ask("BACKWARD 00:00 04:00")
+    == ["battery evidence=balance mismatch=3000:interpolated if_reversed=0:interpolated"]
+  expect campus.ask("BACKWARD 01:00 04:00")
+    == ["battery evidence=balance mismatch=1000:measured if_reversed=0:measured"]
+}
+
+test "the evidence of backward wiring is no more certain than its figures" {
+  var campus = campus_measuring("main:feeder hall:building:main cell:battery:main", [
+    ("main", [9_000, 9_000]),
+    ("cell", [-4_000, -4_000]),
+  ])
+  campus.record_at("hall", 0, 0, 0)
+  campus.record_at("hall", 30, 0, 10_000)
+  expect campus.ask("BACKWARD 00:00 00:30") == [
+    "hall evidence=direction net=-10000:interpolated",
+    "cell evidence=balance mismatch=16000:interpolated if_reversed=0:interpolated",
+  ]
+}
+
+// ## Corrections
+
+test "BACKWARD names a sound meter that was wrongly marked" {
+  var campus = campus_with()
+  campus.record("hall", "0 1000 2000 3000")
+  campus.tell("REVERSED hall 01:00 -")
+  expect campus.ask("BACKWARD 00:00 03:00") == ["hall evidence=direction net=-1000:measured"]
+}
+
+test "a roof that's absent for the whole range can't explain a building's export" {
+  var campus = campus_with("roof:solar:hall")
+  campus.record("hall", "0 0 0 0", exports: "0 1000 2000 3000")
+  campus.tell("ABSENT roof - 02:00")
+  expect campus.ask("BACKWARD 00:00 02:00") == ["hall evidence=direction net=-2000:measured"]
+  expect campus.ask("BACKWARD 00:00 03:00").is_empty()
+}
+
+test "a roof behind an absent building can explain its feeder's export, unless it's absent too" {
+  var campus = campus_with("lab:building:main roof:solar:lab")
+  campus.record("hall", "0 1000 2000 3000")
+  campus.record("main", "0 0 0 0", exports: "0 2000 4000 6000")
+  campus.tell("ABSENT lab - -")
+  if each(true, false) {
+    campus.record("roof", "0 0 0 0", exports: "0 3000 6000 9000")
+    expect campus.ask("BACKWARD 00:00 03:00").is_empty()
+    expect campus.ask("LOSSES 00:00 03:00")[0]
+      .starts_with("main verdict=gaining loss=-9000:measured ")
+  } else {
+    campus.tell("ABSENT roof - -")
+    expect campus.ask("BACKWARD 00:00 03:00") == ["main evidence=direction net=-6000:measured"]
+  }
+}
+
+test "a feeder of roofs still can't draw through an absent building, unless a building is behind it" {
+  (others, expected) = each<(Str, List<Text>)>(
+    ("field:solar:main", ["main evidence=direction net=1000:measured"]),
+    ("roof:solar:hall", ["main evidence=direction net=1000:measured"]),
+    ("roof:solar:hall annex:building:hall", []),
+    ("field:solar:main annex:building:hall", []),
+  )
+  var campus = campus_with(others)
+  campus.record("main", "0 1000")
+  campus.tell("ABSENT hall - -")
+  expect campus.ask("BACKWARD 00:00 01:00") == expected
+}
+
+// ## Loads
+
+test "a load is drawn whichever way its feeder's net flows" {
+  var campus = campus_of("main:feeder+500 hall:building:main roof:solar:main")
+  campus.record("main", "0 1500 3000 4500")
+  campus.record("hall", "0 1000 2000 3000")
+  campus.record("roof", "0 0 0 0", exports: "0 3000 6000 9000")
+  expect campus.ask("BACKWARD 00:00 03:00")
+    == ["main evidence=balance mismatch=9000:measured if_reversed=0:measured"]
+
+  campus.tell("REVERSED main - -")
+  expect campus.ask("BACKWARD 00:00 03:00").is_empty()
+  expect campus.ask("LOSSES 00:00 03:00")
+    == ["main verdict=balanced loss=0:measured loss_periods=3/3 off_periods=0 checked_periods=3/3"]
+}
+
+const roof_feeders = "main:feeder array:feeder:main+500 roof:solar:array"
+
+test "a feeder of roofs isn't called backward for drawing its load, and nor is its parent" {
+  var campus = campus_of(roof_feeders)
+  for feeder in ["main", "array"] { campus.record(feeder, "0 500 1000 1500") }
+  campus.record("roof", "0 0 0 0")
+  expect campus.ask("BACKWARD 00:00 03:00").is_empty()
+
+  campus.site = site_of(roof_feeders.replace("+500", "+0"), 60)
+  expect campus.ask("BACKWARD 00:00 03:00")
+    == ["main evidence=direction net=1500:measured", "array evidence=direction net=1500:measured"]
+}
+
+test "a reversed feeder of roofs that has a load is named by its balance" {
+  var campus = campus_of(roof_feeders)
+  campus.record("main", "0 0 0 0", exports: "0 2500 5000 7500")
+  campus.record("array", "0 2500 5000 7500")
+  campus.record("roof", "0 0 0 0", exports: "0 3000 6000 9000")
+  expect campus.ask("BACKWARD 00:00 03:00")
+    == ["array evidence=balance mismatch=30000:measured if_reversed=0:measured"]
+}
+
+test "a feeder of buildings still can't export if it has a load" {
+  var campus = campus_of("main:feeder+500 hall:building:main lab:building:main")
+  campus.record("hall", "0 1000 2000 3000")
+  campus.record("lab", "0 2000 4000 6000")
+  campus.record("main", "0 0 0 0", exports: "0 3500 7000 10500")
+  expect campus.ask("BACKWARD 00:00 03:00") == ["main evidence=direction net=-10500:measured"]
+}
+
+// ## On any campus
 
 test "whichever meters are silent, a reversed one is named if it puts a feeder off" (seed: Int) {
   var rng = random.new(seed)
@@ -304,19 +428,18 @@ test "whichever meters are absent, no good one is named for its direction" (seed
 
   site = Site(file)
   for _ in 0..10 {
-    var state = State()
+    var campus = Campus { site }
     absent = site.all_ids().filter(id => site.meters[id].kind is not :feeder and rng.below(2) == 0)
     for id, nets in random_flows(edit rng, site, 3, absent: absent) {
       meter = site.meters[id].name
       if absent.has(id) {
-        always = Correction { meter, fault: :absent(Range { from: none, to: none }) }
-        expect decisions.correct(edit state, always, "ann") is :in_force(_, _)
+        campus.tell("ABSENT {meter} - -")
       } else {
-        record_periods(edit state, meter, nets)
+        campus.record_periods(meter, nets)
       }
     }
 
-    suspects = find_suspects(site, Sheet(state, site, quarter_hours(0, 3)))
+    suspects = find_suspects(site, Sheet(campus.state, site, quarter_hours(0, 3)))
     expect not suspects.any(suspect => suspect.evidence is :direction(_))
   }
 }

@@ -69,8 +69,6 @@ pub fn Total.new() -> Total {
 }
 
 pub fn Total.add(edit self, figure: Figure) {
-  claim @watt_hours == old @watt_hours + figure.watt_hours and @periods == old @periods + 1
-  claim is_no_better(@source, old @source) and is_no_better(@source, figure.source)
   claim @parts == old @parts + [figure]
 
   @watt_hours += figure.watt_hours

@@ -61,7 +61,7 @@ test "when one of two silent meters returns, the other is deduced from it" {
   expect campus.nets("lab", six_periods) == labeled("0 0 50 300 50 0", "deduced")
 }
 
-test "a meter that was replaced while it was silent stays deduced" {
+test "a meter that was reset while it was silent stays deduced" {
   var campus = with_feeder()
   campus.record_periods("hall", [100; 6])
   campus.record_at("lab", 0, 7_000)

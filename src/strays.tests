@@ -32,7 +32,7 @@ test "a stray is judged afresh when a void or a late reading changes its neighbo
   expect campus.nets("hall", "00:00 01:00") == "100:interpolated"
 }
 
-test "a meter that was replaced has no stray" {
+test "a meter that was reset has no stray" {
   campus = hall_with("70000 0 200")
   expect campus.nets("hall", "00:00 02:00") == "unknown 200:measured"
   expect not campus.ask("READINGS hall 00:00").any(row => row.contains("stray"))

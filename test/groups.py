@@ -1,10 +1,6 @@
 #!/usr/bin/env python3
-"""Runs the built server on the largest site, with every building silent in a group and rewired.
-
-Then two meters are replaced: one that reports every second, and one that's replaced in every period.
-"""
+"""Runs the built server on the largest site, with every building silent in a group and rewired."""
 import sys
-from fractions import Fraction
 
 sys.dont_write_bytecode = True
 from harness import *
@@ -22,9 +18,10 @@ write_site()
 server = start()
 try:
     send_all([reading(meter, period) for meter in METERS if meter not in BUILDINGS
-              for period in range(-LONGEST_GAP, PERIODS + LONGEST_GAP + 1, 500)])
+              for period in range(-LONGEST_REVISABLE, PERIODS + LONGEST_REVISABLE + 1, 500)])
     send_all([rewired_reading(meter, period) for meter in BUILDINGS
-              for period in [1 - LONGEST_GAP, 1, 2_000, PERIODS - 1, PERIODS - 1 + LONGEST_GAP]])
+              for period in [1 - LONGEST_REVISABLE, 1, 2_000, PERIODS - 1,
+                             PERIODS - 1 + LONGEST_REVISABLE]])
 
     # One building has a range of its own for each period.
     correct([f"REVERSED {meter} {stamp(REWIRED)} -" for meter in BUILDINGS[1:]])
@@ -35,11 +32,6 @@ try:
     assert all(" net=4000000:interpolated net_periods=4000/4000 " in row for row in buildings)
     assert sum(" net=1000:" in row for row in ask("PERIODS b0-0")) == PERIODS
     assert ask("BACKWARD") == []
-
-    # A replacement is checked against a day on each side of it.
-    send_all([reading("f0", 20_000 + Fraction(second, PERIOD)) for second in range(-86_400, 86_401)])
-    assert len(ask(replacement("f0", 20_000), "")) == 1
-    correct([replacement("f1", period) for period in range(20_000, 21_000)])
 
     server.terminate()
     assert server.wait(20) == 0

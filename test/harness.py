@@ -3,7 +3,7 @@ import functools, hmac, json, os, select, socket, subprocess, time
 
 SECRET, TOKEN = "a secret for this test", "a-token-for-this-test"
 PORT = int(os.environ["PORT"])
-START, PERIOD, PERIODS, LONGEST_GAP = 1_600_000_200, 900, 4_000, 3_000
+START, PERIOD, PERIODS, LONGEST_REVISABLE = 1_600_000_200, 900, 4_000, 3_000
 
 # Each meter's parent and watt-hours per period. The last feeder loses some.
 METERS = {"campus": (None, 0)}
@@ -26,7 +26,7 @@ key_of = functools.cache(lambda meter: sign(SECRET, meter))
 
 
 def register(meter, period):
-    return int(METERS[meter][1] * (period + 2 * LONGEST_GAP))
+    return int(METERS[meter][1] * (period + 2 * LONGEST_REVISABLE))
 
 
 def datagram(meter, period, imported, exported):

@@ -18,7 +18,8 @@ write_site()
 server = start()
 try:
     began = time.time()
-    periods = [1 - LONGEST_GAP, *range(1, PERIODS - 1, STRIDE), PERIODS - 1, PERIODS - 1 + LONGEST_GAP]
+    periods = [1 - LONGEST_REVISABLE, *range(1, PERIODS - 1, STRIDE), PERIODS - 1,
+               PERIODS - 1 + LONGEST_REVISABLE]
     for period in periods:
         skipped = "b1-1" if period in (periods[0], periods[-1]) else None  # It's silent across them.
         send_all([reading(meter, period) for meter in METERS if meter != skipped])
@@ -26,15 +27,15 @@ try:
 
     start_edge, end_edge = periods[0], periods[-1]
     for halvings in range(1, 10):
-        meter, gap = f"b1-{halvings}", LONGEST_GAP >> halvings
+        meter, length = f"b1-{halvings}", LONGEST_REVISABLE >> halvings
         inner = [start_edge + 1, end_edge - 1]
-        start_edge, end_edge = inner[0] - gap, inner[1] + gap
+        start_edge, end_edge = inner[0] - length, inner[1] + length
         send_all([reading(meter, period) for period in [*inner, start_edge, end_edge]])
 
     # Every other reading is a zero, so all are strays, and a report has to look past them.
     for edge in (periods[0], periods[-2]):
         send_all([reading("b2-0", edge + Fraction(step, 10), is_glitch=step % 2)
-                  for step in range(1, 10 * LONGEST_GAP)])
+                  for step in range(1, 10 * LONGEST_REVISABLE)])
 
     # What was acknowledged has to survive this.
     server.kill()

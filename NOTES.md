@@ -15,14 +15,12 @@
 12. Rewiring a building that only draws, or a roof that only supplies, on a period boundary and with no estimates from relatives, loses no energy once it's marked.
 
 ## Other rules
+README.md explains the terms, and has the rest of the rules.
+
 **Readings and the site file**
-- A reading's time may be any whole second from 1970 to five minutes ahead of the server's clock, so a backlog can be sent late and in any order. The reply gives that time in UTC, and a leap second counts as the second after it.
+- A reading's time may be any whole second from 1970 on, so a backlog can be sent late and in any order. The reply gives that time in UTC, and a leap second counts as the second after it.
 - Readings and corrections are saved by the meter's name. If the site file drops a meter, that meter's corrections can still be listed and withdrawn, and its readings count again once it's listed again. If the file makes a meter a feeder, `ABSENT` no longer has any effect on it.
-- A meter that's added to the site file is silent in all earlier periods until it's marked `ABSENT`. Till then it's deduced to have used its feeder's old losses, and that feeder's past is `unchecked`.
-- Periods are counted in UTC. Their length divides an hour.
-- A feeder has to have a branch. A load is written as plain digits, so `null`, `500.0` and `"500"` are refused.
-- If a register goes down from one reading to the next, strays aside, the meter counts as reset. Both readings are kept, and they cover none of the time between them.
-- A meter is silent in any period that its readings don't wholly cover, including the one that its latest reading falls in, unless it's absent.
+- A load is written as plain digits, so `null`, `500.0` and `"500"` are refused.
 
 **Deductions and totals**
 - A silent feeder is deduced from its branches and its stated load if the branches are all known or absent, and otherwise from its parent and siblings. So one whose branches are all absent gets just its load. A figure or a combined estimate that's deduced from above includes that feeder's losses.
@@ -31,13 +29,13 @@
 
 **Silences that have ended**
 - An ended silence's estimates are scaled down to its real total, or topped up evenly, for import and export separately. They then count as interpolated. A period that had no estimate starts from a steady share. What the meter itself reported of a period is first taken off that period's estimate.
-- A silence of over 3,000 periods is filled first, at a steady rate, so it does shape a relative's shorter one. The rest are filled in rounds, shortest first. The last round has those of over 1,500 periods, the one before it those of over 750, and so on by halves. Estimates use only what's already filled. So among those, a relative's silence always counts if it's at most half as long, and two in one round give each other no estimate, though their group may cap both.
+- A silence of over 3,000 periods is filled first, so it does shape a relative's shorter one. The rest are filled in rounds, shortest first. The last round has those of over 1,500 periods, the one before it those of over 750, and so on by halves. Estimates use only what's already filled. So among those, a relative's silence always counts if it's at most half as long, and two in one round give each other no estimate, though their group may cap both.
 - A group caps a returning building even if its buildings have roofs or batteries behind them. A cap is never below zero, so a group that drew leaves no room for export.
 - A loss during a meter's silence shows once the meter returns, in a range that has the whole silence. Its total is then right, but it's spread over the whole silence.
-- An ended silence covers its periods, so a meter isn't absent in them. If it covers only part of a period in which the meter is absent, that part has no estimate, and makes no feeder's period rough.
+- If an ended silence covers part of a period in which its meter is absent, that part has no estimate, and makes no feeder's period rough.
 
 **Tolerance**
-- The percentage is of the feeder's net, or of its branches' nets added without their signs if that's more. A silent sub-feeder that's deduced from below passes its loss to its parent, and its tolerance too, from any depth. That's worked out in the same way, from its deduced net and its branches.
+- The percentage is of the feeder's net, or of its branches' nets added without their signs if that's more. A silent sub-feeder that's deduced from below passes its loss up with its tolerance, from any depth. That tolerance is worked out in the same way, from its deduced net and its branches.
 
 **`BACKWARD`**
 - A meter whose energy can only go one way seems backward if its net goes the other way by more than the tolerance's watt-hours a period. So ask about a solar roof over a range that has daylight. A building behind an absent one counts when direction is judged, as a roof or a battery does.

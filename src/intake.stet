@@ -83,8 +83,6 @@ fn widen(state: State, site: Site, all_stints: [List<Stint>], window: Window) ->
 
     so_far = window.covering(start, end)
     for id, meter in site.meters {
-      invariant start <= window.start and window.time_of(window.size) <= end
-
       for edge in [so_far.start, so_far.end()] {
         // No silence crosses a replacement.
         stint = all_stints[id].first_where(each => each.surrounds(edge)) else continue

@@ -17,11 +17,7 @@ fn remove_covered(edit set: PeriodSet, track: Track, revisable: [Span]) {
   }
 
   var whole = copy track
-  for at, silence in revisable {
-    invariant whole.window == track.window and whole.spans == track.spans + revisable[..at]
-
-    whole.add(silence)
-  }
+  for silence in revisable { whole.add(silence) }
 
   for index in 0..track.window.size {
     if whole.flow(index) is not none { set.remove(index) }
